@@ -1,0 +1,159 @@
+// The staging memory, and the record of which parts of it the card may still read.
+
+// A batch's number, which the card reports when it has finished that batch and all earlier ones.
+// The first batch gets 1, so 0 means that none has finished.
+pub type Fence = distinct Int
+
+pub type Alignment = Int where 1 <= it <= 1 << 32 and it.is_power_of_two()
+
+// How rows of `size` bytes are laid out: the first at a multiple of `alignment`, and each of the
+// others `pitch` bytes after the one before.
+pub data RowLayout { size: Size, pitch: Size, alignment: Alignment } where 1 <= size <= pitch
+
+pub data Placement { offset: Size, row_count: Size }
+
+// Bytes that the card may read until `fence` passes. `lap` flips each time the ring wraps.
+pub data Span { start: Size, end: Size, lap: Bool, fence: Fence }
+
+pub type Ring { pub readonly memory: List<u8>, pub readonly spans: Deque<Span> }
+  claim every span in @spans { span.start < span.end <= @memory.size }
+  claim every newer in 0..@spans.size {
+    every older in 0..newer { follows(@spans[newer], @spans[older]) }
+  }
+
+// A newer span is after an older one, or else has wrapped and hasn't caught up with it.
+spec fn follows(newer: Span, older: Span) -> Bool {
+  if newer.lap == older.lap { older.end <= newer.start } else { newer.end <= older.start }
+}
+
+pub fn Ring.new(size: Size) -> Ring {
+  claim result.memory.size == size and result.spans.size == 0
+
+  // Zeros could be mapped lazily, which would leave the page faults to the first frames.
+  Ring { memory: List.filled(size, u8(0xcd)), spans: Deque() }
+}
+
+// Copies in as many of the rows in `source` as fit in one piece, and holds them until `fence`
+// passes. It leaves at least `keep_free` bytes free, and returns none if no row fits.
+pub fn Ring.put(
+  edit self,
+  source: [u8],
+  layout: RowLayout,
+  keep_free: Size,
+  fence: Fence,
+) -> Placement? {
+  require source.size >= layout.size
+
+  claim @memory.size == old @memory.size
+  claim if result is none { identical(self, old self) }
+
+  // Nothing that the card may still read is written over, or handed out again.
+  claim every span in old @spans {
+    every at in span.start..span.end { @memory[at] == (old @memory)[at] }
+  }
+
+  claim if result is some(placed) {
+    @spans.last() is some(added)
+      and @spans.items() == (old @spans).items() + [added]
+      and added.start == placed.offset
+      and added.end == placed.offset + placed.row_count * layout.pitch
+      and added.fence == fence
+  }
+
+  claim if result is some(placed) {
+    placed.offset % layout.alignment == 0
+      and placed.row_count >= 1
+      and placed.row_count * layout.size <= source.size
+      and @free_size() >= keep_free
+  }
+
+  claim if result is some(placed) {
+    every row in 0..placed.row_count {
+      @memory[placed.offset + row * layout.pitch..][..layout.size]
+        == source[row * layout.size..][..layout.size]
+    }
+  }
+
+  // An idle ring takes any row that's small enough, so no upload waits forever.
+  claim if old @spans.size == 0 and layout.pitch + keep_free <= @memory.size { result is not none }
+
+  gap = try @find_gap(layout, keep_free)
+  row_count = min(source.size / layout.size, (gap.end - gap.start) / layout.pitch)
+  end = gap.start + row_count * layout.pitch
+  copy_rows(source[..row_count * layout.size], layout, edit @memory[gap.start..end])
+  @spans.push_back(Span { start: gap.start, end, lap: gap.lap, fence })
+  Placement { offset: gap.start, row_count }
+}
+
+// Frees the space of the batches up to `completed`.
+pub fn Ring.release(edit self, completed: Fence) {
+  claim @memory == old @memory
+  claim @spans.size <= old @spans.size
+
+  // Only the oldest spans go, and only if their fences have passed.
+  claim @spans.items() == (old @spans).items()[old @spans.size - @spans.size..]
+  claim every index in 0..old @spans.size - @spans.size { (old @spans)[index].fence <= completed }
+  claim if @spans.first() is some(oldest) { oldest.fence > completed }
+
+  while @spans.first() is some(oldest) and oldest.fence <= completed {
+    decreases @spans.size
+    invariant @spans.size <= old @spans.size
+    invariant @spans.items() == (old @spans).items()[old @spans.size - @spans.size..]
+    invariant every index in 0..old @spans.size - @spans.size {
+      (old @spans)[index].fence <= completed
+    }
+
+    @release_oldest()
+  }
+}
+
+fn Ring.release_oldest(edit self) {
+  require @spans.size > 0
+
+  @spans.pop_front()
+  prove every index in 0..@spans.size { @spans[index] == (old @spans)[index + 1] }
+}
+
+// The bytes from the end of the newest span round to the start of the oldest.
+pub fn Ring.free_size(self) -> Int {
+  oldest = @spans.first() else return @memory.size
+  newest = @spans[@spans.size - 1]
+  oldest.start - newest.end + if newest.lap == oldest.lap { @memory.size } else { 0 }
+}
+
+data Gap { start: Int, end: Int, lap: Bool }
+
+// Returns the next free space that's aligned and holds at least a row.
+fn Ring.find_gap(self, layout: RowLayout, keep_free: Size) -> Gap? {
+  // An idle ring starts again at 0, so that all of it is in one piece.
+  oldest = @spans.first()
+    else return Gap { start: 0, end: @memory.size - keep_free, lap: false }.if_it_holds(layout)
+
+  newest = @spans[@spans.size - 1]
+  start = (newest.end + layout.alignment - 1) & ~(layout.alignment - 1)
+  limit = oldest.start - keep_free
+  if newest.lap != oldest.lap {
+    return Gap { start, end: limit, lap: newest.lap }.if_it_holds(layout)
+  }
+
+  Gap { start, end: @memory.size + min(limit, 0), lap: newest.lap }.if_it_holds(layout)
+    else Gap { start: 0, end: limit, lap: not newest.lap }.if_it_holds(layout)
+}
+
+fn Gap.if_it_holds(self, layout: RowLayout) -> Gap? {
+  if @start + layout.pitch <= @end { self } else { none }
+}
+
+// The padding is left as it was, since the card never reads it.
+fn copy_rows(source: [u8], layout: RowLayout, edit padded: [u8]) {
+  if layout.size == layout.pitch {
+    padded.copy_from(source)
+    return
+  }
+
+  for row in 0..source.size / layout.size {
+    padded[row * layout.pitch..][..layout.size].copy_from(
+      source[row * layout.size..][..layout.size]
+    )
+  }
+}
