@@ -1,0 +1,76 @@
+import ./assets { BufferRange, r8 }
+
+const image = Image { surface: Surface { texture: 1 }, format: r8, width: 3, height: 3 }
+const range = BufferRange { buffer: 1, offset: 2, size: 4 }
+const last_rows = ImageCopy { image, first_row: 1, row_count: 2, ring_offset: 8, row_pitch: 4 }
+const whole_range = BufferCopy { range, ring_offset: 2 }
+const ring: [u8] = "..WXYZ..abc.def.".bytes
+
+fn small_card() -> Card {
+  var card = Card.new(16, Alignments { row_pitch: 4, image_offset: 8, buffer_offset: 2 })
+  card.create([:image(image), :range(range)])
+  card
+}
+
+test "a batch is copied without its padding, and signaled after its last byte" {
+  bandwidth = each(1, 2, 3, 4, 6, 12)
+  var card = small_card()
+  card.submit(Batch { fence: 1, commands: [:copy_image(last_rows), :copy_buffer(whole_range)] })
+  for _ in 0..12 / bandwidth {
+    expect card.completed == 0
+    card.run(ring, bandwidth)
+  }
+
+  expect card.completed == 1
+  expect card.contents(:image(image)) == concat([[0, 0, 0], "abcdef"])[..]
+  expect card.contents(:range(range)) == "WXYZ".bytes
+}
+
+test "space that's reused too soon reaches the card" {
+  var card = small_card()
+  card.submit(Batch { fence: 1, commands: [:copy_buffer(whole_range)] })
+  card.run(ring, 2)
+  card.run("!".repeat(16), 2)
+  expect card.contents(:range(range)) == "WX!!".bytes
+}
+
+test "a batch that's skipped or repeated is noticed" {
+  var card = small_card()
+  card.submit(Batch { fence: 1, commands: [] })
+  expect card.submit(Batch { fence: each(1, 3), commands: [] }) fails :wrong_fence(2)
+}
+
+fn fault(command: Command) -> CardFault? {
+  var card = small_card()
+  card.submit(Batch { fence: 1, commands: [:copy_buffer(whole_range), command] }) catch e {
+    if not card.queue.is_empty() { panic("part of a refused batch was queued") }
+    return e
+  }
+
+  none
+}
+
+test fault {
+  :copy_image(last_rows)                                 => none
+  :copy_image(ImageCopy { ..last_rows, ring_offset: 4 }) => :misaligned(1)
+  :copy_image(ImageCopy { ..last_rows, row_pitch: 3 })   => :misaligned(1)
+  :copy_image(ImageCopy { ..last_rows, row_pitch: 0 })   => :misaligned(1)
+  :copy_image(ImageCopy { ..last_rows, row_pitch: 8 })   => :outside_ring(1)
+  :copy_image(ImageCopy { ..last_rows, row_count: 1 << 56, row_pitch: 1 << 56 }) => :outside_ring(1)
+  :copy_image(ImageCopy { ..last_rows, first_row: 2 })   => :bad_destination(1)
+  :copy_image(ImageCopy { ..last_rows, image: Image { ..image, width: 2 } }) => :bad_destination(1)
+  :copy_buffer(BufferCopy { range, ring_offset: 1 })     => :misaligned(1)
+  :copy_buffer(BufferCopy { range, ring_offset: 14 })    => :outside_ring(1)
+  :copy_buffer(BufferCopy { ..whole_range, range: BufferRange { ..range, size: 5 } }) => :bad_destination(1)
+}
+
+test "a buffer that grows keeps its bytes" {
+  var card = small_card()
+  card.submit(Batch { fence: 1, commands: [:copy_buffer(whole_range)] })
+  card.run(ring, 4)
+  card.create([
+    :range(BufferRange { buffer: 1, size: 99 }),
+    :range(BufferRange { buffer: 1, size: 1 }),
+  ])
+  expect card.contents(:range(range)) == "WXYZ".bytes
+}
