@@ -3,7 +3,7 @@
 
 pub module
 
-import ./assets { Image, Part, Surface }
+import ./assets { Asset, Image, Part, Surface }
 import ./commands { Alignments, Batch, BufferCopy, Command, Fence, ImageCopy }
 
 // Why the card refused a batch, with the fence that it expected or the position of the bad command.
@@ -71,6 +71,18 @@ pub fn Card.contents(self, part: Part) -> [u8]? {
     }
     :range(range) => (try @buffers.get(range.buffer)).slice(range.offset, range.offset + range.size)
   }
+}
+
+// Whether every byte of the asset is in its place.
+pub fn Card.holds(self, asset: Asset) -> Bool {
+  var position = 0
+  for part in asset.parts {
+    stored = @contents(part) else return false
+    if asset.bytes.value.slice(position, position + stored.size) != stored { return false }
+    position += stored.size
+  }
+
+  position == asset.bytes.size
 }
 
 // Queues a batch. If anything in it breaks the card's rules, none of it is queued.

@@ -74,3 +74,13 @@ test "a buffer that grows keeps its bytes" {
   ])
   expect card.contents(:range(range)) == "WXYZ".bytes
 }
+
+test "the card holds an asset only once its last byte is there" {
+  var card = small_card()
+  asset = Asset { id: 1, bytes: Frozen.of(copy "WXYZ".bytes), parts: [:range(range)] }
+  card.submit(Batch { fence: 1, commands: [:copy_buffer(whole_range)] })
+  card.run(ring, 3)
+  expect not card.holds(asset)
+  card.run(ring, 1)
+  expect card.holds(asset) and not Card.new(16).holds(asset)
+}

@@ -1,0 +1,156 @@
+import ./assets { BufferRange, Image, Surface, bc1, r8, rgba8 }
+import ./card { Card }
+import ./commands { BufferCopy, ImageCopy }
+
+const small = Alignments { row_pitch: 4, image_offset: 8, buffer_offset: 2 }
+
+fn streamer_of(ring_size: Size, frame_allowance: Size) -> Streamer {
+  Streamer.new(Options { ring_size, frame_allowance, alignments: small })
+}
+
+fn pattern(id: Int, size: Size) -> List<u8> { List.filled_by(size, at => u8((id * 37 + at) % 251)) }
+
+fn gray_image(id: Int, width: Int, height: Int) -> Image {
+  Image { surface: Surface { texture: id }, format: r8, width, height }
+}
+
+fn gray(id: Int, width: Int, height: Int) -> Asset {
+  Asset.texture(id, pattern(id, width * height), gray_image(id, width, height))
+}
+
+// An asset that fills a range of a buffer, by default one with the same number.
+fn blob(id: Int, size: Size, buffer: Int? = none, offset: Size = 0) -> Asset {
+  range = BufferRange { buffer: buffer else id, offset, size }
+  Asset { id, bytes: Frozen.of(pattern(id, size)), parts: [:range(range)] }
+}
+
+// The texture or buffer that each command of this frame's batch goes to, and the command's size.
+fn Streamer.staged(edit self, frame: Size) -> List<(Int, Int)> {
+  batch = @stage(frame) else return []
+  batch.commands.map(command => match command {
+    :copy_image(rows) => (rows.image.surface.texture, command.size())
+    :copy_buffer(bytes) => (bytes.range.buffer, command.size())
+  })
+}
+
+fn Streamer.ready(edit self, fence: Int) -> List<Int> {
+  @collect(Fence(fence)).map(asset => asset.id)
+}
+
+test "a big image is divided across frames, by whole padded rows" {
+  var streamer = streamer_of(64, frame_allowance: 14)
+  streamer.add(gray(1, 3, 5))
+  top = ImageCopy {
+    image: gray_image(1, 3, 5),
+    first_row: 0,
+    row_count: 3,
+    ring_offset: 0,
+    row_pitch: 4,
+  }
+
+  bottom = ImageCopy { ..top, first_row: 3, row_count: 2, ring_offset: 16 }
+  expect streamer.stage(0) == Batch { fence: 1, commands: [:copy_image(top)] }
+  expect streamer.stage(1) == Batch { fence: 2, commands: [:copy_image(bottom)] }
+  expect streamer.stage(2) is none
+}
+
+test "a buffer is split at any byte" {
+  var streamer = streamer_of(64, frame_allowance: 5)
+  streamer.add(blob(1, 7, offset: 100))
+  _ = streamer.stage(0)
+  rest = BufferCopy { range: BufferRange { buffer: 1, offset: 105, size: 2 }, ring_offset: 6 }
+  expect streamer.stage(1) == Batch { fence: 2, commands: [:copy_buffer(rest)] }
+}
+
+test "an asset is announced once, when the fence of its last batch passes" {
+  var streamer = streamer_of(64, frame_allowance: 8)
+  streamer.add(blob(1, 12))
+  expect streamer.staged(0) == [(1, 8)]
+  expect streamer.staged(1) == [(1, 4)]
+  expect streamer.ready(1) == [] and not streamer.is_idle()
+  expect streamer.ready(2) == [1] and streamer.is_idle()
+  expect streamer.ready(2) == [] and streamer.ready(1) == []
+}
+
+test "a full ring waits for the card" {
+  var streamer = streamer_of(16, frame_allowance: 12)
+  streamer.add(blob(1, 99))
+  expect streamer.staged(0) == [(1, 12)]
+  expect streamer.staged(1) == [(1, 4)]
+  expect streamer.staged(2) == []
+  _ = streamer.ready(1)
+  expect streamer.staged(3) == [(1, 12)]
+}
+
+test "calls in one frame share its allowance, and none of it is carried over" {
+  var streamer = streamer_of(64, frame_allowance: 10)
+  streamer.add(blob(1, 4))
+  expect streamer.staged(5) == [(1, 4)]
+  streamer.add(blob(2, 99))
+  expect streamer.staged(5) == [(2, 6)]
+  expect streamer.staged(5) == []
+  expect streamer.stage(4) fails FrameWentBack { frame: 4, latest: 5 }
+  expect streamer.staged(50) == [(2, 10)]
+}
+
+test "a fence that was never given out frees and announces nothing" {
+  var streamer = streamer_of(8, frame_allowance: 8)
+  streamer.add(blob(1, 8))
+  streamer.add(blob(2, 8))
+  _ = streamer.stage(0)
+  expect streamer.ready(each(-1, 2, Int.max_value())) fails UnknownFence { .. }
+  expect streamer.staged(1) == []
+  expect streamer.ready(1) == [1]
+}
+
+test "an asset with no bytes is announced" {
+  var streamer = streamer_of(8, frame_allowance: 8)
+  streamer.add(Asset { ..blob(1, 0), parts: each([], blob(1, 0).parts) })
+  expect streamer.stage(0) == Batch { fence: 1, commands: [] }
+  expect streamer.ready(1) == [1]
+}
+
+test "an asset with too few or too many bytes is refused" {
+  var streamer = streamer_of(64, frame_allowance: 64)
+  asset = Asset.texture(1, pattern(1, each(0, 16, 19, 21)), gray_image(1, 4, 4), level_count: 2)
+  expect streamer.add(asset) fails :wrong_size
+  expect streamer.is_idle()
+}
+
+test "a row that could never be staged is refused" {
+  var streamer = each(streamer_of(64, frame_allowance: 15), streamer_of(15, frame_allowance: 64))
+  expect streamer.add(gray(1, 13, 1)) fails :row_too_large(16)
+  streamer.add(gray(1, 12, 1))
+  expect streamer.staged(0) == [(1, 12)]
+}
+
+test "mip levels and a mesh reach a slow card through a ring that's smaller than they are" {
+  options = Options { ring_size: 3000, frame_allowance: 1100 }
+  var streamer = Streamer.new(options), card = Card.new(options.ring_size)
+  plain = Image { surface: Surface { texture: 1 }, format: rgba8, width: 70, height: 9 }
+  compressed = Image { surface: Surface { texture: 2 }, format: bc1, width: 18, height: 18 }
+  vertices = BufferRange { buffer: 1, size: 4001 }
+  indices = BufferRange { buffer: 1, offset: 4001, size: 66 }
+  scenery = [
+    Asset.texture(1, pattern(1, 2520 + 560 + 136), plain, level_count: 3),
+    Asset.texture(2, pattern(2, 200 + 72 + 8 + 8 + 8), compressed, level_count: 5),
+    Asset.mesh(3, pattern(3, 4067), vertices, indices),
+  ]
+
+  for asset in scenery {
+    card.create(asset.parts)
+    streamer.add(asset)
+  }
+
+  var announced = List<Int>()
+  for frame in 0..30 {
+    if streamer.stage(frame) is some(batch) { card.submit(batch) }
+    card.run(streamer.memory(), 700)
+    for asset in streamer.collect(card.completed) {
+      expect card.holds(asset)
+      announced.push(asset.id)
+    }
+  }
+
+  expect announced == [1, 2, 3]
+}

@@ -1,0 +1,89 @@
+// One asset's way into the ring, part by part and row by row.
+
+import ./assets { Asset, BufferRange, Part }
+import ./commands { Alignments, Batch, BufferCopy, Command, ImageCopy }
+import ./ring { Placement, Ring, RowLayout }
+
+pub type Upload {
+  pub readonly asset: Asset,
+
+  // The next row to stage, and where its bytes are in the asset.
+  part_index: Size = 0,
+  row: Size = 0,
+  position: Size = 0,
+}
+
+pub fn Upload.new(take asset: Asset) -> Upload { Upload { asset } }
+
+// Gives the asset back.
+pub fn Upload.into_asset(take self) -> Asset { take @asset }
+
+// Stages rows until they run out, or the allowance or the ring's room does, and adds their commands
+// to the batch. Returns whether the whole asset has now been staged.
+pub fn Upload.stage(
+  edit self,
+  edit ring: Ring,
+  edit batch: Batch,
+  edit allowance: Size,
+  alignments: Alignments,
+) -> Bool {
+  while @asset.parts.get(@part_index) is some(part) {
+    layout = row_layout(part, alignments)
+    rows_left = row_count(part) - @row
+    if rows_left == 0 {
+      @part_index += 1
+      @row = 0
+      continue
+    }
+
+    wanted = min(rows_left, allowance / layout.pitch)
+    if wanted == 0 { return false }
+    source = @asset.bytes.value[@position..][..wanted * layout.size]
+    placed = ring.put(source, layout, 0, batch.fence) else return false
+    batch.commands.push(copy_command(part, @row, placed, layout.pitch))
+    allowance -= placed.row_count * layout.pitch
+    @row += placed.row_count
+    @position += placed.row_count * layout.size
+  }
+
+  true
+}
+
+// A buffer is treated as rows of one byte, so that it can be split anywhere and has no padding.
+pub fn row_layout(part: Part, alignments: Alignments) -> RowLayout {
+  match part {
+    :image(image) => {
+      size = image.row_size()
+      RowLayout {
+        size,
+        pitch: size.round_up(alignments.row_pitch),
+        alignment: alignments.image_offset,
+      }
+    }
+    :range(_) => RowLayout { size: 1, pitch: 1, alignment: alignments.buffer_offset }
+  }
+}
+
+fn row_count(part: Part) -> Size {
+  match part {
+    :image(image) => image.row_count()
+    :range(range) => range.size
+  }
+}
+
+fn copy_command(part: Part, first_row: Size, placed: Placement, row_pitch: Size) -> Command {
+  ring_offset = placed.offset
+  match part {
+    :image(image) => :copy_image(ImageCopy {
+      image,
+      first_row,
+      row_count: placed.row_count,
+      ring_offset,
+      row_pitch,
+    })
+    :range(whole) => {
+      range = BufferRange { ..whole, offset: whole.offset + first_row, size: placed.row_count }
+      :copy_buffer(BufferCopy { range, ring_offset })
+    }
+  }
+}
