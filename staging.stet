@@ -5,6 +5,7 @@
 
 pub module
 
+import sorted { SortedMap }
 import ./assets { Asset }
 import ./commands { Alignments, Batch, Fence }
 import ./ring { Ring }
@@ -18,12 +19,16 @@ pub data Options {
   alignments: Alignments = Alignments {},
 } where ring_size >= 1 and frame_allowance >= 1
 
+// The frame that needs an asset, or `background` if none does yet.
+pub type Deadline = frame(Size) | background
+
 // Why an asset wasn't added.
-pub type Refusal = wrong_size | row_too_large(Size)
+pub type Refusal = id_in_use | wrong_size | row_too_large(Size)
 
 Refusal is Shown {
   fn text(self) -> Text {
     match self {
+      :id_in_use => "an asset with this id is still on its way"
       :wrong_size => "the asset doesn't have exactly the bytes that its parts need"
       :row_too_large(pitch) => "a padded row of {pitch} bytes is over frame_allowance or ring_size"
     }
@@ -42,14 +47,21 @@ UnknownFence is Shown {
   fn text(self) -> Text { "no batch has been given fence {@fence}" }
 }
 
+// An asset that hasn't been announced. `serial` counts the assets that were added before it.
+type Job { upload: Upload, deadline: Deadline, serial: Int }
+
 // An asset that's wholly staged, and waits for the card to reach `fence`.
-type InFlight { asset: Asset, fence: Fence }
+type InFlight { id: Int, fence: Fence }
 
 pub type Streamer {
   pub readonly options: Options,
   ring: Ring,
-  waiting: Deque<Upload> = Deque(),
+  jobs: Map<Int, Job> = Map(),
+
+  // Each job's id is in one of these two: in `waiting` under its priority, or else in `in_flight`.
+  waiting: SortedMap<(Int, Int), Int> = SortedMap.new(),
   in_flight: Deque<InFlight> = Deque(),
+  next_serial: Int = 0,
   last_fence: Fence = 0,
   frame: Size = 0,
   allowance_left: Size,
@@ -63,16 +75,23 @@ pub fn Streamer.new(options: Options) -> Streamer {
 pub fn Streamer.memory(self) -> [u8] { @ring.memory }
 
 // Whether every asset that was added has been announced.
-pub fn Streamer.is_idle(self) -> Bool { @waiting.is_empty() and @in_flight.is_empty() }
+pub fn Streamer.is_idle(self) -> Bool { @jobs.is_empty() }
 
 // Queues an asset, and copies none of it yet. A refusal changes nothing.
-pub fn Streamer.add(edit self, take asset: Asset) fails Refusal {
+pub fn Streamer.add(edit self, take asset: Asset, deadline: Deadline) fails Refusal {
+  id = asset.id
+  if @jobs.has(id) { fail :id_in_use }
   check_fit(asset, @options)
-  @waiting.push_back(Upload.new(asset))
+
+  job = Job { upload: Upload.new(asset), deadline, serial: @next_serial }
+  @next_serial += 1
+  _ = @waiting.put(job.priority(), id)
+  @jobs[id] = job
 }
 
-// Copies this frame's share of the waiting assets into the ring, and returns the batch for the
-// card, or none if nothing could be staged. Calls for the same frame share one allowance.
+// Copies this frame's share of the waiting assets into the ring, earliest deadline first, and
+// returns the batch for the card, or none if nothing could be staged. Calls for the same frame
+// share one allowance, so add the assets that a frame needs before its first call.
 pub fn Streamer.stage(edit self, frame: Size) -> Batch? fails FrameWentBack {
   if frame < @frame { fail FrameWentBack { frame, latest: @frame } }
   if frame > @frame { @allowance_left = @options.frame_allowance }
@@ -80,9 +99,17 @@ pub fn Streamer.stage(edit self, frame: Size) -> Batch? fails FrameWentBack {
 
   var batch = Batch { fence: @last_fence + 1, commands: [] }
   in_flight_before = @in_flight.size
-  while edit @waiting.first() is some(upload) {
-    if not upload.stage(edit @ring, edit batch, edit @allowance_left, @options.alignments) { break }
-    @in_flight.push_back(InFlight { asset: @waiting.remove(0).into_asset(), fence: batch.fence })
+  while @waiting.first()?.value is some(id) {
+    decreases @waiting.size
+
+    edit job = @jobs.get(id) else panic("a waiting id has a job")
+    is_staged = job.upload.stage(edit @ring, edit batch, edit @allowance_left, @options.alignments)
+
+    // A less urgent asset might fit in what's left, but would take room that this one is waiting
+    // for.
+    if not is_staged { break }
+    _ = @waiting.pop_first()
+    @in_flight.push_back(InFlight { id, fence: batch.fence })
   }
 
   // An asset with no bytes has no commands, but still needs a fence to be announced by.
@@ -101,10 +128,22 @@ pub fn Streamer.collect(edit self, completed: Fence) -> List<Asset> fails Unknow
 
   var ready = List<Asset>()
   while @in_flight.first() is some(oldest) and oldest.fence <= completed {
-    ready.push(@in_flight.remove(0).asset)
+    decreases @in_flight.size
+
+    job = @jobs.swap_remove(oldest.id) else panic("an id in flight has a job")
+    ready.push(job.upload.into_asset())
+    @in_flight.pop_front()
   }
 
   ready
+}
+
+// The least goes first.
+fn Job.priority(self) -> (Int, Int) {
+  match @deadline {
+    :frame(frame) => (frame, @serial)
+    :background => (Int.max_value(), @serial)
+  }
 }
 
 fn check_fit(asset: Asset, options: Options) fails Refusal {

@@ -39,7 +39,7 @@ fn Streamer.ready(edit self, fence: Int) -> List<Int> {
 
 test "a big image is divided across frames, by whole padded rows" {
   var streamer = streamer_of(64, frame_allowance: 14)
-  streamer.add(gray(1, 3, 5))
+  streamer.add(gray(1, 3, 5), :background)
   top = ImageCopy {
     image: gray_image(1, 3, 5),
     first_row: 0,
@@ -56,7 +56,7 @@ test "a big image is divided across frames, by whole padded rows" {
 
 test "a buffer is split at any byte" {
   var streamer = streamer_of(64, frame_allowance: 5)
-  streamer.add(blob(1, 7, offset: 100))
+  streamer.add(blob(1, 7, offset: 100), :background)
   _ = streamer.stage(0)
   rest = BufferCopy { range: BufferRange { buffer: 1, offset: 105, size: 2 }, ring_offset: 6 }
   expect streamer.stage(1) == Batch { fence: 2, commands: [:copy_buffer(rest)] }
@@ -64,7 +64,7 @@ test "a buffer is split at any byte" {
 
 test "an asset is announced once, when the fence of its last batch passes" {
   var streamer = streamer_of(64, frame_allowance: 8)
-  streamer.add(blob(1, 12))
+  streamer.add(blob(1, 12), :background)
   expect streamer.staged(0) == [(1, 8)]
   expect streamer.staged(1) == [(1, 4)]
   expect streamer.ready(1) == [] and not streamer.is_idle()
@@ -74,7 +74,7 @@ test "an asset is announced once, when the fence of its last batch passes" {
 
 test "a full ring waits for the card" {
   var streamer = streamer_of(16, frame_allowance: 12)
-  streamer.add(blob(1, 99))
+  streamer.add(blob(1, 99), :background)
   expect streamer.staged(0) == [(1, 12)]
   expect streamer.staged(1) == [(1, 4)]
   expect streamer.staged(2) == []
@@ -84,9 +84,9 @@ test "a full ring waits for the card" {
 
 test "calls in one frame share its allowance, and none of it is carried over" {
   var streamer = streamer_of(64, frame_allowance: 10)
-  streamer.add(blob(1, 4))
+  streamer.add(blob(1, 4), :background)
   expect streamer.staged(5) == [(1, 4)]
-  streamer.add(blob(2, 99))
+  streamer.add(blob(2, 99), :background)
   expect streamer.staged(5) == [(2, 6)]
   expect streamer.staged(5) == []
   expect streamer.stage(4) fails FrameWentBack { frame: 4, latest: 5 }
@@ -95,8 +95,8 @@ test "calls in one frame share its allowance, and none of it is carried over" {
 
 test "a fence that was never given out frees and announces nothing" {
   var streamer = streamer_of(8, frame_allowance: 8)
-  streamer.add(blob(1, 8))
-  streamer.add(blob(2, 8))
+  streamer.add(blob(1, 8), :background)
+  streamer.add(blob(2, 8), :background)
   _ = streamer.stage(0)
   expect streamer.ready(each(-1, 2, Int.max_value())) fails UnknownFence { .. }
   expect streamer.staged(1) == []
@@ -105,7 +105,7 @@ test "a fence that was never given out frees and announces nothing" {
 
 test "an asset with no bytes is announced" {
   var streamer = streamer_of(8, frame_allowance: 8)
-  streamer.add(Asset { ..blob(1, 0), parts: each([], blob(1, 0).parts) })
+  streamer.add(Asset { ..blob(1, 0), parts: each([], blob(1, 0).parts) }, :background)
   expect streamer.stage(0) == Batch { fence: 1, commands: [] }
   expect streamer.ready(1) == [1]
 }
@@ -113,14 +113,14 @@ test "an asset with no bytes is announced" {
 test "an asset with too few or too many bytes is refused" {
   var streamer = streamer_of(64, frame_allowance: 64)
   asset = Asset.texture(1, pattern(1, each(0, 16, 19, 21)), gray_image(1, 4, 4), level_count: 2)
-  expect streamer.add(asset) fails :wrong_size
+  expect streamer.add(asset, :background) fails :wrong_size
   expect streamer.is_idle()
 }
 
 test "a row that could never be staged is refused" {
   var streamer = each(streamer_of(64, frame_allowance: 15), streamer_of(15, frame_allowance: 64))
-  expect streamer.add(gray(1, 13, 1)) fails :row_too_large(16)
-  streamer.add(gray(1, 12, 1))
+  expect streamer.add(gray(1, 13, 1), :background) fails :row_too_large(16)
+  streamer.add(gray(1, 12, 1), :background)
   expect streamer.staged(0) == [(1, 12)]
 }
 
@@ -139,7 +139,7 @@ test "mip levels and a mesh reach a slow card through a ring that's smaller than
 
   for asset in scenery {
     card.create(asset.parts)
-    streamer.add(asset)
+    streamer.add(asset, :background)
   }
 
   var announced = List<Int>()
@@ -153,4 +153,44 @@ test "mip levels and a mesh reach a slow card through a ring that's smaller than
   }
 
   expect announced == [1, 2, 3]
+}
+
+test "the earliest deadline goes first, ties go in the order added, and the background goes last" {
+  var streamer = streamer_of(64, frame_allowance: 64)
+  streamer.add(blob(1, 2), :background)
+  streamer.add(blob(2, 2), :frame(Size.largest()))
+  streamer.add(blob(4, 2), :frame(10))
+  streamer.add(blob(3, 2), :frame(10))
+  streamer.add(blob(5, 2), :frame(0))
+  expect streamer.staged(10).map(((id, _)) => id) == [5, 4, 3, 2, 1]
+}
+
+test "data for this frame interrupts a background image, which then carries on" {
+  var streamer = streamer_of(64, frame_allowance: 12)
+  streamer.add(gray(1, 4, 6), :background)
+  expect streamer.staged(0) == [(1, 12)]
+  streamer.add(blob(2, 8), :frame(1))
+  expect streamer.staged(1) == [(2, 8), (1, 4)]
+  expect streamer.ready(2) == [2]
+  expect streamer.staged(2) == [(1, 8)]
+}
+
+test "the background doesn't take room that an urgent row is waiting for" {
+  var streamer = streamer_of(16, frame_allowance: 16)
+  streamer.add(blob(1, 8), :background)
+  _ = streamer.stage(0)
+  streamer.add(gray(2, 12, 1), :frame(1))
+  streamer.add(blob(3, 2), :background)
+  expect streamer.staged(1) == []
+  _ = streamer.ready(1)
+  expect streamer.staged(2) == [(2, 12), (3, 2)]
+}
+
+test "an id is in use until its asset is announced" {
+  var streamer = streamer_of(64, frame_allowance: 64)
+  streamer.add(blob(1, 2), :background)
+  _ = streamer.stage(0)
+  expect streamer.add(blob(1, 2, buffer: 9), :background) fails :id_in_use
+  expect streamer.ready(1) == [1]
+  expect streamer.add(blob(1, 2, buffer: 9), :background) succeeds
 }
