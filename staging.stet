@@ -16,8 +16,12 @@ pub data Options {
 
   // The most bytes to stage in one frame, counting the rows' padding.
   frame_allowance: Size,
+
+  // Bytes of the ring that only an asset whose deadline has come may use. Without them, background
+  // uploads to a slow card would fill the ring, and a frame's own data would have to wait.
+  reserve: Size,
   alignments: Alignments = Alignments {},
-} where ring_size >= 1 and frame_allowance >= 1
+} where reserve < ring_size and frame_allowance >= 1
 
 // The frame that needs an asset, or `background` if none does yet.
 pub type Deadline = frame(Size) | background
@@ -30,7 +34,9 @@ Refusal is Shown {
     match self {
       :id_in_use => "an asset with this id is still on its way"
       :wrong_size => "the asset doesn't have exactly the bytes that its parts need"
-      :row_too_large(pitch) => "a padded row of {pitch} bytes is over frame_allowance or ring_size"
+      :row_too_large(pitch) => {
+        "a padded row of {pitch} bytes is over frame_allowance, or ring_size less the reserve"
+      }
     }
   }
 }
@@ -103,7 +109,9 @@ pub fn Streamer.stage(edit self, frame: Size) -> Batch? fails FrameWentBack {
     decreases @waiting.size
 
     edit job = @jobs.get(id) else panic("a waiting id has a job")
-    is_staged = job.upload.stage(edit @ring, edit batch, edit @allowance_left, @options.alignments)
+    keep_free = if job.deadline.has_come(frame) { 0 } else { @options.reserve }
+    is_staged =
+      job.upload.stage(edit @ring, edit batch, edit @allowance_left, @options.alignments, keep_free)
 
     // A less urgent asset might fit in what's left, but would take room that this one is waiting
     // for.
@@ -138,6 +146,8 @@ pub fn Streamer.collect(edit self, completed: Fence) -> List<Asset> fails Unknow
   ready
 }
 
+fn Deadline.has_come(self, frame: Size) -> Bool { self is :frame(due) and due <= frame }
+
 // The least goes first.
 fn Job.priority(self) -> (Int, Int) {
   match @deadline {
@@ -147,11 +157,12 @@ fn Job.priority(self) -> (Int, Int) {
 }
 
 fn check_fit(asset: Asset, options: Options) fails Refusal {
+  largest_pitch = min(options.frame_allowance, options.ring_size - options.reserve)
   var bytes_left = asset.bytes.size
   for part in asset.parts {
     // Such a row could never be staged, and would hold up everything behind it.
     pitch = row_layout(part, options.alignments).pitch
-    if pitch > min(options.frame_allowance, options.ring_size) { fail :row_too_large(pitch) }
+    if pitch > largest_pitch { fail :row_too_large(pitch) }
 
     if part.size() > bytes_left { fail :wrong_size }
     bytes_left -= part.size()

@@ -4,8 +4,8 @@ import ./commands { BufferCopy, ImageCopy }
 
 const small = Alignments { row_pitch: 4, image_offset: 8, buffer_offset: 2 }
 
-fn streamer_of(ring_size: Size, frame_allowance: Size) -> Streamer {
-  Streamer.new(Options { ring_size, frame_allowance, alignments: small })
+fn streamer_of(ring_size: Size, frame_allowance: Size, reserve: Size = 0) -> Streamer {
+  Streamer.new(Options { ring_size, frame_allowance, reserve, alignments: small })
 }
 
 fn pattern(id: Int, size: Size) -> List<u8> { List.filled_by(size, at => u8((id * 37 + at) % 251)) }
@@ -118,14 +118,18 @@ test "an asset with too few or too many bytes is refused" {
 }
 
 test "a row that could never be staged is refused" {
-  var streamer = each(streamer_of(64, frame_allowance: 15), streamer_of(15, frame_allowance: 64))
+  var streamer = each(
+    streamer_of(64, frame_allowance: 15),
+    streamer_of(15, frame_allowance: 64),
+    streamer_of(64, frame_allowance: 64, reserve: 49),
+  )
   expect streamer.add(gray(1, 13, 1), :background) fails :row_too_large(16)
   streamer.add(gray(1, 12, 1), :background)
   expect streamer.staged(0) == [(1, 12)]
 }
 
 test "mip levels and a mesh reach a slow card through a ring that's smaller than they are" {
-  options = Options { ring_size: 3000, frame_allowance: 1100 }
+  options = Options { ring_size: 3000, frame_allowance: 1100, reserve: 500 }
   var streamer = Streamer.new(options), card = Card.new(options.ring_size)
   plain = Image { surface: Surface { texture: 1 }, format: rgba8, width: 70, height: 9 }
   compressed = Image { surface: Surface { texture: 2 }, format: bc1, width: 18, height: 18 }
@@ -193,4 +197,13 @@ test "an id is in use until its asset is announced" {
   expect streamer.add(blob(1, 2, buffer: 9), :background) fails :id_in_use
   expect streamer.ready(1) == [1]
   expect streamer.add(blob(1, 2, buffer: 9), :background) succeeds
+}
+
+test "while the card is stalled, the reserve is kept for assets whose deadline has come" {
+  var streamer = streamer_of(32, frame_allowance: 32, reserve: 8)
+  streamer.add(blob(1, 99), :background)
+  expect streamer.staged(0) == [(1, 24)]
+  streamer.add(blob(2, 8), :frame(2))
+  expect streamer.staged(1) == []
+  expect streamer.staged(each(2, 3)) == [(2, 8)]
 }

@@ -26,6 +26,7 @@ pub fn Upload.stage(
   edit batch: Batch,
   edit allowance: Size,
   alignments: Alignments,
+  keep_free: Size,
 ) -> Bool {
   while @asset.parts.get(@part_index) is some(part) {
     layout = row_layout(part, alignments)
@@ -39,7 +40,7 @@ pub fn Upload.stage(
     wanted = min(rows_left, allowance / layout.pitch)
     if wanted == 0 { return false }
     source = @asset.bytes.value[@position..][..wanted * layout.size]
-    placed = ring.put(source, layout, 0, batch.fence) else return false
+    placed = ring.put(source, layout, keep_free, batch.fence) else return false
     batch.commands.push(copy_command(part, @row, placed, layout.pitch))
     allowance -= placed.row_count * layout.pitch
     @row += placed.row_count
