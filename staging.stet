@@ -8,6 +8,7 @@ pub module
 import sorted { SortedMap }
 import ./assets { Asset }
 import ./commands { Alignments, Batch, Fence }
+import ./destinations { Destinations }
 import ./ring { Ring }
 import ./upload { Upload, row_layout }
 
@@ -26,13 +27,15 @@ pub data Options {
 // The frame that needs an asset, or `background` if none does yet.
 pub type Deadline = frame(Size) | background
 
-// Why an asset wasn't added.
-pub type Refusal = id_in_use | wrong_size | row_too_large(Size)
+// Why an asset wasn't added. `overlaps` has the id of an unannounced asset that goes to some of the
+// same bytes, which is the asset's own if two of its parts do.
+pub type Refusal = id_in_use | wrong_size | row_too_large(Size) | overlaps(Int)
 
 Refusal is Shown {
   fn text(self) -> Text {
     match self {
       :id_in_use => "an asset with this id is still on its way"
+      :overlaps(id) => "asset {id} is already on its way to the same place"
       :wrong_size => "the asset doesn't have exactly the bytes that its parts need"
       :row_too_large(pitch) => {
         "a padded row of {pitch} bytes is over frame_allowance, or ring_size less the reserve"
@@ -62,6 +65,7 @@ type InFlight { id: Int, fence: Fence }
 pub type Streamer {
   pub readonly options: Options,
   ring: Ring,
+  destinations: Destinations = Destinations.new(),
   jobs: Map<Int, Job> = Map(),
 
   // Each job's id is in one of these two: in `waiting` under its priority, or else in `in_flight`.
@@ -88,6 +92,7 @@ pub fn Streamer.add(edit self, take asset: Asset, deadline: Deadline) fails Refu
   id = asset.id
   if @jobs.has(id) { fail :id_in_use }
   check_fit(asset, @options)
+  @destinations.hold(asset.parts, id) catch taken { fail :overlaps(taken.owner) }
 
   job = Job { upload: Upload.new(asset), deadline, serial: @next_serial }
   @next_serial += 1
@@ -139,6 +144,7 @@ pub fn Streamer.collect(edit self, completed: Fence) -> List<Asset> fails Unknow
     decreases @in_flight.size
 
     job = @jobs.swap_remove(oldest.id) else panic("an id in flight has a job")
+    @destinations.release(job.upload.asset.parts)
     ready.push(job.upload.into_asset())
     @in_flight.pop_front()
   }

@@ -207,3 +207,51 @@ test "while the card is stalled, the reserve is kept for assets whose deadline h
   expect streamer.staged(1) == []
   expect streamer.staged(each(2, 3)) == [(2, 8)]
 }
+
+test "a surface takes one asset at a time, until that one is announced" {
+  var streamer = streamer_of(64, frame_allowance: 64)
+  streamer.add(gray(1, 2, 2), :background)
+  newer = Asset { ..gray(1, 4, 4), id: 2 }
+  expect streamer.add(newer, :frame(0)) fails :overlaps(1)
+  _ = streamer.stage(0)
+  expect streamer.add(newer, :frame(0)) fails :overlaps(1)
+  _ = streamer.ready(1)
+  expect streamer.add(newer, :frame(0)) succeeds
+}
+
+test "other levels and layers of the same texture are other places" {
+  var streamer = streamer_of(64, frame_allowance: 64)
+  streamer.add(gray(1, 2, 2), :background)
+  surface = each(Surface { texture: 1, level: 1 }, Surface { texture: 1, layer: 1 })
+  other = Asset.texture(2, pattern(2, 4), Image { ..gray_image(1, 2, 2), surface })
+  expect streamer.add(other, :background) succeeds
+}
+
+fn refusal_beside_10_to_20(buffer: Int, offset: Size, size: Size) -> Refusal? {
+  var streamer = streamer_of(64, frame_allowance: 64)
+  streamer.add(blob(1, 10, buffer: 5, offset: 10), :background)
+  streamer.add(blob(2, size, buffer, offset), :background) catch refusal { return refusal }
+  none
+}
+
+test refusal_beside_10_to_20 {
+  5, 0, 10  => none
+  5, 0, 11  => :overlaps(1)
+  5, 19, 1  => :overlaps(1)
+  5, 20, 1  => none
+  5, 0, 30  => :overlaps(1)
+  5, 15, 0  => none
+  4, 10, 10 => none
+  6, 10, 10 => none
+}
+
+test "an asset whose own parts overlap is refused, and holds nothing afterward" {
+  var streamer = streamer_of(64, frame_allowance: 64)
+  vertices = BufferRange { buffer: 1, size: 8 }
+  indices = BufferRange { buffer: 1, offset: 6, size: 4 }
+  expect streamer.add(
+    Asset.mesh(7, pattern(7, 12), vertices, indices),
+    :background,
+  ) fails :overlaps(7)
+  expect streamer.add(blob(1, 12), :background) succeeds
+}
