@@ -100,6 +100,16 @@ pub fn Streamer.add(edit self, take asset: Asset, deadline: Deadline) fails Refu
   @jobs[id] = job
 }
 
+// Changes an asset's deadline, as when background scenery comes into view. Rows that are already
+// staged stay so. Returns false if no asset with this id is on its way.
+pub fn Streamer.reschedule(edit self, id: Int, deadline: Deadline) -> Bool {
+  edit job = @jobs.get(id) else return false
+  was_waiting = @waiting.remove(job.priority()) is not none
+  job.deadline = deadline
+  if was_waiting { _ = @waiting.put(job.priority(), id) }
+  true
+}
+
 // Copies this frame's share of the waiting assets into the ring, earliest deadline first, and
 // returns the batch for the card, or none if nothing could be staged. Calls for the same frame
 // share one allowance, so add the assets that a frame needs before its first call.
@@ -150,6 +160,19 @@ pub fn Streamer.collect(edit self, completed: Fence) -> List<Asset> fails Unknow
   }
 
   ready
+}
+
+// The ids of the assets that are due by `frame` and haven't been announced, in the order that
+// they'll arrive. The engine can wait for them, or draw something else in their place.
+pub fn Streamer.missing(self, frame: Size) -> List<Int> {
+  var ids = List<Int>()
+  for staged in @in_flight {
+    job = @jobs.get(staged.id) else panic("an id in flight has a job")
+    if job.deadline.has_come(frame) { ids.push(staged.id) }
+  }
+
+  for entry in @waiting.iter().at_most((frame, Int.max_value())) { ids.push(entry.value) }
+  ids
 }
 
 fn Deadline.has_come(self, frame: Size) -> Bool { self is :frame(due) and due <= frame }

@@ -255,3 +255,31 @@ test "an asset whose own parts overlap is refused, and holds nothing afterward" 
   ) fails :overlaps(7)
   expect streamer.add(blob(1, 12), :background) succeeds
 }
+
+test "a rescheduled asset moves up the queue, and doesn't start again" {
+  var streamer = streamer_of(64, frame_allowance: 8)
+  streamer.add(blob(1, 12), :background)
+  expect streamer.staged(0) == [(1, 8)]
+  streamer.add(blob(2, 99), :frame(9))
+  expect streamer.reschedule(1, :frame(1))
+  expect streamer.staged(1) == [(1, 4), (2, 4)]
+  expect streamer.ready(2) == [1]
+  expect not streamer.reschedule(1, :background)
+}
+
+test "assets that are due are missing until they're announced" {
+  var streamer = streamer_of(64, frame_allowance: 8)
+  streamer.add(blob(1, 4), :background)
+  _ = streamer.stage(0)
+  streamer.add(blob(2, 12), :frame(1))
+  streamer.add(blob(3, 4), :frame(2))
+  _ = streamer.stage(1)
+  expect streamer.missing(0) == [] and streamer.missing(1) == [2]
+  expect streamer.reschedule(1, :frame(2))
+  expect streamer.missing(2) == [1, 2, 3]
+  expect streamer.staged(2) == [(2, 4), (3, 4)]
+  _ = streamer.ready(2)
+  expect streamer.missing(2) == [2, 3]
+  _ = streamer.ready(3)
+  expect streamer.missing(2) == []
+}
