@@ -56,11 +56,15 @@ UnknownFence is Shown {
   fn text(self) -> Text { "no batch has been given fence {@fence}" }
 }
 
+// The card may still write to a canceled asset's destinations until `fence` passes, so don't
+// destroy them before then.
+pub data Canceled { asset: Asset, fence: Fence }
+
 // An asset that hasn't been announced. `serial` counts the assets that were added before it.
 type Job { upload: Upload, deadline: Deadline, serial: Int }
 
 // An asset that's wholly staged, and waits for the card to reach `fence`.
-type InFlight { id: Int, fence: Fence }
+type InFlight { id: Int, serial: Int, fence: Fence }
 
 pub type Streamer {
   pub readonly options: Options,
@@ -69,6 +73,7 @@ pub type Streamer {
   jobs: Map<Int, Job> = Map(),
 
   // Each job's id is in one of these two: in `waiting` under its priority, or else in `in_flight`.
+  // A job that's canceled in flight leaves its entry behind until the fence passes.
   waiting: SortedMap<(Int, Int), Int> = SortedMap.new(),
   in_flight: Deque<InFlight> = Deque(),
   next_serial: Int = 0,
@@ -84,7 +89,7 @@ pub fn Streamer.new(options: Options) -> Streamer {
 // The ring's bytes, which the commands' offsets refer to.
 pub fn Streamer.memory(self) -> [u8] { @ring.memory }
 
-// Whether every asset that was added has been announced.
+// Whether every asset that was added has been announced or canceled.
 pub fn Streamer.is_idle(self) -> Bool { @jobs.is_empty() }
 
 // Queues an asset, and copies none of it yet. A refusal changes nothing.
@@ -110,6 +115,15 @@ pub fn Streamer.reschedule(edit self, id: Int, deadline: Deadline) -> Bool {
   true
 }
 
+// Drops an asset, which then is never announced. Its rows that are already staged keep their space
+// and are still copied. Returns none if no asset with this id is on its way.
+pub fn Streamer.cancel(edit self, id: Int) -> Canceled? {
+  job = try @jobs.get(id)
+  fence = job.upload.last_fence
+  _ = @waiting.remove(job.priority())
+  Canceled { asset: @remove_job(id), fence }
+}
+
 // Copies this frame's share of the waiting assets into the ring, earliest deadline first, and
 // returns the batch for the card, or none if nothing could be staged. Calls for the same frame
 // share one allowance, so add the assets that a frame needs before its first call.
@@ -132,7 +146,7 @@ pub fn Streamer.stage(edit self, frame: Size) -> Batch? fails FrameWentBack {
     // for.
     if not is_staged { break }
     _ = @waiting.pop_first()
-    @in_flight.push_back(InFlight { id, fence: batch.fence })
+    @in_flight.push_back(InFlight { id, serial: job.serial, fence: batch.fence })
   }
 
   // An asset with no bytes has no commands, but still needs a fence to be announced by.
@@ -153,9 +167,7 @@ pub fn Streamer.collect(edit self, completed: Fence) -> List<Asset> fails Unknow
   while @in_flight.first() is some(oldest) and oldest.fence <= completed {
     decreases @in_flight.size
 
-    job = @jobs.swap_remove(oldest.id) else panic("an id in flight has a job")
-    @destinations.release(job.upload.asset.parts)
-    ready.push(job.upload.into_asset())
+    if @job_of(oldest) is not none { ready.push(@remove_job(oldest.id)) }
     @in_flight.pop_front()
   }
 
@@ -167,12 +179,23 @@ pub fn Streamer.collect(edit self, completed: Fence) -> List<Asset> fails Unknow
 pub fn Streamer.missing(self, frame: Size) -> List<Int> {
   var ids = List<Int>()
   for staged in @in_flight {
-    job = @jobs.get(staged.id) else panic("an id in flight has a job")
-    if job.deadline.has_come(frame) { ids.push(staged.id) }
+    if @job_of(staged) is some(job) and job.deadline.has_come(frame) { ids.push(staged.id) }
   }
 
   for entry in @waiting.iter().at_most((frame, Int.max_value())) { ids.push(entry.value) }
   ids
+}
+
+// Returns none if the job was canceled, even if a newer one has its id.
+fn Streamer.job_of(self, staged: InFlight) -> read Job? {
+  job = try @jobs.get(staged.id)
+  if job.serial == staged.serial { job } else { none }
+}
+
+fn Streamer.remove_job(edit self, id: Int) -> Asset {
+  job = @jobs.swap_remove(id) else panic("the caller found this job")
+  @destinations.release(job.upload.asset.parts)
+  job.upload.into_asset()
 }
 
 fn Deadline.has_come(self, frame: Size) -> Bool { self is :frame(due) and due <= frame }

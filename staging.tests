@@ -283,3 +283,29 @@ test "assets that are due are missing until they're announced" {
   _ = streamer.ready(3)
   expect streamer.missing(2) == []
 }
+
+test "a canceled asset stops, but keeps its space until its fence passes" {
+  var streamer = streamer_of(8, frame_allowance: 8)
+  streamer.add(blob(1, 20), :background)
+  streamer.add(blob(2, 8), :background)
+  streamer.add(blob(3, 8), :background)
+  _ = streamer.stage(0)
+  expect streamer.cancel(1) == Canceled { asset: blob(1, 20), fence: 1 }
+  expect streamer.cancel(2) == Canceled { asset: blob(2, 8), fence: 0 }
+  expect streamer.cancel(1) is none
+  expect streamer.staged(1) == []
+  expect streamer.ready(1) == []
+  expect streamer.staged(2) == [(3, 8)]
+}
+
+test "a canceled asset's fence doesn't announce a new one with the same id and place" {
+  var streamer = streamer_of(64, frame_allowance: 8)
+  streamer.add(blob(1, 8), :frame(0))
+  _ = streamer.stage(0)
+  _ = streamer.cancel(1)
+  streamer.add(blob(1, 8), :frame(1))
+  expect streamer.missing(1) == [1]
+  _ = streamer.stage(1)
+  expect streamer.ready(1) == []
+  expect streamer.ready(2) == [1]
+}

@@ -1,7 +1,7 @@
 // One asset's way into the ring, part by part and row by row.
 
 import ./assets { Asset, BufferRange, Part }
-import ./commands { Alignments, Batch, BufferCopy, Command, ImageCopy }
+import ./commands { Alignments, Batch, BufferCopy, Command, Fence, ImageCopy }
 import ./ring { Placement, Ring, RowLayout }
 
 pub type Upload {
@@ -11,6 +11,9 @@ pub type Upload {
   part_index: Size = 0,
   row: Size = 0,
   position: Size = 0,
+
+  // The fence of the last batch that has any of the asset's bytes, or 0 if none has.
+  pub readonly last_fence: Fence = 0,
 }
 
 pub fn Upload.new(take asset: Asset) -> Upload { Upload { asset } }
@@ -43,6 +46,7 @@ pub fn Upload.stage(
     placed = ring.put(source, layout, keep_free, batch.fence) else return false
     batch.commands.push(copy_command(part, @row, placed, layout.pitch))
     allowance -= placed.row_count * layout.pitch
+    @last_fence = batch.fence
     @row += placed.row_count
     @position += placed.row_count * layout.size
   }
