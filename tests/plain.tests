@@ -1,0 +1,218 @@
+// A slow, plain streamer to compare the real one with. It keeps a fence for each byte of the ring,
+// places one row at a time, and calls none of the package's code.
+
+import ../assets { Asset, BufferRange, Part }
+import ../commands { Batch, BufferCopy, Command, Fence, ImageCopy }
+import ../staging { Canceled, Deadline, Options, Refusal }
+
+type Row { part: Part, index: Int, size: Int, pitch: Int, alignment: Int }
+
+// `ready_at` is set once no rows are left.
+type Job {
+  asset: Asset,
+  deadline: Deadline,
+  rows: List<Row>,
+  written_at: Fence = 0,
+  ready_at: Fence? = none,
+}
+
+pub type PlainStreamer {
+  options: Options,
+  holders: List<Fence?>,
+  head: Int = 0,
+
+  // In the order that they were added.
+  jobs: List<Job> = [],
+  staged_ids: List<Int> = [],
+  spent: Map<Int, Int> = Map(),
+  fence: Fence = 0,
+}
+
+pub fn PlainStreamer.new(options: Options) -> PlainStreamer {
+  PlainStreamer { options, holders: List.filled_by(options.ring_size, _ => none) }
+}
+
+// Returns every reason that there is to refuse the asset, and adds it if there's none.
+pub fn PlainStreamer.add(edit self, asset: Asset, deadline: Deadline) -> List<Refusal> {
+  rows = asset.parts.flat_map(part => @rows_of(part))
+  var reasons = List<Refusal>()
+  if @find(asset.id) is not none { reasons.push(:id_in_use) }
+  if rows.sum(row => row.size) != asset.bytes.size { reasons.push(:wrong_size) }
+  for row in rows {
+    if row.pitch > @options.frame_allowance or row.pitch + @options.reserve > @options.ring_size {
+      reasons.push(:row_too_large(row.pitch))
+    }
+  }
+
+  for index, part in asset.parts {
+    if asset.parts[..index].any(other => collide(part, other)) { reasons.push(:overlaps(asset.id)) }
+    for job in @jobs {
+      if job.asset.parts.any(other => collide(part, other)) {
+        reasons.push(:overlaps(job.asset.id))
+      }
+    }
+  }
+
+  if reasons.is_empty() { @jobs.push(Job { asset, deadline, rows }) }
+  reasons
+}
+
+pub fn PlainStreamer.reschedule(edit self, id: Int, deadline: Deadline) -> Bool {
+  index = @find(id) else return false
+  @jobs[index].deadline = deadline
+  true
+}
+
+pub fn PlainStreamer.cancel(edit self, id: Int) -> Canceled? {
+  job = @jobs.remove(try @find(id))
+  @staged_ids.retain(other => other != id)
+  Canceled { asset: job.asset, fence: job.written_at }
+}
+
+pub fn PlainStreamer.stage(edit self, frame: Int) -> Batch? {
+  var batch = Batch { fence: @fence + 1, commands: [] }
+  staged_before = @staged_ids.size
+  for index in @waiting() {
+    if not @stage_job(index, frame, edit batch) { break }
+    @jobs[index].ready_at = batch.fence
+    @staged_ids.push(@jobs[index].asset.id)
+  }
+
+  if batch.commands.is_empty() and @staged_ids.size == staged_before { return none }
+  @fence = batch.fence
+  batch
+}
+
+pub fn PlainStreamer.collect(edit self, completed: Fence) -> List<Asset> {
+  for edit holder in @holders {
+    if holder is some(fence) and fence <= completed { holder = none }
+  }
+
+  arrived = @staged_ids.filter(id => @job(id).ready_at is some(fence) and fence <= completed)
+  arrived.filter_map(id => @cancel(id)?.asset)
+}
+
+pub fn PlainStreamer.missing(self, frame: Int) -> List<Int> {
+  ids = @staged_ids + @waiting().map(index => @jobs[index].asset.id)
+  ids.filter(id => is_due(@job(id), frame))
+}
+
+// Whether an asset that's due by `frame` has rows that aren't staged.
+pub fn PlainStreamer.has_due_rows(self, frame: Int) -> Bool {
+  @jobs.any(job => is_due(job, frame) and not job.rows.is_empty())
+}
+
+fn PlainStreamer.stage_job(edit self, index: Int, frame: Int, edit batch: Batch) -> Bool {
+  keep_free = if is_due(@jobs[index], frame) { 0 } else { @options.reserve }
+  var has_command = false
+  while @jobs[index].rows.first() is some(row) {
+    if @spent.get_or_insert(frame, 0) + row.pitch > @options.frame_allowance { return false }
+    if @holders.all(holder => holder is none) { @head = 0 }
+
+    var offset = @head
+    if has_command and row.index > 0 and @fits(offset, row.pitch, keep_free) {
+      add_row(edit batch.commands[batch.commands.size - 1])
+    } else {
+      while offset % row.alignment != 0 { offset += 1 }
+      if not @fits(offset, row.pitch, keep_free) { offset = 0 }
+      if not @fits(offset, row.pitch, keep_free) { return false }
+      batch.commands.push(command_for(row, offset))
+      has_command = true
+    }
+
+    for at in offset..offset + row.pitch { @holders[at] = batch.fence }
+    @head = offset + row.pitch
+    @spent.get_or_insert(frame, 0) += row.pitch
+    @jobs[index].written_at = batch.fence
+    @jobs[index].rows.remove(0)
+  }
+
+  true
+}
+
+// Whether the ring is free all the way round from the head, through the row, and `keep_free` more.
+fn PlainStreamer.fits(self, offset: Int, pitch: Int, keep_free: Int) -> Bool {
+  size = @holders.size
+  skipped = if offset >= @head { offset - @head } else { size - @head + offset }
+  if offset + pitch > size or pitch + keep_free > size { return false }
+  for step in 0..skipped + pitch + keep_free {
+    if @holders[(@head + step) % size] is not none { return false }
+  }
+
+  true
+}
+
+// The positions of the jobs that aren't wholly staged, most urgent first.
+fn PlainStreamer.waiting(self) -> List<Int> {
+  indexes =
+    List.filled_by(@jobs.size, index => index).filter(index => @jobs[index].ready_at is none)
+  indexes.sorted_by(index => match @jobs[index].deadline {
+    :frame(frame) => (0, Int(frame))
+    :background => (1, 0)
+  })
+}
+
+fn PlainStreamer.rows_of(self, part: Part) -> List<Row> {
+  rules = @options.alignments
+  match part {
+    :image(image) => {
+      var size = 0, pitch = 0, count = 0
+      while size / image.format.block_size * image.format.block_width < image.width {
+        size += image.format.block_size
+      }
+
+      while pitch < size { pitch += rules.row_pitch }
+      while count * image.format.block_height < image.height { count += 1 }
+      List.filled_by(count, index => Row {
+        part,
+        index,
+        size,
+        pitch,
+        alignment: rules.image_offset,
+      })
+    }
+    :range(range) => List.filled_by(range.size, index => Row {
+      part,
+      index,
+      size: 1,
+      pitch: 1,
+      alignment: rules.buffer_offset,
+    })
+  }
+}
+
+fn PlainStreamer.find(self, id: Int) -> Int? { @jobs.find_where(job => job.asset.id == id) }
+
+fn PlainStreamer.job(self, id: Int) -> read Job { @jobs[@find(id) else panic("no such job")] }
+
+fn is_due(job: Job, frame: Int) -> Bool { job.deadline is :frame(due) and due <= frame }
+
+fn collide(a: Part, b: Part) -> Bool {
+  match (a, b) {
+    (:image(x), :image(y)) => x.surface == y.surface
+    (:range(x), :range(y)) =>
+      x.buffer == y.buffer and max(x.offset, y.offset) < min(x.offset + x.size, y.offset + y.size)
+    else => false
+  }
+}
+
+fn command_for(row: Row, ring_offset: Int) -> Command {
+  match row.part {
+    :image(image) => :copy_image(ImageCopy {
+      image,
+      first_row: row.index,
+      row_count: 1,
+      ring_offset,
+      row_pitch: row.pitch,
+    })
+    :range(whole) => {
+      range = BufferRange { buffer: whole.buffer, offset: whole.offset + row.index, size: 1 }
+      :copy_buffer(BufferCopy { range, ring_offset })
+    }
+  }
+}
+
+fn add_row(edit command: Command) {
+  if edit command is :copy_image(rows) { rows.row_count += 1 }
+  if edit command is :copy_buffer(bytes) { bytes.range.size += 1 }
+}

@@ -1,0 +1,200 @@
+// Plays random sessions on a streamer, a card and the plain streamer. Besides comparing the two
+// streamers, it checks the rules by what the card is given and ends up holding.
+
+import random { Rng }
+import ../assets { Asset, BufferRange, Format, Image, Part, Surface }
+import ../card { Card }
+import ../commands { Alignments, Batch, Command, Fence }
+import ../staging { Deadline, Options, Streamer }
+import ./plain { PlainStreamer }
+
+// What a command's part of the ring held when the card was given it.
+type Snapshot { fence: Fence, offset: Int, bytes: List<u8> }
+type Promise { asset: Asset, deadline: Deadline }
+
+type Session {
+  rng: Rng,
+  streamer: Streamer,
+  plain: PlainStreamer,
+  card: Card,
+  frame: Int = 0,
+  spent: Int = 0,
+  snapshots: List<Snapshot> = [],
+  promises: Map<Int, Promise> = Map(),
+  announced_count: Int = 0,
+}
+
+fn Session.new(seed: u32) -> Session {
+  var rng = random.new(seed)
+  ring_size = rng.between(1, 160)
+  options = Options {
+    ring_size,
+    frame_allowance: rng.between(1, 100),
+    reserve: rng.below(ring_size) / rng.between(1, 8),
+    alignments: Alignments {
+      row_pitch: 1 << rng.below(5),
+      image_offset: 1 << rng.below(6),
+      buffer_offset: 1 << rng.below(4),
+    },
+  }
+
+  card = Card.new(ring_size, options.alignments)
+  Session { rng, streamer: Streamer.new(options), plain: PlainStreamer.new(options), card }
+}
+
+// Few ids and places are used, so that they often collide.
+fn Session.step(edit self) {
+  id = @rng.below(8)
+  match @rng.below(12) {
+    0..=2 => @add(id)
+    3 => @reschedule(id)
+    4 => if @rng.chance(0.5) { @cancel(id) }
+    5 => @stage()
+    6 | 7 => {
+      @next_frame()
+      @stage()
+    }
+    8 | 9 => @card.run(@streamer.memory(), @rng.below(90))
+    10 => @collect(@card.completed)
+    else => @collect(Fence(@rng.between(0, Int(@card.completed))))
+  }
+
+  expect @streamer.missing(@frame) == @plain.missing(@frame)
+  expect @streamer.is_idle() == @promises.is_empty()
+
+  // Space is never reused before its fence has passed.
+  @snapshots.retain(snapshot => snapshot.fence > @card.completed)
+  for snapshot in @snapshots {
+    expect @streamer.memory()[snapshot.offset..][..snapshot.bytes.size] == snapshot.bytes[..]
+  }
+}
+
+fn Session.add(edit self, id: Int) {
+  parts = List.filled_by(@rng.below(4), _ => random_part(edit @rng))
+  size = parts.sum(part => part.size()) + if @rng.chance(0.05) { @rng.between(-1, 1) } else { 0 }
+  asset = Asset { id, bytes: Frozen.of(@rng.bytes(max(size, 0))), parts }
+  deadline = @random_deadline()
+  reasons = @plain.add(asset, deadline)
+  @streamer.add(asset, deadline) catch refusal {
+    expect reasons.has(refusal)
+    return
+  }
+
+  expect reasons == []
+  @card.create(parts)
+  @promises[id] = Promise { asset, deadline }
+}
+
+fn Session.reschedule(edit self, id: Int) {
+  deadline = @random_deadline()
+  expect @streamer.reschedule(id, deadline) == @plain.reschedule(id, deadline)
+  if edit @promises.get(id) is some(promise) { promise.deadline = deadline }
+}
+
+fn Session.cancel(edit self, id: Int) {
+  expect @streamer.cancel(id) == @plain.cancel(id)
+  @promises.swap_remove(id)
+}
+
+fn Session.next_frame(edit self) {
+  @frame += 1
+  @spent = 0
+}
+
+fn Session.stage(edit self) {
+  staged = @streamer.stage(@frame)
+  expect staged == @plain.stage(@frame)
+  batch = staged else return
+
+  // The card refuses a command that isn't aligned.
+  @card.submit(batch)
+  @spent += batch.size()
+  expect @spent <= @streamer.options.frame_allowance
+
+  // This frame's data comes first, and nothing else is sent while some of it is left behind.
+  are_due = batch.commands.map(command => @is_due(command))
+  expect are_due.reversed().is_sorted()
+  expect not are_due.has(false) or not @plain.has_due_rows(@frame)
+
+  for command in batch.commands {
+    offset = command.ring_offset()
+    bytes = copy @streamer.memory()[offset..][..command.size()]
+    @snapshots.push(Snapshot { fence: batch.fence, offset, bytes })
+  }
+}
+
+fn Session.collect(edit self, completed: Fence) {
+  ready = @streamer.collect(completed)
+  expect ready == @plain.collect(completed)
+  for asset in ready {
+    expect @promises.swap_remove(asset.id)?.asset == asset
+    expect @card.holds(asset)
+    @announced_count += 1
+  }
+}
+
+// With a card that keeps up, every frame makes progress until all the assets are announced.
+fn Session.finish(edit self) {
+  for _ in 0..@promises.values().sum(promise => promise.asset.bytes.size) + 2 {
+    if @promises.is_empty() { break }
+    @next_frame()
+    @stage()
+    @card.run(@streamer.memory(), Size.largest())
+    @collect(@card.completed)
+  }
+
+  expect @promises.is_empty() and @streamer.is_idle()
+}
+
+fn Session.is_due(self, command: Command) -> Bool {
+  owners =
+    @promises.values().filter(promise => promise.asset.parts.any(part => goes_to(command, part)))
+  [owner] = owners else panic("a command belongs to exactly one asset")
+  owner.deadline is :frame(due) and due <= @frame
+}
+
+fn goes_to(command: Command, part: Part) -> Bool {
+  match (command, part) {
+    (:copy_image(rows), :image(image)) => rows.image == image
+    (:copy_buffer(bytes), :range(range)) => bytes.range.buffer == range.buffer
+      and range.offset <= bytes.range.offset
+      and bytes.range.offset + bytes.range.size <= range.offset + range.size
+    else => false
+  }
+}
+
+fn Session.random_deadline(edit self) -> Deadline {
+  if @rng.chance(0.4) { :background } else { :frame(max(@frame + @rng.between(-2, 5), 0)) }
+}
+
+fn random_part(edit rng: Rng) -> Part {
+  if rng.chance(0.5) {
+    return :range(BufferRange { buffer: rng.below(3), offset: rng.below(120), size: rng.below(50) })
+  }
+
+  // A surface keeps its shape, as it would on a real card.
+  surface = Surface { texture: rng.below(12), level: rng.below(2), layer: rng.below(2) }
+  var shape = random.new(surface.texture * 4 + surface.level * 2 + surface.layer)
+  format = Format {
+    block_size: shape.between(1, 4),
+    block_width: shape.between(1, 4),
+    block_height: shape.between(1, 3),
+  }
+
+  :image(Image { surface, format, width: shape.between(1, 9), height: shape.between(1, 12) })
+}
+
+fn play(seed: u32, step_count: Int) -> Session {
+  var session = Session.new(seed)
+  for _ in 0..step_count { session.step() }
+  session.finish()
+  session
+}
+
+test "a random session keeps the rules, and agrees with the plain streamer" (seed: u32) {
+  expect play(seed, 200).streamer.is_idle()
+}
+
+test "long sessions keep the rules, and do get assets through" {
+  expect [u32(1), 2, 3, 4].sum(seed => play(seed, 3000).announced_count) > 400
+}
