@@ -10,7 +10,7 @@ import ./assets { Asset }
 import ./commands { Alignments, Batch, Fence }
 import ./destinations { Destinations }
 import ./ring { Ring }
-import ./upload { Upload, row_layout }
+import ./upload { Allowance, Upload, row_layout }
 
 pub data Options {
   ring_size: Size,
@@ -18,11 +18,15 @@ pub data Options {
   // The most bytes to stage in one frame, counting the rows' padding.
   frame_allowance: Size,
 
+  // The most commands to emit in one frame. Thousands of tiny assets fit in the allowance, but take
+  // far longer than their bytes suggest.
+  frame_commands: Size = Size.largest(),
+
   // Bytes of the ring that only an asset whose deadline has come may use. Without them, background
   // uploads to a slow card would fill the ring, and a frame's own data would have to wait.
   reserve: Size,
   alignments: Alignments = Alignments {},
-} where reserve < ring_size and frame_allowance >= 1
+} where reserve < ring_size and frame_allowance >= 1 and frame_commands >= 1
 
 // The frame that needs an asset, or `background` if none does yet.
 pub type Deadline = frame(Size) | background
@@ -79,11 +83,11 @@ pub type Streamer {
   next_serial: Int = 0,
   last_fence: Fence = 0,
   frame: Size = 0,
-  allowance_left: Size,
+  allowance_left: Allowance,
 }
 
 pub fn Streamer.new(options: Options) -> Streamer {
-  Streamer { options, ring: Ring.new(options.ring_size), allowance_left: options.frame_allowance }
+  Streamer { options, ring: Ring.new(options.ring_size), allowance_left: options.allowance() }
 }
 
 // The ring's bytes, which the commands' offsets refer to.
@@ -129,7 +133,7 @@ pub fn Streamer.cancel(edit self, id: Int) -> Canceled? {
 // share one allowance, so add the assets that a frame needs before its first call.
 pub fn Streamer.stage(edit self, frame: Size) -> Batch? fails FrameWentBack {
   if frame < @frame { fail FrameWentBack { frame, latest: @frame } }
-  if frame > @frame { @allowance_left = @options.frame_allowance }
+  if frame > @frame { @allowance_left = @options.allowance() }
   @frame = frame
 
   var batch = Batch { fence: @last_fence + 1, commands: [] }
@@ -196,6 +200,10 @@ fn Streamer.remove_job(edit self, id: Int) -> Asset {
   job = @jobs.swap_remove(id) else panic("the caller found this job")
   @destinations.release(job.upload.asset.parts)
   job.upload.into_asset()
+}
+
+fn Options.allowance(self) -> Allowance {
+  Allowance { bytes: @frame_allowance, commands: @frame_commands }
 }
 
 fn Deadline.has_come(self, frame: Size) -> Bool { self is :frame(due) and due <= frame }

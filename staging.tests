@@ -93,6 +93,15 @@ test "calls in one frame share its allowance, and none of it is carried over" {
   expect streamer.staged(50) == [(2, 10)]
 }
 
+test "a frame stops at its limit on commands, though bytes are left" {
+  var streamer =
+    Streamer.new(Options { ring_size: 64, frame_allowance: 64, frame_commands: 2, reserve: 0 })
+  for id in 1..=3 { streamer.add(blob(id, 4), :background) }
+  expect streamer.staged(0) == [(1, 4), (2, 4)]
+  expect streamer.staged(0) == []
+  expect streamer.staged(1) == [(3, 4)]
+}
+
 test "a fence that was never given out frees and announces nothing" {
   var streamer = streamer_of(8, frame_allowance: 8)
   streamer.add(blob(1, 8), :background)

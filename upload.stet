@@ -4,6 +4,9 @@ import ./assets { Asset, BufferRange, Part }
 import ./commands { Alignments, Batch, BufferCopy, Command, Fence, ImageCopy }
 import ./ring { Placement, Ring, RowLayout }
 
+// What a frame may still stage.
+pub data Allowance { bytes: Size, commands: Size }
+
 pub type Upload {
   pub readonly asset: Asset,
 
@@ -27,7 +30,7 @@ pub fn Upload.stage(
   edit self,
   edit ring: Ring,
   edit batch: Batch,
-  edit allowance: Size,
+  edit allowance: Allowance,
   alignments: Alignments,
   keep_free: Size,
 ) -> Bool {
@@ -40,12 +43,13 @@ pub fn Upload.stage(
       continue
     }
 
-    wanted = min(rows_left, allowance / layout.pitch)
-    if wanted == 0 { return false }
+    wanted = min(rows_left, allowance.bytes / layout.pitch)
+    if wanted == 0 or allowance.commands == 0 { return false }
     source = @asset.bytes.value[@position..][..wanted * layout.size]
     placed = ring.put(source, layout, keep_free, batch.fence) else return false
     batch.commands.push(copy_command(part, @row, placed, layout.pitch))
-    allowance -= placed.row_count * layout.pitch
+    allowance.bytes -= placed.row_count * layout.pitch
+    allowance.commands -= 1
     @last_fence = batch.fence
     @row += placed.row_count
     @position += placed.row_count * layout.size

@@ -7,7 +7,13 @@ import ../card { Card }
 import ../staging { Options, Streamer }
 
 const mib = 1 << 20
-const options = Options { ring_size: 64 * mib, frame_allowance: 8 * mib, reserve: 8 * mib }
+
+const options = Options {
+  ring_size: 64 * mib,
+  frame_allowance: 8 * mib,
+  frame_commands: 1000,
+  reserve: 8 * mib,
+}
 
 // This card is a little slower than the allowance, so the ring fills up and wraps.
 const bandwidth = 7 * mib

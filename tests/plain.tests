@@ -25,6 +25,7 @@ pub type PlainStreamer {
   jobs: List<Job> = [],
   staged_ids: List<Int> = [],
   spent: Map<Int, Int> = Map(),
+  command_counts: Map<Int, Int> = Map(),
   fence: Fence = 0,
 }
 
@@ -113,10 +114,12 @@ fn PlainStreamer.stage_job(edit self, index: Int, frame: Int, edit batch: Batch)
     if has_command and row.index > 0 and @fits(offset, row.pitch, keep_free) {
       add_row(edit batch.commands[batch.commands.size - 1])
     } else {
+      if @command_counts.get(frame) == @options.frame_commands { return false }
       while offset % row.alignment != 0 { offset += 1 }
       if not @fits(offset, row.pitch, keep_free) { offset = 0 }
       if not @fits(offset, row.pitch, keep_free) { return false }
       batch.commands.push(command_for(row, offset))
+      @command_counts.increment(frame)
       has_command = true
     }
 

@@ -36,6 +36,7 @@ fn Session.new(seed: u32) -> Session {
       image_offset: 1 << rng.below(6),
       buffer_offset: 1 << rng.below(4),
     },
+    frame_commands: if rng.chance(0.3) { rng.between(1, 4) } else { Size.largest() },
   }
 
   card = Card.new(ring_size, options.alignments)
