@@ -10,6 +10,7 @@ import ./assets { Asset }
 import ./commands { Alignments, Batch, Fence }
 import ./destinations { Destinations }
 import ./ring { Ring }
+import ./rules { bytes_in, holds_batch, is_aligned, keeps_what_was_held }
 import ./upload { Allowance, Upload, row_layout }
 
 pub data Options {
@@ -85,6 +86,16 @@ pub type Streamer {
   frame: Size = 0,
   allowance_left: Allowance,
 }
+  claim @allowance_left.bytes <= @options.frame_allowance
+  claim every pub method { @options == old @options }
+  // Only `collect` gives up space that the card may be reading.
+  claim every pub method except [collect] { keeps_what_was_held(@ring, old @ring) }
+  // Only `stage` touches the allowance or gives out fences.
+  claim every pub method except [stage] {
+    @frame == old @frame
+      and @allowance_left == old @allowance_left
+      and @last_fence == old @last_fence
+  }
 
 pub fn Streamer.new(options: Options) -> Streamer {
   Streamer { options, ring: Ring.new(options.ring_size), allowance_left: options.allowance() }
@@ -132,14 +143,40 @@ pub fn Streamer.cancel(edit self, id: Int) -> Canceled? {
 // returns the batch for the card, or none if nothing could be staged. Calls for the same frame
 // share one allowance, so add the assets that a frame needs before its first call.
 pub fn Streamer.stage(edit self, frame: Size) -> Batch? fails FrameWentBack {
+  claim fails == (frame < old @frame)
+  claim if fails { identical(self, old self) } else { @frame == frame }
+  claim if succeeds {
+    available = if frame > old @frame {
+      @options.frame_allowance
+    } else {
+      old @allowance_left.bytes
+    }
+
+    if result is some(staged) {
+      bytes_in(staged) + @allowance_left.bytes == available
+        and staged.fence == @last_fence
+        and @last_fence == old @last_fence + 1
+        and holds_batch(@ring, old @ring.spans.size, staged)
+        and every command in staged.commands { is_aligned(command, @options.alignments) }
+    } else {
+      @allowance_left.bytes == available and @last_fence == old @last_fence
+    }
+  }
+
   if frame < @frame { fail FrameWentBack { frame, latest: @frame } }
   if frame > @frame { @allowance_left = @options.allowance() }
   @frame = frame
 
   var batch = Batch { fence: @last_fence + 1, commands: [] }
+  spec allowed = @allowance_left.bytes
   in_flight_before = @in_flight.size
   while @waiting.first()?.value is some(id) {
     decreases @waiting.size
+    invariant keeps_what_was_held(@ring, old @ring)
+    invariant holds_batch(@ring, old @ring.spans.size, batch) and batch.fence == @last_fence + 1
+    invariant every command in batch.commands { is_aligned(command, @options.alignments) }
+    invariant bytes_in(batch) + @allowance_left.bytes == allowed
+    invariant @allowance_left.bytes <= allowed
 
     edit job = @jobs.get(id) else panic("a waiting id has a job")
     keep_free = if job.deadline.has_come(frame) { 0 } else { @options.reserve }
@@ -162,6 +199,11 @@ pub fn Streamer.stage(edit self, frame: Size) -> Batch? fails FrameWentBack {
 // Takes the last fence that the card has reported. It frees the space of the batches up to that
 // one, and returns the assets that are now ready to use, in the order that they arrived.
 pub fn Streamer.collect(edit self, completed: Fence) -> List<Asset> fails UnknownFence {
+  claim fails == (completed < 0 or completed > old @last_fence)
+  claim if fails { identical(self, old self) }
+  claim @ring.memory == old @ring.memory
+  claim every span in old @ring.spans { span.fence <= completed or @ring.spans.has(span) }
+
   // A card that has crashed may report a huge number. Believing it would announce assets that never
   // arrived.
   if not 0 <= completed <= @last_fence { fail UnknownFence { fence: completed } }

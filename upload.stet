@@ -3,6 +3,7 @@
 import ./assets { Asset, BufferRange, Part }
 import ./commands { Alignments, Batch, BufferCopy, Command, Fence, ImageCopy }
 import ./ring { Placement, Ring, RowLayout }
+import ./rules { bytes_in, holds_batch, is_aligned, keeps_what_was_held }
 
 // What a frame may still stage.
 pub data Allowance { bytes: Size, commands: Size }
@@ -34,7 +35,21 @@ pub fn Upload.stage(
   alignments: Alignments,
   keep_free: Size,
 ) -> Bool {
+  spec first = old ring.spans.size - old batch.commands.size
+  proved require holds_batch(ring, first, batch)
+  proved require every command in batch.commands { is_aligned(command, alignments) }
+
+  claim keeps_what_was_held(ring, old ring)
+  claim holds_batch(ring, first, batch) and batch.fence == old batch.fence
+  claim every command in batch.commands { is_aligned(command, alignments) }
+  claim bytes_in(batch) + allowance.bytes == bytes_in(old batch) + old allowance.bytes
+
   while @asset.parts.get(@part_index) is some(part) {
+    invariant keeps_what_was_held(ring, old ring)
+    invariant holds_batch(ring, first, batch) and batch.fence == old batch.fence
+    invariant every command in batch.commands { is_aligned(command, alignments) }
+    invariant bytes_in(batch) + allowance.bytes == bytes_in(old batch) + old allowance.bytes
+
     layout = row_layout(part, alignments)
     rows_left = row_count(part) - @row
     if rows_left == 0 {
