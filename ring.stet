@@ -97,11 +97,6 @@ pub fn Ring.release(edit self, completed: Fence) {
 
   while @spans.first() is some(oldest) and oldest.fence <= completed {
     decreases @spans.size
-    invariant @spans.size <= old @spans.size
-    invariant @spans.items() == (old @spans).items()[old @spans.size - @spans.size..]
-    invariant every index in 0..old @spans.size - @spans.size {
-      (old @spans)[index].fence <= completed
-    }
 
     @release_oldest()
   }

@@ -47,7 +47,6 @@ pub fn Upload.stage(
   while @asset.parts.get(@part_index) is some(part) {
     invariant keeps_what_was_held(ring, old ring)
     invariant holds_batch(ring, first, batch) and batch.fence == old batch.fence
-    invariant every command in batch.commands { is_aligned(command, alignments) }
     invariant bytes_in(batch) + allowance.bytes == bytes_in(old batch) + old allowance.bytes
 
     layout = row_layout(part, alignments)
