@@ -1,7 +1,8 @@
 // Streams textures and meshes to a graphics card through one staging ring.
 //
-// Add assets at any time. In each frame, give the card the batch that `stage` returns, and pass the
-// last fence that the card has reported to `collect`, which announces the assets that are ready.
+// Add assets at any time. In each frame, give the card the batches that `stage` returns until it
+// has no more, and pass the last fence that the card has reported to `collect`, which announces the
+// assets that are ready.
 
 pub module
 
@@ -139,9 +140,10 @@ pub fn Streamer.cancel(edit self, id: Int) -> Canceled? {
   Canceled { asset: @remove_job(id), fence }
 }
 
-// Copies this frame's share of the waiting assets into the ring, earliest deadline first, and
-// returns the batch for the card, or none if nothing could be staged. Calls for the same frame
-// share one allowance, so add the assets that a frame needs before its first call.
+// Copies waiting assets into the ring, earliest deadline first, and returns their batch for the
+// card. Call it until it returns none, since assets that are due get a batch of their own. Calls
+// for the same frame share one allowance, so add the assets that a frame needs before its first
+// call.
 pub fn Streamer.stage(edit self, frame: Size) -> Batch? fails FrameWentBack {
   claim fails == (frame < old @frame)
   claim if fails { identical(self, old self) } else { @frame == frame }
@@ -170,6 +172,7 @@ pub fn Streamer.stage(edit self, frame: Size) -> Batch? fails FrameWentBack {
   var batch = Batch { fence: @last_fence + 1, commands: [] }
   spec allowed = @allowance_left.bytes
   in_flight_before = @in_flight.size
+  var has_due_asset = false
   while @waiting.first()?.value is some(id) {
     decreases @waiting.size
     invariant keeps_what_was_held(@ring, old @ring)
@@ -179,7 +182,13 @@ pub fn Streamer.stage(edit self, frame: Size) -> Batch? fails FrameWentBack {
     invariant @allowance_left.bytes <= allowed
 
     edit job = @jobs.get(id) else panic("a waiting id has a job")
-    keep_free = if job.deadline.has_come(frame) { 0 } else { @options.reserve }
+    is_due = job.deadline.has_come(frame)
+
+    // If they shared a fence, what's due wouldn't be announced until the rest had arrived too.
+    if has_due_asset and not is_due { break }
+    has_due_asset = is_due
+
+    keep_free = if is_due { 0 } else { @options.reserve }
     is_staged =
       job.upload.stage(edit @ring, edit batch, edit @allowance_left, @options.alignments, keep_free)
 

@@ -1,6 +1,6 @@
 import ./assets { BufferRange, Image, Surface, bc1, r8, rgba8 }
 import ./card { Card }
-import ./commands { BufferCopy, ImageCopy }
+import ./commands { BufferCopy, Command, ImageCopy }
 
 const small = Alignments { row_pitch: 4, image_offset: 8, buffer_offset: 2 }
 
@@ -24,10 +24,11 @@ fn blob(id: Int, size: Size, buffer: Int? = none, offset: Size = 0) -> Asset {
   Asset { id, bytes: Frozen.of(pattern(id, size)), parts: [:range(range)] }
 }
 
-// The texture or buffer that each command of this frame's batch goes to, and the command's size.
+// The texture or buffer that each command of this frame's batches goes to, and the command's size.
 fn Streamer.staged(edit self, frame: Size) -> List<(Int, Int)> {
-  batch = @stage(frame) else return []
-  batch.commands.map(command => match command {
+  var commands = List<Command>()
+  while @stage(frame) is some(batch) { commands.extend(batch.commands) }
+  commands.map(command => match command {
     :copy_image(rows) => (rows.image.surface.texture, command.size())
     :copy_buffer(bytes) => (bytes.range.buffer, command.size())
   })
@@ -157,7 +158,7 @@ test "mip levels and a mesh reach a slow card through a ring that's smaller than
 
   var announced = List<Int>()
   for frame in 0..30 {
-    if streamer.stage(frame) is some(batch) { card.submit(batch) }
+    while streamer.stage(frame) is some(batch) { card.submit(batch) }
     card.run(streamer.memory(), 700)
     for asset in streamer.collect(card.completed) {
       expect card.holds(asset)
@@ -186,6 +187,16 @@ test "data for this frame interrupts a background image, which then carries on" 
   expect streamer.staged(1) == [(2, 8), (1, 4)]
   expect streamer.ready(2) == [2]
   expect streamer.staged(2) == [(1, 8)]
+}
+
+test "data for this frame is announced without waiting for the background that's staged with it" {
+  var streamer = streamer_of(64, frame_allowance: 64), card = Card.new(64, small)
+  card.create(blob(1, 40).parts + blob(2, 4).parts)
+  streamer.add(blob(1, 40), each(Deadline.background, :frame(1)))
+  streamer.add(blob(2, 4), :frame(0))
+  while streamer.stage(0) is some(batch) { card.submit(batch) }
+  card.run(streamer.memory(), 4)
+  expect streamer.collect(card.completed) == [blob(2, 4)]
 }
 
 test "the background doesn't take room that an urgent row is waiting for" {

@@ -4,6 +4,7 @@
 import random
 import ../assets { Asset, BufferRange, Image, Surface, bc7, rgba8 }
 import ../card { Card }
+import ../commands { Batch }
 import ../staging { Options, Streamer }
 
 const mib = 1 << 20
@@ -58,12 +59,13 @@ fn stream(name: Str, scenery: [Asset]) {
   while not streamer.is_idle() {
     frame_start = Clock.monotonic()
     ready = streamer.collect(card.completed)
-    staged = streamer.stage(frame_times.size)
+    var batches = List<Batch>()
+    while streamer.stage(frame_times.size) is some(batch) { batches.push(batch) }
     frame_times.push(Clock.monotonic() - frame_start)
 
     if not ready.all(asset => card.holds(asset)) { panic("an asset was announced too soon") }
     announced += ready.size
-    if staged is some(batch) { card.submit(batch) }
+    for batch in batches { card.submit(batch) }
     card.run(streamer.memory(), bandwidth)
   }
 

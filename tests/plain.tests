@@ -73,7 +73,9 @@ pub fn PlainStreamer.cancel(edit self, id: Int) -> Canceled? {
 pub fn PlainStreamer.stage(edit self, frame: Int) -> Batch? {
   var batch = Batch { fence: @fence + 1, commands: [] }
   staged_before = @staged_ids.size
-  for index in @waiting() {
+  waiting = @waiting()
+  due = waiting.filter(index => is_due(@jobs[index], frame))
+  for index in if due.is_empty() { waiting } else { due } {
     if not @stage_job(index, frame, edit batch) { break }
     @jobs[index].ready_at = batch.fence
     @staged_ids.push(@jobs[index].asset.id)

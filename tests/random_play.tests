@@ -112,10 +112,9 @@ fn Session.stage(edit self) {
   @spent += batch.size()
   expect @spent <= @streamer.options.frame_allowance
 
-  // This frame's data comes first, and nothing else is sent while some of it is left behind.
+  // Background rows don't share a fence with this frame's data, or go while any of that is left.
   are_due = batch.commands.map(command => @is_due(command))
-  expect are_due.reversed().is_sorted()
-  expect not are_due.has(false) or not @plain.has_due_rows(@frame)
+  expect not are_due.has(false) or (not are_due.has(true) and not @plain.has_due_rows(@frame))
 
   for command in batch.commands {
     offset = command.ring_offset()
