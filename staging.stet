@@ -35,13 +35,14 @@ pub type Deadline = frame(Size) | background
 
 // Why an asset wasn't added. `overlaps` has the id of an unannounced asset that goes to some of the
 // same bytes, which is the asset's own if two of its parts do.
-pub type Refusal = id_in_use | wrong_size | row_too_large(Size) | overlaps(Int)
+pub type Refusal = id_in_use | wrong_size | row_too_large(Size) | offset_too_large | overlaps(Int)
 
 Refusal is Shown {
   fn text(self) -> Text {
     match self {
       :id_in_use => "an asset with this id is still on its way"
       :overlaps(id) => "asset {id} is already on its way to the same place"
+      :offset_too_large => "a buffer range ends past the largest offset that a command can have"
       :wrong_size => "the asset doesn't have exactly the bytes that its parts need"
       :row_too_large(pitch) => {
         "a padded row of {pitch} bytes is over frame_allowance, or ring_size less the reserve"
@@ -274,6 +275,10 @@ fn check_fit(asset: Asset, options: Options) fails Refusal {
     // Such a row could never be staged, and would hold up everything behind it.
     pitch = row_layout(part, options.alignments).pitch
     if pitch > largest_pitch { fail :row_too_large(pitch) }
+
+    if part is :range(range) and range.offset + range.size > Size.largest() {
+      fail :offset_too_large
+    }
 
     if part.size() > bytes_left { fail :wrong_size }
     bytes_left -= part.size()

@@ -1,4 +1,4 @@
-import ./assets { BufferRange, Image, Surface, bc1, r8, rgba8 }
+import ./assets { BufferRange, Format, Image, Surface, bc1, r8, rgba8 }
 import ./card { Card }
 import ./commands { BufferCopy, Command, ImageCopy }
 
@@ -328,4 +328,31 @@ test "a canceled asset's fence doesn't announce a new one with the same id and p
   _ = streamer.stage(1)
   expect streamer.ready(1) == []
   expect streamer.ready(2) == [1]
+}
+
+test "a refusal names the options that limit a row" {
+  expect "{Refusal.row_too_large(512)}"
+    == "a padded row of 512 bytes is over frame_allowance, or ring_size less the reserve"
+}
+
+test "the largest image, offset and frame don't overflow" {
+  var streamer = streamer_of(64, frame_allowance: Size.largest())
+  huge = Image { ..gray_image(1, 1 << 24, 1 << 24), format: Format { block_size: 255 } }
+  expect streamer.add(Asset.texture(1, [], huge), :background) fails :row_too_large(0xff00_0000)
+  expect streamer.add(
+    Asset.texture(1, [], Image { ..huge, width: 1, format: r8 }),
+    :background,
+  ) fails :wrong_size
+  streamer.add(blob(2, 100, offset: Size.largest() - 100), :frame(Size.largest()))
+  expect streamer.staged(Size.largest()) == [(2, 64)]
+  _ = streamer.ready(1)
+  expect streamer.staged(Size.largest()) == [(2, 36)]
+}
+
+test "a range can't end past the largest offset" {
+  var streamer = streamer_of(64, frame_allowance: 64)
+  expect streamer.add(
+    blob(2, 100, offset: Size.largest() - each(0, 99)),
+    :background,
+  ) fails :offset_too_large
 }
