@@ -45,6 +45,7 @@ pub fn Upload.stage(
   claim bytes_in(batch) + allowance.bytes == bytes_in(old batch) + old allowance.bytes
 
   while @asset.parts.get(@part_index) is some(part) {
+    decreases (@asset.parts.size - @part_index, allowance.commands)
     invariant keeps_what_was_held(ring, old ring)
     invariant holds_batch(ring, first, batch) and batch.fence == old batch.fence
     invariant bytes_in(batch) + allowance.bytes == bytes_in(old batch) + old allowance.bytes
