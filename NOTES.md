@@ -2,7 +2,10 @@
 
 ## Open questions about the spec
 - **May data for the current frame go over the allowance?** Here it may not, since the allowance is
-  what keeps a frame from stuttering. An asset that doesn't fit is late.
+  what keeps a frame from stuttering. An asset that doesn't fit is late, and `missing` lists it.
+- **How far ahead of the background does it go?** Ahead of every row that isn't staged yet, and under
+  a fence of its own. It can't overtake batches that the card already has, since the card runs them
+  in order. `reserve` keeps those from filling the ring.
 - **What if two uploads go to the same place?** Deadlines could reorder them, and leave a mixture of
   both on the card. Here the second is refused until the first has been announced or canceled.
 
@@ -13,3 +16,21 @@
 4. No frame stages more than its allowance.
 5. Every copy command has whole rows, and is aligned as the card requires.
 6. Every asset that was accepted is announced exactly once, unless it's canceled or the card stops.
+
+## Other rules
+- An asset is due once the frame being staged has reached its deadline. Until then it counts as
+  background, though it still goes ahead of assets with no deadline.
+- Overdue assets go before those that are due now. Equal deadlines go in the order that the assets
+  were added, even after `reschedule`. A steady supply of deadlines can hold the background up forever.
+- If the most urgent row doesn't fit, staging stops there, even if a less urgent one would fit.
+- An asset that's added after its frame's allowance is spent waits for the next frame. Allowance
+  that's unused isn't carried over, and gaps between commands don't count against it.
+- A frame's number may repeat or skip ahead, but `stage` fails if it goes back.
+- An image is uploaded whole, and its rows are never split. A padded row that's larger than
+  `frame_allowance`, or than `ring_size` less `reserve`, is refused. A buffer may be split at any byte.
+- The bytes in a row's padding are arbitrary.
+- An asset's id and destinations are taken until it's announced or canceled. Announcing or canceling
+  it hands the asset back, so the caller chooses when its memory is freed.
+- An asset with no bytes is announced like any other, if need be by a batch with no commands.
+- Fences count up from 1. Passing `collect` an older fence than before does nothing.
+- Canceling doesn't undo the rows that were staged, so the destination may be left partly written.

@@ -231,7 +231,7 @@ pub fn Streamer.collect(edit self, completed: Fence) -> List<Asset> fails Unknow
 }
 
 // The ids of the assets that are due by `frame` and haven't been announced, in the order that
-// they'll arrive. The engine can wait for them, or draw something else in their place.
+// they'll arrive, so that the engine can draw something else in their place.
 pub fn Streamer.missing(self, frame: Size) -> List<Int> {
   var ids = List<Int>()
   for staged in @in_flight {
