@@ -1,0 +1,6 @@
+#!/bin/sh
+# Plays the open-world load through the optimized code. It panics if an asset isn't on the card when
+# it's announced. The digest covers every command and answer, and was taken before any tuning.
+set -e
+stet build bench/open_world.stet -o tmp/open_world
+test "$(tmp/open_world check)" = "1021967 assets and 13402 MiB arrived, with digest 8245637476872528847"
