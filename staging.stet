@@ -12,6 +12,7 @@ import ./commands { Alignments, Batch, Fence }
 import ./destinations { Destinations }
 import ./ring { Ring }
 import ./rules { bytes_in, holds_batch, is_aligned, keeps_what_was_held }
+import ./slab { Slab, Slot, hash_of }
 import ./upload { Allowance, Upload, row_layout }
 
 pub data Options {
@@ -77,11 +78,11 @@ pub type Streamer {
   pub readonly options: Options,
   ring: Ring,
   destinations: Destinations = Destinations.new(),
-  jobs: Map<Int, Job> = Map(),
+  jobs: Slab<Job> = Slab.new(),
 
-  // Each job's id is in one of these two: in `waiting` under its priority, or else in `in_flight`.
+  // Each job is in one of these two: in `waiting` under its priority, or else in `in_flight`.
   // A job that's canceled in flight leaves its entry behind until the fence passes.
-  waiting: SortedMap<(Int, Int), Int> = SortedMap.new(),
+  waiting: SortedMap<(Int, Int), Slot> = SortedMap.new(),
   in_flight: Deque<InFlight> = Deque(),
   next_serial: Int = 0,
   last_fence: Fence = 0,
@@ -107,38 +108,40 @@ pub fn Streamer.new(options: Options) -> Streamer {
 pub fn Streamer.memory(self) -> [u8] { @ring.memory }
 
 // Whether every asset that was added has been announced or canceled.
-pub fn Streamer.is_idle(self) -> Bool { @jobs.is_empty() }
+pub fn Streamer.is_idle(self) -> Bool { @jobs.size() == 0 }
 
 // Queues an asset, and copies none of it yet. A refusal changes nothing.
 pub fn Streamer.add(edit self, take asset: Asset, deadline: Deadline) fails Refusal {
   id = asset.id
-  if @jobs.has(id) { fail :id_in_use }
+  if @slot_of(id) is not none { fail :id_in_use }
   check_fit(asset, @options)
   @destinations.hold(asset.parts, id) catch taken { fail :overlaps(taken.owner) }
 
   job = Job { upload: Upload.new(asset), deadline, serial: @next_serial }
   @next_serial += 1
-  _ = @waiting.put(job.priority(), id)
-  @jobs[id] = job
+  priority = job.priority()
+  _ = @waiting.put(priority, @jobs.add(hash_of(id), job))
 }
 
 // Changes an asset's deadline, as when background scenery comes into view. Rows that are already
 // staged stay so. Returns false if no asset with this id is on its way.
 pub fn Streamer.reschedule(edit self, id: Int, deadline: Deadline) -> Bool {
-  edit job = @jobs.get(id) else return false
+  slot = @slot_of(id) else return false
+  edit job = @jobs.at(slot)
   was_waiting = @waiting.remove(job.priority()) is not none
   job.deadline = deadline
-  if was_waiting { _ = @waiting.put(job.priority(), id) }
+  if was_waiting { _ = @waiting.put(job.priority(), slot) }
   true
 }
 
 // Drops an asset, which then is never announced. Its rows that are already staged keep their space
 // and are still copied. Returns none if no asset with this id is on its way.
 pub fn Streamer.cancel(edit self, id: Int) -> Canceled? {
-  job = try @jobs.get(id)
+  slot = try @slot_of(id)
+  job = @jobs.at(slot)
   fence = job.upload.last_fence
   _ = @waiting.remove(job.priority())
-  Canceled { asset: @remove_job(id), fence }
+  Canceled { asset: @remove_job(slot), fence }
 }
 
 // Copies waiting assets into the ring, earliest deadline first, and returns their batch for the
@@ -174,7 +177,7 @@ pub fn Streamer.stage(edit self, frame: Size) -> Batch? fails FrameWentBack {
   spec allowed = @allowance_left.bytes
   in_flight_before = @in_flight.size
   var has_due_asset = false
-  while @waiting.first()?.value is some(id) {
+  while @waiting.first()?.value is some(slot) {
     decreases @waiting.size
     invariant keeps_what_was_held(@ring, old @ring)
     invariant holds_batch(@ring, old @ring.spans.size, batch) and batch.fence == @last_fence + 1
@@ -182,7 +185,7 @@ pub fn Streamer.stage(edit self, frame: Size) -> Batch? fails FrameWentBack {
     invariant bytes_in(batch) + @allowance_left.bytes == allowed
     invariant @allowance_left.bytes <= allowed
 
-    edit job = @jobs.get(id) else panic("a waiting id has a job")
+    edit job = @jobs.at(slot)
     is_due = job.deadline.has_come(frame)
 
     // If they shared a fence, what's due wouldn't be announced until the rest had arrived too.
@@ -197,7 +200,11 @@ pub fn Streamer.stage(edit self, frame: Size) -> Batch? fails FrameWentBack {
     // for.
     if not is_staged { break }
     _ = @waiting.pop_first()
-    @in_flight.push_back(InFlight { id, serial: job.serial, fence: batch.fence })
+    @in_flight.push_back(InFlight {
+      id: job.upload.asset.id,
+      serial: job.serial,
+      fence: batch.fence,
+    })
   }
 
   // An asset with no bytes has no commands, but still needs a fence to be announced by.
@@ -223,7 +230,7 @@ pub fn Streamer.collect(edit self, completed: Fence) -> List<Asset> fails Unknow
   while @in_flight.first() is some(oldest) and oldest.fence <= completed {
     decreases @in_flight.size
 
-    if @job_of(oldest) is not none { ready.push(@remove_job(oldest.id)) }
+    if @slot_in_flight(oldest) is some(slot) { ready.push(@remove_job(slot)) }
     @in_flight.pop_front()
   }
 
@@ -235,21 +242,30 @@ pub fn Streamer.collect(edit self, completed: Fence) -> List<Asset> fails Unknow
 pub fn Streamer.missing(self, frame: Size) -> List<Int> {
   var ids = List<Int>()
   for staged in @in_flight {
-    if @job_of(staged) is some(job) and job.deadline.has_come(frame) { ids.push(staged.id) }
+    if @slot_in_flight(staged) is some(slot) and @jobs.at(slot).deadline.has_come(frame) {
+      ids.push(staged.id)
+    }
   }
 
-  for entry in @waiting.iter().at_most((frame, Int.max_value())) { ids.push(entry.value) }
+  for entry in @waiting.iter().at_most((frame, Int.max_value())) {
+    ids.push(@jobs.at(entry.value).upload.asset.id)
+  }
+
   ids
 }
 
-// Returns none if the job was canceled, even if a newer one has its id.
-fn Streamer.job_of(self, staged: InFlight) -> read Job? {
-  job = try @jobs.get(staged.id)
-  if job.serial == staged.serial { job } else { none }
+inline fn Streamer.slot_of(self, id: Int) -> Slot? {
+  @jobs.find(hash_of(id), job => job.upload.asset.id == id)
 }
 
-fn Streamer.remove_job(edit self, id: Int) -> Asset {
-  job = @jobs.swap_remove(id) else panic("the caller found this job")
+// Returns none if the job was canceled, even if a newer one has its id.
+fn Streamer.slot_in_flight(self, staged: InFlight) -> Slot? {
+  slot = try @slot_of(staged.id)
+  if @jobs.at(slot).serial == staged.serial { slot } else { none }
+}
+
+fn Streamer.remove_job(edit self, slot: Slot) -> Asset {
+  job = @jobs.remove(hash_of(@jobs.at(slot).upload.asset.id), slot)
   @destinations.release(job.upload.asset.parts)
   job.upload.into_asset()
 }

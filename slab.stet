@@ -1,0 +1,103 @@
+// Items that each keep one numbered slot until they're removed, and can also be found by a key.
+// Other structures refer to an item by its slot, which is small and needs no lookup.
+
+pub type Slot = u32
+
+// The hash of a key. It's never 0.
+pub type Hash = distinct u32
+
+// A hash of 0 marks an entry that's unused.
+data Entry { hash: u32 = 0, slot: Slot = 0 }
+
+pub type Slab<T: Owned> {
+  items: List<T?> = [],
+  vacant: List<Slot> = [],
+
+  // A hash table with linear probing. Its size is a power of two, and it's at most half full.
+  entries: List<Entry> = [],
+}
+
+pub fn hash_of(key: Int) -> Hash {
+  spread = u64.wrap(key) *% 0x9e37_79b9_7f4a_7c15
+  Hash(u32(((spread ^ (spread >> 32)) *% 0xd6e8_feb8_6659_fd93) >> 32) | 1)
+}
+
+pub fn Slab.new() -> Slab<T> { Slab {} }
+
+pub fn Slab.size(self) -> Int { @items.size - @vacant.size }
+
+pub inline fn Slab.at(self, slot: Slot) -> edit T {
+  @items[slot] else panic("a slot is only used until its item is removed")
+}
+
+// Returns the slot of the item with this hash that `has_key` accepts.
+pub inline fn Slab.find(self, hash: Hash, has_key: fn(T) -> Bool) -> Slot? {
+  var position = @home_of(u32(hash))
+  while @entries.get(position) is some(entry) and entry.hash != 0 {
+    if entry.hash == u32(hash) and has_key(@at(entry.slot)) { return entry.slot }
+    position = @after(position)
+  }
+
+  none
+}
+
+// No other item may have the same key.
+pub inline fn Slab.add(edit self, hash: Hash, take item: T) -> Slot {
+  slot = @vacant.pop() else @new_slot()
+  @items[slot] = item
+  @enter(Entry { hash: u32(hash), slot })
+  slot
+}
+
+// `hash` has to be the one that the item was added with.
+pub inline fn Slab.remove(edit self, hash: Hash, slot: Slot) -> T {
+  var gap = @home_of(u32(hash))
+  while @entries[gap] != Entry { hash: u32(hash), slot } {
+    if @entries[gap].hash == 0 {
+      panic("an item is removed by the hash that it was added with")
+    }
+
+    gap = @after(gap)
+  }
+
+  // Later entries move back, if the gap would cut them off from where a search for them starts.
+  mask = @entries.size - 1
+  var position = @after(gap)
+  while @entries[position].hash != 0 {
+    if (position - @home_of(@entries[position].hash)) & mask >= (position - gap) & mask {
+      @entries[gap] = @entries[position]
+      gap = position
+    }
+
+    position = @after(position)
+  }
+
+  @entries[gap] = Entry {}
+  @vacant.push(slot)
+  @items[slot].take() else panic("a slot in the table has an item")
+}
+
+inline fn Slab.new_slot(edit self) -> Slot {
+  if @items.size * 2 >= @entries.size { @grow_table() }
+  @items.push(none)
+  Slot(@items.size - 1)
+}
+
+fn Slab.grow_table(edit self) {
+  smaller = replace(edit @entries, List.filled(max(@entries.size * 2, 4), Entry {}))
+  for entry in smaller {
+    if entry.hash != 0 { @enter(entry) }
+  }
+}
+
+inline fn Slab.enter(edit self, entry: Entry) {
+  var position = @home_of(entry.hash)
+  while @entries[position].hash != 0 { position = @after(position) }
+  @entries[position] = entry
+}
+
+inline fn Slab.home_of(self, hash: u32) -> Int {
+  Int((u64(hash) << 32).mul_high(u64(@entries.size)))
+}
+
+inline fn Slab.after(self, position: Int) -> Int { (position + 1) & (@entries.size - 1) }

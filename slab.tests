@@ -1,0 +1,29 @@
+import random
+
+// With few distinct hashes, keys share them, and their entries run round the end of the table.
+fn play(seed: u32, key_count: Int, hash_count: Int) {
+  var rng = random.new(seed), slab = Slab<Int>.new(), slots = Map<Int, Slot>()
+  for _ in 0..4 * key_count {
+    key = rng.below(key_count)
+    hash = hash_of(key % hash_count + seed)
+    expect slab.find(hash, item => item == key) == slots.get(key)
+    if slots.swap_remove(key) is some(slot) {
+      expect slab.remove(hash, slot) == key
+    } else {
+      slots[key] = slab.add(hash, key)
+    }
+
+    expect slab.size() == slots.size
+  }
+
+  expect slots.all((key, slot) => slab.at(slot) == key)
+}
+
+test "a slab finds what a Map does" (seed: u32) { play(seed, each(3, 200), each(1, 7, 200)) }
+
+test "a slot is used again once its item is removed" {
+  var slab = Slab<Int>.new()
+  first = slab.add(hash_of(1), 1)
+  _ = slab.remove(hash_of(1), first)
+  expect slab.add(hash_of(2), 2) == first
+}
