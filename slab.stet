@@ -41,6 +41,9 @@ pub inline fn Slab.find(self, hash: Hash, has_key: fn(T) -> Bool) -> Slot? {
   none
 }
 
+// The slot that `add` will use next.
+pub inline fn Slab.next_slot(self) -> Slot { @vacant.last() else Slot(@items.size) }
+
 // No other item may have the same key.
 pub inline fn Slab.add(edit self, hash: Hash, take item: T) -> Slot {
   slot = @vacant.pop() else @new_slot()

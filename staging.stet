@@ -115,7 +115,10 @@ pub fn Streamer.add(edit self, take asset: Asset, deadline: Deadline) fails Refu
   id = asset.id
   if @slot_of(id) is not none { fail :id_in_use }
   check_fit(asset, @options)
-  @destinations.hold(asset.parts, id) catch taken { fail :overlaps(taken.owner) }
+  slot = @jobs.next_slot()
+  @destinations.hold(asset.parts, slot) catch taken {
+    fail :overlaps(if taken.owner == slot { id } else { @jobs.at(taken.owner).upload.asset.id })
+  }
 
   job = Job { upload: Upload.new(asset), deadline, serial: @next_serial }
   @next_serial += 1

@@ -1,0 +1,50 @@
+import random
+
+fn piece(start: Int, end: Int, owner: Int = 0) -> Piece {
+  Piece { start: i32(start), end: i32(end), owner: Slot(owner) }
+}
+
+// Has ten bytes at every hundredth offset, each owned by its number.
+fn Forest.striped(edit self, numbers: [Int]) -> Tree {
+  var tree = @plant([])
+  for number in numbers {
+    expect @hold(edit tree, piece(100 * number, 100 * number + 10, number)) == 100 * number
+  }
+
+  tree
+}
+
+fn Forest.is_empty(self) -> Bool {
+  @leaves.vacant.size == @leaves.nodes.size and @branches.vacant.size == @branches.nodes.size
+}
+
+test "a tall tree finds every piece, and frees every node as they're released" {
+  var forest = Forest.new(), rng = random.new(1), numbers = List.filled_by(40_000, number => number)
+  var tree = forest.striped(numbers)
+  expect tree.height == 3
+  rng.shuffle(edit numbers)
+  for done, number in numbers {
+    expect forest.hold(edit tree, piece(100 * number + 9, 100 * number + 10)) fails Taken { owner }
+      and owner == number
+    (start, rest) = forest.release(tree, i32(100 * number + 10))
+    expect start == 100 * number and (rest is none) == (done == numbers.size - 1)
+    if rest is some(smaller) { tree = copy smaller }
+  }
+
+  expect forest.is_empty()
+}
+
+test "a range that crosses from one leaf to another is held a piece at a time" {
+  var forest = Forest.new()
+  var tree = forest.striped(List.filled_by(33, number => number))
+  _ = forest.release(tree, 1610)
+  expect forest.hold(edit tree, piece(1550, 1650)) == 1600
+  expect forest.hold(edit tree, piece(1550, 1600)) == 1550
+  expect forest.release(tree, 1650).0 == 1600 and forest.release(tree, 1600).0 == 1550
+}
+
+test "of several pieces in the way, the last one's owner is named" {
+  var forest = Forest.new()
+  var tree = forest.striped([3, 1, 4, 2])
+  expect forest.hold(edit tree, piece(0, 400)) fails Taken { owner: 3 }
+}
