@@ -6,10 +6,10 @@
 
 pub module
 
-import sorted { SortedMap }
 import ./assets { Asset }
 import ./commands { Alignments, Batch, Fence }
 import ./destinations { Destinations }
+import ./queue { Queue }
 import ./ring { Ring }
 import ./rules { bytes_in, holds_batch, is_aligned, keeps_what_was_held }
 import ./slab { Slab, Slot, hash_of }
@@ -69,7 +69,7 @@ UnknownFence is Shown {
 pub data Canceled { asset: Asset, fence: Fence }
 
 // An asset that hasn't been announced. `serial` counts the assets that were added before it.
-type Job { upload: Upload, deadline: Deadline, serial: Int }
+type Job { upload: Upload, deadline: Deadline, serial: Int, is_waiting: Bool = true }
 
 // An asset that's wholly staged, and waits for the card to reach `fence`.
 type InFlight { id: Int, serial: Int, fence: Fence }
@@ -80,9 +80,9 @@ pub type Streamer {
   destinations: Destinations = Destinations.new(),
   jobs: Slab<Job> = Slab.new(),
 
-  // Each job is in one of these two: in `waiting` under its priority, or else in `in_flight`.
+  // Each job is in one of these two: in `waiting`, or else in `in_flight`.
   // A job that's canceled in flight leaves its entry behind until the fence passes.
-  waiting: SortedMap<(Int, Int), Slot> = SortedMap.new(),
+  waiting: Queue = Queue.new(),
   in_flight: Deque<InFlight> = Deque(),
   next_serial: Int = 0,
   last_fence: Fence = 0,
@@ -120,10 +120,9 @@ pub fn Streamer.add(edit self, take asset: Asset, deadline: Deadline) fails Refu
     fail :overlaps(if taken.owner == slot { id } else { @jobs.at(taken.owner).upload.asset.id })
   }
 
-  job = Job { upload: Upload.new(asset), deadline, serial: @next_serial }
+  _ = @jobs.add(hash_of(id), Job { upload: Upload.new(asset), deadline, serial: @next_serial })
+  @waiting.push(slot, deadline.due(), @next_serial)
   @next_serial += 1
-  priority = job.priority()
-  _ = @waiting.put(priority, @jobs.add(hash_of(id), job))
 }
 
 // Changes an asset's deadline, as when background scenery comes into view. Rows that are already
@@ -131,9 +130,12 @@ pub fn Streamer.add(edit self, take asset: Asset, deadline: Deadline) fails Refu
 pub fn Streamer.reschedule(edit self, id: Int, deadline: Deadline) -> Bool {
   slot = @slot_of(id) else return false
   edit job = @jobs.at(slot)
-  was_waiting = @waiting.remove(job.priority()) is not none
   job.deadline = deadline
-  if was_waiting { _ = @waiting.put(job.priority(), slot) }
+  if job.is_waiting {
+    @waiting.remove(slot)
+    @waiting.push(slot, deadline.due(), job.serial)
+  }
+
   true
 }
 
@@ -143,7 +145,7 @@ pub fn Streamer.cancel(edit self, id: Int) -> Canceled? {
   slot = try @slot_of(id)
   job = @jobs.at(slot)
   fence = job.upload.last_fence
-  _ = @waiting.remove(job.priority())
+  if job.is_waiting { @waiting.remove(slot) }
   Canceled { asset: @remove_job(slot), fence }
 }
 
@@ -180,7 +182,7 @@ pub fn Streamer.stage(edit self, frame: Size) -> Batch? fails FrameWentBack {
   spec allowed = @allowance_left.bytes
   in_flight_before = @in_flight.size
   var has_due_asset = false
-  while @waiting.first()?.value is some(slot) {
+  while @waiting.first() is some(slot) {
     decreases @waiting.size
     invariant keeps_what_was_held(@ring, old @ring)
     invariant holds_batch(@ring, old @ring.spans.size, batch) and batch.fence == @last_fence + 1
@@ -202,7 +204,8 @@ pub fn Streamer.stage(edit self, frame: Size) -> Batch? fails FrameWentBack {
     // A less urgent asset might fit in what's left, but would take room that this one is waiting
     // for.
     if not is_staged { break }
-    _ = @waiting.pop_first()
+    @waiting.pop()
+    job.is_waiting = false
     @in_flight.push_back(InFlight {
       id: job.upload.asset.id,
       serial: job.serial,
@@ -250,10 +253,7 @@ pub fn Streamer.missing(self, frame: Size) -> List<Int> {
     }
   }
 
-  for entry in @waiting.iter().at_most((frame, Int.max_value())) {
-    ids.push(@jobs.at(entry.value).upload.asset.id)
-  }
-
+  for slot in @waiting.due_by(frame) { ids.push(@jobs.at(slot).upload.asset.id) }
   ids
 }
 
@@ -280,11 +280,8 @@ fn Options.allowance(self) -> Allowance {
 fn Deadline.has_come(self, frame: Size) -> Bool { self is :frame(due) and due <= frame }
 
 // The least goes first.
-fn Job.priority(self) -> (Int, Int) {
-  match @deadline {
-    :frame(frame) => (frame, @serial)
-    :background => (Int.max_value(), @serial)
-  }
+fn Deadline.due(self) -> Int {
+  if self is :frame(frame) { frame } else { Int.max_value() }
 }
 
 fn check_fit(asset: Asset, options: Options) fails Refusal {
