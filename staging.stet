@@ -9,6 +9,7 @@ pub module
 import ./assets { Asset }
 import ./commands { Alignments, Batch, Fence }
 import ./destinations { Destinations }
+import ./flights { Flight, Flights, Seat }
 import ./queue { Queue }
 import ./ring { Ring }
 import ./rules { bytes_in, holds_batch, is_aligned, keeps_what_was_held }
@@ -68,22 +69,22 @@ UnknownFence is Shown {
 // destroy them before then.
 pub data Canceled { asset: Asset, fence: Fence }
 
-// An asset that hasn't been announced. `serial` counts the assets that were added before it.
-type Job { upload: Upload, deadline: Deadline, serial: Int, is_waiting: Bool = true }
+// An asset that hasn't been announced.
+type Job { upload: Upload, state: State }
 
-// An asset that's wholly staged, and waits for the card to reach `fence`.
-type InFlight { id: Int, serial: Int, fence: Fence }
+// A job is in the streamer's `waiting` until it's wholly staged, and then in its `in_flight`.
+type State = waiting(Priority) | in_flight(Seat)
+
+// The least goes first. `serial` counts the assets that were added before this one.
+data Priority { due: Int, serial: Int }
 
 pub type Streamer {
   pub readonly options: Options,
   ring: Ring,
   destinations: Destinations = Destinations.new(),
   jobs: Slab<Job> = Slab.new(),
-
-  // Each job is in one of these two: in `waiting`, or else in `in_flight`.
-  // A job that's canceled in flight leaves its entry behind until the fence passes.
   waiting: Queue = Queue.new(),
-  in_flight: Deque<InFlight> = Deque(),
+  in_flight: Flights = Flights.new(),
   next_serial: Int = 0,
   last_fence: Fence = 0,
   frame: Size = 0,
@@ -120,8 +121,9 @@ pub fn Streamer.add(edit self, take asset: Asset, deadline: Deadline) fails Refu
     fail :overlaps(if taken.owner == slot { id } else { @jobs.at(taken.owner).upload.asset.id })
   }
 
-  _ = @jobs.add(hash_of(id), Job { upload: Upload.new(asset), deadline, serial: @next_serial })
-  @waiting.push(slot, deadline.due(), @next_serial)
+  priority = Priority { due: deadline.due(), serial: @next_serial }
+  _ = @jobs.add(hash_of(id), Job { upload: Upload.new(asset), state: :waiting(priority) })
+  @waiting.push(slot, priority.due, priority.serial)
   @next_serial += 1
 }
 
@@ -129,11 +131,13 @@ pub fn Streamer.add(edit self, take asset: Asset, deadline: Deadline) fails Refu
 // staged stay so. Returns false if no asset with this id is on its way.
 pub fn Streamer.reschedule(edit self, id: Int, deadline: Deadline) -> Bool {
   slot = @slot_of(id) else return false
-  edit job = @jobs.at(slot)
-  job.deadline = deadline
-  if job.is_waiting {
-    @waiting.remove(slot)
-    @waiting.push(slot, deadline.due(), job.serial)
+  match edit @jobs.at(slot).state {
+    :waiting(priority) => {
+      priority.due = deadline.due()
+      @waiting.remove(slot)
+      @waiting.push(slot, priority.due, priority.serial)
+    }
+    :in_flight(seat) => @in_flight.reschedule(seat, deadline.due())
   }
 
   true
@@ -145,8 +149,12 @@ pub fn Streamer.cancel(edit self, id: Int) -> Canceled? {
   slot = try @slot_of(id)
   job = @jobs.at(slot)
   fence = job.upload.last_fence
-  if job.is_waiting { @waiting.remove(slot) }
-  Canceled { asset: @remove_job(slot), fence }
+  match job.state {
+    :waiting(_) => @waiting.remove(slot)
+    :in_flight(seat) => @in_flight.cancel(seat)
+  }
+
+  Canceled { asset: @remove_job(id, slot), fence }
 }
 
 // Copies waiting assets into the ring, earliest deadline first, and returns their batch for the
@@ -180,8 +188,7 @@ pub fn Streamer.stage(edit self, frame: Size) -> Batch? fails FrameWentBack {
 
   var batch = Batch { fence: @last_fence + 1, commands: [] }
   spec allowed = @allowance_left.bytes
-  in_flight_before = @in_flight.size
-  var has_due_asset = false
+  var flights = List<Flight>(), has_due_asset = false
   while @waiting.first() is some(slot) {
     decreases @waiting.size
     invariant keeps_what_was_held(@ring, old @ring)
@@ -191,7 +198,8 @@ pub fn Streamer.stage(edit self, frame: Size) -> Batch? fails FrameWentBack {
     invariant @allowance_left.bytes <= allowed
 
     edit job = @jobs.at(slot)
-    is_due = job.deadline.has_come(frame)
+    :waiting(Priority { due, .. }) = job.state else panic("the queue has only waiting jobs")
+    is_due = due <= frame
 
     // If they shared a fence, what's due wouldn't be announced until the rest had arrived too.
     if has_due_asset and not is_due { break }
@@ -205,16 +213,13 @@ pub fn Streamer.stage(edit self, frame: Size) -> Batch? fails FrameWentBack {
     // for.
     if not is_staged { break }
     @waiting.pop()
-    job.is_waiting = false
-    @in_flight.push_back(InFlight {
-      id: job.upload.asset.id,
-      serial: job.serial,
-      fence: batch.fence,
-    })
+    job.state = :in_flight(Seat { fence: batch.fence, position: flights.size })
+    flights.push(Flight { id: job.upload.asset.id, due, slot })
   }
 
   // An asset with no bytes has no commands, but still needs a fence to be announced by.
-  if batch.commands.is_empty() and @in_flight.size == in_flight_before { return none }
+  if batch.commands.is_empty() and flights.is_empty() { return none }
+  @in_flight.push(flights)
   @last_fence = batch.fence
   batch
 }
@@ -233,11 +238,11 @@ pub fn Streamer.collect(edit self, completed: Fence) -> List<Asset> fails Unknow
   @ring.release(completed)
 
   var ready = List<Asset>()
-  while @in_flight.first() is some(oldest) and oldest.fence <= completed {
-    decreases @in_flight.size
-
-    if @slot_in_flight(oldest) is some(slot) { ready.push(@remove_job(slot)) }
-    @in_flight.pop_front()
+  while @in_flight.land(completed) is some(flights) {
+    ready.reserve(flights.size)
+    for flight in flights {
+      if flight.slot is some(slot) { ready.push(@remove_job(flight.id, slot)) }
+    }
   }
 
   ready
@@ -246,13 +251,7 @@ pub fn Streamer.collect(edit self, completed: Fence) -> List<Asset> fails Unknow
 // The ids of the assets that are due by `frame` and haven't been announced, in the order that
 // they'll arrive, so that the engine can draw something else in their place.
 pub fn Streamer.missing(self, frame: Size) -> List<Int> {
-  var ids = List<Int>()
-  for staged in @in_flight {
-    if @slot_in_flight(staged) is some(slot) and @jobs.at(slot).deadline.has_come(frame) {
-      ids.push(staged.id)
-    }
-  }
-
+  var ids = @in_flight.due_by(frame)
   for slot in @waiting.due_by(frame) { ids.push(@jobs.at(slot).upload.asset.id) }
   ids
 }
@@ -261,14 +260,8 @@ inline fn Streamer.slot_of(self, id: Int) -> Slot? {
   @jobs.find(hash_of(id), job => job.upload.asset.id == id)
 }
 
-// Returns none if the job was canceled, even if a newer one has its id.
-fn Streamer.slot_in_flight(self, staged: InFlight) -> Slot? {
-  slot = try @slot_of(staged.id)
-  if @jobs.at(slot).serial == staged.serial { slot } else { none }
-}
-
-fn Streamer.remove_job(edit self, slot: Slot) -> Asset {
-  job = @jobs.remove(hash_of(@jobs.at(slot).upload.asset.id), slot)
+fn Streamer.remove_job(edit self, id: Int, slot: Slot) -> Asset {
+  job = @jobs.remove(hash_of(id), slot)
   @destinations.release(job.upload.asset.parts)
   job.upload.into_asset()
 }
@@ -277,9 +270,7 @@ fn Options.allowance(self) -> Allowance {
   Allowance { bytes: @frame_allowance, commands: @frame_commands }
 }
 
-fn Deadline.has_come(self, frame: Size) -> Bool { self is :frame(due) and due <= frame }
-
-// The least goes first.
+// The background is due after every frame.
 fn Deadline.due(self) -> Int {
   if self is :frame(frame) { frame } else { Int.max_value() }
 }

@@ -304,6 +304,17 @@ test "assets that are due are missing until they're announced" {
   expect streamer.missing(2) == []
 }
 
+test "an asset in flight is missing by its latest deadline, after earlier batches have arrived" {
+  var streamer = streamer_of(64, frame_allowance: 4)
+  for id in 1..=5 { streamer.add(blob(id, 2), :background) }
+  for frame in 0..3 { _ = streamer.stage(frame) }
+  expect streamer.ready(1) == [1, 2]
+  expect streamer.reschedule(5, :frame(3)) and streamer.reschedule(4, :frame(7))
+  expect streamer.missing(3) == [5] and streamer.missing(Size.largest()) == [4, 5]
+  expect streamer.reschedule(5, :background) and streamer.cancel(4) is not none
+  expect streamer.missing(Size.largest()) == [] and streamer.ready(3) == [3, 5]
+}
+
 test "a canceled asset stops, but keeps its space until its fence passes" {
   var streamer = streamer_of(8, frame_allowance: 8)
   streamer.add(blob(1, 20), :background)
