@@ -12,7 +12,8 @@ pub data RowLayout { size: Size, pitch: Size, alignment: Alignment } where 1 <= 
 
 pub data Placement { offset: Size, row_count: Size }
 
-// Bytes that the card may read until `fence` passes. `lap` flips each time the ring wraps.
+// Bytes that the card may read until `fence` passes. `lap` flips each time the ring wraps. A batch
+// has one span, or two if it wraps.
 pub data Span { start: Size, end: Size, lap: Bool, fence: Fence }
 
 pub type Ring { pub readonly memory: List<u8>, pub readonly spans: Deque<Span> }
@@ -33,56 +34,82 @@ pub fn Ring.new(size: Size) -> Ring {
   Ring { memory: List.filled(size, u8(0xcd)), spans: Deque() }
 }
 
-// Copies in as many of the rows in `source` as fit in one piece, and holds them until `fence`
-// passes. It leaves at least `keep_free` bytes free, and returns none if no row fits.
-pub fn Ring.put(
+// Finds room for as many of `wanted` rows as fit in one piece, and holds it until `fence` passes.
+// It leaves at least `keep_free` bytes free, and returns none if no row fits.
+pub inline fn Ring.place(
   edit self,
-  source: [u8],
+  wanted: Size,
   layout: RowLayout,
   keep_free: Size,
   fence: Fence,
 ) -> Placement? {
-  require source.size >= layout.size
+  require wanted >= 1
 
-  claim @memory.size == old @memory.size
-  claim if result is none { identical(self, old self) }
+  tested claim @memory == old @memory
+  tested claim if result is none { identical(self, old self) }
 
-  // Nothing that the card may still read is written over, or handed out again.
-  claim every span in old @spans {
-    every at in span.start..span.end { @memory[at] == (old @memory)[at] }
+  // Nothing that the card may still read is given up, or handed out again.
+  tested claim @spans.size >= old @spans.size
+  tested claim every index, span in old @spans.items() {
+    @spans[index].start == span.start
+      and @spans[index].end >= span.end
+      and @spans[index].fence == span.fence
   }
 
-  claim if result is some(placed) {
-    @spans.last() is some(added)
-      and @spans.items() == (old @spans).items() + [added]
-      and added.start == placed.offset
-      and added.end == placed.offset + placed.row_count * layout.pitch
-      and added.fence == fence
-  }
-
-  claim if result is some(placed) {
-    placed.offset % layout.alignment == 0
-      and placed.row_count >= 1
-      and placed.row_count * layout.size <= source.size
-      and @free_size() >= keep_free
-  }
-
-  claim if result is some(placed) {
-    every row in 0..placed.row_count {
-      @memory[placed.offset + row * layout.pitch..][..layout.size]
-        == source[row * layout.size..][..layout.size]
+  tested claim if result is some(placed) {
+    every span in old @spans {
+      span.end <= placed.offset or placed.offset + placed.row_count * layout.pitch <= span.start
     }
   }
 
+  tested claim if result is some(placed) {
+    @spans.last() is some(newest)
+      and newest.start <= placed.offset
+      and newest.end == placed.offset + placed.row_count * layout.pitch
+      and newest.fence == fence
+  }
+
+  tested claim if result is some(placed) {
+    placed.offset % layout.alignment == 0
+      and 1 <= placed.row_count <= wanted
+      and @free_size() >= keep_free
+  }
+
   // An idle ring takes any row that's small enough, so no upload waits forever.
-  claim if old @spans.size == 0 and layout.pitch + keep_free <= @memory.size { result is not none }
+  tested claim if old @spans.size == 0 and layout.pitch + keep_free <= @memory.size {
+    result is not none
+  }
 
   gap = try @find_gap(layout, keep_free)
-  row_count = min(source.size / layout.size, (gap.end - gap.start) / layout.pitch)
+  row_count = layout.rows_within(gap.end - gap.start, wanted)
   end = gap.start + row_count * layout.pitch
-  copy_rows(source[..row_count * layout.size], layout, edit @memory[gap.start..end])
-  @spans.push_back(Span { start: gap.start, end, lap: gap.lap, fence })
+  if edit @spans.last() is some(newest) and newest.fence == fence and newest.lap == gap.lap {
+    newest.end = end
+  } else {
+    @spans.push_back(Span { start: gap.start, end, lap: gap.lap, fence })
+  }
+
   Placement { offset: gap.start, row_count }
+}
+
+// Has `write` fill in the spans from `first` on. It's given each one's offset and bytes.
+pub fn Ring.fill(edit self, first: Size, write: pure fn(Int, edit [u8])) {
+  tested claim @spans == old @spans and @memory.size == old @memory.size
+
+  // Nothing that the card may still read is written over.
+  tested claim every index in 0..min(first, @spans.size) {
+    every at in @spans[index].start..@spans[index].end { @memory[at] == (old @memory)[at] }
+  }
+
+  for index in first..@spans.size {
+    span = @spans[index]
+    write(span.start, edit @memory[span.start..span.end])
+  }
+}
+
+// How many rows fit in `room`, up to `wanted`. Mostly they all do, which takes no division.
+pub inline fn RowLayout.rows_within(self, room: Size, wanted: Size) -> Size {
+  if i128(wanted) * @pitch <= room { wanted } else { room / @pitch }
 }
 
 // Frees the space of the batches up to `completed`.
@@ -119,7 +146,7 @@ pub fn Ring.free_size(self) -> Int {
 data Gap { start: Int, end: Int, lap: Bool }
 
 // Returns the next free space that's aligned and holds at least a row.
-fn Ring.find_gap(self, layout: RowLayout, keep_free: Size) -> Gap? {
+inline fn Ring.find_gap(self, layout: RowLayout, keep_free: Size) -> Gap? {
   // An idle ring starts again at 0, so that all of it is in one piece.
   oldest = @spans.first()
     else return Gap { start: 0, end: @memory.size - keep_free, lap: false }.if_it_holds(layout)
@@ -137,18 +164,4 @@ fn Ring.find_gap(self, layout: RowLayout, keep_free: Size) -> Gap? {
 
 fn Gap.if_it_holds(self, layout: RowLayout) -> Gap? {
   if @start + layout.pitch <= @end { self } else { none }
-}
-
-// The padding is left as it was, since the card never reads it.
-fn copy_rows(source: [u8], layout: RowLayout, edit padded: [u8]) {
-  if layout.size == layout.pitch {
-    padded.copy_from(source)
-    return
-  }
-
-  for row in 0..source.size / layout.size {
-    padded[row * layout.pitch..][..layout.size].copy_from(
-      source[row * layout.size..][..layout.size]
-    )
-  }
 }

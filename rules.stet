@@ -7,21 +7,25 @@ import ./ring { Ring }
 pub spec fn keeps_what_was_held(after: Ring, before: Ring) -> Bool {
   after.memory.size == before.memory.size
     and after.spans.size >= before.spans.size
-    and (every index in 0..before.spans.size { after.spans[index] == before.spans[index] })
+    and (every index in 0..before.spans.size {
+      after.spans[index].start == before.spans[index].start
+        and after.spans[index].end >= before.spans[index].end
+        and after.spans[index].fence == before.spans[index].fence
+    })
     and every span in before.spans {
       every at in span.start..span.end { after.memory[at] == before.memory[at] }
     }
 }
 
-// The ring's spans from `first` on are the commands' bytes, each held until the batch's fence.
-pub spec fn holds_batch(ring: Ring, first: Int, batch: Batch) -> Bool {
-  first >= 0
-    and ring.spans.size == first + batch.commands.size
-    and every index, command in batch.commands {
-      ring.spans[first + index].start == command.ring_offset()
-        and ring.spans[first + index].end == command.ring_offset() + padded_size(command)
-        and ring.spans[first + index].fence == batch.fence
+// Each command's bytes are held until the batch's fence.
+pub spec fn holds_batch(ring: Ring, batch: Batch) -> Bool {
+  every command in batch.commands {
+    any index in 0..ring.spans.size {
+      ring.spans[index].start <= command.ring_offset()
+        and ring.spans[index].end >= command.ring_offset() + padded_size(command)
+        and ring.spans[index].fence == batch.fence
     }
+  }
 }
 
 pub spec fn is_aligned(command: Command, alignments: Alignments) -> Bool {

@@ -14,6 +14,7 @@ import ./queue { Queue }
 import ./ring { Ring }
 import ./rules { bytes_in, holds_batch, is_aligned, keeps_what_was_held }
 import ./slab { Slab, Slot, hash_of }
+import ./transfers { Transfers }
 import ./upload { Allowance, Upload, row_layout }
 
 pub data Options {
@@ -85,6 +86,9 @@ pub type Streamer {
   jobs: Slab<Job> = Slab.new(),
   waiting: Queue = Queue.new(),
   in_flight: Flights = Flights.new(),
+
+  // Only `stage` uses this, and keeps it so as not to allocate it again.
+  transfers: Transfers = Transfers.new(),
   next_serial: Int = 0,
   last_fence: Fence = 0,
   frame: Size = 0,
@@ -164,7 +168,7 @@ pub fn Streamer.cancel(edit self, id: Int) -> Canceled? {
 pub fn Streamer.stage(edit self, frame: Size) -> Batch? fails FrameWentBack {
   claim fails == (frame < old @frame)
   claim if fails { identical(self, old self) } else { @frame == frame }
-  claim if succeeds {
+  tested claim if succeeds {
     available = if frame > old @frame {
       @options.frame_allowance
     } else {
@@ -175,7 +179,7 @@ pub fn Streamer.stage(edit self, frame: Size) -> Batch? fails FrameWentBack {
       bytes_in(staged) + @allowance_left.bytes == available
         and staged.fence == @last_fence
         and @last_fence == old @last_fence + 1
-        and holds_batch(@ring, old @ring.spans.size, staged)
+        and holds_batch(@ring, staged)
         and every command in staged.commands { is_aligned(command, @options.alignments) }
     } else {
       @allowance_left.bytes == available and @last_fence == old @last_fence
@@ -188,11 +192,13 @@ pub fn Streamer.stage(edit self, frame: Size) -> Batch? fails FrameWentBack {
 
   var batch = Batch { fence: @last_fence + 1, commands: [] }
   spec allowed = @allowance_left.bytes
+  first_span = @ring.spans.size
+  @transfers.clear()
   var flights = List<Flight>(), has_due_asset = false
   while @waiting.first() is some(slot) {
     decreases @waiting.size
     invariant keeps_what_was_held(@ring, old @ring)
-    invariant holds_batch(@ring, old @ring.spans.size, batch) and batch.fence == @last_fence + 1
+    invariant holds_batch(@ring, batch) and batch.fence == @last_fence + 1
     invariant every command in batch.commands { is_aligned(command, @options.alignments) }
     invariant bytes_in(batch) + @allowance_left.bytes == allowed
     invariant @allowance_left.bytes <= allowed
@@ -206,8 +212,15 @@ pub fn Streamer.stage(edit self, frame: Size) -> Batch? fails FrameWentBack {
     has_due_asset = is_due
 
     keep_free = if is_due { 0 } else { @options.reserve }
-    is_staged =
-      job.upload.stage(edit @ring, edit batch, edit @allowance_left, @options.alignments, keep_free)
+    is_staged = job.upload.place(
+      slot,
+      edit @ring,
+      edit batch,
+      edit @transfers,
+      edit @allowance_left,
+      @options.alignments,
+      keep_free,
+    )
 
     // A less urgent asset might fit in what's left, but would take room that this one is waiting
     // for.
@@ -219,6 +232,10 @@ pub fn Streamer.stage(edit self, frame: Size) -> Batch? fails FrameWentBack {
 
   // An asset with no bytes has no commands, but still needs a fence to be announced by.
   if batch.commands.is_empty() and flights.is_empty() { return none }
+  @ring.fill(first_span, (start, edit window) => {
+    @transfers.write(start, edit window, slot => @jobs.at(slot).upload.asset.bytes.value)
+  })
+
   @in_flight.push(flights)
   @last_fence = batch.fence
   batch

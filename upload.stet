@@ -4,6 +4,8 @@ import ./assets { Asset, BufferRange, Part }
 import ./commands { Alignments, Batch, BufferCopy, Command, Fence, ImageCopy }
 import ./ring { Placement, Ring, RowLayout }
 import ./rules { bytes_in, holds_batch, is_aligned, keeps_what_was_held }
+import ./slab { Slot }
+import ./transfers { Transfer, Transfers }
 
 // What a frame may still stage.
 pub data Allowance { bytes: Size, commands: Size }
@@ -25,29 +27,30 @@ pub fn Upload.new(take asset: Asset) -> Upload { Upload { asset } }
 // Gives the asset back.
 pub fn Upload.into_asset(take self) -> Asset { take @asset }
 
-// Stages rows until they run out, or the allowance or the ring's room does, and adds their commands
-// to the batch. Returns whether the whole asset has now been staged.
-pub fn Upload.stage(
+// Places rows until they run out, or the allowance or the ring's room does, and adds their commands
+// to the batch. The caller has to make the transfers. Returns whether every row now has a place.
+pub inline fn Upload.place(
   edit self,
+  slot: Slot,
   edit ring: Ring,
   edit batch: Batch,
+  edit transfers: Transfers,
   edit allowance: Allowance,
   alignments: Alignments,
   keep_free: Size,
 ) -> Bool {
-  spec first = old ring.spans.size - old batch.commands.size
-  proved require holds_batch(ring, first, batch)
+  proved require holds_batch(ring, batch)
   proved require every command in batch.commands { is_aligned(command, alignments) }
 
-  claim keeps_what_was_held(ring, old ring)
-  claim holds_batch(ring, first, batch) and batch.fence == old batch.fence
-  claim every command in batch.commands { is_aligned(command, alignments) }
-  claim bytes_in(batch) + allowance.bytes == bytes_in(old batch) + old allowance.bytes
+  tested claim keeps_what_was_held(ring, old ring)
+  tested claim holds_batch(ring, batch) and batch.fence == old batch.fence
+  tested claim every command in batch.commands { is_aligned(command, alignments) }
+  tested claim bytes_in(batch) + allowance.bytes == bytes_in(old batch) + old allowance.bytes
 
   while @asset.parts.get(@part_index) is some(part) {
     decreases (@asset.parts.size - @part_index, allowance.commands)
     invariant keeps_what_was_held(ring, old ring)
-    invariant holds_batch(ring, first, batch) and batch.fence == old batch.fence
+    invariant holds_batch(ring, batch) and batch.fence == old batch.fence
     invariant bytes_in(batch) + allowance.bytes == bytes_in(old batch) + old allowance.bytes
 
     layout = row_layout(part, alignments)
@@ -58,10 +61,18 @@ pub fn Upload.stage(
       continue
     }
 
-    wanted = min(rows_left, allowance.bytes / layout.pitch)
+    wanted = layout.rows_within(allowance.bytes, rows_left)
     if wanted == 0 or allowance.commands == 0 { return false }
-    source = @asset.bytes.value[@position..][..wanted * layout.size]
-    placed = ring.put(source, layout, keep_free, batch.fence) else return false
+    placed = ring.place(wanted, layout, keep_free, batch.fence) else return false
+    transfers.add(Transfer {
+      slot,
+      position: @position,
+      start: placed.offset,
+      end: placed.offset + placed.row_count * layout.pitch,
+      row_size: layout.size,
+      pitch: layout.pitch,
+    })
+
     batch.commands.push(copy_command(part, @row, placed, layout.pitch))
     allowance.bytes -= placed.row_count * layout.pitch
     allowance.commands -= 1
