@@ -10,6 +10,11 @@ pub type Alignment = Int where 1 <= it <= 1 << 32 and it.is_power_of_two()
 // others `pitch` bytes after the one before.
 pub data RowLayout { size: Size, pitch: Size, alignment: Alignment } where 1 <= size <= pitch
 
+const window_size = 64 << 10
+
+// Waking other cores isn't worth it for less than this.
+const least_shared = 256 << 10
+
 pub data Placement { offset: Size, row_count: Size }
 
 // Bytes that the card may read until `fence` passes. `lap` flips each time the ring wraps. A batch
@@ -92,7 +97,8 @@ pub inline fn Ring.place(
   Placement { offset: gap.start, row_count }
 }
 
-// Has `write` fill in the spans from `first` on. It's given each one's offset and bytes.
+// Has `write` fill in the spans from `first` on. It's given a window of one at a time, with its
+// offset. One core can't keep the memory busy, so a large span's windows are shared among them all.
 pub fn Ring.fill(edit self, first: Size, write: pure fn(Int, edit [u8])) {
   tested claim @spans == old @spans and @memory.size == old @memory.size
 
@@ -103,7 +109,12 @@ pub fn Ring.fill(edit self, first: Size, write: pure fn(Int, edit [u8])) {
 
   for index in first..@spans.size {
     span = @spans[index]
-    write(span.start, edit @memory[span.start..span.end])
+    edit bytes = @memory[span.start..span.end]
+    if bytes.size < least_shared {
+      write(span.start, edit bytes)
+    } else {
+      bytes.parallel_chunks(window_size, (at, edit window) => write(span.start + at, edit window))
+    }
   }
 }
 

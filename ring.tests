@@ -56,3 +56,15 @@ test "a batch has one span on each side of the wrap, and only those are filled i
   ring.fill(2, (offset, edit window) => window.fill(u8(offset)))
   expect ring.spans.size == 4 and ring.memory == [0, 0xcd, 0xcd, 0xcd, 0xcd, 0xcd, 6, 6]
 }
+
+test "a large span is filled in a window at a time, each with its own offset" {
+  var ring = Ring.new(least_shared + 9)
+  _ = ring.place_bytes(3, fence: 1)
+  _ = ring.place_bytes(least_shared + 5, fence: 2)
+  ring.fill(1, (offset, edit window) => window.fill(u8(offset % 251)))
+  for at in [0, window_size - 1, window_size, least_shared + 4] {
+    expect ring.memory[3 + at] == u8((3 + at / window_size * window_size) % 251)
+  }
+
+  expect ring.memory[2] == 0xcd and ring.memory.last() == 0xcd
+}

@@ -2,6 +2,9 @@
 
 import ./slab { Slot }
 
+// How far ahead of a copy its bytes are prefetched.
+const ahead = 2048
+
 // Rows of the asset in `slot`, from byte `position` on, that go to `start..end` in the ring. If
 // `row_size` is `pitch`, they have no padding and are copied as one.
 pub data Transfer {
@@ -43,27 +46,73 @@ pub inline fn Transfers.add(edit self, transfer: Transfer) {
 // Fills in `window`, which is the ring from `start` on, and doesn't run past where the batch wraps.
 // The padding is left as it was, since the card never reads it.
 pub fn Transfers.write(self, start: Int, edit window: [u8], bytes_of: pure fn(Slot) -> [u8]) {
-  end = start + window.size
-  for transfer in @within(start, end) {
-    source = bytes_of(transfer.slot)[transfer.position..]
+  transfers = @within(start, start + window.size)
+
+  // Finding an asset's bytes misses the cache, and in a loop of their own those misses overlap.
+  sources = transfers.map(transfer => bytes_of(transfer.slot)[transfer.position..])
+  copy_all(transfers, sources, start, edit window)
+}
+
+simd fn copy_all(transfers: [Transfer], sources: [[u8]], start: Int, edit window: [u8]) {
+  for index, transfer in transfers {
+    source = sources[index]
     from = max(start, transfer.start)
-    to = min(end, transfer.end)
+    to = min(start + window.size, transfer.end)
     if transfer.is_solid() {
-      window[from - start..to - start].copy_from(source[from - transfer.start..to - transfer.start])
+      next = sources.get(index + 1) else source[..0]
+      copy_bytes(
+        source[from - transfer.start..to - transfer.start],
+        next,
+        edit window,
+        from - start,
+      )
       continue
     }
 
-    for row in (from - transfer.start) / transfer.pitch
-        ..(to - transfer.start).ceil_div(transfer.pitch) {
+    first_row = (from - transfer.start) / transfer.pitch
+    for row in first_row..(to - transfer.start).ceil_div(transfer.pitch) {
       row_start = transfer.start + row * transfer.pitch
       left = max(from, row_start)
       right = min(to, row_start + transfer.row_size)
       if left >= right { continue }
-      window[left - start..right - start].copy_from(
-        source[row * transfer.row_size..][left - row_start..right - row_start]
-      )
+      rest = source[row * transfer.row_size + left - row_start..]
+      copy_bytes(rest[..right - left], rest[right - left..], edit window, left - start)
     }
   }
+}
+
+// Neither side is in the cache, so this asks for both well ahead, and for `next` as `source` ends.
+inline fn copy_bytes(source: [u8], next: [u8], edit window: [u8], offset: Int) {
+  if source.size < 64 {
+    window[offset..][..source.size].copy_from(source)
+    return
+  }
+
+  edit target = window[offset..][..source.size]
+  var at = 0
+  while at + ahead + 64 <= source.size {
+    source.prefetch(at + ahead)
+    target.prefetch(at + ahead)
+    copy_line(source, edit target, at)
+    at += 64
+  }
+
+  while at + 64 <= source.size {
+    next.prefetch(at + ahead - source.size + 64)
+    target.prefetch(at + ahead)
+    copy_line(source, edit target, at)
+    at += 64
+  }
+
+  copy_line(source, edit target, source.size - 64)
+}
+
+inline fn copy_line(source: [u8], edit target: [u8], at: Size) {
+  require at + 64 <= source.size, target.size == source.size
+
+  var line = [u8(0); 64]
+  for k in 0..64 { line[k] = source[at + k] }
+  for k in 0..64 { target[at + k] = line[k] }
 }
 
 fn Transfers.within(self, start: Int, end: Int) -> [Transfer] {

@@ -1,3 +1,5 @@
+import random
+
 const sources: List<Text> = ["abcdefghij", "KLMNOP"]
 
 fn transfer(
@@ -28,4 +30,31 @@ test "rows are padded, wherever the ring is divided into windows" {
   }
 
   expect ring.utf8() == "LM.NO.abcdefg..hij.."
+}
+
+test "long rows and runs are copied as they would be a byte at a time" (seed: u32) {
+  var rng = random.new(seed), transfers = Transfers.new(), plain = List<u8>()
+  source = rng.bytes(16_000)
+  for slot in 0..6 {
+    row_size = rng.between(1, 1 << rng.below(13))
+    pitch = row_size + if rng.chance(0.5) { 0 } else { rng.below(100) }
+    position = rng.below(100)
+    start = plain.size
+    for row in 0..rng.between(1, 3) {
+      for at in 0..pitch {
+        plain.push(if at < row_size { source[position + row * row_size + at] } else { 0 })
+      }
+    }
+
+    transfers.add(transfer(Slot(slot), position, start, plain.size, row_size, pitch))
+    plain.grow_by(rng.below(3), 0)
+  }
+
+  var ring = List.filled(plain.size, u8(0))
+  size = rng.between(50, 1 << rng.between(6, 15))
+  ring.parallel_chunks(
+    size,
+    (start, edit window) => transfers.write(start, edit window, _ => source[..]),
+  )
+  expect ring == plain
 }
