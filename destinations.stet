@@ -1,8 +1,9 @@
 // Which asset is on its way to each place on the card. No two may share a byte, since deadlines can
 // reorder their copies, and one could then be announced with the other's bytes in its place.
 
+import hint
 import ./assets { BufferRange, Part, Surface }
-import ./range_trees { Forest, Piece, Taken, Tree, offset_limit }
+import ./range_trees { Forest, Piece, Spot, Taken, Tree, no_spot, offset_limit }
 import ./slab { Hash, Slab, Slot, hash_of }
 
 // A buffer is divided into windows of `offset_limit` bytes. Only those with held bytes are stored.
@@ -24,62 +25,73 @@ pub fn Destinations.new() -> Destinations { Destinations {} }
 
 // Holds the places of all the parts for `owner`, or else of none of them.
 pub simd fn Destinations.hold(edit self, parts: [Part], owner: Slot) fails Taken {
+  @forest.clear_bookmarks(owner)
   for index, part in parts {
-    match part {
-      :image(image) => @hold_surface(image.surface, owner)
-      :range(range) => @hold_range(range, owner)
+    {
+      match part {
+        :image(image) => @hold_surface(image.surface, owner)
+        :range(range) => {
+          spot = @hold_range(range, owner)
+          @forest.set_bookmark(owner, index, spot)
+        }
+      }
     } catch taken {
-      @release(parts[..index])
+      @release(parts[..index], owner)
       fail taken
     }
   }
 }
 
-// The parts have to be ones that are held.
-pub simd fn Destinations.release(edit self, parts: [Part]) {
-  for part in parts {
-    match part {
-      :image(image) => @surfaces.swap_remove(image.surface)
-      :range(range) => @release_range(range.buffer, range.offset, range.offset + range.size)
-    }
+// The parts have to be the ones that `owner` holds. A mesh's needn't even be read.
+pub inline fn Destinations.release(edit self, parts: [Part], owner: Slot) {
+  for index in 0..parts.size {
+    spot = @forest.bookmark(owner, index)
+    if spot != no_spot { @release_spot(spot) } else { @release_part(parts[index]) }
   }
 }
 
 fn Destinations.hold_surface(edit self, surface: Surface, owner: Slot) fails Taken {
+  hint.no_inline()
   if @surfaces.get(surface) is some(other) { fail Taken { owner: other } }
   @surfaces[surface] = owner
 }
 
-// This works down from the range's end, so it fails with the owner of the last byte that's taken.
-inline fn Destinations.hold_range(edit self, range: BufferRange, owner: Slot) fails Taken {
-  var end = range.offset + range.size
+// Returns the range's spot, if it's one piece of a tree. This works down from the range's end, so
+// it fails with the owner of the last byte that's taken.
+inline fn Destinations.hold_range(edit self, range: BufferRange, owner: Slot) -> Spot fails Taken {
+  range_end = range.offset + range.size
+  var end = range_end
   while end > range.offset {
     key = WindowKey.of(range.buffer, end - 1)
     wanted = Piece { start: i32(max(range.offset - key.base, 0)), end: i32(end - key.base), owner }
-    start = @hold_piece(key, wanted) catch taken {
-      @release([
-        :range(BufferRange { ..range, offset: end, size: range.offset + range.size - end }),
-      ])
+    (start, spot) = @hold_piece(key, wanted) catch taken {
+      @release_range(range.buffer, end, range_end)
       fail taken
     }
 
+    if end == range_end and key.base + start == range.offset { return spot }
     end = key.base + start
   }
+
+  no_spot
 }
 
-// Holds some of the top of `wanted`, and returns where that starts.
-inline fn Destinations.hold_piece(edit self, key: WindowKey, wanted: Piece) -> i32 fails Taken {
+// Holds some of the top of `wanted`, and returns that piece's start and spot.
+inline fn Destinations.hold_piece(edit self, key: WindowKey, wanted: Piece) -> (i32, Spot)
+    fails Taken {
   slot = @find_window(key) else @open_window(key)
   if edit @windows.at(slot).pieces is :many(tree) { return @forest.hold(edit tree, wanted) }
   @hold_among_few(slot, wanted)
-  wanted.start
+  (wanted.start, no_spot)
 }
 
 fn Destinations.open_window(edit self, key: WindowKey) -> Slot {
+  hint.no_inline()
   @windows.add(key.hash(), Window { key, pieces: :few([unused_piece; 4]) })
 }
 
 fn Destinations.hold_among_few(edit self, slot: Slot, wanted: Piece) fails Taken {
+  hint.no_inline()
   edit window = @windows.at(slot)
   :few(held) = window.pieces else panic("the caller saw that there's no tree")
   var pieces = held, last = unused_piece
@@ -92,11 +104,20 @@ fn Destinations.hold_among_few(edit self, slot: Slot, wanted: Piece) fails Taken
     pieces[unused] = wanted
     window.pieces = :few(pieces)
   } else {
-    window.pieces = :many(@forest.plant(pieces[..] + [wanted]))
+    window.pieces = :many(@forest.plant(pieces[..] + [wanted], label: slot))
   }
 }
 
-inline fn Destinations.release_range(edit self, buffer: Int, start: Int, range_end: Int) {
+fn Destinations.release_part(edit self, part: Part) {
+  hint.no_inline()
+  match part {
+    :image(image) => @surfaces.swap_remove(image.surface)
+    :range(range) => @release_range(range.buffer, range.offset, range.offset + range.size)
+  }
+}
+
+fn Destinations.release_range(edit self, buffer: Int, start: Int, range_end: Int) {
+  hint.no_inline()
   var end = range_end
   while end > start {
     key = WindowKey.of(buffer, end - 1)
@@ -105,25 +126,39 @@ inline fn Destinations.release_range(edit self, buffer: Int, start: Int, range_e
 }
 
 // Releases the piece that ends at `end`, and returns where it started.
-inline fn Destinations.release_piece(edit self, key: WindowKey, end: i32) -> i32 {
+fn Destinations.release_piece(edit self, key: WindowKey, end: i32) -> i32 {
   slot = @find_window(key) else panic("a range that's held has a window")
   match edit @windows.at(slot).pieces {
     :many(tree) => {
-      (start, rest) = @forest.release(tree, end)
-      if rest is some(smaller) { tree = smaller } else { @close_window(key, slot) }
+      (start, spot) = @forest.find(tree, end)
+      @release_spot(spot)
       start
     }
     :few(pieces) => {
       at = pieces.find_where(piece => piece.end == end) else panic("the piece is held")
       start = replace(edit pieces[at], unused_piece).start
-      if pieces.all(piece => piece.end == 0) { @close_window(key, slot) }
+      if pieces.all(piece => piece.end == 0) { @close_window(slot) }
       start
     }
   }
 }
 
-fn Destinations.close_window(edit self, key: WindowKey, slot: Slot) {
-  _ = @windows.remove(key.hash(), slot)
+inline fn Destinations.release_spot(edit self, spot: Spot) {
+  if @forest.release(spot) is some(slot) { @prune(slot, spot) }
+}
+
+fn Destinations.prune(edit self, slot: Slot, spot: Spot) {
+  hint.no_inline()
+  :many(tree) = @windows.at(slot).pieces else panic("a tree's label is its window's slot")
+  if @forest.prune(tree, spot) is some(rest) {
+    @windows.at(slot).pieces = :many(rest)
+  } else {
+    @close_window(slot)
+  }
+}
+
+fn Destinations.close_window(edit self, slot: Slot) {
+  _ = @windows.remove(@windows.at(slot).key.hash(), slot)
 }
 
 inline fn Destinations.find_window(self, key: WindowKey) -> Slot? {

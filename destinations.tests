@@ -21,7 +21,7 @@ fn random_part(edit rng: Rng, spread: Int) -> Part {
 // Fills and drains the destinations by turns, so that nodes are split, freed and used again.
 fn play(seed: u32, spread: Int, step_count: Int) {
   var rng = random.new(seed), real = Destinations.new(), plain = PlainDestinations.new()
-  var held = List<List<Part>>()
+  var held = List<(List<Part>, Slot)>()
   for step in 0..step_count {
     is_filling = step * 4 / step_count % 2 == 0
     if held.is_empty() or rng.chance(if is_filling { 0.9 } else { 0.3 }) {
@@ -33,15 +33,15 @@ fn play(seed: u32, spread: Int, step_count: Int) {
       }
 
       expect in_the_way is none
-      held.push(parts)
+      held.push((parts, Slot(step)))
     } else {
-      parts = held.swap_remove(rng.below(held.size))
-      real.release(parts)
+      (parts, owner) = held.swap_remove(rng.below(held.size))
+      real.release(parts, owner)
       plain.release(parts)
     }
   }
 
-  for parts in held { real.release(parts) }
+  for (parts, owner) in held { real.release(parts, owner) }
   expect real.windows.size() == 0 and real.surfaces.is_empty()
 }
 

@@ -19,16 +19,24 @@ pub data Taken { owner: Slot }
 // The root is a leaf if the height is 0.
 pub data Tree { root: u32, height: u32 }
 
+// Where a piece is stored: its leaf's number times `leaf_size`, plus its lane. A split may move it.
+pub type Spot = u32
+
+pub const no_spot: Spot = u32.max_value()
+
 const leaf_size = 32
 const branch_size = 64
 const unused_low: i32 = offset_limit
 
-// A lane is unused if its end is 0.
 type Leaf {
   starts: [i32; leaf_size] = [0; leaf_size],
   ends: [i32; leaf_size] = [0; leaf_size],
   owners: [Slot; leaf_size] = [0; leaf_size],
 }
+
+// These are kept apart from the leaves, so that releasing a piece touches little memory. `used` has
+// a bit for each lane, and `label` is the one that the leaf's tree was planted with.
+data LeafHead { used: u32, label: Slot }
 
 // Each child covers the offsets from its low up to the next one's. The first low is always 0, and
 // the last is always unused.
@@ -42,47 +50,89 @@ data Sibling { low: i32, node: u32 }
 
 type Pool<T: Plain> { nodes: List<T> = [], vacant: List<u32> = [] }
 
-pub type Forest { leaves: Pool<Leaf> = Pool {}, branches: Pool<Branch> = Pool {} }
+pub type Forest {
+  leaves: Pool<Leaf> = Pool {},
+  heads: List<LeafHead> = [],
+  branches: Pool<Branch> = Pool {},
+
+  // By owner, the spots of up to two of its pieces, which then take no search to find.
+  bookmarks: List<[Spot; 2]> = [],
+}
 
 pub fn Forest.new() -> Forest { Forest {} }
 
-// Returns a tree of a few pieces. It's freed when the last piece in it is released.
-pub fn Forest.plant(edit self, pieces: [Piece]) -> Tree {
-  require pieces.size <= leaf_size
+// Returns a tree of a few pieces. It's freed when its last leaf is pruned.
+pub fn Forest.plant(edit self, pieces: [Piece], label: Slot) -> Tree {
+  require pieces.size < leaf_size
 
   var leaf = Leaf {}
   for lane, piece in pieces { leaf.put(lane, piece) }
-  Tree { root: @leaves.add(leaf), height: 0 }
+  Tree { root: @add_leaf(leaf, LeafHead { used: (u32(1) << pieces.size) - 1, label }), height: 0 }
 }
 
-// Holds as much of the top of `wanted` as one leaf covers, and returns where that piece starts. If
-// any of it is taken, it fails with the owner of the last byte that is.
-pub inline fn Forest.hold(edit self, edit tree: Tree, wanted: Piece) -> i32 fails Taken {
+// Holds as much of the top of `wanted` as one leaf covers, and returns that piece's start and spot.
+// If any of it is taken, it fails with the owner of the last byte that is.
+pub inline fn Forest.hold(edit self, edit tree: Tree, wanted: Piece) -> (i32, Spot) fails Taken {
   loop {
     (node, low) = @find_leaf(tree, wanted.end - 1)
     edit leaf = @leaves.nodes[node]
-    if leaf.overlaps(wanted) != 0 { fail Taken { owner: leaf.last_owner(wanted) } }
-    unused = leaf.ending_at(0)
-    if unused != 0 {
+    used = @heads[node].used
+    in_the_way = used & leaf.overlaps(wanted)
+    if in_the_way != 0 { fail Taken { owner: leaf.last_owner(in_the_way) } }
+    if used != u32.max_value() {
       start = max(wanted.start, low)
-      leaf.put(unused.trailing_zeros(), Piece { ..wanted, start })
-      return start
+      lane = (~used).trailing_zeros()
+      leaf.put(lane, Piece { ..wanted, start })
+      @heads[node].used = used | (u32(1) << lane)
+      return (start, spot_of(node, lane))
     }
 
     tree = @split(tree, wanted.end - 1)
   }
 }
 
-// Releases the piece that ends at `end`. Returns where it started, and the tree if any is left.
-pub inline fn Forest.release(edit self, tree: Tree, end: i32) -> (i32, Tree?) {
+// Returns the start and spot of the piece that ends at `end`.
+pub simd fn Forest.find(self, tree: Tree, end: i32) -> (i32, Spot) {
   (node, _) = @find_leaf(tree, end - 1)
-  edit leaf = @leaves.nodes[node]
-  found = leaf.ending_at(end)
-  is_last = (found | leaf.ending_at(0)) == u32.max_value()
-  lane = found.trailing_zeros()
-  start = leaf.starts[lane]
-  leaf.ends[lane] = 0
-  (start, if is_last { @prune(tree, end - 1) } else { tree })
+  leaf = @leaves.nodes[node]
+  lane = (@heads[node].used & masks.bitmask_x32(at => leaf.ends[at] == end)).trailing_zeros()
+  (leaf.starts[lane], spot_of(node, lane))
+}
+
+// If that leaves the leaf empty, it returns the label of the tree, which has to be pruned next.
+pub inline fn Forest.release(edit self, spot: Spot) -> Slot? {
+  edit head = @heads[spot / leaf_size]
+  head.used &= ~(u32(1) << (spot % leaf_size))
+  if head.used == 0 { head.label } else { none }
+}
+
+// Frees the leaf that `spot` was the last piece of, and returns what's left of the tree.
+pub fn Forest.prune(edit self, tree: Tree, spot: Spot) -> Tree? {
+  if @prune_below(tree, @leaves.nodes[spot / leaf_size].starts[spot % leaf_size]) { return none }
+  var rest = tree
+  while rest.height > 0 and @branches.nodes[rest.root].lows[1] == unused_low {
+    decreases rest.height
+
+    @branches.vacant.push(rest.root)
+    rest = @subtree(rest, 0)
+  }
+
+  rest
+}
+
+// Call this before an owner holds anything.
+pub inline fn Forest.clear_bookmarks(edit self, owner: Slot) {
+  while @bookmarks.size <= owner { @bookmarks.push([no_spot; 2]) }
+  @bookmarks[owner] = [no_spot; 2]
+}
+
+// Follows the piece at `spot` wherever it moves, if the owner has a bookmark with that number.
+pub inline fn Forest.set_bookmark(edit self, owner: Slot, number: Int, spot: Spot) {
+  if edit @bookmarks[owner].get(number) is some(bookmark) { bookmark = spot }
+}
+
+pub inline fn Forest.bookmark(self, owner: Slot, number: Int) -> Spot {
+  @bookmarks[owner].get(number) else no_spot
 }
 
 // Returns the leaf that covers `offset`, and the least offset that it covers.
@@ -110,11 +160,7 @@ fn Forest.split(edit self, tree: Tree, offset: i32) -> Tree {
 simd fn Forest.split_below(edit self, tree: Tree, offset: i32) -> Sibling? {
   decreases tree.height
 
-  if tree.height == 0 {
-    (low, upper) = @leaves.nodes[tree.root].split()
-    return Sibling { low, node: @leaves.add(upper) }
-  }
-
+  if tree.height == 0 { return @split_leaf(tree.root) }
   position = @branches.nodes[tree.root].position_of(offset)
   sibling = try @split_below(@subtree(tree, position), offset)
   edit branch = @branches.nodes[tree.root]
@@ -124,18 +170,29 @@ simd fn Forest.split_below(edit self, tree: Tree, offset: i32) -> Sibling? {
   Sibling { low, node: @branches.add(upper) }
 }
 
-// Frees the empty leaf that covers `offset`, and returns what's left of the tree.
-fn Forest.prune(edit self, tree: Tree, offset: i32) -> Tree? {
-  if @prune_below(tree, offset) { return none }
-  var rest = tree
-  while rest.height > 0 and @branches.nodes[rest.root].lows[1] == unused_low {
-    decreases rest.height
-
-    @branches.vacant.push(rest.root)
-    rest = @subtree(rest, 0)
+// The upper half of a full leaf's pieces move to the same lanes of a new one.
+inline fn Forest.split_leaf(edit self, node: u32) -> Sibling {
+  leaf = @leaves.nodes[node]
+  low = leaf.median_start()
+  var moving = masks.bitmask_x32(lane => leaf.starts[lane] >= low)
+  @heads[node].used = ~moving
+  upper = @add_leaf(leaf, LeafHead { ..@heads[node], used: moving })
+  while moving != 0 {
+    lane = moving.trailing_zeros()
+    moving &= moving - 1
+    for edit bookmark in @bookmarks[leaf.owners[lane]] {
+      // Which of the two it is can't be predicted, so this takes no branch.
+      bookmark ^= u32(Int(bookmark == spot_of(node, lane))) * (bookmark ^ spot_of(upper, lane))
+    }
   }
 
-  rest
+  Sibling { low, node: upper }
+}
+
+inline fn Forest.add_leaf(edit self, leaf: Leaf, head: LeafHead) -> u32 {
+  node = @leaves.add(leaf)
+  if node < @heads.size { @heads[node] = head } else { @heads.push(head) }
+  node
 }
 
 // Returns whether the whole of this tree has been freed.
@@ -163,6 +220,8 @@ inline fn Forest.subtree(self, tree: Tree, position: Int) -> Tree {
   Tree { root: @branches.nodes[tree.root].children[position], height: tree.height - 1 }
 }
 
+inline fn spot_of(node: u32, lane: Int) -> Spot { Spot(Int(node) * leaf_size + lane) }
+
 inline fn Pool.add(edit self, node: T) -> u32 {
   if @vacant.pop() is some(number) {
     @nodes[number] = node
@@ -183,39 +242,25 @@ inline fn Leaf.overlaps(self, piece: Piece) -> u32 {
   masks.bitmask_x32(lane => (@starts[lane] < piece.end) & (@ends[lane] > piece.start))
 }
 
-inline fn Leaf.ending_at(self, end: i32) -> u32 { masks.bitmask_x32(lane => @ends[lane] == end) }
-
-fn Leaf.last_owner(self, piece: Piece) -> Slot {
-  var last = Piece { start: 0, end: 0, owner: 0 }
-  for lane in 0..leaf_size {
-    if @starts[lane] < piece.end and @ends[lane] > last.end {
-      last = Piece { start: @starts[lane], end: @ends[lane], owner: @owners[lane] }
-    }
+fn Leaf.last_owner(self, lanes: u32) -> Slot {
+  var last = lanes.trailing_zeros()
+  for lane in last..leaf_size {
+    if (lanes >> lane) & 1 == 1 and @starts[lane] > @starts[last] { last = lane }
   }
 
-  last.owner
+  @owners[last]
 }
 
-// Takes the upper half of a full leaf's pieces, and returns the least of their starts too.
-inline fn Leaf.split(edit self) -> (i32, Leaf) {
+// The leaf has to be full.
+inline fn Leaf.median_start(self) -> i32 {
   var ranks = [i32(0); leaf_size]
   for other in @starts {
     for lane in 0..leaf_size {
-      ranks[lane] +%= if other < @starts[lane] { 1 } else { 0 }
+      ranks[lane] += if other < @starts[lane] { 1 } else { 0 }
     }
   }
 
-  low = @starts[masks.bitmask_x32(lane => ranks[lane] == leaf_size / 2).trailing_zeros()]
-  var upper = copy self
-  for lane in 0..leaf_size {
-    upper.ends[lane] = if @starts[lane] < low { 0 } else { @ends[lane] }
-  }
-
-  for lane in 0..leaf_size {
-    @ends[lane] = if @starts[lane] < low { @ends[lane] } else { 0 }
-  }
-
-  (low, upper)
+  @starts[masks.bitmask_x32(lane => ranks[lane] == leaf_size / 2).trailing_zeros()]
 }
 
 inline fn Branch.position_of(self, offset: i32) -> Int {

@@ -6,9 +6,12 @@ fn piece(start: Int, end: Int, owner: Int = 0) -> Piece {
 
 // Has ten bytes at every hundredth offset, each owned by its number.
 fn Forest.striped(edit self, numbers: [Int]) -> Tree {
-  var tree = @plant([])
+  var tree = @plant([], label: 7)
   for number in numbers {
-    expect @hold(edit tree, piece(100 * number, 100 * number + 10, number)) == 100 * number
+    @clear_bookmarks(Slot(number))
+    (start, spot) = @hold(edit tree, piece(100 * number, 100 * number + 10, number))
+    expect start == 100 * number
+    @set_bookmark(Slot(number), number % 2, spot)
   }
 
   tree
@@ -26,8 +29,11 @@ test "a tall tree finds every piece, and frees every node as they're released" {
   for done, number in numbers {
     expect forest.hold(edit tree, piece(100 * number + 9, 100 * number + 10)) fails Taken { owner }
       and owner == number
-    (start, rest) = forest.release(tree, i32(100 * number + 10))
-    expect start == 100 * number and (rest is none) == (done == numbers.size - 1)
+    spot = forest.bookmark(Slot(number), number % 2)
+    expect forest.find(tree, i32(100 * number + 10)) == (i32(100 * number), spot)
+    label = forest.release(spot) else continue
+    rest = forest.prune(tree, spot)
+    expect label == 7 and (rest is none) == (done == numbers.size - 1)
     if rest is some(smaller) { tree = copy smaller }
   }
 
@@ -37,10 +43,10 @@ test "a tall tree finds every piece, and frees every node as they're released" {
 test "a range that crosses from one leaf to another is held a piece at a time" {
   var forest = Forest.new()
   var tree = forest.striped(List.filled_by(33, number => number))
-  _ = forest.release(tree, 1610)
-  expect forest.hold(edit tree, piece(1550, 1650)) == 1600
-  expect forest.hold(edit tree, piece(1550, 1600)) == 1550
-  expect forest.release(tree, 1650).0 == 1600 and forest.release(tree, 1600).0 == 1550
+  expect forest.release(forest.find(tree, 1610).1) is none
+  expect forest.hold(edit tree, piece(1550, 1650)).0 == 1600
+  expect forest.hold(edit tree, piece(1550, 1600)).0 == 1550
+  expect forest.find(tree, 1650).0 == 1600 and forest.find(tree, 1600).0 == 1550
 }
 
 test "of several pieces in the way, the last one's owner is named" {

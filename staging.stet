@@ -279,7 +279,7 @@ inline fn Streamer.slot_of(self, id: Int) -> Slot? {
 
 fn Streamer.remove_job(edit self, id: Int, slot: Slot) -> Asset {
   job = @jobs.remove(hash_of(id), slot)
-  @destinations.release(job.upload.asset.parts)
+  @destinations.release(job.upload.asset.parts, slot)
   job.upload.into_asset()
 }
 
