@@ -50,6 +50,8 @@ pub inline fn Destinations.release(edit self, parts: [Part], owner: Slot) {
   }
 }
 
+pub inline fn Destinations.prefetch(self, owner: Slot) { @forest.prefetch_bookmarks(owner) }
+
 fn Destinations.hold_surface(edit self, surface: Surface, owner: Slot) fails Taken {
   hint.no_inline()
   if @surfaces.get(surface) is some(other) { fail Taken { owner: other } }

@@ -69,6 +69,18 @@ pub inline fn Queue.pop(edit self) {
   @size -= 1
 }
 
+pub inline fn Queue.prefetch(self, slot: Slot) { @stamps.prefetch(slot) }
+
+// Shows `visit` some of the slots that come soonest, and returns how many are from the line. They
+// may be stale, so this is only good for prefetching.
+pub inline fn Queue.look_ahead(self, visit: fn(Slot)) -> Int {
+  bucket = @buckets.at(@front else return 0)
+  count = min(48, bucket.line.size)
+  for index in 0..count { visit(bucket.line[index].slot) }
+  for ticket in bucket.out_of_turn.unordered().first_items(7) { visit(ticket.slot) }
+  count
+}
+
 // The slots that are due by `frame`, most urgent first.
 pub fn Queue.due_by(self, frame: Int) -> List<Slot> {
   var slots = List<Slot>()

@@ -131,6 +131,8 @@ pub inline fn Forest.set_bookmark(edit self, owner: Slot, number: Int, spot: Spo
   if edit @bookmarks[owner].get(number) is some(bookmark) { bookmark = spot }
 }
 
+pub inline fn Forest.prefetch_bookmarks(self, owner: Slot) { @bookmarks.prefetch(owner) }
+
 pub inline fn Forest.bookmark(self, owner: Slot, number: Int) -> Spot {
   @bookmarks[owner].get(number) else no_spot
 }

@@ -41,6 +41,20 @@ pub inline fn Slab.find(self, hash: Hash, has_key: fn(T) -> Bool) -> Slot? {
   none
 }
 
+// Returns none if the slot is vacant.
+pub inline fn Slab.get(self, slot: Slot) -> read T? {
+  if @items[slot] is some(item) { item } else { none }
+}
+
+pub inline fn Slab.prefetch_item(self, slot: Slot) { @items.prefetch(slot) }
+
+pub inline fn Slab.prefetch_entry(self, hash: Hash) { @entries.prefetch(@home_of(u32(hash))) }
+
+// The slot that `add` will use after `count` others, if it's one that has been used before.
+pub inline fn Slab.upcoming_slot(self, count: Size) -> Slot? {
+  @vacant.get(@vacant.size - 1 - count)
+}
+
 // The slot that `add` will use next.
 pub inline fn Slab.next_slot(self) -> Slot { @vacant.last() else Slot(@items.size) }
 

@@ -118,6 +118,8 @@ pub fn Streamer.is_idle(self) -> Bool { @jobs.size() == 0 }
 // Queues an asset, and copies none of it yet. A refusal changes nothing.
 pub fn Streamer.add(edit self, take asset: Asset, deadline: Deadline) fails Refusal {
   id = asset.id
+  prefetch_parts(asset)
+  if @jobs.upcoming_slot(4) is some(upcoming) { @prefetch_job(upcoming) }
   if @slot_of(id) is not none { fail :id_in_use }
   check_fit(asset, @options)
   slot = @jobs.next_slot()
@@ -194,7 +196,7 @@ pub fn Streamer.stage(edit self, frame: Size) -> Batch? fails FrameWentBack {
   spec allowed = @allowance_left.bytes
   first_span = @ring.spans.size
   @transfers.clear()
-  var flights = List<Flight>(), has_due_asset = false
+  var flights = List<Flight>(), has_due_asset = false, prefetched = 0
   while @waiting.first() is some(slot) {
     decreases @waiting.size
     invariant keeps_what_was_held(@ring, old @ring)
@@ -202,6 +204,9 @@ pub fn Streamer.stage(edit self, frame: Size) -> Batch? fails FrameWentBack {
     invariant every command in batch.commands { is_aligned(command, @options.alignments) }
     invariant bytes_in(batch) + @allowance_left.bytes == allowed
     invariant @allowance_left.bytes <= allowed
+
+    if prefetched <= 0 { prefetched = @prefetch_waiting() }
+    prefetched -= 1
 
     edit job = @jobs.at(slot)
     :waiting(Priority { due, .. }) = job.state else panic("the queue has only waiting jobs")
@@ -257,7 +262,8 @@ pub fn Streamer.collect(edit self, completed: Fence) -> List<Asset> fails Unknow
   var ready = List<Asset>()
   while @in_flight.land(completed) is some(flights) {
     ready.reserve(flights.size)
-    for flight in flights {
+    for index, flight in flights {
+      if flights.get(index + 12) is some(later) { @prefetch_flight(later) }
       if flight.slot is some(slot) { ready.push(@remove_job(flight.id, slot)) }
     }
   }
@@ -273,11 +279,41 @@ pub fn Streamer.missing(self, frame: Size) -> List<Int> {
   ids
 }
 
+// A frame's copying drives everything else out of the cache, so most of the time that isn't spent
+// copying would be spent waiting for memory. These ask for it early, and change nothing.
+inline fn Streamer.prefetch_job(self, slot: Slot) {
+  @jobs.prefetch_item(slot)
+  @waiting.prefetch(slot)
+  @destinations.prefetch(slot)
+}
+
+// Returns how many jobs to stage before calling it again.
+fn Streamer.prefetch_waiting(self) -> Int {
+  _ = @waiting.look_ahead(slot => {
+    @jobs.prefetch_item(slot)
+    @waiting.prefetch(slot)
+  })
+
+  @waiting.look_ahead(slot => if @jobs.get(slot) is some(job) { prefetch_parts(job.upload.asset) })
+}
+
+inline fn Streamer.prefetch_flight(self, flight: Flight) {
+  slot = flight.slot else return
+  @jobs.prefetch_entry(hash_of(flight.id))
+  @jobs.prefetch_item(slot)
+  @destinations.prefetch(slot)
+}
+
+inline fn prefetch_parts(asset: Asset) {
+  asset.parts.prefetch(0)
+  asset.parts.prefetch(1)
+}
+
 inline fn Streamer.slot_of(self, id: Int) -> Slot? {
   @jobs.find(hash_of(id), job => job.upload.asset.id == id)
 }
 
-fn Streamer.remove_job(edit self, id: Int, slot: Slot) -> Asset {
+inline fn Streamer.remove_job(edit self, id: Int, slot: Slot) -> Asset {
   job = @jobs.remove(hash_of(id), slot)
   @destinations.release(job.upload.asset.parts, slot)
   job.upload.into_asset()

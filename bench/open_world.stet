@@ -130,7 +130,9 @@ fn Times.report(self) {
   zone_frames = @by_frame.chunks(frames_per_zone).map(zone => zone[0]).sorted()
   Log.line("a typical frame: {frames[frames.size / 2]} us")
   Log.line("a typical frame that adds a zone: {zone_frames[zone_frames.size / 2]} us")
-  Log.line("the worst frame: {frames[frames.size - 1]} us")
+  worst = @by_frame.find_max_by(time => time) else panic("frames were played")
+  Log.line("the first frame: {@by_frame[0]} us")
+  Log.line("the worst frame, number {worst}: {@by_frame[worst]} us")
 }
 
 type Digest { value: u64 = 0 }
