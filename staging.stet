@@ -154,10 +154,15 @@ pub fn Streamer.reschedule(edit self, id: Int, deadline: Deadline) -> Bool {
 pub fn Streamer.cancel(edit self, id: Int) -> Canceled? {
   slot = try @slot_of(id)
   job = @jobs.at(slot)
-  fence = job.upload.last_fence
-  match job.state {
-    :waiting(_) => @waiting.remove(slot)
-    :in_flight(seat) => @in_flight.cancel(seat)
+  fence = match job.state {
+    :waiting(_) => {
+      @waiting.remove(slot)
+      job.upload.last_fence()
+    }
+    :in_flight(seat) => {
+      @in_flight.cancel(seat)
+      if job.upload.asset.bytes.size > 0 { seat.fence } else { 0 }
+    }
   }
 
   Canceled { asset: @remove_job(id, slot), fence }

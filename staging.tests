@@ -329,6 +329,14 @@ test "a canceled asset stops, but keeps its space until its fence passes" {
   expect streamer.staged(2) == [(3, 8)]
 }
 
+test "the card has nothing to finish for a canceled asset with no bytes" {
+  var streamer = streamer_of(8, frame_allowance: 8)
+  streamer.add(blob(1, 0), :background)
+  streamer.add(blob(2, 1), :background)
+  _ = streamer.stage(0)
+  expect streamer.cancel(1)?.fence == 0 and streamer.cancel(2)?.fence == 1
+}
+
 test "a canceled asset's fence doesn't announce a new one with the same id and place" {
   var streamer = streamer_of(64, frame_allowance: 8)
   streamer.add(blob(1, 8), :frame(0))

@@ -10,22 +10,20 @@ import ./transfers { Transfer, Transfers }
 // What a frame may still stage.
 pub data Allowance { bytes: Size, commands: Size }
 
-pub type Upload {
-  pub readonly asset: Asset,
+// Most assets are staged in one go, so only one that has been interrupted keeps its progress.
+pub type Upload { pub readonly asset: Asset, interrupted: Box<Progress>? = none }
 
-  // The next row to stage, and where its bytes are in the asset.
-  part_index: Size = 0,
-  row: Size = 0,
-  position: Size = 0,
-
-  // The fence of the last batch that has any of the asset's bytes, or 0 if none has.
-  pub readonly last_fence: Fence = 0,
-}
+// The next row to stage, where its bytes are in the asset, and the fence of the rows before it.
+data Progress { part_index: Size = 0, row: Size = 0, position: Size = 0, fence: Fence = 0 }
 
 pub fn Upload.new(take asset: Asset) -> Upload { Upload { asset } }
 
 // Gives the asset back.
 pub fn Upload.into_asset(take self) -> Asset { take @asset }
+
+// For an upload that isn't wholly staged, the fence of the last batch that has any of its bytes, or
+// 0 if none has.
+pub fn Upload.last_fence(self) -> Fence { @interrupted?.value.fence else 0 }
 
 // Places rows until they run out, or the allowance or the ring's room does, and adds their commands
 // to the batch. The caller has to make the transfers. Returns whether every row now has a place.
@@ -47,41 +45,44 @@ pub inline fn Upload.place(
   tested claim every command in batch.commands { is_aligned(command, alignments) }
   tested claim bytes_in(batch) + allowance.bytes == bytes_in(old batch) + old allowance.bytes
 
-  while @asset.parts.get(@part_index) is some(part) {
-    decreases (@asset.parts.size - @part_index, allowance.commands)
+  var progress = @interrupted.take()?.value else Progress {}
+  while @asset.parts.get(progress.part_index) is some(part) {
+    decreases (@asset.parts.size - progress.part_index, allowance.commands)
     invariant keeps_what_was_held(ring, old ring)
     invariant holds_batch(ring, batch) and batch.fence == old batch.fence
     invariant bytes_in(batch) + allowance.bytes == bytes_in(old batch) + old allowance.bytes
 
     layout = row_layout(part, alignments)
-    rows_left = row_count(part) - @row
-    if rows_left == 0 {
-      @part_index += 1
-      @row = 0
-      continue
+    rows_left = row_count(part) - progress.row
+    if rows_left > 0 {
+      wanted = layout.rows_within(allowance.bytes, rows_left)
+      if wanted == 0 or allowance.commands == 0 { break }
+      placed = ring.place(wanted, layout, keep_free, batch.fence) else break
+      transfers.add(Transfer {
+        slot,
+        position: progress.position,
+        start: placed.offset,
+        end: placed.offset + placed.row_count * layout.pitch,
+        row_size: layout.size,
+        pitch: layout.pitch,
+      })
+
+      push_command(edit batch.commands, part, progress.row, placed, layout.pitch)
+      allowance.bytes -= placed.row_count * layout.pitch
+      allowance.commands -= 1
+      progress.fence = batch.fence
+      progress.row += placed.row_count
+      progress.position += placed.row_count * layout.size
+      if placed.row_count < rows_left { continue }
     }
 
-    wanted = layout.rows_within(allowance.bytes, rows_left)
-    if wanted == 0 or allowance.commands == 0 { return false }
-    placed = ring.place(wanted, layout, keep_free, batch.fence) else return false
-    transfers.add(Transfer {
-      slot,
-      position: @position,
-      start: placed.offset,
-      end: placed.offset + placed.row_count * layout.pitch,
-      row_size: layout.size,
-      pitch: layout.pitch,
-    })
-
-    batch.commands.push(copy_command(part, @row, placed, layout.pitch))
-    allowance.bytes -= placed.row_count * layout.pitch
-    allowance.commands -= 1
-    @last_fence = batch.fence
-    @row += placed.row_count
-    @position += placed.row_count * layout.size
+    progress.part_index += 1
+    progress.row = 0
   }
 
-  true
+  if progress.part_index == @asset.parts.size { return true }
+  @interrupted = Box.of(progress)
+  false
 }
 
 // A buffer is treated as rows of one byte, so that it can be split anywhere and has no padding.
@@ -106,19 +107,26 @@ fn row_count(part: Part) -> Size {
   }
 }
 
-fn copy_command(part: Part, first_row: Size, placed: Placement, row_pitch: Size) -> Command {
+// Each case is pushed by itself, which builds it in place.
+inline fn push_command(
+  edit commands: List<Command>,
+  part: Part,
+  first_row: Size,
+  placed: Placement,
+  row_pitch: Size,
+) {
   ring_offset = placed.offset
   match part {
-    :image(image) => :copy_image(ImageCopy {
+    :image(image) => commands.push(:copy_image(ImageCopy {
       image,
       first_row,
       row_count: placed.row_count,
       ring_offset,
       row_pitch,
-    })
+    }))
     :range(whole) => {
       range = BufferRange { ..whole, offset: whole.offset + first_row, size: placed.row_count }
-      :copy_buffer(BufferCopy { range, ring_offset })
+      commands.push(:copy_buffer(BufferCopy { range, ring_offset }))
     }
   }
 }
