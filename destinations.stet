@@ -26,6 +26,35 @@ pub fn Destinations.new() -> Destinations { Destinations {} }
 // Holds the places of all the parts for `owner`, or else of none of them.
 pub simd fn Destinations.hold(edit self, parts: [Part], owner: Slot) fails Taken {
   @forest.clear_bookmarks(owner)
+  if parts is [:range(vertices), :range(indices)] and @hold_pair(vertices, indices, owner) {
+    return
+  }
+
+  @hold_in_turn(parts, owner)
+}
+
+// A quick way for most meshes. If it returns false, it has changed nothing.
+inline fn Destinations.hold_pair(
+  edit self,
+  first: BufferRange,
+  second: BufferRange,
+  owner: Slot,
+) -> Bool {
+  (first_tree, first_piece) = @as_one_piece(first, owner) else return false
+  (second_tree, second_piece) = @as_one_piece(second, owner) else return false
+  @forest.hold_pair([first_tree, second_tree], [first_piece, second_piece])
+}
+
+inline fn Destinations.as_one_piece(self, range: BufferRange, owner: Slot) -> (Tree, Piece)? {
+  key = WindowKey.of(range.buffer, range.offset)
+  start = range.offset - key.base
+  if range.size == 0 or start + range.size > offset_limit { return none }
+  :many(tree) = @windows.at(try @find_window(key)).pieces else return none
+  (tree, Piece { start: i32(start), end: i32(start + range.size), owner })
+}
+
+simd fn Destinations.hold_in_turn(edit self, parts: [Part], owner: Slot) fails Taken {
+  hint.no_inline()
   for index, part in parts {
     {
       match part {

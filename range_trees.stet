@@ -75,20 +75,33 @@ pub fn Forest.plant(edit self, pieces: [Piece], label: Slot) -> Tree {
 pub inline fn Forest.hold(edit self, edit tree: Tree, wanted: Piece) -> (i32, Spot) fails Taken {
   loop {
     (node, low) = @find_leaf(tree, wanted.end - 1)
-    edit leaf = @leaves.nodes[node]
-    used = @heads[node].used
-    in_the_way = used & leaf.overlaps(wanted)
-    if in_the_way != 0 { fail Taken { owner: leaf.last_owner(in_the_way) } }
-    if used != u32.max_value() {
+    in_the_way = @lanes_in_the_way(node, wanted)
+    if in_the_way != 0 {
+      fail Taken { owner: @leaves.nodes[node].last_owner(in_the_way) }
+    }
+
+    if not @is_full(node) {
       start = max(wanted.start, low)
-      lane = (~used).trailing_zeros()
-      leaf.put(lane, Piece { ..wanted, start })
-      @heads[node].used = used | (u32(1) << lane)
-      return (start, spot_of(node, lane))
+      return (start, @put(node, Piece { ..wanted, start }))
     }
 
     tree = @split(tree, wanted.end - 1)
   }
+}
+
+// Holds two pieces whole, and bookmarks them, if that takes no more than a free lane for each.
+// Neither search waits for the other, so it's much quicker than holding them in turn.
+pub inline fn Forest.hold_pair(edit self, trees: [Tree; 2], pieces: [Piece; 2]) -> Bool {
+  (first, first_low) = @find_leaf(trees[0], pieces[0].end - 1)
+  (second, second_low) = @find_leaf(trees[1], pieces[1].end - 1)
+  is_easy = (first != second)
+    & @has_room(first, first_low, pieces[0])
+    & @has_room(second, second_low, pieces[1])
+  if is_easy {
+    @bookmarks[pieces[0].owner] = [@put(first, pieces[0]), @put(second, pieces[1])]
+  }
+
+  is_easy
 }
 
 // Returns the start and spot of the piece that ends at `end`.
@@ -135,6 +148,23 @@ pub inline fn Forest.prefetch_bookmarks(self, owner: Slot) { @bookmarks.prefetch
 
 pub inline fn Forest.bookmark(self, owner: Slot, number: Int) -> Spot {
   @bookmarks[owner].get(number) else no_spot
+}
+
+inline fn Forest.lanes_in_the_way(self, node: u32, piece: Piece) -> u32 {
+  @heads[node].used & @leaves.nodes[node].overlaps(piece)
+}
+
+inline fn Forest.is_full(self, node: u32) -> Bool { @heads[node].used == u32.max_value() }
+
+inline fn Forest.has_room(self, node: u32, low: i32, piece: Piece) -> Bool {
+  (low <= piece.start) & (@lanes_in_the_way(node, piece) == 0) & (not @is_full(node))
+}
+
+inline fn Forest.put(edit self, node: u32, piece: Piece) -> Spot {
+  lane = (~@heads[node].used).trailing_zeros()
+  @heads[node].used |= u32(1) << lane
+  @leaves.nodes[node].put(lane, piece)
+  spot_of(node, lane)
 }
 
 // Returns the leaf that covers `offset`, and the least offset that it covers.
@@ -266,7 +296,9 @@ inline fn Leaf.median_start(self) -> i32 {
 }
 
 inline fn Branch.position_of(self, offset: i32) -> Int {
-  masks.bitmask_x64(position => @lows[position] > offset).trailing_zeros() - 1
+  lower = masks.bitmask_x32(position => @lows[position] <= offset)
+  upper = masks.bitmask_x32(position => @lows[32 + position] <= offset)
+  lower.count_ones() + upper.count_ones() - 1
 }
 
 inline fn Branch.insert(edit self, position: Int, child: Sibling) {

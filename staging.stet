@@ -120,11 +120,18 @@ pub fn Streamer.add(edit self, take asset: Asset, deadline: Deadline) fails Refu
   id = asset.id
   prefetch_parts(asset)
   if @jobs.upcoming_slot(4) is some(upcoming) { @prefetch_job(upcoming) }
-  if @slot_of(id) is not none { fail :id_in_use }
-  check_fit(asset, @options)
+  @jobs.prefetch_entry(hash_of(id))
+
+  // The id is checked last, by when its entry has been fetched, but it's the first reason to
+  // refuse.
   slot = @jobs.next_slot()
-  @destinations.hold(asset.parts, slot) catch taken {
-    fail :overlaps(if taken.owner == slot { id } else { @jobs.at(taken.owner).upload.asset.id })
+  @hold_places(asset, slot) catch refusal {
+    fail if @slot_of(id) is none { refusal } else { :id_in_use }
+  }
+
+  if @slot_of(id) is not none {
+    @destinations.release(asset.parts, slot)
+    fail :id_in_use
   }
 
   priority = Priority { due: deadline.due(), serial: @next_serial }
@@ -282,6 +289,15 @@ pub fn Streamer.missing(self, frame: Size) -> List<Int> {
   var ids = @in_flight.due_by(frame)
   for slot in @waiting.due_by(frame) { ids.push(@jobs.at(slot).upload.asset.id) }
   ids
+}
+
+inline fn Streamer.hold_places(edit self, asset: Asset, slot: Slot) fails Refusal {
+  check_fit(asset, @options)
+  @destinations.hold(asset.parts, slot) catch taken {
+    fail :overlaps(
+      if taken.owner == slot { asset.id } else { @jobs.at(taken.owner).upload.asset.id }
+    )
+  }
 }
 
 // A frame's copying drives everything else out of the cache, so most of the time that isn't spent

@@ -219,6 +219,14 @@ test "an id is in use until its asset is announced" {
   expect streamer.add(blob(1, 2, buffer: 9), :background) succeeds
 }
 
+test "an id that's in use is refused before anything else is, and holds nothing afterward" {
+  var streamer = streamer_of(64, frame_allowance: 64)
+  streamer.add(blob(1, 2), :background)
+  again = each(blob(1, 2), blob(1, 2, buffer: 9), Asset { ..blob(1, 2), parts: [] })
+  expect streamer.add(again, :background) fails :id_in_use
+  expect streamer.add(blob(9, 2), :background) succeeds
+}
+
 test "while the card is stalled, the reserve is kept for assets whose deadline has come" {
   var streamer = streamer_of(32, frame_allowance: 32, reserve: 8)
   streamer.add(blob(1, 99), :background)
