@@ -1,6 +1,8 @@
 // Items that each keep one numbered slot until they're removed, and can also be found by a key.
 // Other structures refer to an item by its slot, which is small and needs no lookup.
 
+import hint
+
 pub type Slot = u32
 
 // The hash of a key. It's never 0.
@@ -9,17 +11,29 @@ pub type Hash = distinct u32
 // A hash of 0 marks an entry that's unused.
 data Entry { hash: u32 = 0, slot: Slot = 0 }
 
+// A run of this many used entries shows that the hashes are bunching up.
+const long_run = 48
+
 pub type Slab<T: Owned> {
   items: List<T?> = [],
   vacant: List<Slot> = [],
 
-  // A hash table with linear probing. Its size is a power of two, and it's at most half full.
+  // A hash table with linear probing. Its size is a power of two, and it's at most 3/4 full.
   entries: List<Entry> = [],
+
+  // Set once the keys turn out to have a pattern that makes their hashes bunch up.
+  is_scrambled: Bool = false,
 }
 
+// Multiplying by the golden ratio spreads a run of keys more evenly than chance would, so that they
+// hardly ever collide.
 pub fn hash_of(key: Int) -> Hash {
-  spread = u64.wrap(key) *% 0x9e37_79b9_7f4a_7c15
-  Hash(u32(((spread ^ (spread >> 32)) *% 0xd6e8_feb8_6659_fd93) >> 32) | 1)
+  Hash(max(u32.wrap(key) *% 0x9e37_79b9 +% scramble(u32.wrap(key >> 32)), 1))
+}
+
+fn scramble(bits: u32) -> u32 {
+  spread = u64(bits) *% 0x9e37_79b9_7f4a_7c15
+  u32(((spread ^ (spread >> 32)) *% 0xd6e8_feb8_6659_fd93) >> 32)
 }
 
 pub fn Slab.new() -> Slab<T> { Slab {} }
@@ -62,13 +76,14 @@ pub inline fn Slab.next_slot(self) -> Slot { @vacant.last() else Slot(@items.siz
 pub inline fn Slab.add(edit self, hash: Hash, take item: T) -> Slot {
   slot = @vacant.pop() else @new_slot()
   @items[slot] = item
-  @enter(Entry { hash: u32(hash), slot })
+  if @enter(Entry { hash: u32(hash), slot }) >= long_run { @start_scrambling() }
   slot
 }
 
 // `hash` has to be the one that the item was added with.
 pub inline fn Slab.remove(edit self, hash: Hash, slot: Slot) -> T {
-  var gap = @home_of(u32(hash))
+  home = @home_of(u32(hash))
+  var gap = home
   while @entries[gap] != Entry { hash: u32(hash), slot } {
     if @entries[gap].hash == 0 {
       panic("an item is removed by the hash that it was added with")
@@ -90,31 +105,44 @@ pub inline fn Slab.remove(edit self, hash: Hash, slot: Slot) -> T {
   }
 
   @entries[gap] = Entry {}
+  if (position - home) & mask >= long_run { @start_scrambling() }
   @vacant.push(slot)
   @items[slot].take() else panic("a slot in the table has an item")
 }
 
 inline fn Slab.new_slot(edit self) -> Slot {
-  if @items.size * 2 >= @entries.size { @grow_table() }
+  if @items.size * 4 >= @entries.size * 3 { @rebuild_table(max(@entries.size * 2, 4)) }
   @items.push(none)
   Slot(@items.size - 1)
 }
 
-fn Slab.grow_table(edit self) {
-  smaller = replace(edit @entries, List.filled(max(@entries.size * 2, 4), Entry {}))
-  for entry in smaller {
-    if entry.hash != 0 { @enter(entry) }
+fn Slab.start_scrambling(edit self) {
+  hint.no_inline()
+  if not replace(edit @is_scrambled, true) { @rebuild_table(@entries.size) }
+}
+
+fn Slab.rebuild_table(edit self, size: Size) {
+  hint.no_inline()
+  for entry in replace(edit @entries, List.filled(size, Entry {})) {
+    if entry.hash != 0 { _ = @enter(entry) }
   }
 }
 
-inline fn Slab.enter(edit self, entry: Entry) {
-  var position = @home_of(entry.hash)
-  while @entries[position].hash != 0 { position = @after(position) }
+// Returns how many used entries it passed.
+inline fn Slab.enter(edit self, entry: Entry) -> Int {
+  var position = @home_of(entry.hash), passed = 0
+  while @entries[position].hash != 0 {
+    position = @after(position)
+    passed += 1
+  }
+
   @entries[position] = entry
+  passed
 }
 
 inline fn Slab.home_of(self, hash: u32) -> Int {
-  Int((u64(hash) << 32).mul_high(u64(@entries.size)))
+  bits = if @is_scrambled { scramble(hash) } else { hash }
+  Int((u64(bits) << 32).mul_high(u64(@entries.size)))
 }
 
 inline fn Slab.after(self, position: Int) -> Int { (position + 1) & (@entries.size - 1) }

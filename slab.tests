@@ -27,3 +27,13 @@ test "a slot is used again once its item is removed" {
   _ = slab.remove(hash_of(1), first)
   expect slab.add(hash_of(2), 2) == first
 }
+
+test "keys whose hashes bunch up get scrambled, and a plain run of them doesn't" {
+  stride = each(1, 46_368, 0x144c_bc89)
+  var slab = Slab<Int>.new()
+  for number in 0..1000 { _ = slab.add(hash_of(number * stride % (1 << 32)), number) }
+  expect slab.is_scrambled == (stride != 1)
+  for number in 0..1000 {
+    expect slab.find(hash_of(number * stride % (1 << 32)), item => item == number) == Slot(number)
+  }
+}

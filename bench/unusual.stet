@@ -63,8 +63,8 @@ fn main() {
     _ => :background,
   )
   stream(
-    "ids that are far apart",
-    packed(64).map(asset => Asset { ..asset, id: asset.id * 1_836_311_903 }),
+    "ids whose hashes bunch up",
+    packed(64).map(asset => Asset { ..asset, id: asset.id * 46_368 }),
     _ => :background,
   )
 
