@@ -10,8 +10,14 @@ import ./slab { Slab, Slot, hash_of }
 // A ticket is stale once its slot's stamp has changed.
 data Ticket { serial: Int, slot: Slot, stamp: u32 }
 
-// It has at least one ticket, and `line` is in the order of their serials.
-type Bucket { due: Int, line: Deque<Ticket> = Deque(), out_of_turn: Heap<Ticket> = Heap() }
+// It has at least one ticket. `line` is in the order of their serials, and is used up as far as
+// `head`.
+type Bucket {
+  due: Int,
+  line: List<Ticket> = [],
+  head: Size = 0,
+  out_of_turn: Heap<Ticket> = Heap(),
+}
 
 // Sweeping isn't worth its while for fewer stale tickets than this.
 const least_sweep = 256
@@ -40,7 +46,8 @@ pub inline fn Queue.push(edit self, slot: Slot, due: Int, serial: Int) {
   if bucket.line.last() is some(last) and last.serial > serial {
     bucket.out_of_turn.push(ticket, is_earlier)
   } else {
-    bucket.line.push_back(ticket)
+    bucket.line.push(ticket)
+    bucket.line.prefetch(bucket.line.size + 4)
   }
 
   @size += 1
@@ -75,10 +82,10 @@ pub inline fn Queue.prefetch(self, slot: Slot) { @stamps.prefetch(slot) }
 // may be stale, so this is only good for prefetching.
 pub inline fn Queue.look_ahead(self, visit: fn(Slot)) -> Int {
   bucket = @buckets.at(@front else return 0)
-  count = min(48, bucket.line.size)
-  for index in 0..count { visit(bucket.line[index].slot) }
+  soonest = bucket.line[bucket.head..].first_items(48)
+  for ticket in soonest { visit(ticket.slot) }
   for ticket in bucket.out_of_turn.unordered().first_items(7) { visit(ticket.slot) }
-  count
+  soonest.size
 }
 
 // The slots that are due by `frame`, most urgent first.
@@ -110,11 +117,7 @@ fn Queue.close_bucket(edit self, closed: Slot) {
 inline fn Queue.drop_first_ticket(edit self) {
   front = @front else panic("the caller has seen a ticket")
   edit bucket = @buckets.at(front)
-  if bucket.is_next_in_line() {
-    bucket.line.pop_front()
-  } else {
-    bucket.out_of_turn.pop(is_earlier)
-  }
+  if bucket.is_next_in_line() { bucket.advance() } else { bucket.out_of_turn.pop(is_earlier) }
 
   if bucket.is_empty() { @close_bucket(front) }
 }
@@ -124,27 +127,39 @@ fn Queue.sweep(edit self) {
   @removed_since_sweep = 0
   for swept in @order.values() {
     edit bucket = @buckets.at(swept)
+    bucket.drop_used()
     bucket.line.retain(ticket => ticket.is_current(@stamps))
     bucket.out_of_turn.retain(ticket => ticket.is_current(@stamps), is_earlier)
     if bucket.is_empty() { @close_bucket(swept) }
   }
 }
 
+inline fn Bucket.advance(edit self) {
+  @head += 1
+  if @head * 4 >= @line.size * 3 { @drop_used() }
+}
+
+fn Bucket.drop_used(edit self) { @line.remove_range(0, replace(edit @head, 0)) }
+
 inline fn Bucket.is_empty(self) -> Bool { @line.is_empty() and @out_of_turn.is_empty() }
 
 inline fn Bucket.is_next_in_line(self) -> Bool {
   other = @out_of_turn.peek() else return true
-  @line.first() is some(next) and is_earlier(next, other)
+  @line.get(@head) is some(next) and is_earlier(next, other)
 }
 
 inline fn Bucket.first(self) -> Ticket {
-  if @is_next_in_line() { @line[0] } else { @out_of_turn.peek() else panic("it isn't in the line") }
+  if @is_next_in_line() {
+    @line[@head]
+  } else {
+    @out_of_turn.peek() else panic("it isn't in the line")
+  }
 }
 
 fn Bucket.current_tickets(self, stamps: [u32]) -> List<Ticket> {
   var tickets = @out_of_turn.unordered().filter(ticket => ticket.is_current(stamps))
   needs_sorting = not tickets.is_empty()
-  for ticket in @line {
+  for ticket in @line[@head..] {
     if ticket.is_current(stamps) { tickets.push(ticket) }
   }
 

@@ -257,6 +257,7 @@ inline fn spot_of(node: u32, lane: Int) -> Spot { Spot(Int(node) * leaf_size + l
 inline fn Pool.add(edit self, node: T) -> u32 {
   if @vacant.pop() is some(number) {
     @nodes[number] = node
+    if @vacant.last() is some(next) { @nodes.prefetch(next) }
     return number
   }
 
