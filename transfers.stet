@@ -1,9 +1,7 @@
 // Copies a batch's bytes into the ring, once all of its rows have their places.
 
+import ./cold_copy { copy_bytes }
 import ./slab { Slot }
-
-// How far ahead of a copy its bytes are prefetched.
-const ahead = 2048
 
 // Rows of the asset in `slot`, from byte `position` on, that go to `start..end` in the ring. If
 // `row_size` is `pitch`, they have no padding and are copied as one.
@@ -59,13 +57,9 @@ simd fn copy_all(transfers: [Transfer], sources: [[u8]], start: Int, edit window
     from = max(start, transfer.start)
     to = min(start + window.size, transfer.end)
     if transfer.is_solid() {
+      bytes = source[from - transfer.start..to - transfer.start]
       next = sources.get(index + 1) else source[..0]
-      copy_bytes(
-        source[from - transfer.start..to - transfer.start],
-        next,
-        edit window,
-        from - start,
-      )
+      copy_bytes(bytes, edit window[from - start..to - start], next)
       continue
     }
 
@@ -76,53 +70,20 @@ simd fn copy_all(transfers: [Transfer], sources: [[u8]], start: Int, edit window
       right = min(to, row_start + transfer.row_size)
       if left >= right { continue }
       rest = source[row * transfer.row_size + left - row_start..]
-      copy_bytes(rest[..right - left], rest[right - left..], edit window, left - start)
+      copy_bytes(
+        rest[..right - left],
+        edit window[left - start..right - start],
+        rest[right - left..],
+      )
     }
   }
-}
-
-// Neither side is in the cache, so this asks for both well ahead, and for `next` as `source` ends.
-inline fn copy_bytes(source: [u8], next: [u8], edit window: [u8], offset: Int) {
-  if source.size < 64 {
-    window[offset..][..source.size].copy_from(source)
-    return
-  }
-
-  edit target = window[offset..][..source.size]
-  var at = 0
-  while at + ahead + 64 <= source.size {
-    source.prefetch(at + ahead)
-    target.prefetch(at + ahead)
-    copy_line(source, edit target, at)
-    at += 64
-  }
-
-  while at + 64 <= source.size {
-    next.prefetch(at + ahead - source.size + 64)
-    target.prefetch(at + ahead)
-    copy_line(source, edit target, at)
-    at += 64
-  }
-
-  copy_line(source, edit target, source.size - 64)
-}
-
-inline fn copy_line(source: [u8], edit target: [u8], at: Size) {
-  require at + 64 <= source.size, target.size == source.size
-
-  var line = [u8(0); 64]
-  for k in 0..64 { line[k] = source[at + k] }
-  for k in 0..64 { target[at + k] = line[k] }
 }
 
 fn Transfers.within(self, start: Int, end: Int) -> [Transfer] {
   wrap = @wrap else @list.size
   lap = if start >= @list[0].start { @list[..wrap] } else { @list[wrap..] }
-  lap[
-    lap.partition_point(transfer => transfer.end <= start)..lap.partition_point(
-      transfer => transfer.start < end
-    )
-  ]
+  rest = lap[lap.partition_point(transfer => transfer.end <= start)..]
+  rest[..rest.find_where(transfer => transfer.start >= end) else rest.size]
 }
 
 inline fn Transfer.is_solid(self) -> Bool { @row_size == @pitch }
