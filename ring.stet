@@ -97,6 +97,29 @@ pub inline fn Ring.place(
   Placement { offset: gap.start, row_count }
 }
 
+// Holds `size` more bytes straight after the batch's others, if they all fit there, and returns
+// their offset. That's where `place` would put them too.
+pub inline fn Ring.extend(
+  edit self,
+  size: Size,
+  alignment: Alignment,
+  keep_free: Size,
+  fence: Fence,
+) -> Size? {
+  oldest = try @spans.first()
+  edit newest = @spans[@spans.size - 1]
+  start = aligned(newest.end, alignment)
+  limit = oldest.start - keep_free
+  end = if newest.lap == oldest.lap { @memory.size + min(limit, 0) } else { limit }
+  if newest.fence != fence or start + size > end { return none }
+  newest.end = start + size
+  start
+}
+
+pub inline fn aligned(offset: Size, alignment: Alignment) -> Int {
+  (offset + alignment - 1) & ~(alignment - 1)
+}
+
 // Has `write` fill in the spans from `first` on. It's given a window of one at a time, with its
 // offset. One core can't keep the memory busy, so a large span's windows are shared among them all.
 pub fn Ring.fill(edit self, first: Size, write: pure fn(Int, edit [u8])) {
@@ -163,7 +186,7 @@ inline fn Ring.find_gap(self, layout: RowLayout, keep_free: Size) -> Gap? {
     else return Gap { start: 0, end: @memory.size - keep_free, lap: false }.if_it_holds(layout)
 
   newest = @spans[@spans.size - 1]
-  start = (newest.end + layout.alignment - 1) & ~(layout.alignment - 1)
+  start = aligned(newest.end, layout.alignment)
   limit = oldest.start - keep_free
   if newest.lap != oldest.lap {
     return Gap { start, end: limit, lap: newest.lap }.if_it_holds(layout)

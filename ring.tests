@@ -68,3 +68,12 @@ test "a large span is filled in a window at a time, each with its own offset" {
 
   expect ring.memory[2] == 0xcd and ring.memory.last() == 0xcd
 }
+
+test "a batch is extended only by bytes that all fit straight after it" {
+  var ring = Ring.new(16)
+  expect ring.extend(1, 4, 0, Fence(1)) is none
+  _ = ring.place_bytes(3, fence: 1)
+  expect ring.extend(1, 4, 0, Fence(2)) is none
+  expect ring.extend(13, 4, 0, Fence(1)) is none and ring.extend(12, 4, 1, Fence(1)) is none
+  expect ring.extend(12, 4, 0, Fence(1)) == 4 and ring.free_size() == 0
+}

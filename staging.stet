@@ -89,6 +89,9 @@ pub type Streamer {
 
   // Only `stage` uses this, and keeps it so as not to allocate it again.
   transfers: Transfers = Transfers.new(),
+
+  // The most assets that a recent batch has had.
+  usual_batch: Int = 0,
   next_serial: Int = 0,
   last_fence: Fence = 0,
   frame: Size = 0,
@@ -227,9 +230,14 @@ pub fn Streamer.stage(edit self, frame: Size) -> Batch? fails FrameWentBack {
     // If they shared a fence, what's due wouldn't be announced until the rest had arrived too.
     if has_due_asset and not is_due { break }
     has_due_asset = is_due
+    if flights.is_empty() and not is_due {
+      expected = min(@usual_batch, @waiting.size)
+      flights.reserve(expected)
+      batch.commands.reserve(2 * expected)
+    }
 
     keep_free = if is_due { 0 } else { @options.reserve }
-    is_staged = job.upload.place(
+    is_staged = job.upload.place_mesh(
       slot,
       edit @ring,
       edit batch,
@@ -238,6 +246,15 @@ pub fn Streamer.stage(edit self, frame: Size) -> Batch? fails FrameWentBack {
       @options.alignments,
       keep_free,
     )
+      or job.upload.place(
+        slot,
+        edit @ring,
+        edit batch,
+        edit @transfers,
+        edit @allowance_left,
+        @options.alignments,
+        keep_free,
+      )
 
     // A less urgent asset might fit in what's left, but would take room that this one is waiting
     // for.
@@ -253,6 +270,7 @@ pub fn Streamer.stage(edit self, frame: Size) -> Batch? fails FrameWentBack {
     @transfers.write(start, edit window, slot => @jobs.at(slot).upload.asset.bytes.value)
   })
 
+  @usual_batch = max(flights.size, @usual_batch - @usual_batch.ceil_div(64))
   @in_flight.push(flights)
   @last_fence = batch.fence
   batch

@@ -17,6 +17,10 @@ pub data Transfer {
 // In the order that they were placed, which is that of the ring, apart from one wrap at most.
 pub type Transfers { list: List<Transfer> = [], wrap: Size? = none }
 
+pub inline fn Transfer.solid(slot: Slot, position: Size, start: Size, size: Size) -> Transfer {
+  Transfer { slot, position, start, end: start + size, row_size: 1, pitch: 1 }
+}
+
 pub fn Transfers.new() -> Transfers { Transfers {} }
 
 pub fn Transfers.clear(edit self) {
@@ -38,6 +42,7 @@ pub inline fn Transfers.add(edit self, transfer: Transfer) {
     if transfer.start < last.end { @wrap = @list.size }
   }
 
+  @list.prefetch(@list.size + 8)
   @list.push(transfer)
 }
 

@@ -1,8 +1,9 @@
 // One asset's way into the ring, part by part and row by row.
 
+import hint
 import ./assets { Asset, BufferRange, Part }
 import ./commands { Alignments, Batch, BufferCopy, Command, Fence, ImageCopy }
-import ./ring { Placement, Ring, RowLayout }
+import ./ring { Placement, Ring, RowLayout, aligned }
 import ./rules { bytes_in, holds_batch, is_aligned, keeps_what_was_held }
 import ./slab { Slot }
 import ./transfers { Transfer, Transfers }
@@ -27,7 +28,7 @@ pub fn Upload.last_fence(self) -> Fence { @interrupted?.value.fence else 0 }
 
 // Places rows until they run out, or the allowance or the ring's room does, and adds their commands
 // to the batch. The caller has to make the transfers. Returns whether every row now has a place.
-pub inline fn Upload.place(
+pub fn Upload.place(
   edit self,
   slot: Slot,
   edit ring: Ring,
@@ -45,6 +46,7 @@ pub inline fn Upload.place(
   tested claim every command in batch.commands { is_aligned(command, alignments) }
   tested claim bytes_in(batch) + allowance.bytes == bytes_in(old batch) + old allowance.bytes
 
+  hint.no_inline()
   var progress = @interrupted.take()?.value else Progress {}
   while @asset.parts.get(progress.part_index) is some(part) {
     decreases (@asset.parts.size - progress.part_index, allowance.commands)
@@ -83,6 +85,41 @@ pub inline fn Upload.place(
   if progress.part_index == @asset.parts.size { return true }
   @interrupted = Box.of(progress)
   false
+}
+
+// Does what `place` would, but only for a mesh that fits whole after the batch's other bytes, as
+// most do. If it returns false, it has changed nothing.
+pub inline fn Upload.place_mesh(
+  self,
+  slot: Slot,
+  edit ring: Ring,
+  edit batch: Batch,
+  edit transfers: Transfers,
+  edit allowance: Allowance,
+  alignments: Alignments,
+  keep_free: Size,
+) -> Bool {
+  [:range(first), :range(second)] = @asset.parts else return false
+  size = first.size + second.size
+  if @interrupted is not none or first.size == 0 or second.size == 0 { return false }
+  if size > allowance.bytes or allowance.commands < 2 { return false }
+  stride = aligned(first.size, alignments.buffer_offset)
+  start = ring.extend(stride + second.size, alignments.buffer_offset, keep_free, batch.fence)
+    else return false
+  batch.commands.prefetch(batch.commands.size + 12)
+  batch.commands.prefetch(batch.commands.size + 13)
+  batch.commands.push(:copy_buffer(BufferCopy { range: first, ring_offset: start }))
+  batch.commands.push(:copy_buffer(BufferCopy { range: second, ring_offset: start + stride }))
+  if stride == first.size {
+    transfers.add(Transfer.solid(slot, 0, start, size))
+  } else {
+    transfers.add(Transfer.solid(slot, 0, start, first.size))
+    transfers.add(Transfer.solid(slot, first.size, start + stride, second.size))
+  }
+
+  allowance.bytes -= size
+  allowance.commands -= 2
+  true
 }
 
 // A buffer is treated as rows of one byte, so that it can be split anywhere and has no padding.

@@ -17,6 +17,9 @@ type Session {
   streamer: Streamer,
   plain: PlainStreamer,
   card: Card,
+
+  // A crowded session has many small meshes on their way at once.
+  is_crowded: Bool,
   frame: Int = 0,
   spent: Int = 0,
   snapshots: List<Snapshot> = [],
@@ -24,7 +27,7 @@ type Session {
   announced_count: Int = 0,
 }
 
-fn Session.new(seed: u32) -> Session {
+fn Session.new(seed: u32, is_crowded: Bool) -> Session {
   var rng = random.new(seed)
   ring_size = rng.between(1, 160)
   options = Options {
@@ -40,12 +43,22 @@ fn Session.new(seed: u32) -> Session {
   }
 
   card = Card.new(ring_size, options.alignments)
-  Session { rng, streamer: Streamer.new(options), plain: PlainStreamer.new(options), card }
+  Session {
+    rng,
+    streamer: Streamer.new(options),
+    plain: PlainStreamer.new(options),
+    card,
+    is_crowded,
+  }
 }
 
 // Few ids and places are used, so that they often collide.
 fn Session.step(edit self) {
-  id = @rng.below(8)
+  if @is_crowded and @rng.chance(0.01) {
+    for id in 0..80 { @add(id) }
+  }
+
+  id = @rng.below(if @is_crowded { 80 } else { 8 })
   match @rng.below(12) {
     0..=2 => @add(id)
     3 => @reschedule(id)
@@ -71,7 +84,12 @@ fn Session.step(edit self) {
 }
 
 fn Session.add(edit self, id: Int) {
-  parts = List.filled_by(@rng.below(4), _ => random_part(edit @rng))
+  parts = if @is_crowded {
+    List.filled_by(2, _ => small_range(edit @rng))
+  } else {
+    List.filled_by(@rng.below(4), _ => random_part(edit @rng))
+  }
+
   size = parts.sum(part => part.size()) + if @rng.chance(0.05) { @rng.between(-1, 1) } else { 0 }
   asset = Asset { id, bytes: Frozen.of(@rng.bytes(max(size, 0))), parts }
   deadline = @random_deadline()
@@ -167,6 +185,10 @@ fn Session.random_deadline(edit self) -> Deadline {
   if @rng.chance(0.4) { :background } else { :frame(max(@frame + @rng.between(-2, 5), 0)) }
 }
 
+fn small_range(edit rng: Rng) -> Part {
+  :range(BufferRange { buffer: rng.below(2), offset: rng.below(1500), size: rng.below(8) })
+}
+
 fn random_part(edit rng: Rng) -> Part {
   if rng.chance(0.5) {
     return :range(BufferRange { buffer: rng.below(3), offset: rng.below(120), size: rng.below(50) })
@@ -184,8 +206,8 @@ fn random_part(edit rng: Rng) -> Part {
   :image(Image { surface, format, width: shape.between(1, 9), height: shape.between(1, 12) })
 }
 
-fn play(seed: u32, step_count: Int) -> Session {
-  var session = Session.new(seed)
+fn play(seed: u32, step_count: Int, is_crowded: Bool = false) -> Session {
+  var session = Session.new(seed, is_crowded)
   for _ in 0..step_count { session.step() }
   session.finish()
   session
@@ -197,4 +219,9 @@ test "a random session keeps the rules, and agrees with the plain streamer" (see
 
 test "long sessions keep the rules, and do get assets through" {
   expect [u32(1), 2, 3, 4].sum(seed => play(seed, 3000).announced_count) > 400
+}
+
+test "so do sessions that are crowded with meshes" {
+  expect List.filled_by(12, seed => play(u32(seed), 400, is_crowded: true).announced_count).sum()
+    > 1000
 }
