@@ -18,10 +18,13 @@ const unused_piece = Piece { start: 0, end: 0, owner: 0 }
 pub type Destinations {
   surfaces: Map<Surface, Slot> = Map(),
   windows: Slab<Window> = Slab.new(),
-  forest: Forest = Forest.new(),
+  forest: Forest,
 }
 
-pub fn Destinations.new() -> Destinations { Destinations {} }
+// It has room for `expected` meshes at first.
+pub fn Destinations.new(expected: Size = 0) -> Destinations {
+  Destinations { forest: Forest.new(expected) }
+}
 
 // Holds the places of all the parts for `owner`, or else of none of them.
 pub simd fn Destinations.hold(edit self, parts: [Part], owner: Slot) fails Taken {

@@ -7,6 +7,7 @@
 
 import masks
 import ./slab { Slot }
+import ./warm_list { warm_list }
 
 // Offsets are narrow, so that a vector has room for many.
 pub const offset_limit = 1 << 30
@@ -59,7 +60,11 @@ pub type Forest {
   bookmarks: List<[Spot; 2]> = [],
 }
 
-pub fn Forest.new() -> Forest { Forest {} }
+// It has room at first for `owner_count` owners of two pieces, in leaves that are two thirds full.
+pub fn Forest.new(owner_count: Size = 0) -> Forest {
+  leaves = warm_list(owner_count * 3 / leaf_size, () => Leaf { starts: [1; leaf_size] })
+  Forest { leaves: Pool { nodes: leaves }, bookmarks: warm_list(owner_count, () => [no_spot; 2]) }
+}
 
 // Returns a tree of a few pieces. It's freed when its last leaf is pruned.
 pub fn Forest.plant(edit self, pieces: [Piece], label: Slot) -> Tree {

@@ -36,7 +36,9 @@ pub fn Ring.new(size: Size) -> Ring {
   claim result.memory.size == size and result.spans.size == 0
 
   // Zeros could be mapped lazily, which would leave the page faults to the first frames.
-  Ring { memory: List.filled(size, u8(0xcd)), spans: Deque() }
+  var memory = List.filled(size, u8(0))
+  share_out(edit memory, (_, edit window) => window.fill(0xcd))
+  Ring { memory, spans: Deque() }
 }
 
 // Finds room for as many of `wanted` rows as fit in one piece, and holds it until `fence` passes.
@@ -120,8 +122,7 @@ pub inline fn aligned(offset: Size, alignment: Alignment) -> Int {
   (offset + alignment - 1) & ~(alignment - 1)
 }
 
-// Has `write` fill in the spans from `first` on. It's given a window of one at a time, with its
-// offset. One core can't keep the memory busy, so a large span's windows are shared among them all.
+// Has `write` fill in the spans from `first` on. It's given a window at a time, with its offset.
 pub fn Ring.fill(edit self, first: Size, write: pure fn(Int, edit [u8])) {
   tested claim @spans == old @spans and @memory.size == old @memory.size
 
@@ -132,12 +133,19 @@ pub fn Ring.fill(edit self, first: Size, write: pure fn(Int, edit [u8])) {
 
   for index in first..@spans.size {
     span = @spans[index]
-    edit bytes = @memory[span.start..span.end]
-    if bytes.size < least_shared {
-      write(span.start, edit bytes)
-    } else {
-      bytes.parallel_chunks(window_size, (at, edit window) => write(span.start + at, edit window))
-    }
+    share_out(
+      edit @memory[span.start..span.end],
+      (at, edit window) => write(span.start + at, edit window),
+    )
+  }
+}
+
+// One core can't keep the memory busy, so many bytes are divided into windows for all the cores.
+inline fn share_out(edit bytes: [u8], write: pure fn(Int, edit [u8])) {
+  if bytes.size < least_shared {
+    write(0, edit bytes)
+  } else {
+    bytes.parallel_chunks(window_size, write)
   }
 }
 

@@ -2,6 +2,7 @@
 // Other structures refer to an item by its slot, which is small and needs no lookup.
 
 import hint
+import ./warm_list { warm_list }
 
 pub type Slot = u32
 
@@ -36,7 +37,15 @@ fn scramble(bits: u32) -> u32 {
   u32(((spread ^ (spread >> 32)) *% 0xd6e8_feb8_6659_fd93) >> 32)
 }
 
-pub fn Slab.new() -> Slab<T> { Slab {} }
+// It has room for `expected` items at first, and grows as it needs to.
+pub fn Slab.new(expected: Size = 0) -> Slab<T> {
+  if expected == 0 { return Slab {} }
+  var table_size = 4
+  while expected * 4 > table_size * 3 { table_size *= 2 }
+  var entries = warm_list(table_size, () => Entry { hash: 1 })
+  entries.grow_to(table_size, Entry {})
+  Slab { items: warm_list<T?>(expected, () => none), entries }
+}
 
 pub fn Slab.size(self) -> Int { @items.size - @vacant.size }
 

@@ -2,7 +2,7 @@ import random
 
 // With few distinct hashes, keys share them, and their entries run round the end of the table.
 fn play(seed: u32, key_count: Int, hash_count: Int) {
-  var rng = random.new(seed), slab = Slab<Int>.new(), slots = Map<Int, Slot>()
+  var rng = random.new(seed), slab = Slab<Int>.new(seed % 20), slots = Map<Int, Slot>()
   for _ in 0..4 * key_count {
     key = rng.below(key_count)
     hash = hash_of(key % hash_count + seed)

@@ -70,6 +70,8 @@ UnknownFence is Shown {
 // destroy them before then.
 pub data Canceled { asset: Asset, fence: Fence }
 
+const small_mesh_size = 3 << 10
+
 // An asset that hasn't been announced.
 type Job { upload: Upload, state: State }
 
@@ -82,8 +84,8 @@ data Priority { due: Int, serial: Int }
 pub type Streamer {
   pub readonly options: Options,
   ring: Ring,
-  destinations: Destinations = Destinations.new(),
-  jobs: Slab<Job> = Slab.new(),
+  destinations: Destinations,
+  jobs: Slab<Job>,
   waiting: Queue = Queue.new(),
   in_flight: Flights = Flights.new(),
 
@@ -109,7 +111,16 @@ pub type Streamer {
   }
 
 pub fn Streamer.new(options: Options) -> Streamer {
-  Streamer { options, ring: Ring.new(options.ring_size), allowance_left: options.allowance() }
+  // Room for a ring full of small meshes is made now, so that the first frames don't have to make
+  // it.
+  expected = options.ring_size / small_mesh_size
+  Streamer {
+    options,
+    ring: Ring.new(options.ring_size),
+    destinations: Destinations.new(expected),
+    jobs: Slab.new(expected),
+    allowance_left: options.allowance(),
+  }
 }
 
 // The ring's bytes, which the commands' offsets refer to.

@@ -87,6 +87,14 @@ fn main() {
   })
 
   few = packed(64)
+  var quiet = Streamer.new(large)
+  time("one asset a frame", count, () => {
+    for frame, asset in few {
+      quiet.add(asset, :frame(frame))
+      while quiet.stage(frame) is some(batch) { _ = quiet.collect(batch.fence) }
+    }
+  })
+
   time("a new small streamer for one asset", count, () => {
     for asset in few {
       var streamer = Streamer.new(Options { ring_size: 256, frame_allowance: 256, reserve: 0 })
