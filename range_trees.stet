@@ -199,6 +199,8 @@ simd fn Forest.split_below(edit self, tree: Tree, offset: i32) -> Sibling? {
 
   if tree.height == 0 { return @split_leaf(tree.root) }
   position = @branches.nodes[tree.root].position_of(offset)
+
+  // allow(deep-input): it recurses once for each level, and a level takes 32 times as many splits.
   sibling = try @split_below(@subtree(tree, position), offset)
   edit branch = @branches.nodes[tree.root]
   branch.insert(position + 1, sibling)
@@ -242,6 +244,8 @@ simd fn Forest.prune_below(edit self, tree: Tree, offset: i32) -> Bool {
   }
 
   position = @branches.nodes[tree.root].position_of(offset)
+
+  // allow(deep-input): it recurses once for each level of the tree.
   if not @prune_below(@subtree(tree, position), offset) { return false }
   edit branch = @branches.nodes[tree.root]
   if branch.lows[1] != unused_low {

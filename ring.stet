@@ -32,6 +32,24 @@ spec fn follows(newer: Span, older: Span) -> Bool {
   if newer.lap == older.lap { older.end <= newer.start } else { newer.end <= older.start }
 }
 
+// Nothing that the card may still read has been given up.
+pub spec fn keeps_spans(after: [Span], before: [Span]) -> Bool {
+  after.size >= before.size and every index in 0..before.size {
+    after[index].start == before[index].start
+      and after[index].end >= before[index].end
+      and after[index].fence == before[index].fence
+  }
+}
+
+// None of `start..end` was held before, and now all of it is, until `fence`.
+spec fn is_newly_held(after: [Span], before: [Span], start: Int, end: Int, fence: Fence) -> Bool {
+  (every span in before { span.end <= start or end <= span.start })
+    and after.last() is some(newest)
+    and newest.start <= start
+    and newest.end == end
+    and newest.fence == fence
+}
+
 pub fn Ring.new(size: Size) -> Ring {
   claim result.memory.size == size and result.spans.size == 0
 
@@ -52,40 +70,22 @@ pub inline fn Ring.place(
 ) -> Placement? {
   require wanted >= 1
 
-  tested claim @memory == old @memory
-  tested claim if result is none { identical(self, old self) }
-
-  // Nothing that the card may still read is given up, or handed out again.
-  tested claim @spans.size >= old @spans.size
-  tested claim every index, span in old @spans.items() {
-    @spans[index].start == span.start
-      and @spans[index].end >= span.end
-      and @spans[index].fence == span.fence
+  claim @memory == old @memory
+  claim if result is none { identical(self, old self) }
+  claim keeps_spans(@spans.items(), old @spans.items())
+  claim if result is some(placed) {
+    end = placed.offset + placed.row_count * layout.pitch
+    is_newly_held(@spans.items(), old @spans.items(), placed.offset, end, fence)
   }
 
-  tested claim if result is some(placed) {
-    every span in old @spans {
-      span.end <= placed.offset or placed.offset + placed.row_count * layout.pitch <= span.start
-    }
-  }
-
-  tested claim if result is some(placed) {
-    @spans.last() is some(newest)
-      and newest.start <= placed.offset
-      and newest.end == placed.offset + placed.row_count * layout.pitch
-      and newest.fence == fence
-  }
-
-  tested claim if result is some(placed) {
+  claim if result is some(placed) {
     placed.offset % layout.alignment == 0
       and 1 <= placed.row_count <= wanted
       and @free_size() >= keep_free
   }
 
   // An idle ring takes any row that's small enough, so no upload waits forever.
-  tested claim if old @spans.size == 0 and layout.pitch + keep_free <= @memory.size {
-    result is not none
-  }
+  claim if old @spans.size == 0 and layout.pitch + keep_free <= @memory.size { result is not none }
 
   gap = try @find_gap(layout, keep_free)
   row_count = layout.rows_within(gap.end - gap.start, wanted)
@@ -108,6 +108,15 @@ pub inline fn Ring.extend(
   keep_free: Size,
   fence: Fence,
 ) -> Size? {
+  claim @memory == old @memory
+  claim if result is none { identical(self, old self) }
+  claim keeps_spans(@spans.items(), old @spans.items())
+  claim if result is some(offset) {
+    offset % alignment == 0
+      and is_newly_held(@spans.items(), old @spans.items(), offset, offset + size, fence)
+      and @free_size() >= keep_free
+  }
+
   oldest = try @spans.first()
   edit newest = @spans[@spans.size - 1]
   start = aligned(newest.end, alignment)
@@ -124,10 +133,10 @@ pub inline fn aligned(offset: Size, alignment: Alignment) -> Int {
 
 // Has `write` fill in the spans from `first` on. It's given a window at a time, with its offset.
 pub fn Ring.fill(edit self, first: Size, write: pure fn(Int, edit [u8])) {
-  tested claim @spans == old @spans and @memory.size == old @memory.size
+  claim @spans == old @spans and @memory.size == old @memory.size
 
   // Nothing that the card may still read is written over.
-  tested claim every index in 0..min(first, @spans.size) {
+  claim every index in 0..min(first, @spans.size) {
     every at in @spans[index].start..@spans[index].end { @memory[at] == (old @memory)[at] }
   }
 

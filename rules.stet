@@ -1,17 +1,12 @@
 // The terms that the streamer's claims are written in. None of this is compiled.
 
 import ./commands { Alignments, Batch, Command }
-import ./ring { Ring }
+import ./ring { Ring, keeps_spans }
 
 // Everything that `before` held for the card is still held, with the same bytes.
 pub spec fn keeps_what_was_held(after: Ring, before: Ring) -> Bool {
   after.memory.size == before.memory.size
-    and after.spans.size >= before.spans.size
-    and (every index in 0..before.spans.size {
-      after.spans[index].start == before.spans[index].start
-        and after.spans[index].end >= before.spans[index].end
-        and after.spans[index].fence == before.spans[index].fence
-    })
+    and keeps_spans(after.spans.items(), before.spans.items())
     and every span in before.spans {
       every at in span.start..span.end { after.memory[at] == before.memory[at] }
     }

@@ -196,7 +196,7 @@ pub fn Streamer.cancel(edit self, id: Int) -> Canceled? {
 pub fn Streamer.stage(edit self, frame: Size) -> Batch? fails FrameWentBack {
   claim fails == (frame < old @frame)
   claim if fails { identical(self, old self) } else { @frame == frame }
-  tested claim if succeeds {
+  claim if succeeds {
     available = if frame > old @frame {
       @options.frame_allowance
     } else {

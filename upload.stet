@@ -41,10 +41,10 @@ pub fn Upload.place(
   proved require holds_batch(ring, batch)
   proved require every command in batch.commands { is_aligned(command, alignments) }
 
-  tested claim keeps_what_was_held(ring, old ring)
-  tested claim holds_batch(ring, batch) and batch.fence == old batch.fence
-  tested claim every command in batch.commands { is_aligned(command, alignments) }
-  tested claim bytes_in(batch) + allowance.bytes == bytes_in(old batch) + old allowance.bytes
+  claim keeps_what_was_held(ring, old ring)
+  claim holds_batch(ring, batch) and batch.fence == old batch.fence
+  claim every command in batch.commands { is_aligned(command, alignments) }
+  claim bytes_in(batch) + allowance.bytes == bytes_in(old batch) + old allowance.bytes
 
   hint.no_inline()
   var progress = @interrupted.take()?.value else Progress {}
@@ -99,6 +99,14 @@ pub inline fn Upload.place_mesh(
   alignments: Alignments,
   keep_free: Size,
 ) -> Bool {
+  proved require holds_batch(ring, batch)
+  proved require every command in batch.commands { is_aligned(command, alignments) }
+
+  claim keeps_what_was_held(ring, old ring)
+  claim holds_batch(ring, batch) and batch.fence == old batch.fence
+  claim every command in batch.commands { is_aligned(command, alignments) }
+  claim bytes_in(batch) + allowance.bytes == bytes_in(old batch) + old allowance.bytes
+
   [:range(first), :range(second)] = @asset.parts else return false
   size = first.size + second.size
   if @interrupted is not none or first.size == 0 or second.size == 0 { return false }
