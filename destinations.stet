@@ -1,7 +1,6 @@
 // Which asset is on its way to each place on the card. No two may share a byte, since deadlines can
 // reorder their copies, and one could then be announced with the other's bytes in its place.
 
-import hint
 import ./assets { BufferRange, Part, Surface }
 import ./range_trees { Forest, Piece, Spot, Taken, Tree, no_spot, offset_limit }
 import ./slab { Hash, Slab, Slot, hash_of }
@@ -57,7 +56,6 @@ inline fn Destinations.as_one_piece(self, range: BufferRange, owner: Slot) -> (T
 }
 
 simd fn Destinations.hold_in_turn(edit self, parts: [Part], owner: Slot) fails Taken {
-  hint.no_inline()
   for index, part in parts {
     {
       match part {
@@ -85,7 +83,6 @@ pub inline fn Destinations.release(edit self, parts: [Part], owner: Slot) {
 pub inline fn Destinations.prefetch(self, owner: Slot) { @forest.prefetch_bookmarks(owner) }
 
 fn Destinations.hold_surface(edit self, surface: Surface, owner: Slot) fails Taken {
-  hint.no_inline()
   if @surfaces.get(surface) is some(other) { fail Taken { owner: other } }
   @surfaces[surface] = owner
 }
@@ -120,12 +117,10 @@ inline fn Destinations.hold_piece(edit self, key: WindowKey, wanted: Piece) -> (
 }
 
 fn Destinations.open_window(edit self, key: WindowKey) -> Slot {
-  hint.no_inline()
   @windows.add(key.hash(), Window { key, pieces: :few([unused_piece; 4]) })
 }
 
 fn Destinations.hold_among_few(edit self, slot: Slot, wanted: Piece) fails Taken {
-  hint.no_inline()
   edit window = @windows.at(slot)
   :few(held) = window.pieces else panic("the caller saw that there's no tree")
   var pieces = held, last = unused_piece
@@ -143,7 +138,6 @@ fn Destinations.hold_among_few(edit self, slot: Slot, wanted: Piece) fails Taken
 }
 
 fn Destinations.release_part(edit self, part: Part) {
-  hint.no_inline()
   match part {
     :image(image) => @surfaces.swap_remove(image.surface)
     :range(range) => @release_range(range.buffer, range.offset, range.offset + range.size)
@@ -151,7 +145,6 @@ fn Destinations.release_part(edit self, part: Part) {
 }
 
 fn Destinations.release_range(edit self, buffer: Int, start: Int, range_end: Int) {
-  hint.no_inline()
   var end = range_end
   while end > start {
     key = WindowKey.of(buffer, end - 1)
@@ -182,7 +175,6 @@ inline fn Destinations.release_spot(edit self, spot: Spot) {
 }
 
 fn Destinations.prune(edit self, slot: Slot, spot: Spot) {
-  hint.no_inline()
   :many(tree) = @windows.at(slot).pieces else panic("a tree's label is its window's slot")
   if @forest.prune(tree, spot) is some(rest) {
     @windows.at(slot).pieces = :many(rest)

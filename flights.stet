@@ -13,7 +13,7 @@ pub data Seat { fence: Fence, position: Int }
 type Group { flights: List<Flight>, earliest: Int }
 
 // There's a group for each fence after `landed`.
-pub type Flights { groups: Deque<Group> = Deque(), landed: Fence = 0 }
+pub type Flights { groups: Deque<Group> = Deque(), pub readonly landed: Fence = 0 }
 
 pub fn Flights.new() -> Flights { Flights {} }
 
@@ -33,6 +33,8 @@ pub fn Flights.cancel(edit self, seat: Seat) { @group_of(seat).flights[seat.posi
 
 // Removes the flights of the oldest batch, if `completed` has reached its fence.
 pub fn Flights.land(edit self, completed: Fence) -> List<Flight>? {
+  claim if result is not none { old @landed < completed and @landed == old @landed + 1 }
+
   if @landed >= completed { return none }
   oldest = try @groups.pop_front()
   @landed += 1

@@ -3,7 +3,6 @@
 // Slots mostly come in the order of their serials, so each deadline has a plain line of tickets,
 // and a heap for the few that come out of turn. Removing a slot only makes its ticket stale.
 
-import hint
 import sorted { SortedMap }
 import ./slab { Slab, Slot, hash_of }
 
@@ -32,7 +31,7 @@ pub type Queue {
   // By slot. A sweep comes long before a stamp could wrap round to a stale ticket's.
   stamps: List<u32> = [],
   removed_since_sweep: Int = 0,
-  pub readonly size: Int = 0,
+  pub readonly size: Size = 0,
 }
 
 pub fn Queue.new() -> Queue { Queue {} }
@@ -63,6 +62,8 @@ pub fn Queue.remove(edit self, slot: Slot) {
 
 // Returns the most urgent slot, and drops the stale tickets that are ahead of it.
 pub inline fn Queue.first(edit self) -> Slot? {
+  claim @size == old @size
+
   loop {
     ticket = @buckets.at(try @front).first()
     if ticket.is_current(@stamps) { return ticket.slot }
@@ -99,7 +100,6 @@ pub fn Queue.due_by(self, frame: Int) -> List<Slot> {
 }
 
 fn Queue.open_bucket(edit self, due: Int) -> Slot {
-  hint.no_inline()
   opened = @buckets.add(hash_of(due), Bucket { due })
   _ = @order.put(due, opened)
   if @front is none or @front is some(front) and due < @buckets.at(front).due { @front = opened }
@@ -107,7 +107,6 @@ fn Queue.open_bucket(edit self, due: Int) -> Slot {
 }
 
 fn Queue.close_bucket(edit self, closed: Slot) {
-  hint.no_inline()
   due = @buckets.at(closed).due
   _ = @buckets.remove(hash_of(due), closed)
   _ = if @front == closed { @order.pop_first()?.value } else { @order.remove(due) }
@@ -118,7 +117,6 @@ inline fn Queue.drop_first_ticket(edit self) {
   front = @front else panic("the caller has seen a ticket")
   edit bucket = @buckets.at(front)
   if bucket.is_next_in_line() { bucket.advance() } else { bucket.out_of_turn.pop(is_earlier) }
-
   if bucket.is_empty() { @close_bucket(front) }
 }
 

@@ -1,7 +1,6 @@
 // Items that each keep one numbered slot until they're removed, and can also be found by a key.
 // Other structures refer to an item by its slot, which is small and needs no lookup.
 
-import hint
 import ./warm_list { warm_list }
 
 pub type Slot = u32
@@ -126,12 +125,10 @@ inline fn Slab.new_slot(edit self) -> Slot {
 }
 
 fn Slab.start_scrambling(edit self) {
-  hint.no_inline()
   if not replace(edit @is_scrambled, true) { @rebuild_table(@entries.size) }
 }
 
 fn Slab.rebuild_table(edit self, size: Size) {
-  hint.no_inline()
   for entry in replace(edit @entries, List.filled(size, Entry {})) {
     if entry.hash != 0 { _ = @enter(entry) }
   }

@@ -70,6 +70,7 @@ UnknownFence is Shown {
 // destroy them before then.
 pub data Canceled { asset: Asset, fence: Fence }
 
+// A new streamer has room for a ring full of assets of this size, and grows if it needs more.
 const small_mesh_size = 3 << 10
 
 // An asset that hasn't been announced.
@@ -92,7 +93,7 @@ pub type Streamer {
   // Only `stage` uses this, and keeps it so as not to allocate it again.
   transfers: Transfers = Transfers.new(),
 
-  // The most assets that a recent batch has had.
+  // About the most assets that a recent batch has had, which the next one makes room for.
   usual_batch: Int = 0,
   next_serial: Int = 0,
   last_fence: Fence = 0,
@@ -111,8 +112,7 @@ pub type Streamer {
   }
 
 pub fn Streamer.new(options: Options) -> Streamer {
-  // Room for a ring full of small meshes is made now, so that the first frames don't have to make
-  // it.
+  // The first frames would stutter if they had to make room for their assets.
   expected = options.ring_size / small_mesh_size
   Streamer {
     options,
@@ -136,8 +136,7 @@ pub fn Streamer.add(edit self, take asset: Asset, deadline: Deadline) fails Refu
   if @jobs.upcoming_slot(4) is some(upcoming) { @prefetch_job(upcoming) }
   @jobs.prefetch_entry(hash_of(id))
 
-  // The id is checked last, by when its entry has been fetched, but it's the first reason to
-  // refuse.
+  // The id is the first reason to refuse, but it's checked last, when its entry has been fetched.
   slot = @jobs.next_slot()
   @hold_places(asset, slot) catch refusal {
     fail if @slot_of(id) is none { refusal } else { :id_in_use }
@@ -302,6 +301,8 @@ pub fn Streamer.collect(edit self, completed: Fence) -> List<Asset> fails Unknow
 
   var ready = List<Asset>()
   while @in_flight.land(completed) is some(flights) {
+    decreases Int(completed) - Int(@in_flight.landed)
+
     ready.reserve(flights.size)
     for index, flight in flights {
       if flights.get(index + 12) is some(later) { @prefetch_flight(later) }

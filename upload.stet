@@ -1,6 +1,5 @@
 // One asset's way into the ring, part by part and row by row.
 
-import hint
 import ./assets { Asset, BufferRange, Part }
 import ./commands { Alignments, Batch, BufferCopy, Command, Fence, ImageCopy }
 import ./ring { Placement, Ring, RowLayout, aligned }
@@ -46,7 +45,6 @@ pub fn Upload.place(
   claim every command in batch.commands { is_aligned(command, alignments) }
   claim bytes_in(batch) + allowance.bytes == bytes_in(old batch) + old allowance.bytes
 
-  hint.no_inline()
   var progress = @interrupted.take()?.value else Progress {}
   while @asset.parts.get(progress.part_index) is some(part) {
     decreases (@asset.parts.size - progress.part_index, allowance.commands)

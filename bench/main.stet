@@ -80,7 +80,7 @@ fn stream(name: Str, scenery: [Asset]) {
   Console.print("  collect and stage: {median.micros()} us a frame, {worst.micros()} us at worst")
 }
 
-// The least that staging could cost: copying a frame's bytes, and nothing else.
+// For comparison, a frame's bytes are copied on one core, with nothing else to do.
 fn time_bare_copy() {
   var rng = random.new(4), ring = List.filled(options.ring_size, u8(1))
   source = rng.bytes(128 * bandwidth)
