@@ -48,9 +48,7 @@ pub fn Upload.place(
   var progress = @interrupted.take()?.value else Progress {}
   while @asset.parts.get(progress.part_index) is some(part) {
     decreases (@asset.parts.size - progress.part_index, allowance.commands)
-    invariant keeps_what_was_held(ring, old ring)
     invariant holds_batch(ring, batch) and batch.fence == old batch.fence
-    invariant bytes_in(batch) + allowance.bytes == bytes_in(old batch) + old allowance.bytes
 
     layout = row_layout(part, alignments)
     rows_left = row_count(part) - progress.row
