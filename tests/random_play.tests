@@ -151,9 +151,10 @@ fn Session.collect(edit self, completed: Fence) {
   }
 }
 
-// With a card that keeps up, every frame makes progress until all the assets are announced.
+// With a card that keeps up, every frame after the first stages a byte, or an asset that has none,
+// until all the assets are announced.
 fn Session.finish(edit self) {
-  for _ in 0..@promises.values().sum(promise => promise.asset.bytes.size) + 2 {
+  for _ in 0..@promises.values().sum(promise => max(promise.asset.bytes.size, 1)) + 1 {
     if @promises.is_empty() { break }
     @next_frame()
     @stage()
@@ -215,6 +216,10 @@ fn play(seed: u32, step_count: Int, is_crowded: Bool = false) -> Session {
 
 test "a random session keeps the rules, and agrees with the plain streamer" (seed: u32) {
   expect play(seed, 200).streamer.is_idle()
+}
+
+test "a session can end with empty assets that each need a batch of their own" {
+  expect play(551_484_370, 200).streamer.is_idle()
 }
 
 test "long sessions keep the rules, and do get assets through" {
