@@ -31,6 +31,9 @@
 - The bytes in a row's padding are arbitrary.
 - An asset's id and destinations are taken until it's announced or canceled. Announcing or canceling
   it hands the asset back, so the caller chooses when its memory is freed.
+- If an asset has several faults, an id that's in use is the one reported. If a range overlaps several
+  assets, `overlaps` names the one that holds the last of the shared bytes.
+- Assets on their way are numbered with 32 bits, which would take hundreds of gigabytes to use up.
 - An asset with no bytes is announced like any other, if need be by a batch with no commands.
 - Fences count up from 1. Passing `collect` an older fence than before does nothing.
 - Canceling doesn't undo the rows that were staged, so the destination may be left partly written.

@@ -67,28 +67,47 @@ the finer rules.
   later one. `collect` refuses a fence that no batch has been given.
 - The batches of one frame never add up to more than `frame_allowance`.
 - Every command lies inside the ring, and its offset and row pitch have the card's alignments.
-- The ring stores each row that it's given at the right pitch, and takes any row that's small enough
-  whenever it's idle.
+- The ring never hands out space that it already holds, and finds room for any row that's small
+  enough whenever it's idle.
 
 ## What's only tested
 - Data for the current frame goes first, and the reserve and `frame_commands` are respected.
+- Each row is copied into the ring at its pitch, and no two commands of a batch share bytes there.
 - The right rows are sent to the right place, and an asset is announced only once they've all arrived.
 - Every asset that isn't canceled is announced exactly once, and bad assets are refused.
 - The simulated card itself.
 
 Random sessions check these against a plain streamer that places one row at a time, and against the
-bytes that end up on the card. Indexes and arithmetic that aren't proved safe are checked at run
-time, and so are the ranges of options and image sizes.
+bytes that end up on the card. The queue, the table of ids and the index of overlaps are each compared
+with a plain version too. Indexes and arithmetic that aren't proved safe are checked at run time,
+and so are the ranges of options and image sizes.
 
 ## Speed
-bench/main.stet streams up to 1 GiB at a time through a 64 MiB ring, with an allowance of 8 MiB and
-1,000 commands. These are the times of `collect` and `stage` together, on one core of a shared machine.
+bench/open_world.stet plays 3,000 frames through a 64 MiB ring, with a zone of 100 textures and
+20,000 meshes added in every 60th. That's 13 GiB and a million assets. These are the times in the
+streamer's calls, on a shared machine whose speed drifts by a quarter.
 
-| Load | A typical frame |
+| | Four cores | One core |
+|-|-|-|
+| In all | 1.3 s | 2.7 s |
+| A typical frame | 0.5 ms | 1.2 ms |
+| A frame that adds a zone | 5 ms | 5.5 ms |
+
+Most of that is copying, which runs at the speed of the memory. Adding a mesh takes about a quarter
+of a microsecond, so spread a zone over a few frames if 5 ms is too much for one. bench/main.stet
+times gigabytes of one kind of asset, and bench/unusual.stet times tiny and odd loads.
+
+- **Cores.** `stage` shares a batch of 256 KiB or more among the idle cores, and returns when it has
+  all been copied. A program can limit that with `cores.at_most`.
+- **Memory.** Besides the ring, `Streamer.new` sets aside about 4% as much for the assets on their
+  way, which is room for 21,000 meshes with a 64 MiB ring. It grows if more are added.
+
+## The code
+| File | What it has |
 |-|-|
-| A bare copy of 7 MiB, for comparison | 2.5 ms |
-| 7 MiB of textures, compressed or padded | 2.7 ms |
-| 500 meshes of 1 KiB, with 10,000 waiting | 0.9 ms |
-| The same, with 500,000 waiting | 2.5 ms |
-
-Adding such a mesh takes 1 to 4 microseconds.
+| ring.stet | The ring's memory, and which of it is held for the card |
+| upload.stet | An asset's rows, and their places and commands |
+| transfers.stet, cold_copy.stet | The copying, once a batch has been laid out |
+| slab.stet | Assets by id |
+| queue.stet, flights.stet | The assets that wait to be staged, and those that wait for a fence |
+| destinations.stet, range_trees.stet | Which asset is on its way to each place on the card |
