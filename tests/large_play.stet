@@ -1,0 +1,249 @@
+// Plays random sessions with rings of up to 2 MiB and any alignments, so that batches are shared
+// among the cores, and rows are longer than a core's window. The plain streamer is too slow for
+// those, so this checks the rules by the commands, the ring and the card, and panics if one breaks.
+
+import random { Rng }
+import ../assets { Asset, BufferRange, Format, Image, Part, Surface }
+import ../card { Card }
+import ../commands { Alignments, Batch, Command, Fence }
+import ../staging { Deadline, Options, Streamer }
+
+const kib = 1 << 10
+
+// What a command's part of the ring held when the card was given it.
+type Snapshot { fence: Fence, offset: Int, bytes: List<u8> }
+
+// `fence` is that of the last batch with any of the asset's bytes.
+type Promise { asset: Asset, deadline: Deadline, bytes_left: Int, fence: Fence = 0 }
+
+// How often the sessions have met the cases that they're here for.
+pub data Tally {
+  announced: Int = 0,
+  shared_batches: Int = 0,
+  shared_batches_that_wrap: Int = 0,
+  long_padded_rows: Int = 0,
+}
+
+// An asset's texture and buffer have its id for their number, which is never used again.
+type Session {
+  rng: Rng,
+  streamer: Streamer,
+  card: Card,
+  noise: List<u8>,
+  tally: Tally,
+  frame: Int = 0,
+  spent: Int = 0,
+  next_id: Int = 0,
+  snapshots: List<Snapshot> = [],
+  promises: Map<Int, Promise> = Map(),
+}
+
+// Returns the tally with this session added.
+pub fn play(seed: u32, frame_count: Int, tally: Tally = Tally {}) -> Tally {
+  var session = Session.new(seed, tally)
+  for _ in 0..frame_count { session.play_frame() }
+  session.finish()
+  session.tally
+}
+
+fn Session.new(seed: u32, tally: Tally) -> Session {
+  var rng = random.new(seed)
+  ring_size = rng.between(400 * kib, 2048 * kib)
+  options = Options {
+    ring_size,
+    frame_allowance: rng.between(300 * kib, 1200 * kib),
+    reserve: rng.below(ring_size / 4),
+    alignments: Alignments {
+      row_pitch: 1 << rng.below(13),
+      image_offset: 1 << rng.below(18),
+      buffer_offset: 1 << rng.below(10),
+    },
+  }
+
+  card = Card.new(ring_size, options.alignments)
+  noise = rng.bytes(100_003)
+  Session { rng, streamer: Streamer.new(options), card, noise, tally }
+}
+
+fn Session.play_frame(edit self) {
+  for _ in 0..@rng.below(4) { @add(@random_parts()) }
+  if @rng.chance(0.3) {
+    for _ in 0..100 { @add(@random_ranges(2, largest: 4 * kib)) }
+  }
+
+  id = @next_id - 1 - @rng.below(5)
+  if @rng.chance(0.3) { @reschedule(id) } else if @rng.chance(0.2) { @cancel(id) }
+  @stage()
+  @run_card(@rng.below(@streamer.options.ring_size))
+}
+
+// With a card that keeps up, every frame stages something until all the assets are announced.
+fn Session.finish(edit self) {
+  @run_card(Size.largest())
+  while not @promises.is_empty() {
+    @stage()
+    check(@spent > 0, "an idle ring took nothing")
+    @run_card(Size.largest())
+  }
+
+  check(@streamer.is_idle(), "an asset is left over")
+}
+
+fn Session.add(edit self, take parts: List<Part>) {
+  // Each asset starts somewhere else in the noise, so that misplaced bytes are noticed.
+  size = parts.sum(part => part.size())
+  var bytes = copy @noise[@rng.below(@noise.size)..].first_items(size)
+  while bytes.size < size { bytes.extend(@noise.first_items(size - bytes.size)) }
+
+  asset = Asset { id: @next_id, bytes: Frozen.of(bytes), parts }
+  deadline = @random_deadline()
+  @card.create(asset.parts)
+  @streamer.add(asset, deadline)
+  @promises[asset.id] = Promise { asset, deadline, bytes_left: size }
+  @next_id += 1
+}
+
+fn Session.reschedule(edit self, id: Int) {
+  deadline = @random_deadline()
+  check(@streamer.reschedule(id, deadline) == @promises.has(id), "reschedule's answer is wrong")
+  if edit @promises.get(id) is some(promise) { promise.deadline = deadline }
+}
+
+fn Session.cancel(edit self, id: Int) {
+  check(@streamer.cancel(id)?.fence == @promises.swap_remove(id)?.fence, "cancel's fence is wrong")
+}
+
+fn Session.stage(edit self) {
+  @frame += 1
+  @spent = 0
+  while @streamer.stage(@frame) is some(batch) {
+    // The card refuses a command that isn't aligned.
+    @card.submit(batch)
+    @spent += batch.size()
+    for command in batch.commands { @note(command, batch.fence) }
+    @check_order(batch)
+    @count(batch)
+  }
+
+  check(@spent <= @streamer.options.frame_allowance, "a frame went over its allowance")
+  held = @snapshots.map(held => (held.offset, held.offset + held.bytes.size)).sorted()
+  for index in 1..held.size {
+    check(held[index - 1].1 <= held[index].0, "commands share bytes")
+  }
+}
+
+fn Session.note(edit self, command: Command, fence: Fence) {
+  offset = command.ring_offset()
+  bytes = copy @streamer.memory()[offset..][..command.size()]
+  @snapshots.push(Snapshot { fence, offset, bytes })
+
+  edit promise = @promises[owner_of(command)]
+  promise.fence = fence
+  promise.bytes_left -= match command {
+    :copy_image(rows) => rows.row_count * rows.image.row_size()
+    :copy_buffer(piece) => piece.range.size
+  }
+}
+
+// Background rows don't share a fence with this frame's data, or go while any of that is left.
+fn Session.check_order(self, batch: Batch) {
+  are_due = batch.commands.map(command => @is_due(@promises[owner_of(command)]))
+  has_due_rows = @promises.any((_, promise) => @is_due(promise) and promise.bytes_left > 0)
+  check(not are_due.has(false) or not (are_due.has(true) or has_due_rows), "background went first")
+}
+
+fn Session.count(edit self, batch: Batch) {
+  laps =
+    batch.commands.chunks_by(command => command.ring_offset() < batch.commands[0].ring_offset())
+  if laps.any(lap => lap.sum(command => command.size()) >= 256 * kib) {
+    @tally.shared_batches += 1
+    if laps.size > 1 { @tally.shared_batches_that_wrap += 1 }
+  }
+
+  @tally.long_padded_rows += batch.commands.count(command => {
+    command is :copy_image(rows) and 64 * kib < rows.image.row_size() < rows.row_pitch
+  })
+}
+
+fn Session.run_card(edit self, bandwidth: Size) {
+  for held in @snapshots {
+    now = @streamer.memory()[held.offset..][..held.bytes.size]
+    check(now == held.bytes[..], "space was reused before its fence")
+  }
+
+  @card.run(@streamer.memory(), bandwidth)
+  @snapshots.retain(held => held.fence > @card.completed)
+  for asset in @streamer.collect(@card.completed) {
+    promise = @promises.swap_remove(asset.id) else panic("an asset wasn't expected")
+    check(@has_arrived(promise) and @card.holds(promise.asset), "an asset was announced too soon")
+    @tally.announced += 1
+  }
+
+  check(not @promises.any((_, promise) => @has_arrived(promise)), "an asset wasn't announced")
+}
+
+fn Session.has_arrived(self, promise: Promise) -> Bool {
+  promise.bytes_left == 0 and promise.fence <= @card.completed
+}
+
+fn Session.is_due(self, promise: Promise) -> Bool {
+  promise.deadline is :frame(due) and due <= @frame
+}
+
+fn Session.random_deadline(edit self) -> Deadline {
+  if @rng.chance(0.4) { :background } else { :frame(@frame + @rng.below(5)) }
+}
+
+fn Session.random_parts(edit self) -> List<Part> {
+  ranges = @random_ranges(@rng.below(3), largest: 400 * kib)
+  if not ranges.is_empty() and @rng.chance(0.7) { return ranges }
+  images = List.filled_by(@rng.between(1, 2), level => @random_image(level))
+  if @rng.chance(0.5) { ranges + images } else { images + ranges }
+}
+
+fn Session.random_ranges(edit self, count: Int, largest: Int) -> List<Part> {
+  var parts = List<Part>(), end = 0
+  for _ in 0..count {
+    size = @rng.between(1, largest >> @rng.below(4))
+    range = BufferRange { buffer: @next_id, offset: end + @rng.below(9), size }
+    parts.push(:range(range))
+    end = range.offset + size
+  }
+
+  parts
+}
+
+fn Session.random_image(edit self, level: Int) -> Part {
+  format = Format { block_size: @rng.between(1, 16), block_height: @rng.between(1, 4) }
+  row_size = @rng.between(16, (256 * kib) >> (@rng.below(4) * @rng.below(5)))
+  :image(Image {
+    surface: Surface { texture: @next_id, level },
+    format,
+    width: row_size / format.block_size,
+    height: @rng.between(1, min(600 * kib / row_size, 300)),
+  })
+}
+
+fn owner_of(command: Command) -> Int {
+  match command {
+    :copy_image(rows) => rows.image.surface.texture
+    :copy_buffer(bytes) => bytes.range.buffer
+  }
+}
+
+fn check(holds: Bool, problem: Str) {
+  if not holds { panic("{problem}") }
+}
+
+// A test's parallel loops run on one core, so test/large_sessions.sh builds this too.
+fn main() {
+  var tally = Tally {}
+  for seed in 0..300 {
+    Log.line("seed {seed}")
+    tally = play(u32(seed), 40, tally)
+  }
+
+  check(tally.shared_batches_that_wrap >= 300, "too few shared batches wrapped")
+  check(tally.long_padded_rows >= 300, "too few rows were long")
+  Console.print("{tally}")
+}

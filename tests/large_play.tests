@@ -1,0 +1,10 @@
+test "a random session with a large ring keeps the rules" (seed: u32) {
+  expect play(seed, 8) succeeds
+}
+
+test "large sessions have shared batches that wrap, and rows that are longer than a window" {
+  var tally = Tally {}
+  for seed in 0..3 { tally = play(u32(seed), 20, tally) }
+  expect tally.announced > 100 and tally.shared_batches > 20
+  expect tally.shared_batches_that_wrap > 2 and tally.long_padded_rows > 2
+}
