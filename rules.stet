@@ -17,10 +17,47 @@ pub spec fn holds_batch(ring: Ring, batch: Batch) -> Bool {
   every command in batch.commands {
     any index in 0..ring.spans.size {
       ring.spans[index].start <= command.ring_offset()
-        and ring.spans[index].end >= command.ring_offset() + padded_size(command)
+        and ring.spans[index].end >= end_of(command)
         and ring.spans[index].fence == batch.fence
     }
   }
+}
+
+// None of the command's bytes are ones that `ring` holds for the card.
+pub spec fn is_free_for(ring: Ring, command: Command) -> Bool {
+  every span in ring.spans {
+    span.end <= command.ring_offset() or end_of(command) <= span.start
+  }
+}
+
+// No two of the commands share a byte of the ring.
+pub spec fn are_apart(commands: [Command]) -> Bool {
+  every later in 0..commands.size {
+    every earlier in 0..later {
+      end_of(commands[earlier]) <= commands[later].ring_offset()
+        or end_of(commands[later]) <= commands[earlier].ring_offset()
+    }
+  }
+}
+
+// What holds of a batch all the while that it's being laid out.
+pub spec fn is_laid_out(batch: Batch, ring: Ring, alignments: Alignments) -> Bool {
+  holds_batch(ring, batch)
+    and are_apart(batch.commands)
+    and every command in batch.commands { is_aligned(command, alignments) }
+}
+
+// `after` is `before` with more commands, in space that `ring` had free.
+pub spec fn grew_into_free_space(after: Batch, before: Batch, ring: Ring) -> Bool {
+  after.fence == before.fence
+    and after.commands.size >= before.commands.size
+    and every index, command in after.commands {
+      if index < before.commands.size {
+        command == before.commands[index]
+      } else {
+        is_free_for(ring, command)
+      }
+    }
 }
 
 pub spec fn is_aligned(command: Command, alignments: Alignments) -> Bool {
@@ -32,6 +69,8 @@ pub spec fn is_aligned(command: Command, alignments: Alignments) -> Bool {
 }
 
 pub spec fn bytes_in(batch: Batch) -> Int { batch.commands.sum(command => padded_size(command)) }
+
+spec fn end_of(command: Command) -> Int { command.ring_offset() + padded_size(command) }
 
 spec fn padded_size(command: Command) -> Int {
   match command {

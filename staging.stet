@@ -12,7 +12,9 @@ import ./destinations { Destinations }
 import ./flights { Flight, Flights, Seat }
 import ./queue { Queue }
 import ./ring { Ring }
-import ./rules { bytes_in, holds_batch, is_aligned, keeps_what_was_held }
+import ./rules {
+  are_apart, bytes_in, holds_batch, is_aligned, is_free_for, is_laid_out, keeps_what_was_held,
+}
 import ./slab { Slab, Slot, hash_of }
 import ./transfers { Transfers }
 import ./upload { Allowance, Upload, row_layout }
@@ -206,10 +208,15 @@ pub fn Streamer.stage(edit self, frame: Size) -> Batch? fails FrameWentBack {
       bytes_in(staged) + @allowance_left.bytes == available
         and staged.fence == @last_fence
         and @last_fence == old @last_fence + 1
-        and holds_batch(@ring, staged)
-        and every command in staged.commands { is_aligned(command, @options.alignments) }
     } else {
       @allowance_left.bytes == available and @last_fence == old @last_fence
+    }
+  }
+
+  // Each command has bytes of the ring to itself, which were free and are now held for the card.
+  claim if succeeds and result is some(staged) {
+    holds_batch(@ring, staged) and are_apart(staged.commands) and every command in staged.commands {
+      is_free_for(old @ring, command) and is_aligned(command, @options.alignments)
     }
   }
 
@@ -225,8 +232,8 @@ pub fn Streamer.stage(edit self, frame: Size) -> Batch? fails FrameWentBack {
   while @waiting.first() is some(slot) {
     decreases @waiting.size
     invariant keeps_what_was_held(@ring, old @ring)
-    invariant holds_batch(@ring, batch) and batch.fence == @last_fence + 1
-    invariant every command in batch.commands { is_aligned(command, @options.alignments) }
+    invariant is_laid_out(batch, @ring, @options.alignments) and batch.fence == @last_fence + 1
+    invariant every command in batch.commands { is_free_for(old @ring, command) }
     invariant bytes_in(batch) + @allowance_left.bytes == allowed
     invariant @allowance_left.bytes <= allowed
 

@@ -3,7 +3,7 @@
 import ./assets { Asset, BufferRange, Part }
 import ./commands { Alignments, Batch, BufferCopy, Command, Fence, ImageCopy }
 import ./ring { Placement, Ring, RowLayout, aligned }
-import ./rules { bytes_in, holds_batch, is_aligned, keeps_what_was_held }
+import ./rules { bytes_in, grew_into_free_space, is_laid_out, keeps_what_was_held }
 import ./slab { Slot }
 import ./transfers { Transfer, Transfers }
 
@@ -37,18 +37,19 @@ pub fn Upload.place(
   alignments: Alignments,
   keep_free: Size,
 ) -> Bool {
-  proved require holds_batch(ring, batch)
-  proved require every command in batch.commands { is_aligned(command, alignments) }
+  proved require is_laid_out(batch, ring, alignments)
 
   claim keeps_what_was_held(ring, old ring)
-  claim holds_batch(ring, batch) and batch.fence == old batch.fence
-  claim every command in batch.commands { is_aligned(command, alignments) }
+  claim is_laid_out(batch, ring, alignments)
+  claim grew_into_free_space(batch, old batch, old ring)
   claim bytes_in(batch) + allowance.bytes == bytes_in(old batch) + old allowance.bytes
 
   var progress = @interrupted.take()?.value else Progress {}
   while @asset.parts.get(progress.part_index) is some(part) {
     decreases (@asset.parts.size - progress.part_index, allowance.commands)
-    invariant holds_batch(ring, batch) and batch.fence == old batch.fence
+    invariant keeps_what_was_held(ring, old ring)
+    invariant is_laid_out(batch, ring, alignments)
+    invariant grew_into_free_space(batch, old batch, old ring)
 
     layout = row_layout(part, alignments)
     rows_left = row_count(part) - progress.row
@@ -95,12 +96,11 @@ pub inline fn Upload.place_mesh(
   alignments: Alignments,
   keep_free: Size,
 ) -> Bool {
-  proved require holds_batch(ring, batch)
-  proved require every command in batch.commands { is_aligned(command, alignments) }
+  proved require is_laid_out(batch, ring, alignments)
 
   claim keeps_what_was_held(ring, old ring)
-  claim holds_batch(ring, batch) and batch.fence == old batch.fence
-  claim every command in batch.commands { is_aligned(command, alignments) }
+  claim is_laid_out(batch, ring, alignments)
+  claim grew_into_free_space(batch, old batch, old ring)
   claim bytes_in(batch) + allowance.bytes == bytes_in(old batch) + old allowance.bytes
 
   [:range(first), :range(second)] = @asset.parts else return false
