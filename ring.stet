@@ -1,5 +1,8 @@
 // The staging memory, and the record of which parts of it the card may still read.
 
+import ./slab { Slot }
+import ./transfers { Run, Transfers, is_copied }
+
 // A batch's number, which the card reports when it has finished that batch and all earlier ones.
 // The first batch gets 1, so 0 means that none has finished.
 pub type Fence = distinct Int
@@ -50,6 +53,37 @@ spec fn is_newly_held(after: [Span], before: [Span], start: Int, end: Int, fence
     and newest.fence == fence
 }
 
+// The spans from `first` on are the stretches of the ring that the transfers take up.
+pub spec fn are_laps_of(transfers: Transfers, spans: [Span], first: Int) -> Bool {
+  first >= 0
+    and spans.size == first + transfers.lap_count()
+    and (every index in first..spans.size {
+      spans[index].start == transfers.lap_start(index - first)
+        and spans[index].end == transfers.lap_end(index - first)
+    })
+    and (transfers.lap_count() < 2 or spans[first].lap != spans[first + 1].lap)
+}
+
+// The newest span has grown to `end`, or else `start..end` is a span of its own, because it's the
+// first with its fence or has wrapped.
+pub spec fn grew_by(after: [Span], before: [Span], start: Int, end: Int, fence: Fence) -> Bool {
+  newest = after.last() else return false
+  is_new = after.size == before.size + 1
+  (is_new or after.size == before.size)
+    and (every index in 0..after.size - 1 { after[index] == before[index] })
+    and newest.end == end
+    and newest.fence == fence
+    and if before.last() is some(last) and last.fence == fence {
+      if is_new {
+        newest.start == start and newest.lap != last.lap
+      } else {
+        newest.start == last.start and newest.lap == last.lap and last.end <= start
+      }
+    } else {
+      is_new and newest.start == start
+    }
+}
+
 pub fn Ring.new(size: Size) -> Ring {
   claim result.memory.size == size and result.spans.size == 0
 
@@ -76,6 +110,7 @@ pub inline fn Ring.place(
   claim if result is some(placed) {
     end = placed.offset + placed.row_count * layout.pitch
     is_newly_held(@spans.items(), old @spans.items(), placed.offset, end, fence)
+      and grew_by(@spans.items(), old @spans.items(), placed.offset, end, fence)
   }
 
   claim if result is some(placed) {
@@ -114,6 +149,8 @@ pub inline fn Ring.extend(
   claim if result is some(offset) {
     offset % alignment == 0
       and is_newly_held(@spans.items(), old @spans.items(), offset, offset + size, fence)
+      and grew_by(@spans.items(), old @spans.items(), offset, offset + size, fence)
+      and @spans.size == old @spans.size
       and @free_size() >= keep_free
   }
 
@@ -131,8 +168,8 @@ pub inline fn aligned(offset: Size, alignment: Alignment) -> Int {
   (offset + alignment - 1) & ~(alignment - 1)
 }
 
-// Has `write` fill in the spans from `first` on. It's given a window at a time, with its offset.
-pub fn Ring.fill(edit self, first: Size, write: pure fn(Int, edit [u8])) {
+// Makes the transfers, which have to lie in the spans from `first` on.
+pub fn Ring.fill(edit self, first: Size, transfers: Transfers, bytes_of: pure fn(Slot) -> [u8]) {
   claim @spans == old @spans and @memory.size == old @memory.size
 
   // Nothing that the card may still read is written over.
@@ -140,13 +177,53 @@ pub fn Ring.fill(edit self, first: Size, write: pure fn(Int, edit [u8])) {
     every at in @spans[index].start..@spans[index].end { @memory[at] == (old @memory)[at] }
   }
 
-  for index in first..@spans.size {
-    span = @spans[index]
-    share_out(
-      edit @memory[span.start..span.end],
-      (at, edit window) => write(span.start + at, edit window),
-    )
+  claim if are_laps_of(transfers, @spans.items(), first) {
+    every run: Run {
+      if transfers.has(run) { is_copied(run, bytes_of(run.slot), 0, @memory) }
+    }
   }
+
+  for index in first..@spans.size {
+    invariant if are_laps_of(transfers, @spans.items(), first) {
+      every run: Run {
+        every done in first..index {
+          if transfers.has(run)
+              and @spans[done].start <= run.start
+              and run.end <= @spans[done].end {
+            is_copied(run, bytes_of(run.slot), 0, @memory)
+          }
+        }
+      }
+    }
+
+    span = @spans[index]
+    fill_span(span.start, edit @memory[span.start..span.end], transfers, bytes_of)
+  }
+}
+
+inline fn fill_span(
+  start: Size,
+  edit bytes: [u8],
+  transfers: Transfers,
+  bytes_of: pure fn(Slot) -> [u8],
+) {
+  claim if transfers.is_in_one_lap(start, start + bytes.size) {
+    every run: Run {
+      if transfers.has(run) { is_copied(run, bytes_of(run.slot), start, bytes) }
+    }
+  }
+
+  share_out(edit bytes, (at, edit window) => {
+    invariant if transfers.is_in_one_lap(start, start + bytes.size) {
+      every run: Run {
+        if transfers.has(run) {
+          is_copied(Run { ..run, end: min(run.end, start + at) }, bytes_of(run.slot), start, bytes)
+        }
+      }
+    }
+
+    transfers.write(start + at, edit window, bytes_of)
+  })
 }
 
 // One core can't keep the memory busy, so many bytes are divided into windows for all the cores.

@@ -1,3 +1,5 @@
+import ./transfers { Transfer }
+
 const bytes = RowLayout { size: 1, pitch: 1, alignment: 1 }
 const padded = RowLayout { size: 3, pitch: 4, alignment: 8 }
 
@@ -53,19 +55,22 @@ test "a batch has one span on each side of the wrap, and only those are filled i
   for fence in [1, 2, 3] { _ = ring.place_bytes(2, fence) }
   ring.release(Fence(1))
   for _ in 0..3 { _ = ring.place_bytes(1, fence: 4) }
-  ring.fill(2, (offset, edit window) => window.fill(u8(offset)))
-  expect ring.spans.size == 4 and ring.memory == [0, 0xcd, 0xcd, 0xcd, 0xcd, 0xcd, 6, 6]
+  var transfers = Transfers.new()
+  transfers.add(Transfer.solid(0, 0, 6, 2))
+  transfers.add(Transfer.solid(0, 2, 0, 1))
+  ring.fill(2, transfers, _ => "abc".bytes)
+  expect ring.spans.size == 4 and ring.memory == ['c', 0xcd, 0xcd, 0xcd, 0xcd, 0xcd, 'a', 'b']
 }
 
 test "a large span is filled in a window at a time, each with its own offset" {
   var ring = Ring.new(least_shared + 9)
   _ = ring.place_bytes(3, fence: 1)
   _ = ring.place_bytes(least_shared + 5, fence: 2)
-  ring.fill(1, (offset, edit window) => window.fill(u8(offset % 251)))
-  for at in [0, window_size - 1, window_size, least_shared + 4] {
-    expect ring.memory[3 + at] == u8((3 + at / window_size * window_size) % 251)
-  }
-
+  source = List.filled_by(least_shared + 5, at => u8(at % 251))
+  var transfers = Transfers.new()
+  transfers.add(Transfer.solid(0, 0, 3, source.size))
+  ring.fill(1, transfers, _ => source[..])
+  expect ring.memory[3..][..source.size] == source[..]
   expect ring.memory[2] == 0xcd and ring.memory.last() == 0xcd
 }
 

@@ -1,6 +1,7 @@
 // The terms that the streamer's claims are written in. None of this is compiled.
 
-import ./commands { Alignments, Batch, Command }
+import ./assets { Asset, Part }
+import ./commands { Alignments, Batch, Command, Fence }
 import ./ring { Ring, keeps_spans }
 
 // Everything that `before` held for the card is still held, with the same bytes.
@@ -40,24 +41,12 @@ pub spec fn are_apart(commands: [Command]) -> Bool {
   }
 }
 
-// What holds of a batch all the while that it's being laid out.
-pub spec fn is_laid_out(batch: Batch, ring: Ring, alignments: Alignments) -> Bool {
-  holds_batch(ring, batch)
-    and are_apart(batch.commands)
-    and every command in batch.commands { is_aligned(command, alignments) }
-}
-
-// `after` is `before` with more commands, in space that `ring` had free.
-pub spec fn grew_into_free_space(after: Batch, before: Batch, ring: Ring) -> Bool {
-  after.fence == before.fence
-    and after.commands.size >= before.commands.size
-    and every index, command in after.commands {
-      if index < before.commands.size {
-        command == before.commands[index]
-      } else {
-        is_free_for(ring, command)
-      }
-    }
+// The spans are in the order of their fences, and none is for a batch after `last`.
+pub spec fn has_fences_up_to(ring: Ring, last: Fence) -> Bool {
+  every newer in 0..ring.spans.size {
+    ring.spans[newer].fence <= last
+      and every older in 0..newer { ring.spans[older].fence <= ring.spans[newer].fence }
+  }
 }
 
 pub spec fn is_aligned(command: Command, alignments: Alignments) -> Bool {
@@ -70,11 +59,83 @@ pub spec fn is_aligned(command: Command, alignments: Alignments) -> Bool {
 
 pub spec fn bytes_in(batch: Batch) -> Int { batch.commands.sum(command => padded_size(command)) }
 
-spec fn end_of(command: Command) -> Int { command.ring_offset() + padded_size(command) }
+pub spec fn end_of(command: Command) -> Int { command.ring_offset() + padded_size(command) }
 
-spec fn padded_size(command: Command) -> Int {
+pub spec fn padded_size(command: Command) -> Int {
   match command {
     :copy_image(rows) => rows.row_count * rows.row_pitch
     :copy_buffer(bytes) => bytes.range.size
   }
+}
+
+// The command goes to whole rows of the asset's part `index`, and `memory` has those rows' bytes
+// where the command says, each at its pitch.
+pub spec fn carries(command: Command, memory: [u8], asset: Asset, index: Int) -> Bool {
+  opaque
+  part = asset.parts.get(index) else return false
+  goes_to(command, part) and every offset in 0..padded_size(command) {
+    row = first_row(command, part) + offset / pitch_of(command)
+    column = offset % pitch_of(command)
+    if column < row_size(part) {
+      memory.get(command.ring_offset() + offset) is some(byte)
+        and asset.bytes.value.get(row_start(asset, index, row) + column) == byte
+    }
+  }
+}
+
+// The command writes one or more of the part's rows on the card, and nothing else.
+pub spec fn goes_to(command: Command, part: Part) -> Bool {
+  is_same_place = match command {
+    :copy_image(rows) => part == :image(rows.image)
+    :copy_buffer(bytes) => part is :range(range) and range.buffer == bytes.range.buffer
+  }
+
+  first = first_row(command, part)
+  is_same_place
+    and 0 <= first < first + rows_in(command) <= row_count(part)
+    and pitch_of(command) >= row_size(part) >= 1
+}
+
+// A buffer's rows are its bytes.
+pub spec fn row_count(part: Part) -> Int {
+  match part {
+    :image(image) => image.row_count()
+    :range(range) => range.size
+  }
+}
+
+pub spec fn row_size(part: Part) -> Int {
+  if part is :image(image) { image.row_size() } else { 1 }
+}
+
+// Where a row of the part `index` begins in the asset's bytes.
+pub spec fn row_start(asset: Asset, index: Int, row: Int) -> Int {
+  part_start(asset, index)
+    + if asset.parts.get(index) is some(part) { row * row_size(part) } else { 0 }
+}
+
+pub spec fn part_start(asset: Asset, index: Int) -> Int {
+  decreases index
+
+  if index <= 0 { return 0 }
+  before = asset.parts.get(index - 1) else return part_start(asset, index - 1)
+  part_start(asset, index - 1) + row_count(before) * row_size(before)
+}
+
+pub spec fn first_row(command: Command, part: Part) -> Int {
+  match command {
+    :copy_image(rows) => rows.first_row
+    :copy_buffer(bytes) => bytes.range.offset - if part is :range(range) { range.offset } else { 0 }
+  }
+}
+
+pub spec fn rows_in(command: Command) -> Int {
+  match command {
+    :copy_image(rows) => rows.row_count
+    :copy_buffer(bytes) => bytes.range.size
+  }
+}
+
+pub spec fn pitch_of(command: Command) -> Int {
+  if command is :copy_image(rows) { rows.row_pitch } else { 1 }
 }

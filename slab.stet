@@ -152,3 +152,8 @@ inline fn Slab.home_of(self, hash: u32) -> Int {
 }
 
 inline fn Slab.after(self, position: Int) -> Int { (position + 1) & (@entries.size - 1) }
+
+// The item in any slot, for claims.
+pub spec fn Slab.item(self, slot: Slot) -> T? {
+  if slot < @items.size { @items[slot] } else { none }
+}

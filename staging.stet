@@ -7,13 +7,18 @@
 pub module
 
 import ./assets { Asset }
-import ./commands { Alignments, Batch, Fence }
+import ./commands { Alignments, Batch, Command, Fence }
 import ./destinations { Destinations }
 import ./flights { Flight, Flights, Seat }
+import ./layout {
+  Origin, are_planned, earlier_spans, copying_carries, empty_batch_is_laid_out, is_laid_out,
+  layout_is_sound,
+}
 import ./queue { Queue }
-import ./ring { Ring }
+import ./ring { Ring, are_laps_of }
 import ./rules {
-  are_apart, bytes_in, holds_batch, is_aligned, is_free_for, is_laid_out, keeps_what_was_held,
+  are_apart, bytes_in, carries, end_of, has_fences_up_to, holds_batch, is_aligned, is_free_for,
+  keeps_what_was_held,
 }
 import ./slab { Slab, Slot, hash_of }
 import ./transfers { Transfers }
@@ -103,6 +108,7 @@ pub type Streamer {
   allowance_left: Allowance,
 }
   claim @allowance_left.bytes <= @options.frame_allowance
+  claim has_fences_up_to(@ring, @last_fence)
   claim every pub method { @options == old @options }
   // Only `collect` gives up space that the card may be reading.
   claim every pub method except [collect] { keeps_what_was_held(@ring, old @ring) }
@@ -220,6 +226,11 @@ pub fn Streamer.stage(edit self, frame: Size) -> Batch? fails FrameWentBack {
     }
   }
 
+  // The ring has the bytes of the rows that each command names, from an asset that was waiting.
+  claim if succeeds and result is some(staged) {
+    every command in staged.commands { is_for_a_job(command, @ring.memory, old @jobs) }
+  }
+
   if frame < @frame { fail FrameWentBack { frame, latest: @frame } }
   if frame > @frame { @allowance_left = @options.allowance() }
   @frame = frame
@@ -228,16 +239,21 @@ pub fn Streamer.stage(edit self, frame: Size) -> Batch? fails FrameWentBack {
   spec allowed = @allowance_left.bytes
   first_span = @ring.spans.size
   @transfers.clear()
+  var origins: ProofOnly<List<Origin>> = proof_only([])
+  proof empty_batch_is_laid_out(batch, @ring, @transfers, @options.alignments)
   var flights = List<Flight>(), has_due_asset = false, prefetched = 0
   while @waiting.first() is some(slot) {
     decreases @waiting.size
-    invariant keeps_what_was_held(@ring, old @ring)
-    invariant is_laid_out(batch, @ring, @options.alignments) and batch.fence == @last_fence + 1
-    invariant every command in batch.commands { is_free_for(old @ring, command) }
+    invariant is_laid_out(batch, @ring, @transfers, @options.alignments)
+    invariant are_planned(batch.commands, origins, @transfers)
+    invariant earlier_spans(@ring, @transfers) == (old @ring).spans.items()
+    invariant @ring.memory == old @ring.memory and batch.fence == @last_fence + 1
     invariant bytes_in(batch) + @allowance_left.bytes == allowed
     invariant @allowance_left.bytes <= allowed
+    invariant every other: Slot { asset_in(@jobs, other) == asset_in(old @jobs, other) }
+    invariant every origin in origins { asset_in(old @jobs, origin.slot) == origin.asset }
 
-    if prefetched <= 0 { prefetched = @prefetch_waiting() }
+    if prefetched <= 0 { prefetched = prefetch_waiting(@waiting, @jobs) }
     prefetched -= 1
 
     edit job = @jobs.at(slot)
@@ -259,6 +275,7 @@ pub fn Streamer.stage(edit self, frame: Size) -> Batch? fails FrameWentBack {
       edit @ring,
       edit batch,
       edit @transfers,
+      edit origins,
       edit @allowance_left,
       @options.alignments,
       keep_free,
@@ -268,6 +285,7 @@ pub fn Streamer.stage(edit self, frame: Size) -> Batch? fails FrameWentBack {
         edit @ring,
         edit batch,
         edit @transfers,
+        edit origins,
         edit @allowance_left,
         @options.alignments,
         keep_free,
@@ -281,11 +299,15 @@ pub fn Streamer.stage(edit self, frame: Size) -> Batch? fails FrameWentBack {
     flights.push(Flight { id: job.upload.asset.id, due, slot })
   }
 
+  proof layout_is_sound(batch, @last_fence, old @ring, @ring, @transfers, @options.alignments)
+
   // An asset with no bytes has no commands, but still needs a fence to be announced by.
   if batch.commands.is_empty() and flights.is_empty() { return none }
-  @ring.fill(first_span, (start, edit window) => {
-    @transfers.write(start, edit window, slot => @jobs.at(slot).upload.asset.bytes.value)
-  })
+  copy_in(edit @ring, first_span, @transfers, @jobs, proof_only(batch.commands), origins)
+  prove every at, command in batch.commands {
+    asset_in(old @jobs, origins[at].slot) == origins[at].asset
+      and carries(command, @ring.memory, origins[at].asset, origins[at].index)
+  }
 
   @usual_batch = max(flights.size, @usual_batch - @usual_batch.ceil_div(64))
   @in_flight.push(flights)
@@ -305,6 +327,11 @@ pub fn Streamer.collect(edit self, completed: Fence) -> List<Asset> fails Unknow
   // arrived.
   if not 0 <= completed <= @last_fence { fail UnknownFence { fence: completed } }
   @ring.release(completed)
+  prove every index in 0..@ring.spans.size {
+    @ring.spans[index] == (old @ring).spans[index + old @ring.spans.size - @ring.spans.size]
+  }
+
+  prove has_fences_up_to(@ring, @last_fence)
 
   var ready = List<Asset>()
   while @in_flight.land(completed) is some(flights) {
@@ -346,13 +373,13 @@ inline fn Streamer.prefetch_job(self, slot: Slot) {
 }
 
 // Returns how many jobs to stage before calling it again.
-fn Streamer.prefetch_waiting(self) -> Int {
-  _ = @waiting.look_ahead(slot => {
-    @jobs.prefetch_item(slot)
-    @waiting.prefetch(slot)
+fn prefetch_waiting(waiting: Queue, jobs: Slab<Job>) -> Int {
+  _ = waiting.look_ahead(slot => {
+    jobs.prefetch_item(slot)
+    waiting.prefetch(slot)
   })
 
-  @waiting.look_ahead(slot => if @jobs.get(slot) is some(job) { prefetch_parts(job.upload.asset) })
+  waiting.look_ahead(slot => if jobs.get(slot) is some(job) { prefetch_parts(job.upload.asset) })
 }
 
 inline fn Streamer.prefetch_flight(self, flight: Flight) {
@@ -361,6 +388,43 @@ inline fn Streamer.prefetch_flight(self, flight: Flight) {
   @jobs.prefetch_item(slot)
   @destinations.prefetch(slot)
 }
+
+// Copies a batch's rows into the spans from `first` on.
+inline fn copy_in(
+  edit ring: Ring,
+  first: Size,
+  transfers: Transfers,
+  jobs: Slab<Job>,
+  commands: ProofOnly<List<Command>>,
+  origins: ProofOnly<List<Origin>>,
+) {
+  proved require are_laps_of(transfers, ring.spans.items(), first)
+  proved require are_planned(commands, origins, transfers)
+  proved require every command in commands { end_of(command) <= ring.memory.size }
+  proved require every origin in origins { asset_in(jobs, origin.slot) == origin.asset }
+
+  claim ring.spans == old ring.spans and ring.memory.size == old ring.memory.size
+  claim every index in 0..min(first, ring.spans.size) {
+    every at in ring.spans[index].start..ring.spans[index].end {
+      ring.memory[at] == (old ring.memory)[at]
+    }
+  }
+
+  claim origins.size == commands.size and every at, origin in origins {
+    origin.command == commands[at]
+      and carries(origin.command, ring.memory, origin.asset, origin.index)
+  }
+
+  ring.fill(first, transfers, slot => bytes_of(jobs, slot))
+  proof unfold are_planned(commands, origins, transfers)
+  prove every origin in origins {
+    carries(origin.command, ring.memory, origin.asset, origin.index)
+  } by {
+    copying_carries(origin, ring.memory)
+  }
+}
+
+fn bytes_of(jobs: Slab<Job>, slot: Slot) -> [u8] { jobs.at(slot).upload.asset.bytes.value }
 
 inline fn prefetch_parts(asset: Asset) {
   asset.parts.prefetch(0)
@@ -403,4 +467,13 @@ fn check_fit(asset: Asset, options: Options) fails Refusal {
   }
 
   if bytes_left > 0 { fail :wrong_size }
+}
+
+spec fn asset_in(jobs: Slab<Job>, slot: Slot) -> Asset? { jobs.item(slot)?.upload.asset }
+
+spec fn is_for_a_job(command: Command, memory: [u8], jobs: Slab<Job>) -> Bool {
+  any slot: Slot {
+    asset_in(jobs, slot) is some(asset)
+      and any index in 0..asset.parts.size { carries(command, memory, asset, index) }
+  }
 }

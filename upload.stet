@@ -2,8 +2,12 @@
 
 import ./assets { Asset, BufferRange, Part }
 import ./commands { Alignments, Batch, BufferCopy, Command, Fence, ImageCopy }
+import ./layout {
+  Draft, Origin, are_planned, earlier_spans, is_laid_out, new_space_comes_next, stays_laid_out,
+  stays_planned,
+}
 import ./ring { Placement, Ring, RowLayout, aligned }
-import ./rules { bytes_in, grew_into_free_space, is_laid_out, keeps_what_was_held }
+import ./rules { bytes_in, row_start }
 import ./slab { Slot }
 import ./transfers { Transfer, Transfers }
 
@@ -12,6 +16,7 @@ pub data Allowance { bytes: Size, commands: Size }
 
 // Most assets are staged in one go, so only one that has been interrupted keeps its progress.
 pub type Upload { pub readonly asset: Asset, interrupted: Box<Progress>? = none }
+  claim if @interrupted is some(progress) { progress.value.is_within(@asset) }
 
 // The next row to stage, where its bytes are in the asset, and the fence of the rows before it.
 data Progress { part_index: Size = 0, row: Size = 0, position: Size = 0, fence: Fence = 0 }
@@ -33,40 +38,67 @@ pub fn Upload.place(
   edit ring: Ring,
   edit batch: Batch,
   edit transfers: Transfers,
+  edit origins: ProofOnly<List<Origin>>,
   edit allowance: Allowance,
   alignments: Alignments,
   keep_free: Size,
 ) -> Bool {
-  proved require is_laid_out(batch, ring, alignments)
+  proved require is_laid_out(batch, ring, transfers, alignments)
+  proved require are_planned(batch.commands, origins, transfers)
 
-  claim keeps_what_was_held(ring, old ring)
-  claim is_laid_out(batch, ring, alignments)
-  claim grew_into_free_space(batch, old batch, old ring)
+  claim is_laid_out(batch, ring, transfers, alignments)
+  claim are_planned(batch.commands, origins, transfers)
+  claim earlier_spans(ring, transfers) == earlier_spans(old ring, old transfers)
+  claim ring.memory == old ring.memory and batch.fence == old batch.fence
   claim bytes_in(batch) + allowance.bytes == bytes_in(old batch) + old allowance.bytes
+  claim grew_for(origins, old origins, slot, @asset)
+  claim identical(@asset, old @asset)
 
   var progress = @interrupted.take()?.value else Progress {}
   while @asset.parts.get(progress.part_index) is some(part) {
     decreases (@asset.parts.size - progress.part_index, allowance.commands)
-    invariant keeps_what_was_held(ring, old ring)
-    invariant is_laid_out(batch, ring, alignments)
-    invariant grew_into_free_space(batch, old batch, old ring)
+    invariant is_laid_out(batch, ring, transfers, alignments)
+    invariant are_planned(batch.commands, origins, transfers)
+    invariant earlier_spans(ring, transfers) == earlier_spans(old ring, old transfers)
+    invariant ring.memory == old ring.memory and batch.fence == old batch.fence
+    invariant bytes_in(batch) + allowance.bytes == bytes_in(old batch) + old allowance.bytes
+    invariant grew_for(origins, old origins, slot, @asset)
+    invariant progress.is_within(@asset)
 
     layout = row_layout(part, alignments)
     rows_left = row_count(part) - progress.row
     if rows_left > 0 {
       wanted = layout.rows_within(allowance.bytes, rows_left)
       if wanted == 0 or allowance.commands == 0 { break }
+      spec before = Draft { batch, ring, transfers }
       placed = ring.place(wanted, layout, keep_free, batch.fence) else break
+      end = placed.offset + placed.row_count * layout.pitch
+      proof new_space_comes_next(
+        batch, before.ring, ring, transfers, alignments, placed.offset, end,
+      )
       transfers.add(Transfer {
         slot,
         position: progress.position,
         start: placed.offset,
-        end: placed.offset + placed.row_count * layout.pitch,
+        end,
         row_size: layout.size,
         pitch: layout.pitch,
       })
 
       push_command(edit batch.commands, part, progress.row, placed, layout.pitch)
+      spec command = batch.commands[batch.commands.size - 1]
+      spec origin = Origin { command, slot, asset: @asset, index: progress.part_index }
+      proof stays_laid_out(
+        before,
+        Draft { batch, ring, transfers },
+        [command],
+        alignments,
+        placed.offset,
+        end,
+      )
+      proof stays_planned(before.batch.commands, origins, before.transfers, transfers, origin)
+      origins = proof_only(origins + [origin])
+
       allowance.bytes -= placed.row_count * layout.pitch
       allowance.commands -= 1
       progress.fence = batch.fence
@@ -92,24 +124,31 @@ pub inline fn Upload.place_mesh(
   edit ring: Ring,
   edit batch: Batch,
   edit transfers: Transfers,
+  edit origins: ProofOnly<List<Origin>>,
   edit allowance: Allowance,
   alignments: Alignments,
   keep_free: Size,
 ) -> Bool {
-  proved require is_laid_out(batch, ring, alignments)
+  proved require is_laid_out(batch, ring, transfers, alignments)
+  proved require are_planned(batch.commands, origins, transfers)
 
-  claim keeps_what_was_held(ring, old ring)
-  claim is_laid_out(batch, ring, alignments)
-  claim grew_into_free_space(batch, old batch, old ring)
+  claim is_laid_out(batch, ring, transfers, alignments)
+  claim are_planned(batch.commands, origins, transfers)
+  claim earlier_spans(ring, transfers) == earlier_spans(old ring, old transfers)
+  claim ring.memory == old ring.memory and batch.fence == old batch.fence
   claim bytes_in(batch) + allowance.bytes == bytes_in(old batch) + old allowance.bytes
+  claim grew_for(origins, old origins, slot, @asset)
 
   [:range(first), :range(second)] = @asset.parts else return false
   size = first.size + second.size
   if @interrupted is not none or first.size == 0 or second.size == 0 { return false }
   if size > allowance.bytes or allowance.commands < 2 { return false }
   stride = aligned(first.size, alignments.buffer_offset)
+  spec before = Draft { batch, ring, transfers }
   start = ring.extend(stride + second.size, alignments.buffer_offset, keep_free, batch.fence)
     else return false
+  spec end = start + stride + second.size
+  proof new_space_comes_next(batch, before.ring, ring, transfers, alignments, start, end)
   batch.commands.prefetch(batch.commands.size + 12)
   batch.commands.prefetch(batch.commands.size + 13)
   batch.commands.push(:copy_buffer(BufferCopy { range: first, ring_offset: start }))
@@ -120,6 +159,30 @@ pub inline fn Upload.place_mesh(
     transfers.add(Transfer.solid(slot, 0, start, first.size))
     transfers.add(Transfer.solid(slot, first.size, start + stride, second.size))
   }
+
+  spec count = before.batch.commands.size
+  spec vertices = Origin { command: batch.commands[count], slot, asset: @asset, index: 0 }
+  spec indices = Origin { command: batch.commands[count + 1], slot, asset: @asset, index: 1 }
+  proof {
+    stays_laid_out(
+      before,
+      Draft { batch, ring, transfers },
+      [vertices.command, indices.command],
+      alignments,
+      start,
+      end,
+    )
+    stays_planned(before.batch.commands, origins, before.transfers, transfers, vertices)
+    stays_planned(
+      before.batch.commands + [vertices.command],
+      origins + [vertices],
+      transfers,
+      transfers,
+      indices,
+    )
+  }
+
+  origins = proof_only(origins + [vertices] + [indices])
 
   allowance.bytes -= size
   allowance.commands -= 2
@@ -156,6 +219,17 @@ inline fn push_command(
   placed: Placement,
   row_pitch: Size,
 ) {
+  claim commands.last() is some(added)
+    and commands == old commands + [added]
+    and added.ring_offset() == placed.offset
+    and rules.first_row(added, part) == first_row
+    and rules.rows_in(added) == placed.row_count
+    and match (added, part) {
+      (:copy_image(rows), :image(image)) => rows.image == image and rows.row_pitch == row_pitch
+      (:copy_buffer(bytes), :range(whole)) => bytes.range.buffer == whole.buffer
+      else => false
+    }
+
   ring_offset = placed.offset
   match part {
     :image(image) => commands.push(:copy_image(ImageCopy {
@@ -168,6 +242,23 @@ inline fn push_command(
     :range(whole) => {
       range = BufferRange { ..whole, offset: whole.offset + first_row, size: placed.row_count }
       commands.push(:copy_buffer(BufferCopy { range, ring_offset }))
+    }
+  }
+}
+
+spec fn Progress.is_within(self, asset: Asset) -> Bool {
+  @part_index <= asset.parts.size
+    and @position == row_start(asset, @part_index, @row)
+    and if asset.parts.get(@part_index) is some(part) { @row <= row_count(part) }
+}
+
+// `after` is `before` and then some commands for this asset.
+pub spec fn grew_for(after: [Origin], before: [Origin], slot: Slot, asset: Asset) -> Bool {
+  after.size >= before.size and every at, origin in after {
+    if at < before.size {
+      origin == before[at]
+    } else {
+      origin.slot == slot and origin.asset == asset
     }
   }
 }
