@@ -24,6 +24,11 @@ pub type Slab<T: Owned> {
   // Set once the keys turn out to have a pattern that makes their hashes bunch up.
   is_scrambled: Bool = false,
 }
+  claim every slot in @vacant { slot < @items.size and @items[slot] is none }
+  claim every later in 0..@vacant.size {
+    every earlier in 0..later { @vacant[earlier] != @vacant[later] }
+  }
+  claim @items.size <= 1 << 32
 
 // Multiplying by the golden ratio spreads a run of keys more evenly than chance would, so that they
 // hardly ever collide.
@@ -38,6 +43,8 @@ fn scramble(bits: u32) -> u32 {
 
 // It has room for `expected` items at first, and grows as it needs to.
 pub fn Slab.new(expected: Size = 0) -> Slab<T> {
+  claim every slot: Slot { result.item(slot) is none }
+
   if expected == 0 { return Slab {} }
   var table_size = 4
   while expected * 4 > table_size * 3 { table_size *= 2 }
@@ -54,6 +61,8 @@ pub inline fn Slab.at(self, slot: Slot) -> edit T {
 
 // Returns the slot of the item with this hash that `has_key` accepts.
 pub inline fn Slab.find(self, hash: Hash, has_key: fn(T) -> Bool) -> Slot? {
+  claim if result is some(slot) { @item(slot) is some(item) and has_key(item) }
+
   var position = @home_of(u32(hash))
   while @entries.get(position) is some(entry) and entry.hash != 0 {
     if entry.hash == u32(hash) and has_key(@at(entry.slot)) { return entry.slot }
@@ -82,6 +91,9 @@ pub inline fn Slab.next_slot(self) -> Slot { @vacant.last() else Slot(@items.siz
 
 // No other item may have the same key.
 pub inline fn Slab.add(edit self, hash: Hash, take item: T) -> Slot {
+  claim result == (old self).next_slot() and (old self).item(result) is none
+  claim identical(@item(result), some(item)) and @differs_only_at(old self, result)
+
   slot = @vacant.pop() else @new_slot()
   @items[slot] = item
   if @enter(Entry { hash: u32(hash), slot }) >= long_run { @start_scrambling() }
@@ -90,6 +102,9 @@ pub inline fn Slab.add(edit self, hash: Hash, take item: T) -> Slot {
 
 // `hash` has to be the one that the item was added with.
 pub inline fn Slab.remove(edit self, hash: Hash, slot: Slot) -> T {
+  claim identical((old self).item(slot), some(result))
+  claim @item(slot) is none and @differs_only_at(old self, slot)
+
   home = @home_of(u32(hash))
   var gap = home
   while @entries[gap] != Entry { hash: u32(hash), slot } {
@@ -156,4 +171,8 @@ inline fn Slab.after(self, position: Int) -> Int { (position + 1) & (@entries.si
 // The item in any slot, for claims.
 pub spec fn Slab.item(self, slot: Slot) -> T? {
   if slot < @items.size { @items[slot] } else { none }
+}
+
+pub spec fn Slab.differs_only_at(self, before: Slab<T>, slot: Slot) -> Bool {
+  every other: Slot { other == slot or identical(@item(other), before.item(other)) }
 }
