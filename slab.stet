@@ -28,6 +28,7 @@ pub type Slab<T: Owned> {
   claim every later in 0..@vacant.size {
     every earlier in 0..later { @vacant[earlier] != @vacant[later] }
   }
+  claim @vacant.size == @items.count(item => item is none)
   claim @items.size <= 1 << 32
 
 // Multiplying by the golden ratio spreads a run of keys more evenly than chance would, so that they
@@ -53,7 +54,11 @@ pub fn Slab.new(expected: Size = 0) -> Slab<T> {
   Slab { items: warm_list<T?>(expected, () => none), entries }
 }
 
-pub fn Slab.size(self) -> Int { @items.size - @vacant.size }
+pub fn Slab.size(self) -> Int {
+  claim (result == 0) == every slot: Slot { @item(slot) is none }
+
+  @items.size - @vacant.size
+}
 
 pub inline fn Slab.at(self, slot: Slot) -> edit T {
   @items[slot] else panic("a slot is only used until its item is removed")
@@ -93,9 +98,10 @@ pub inline fn Slab.next_slot(self) -> Slot { @vacant.last() else Slot(@items.siz
 pub inline fn Slab.add(edit self, hash: Hash, take item: T) -> Slot {
   claim result == (old self).next_slot() and (old self).item(result) is none
   claim identical(@item(result), some(item)) and @differs_only_at(old self, result)
+  claim @size() == (old self).size() + 1
 
-  slot = @vacant.pop() else @new_slot()
-  @items[slot] = item
+  slot = @next_slot()
+  if @vacant.pop() is none { @append(item) } else { @items[slot] = item }
   if @enter(Entry { hash: u32(hash), slot }) >= long_run { @start_scrambling() }
   slot
 }
@@ -104,6 +110,7 @@ pub inline fn Slab.add(edit self, hash: Hash, take item: T) -> Slot {
 pub inline fn Slab.remove(edit self, hash: Hash, slot: Slot) -> T {
   claim identical((old self).item(slot), some(result))
   claim @item(slot) is none and @differs_only_at(old self, slot)
+  claim @size() == (old self).size() - 1
 
   home = @home_of(u32(hash))
   var gap = home
@@ -133,10 +140,11 @@ pub inline fn Slab.remove(edit self, hash: Hash, slot: Slot) -> T {
   @items[slot].take() else panic("a slot in the table has an item")
 }
 
-inline fn Slab.new_slot(edit self) -> Slot {
+inline fn Slab.append(edit self, take item: T) {
+  proved require @items.size < 1 << 32
+
   if @items.size * 4 >= @entries.size * 3 { @rebuild_table(max(@entries.size * 2, 4)) }
-  @items.push(none)
-  Slot(@items.size - 1)
+  @items.push(item)
 }
 
 fn Slab.start_scrambling(edit self) {

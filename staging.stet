@@ -9,7 +9,7 @@ pub module
 import ./assets { Asset }
 import ./commands { Alignments, Batch, Command, Fence }
 import ./destinations { Destinations }
-import ./flights { Flight, Flights, Seat }
+import ./flights { Flight, Flights, Seat, slot_in }
 import ./layout {
   Origin, are_planned, earlier_spans, copying_carries, empty_batch_is_laid_out, is_laid_out,
   layout_is_sound,
@@ -109,6 +109,9 @@ pub type Streamer {
 }
   claim @allowance_left.bytes <= @options.frame_allowance
   claim has_fences_up_to(@ring, @last_fence)
+  // No job is lost: each is in the queue once, or has one seat in a batch.
+  claim are_queued(@jobs, @waiting) and are_seated(@jobs, @in_flight)
+  claim 0 <= @in_flight.landed and @in_flight.last_fence() == Int(@last_fence)
   claim every pub method { @options == old @options }
   // Only `collect` gives up space that the card may be reading.
   claim every pub method except [collect] { keeps_what_was_held(@ring, old @ring) }
@@ -135,10 +138,23 @@ pub fn Streamer.new(options: Options) -> Streamer {
 pub fn Streamer.memory(self) -> [u8] { @ring.memory }
 
 // Whether every asset that was added has been announced or canceled.
-pub fn Streamer.is_idle(self) -> Bool { @jobs.size() == 0 }
+pub fn Streamer.is_idle(self) -> Bool {
+  claim result == every slot: Slot { @jobs.item(slot) is none }
+
+  @jobs.size() == 0
+}
 
 // Queues an asset, and copies none of it yet. A refusal changes nothing.
 pub fn Streamer.add(edit self, take asset: Asset, deadline: Deadline) fails Refusal {
+  spec added = (old @jobs).next_slot()
+  claim if fails { identical(@jobs, old @jobs) }
+  claim if succeeds {
+    (old @jobs).item(added) is none
+      and @jobs.differs_only_at(old @jobs, added)
+      and asset_in(@jobs, added) == asset
+      and due_in(@jobs, added) == deadline.due()
+  }
+
   id = asset.id
   prefetch_parts(asset)
   if @jobs.upcoming_slot(4) is some(upcoming) { @prefetch_job(upcoming) }
@@ -164,6 +180,14 @@ pub fn Streamer.add(edit self, take asset: Asset, deadline: Deadline) fails Refu
 // Changes an asset's deadline, as when background scenery comes into view. Rows that are already
 // staged stay so. Returns false if no asset with this id is on its way.
 pub fn Streamer.reschedule(edit self, id: Int, deadline: Deadline) -> Bool {
+  claim result == ((old self).slot_of(id) is not none)
+  claim every slot: Slot {
+    is_moved = (old self).slot_of(id) == slot and due_in(old @jobs, slot) is not none
+    identical(@jobs.item(slot)?.upload, (old @jobs).item(slot)?.upload)
+      and seat_in(@jobs, slot) == seat_in(old @jobs, slot)
+      and due_in(@jobs, slot) == if is_moved { deadline.due() } else { due_in(old @jobs, slot) }
+  }
+
   slot = @slot_of(id) else return false
   match edit @jobs.at(slot).state {
     :waiting(priority) => {
@@ -180,6 +204,16 @@ pub fn Streamer.reschedule(edit self, id: Int, deadline: Deadline) -> Bool {
 // Drops an asset, which then is never announced. Its rows that are already staged keep their space
 // and are still copied. Returns none if no asset with this id is on its way.
 pub fn Streamer.cancel(edit self, id: Int) -> Canceled? {
+  claim if (old self).slot_of(id) is some(slot) {
+    result is some(canceled)
+      and canceled.asset.id == id
+      and asset_in(old @jobs, slot) == canceled.asset
+      and @jobs.item(slot) is none
+      and @jobs.differs_only_at(old @jobs, slot)
+  } else {
+    result is none and identical(self, old self)
+  }
+
   slot = try @slot_of(id)
   job = @jobs.at(slot)
   fence = match job.state {
@@ -193,7 +227,7 @@ pub fn Streamer.cancel(edit self, id: Int) -> Canceled? {
     }
   }
 
-  Canceled { asset: @remove_job(id, slot), fence }
+  Canceled { asset: remove_job(edit @jobs, edit @destinations, id, slot), fence }
 }
 
 // Copies waiting assets into the ring, earliest deadline first, and returns their batch for the
@@ -251,6 +285,8 @@ pub fn Streamer.stage(edit self, frame: Size) -> Batch? fails FrameWentBack {
     invariant bytes_in(batch) + @allowance_left.bytes == allowed
     invariant @allowance_left.bytes <= allowed
     invariant every other: Slot { asset_in(@jobs, other) == asset_in(old @jobs, other) }
+    invariant are_queued(@jobs, @waiting)
+    invariant are_seated_with(@jobs, @in_flight, batch.fence, flights)
     invariant every origin in origins { asset_in(old @jobs, origin.slot) == origin.asset }
 
     if prefetched <= 0 { prefetched = prefetch_waiting(@waiting, @jobs) }
@@ -322,6 +358,11 @@ pub fn Streamer.collect(edit self, completed: Fence) -> List<Asset> fails Unknow
   claim if fails { identical(self, old self) }
   claim @ring.memory == old @ring.memory
   claim every span in old @ring.spans { span.fence <= completed or @ring.spans.has(span) }
+  claim if succeeds {
+    every span in @ring.spans { span.fence > completed }
+  }
+
+  claim if succeeds { are_announced(result, @jobs, old @jobs, completed) }
 
   // A card that has crashed may report a huge number. Believing it would announce assets that never
   // arrived.
@@ -336,12 +377,22 @@ pub fn Streamer.collect(edit self, completed: Fence) -> List<Asset> fails Unknow
   var ready = List<Asset>()
   while @in_flight.land(completed) is some(flights) {
     decreases Int(completed) - Int(@in_flight.landed)
+    invariant are_queued(@jobs, @waiting) and are_seated(@jobs, @in_flight)
+    invariant old @in_flight.landed <= @in_flight.landed <= max(completed, old @in_flight.landed)
+    invariant @in_flight.last_fence() == Int(@last_fence)
+    invariant are_announced(ready, @jobs, old @jobs, @in_flight.landed)
 
-    ready.reserve(flights.size)
-    for index, flight in flights {
-      if flights.get(index + 12) is some(later) { @prefetch_flight(later) }
-      if flight.slot is some(slot) { ready.push(@remove_job(flight.id, slot)) }
+    prove every position in 0..flights.size {
+      if slot_in(flights, position) is some(slot) {
+        seat_in(@jobs, slot) == Seat { fence: @in_flight.landed, position }
+      }
     }
+
+    prove every slot: Slot {
+      has_slot(flights, flights.size, slot) == (seat_in(@jobs, slot)?.fence == @in_flight.landed)
+    }
+
+    announce(flights, edit @jobs, edit @destinations, edit ready)
   }
 
   ready
@@ -382,11 +433,11 @@ fn prefetch_waiting(waiting: Queue, jobs: Slab<Job>) -> Int {
   waiting.look_ahead(slot => if jobs.get(slot) is some(job) { prefetch_parts(job.upload.asset) })
 }
 
-inline fn Streamer.prefetch_flight(self, flight: Flight) {
+inline fn prefetch_flight(flight: Flight, jobs: Slab<Job>, destinations: Destinations) {
   slot = flight.slot else return
-  @jobs.prefetch_entry(hash_of(flight.id))
-  @jobs.prefetch_item(slot)
-  @destinations.prefetch(slot)
+  jobs.prefetch_entry(hash_of(flight.id))
+  jobs.prefetch_item(slot)
+  destinations.prefetch(slot)
 }
 
 // Copies a batch's rows into the spans from `first` on.
@@ -435,9 +486,65 @@ inline fn Streamer.slot_of(self, id: Int) -> Slot? {
   @jobs.find(hash_of(id), job => job.upload.asset.id == id)
 }
 
-inline fn Streamer.remove_job(edit self, id: Int, slot: Slot) -> Asset {
-  job = @jobs.remove(hash_of(id), slot)
-  @destinations.release(job.upload.asset.parts, slot)
+// Removes the jobs of a batch that has arrived, and adds their assets to `ready`.
+inline fn announce(
+  flights: [Flight],
+  edit jobs: Slab<Job>,
+  edit destinations: Destinations,
+  edit ready: List<Asset>,
+) {
+  claim jobs.size() + ready.size == (old jobs).size() + old ready.size
+  claim every slot: Slot {
+    if has_slot(flights, flights.size, slot) {
+      jobs.item(slot) is none and asset_in(old jobs, slot) is some(asset) and ready.has(asset)
+    } else {
+      identical(jobs.item(slot), (old jobs).item(slot))
+    }
+  }
+
+  claim every asset in old ready { ready.has(asset) }
+  claim every asset in ready {
+    (old ready).has(asset) or any slot: Slot {
+      has_slot(flights, flights.size, slot) and asset_in(old jobs, slot) == asset
+    }
+  }
+
+  ready.reserve(flights.size)
+  for index, flight in flights {
+    invariant jobs.size() + ready.size == (old jobs).size() + old ready.size
+    invariant every slot: Slot {
+      if has_slot(flights, index, slot) {
+        jobs.item(slot) is none and asset_in(old jobs, slot) is some(asset) and ready.has(asset)
+      } else {
+        identical(jobs.item(slot), (old jobs).item(slot))
+      }
+    }
+
+    invariant every asset in old ready { ready.has(asset) }
+    invariant every asset in ready {
+      (old ready).has(asset) or any slot: Slot {
+        has_slot(flights, index, slot) and asset_in(old jobs, slot) == asset
+      }
+    }
+
+    if flights.get(index + 12) is some(later) { prefetch_flight(later, jobs, destinations) }
+    if flight.slot is some(slot) {
+      ready.push(remove_job(edit jobs, edit destinations, flight.id, slot))
+    }
+  }
+}
+
+inline fn remove_job(
+  edit jobs: Slab<Job>,
+  edit destinations: Destinations,
+  id: Int,
+  slot: Slot,
+) -> Asset {
+  claim asset_in(old jobs, slot) == result and jobs.size() == (old jobs).size() - 1
+  claim jobs.item(slot) is none and jobs.differs_only_at(old jobs, slot)
+
+  job = jobs.remove(hash_of(id), slot)
+  destinations.release(job.upload.asset.parts, slot)
   job.upload.into_asset()
 }
 
@@ -447,6 +554,8 @@ fn Options.allowance(self) -> Allowance {
 
 // The background is due after every frame.
 fn Deadline.due(self) -> Int {
+  claim every frame: Size { (result <= frame) == (self is :frame(due) and due <= frame) }
+
   if self is :frame(frame) { frame } else { Int.max_value() }
 }
 
@@ -476,4 +585,76 @@ spec fn is_for_a_job(command: Command, memory: [u8], jobs: Slab<Job>) -> Bool {
     asset_in(jobs, slot) is some(asset)
       and any index in 0..asset.parts.size { carries(command, memory, asset, index) }
   }
+}
+
+// The frame that needs the job in this slot, if it's waiting to be staged.
+spec fn due_in(jobs: Slab<Job>, slot: Slot) -> Int? {
+  if jobs.item(slot)?.state is some(:waiting(priority)) { priority.due } else { none }
+}
+
+// The seat of the job in this slot, if it's wholly staged.
+spec fn seat_in(jobs: Slab<Job>, slot: Slot) -> Seat? {
+  if jobs.item(slot)?.state is some(:in_flight(seat)) { seat } else { none }
+}
+
+spec fn are_queued(jobs: Slab<Job>, waiting: Queue) -> Bool {
+  every slot: Slot {
+    every due: Int { waiting.count(slot, due) == Int(due_in(jobs, slot) == due) }
+  }
+}
+
+spec fn are_seated(jobs: Slab<Job>, in_flight: Flights) -> Bool {
+  every slot: Slot {
+    every seat: Seat {
+      (seat_in(jobs, slot) == seat) == (in_flight.slot_at(seat) == slot)
+    }
+  }
+}
+
+// The same, while `flights` are being gathered for the batch with this fence.
+spec fn are_seated_with(
+  jobs: Slab<Job>,
+  in_flight: Flights,
+  fence: Fence,
+  flights: [Flight],
+) -> Bool {
+  every slot: Slot {
+    every seat: Seat {
+      seated = if seat.fence == fence {
+        slot_in(flights, seat.position)
+      } else {
+        in_flight.slot_at(seat)
+      }
+
+      (seat_in(jobs, slot) == seat) == (seated == slot)
+    }
+  }
+}
+
+// Whether the job is wholly staged, in batches up to `fence`.
+spec fn is_staged_by(jobs: Slab<Job>, slot: Slot, fence: Fence) -> Bool {
+  seat_in(jobs, slot) is some(seat) and seat.fence <= fence
+}
+
+// The jobs that were wholly staged by `fence` have gone, and no other has changed. `ready` has each
+// of their assets once, and nothing else.
+spec fn are_announced(ready: [Asset], after: Slab<Job>, before: Slab<Job>, fence: Fence) -> Bool {
+  ready.size == before.size() - after.size()
+    and (every slot: Slot {
+      if is_staged_by(before, slot, fence) {
+        after.item(slot) is none and asset_in(before, slot) is some(asset) and ready.has(asset)
+      } else {
+        identical(after.item(slot), before.item(slot))
+      }
+    })
+    and every asset in ready {
+      any slot: Slot {
+        is_staged_by(before, slot, fence) and asset_in(before, slot) == asset
+      }
+    }
+}
+
+// Whether one of the first `count` flights is this slot's.
+spec fn has_slot(flights: [Flight], count: Int, slot: Slot) -> Bool {
+  any position in 0..count { slot_in(flights, position) == slot }
 }
