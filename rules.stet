@@ -122,6 +122,24 @@ pub spec fn part_start(asset: Asset, index: Int) -> Int {
   part_start(asset, index - 1) + row_count(before) * row_size(before)
 }
 
+pub proof fn rows_follow_on(asset: Asset, index: Int, row: Int, count: Int) {
+  require 0 <= index < asset.parts.size
+
+  spec part = asset.parts[index]
+  claim row_start(asset, index, row + count)
+    == row_start(asset, index, row) + count * row_size(part)
+  claim row_start(asset, index, row_count(part)) == row_start(asset, index + 1, 0)
+}
+
+pub proof fn parts_are_in_order(asset: Asset, earlier: Int, later: Int) {
+  require earlier <= later
+  decreases later - earlier
+
+  claim part_start(asset, earlier) <= part_start(asset, later)
+
+  if earlier < later { parts_are_in_order(asset, earlier, later - 1) }
+}
+
 pub spec fn first_row(command: Command, part: Part) -> Int {
   match command {
     :copy_image(rows) => rows.first_row

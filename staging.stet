@@ -18,7 +18,7 @@ import ./queue { Queue }
 import ./ring { Ring, are_laps_of }
 import ./rules {
   are_apart, bytes_in, carries, end_of, has_fences_up_to, holds_batch, is_aligned, is_free_for,
-  keeps_what_was_held,
+  keeps_what_was_held, part_start,
 }
 import ./slab { Slab, Slot, hash_of }
 import ./transfers { Transfers }
@@ -108,9 +108,13 @@ pub type Streamer {
   allowance_left: Allowance,
 }
   claim @allowance_left.bytes <= @options.frame_allowance
-  claim has_fences_up_to(@ring, @last_fence)
+  claim @allowance_left.commands <= @options.frame_commands
+  claim @ring.memory.size == @options.ring_size and has_fences_up_to(@ring, @last_fence)
   // No job is lost: each is in the queue once, or has one seat in a batch.
   claim are_queued(@jobs, @waiting) and are_seated(@jobs, @in_flight)
+  claim every slot: Slot {
+    if asset_in(@jobs, slot) is some(asset) { fits(asset, @options) }
+  }
   claim 0 <= @in_flight.landed and @in_flight.last_fence() == Int(@last_fence)
   claim every pub method { @options == old @options }
   // Only `collect` gives up space that the card may be reading.
@@ -148,6 +152,7 @@ pub fn Streamer.is_idle(self) -> Bool {
 pub fn Streamer.add(edit self, take asset: Asset, deadline: Deadline) fails Refusal {
   spec added = (old @jobs).next_slot()
   claim if fails { identical(@jobs, old @jobs) }
+  claim if fails and fits(asset, @options) { fails :id_in_use or fails :overlaps(_) }
   claim if succeeds {
     (old @jobs).item(added) is none
       and @jobs.differs_only_at(old @jobs, added)
@@ -237,19 +242,17 @@ pub fn Streamer.cancel(edit self, id: Int) -> Canceled? {
 pub fn Streamer.stage(edit self, frame: Size) -> Batch? fails FrameWentBack {
   claim fails == (frame < old @frame)
   claim if fails { identical(self, old self) } else { @frame == frame }
-  claim if succeeds {
-    available = if frame > old @frame {
-      @options.frame_allowance
-    } else {
-      old @allowance_left.bytes
-    }
 
+  // The batch comes out of the frame's allowance, and gets the next fence.
+  claim if succeeds {
+    available = if frame > old @frame { @options.allowance() } else { old @allowance_left }
     if result is some(staged) {
-      bytes_in(staged) + @allowance_left.bytes == available
+      bytes_in(staged) + @allowance_left.bytes == available.bytes
+        and staged.commands.size + @allowance_left.commands == available.commands
         and staged.fence == @last_fence
         and @last_fence == old @last_fence + 1
     } else {
-      @allowance_left.bytes == available and @last_fence == old @last_fence
+      @allowance_left == available and @last_fence == old @last_fence
     }
   }
 
@@ -260,9 +263,32 @@ pub fn Streamer.stage(edit self, frame: Size) -> Batch? fails FrameWentBack {
     }
   }
 
-  // The ring has the bytes of the rows that each command names, from an asset that was waiting.
+  // The ring has the bytes of the rows that each command names. They're from an asset that was
+  // waiting, and none with an earlier deadline still is. If any asset was due, so is that one.
   claim if succeeds and result is some(staged) {
-    every command in staged.commands { is_for_a_job(command, @ring.memory, old @jobs) }
+    every command in staged.commands {
+      any slot: Slot {
+        is_for_job(command, @ring.memory, old @jobs, slot)
+          and went_in_turn(slot, old @jobs, @jobs, frame)
+      }
+    }
+  }
+
+  // Only assets that are due use the reserve.
+  claim if succeeds and not has_due_job(old @jobs, frame) {
+    @ring.spans.items() == (old @ring).spans.items() or @ring.free_size() >= @options.reserve
+  }
+
+  // It stops only when it has staged all that's waiting, or all that's due, or when the next row
+  // doesn't fit. In a new frame and an idle ring, that row does.
+  claim if succeeds {
+    not has_waiting_job(@jobs)
+      or (result is not none and has_due_job(old @jobs, frame) and not has_due_job(@jobs, frame))
+      or any slot: Slot { @is_held_up_at(slot) }
+  }
+
+  claim if frame > old @frame and (old @ring).spans.size == 0 and has_waiting_job(old @jobs) {
+    succeeds and result is not none
   }
 
   if frame < @frame { fail FrameWentBack { frame, latest: @frame } }
@@ -270,7 +296,7 @@ pub fn Streamer.stage(edit self, frame: Size) -> Batch? fails FrameWentBack {
   @frame = frame
 
   var batch = Batch { fence: @last_fence + 1, commands: [] }
-  spec allowed = @allowance_left.bytes
+  spec allowed = @allowance_left
   first_span = @ring.spans.size
   @transfers.clear()
   var origins: ProofOnly<List<Origin>> = proof_only([])
@@ -282,12 +308,23 @@ pub fn Streamer.stage(edit self, frame: Size) -> Batch? fails FrameWentBack {
     invariant are_planned(batch.commands, origins, @transfers)
     invariant earlier_spans(@ring, @transfers) == (old @ring).spans.items()
     invariant @ring.memory == old @ring.memory and batch.fence == @last_fence + 1
-    invariant bytes_in(batch) + @allowance_left.bytes == allowed
-    invariant @allowance_left.bytes <= allowed
+    invariant bytes_in(batch) + @allowance_left.bytes == allowed.bytes
+    invariant batch.commands.size + @allowance_left.commands == allowed.commands
+    invariant @allowance_left.bytes <= allowed.bytes
     invariant every other: Slot { asset_in(@jobs, other) == asset_in(old @jobs, other) }
     invariant are_queued(@jobs, @waiting)
     invariant are_seated_with(@jobs, @in_flight, batch.fence, flights)
     invariant every origin in origins { asset_in(old @jobs, origin.slot) == origin.asset }
+    invariant every origin in origins { went_in_turn(origin.slot, old @jobs, @jobs, frame) }
+    invariant every other: Slot {
+      due_in(@jobs, other) is none or due_in(@jobs, other) == due_in(old @jobs, other)
+    }
+
+    invariant if flights.size == 0 { identical(@jobs, old @jobs) }
+    invariant has_due_asset == (flights.size > 0 and has_due_job(old @jobs, frame))
+    invariant has_due_job(old @jobs, frame)
+      or identical(@ring, old @ring)
+      or @ring.free_size() >= @options.reserve
 
     if prefetched <= 0 { prefetched = prefetch_waiting(@waiting, @jobs) }
     prefetched -= 1
@@ -295,6 +332,7 @@ pub fn Streamer.stage(edit self, frame: Size) -> Batch? fails FrameWentBack {
     edit job = @jobs.at(slot)
     :waiting(Priority { due, .. }) = job.state else panic("the queue has only waiting jobs")
     is_due = due <= frame
+    prove is_most_urgent(due, @jobs) and is_due == has_due_job(@jobs, frame)
 
     // If they shared a fence, what's due wouldn't be announced until the rest had arrived too.
     if has_due_asset and not is_due { break }
@@ -549,6 +587,8 @@ inline fn remove_job(
 }
 
 fn Options.allowance(self) -> Allowance {
+  claim result.bytes == @frame_allowance and result.commands == @frame_commands
+
   Allowance { bytes: @frame_allowance, commands: @frame_commands }
 }
 
@@ -560,9 +600,13 @@ fn Deadline.due(self) -> Int {
 }
 
 fn check_fit(asset: Asset, options: Options) fails Refusal {
+  claim succeeds == fits(asset, options)
+
   largest_pitch = min(options.frame_allowance, options.ring_size - options.reserve)
   var bytes_left = asset.bytes.size
-  for part in asset.parts {
+  for index, part in asset.parts {
+    invariant bytes_left == asset.bytes.size - part_start(asset, index) and bytes_left >= 0
+
     // Such a row could never be staged, and would hold up everything behind it.
     pitch = row_layout(part, options.alignments).pitch
     if pitch > largest_pitch { fail :row_too_large(pitch) }
@@ -571,6 +615,7 @@ fn check_fit(asset: Asset, options: Options) fails Refusal {
       fail :offset_too_large
     }
 
+    proof rules.parts_are_in_order(asset, index + 1, asset.parts.size)
     if part.size() > bytes_left { fail :wrong_size }
     bytes_left -= part.size()
   }
@@ -580,10 +625,48 @@ fn check_fit(asset: Asset, options: Options) fails Refusal {
 
 spec fn asset_in(jobs: Slab<Job>, slot: Slot) -> Asset? { jobs.item(slot)?.upload.asset }
 
-spec fn is_for_a_job(command: Command, memory: [u8], jobs: Slab<Job>) -> Bool {
-  any slot: Slot {
-    asset_in(jobs, slot) is some(asset)
-      and any index in 0..asset.parts.size { carries(command, memory, asset, index) }
+spec fn is_for_job(command: Command, memory: [u8], jobs: Slab<Job>, slot: Slot) -> Bool {
+  asset_in(jobs, slot) is some(asset)
+    and any index in 0..asset.parts.size { carries(command, memory, asset, index) }
+}
+
+// The job was waiting, and none that's more urgent still is. If any job was due, this one was.
+spec fn went_in_turn(slot: Slot, before: Slab<Job>, after: Slab<Job>, frame: Int) -> Bool {
+  due_in(before, slot) is some(due)
+    and is_most_urgent(due, after)
+    and (due <= frame) == has_due_job(before, frame)
+}
+
+spec fn is_most_urgent(due: Int, jobs: Slab<Job>) -> Bool {
+  every slot: Slot {
+    if due_in(jobs, slot) is some(other) { due <= other }
+  }
+}
+
+spec fn has_due_job(jobs: Slab<Job>, frame: Int) -> Bool {
+  any slot: Slot { due_in(jobs, slot) is some(due) and due <= frame }
+}
+
+spec fn has_waiting_job(jobs: Slab<Job>) -> Bool {
+  any slot: Slot { due_in(jobs, slot) is not none }
+}
+
+// The job is one of the most urgent, and its next row doesn't fit.
+spec fn Streamer.is_held_up_at(self, slot: Slot) -> Bool {
+  job = @jobs.item(slot) else return false
+  due = due_in(@jobs, slot) else return false
+  keep_free = if due <= @frame { 0 } else { @options.reserve }
+  is_most_urgent(due, @jobs)
+    and job.upload.is_held_up(@ring, @allowance_left, @options.alignments, keep_free)
+}
+
+// The asset has exactly its parts' bytes, and each row could be staged in the background.
+spec fn fits(asset: Asset, options: Options) -> Bool {
+  asset.bytes.size == part_start(asset, asset.parts.size) and every part in asset.parts {
+    pitch = row_layout(part, options.alignments).pitch
+    pitch <= options.frame_allowance
+      and pitch + options.reserve <= options.ring_size
+      and if part is :range(range) { range.offset + range.size <= Size.largest() }
   }
 }
 
@@ -599,7 +682,9 @@ spec fn seat_in(jobs: Slab<Job>, slot: Slot) -> Seat? {
 
 spec fn are_queued(jobs: Slab<Job>, waiting: Queue) -> Bool {
   every slot: Slot {
-    every due: Int { waiting.count(slot, due) == Int(due_in(jobs, slot) == due) }
+    (if due_in(jobs, slot) is some(due) { waiting.count(slot, due) == 1 }) and every due: Int {
+      if waiting.count(slot, due) > 0 { due_in(jobs, slot) == due }
+    }
   }
 }
 

@@ -51,8 +51,11 @@ pub fn Upload.place(
   claim earlier_spans(ring, transfers) == earlier_spans(old ring, old transfers)
   claim ring.memory == old ring.memory and batch.fence == old batch.fence
   claim bytes_in(batch) + allowance.bytes == bytes_in(old batch) + old allowance.bytes
+  claim batch.commands.size + allowance.commands == old batch.commands.size + old allowance.commands
+  claim identical(ring, old ring) or ring.free_size() >= keep_free
   claim grew_for(origins, old origins, slot, @asset)
   claim identical(@asset, old @asset)
+  claim result or @is_held_up(ring, allowance, alignments, keep_free)
 
   var progress = @interrupted.take()?.value else Progress {}
   while @asset.parts.get(progress.part_index) is some(part) {
@@ -62,6 +65,9 @@ pub fn Upload.place(
     invariant earlier_spans(ring, transfers) == earlier_spans(old ring, old transfers)
     invariant ring.memory == old ring.memory and batch.fence == old batch.fence
     invariant bytes_in(batch) + allowance.bytes == bytes_in(old batch) + old allowance.bytes
+    invariant batch.commands.size + allowance.commands
+      == old batch.commands.size + old allowance.commands
+    invariant identical(ring, old ring) or ring.free_size() >= keep_free
     invariant grew_for(origins, old origins, slot, @asset)
     invariant progress.is_within(@asset)
 
@@ -99,6 +105,8 @@ pub fn Upload.place(
       proof stays_planned(before.batch.commands, origins, before.transfers, transfers, origin)
       origins = proof_only(origins + [origin])
 
+      proof rules.rows_follow_on(@asset, progress.part_index, progress.row, placed.row_count)
+
       allowance.bytes -= placed.row_count * layout.pitch
       allowance.commands -= 1
       progress.fence = batch.fence
@@ -107,6 +115,7 @@ pub fn Upload.place(
       if placed.row_count < rows_left { continue }
     }
 
+    proof rules.rows_follow_on(@asset, progress.part_index, 0, 0)
     progress.part_index += 1
     progress.row = 0
   }
@@ -137,6 +146,8 @@ pub inline fn Upload.place_mesh(
   claim earlier_spans(ring, transfers) == earlier_spans(old ring, old transfers)
   claim ring.memory == old ring.memory and batch.fence == old batch.fence
   claim bytes_in(batch) + allowance.bytes == bytes_in(old batch) + old allowance.bytes
+  claim batch.commands.size + allowance.commands == old batch.commands.size + old allowance.commands
+  claim identical(ring, old ring) or ring.free_size() >= keep_free
   claim grew_for(origins, old origins, slot, @asset)
 
   [:range(first), :range(second)] = @asset.parts else return false
@@ -191,6 +202,8 @@ pub inline fn Upload.place_mesh(
 
 // A buffer is treated as rows of one byte, so that it can be split anywhere and has no padding.
 pub fn row_layout(part: Part, alignments: Alignments) -> RowLayout {
+  claim result.size == rules.row_size(part) and result.pitch < result.size + alignments.row_pitch
+
   match part {
     :image(image) => {
       size = image.row_size()
@@ -244,6 +257,23 @@ inline fn push_command(
       commands.push(:copy_buffer(BufferCopy { range, ring_offset }))
     }
   }
+}
+
+// The next row is over what's left of the allowance, or the ring is short of room for it.
+pub spec fn Upload.is_held_up(
+  self,
+  ring: Ring,
+  allowance: Allowance,
+  alignments: Alignments,
+  keep_free: Int,
+) -> Bool {
+  progress = @interrupted?.value else return false
+  part = @asset.parts.get(progress.part_index) else return false
+  layout = row_layout(part, alignments)
+  progress.row < row_count(part)
+    and (layout.pitch > allowance.bytes
+      or allowance.commands == 0
+      or not ring.has_room(layout, keep_free))
 }
 
 spec fn Progress.is_within(self, asset: Asset) -> Bool {
