@@ -59,9 +59,18 @@ pub fn Asset.mesh(
 }
 
 // The bytes in a row of blocks, without padding.
-pub fn Image.row_size(self) -> Size { @width.ceil_div(@format.block_width) * @format.block_size }
+pub fn Image.row_size(self) -> Size {
+  claim result % @format.block_size == 0
+    and just_covers(result / @format.block_size, @format.block_width, @width)
 
-pub fn Image.row_count(self) -> Size { @height.ceil_div(@format.block_height) }
+  @width.ceil_div(@format.block_width) * @format.block_size
+}
+
+pub fn Image.row_count(self) -> Size {
+  claim just_covers(result, @format.block_height, @height)
+
+  @height.ceil_div(@format.block_height)
+}
 
 pub fn Image.size(self) -> Size { @row_size() * @row_count() }
 
@@ -80,4 +89,9 @@ pub fn Part.size(self) -> Size {
     :image(image) => image.size()
     :range(range) => range.size
   }
+}
+
+// This many blocks reach across the texels, and one fewer wouldn't.
+spec fn just_covers(block_count: Int, block_extent: Int, texels: Int) -> Bool {
+  (block_count - 1) * block_extent < texels <= block_count * block_extent
 }

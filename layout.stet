@@ -5,11 +5,40 @@ import ./assets { Asset }
 import ./commands { Alignments, Batch, Command, Fence }
 import ./ring { Ring, Span, are_laps_of, grew_by }
 import ./rules {
-  are_apart, carries, end_of, first_row, goes_to, has_fences_up_to, holds_batch, is_aligned,
-  is_free_for, pitch_of, row_size, row_start,
+  are_apart, bytes_in, carries, end_of, first_row, goes_to, has_fences_up_to, holds_batch,
+  is_aligned, is_free_for, names_row, pitch_of, row_size, row_start,
 }
 import ./slab { Slot }
 import ./transfers { Run, Transfers, is_copied }
+import ./upload { Allowance }
+
+// All that changes as commands are added to a batch.
+pub spec data Draft {
+  batch: Batch,
+  ring: Ring,
+  transfers: Transfers,
+  origins: List<Origin>,
+  allowance: Allowance,
+}
+
+pub spec fn Draft.is_sound(self, alignments: Alignments) -> Bool {
+  is_laid_out(@batch, @ring, @transfers, alignments)
+    and are_planned(@batch.commands, @origins, @transfers)
+}
+
+// The commands that were added since `before` came out of the allowance, left earlier batches
+// alone, and left `keep_free` bytes of the ring.
+pub spec fn Draft.follows(self, before: Draft, keep_free: Int) -> Bool {
+  @batch.fence == before.batch.fence
+    and @ring.memory == before.ring.memory
+    and earlier_spans(@ring, @transfers) == earlier_spans(before.ring, before.transfers)
+    and bytes_in(@batch) + @allowance.bytes == bytes_in(before.batch) + before.allowance.bytes
+    and @batch.commands.size + @allowance.commands
+      == before.batch.commands.size + before.allowance.commands
+    and @allowance.bytes <= before.allowance.bytes
+    and @allowance.commands <= before.allowance.commands
+    and (identical(@ring, before.ring) or @ring.free_size() >= keep_free)
+}
 
 // A command, and the part of an asset that it was made for.
 pub spec data Origin { command: Command, slot: Slot, asset: Asset, index: Int }
@@ -26,6 +55,21 @@ pub spec fn Origin.run(self) -> Run? {
     row_size: row_size(part),
     pitch: pitch_of(@command),
   }
+}
+
+// One of the commands is for this row of the asset in `slot`.
+pub spec fn is_placed(origins: [Origin], slot: Slot, index: Int, row: Int) -> Bool {
+  any at in 0..origins.size { origins[at].has(slot, index, row) }
+}
+
+pub spec fn Origin.first_row(self) -> Int {
+  if @asset.parts.get(@index) is some(part) { first_row(@command, part) } else { 0 }
+}
+
+pub spec fn Origin.last_row(self) -> Int { @first_row() + rules.rows_in(@command) - 1 }
+
+pub spec fn Origin.has(self, slot: Slot, index: Int, row: Int) -> Bool {
+  @slot == slot and @index == index and names_row(@command, @asset, index, row)
 }
 
 pub spec fn is_laid_out(
@@ -104,9 +148,6 @@ pub proof fn new_space_comes_next(
 
   unfold is_laid_out(batch, before, transfers, alignments)
 }
-
-// The state before or after some commands are added.
-pub spec data Draft { batch: Batch, ring: Ring, transfers: Transfers }
 
 // Adding commands that lie in `start..end`, which the ring has just handed out, keeps the layout.
 pub proof fn stays_laid_out(

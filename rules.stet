@@ -83,6 +83,31 @@ pub spec fn carries(command: Command, memory: [u8], asset: Asset, index: Int) ->
   }
 }
 
+// A batch that `stage` returned, and what the ring held when it did.
+pub spec data Sent { batch: Batch, memory: List<u8> }
+
+// One of the batches up to `fence` had a command for this row, and the ring had its bytes.
+pub spec fn was_sent(history: [Sent], fence: Fence, asset: Asset, index: Int, row: Int) -> Bool {
+  any number in 0..history.size {
+    number < Int(fence) and sends(history[number], asset, index, row)
+  }
+}
+
+pub spec fn sends(sent: Sent, asset: Asset, index: Int, row: Int) -> Bool {
+  opaque
+  any command in sent.batch.commands {
+    names_row(command, asset, index, row) and carries(command, sent.memory, asset, index)
+  }
+}
+
+pub spec fn names_row(command: Command, asset: Asset, index: Int, row: Int) -> Bool {
+  asset.parts.get(index) is some(part) and 0 <= row - first_row(command, part) < rows_in(command)
+}
+
+pub spec fn has_row(asset: Asset, index: Int, row: Int) -> Bool {
+  asset.parts.get(index) is some(part) and 0 <= row < row_count(part)
+}
+
 // The command writes one or more of the part's rows on the card, and nothing else.
 pub spec fn goes_to(command: Command, part: Part) -> Bool {
   is_same_place = match command {

@@ -11,18 +11,18 @@ import ./commands { Alignments, Batch, Command, Fence }
 import ./destinations { Destinations }
 import ./flights { Flight, Flights, Seat, slot_in }
 import ./layout {
-  Origin, are_planned, earlier_spans, copying_carries, empty_batch_is_laid_out, is_laid_out,
+  Draft, Origin, are_planned, earlier_spans, copying_carries, empty_batch_is_laid_out, is_placed,
   layout_is_sound,
 }
 import ./queue { Queue }
 import ./ring { Ring, are_laps_of }
 import ./rules {
-  are_apart, bytes_in, carries, end_of, has_fences_up_to, holds_batch, is_aligned, is_free_for,
-  keeps_what_was_held, part_start,
+  Sent, are_apart, has_row, sends, was_sent, bytes_in, carries, end_of, has_fences_up_to,
+  holds_batch, is_aligned, is_free_for, keeps_what_was_held, part_start,
 }
 import ./slab { Slab, Slot, hash_of }
 import ./transfers { Transfers }
-import ./upload { Allowance, Upload, row_layout }
+import ./upload { Allowance, Upload, grew_for, row_layout }
 
 pub data Options {
   ring_size: Size,
@@ -106,6 +106,9 @@ pub type Streamer {
   last_fence: Fence = 0,
   frame: Size = 0,
   allowance_left: Allowance,
+
+  // Every batch so far, which only proofs keep.
+  history: ProofOnly<List<Sent>> = proof_only([]),
 }
   claim @allowance_left.bytes <= @options.frame_allowance
   claim @allowance_left.commands <= @options.frame_commands
@@ -115,6 +118,7 @@ pub type Streamer {
   claim every slot: Slot {
     if asset_in(@jobs, slot) is some(asset) { fits(asset, @options) }
   }
+  claim @history.size == Int(@last_fence) and are_sent(@jobs, @history)
   claim 0 <= @in_flight.landed and @in_flight.last_fence() == Int(@last_fence)
   claim every pub method { @options == old @options }
   // Only `collect` gives up space that the card may be reading.
@@ -124,9 +128,12 @@ pub type Streamer {
     @frame == old @frame
       and @allowance_left == old @allowance_left
       and @last_fence == old @last_fence
+      and @history == old @history
   }
 
 pub fn Streamer.new(options: Options) -> Streamer {
+  claim result.options == options and result.is_idle() and result.ring.spans.size == 0
+
   // The first frames would stutter if they had to make room for their assets.
   expected = options.ring_size / small_mesh_size
   Streamer {
@@ -139,7 +146,11 @@ pub fn Streamer.new(options: Options) -> Streamer {
 }
 
 // The ring's bytes, which the commands' offsets refer to.
-pub fn Streamer.memory(self) -> [u8] { @ring.memory }
+pub fn Streamer.memory(self) -> [u8] {
+  claim result == @ring.memory
+
+  @ring.memory
+}
 
 // Whether every asset that was added has been announced or canceled.
 pub fn Streamer.is_idle(self) -> Bool {
@@ -256,6 +267,15 @@ pub fn Streamer.stage(edit self, frame: Size) -> Batch? fails FrameWentBack {
     }
   }
 
+  claim if succeeds and result is some(staged) {
+    @history == old @history + [Sent { batch: staged, memory: @ring.memory }]
+  } else {
+    @history == old @history
+  }
+
+  // No asset is dropped, or loses the rows that it had staged.
+  claim every slot: Slot { keeps_its_rows(slot, old @jobs, @jobs) }
+
   // Each command has bytes of the ring to itself, which were free and are now held for the card.
   claim if succeeds and result is some(staged) {
     holds_batch(@ring, staged) and are_apart(staged.commands) and every command in staged.commands {
@@ -263,12 +283,12 @@ pub fn Streamer.stage(edit self, frame: Size) -> Batch? fails FrameWentBack {
     }
   }
 
-  // The ring has the bytes of the rows that each command names. They're from an asset that was
-  // waiting, and none with an earlier deadline still is. If any asset was due, so is that one.
+  // The ring has the bytes of the rows that each command names, which no batch has had before.
+  // Their asset was waiting, and none with an earlier deadline still is. If any was due, it was.
   claim if succeeds and result is some(staged) {
     every command in staged.commands {
       any slot: Slot {
-        is_for_job(command, @ring.memory, old @jobs, slot)
+        has_new_rows(command, @ring.memory, slot, old @jobs, @jobs)
           and went_in_turn(slot, old @jobs, @jobs, frame)
       }
     }
@@ -296,39 +316,51 @@ pub fn Streamer.stage(edit self, frame: Size) -> Batch? fails FrameWentBack {
   @frame = frame
 
   var batch = Batch { fence: @last_fence + 1, commands: [] }
-  spec allowed = @allowance_left
   first_span = @ring.spans.size
   @transfers.clear()
   var origins: ProofOnly<List<Origin>> = proof_only([])
   proof empty_batch_is_laid_out(batch, @ring, @transfers, @options.alignments)
+  spec first_draft = Draft {
+    batch,
+    ring: @ring,
+    transfers: @transfers,
+    origins,
+    allowance: @allowance_left,
+  }
+
+  spec kept_free = if has_due_job(@jobs, frame) { 0 } else { @options.reserve }
+  proof unfold are_advanced(old @jobs, @jobs, origins, batch.fence)
   var flights = List<Flight>(), has_due_asset = false, prefetched = 0
   while @waiting.first() is some(slot) {
     decreases @waiting.size
-    invariant is_laid_out(batch, @ring, @transfers, @options.alignments)
-    invariant are_planned(batch.commands, origins, @transfers)
-    invariant earlier_spans(@ring, @transfers) == (old @ring).spans.items()
-    invariant @ring.memory == old @ring.memory and batch.fence == @last_fence + 1
-    invariant bytes_in(batch) + @allowance_left.bytes == allowed.bytes
-    invariant batch.commands.size + @allowance_left.commands == allowed.commands
-    invariant @allowance_left.bytes <= allowed.bytes
-    invariant every other: Slot { asset_in(@jobs, other) == asset_in(old @jobs, other) }
-    invariant are_queued(@jobs, @waiting)
-    invariant are_seated_with(@jobs, @in_flight, batch.fence, flights)
-    invariant every origin in origins { asset_in(old @jobs, origin.slot) == origin.asset }
-    invariant every origin in origins { went_in_turn(origin.slot, old @jobs, @jobs, frame) }
-    invariant every other: Slot {
-      due_in(@jobs, other) is none or due_in(@jobs, other) == due_in(old @jobs, other)
+
+    spec draft = Draft {
+      batch,
+      ring: @ring,
+      transfers: @transfers,
+      origins,
+      allowance: @allowance_left,
     }
 
+    invariant draft.is_sound(@options.alignments) and draft.follows(first_draft, kept_free)
+    invariant every other: Slot { keeps_its_rows(other, old @jobs, @jobs) }
+    invariant are_advanced(old @jobs, @jobs, origins, batch.fence)
+    invariant every other: Slot {
+      due_in(@jobs, other) is none or identical(@jobs.item(other), (old @jobs).item(other))
+    }
+
+    invariant are_queued(@jobs, @waiting)
+    invariant are_seated_with(@jobs, @in_flight, batch.fence, flights)
+    invariant every origin in origins { is_new(origin, old @jobs, @jobs) }
+    invariant every origin in origins { went_in_turn(origin.slot, old @jobs, @jobs, frame) }
     invariant if flights.size == 0 { identical(@jobs, old @jobs) }
     invariant has_due_asset == (flights.size > 0 and has_due_job(old @jobs, frame))
-    invariant has_due_job(old @jobs, frame)
-      or identical(@ring, old @ring)
-      or @ring.free_size() >= @options.reserve
 
     if prefetched <= 0 { prefetched = prefetch_waiting(@waiting, @jobs) }
     prefetched -= 1
 
+    spec jobs_before = @jobs
+    spec origins_before = origins
     edit job = @jobs.at(slot)
     :waiting(Priority { due, .. }) = job.state else panic("the queue has only waiting jobs")
     is_due = due <= frame
@@ -344,8 +376,9 @@ pub fn Streamer.stage(edit self, frame: Size) -> Batch? fails FrameWentBack {
     }
 
     keep_free = if is_due { 0 } else { @options.reserve }
-    is_staged = job.upload.place_mesh(
+    is_staged = job.place(
       slot,
+      flights.size,
       edit @ring,
       edit batch,
       edit @transfers,
@@ -354,34 +387,34 @@ pub fn Streamer.stage(edit self, frame: Size) -> Batch? fails FrameWentBack {
       @options.alignments,
       keep_free,
     )
-      or job.upload.place(
-        slot,
-        edit @ring,
-        edit batch,
-        edit @transfers,
-        edit origins,
-        edit @allowance_left,
-        @options.alignments,
-        keep_free,
-      )
+
+    id = job.upload.asset.id
+    proof stay_advanced(old @jobs, jobs_before, @jobs, slot, origins_before, origins, batch.fence)
 
     // A less urgent asset might fit in what's left, but would take room that this one is waiting
     // for.
     if not is_staged { break }
     @waiting.pop()
-    job.state = :in_flight(Seat { fence: batch.fence, position: flights.size })
-    flights.push(Flight { id: job.upload.asset.id, due, slot })
+    flights.push(Flight { id, due, slot })
   }
 
   proof layout_is_sound(batch, @last_fence, old @ring, @ring, @transfers, @options.alignments)
 
   // An asset with no bytes has no commands, but still needs a fence to be announced by.
-  if batch.commands.is_empty() and flights.is_empty() { return none }
+  if batch.commands.is_empty() and flights.is_empty() {
+    proof unfold are_planned(batch.commands, origins, @transfers)
+    proof stay_sent(old @jobs, @jobs, origins, @history, batch.fence)
+    return none
+  }
+
   copy_in(edit @ring, first_span, @transfers, @jobs, proof_only(batch.commands), origins)
   prove every at, command in batch.commands {
-    asset_in(old @jobs, origins[at].slot) == origins[at].asset
-      and carries(command, @ring.memory, origins[at].asset, origins[at].index)
+    has_new_rows(command, @ring.memory, origins[at].slot, old @jobs, @jobs)
   }
+
+  spec sent = Sent { batch, memory: @ring.memory }
+  proof are_now_sent(old @jobs, @jobs, origins, @history, sent)
+  @history = proof_only(@history + [sent])
 
   @usual_batch = max(flights.size, @usual_batch - @usual_batch.ceil_div(64))
   @in_flight.push(flights)
@@ -401,6 +434,12 @@ pub fn Streamer.collect(edit self, completed: Fence) -> List<Asset> fails Unknow
   }
 
   claim if succeeds { are_announced(result, @jobs, old @jobs, completed) }
+
+  // Every row of an announced asset was sent, with its bytes, in a batch that the card has
+  // finished.
+  claim if succeeds {
+    every asset in result { has_arrived(asset, @history, completed) }
+  }
 
   // A card that has crashed may report a huge number. Believing it would announce assets that never
   // arrived.
@@ -442,6 +481,58 @@ pub fn Streamer.missing(self, frame: Size) -> List<Int> {
   var ids = @in_flight.due_by(frame)
   for slot in @waiting.due_by(frame) { ids.push(@jobs.at(slot).upload.asset.id) }
   ids
+}
+
+// Places as many of the job's rows as fit. If that's all of them, it takes the seat at `position`
+// in the batch, and returns true.
+inline fn Job.place(
+  edit self,
+  slot: Slot,
+  position: Int,
+  edit ring: Ring,
+  edit batch: Batch,
+  edit transfers: Transfers,
+  edit origins: ProofOnly<List<Origin>>,
+  edit allowance: Allowance,
+  alignments: Alignments,
+  keep_free: Size,
+) -> Bool {
+  spec first_draft = old Draft { batch, ring, transfers, origins, allowance }
+  proved require first_draft.is_sound(alignments) and @state is :waiting(_)
+
+  claim Draft { batch, ring, transfers, origins, allowance }.is_sound(alignments)
+  claim Draft { batch, ring, transfers, origins, allowance }.follows(first_draft, keep_free)
+  claim grew_for(origins, old origins, slot, @upload.asset) and @upload.asset == old @upload.asset
+  claim @is_advanced(old self, slot, origins, batch.fence) and @keeps_rows_of(old self)
+  claim every at in old origins.size..origins.size { @has_just_staged(old self, origins[at]) }
+  claim if result {
+    @state == :in_flight(Seat { fence: batch.fence, position })
+  } else {
+    @state == old @state and @upload.is_held_up(ring, allowance, alignments, keep_free)
+  }
+
+  is_staged = @upload.place_mesh(
+    slot,
+    edit ring,
+    edit batch,
+    edit transfers,
+    edit origins,
+    edit allowance,
+    alignments,
+    keep_free,
+  )
+    or @upload.place(
+      slot,
+      edit ring,
+      edit batch,
+      edit transfers,
+      edit origins,
+      edit allowance,
+      alignments,
+      keep_free,
+    )
+  if is_staged { @state = :in_flight(Seat { fence: batch.fence, position }) }
+  is_staged
 }
 
 inline fn Streamer.hold_places(edit self, asset: Asset, slot: Slot) fails Refusal {
@@ -625,9 +716,43 @@ fn check_fit(asset: Asset, options: Options) fails Refusal {
 
 spec fn asset_in(jobs: Slab<Job>, slot: Slot) -> Asset? { jobs.item(slot)?.upload.asset }
 
-spec fn is_for_job(command: Command, memory: [u8], jobs: Slab<Job>, slot: Slot) -> Bool {
-  asset_in(jobs, slot) is some(asset)
-    and any index in 0..asset.parts.size { carries(command, memory, asset, index) }
+// The command carries rows of the job in this slot, which were staged between `before` and `after`.
+spec fn has_new_rows(
+  command: Command,
+  memory: [u8],
+  slot: Slot,
+  before: Slab<Job>,
+  after: Slab<Job>,
+) -> Bool {
+  asset_in(before, slot) is some(asset) and any index in 0..asset.parts.size {
+    carries(command, memory, asset, index)
+      and is_new(Origin { command, slot, asset, index }, before, after)
+  }
+}
+
+spec fn is_new(origin: Origin, before: Slab<Job>, after: Slab<Job>) -> Bool {
+  before.item(origin.slot) is some(was)
+    and after.item(origin.slot) is some(job)
+    and was.upload.asset == origin.asset
+    and job.has_just_staged(was, origin)
+}
+
+spec fn Job.has_just_staged(self, was: Job, origin: Origin) -> Bool {
+  not was.has_staged(origin.index, origin.first_row())
+    and @has_staged(origin.index, origin.last_row())
+}
+
+spec fn keeps_its_rows(slot: Slot, before: Slab<Job>, after: Slab<Job>) -> Bool {
+  was = before.item(slot) else return after.item(slot) is none
+  after.item(slot) is some(job) and job.keeps_rows_of(was)
+}
+
+spec fn Job.keeps_rows_of(self, was: Job) -> Bool {
+  @upload.asset == was.upload.asset and every index: Int {
+    every row: Int {
+      if was.has_staged(index, row) { @has_staged(index, row) }
+    }
+  }
 }
 
 // The job was waiting, and none that's more urgent still is. If any job was due, this one was.
@@ -742,4 +867,137 @@ spec fn are_announced(ready: [Asset], after: Slab<Job>, before: Slab<Job>, fence
 // Whether one of the first `count` flights is this slot's.
 spec fn has_slot(flights: [Flight], count: Int, slot: Slot) -> Bool {
   any position in 0..count { slot_in(flights, position) == slot }
+}
+
+spec fn Job.has_staged(self, index: Int, row: Int) -> Bool {
+  @state is :in_flight(_) or @upload.has_staged(index, row)
+}
+
+// No later batch has any of the job's rows.
+spec fn Job.fence(self) -> Fence {
+  if @state is :in_flight(seat) { seat.fence } else { @upload.last_fence() }
+}
+
+// Each row that a job counts as staged was sent in a batch up to the job's fence.
+spec fn are_sent(jobs: Slab<Job>, history: [Sent]) -> Bool {
+  every slot: Slot {
+    if jobs.item(slot) is some(job) { job.is_sent(history) }
+  }
+}
+
+spec fn Job.is_sent(self, history: [Sent]) -> Bool {
+  Int(@fence()) <= history.size and every index: Int {
+    every row: Int {
+      if has_row(@upload.asset, index, row) and @has_staged(index, row) {
+        was_sent(history, @fence(), @upload.asset, index, row)
+      }
+    }
+  }
+}
+
+spec fn has_arrived(asset: Asset, history: [Sent], completed: Fence) -> Bool {
+  asset.bytes.size == part_start(asset, asset.parts.size) and every index: Int {
+    every row: Int {
+      if has_row(asset, index, row) { was_sent(history, completed, asset, index, row) }
+    }
+  }
+}
+
+// The rows that have been staged since `before` have commands in the batch with this fence.
+spec fn are_advanced(before: Slab<Job>, after: Slab<Job>, origins: [Origin], fence: Fence) -> Bool {
+  opaque
+  every slot: Slot {
+    if after.item(slot) is some(job) {
+      before.item(slot) is some(was) and job.is_advanced(was, slot, origins, fence)
+    }
+  }
+}
+
+spec fn Job.is_advanced(self, was: Job, slot: Slot, origins: [Origin], fence: Fence) -> Bool {
+  opaque
+  @upload.asset == was.upload.asset
+    and (@fence() == was.fence()
+      or (@fence() == fence and (origins.size > 0 or @state is :in_flight(_))))
+    and every index: Int {
+      every row: Int {
+        if has_row(@upload.asset, index, row)
+            and @has_staged(index, row)
+            and not was.has_staged(index, row) {
+          @fence() == fence and is_placed(origins, slot, index, row)
+        }
+      }
+    }
+}
+
+proof fn stay_advanced(
+  first: Slab<Job>,
+  before: Slab<Job>,
+  after: Slab<Job>,
+  slot: Slot,
+  earlier: [Origin],
+  origins: [Origin],
+  fence: Fence,
+) {
+  require are_advanced(first, before, earlier, fence) and after.differs_only_at(before, slot)
+  require first.item(slot) is some(was)
+    and after.item(slot) is some(job)
+    and job.is_advanced(was, slot, origins, fence)
+    and grew_for(origins, earlier, slot, was.upload.asset)
+
+  claim are_advanced(first, after, origins, fence)
+
+  unfold are_advanced(first, before, earlier, fence)
+  prove every other: Slot {
+    every index: Int {
+      every row: Int {
+        if is_placed(earlier, other, index, row) { is_placed(origins, other, index, row) }
+      }
+    }
+  }
+
+  unfold are_advanced(first, after, origins, fence)
+}
+
+proof fn stay_sent(
+  before: Slab<Job>,
+  after: Slab<Job>,
+  origins: [Origin],
+  history: [Sent],
+  fence: Fence,
+) {
+  require are_sent(before, history) and are_advanced(before, after, origins, fence)
+  require origins.size == 0 and every slot: Slot { seat_in(after, slot)?.fence != fence }
+
+  claim are_sent(after, history)
+
+  unfold are_advanced(before, after, origins, fence)
+}
+
+proof fn are_now_sent(
+  before: Slab<Job>,
+  after: Slab<Job>,
+  origins: [Origin],
+  history: [Sent],
+  sent: Sent,
+) {
+  require are_sent(before, history) and are_advanced(before, after, origins, sent.batch.fence)
+  require Int(sent.batch.fence) == history.size + 1
+  require origins.size == sent.batch.commands.size and every at, origin in origins {
+    origin.command == sent.batch.commands[at]
+      and asset_in(before, origin.slot) == origin.asset
+      and carries(origin.command, sent.memory, origin.asset, origin.index)
+  }
+
+  claim are_sent(after, history + [sent])
+
+  unfold are_advanced(before, after, origins, sent.batch.fence)
+  prove every slot: Slot {
+    every index: Int {
+      every row: Int {
+        if is_placed(origins, slot, index, row) and asset_in(before, slot) is some(asset) {
+          sends((history + [sent])[history.size], asset, index, row)
+        }
+      }
+    }
+  }
 }

@@ -2,12 +2,9 @@
 
 import ./assets { Asset, BufferRange, Part }
 import ./commands { Alignments, Batch, BufferCopy, Command, Fence, ImageCopy }
-import ./layout {
-  Draft, Origin, are_planned, earlier_spans, is_laid_out, new_space_comes_next, stays_laid_out,
-  stays_planned,
-}
+import ./layout { Draft, Origin, is_placed, new_space_comes_next, stays_laid_out, stays_planned }
 import ./ring { Placement, Ring, RowLayout, aligned }
-import ./rules { bytes_in, row_start }
+import ./rules { has_row, row_start }
 import ./slab { Slot }
 import ./transfers { Transfer, Transfers }
 
@@ -43,40 +40,43 @@ pub fn Upload.place(
   alignments: Alignments,
   keep_free: Size,
 ) -> Bool {
-  proved require is_laid_out(batch, ring, transfers, alignments)
-  proved require are_planned(batch.commands, origins, transfers)
+  spec first_draft = old Draft { batch, ring, transfers, origins, allowance }
+  proved require first_draft.is_sound(alignments)
 
-  claim is_laid_out(batch, ring, transfers, alignments)
-  claim are_planned(batch.commands, origins, transfers)
-  claim earlier_spans(ring, transfers) == earlier_spans(old ring, old transfers)
-  claim ring.memory == old ring.memory and batch.fence == old batch.fence
-  claim bytes_in(batch) + allowance.bytes == bytes_in(old batch) + old allowance.bytes
-  claim batch.commands.size + allowance.commands == old batch.commands.size + old allowance.commands
-  claim identical(ring, old ring) or ring.free_size() >= keep_free
+  claim Draft { batch, ring, transfers, origins, allowance }.is_sound(alignments)
+  claim Draft { batch, ring, transfers, origins, allowance }.follows(first_draft, keep_free)
   claim grew_for(origins, old origins, slot, @asset)
   claim identical(@asset, old @asset)
+  claim are_rows_placed(
+    @asset,
+    (old self).progress(),
+    if result { Progress.end_of(@asset) } else { @progress() },
+    origins,
+    old origins,
+    slot,
+  )
+  claim result
+    or @last_fence()
+      == if origins.size > old origins.size { batch.fence } else { (old self).last_fence() }
   claim result or @is_held_up(ring, allowance, alignments, keep_free)
 
   var progress = @interrupted.take()?.value else Progress {}
   while @asset.parts.get(progress.part_index) is some(part) {
     decreases (@asset.parts.size - progress.part_index, allowance.commands)
-    invariant is_laid_out(batch, ring, transfers, alignments)
-    invariant are_planned(batch.commands, origins, transfers)
-    invariant earlier_spans(ring, transfers) == earlier_spans(old ring, old transfers)
-    invariant ring.memory == old ring.memory and batch.fence == old batch.fence
-    invariant bytes_in(batch) + allowance.bytes == bytes_in(old batch) + old allowance.bytes
-    invariant batch.commands.size + allowance.commands
-      == old batch.commands.size + old allowance.commands
-    invariant identical(ring, old ring) or ring.free_size() >= keep_free
+    invariant Draft { batch, ring, transfers, origins, allowance }.is_sound(alignments)
+    invariant Draft { batch, ring, transfers, origins, allowance }.follows(first_draft, keep_free)
     invariant grew_for(origins, old origins, slot, @asset)
     invariant progress.is_within(@asset)
+    invariant are_rows_placed(@asset, (old self).progress(), progress, origins, old origins, slot)
+    invariant progress.fence
+      == if origins.size > old origins.size { batch.fence } else { (old self).last_fence() }
 
     layout = row_layout(part, alignments)
     rows_left = row_count(part) - progress.row
     if rows_left > 0 {
       wanted = layout.rows_within(allowance.bytes, rows_left)
       if wanted == 0 or allowance.commands == 0 { break }
-      spec before = Draft { batch, ring, transfers }
+      spec before = Draft { batch, ring, transfers, origins, allowance }
       placed = ring.place(wanted, layout, keep_free, batch.fence) else break
       end = placed.offset + placed.row_count * layout.pitch
       proof new_space_comes_next(
@@ -96,7 +96,7 @@ pub fn Upload.place(
       spec origin = Origin { command, slot, asset: @asset, index: progress.part_index }
       proof stays_laid_out(
         before,
-        Draft { batch, ring, transfers },
+        Draft { batch, ring, transfers, origins, allowance },
         [command],
         alignments,
         placed.offset,
@@ -138,24 +138,24 @@ pub inline fn Upload.place_mesh(
   alignments: Alignments,
   keep_free: Size,
 ) -> Bool {
-  proved require is_laid_out(batch, ring, transfers, alignments)
-  proved require are_planned(batch.commands, origins, transfers)
+  spec first_draft = old Draft { batch, ring, transfers, origins, allowance }
+  proved require first_draft.is_sound(alignments)
 
-  claim is_laid_out(batch, ring, transfers, alignments)
-  claim are_planned(batch.commands, origins, transfers)
-  claim earlier_spans(ring, transfers) == earlier_spans(old ring, old transfers)
-  claim ring.memory == old ring.memory and batch.fence == old batch.fence
-  claim bytes_in(batch) + allowance.bytes == bytes_in(old batch) + old allowance.bytes
-  claim batch.commands.size + allowance.commands == old batch.commands.size + old allowance.commands
-  claim identical(ring, old ring) or ring.free_size() >= keep_free
+  claim Draft { batch, ring, transfers, origins, allowance }.is_sound(alignments)
+  claim Draft { batch, ring, transfers, origins, allowance }.follows(first_draft, keep_free)
   claim grew_for(origins, old origins, slot, @asset)
+  claim if result {
+    are_rows_placed(@asset, @progress(), Progress.end_of(@asset), origins, old origins, slot)
+  } else {
+    identical(Draft { batch, ring, transfers, origins, allowance }, first_draft)
+  }
 
   [:range(first), :range(second)] = @asset.parts else return false
   size = first.size + second.size
   if @interrupted is not none or first.size == 0 or second.size == 0 { return false }
   if size > allowance.bytes or allowance.commands < 2 { return false }
   stride = aligned(first.size, alignments.buffer_offset)
-  spec before = Draft { batch, ring, transfers }
+  spec before = Draft { batch, ring, transfers, origins, allowance }
   start = ring.extend(stride + second.size, alignments.buffer_offset, keep_free, batch.fence)
     else return false
   spec end = start + stride + second.size
@@ -177,7 +177,7 @@ pub inline fn Upload.place_mesh(
   proof {
     stays_laid_out(
       before,
-      Draft { batch, ring, transfers },
+      Draft { batch, ring, transfers, origins, allowance },
       [vertices.command, indices.command],
       alignments,
       start,
@@ -276,8 +276,45 @@ pub spec fn Upload.is_held_up(
       or not ring.has_room(layout, keep_free))
 }
 
+// For an upload that isn't wholly staged, whether this row is.
+pub spec fn Upload.has_staged(self, index: Int, row: Int) -> Bool {
+  @progress().is_past(index, row)
+}
+
+spec fn Upload.progress(self) -> Progress { @interrupted?.value else Progress {} }
+
+spec fn Progress.end_of(asset: Asset) -> Progress { Progress { part_index: asset.parts.size } }
+
+spec fn Progress.is_past(self, index: Int, row: Int) -> Bool {
+  index < @part_index or (index == @part_index and row < @row)
+}
+
+// The commands that were added to `before` are for exactly the rows between `from` and `to`.
+spec fn are_rows_placed(
+  asset: Asset,
+  from: Progress,
+  to: Progress,
+  origins: [Origin],
+  before: [Origin],
+  slot: Slot,
+) -> Bool {
+  not from.is_past(to.part_index, to.row)
+    and (every index: Int {
+      every row: Int {
+        if has_row(asset, index, row) and to.is_past(index, row) and not from.is_past(index, row) {
+          origins.size > before.size and is_placed(origins, slot, index, row)
+        }
+      }
+    })
+    and every at in before.size..origins.size {
+      not from.is_past(origins[at].index, origins[at].first_row())
+        and to.is_past(origins[at].index, origins[at].last_row())
+    }
+}
+
 spec fn Progress.is_within(self, asset: Asset) -> Bool {
   @part_index <= asset.parts.size
+    and (@part_index < asset.parts.size or @row == 0)
     and @position == row_start(asset, @part_index, @row)
     and if asset.parts.get(@part_index) is some(part) { @row <= row_count(part) }
 }
