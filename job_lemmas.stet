@@ -1,0 +1,128 @@
+// What holds of the jobs partway through `stage` and `collect`, and the lemmas that carry it to the
+// end. None of this is compiled.
+
+part of staging
+
+// The same, while `flights` are being gathered for the batch with this fence.
+spec fn are_seated_with(
+  jobs: Slab<Job>,
+  in_flight: Flights,
+  fence: Fence,
+  flights: [Flight],
+) -> Bool {
+  every slot: Slot {
+    every seat: Seat {
+      seated = if seat.fence == fence {
+        slot_in(flights, seat.position)
+      } else {
+        in_flight.slot_at(seat)
+      }
+
+      (seat_in(jobs, slot) == seat) == (seated == slot)
+    }
+  }
+}
+
+// Whether one of the first `count` flights is this slot's.
+spec fn has_slot(flights: [Flight], count: Int, slot: Slot) -> Bool {
+  any position in 0..count { slot_in(flights, position) == slot }
+}
+
+// The rows that have been staged since `before` have commands in the batch with this fence.
+spec fn are_advanced(before: Slab<Job>, after: Slab<Job>, origins: [Origin], fence: Fence) -> Bool {
+  opaque
+  every slot: Slot {
+    if after.item(slot) is some(job) {
+      before.item(slot) is some(was) and job.is_advanced(was, slot, origins, fence)
+    }
+  }
+}
+
+spec fn Job.is_advanced(self, was: Job, slot: Slot, origins: [Origin], fence: Fence) -> Bool {
+  opaque
+  @upload.asset == was.upload.asset
+    and (@fence() == was.fence()
+      or (@fence() == fence and (origins.size > 0 or @state is :in_flight(_))))
+    and every index: Int {
+      every row: Int {
+        if has_row(@upload.asset, index, row)
+            and @has_staged(index, row)
+            and not was.has_staged(index, row) {
+          @fence() == fence and is_placed(origins, slot, index, row)
+        }
+      }
+    }
+}
+
+proof fn stay_advanced(
+  first: Slab<Job>,
+  before: Slab<Job>,
+  after: Slab<Job>,
+  slot: Slot,
+  earlier: [Origin],
+  origins: [Origin],
+  fence: Fence,
+) {
+  require are_advanced(first, before, earlier, fence) and after.differs_only_at(before, slot)
+  require first.item(slot) is some(was)
+    and after.item(slot) is some(job)
+    and job.is_advanced(was, slot, origins, fence)
+    and grew_for(origins, earlier, slot, was.upload.asset)
+
+  claim are_advanced(first, after, origins, fence)
+
+  unfold are_advanced(first, before, earlier, fence)
+  prove every other: Slot {
+    every index: Int {
+      every row: Int {
+        if is_placed(earlier, other, index, row) { is_placed(origins, other, index, row) }
+      }
+    }
+  }
+
+  unfold are_advanced(first, after, origins, fence)
+}
+
+proof fn stay_sent(
+  before: Slab<Job>,
+  after: Slab<Job>,
+  origins: [Origin],
+  history: [Sent],
+  fence: Fence,
+) {
+  require are_sent(before, history) and are_advanced(before, after, origins, fence)
+  require origins.size == 0 and every slot: Slot { seat_in(after, slot)?.fence != fence }
+
+  claim are_sent(after, history)
+
+  unfold are_advanced(before, after, origins, fence)
+}
+
+proof fn are_now_sent(
+  before: Slab<Job>,
+  after: Slab<Job>,
+  origins: [Origin],
+  history: [Sent],
+  sent: Sent,
+) {
+  require are_sent(before, history) and are_advanced(before, after, origins, sent.batch.fence)
+  require Int(sent.batch.fence) == history.size + 1
+  require origins.size == sent.batch.commands.size and every at, origin in origins {
+    origin.command == sent.batch.commands[at]
+      and asset_in(before, origin.slot) == origin.asset
+      and carries(origin.command, sent.memory, origin.asset, origin.index)
+  }
+
+  claim are_sent(after, history + [sent])
+
+  unfold are_advanced(before, after, origins, sent.batch.fence)
+  prove every slot: Slot {
+    every index: Int {
+      every row: Int {
+        if is_placed(origins, slot, index, row) and asset_in(before, slot) is some(asset) {
+          sends((history + [sent])[history.size], asset, index, row)
+        }
+      }
+    }
+  }
+}

@@ -1,0 +1,167 @@
+// The terms for jobs that the streamer's claims are written in. None of this is compiled.
+
+part of staging
+
+spec fn asset_in(jobs: Slab<Job>, slot: Slot) -> Asset? { jobs.item(slot)?.upload.asset }
+
+// The frame that needs the job in this slot, if it's waiting to be staged.
+spec fn due_in(jobs: Slab<Job>, slot: Slot) -> Int? {
+  if jobs.item(slot)?.state is some(:waiting(priority)) { priority.due } else { none }
+}
+
+// The seat of the job in this slot, if it's wholly staged.
+spec fn seat_in(jobs: Slab<Job>, slot: Slot) -> Seat? {
+  if jobs.item(slot)?.state is some(:in_flight(seat)) { seat } else { none }
+}
+
+spec fn Job.has_staged(self, index: Int, row: Int) -> Bool {
+  @state is :in_flight(_) or @upload.has_staged(index, row)
+}
+
+// No later batch has any of the job's rows.
+spec fn Job.fence(self) -> Fence {
+  if @state is :in_flight(seat) { seat.fence } else { @upload.last_fence() }
+}
+
+spec fn are_queued(jobs: Slab<Job>, waiting: Queue) -> Bool {
+  every slot: Slot {
+    (if due_in(jobs, slot) is some(due) { waiting.count(slot, due) == 1 }) and every due: Int {
+      if waiting.count(slot, due) > 0 { due_in(jobs, slot) == due }
+    }
+  }
+}
+
+spec fn are_seated(jobs: Slab<Job>, in_flight: Flights) -> Bool {
+  every slot: Slot {
+    every seat: Seat {
+      (seat_in(jobs, slot) == seat) == (in_flight.slot_at(seat) == slot)
+    }
+  }
+}
+
+// The asset has exactly its parts' bytes, and each row could be staged in the background.
+spec fn fits(asset: Asset, options: Options) -> Bool {
+  asset.bytes.size == part_start(asset, asset.parts.size) and every part in asset.parts {
+    pitch = row_layout(part, options.alignments).pitch
+    pitch <= options.frame_allowance
+      and pitch + options.reserve <= options.ring_size
+      and if part is :range(range) { range.offset + range.size <= Size.largest() }
+  }
+}
+
+// The job was waiting, and none that's more urgent still is. If any job was due, this one was.
+spec fn went_in_turn(slot: Slot, before: Slab<Job>, after: Slab<Job>, frame: Int) -> Bool {
+  due_in(before, slot) is some(due)
+    and is_most_urgent(due, after)
+    and (due <= frame) == has_due_job(before, frame)
+}
+
+spec fn is_most_urgent(due: Int, jobs: Slab<Job>) -> Bool {
+  every slot: Slot {
+    if due_in(jobs, slot) is some(other) { due <= other }
+  }
+}
+
+spec fn has_due_job(jobs: Slab<Job>, frame: Int) -> Bool {
+  any slot: Slot { due_in(jobs, slot) is some(due) and due <= frame }
+}
+
+spec fn has_waiting_job(jobs: Slab<Job>) -> Bool {
+  any slot: Slot { due_in(jobs, slot) is not none }
+}
+
+// The job is one of the most urgent, and its next row doesn't fit.
+spec fn Streamer.is_held_up_at(self, slot: Slot) -> Bool {
+  job = @jobs.item(slot) else return false
+  due = due_in(@jobs, slot) else return false
+  keep_free = if due <= @frame { 0 } else { @options.reserve }
+  is_most_urgent(due, @jobs)
+    and job.upload.is_held_up(@ring, @allowance_left, @options.alignments, keep_free)
+}
+
+// The command carries rows of the job in this slot, which were staged between `before` and `after`.
+spec fn has_new_rows(
+  command: Command,
+  memory: [u8],
+  slot: Slot,
+  before: Slab<Job>,
+  after: Slab<Job>,
+) -> Bool {
+  asset_in(before, slot) is some(asset) and any index in 0..asset.parts.size {
+    carries(command, memory, asset, index)
+      and is_new(Origin { command, slot, asset, index }, before, after)
+  }
+}
+
+spec fn is_new(origin: Origin, before: Slab<Job>, after: Slab<Job>) -> Bool {
+  before.item(origin.slot) is some(was)
+    and after.item(origin.slot) is some(job)
+    and was.upload.asset == origin.asset
+    and job.has_just_staged(was, origin)
+}
+
+spec fn Job.has_just_staged(self, was: Job, origin: Origin) -> Bool {
+  not was.has_staged(origin.index, origin.first_row())
+    and @has_staged(origin.index, origin.last_row())
+}
+
+spec fn keeps_its_rows(slot: Slot, before: Slab<Job>, after: Slab<Job>) -> Bool {
+  was = before.item(slot) else return after.item(slot) is none
+  after.item(slot) is some(job) and job.keeps_rows_of(was)
+}
+
+spec fn Job.keeps_rows_of(self, was: Job) -> Bool {
+  @upload.asset == was.upload.asset and every index: Int {
+    every row: Int {
+      if was.has_staged(index, row) { @has_staged(index, row) }
+    }
+  }
+}
+
+// Each row that a job counts as staged was sent in a batch up to the job's fence.
+spec fn are_sent(jobs: Slab<Job>, history: [Sent]) -> Bool {
+  every slot: Slot {
+    if jobs.item(slot) is some(job) { job.is_sent(history) }
+  }
+}
+
+spec fn Job.is_sent(self, history: [Sent]) -> Bool {
+  Int(@fence()) <= history.size and every index: Int {
+    every row: Int {
+      if has_row(@upload.asset, index, row) and @has_staged(index, row) {
+        was_sent(history, @fence(), @upload.asset, index, row)
+      }
+    }
+  }
+}
+
+spec fn has_arrived(asset: Asset, history: [Sent], completed: Fence) -> Bool {
+  asset.bytes.size == part_start(asset, asset.parts.size) and every index: Int {
+    every row: Int {
+      if has_row(asset, index, row) { was_sent(history, completed, asset, index, row) }
+    }
+  }
+}
+
+// Whether the job is wholly staged, in batches up to `fence`.
+spec fn is_staged_by(jobs: Slab<Job>, slot: Slot, fence: Fence) -> Bool {
+  seat_in(jobs, slot) is some(seat) and seat.fence <= fence
+}
+
+// The jobs that were wholly staged by `fence` have gone, and no other has changed. `ready` has each
+// of their assets once, and nothing else.
+spec fn are_announced(ready: [Asset], after: Slab<Job>, before: Slab<Job>, fence: Fence) -> Bool {
+  ready.size == before.size() - after.size()
+    and (every slot: Slot {
+      if is_staged_by(before, slot, fence) {
+        after.item(slot) is none and asset_in(before, slot) is some(asset) and ready.has(asset)
+      } else {
+        identical(after.item(slot), before.item(slot))
+      }
+    })
+    and every asset in ready {
+      any slot: Slot {
+        is_staged_by(before, slot, fence) and asset_in(before, slot) == asset
+      }
+    }
+}
