@@ -126,10 +126,14 @@ spec fn are_sent(jobs: Slab<Job>, history: [Sent]) -> Bool {
 }
 
 spec fn Job.is_sent(self, history: [Sent]) -> Bool {
-  Int(@fence()) <= history.size and every index: Int {
+  Int(@fence()) <= history.size and @was_sent_by(@fence(), history)
+}
+
+spec fn Job.was_sent_by(self, fence: Fence, history: [Sent]) -> Bool {
+  every index: Int {
     every row: Int {
       if has_row(@upload.asset, index, row) and @has_staged(index, row) {
-        was_sent(history, @fence(), @upload.asset, index, row)
+        was_sent(history, fence, @upload.asset, index, row)
       }
     }
   }

@@ -175,7 +175,7 @@ pub inline fn aligned(offset: Size, alignment: Alignment) -> Int {
 }
 
 // Makes the transfers, which have to lie in the spans from `first` on.
-pub fn Ring.fill(edit self, first: Size, transfers: Transfers, bytes_of: pure fn(Slot) -> [u8]) {
+pub fn Ring.fill(edit self, first: Size, transfers: Transfers, bytes_of: pure fn(Slot) -> [u8]?) {
   claim @spans == old @spans and @memory.size == old @memory.size
 
   // Nothing that the card may still read is written over.
@@ -185,7 +185,7 @@ pub fn Ring.fill(edit self, first: Size, transfers: Transfers, bytes_of: pure fn
 
   claim if are_laps_of(transfers, @spans.items(), first) {
     every run: Run {
-      if transfers.has(run) { is_copied(run, bytes_of(run.slot), 0, @memory) }
+      if transfers.has(run) { is_copied(run, bytes_of(run.slot) else [], 0, @memory) }
     }
   }
 
@@ -196,7 +196,7 @@ pub fn Ring.fill(edit self, first: Size, transfers: Transfers, bytes_of: pure fn
           if transfers.has(run)
               and @spans[done].start <= run.start
               and run.end <= @spans[done].end {
-            is_copied(run, bytes_of(run.slot), 0, @memory)
+            is_copied(run, bytes_of(run.slot) else [], 0, @memory)
           }
         }
       }
@@ -211,11 +211,11 @@ inline fn fill_span(
   start: Size,
   edit bytes: [u8],
   transfers: Transfers,
-  bytes_of: pure fn(Slot) -> [u8],
+  bytes_of: pure fn(Slot) -> [u8]?,
 ) {
   claim if transfers.is_in_one_lap(start, start + bytes.size) {
     every run: Run {
-      if transfers.has(run) { is_copied(run, bytes_of(run.slot), start, bytes) }
+      if transfers.has(run) { is_copied(run, bytes_of(run.slot) else [], start, bytes) }
     }
   }
 
@@ -223,7 +223,12 @@ inline fn fill_span(
     invariant if transfers.is_in_one_lap(start, start + bytes.size) {
       every run: Run {
         if transfers.has(run) {
-          is_copied(Run { ..run, end: min(run.end, start + at) }, bytes_of(run.slot), start, bytes)
+          is_copied(
+            Run { ..run, end: min(run.end, start + at) },
+            bytes_of(run.slot) else [],
+            start,
+            bytes,
+          )
         }
       }
     }

@@ -165,6 +165,15 @@ pub proof fn parts_are_in_order(asset: Asset, earlier: Int, later: Int) {
   if earlier < later { parts_are_in_order(asset, earlier, later - 1) }
 }
 
+pub proof fn rows_have_bytes(asset: Asset) {
+  claim every index, part in asset.parts {
+    row_count(part) == 0 or part_start(asset, asset.parts.size) > 0
+  } by {
+    parts_are_in_order(asset, 0, index)
+    parts_are_in_order(asset, index + 1, asset.parts.size)
+  }
+}
+
 pub spec fn first_row(command: Command, part: Part) -> Int {
   match command {
     :copy_image(rows) => rows.first_row

@@ -79,7 +79,7 @@ pub inline fn Slab.find(self, hash: Hash, has_key: fn(T) -> Bool) -> Slot? {
 
 // Returns none if the slot is vacant.
 pub inline fn Slab.get(self, slot: Slot) -> read T? {
-  if @items[slot] is some(item) { item } else { none }
+  if (try @items.get(slot)) is some(item) { item } else { none }
 }
 
 pub inline fn Slab.prefetch_item(self, slot: Slot) { @items.prefetch(slot) }

@@ -232,6 +232,11 @@ pub fn Streamer.cancel(edit self, id: Int) -> Canceled? {
     result is none and identical(self, old self)
   }
 
+  // The fence covers every row that was staged.
+  claim if result is some(canceled) and (old self).slot_of(id) is some(slot) {
+    (old @jobs).item(slot) is some(job) and job.was_sent_by(canceled.fence, @history)
+  }
+
   slot = try @slot_of(id)
   job = @jobs.at(slot)
   fence = match job.state {
@@ -241,6 +246,7 @@ pub fn Streamer.cancel(edit self, id: Int) -> Canceled? {
     }
     :in_flight(seat) => {
       @in_flight.cancel(seat)
+      proof rules.rows_have_bytes(job.upload.asset)
       if job.upload.asset.bytes.size > 0 { seat.fence } else { 0 }
     }
   }
@@ -606,7 +612,9 @@ inline fn copy_in(
   }
 }
 
-fn bytes_of(jobs: Slab<Job>, slot: Slot) -> [u8] { jobs.at(slot).upload.asset.bytes.value }
+fn bytes_of(jobs: Slab<Job>, slot: Slot) -> [u8]? {
+  (try jobs.get(slot)).upload.asset.bytes.value[..]
+}
 
 inline fn prefetch_parts(asset: Asset) {
   asset.parts.prefetch(0)

@@ -70,20 +70,24 @@ pub inline fn Transfers.add(edit self, transfer: Transfer) {
 
 // Fills in `window`, which is the ring from `start` on, and doesn't run past where the batch wraps.
 // The padding is left as it was, since the card never reads it.
-pub fn Transfers.write(self, start: Int, edit window: [u8], bytes_of: pure fn(Slot) -> [u8]) {
+pub fn Transfers.write(self, start: Int, edit window: [u8], bytes_of: pure fn(Slot) -> [u8]?) {
   claim if @is_in_one_lap(start, start + window.size) {
     every run: Run {
-      if @has(run) { is_copied(run, bytes_of(run.slot), start, window) }
+      if @has(run) { is_copied(run, bytes_of(run.slot) else [], start, window) }
     }
   }
 
   transfers = @within(start, start + window.size)
 
   // Finding an asset's bytes misses the cache, and in a loop of their own those misses overlap.
-  sources = transfers.map(transfer => bytes_of(transfer.slot)[transfer.position..])
+  sources = transfers.map(transfer => {
+    bytes = bytes_of(transfer.slot) else panic("a transfer's slot has an asset")
+    bytes[transfer.position..]
+  })
+
   copy_all(transfers, sources, start, edit window)
   prove every transfer in transfers {
-    is_copied(Run.of(transfer), bytes_of(transfer.slot), start, window)
+    is_copied(Run.of(transfer), bytes_of(transfer.slot) else [], start, window)
   }
 }
 
