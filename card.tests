@@ -83,4 +83,5 @@ test "the card holds an asset only once its last byte is there" {
   expect not card.holds(asset)
   card.run(ring, 1)
   expect card.holds(asset) and not Card.new(16).holds(asset)
+  expect not card.holds(Asset { ..asset, bytes: Frozen.of(copy "WXYZ!".bytes) })
 }

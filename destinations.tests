@@ -18,6 +18,22 @@ fn random_part(edit rng: Rng, spread: Int) -> Part {
   :range(BufferRange { buffer: rng.below(2) - 1, offset: first + rng.below(spread), size })
 }
 
+fn bytes_at(buffer: Int, offset: Size, size: Size = 1) -> Part {
+  :range(BufferRange { buffer, offset, size })
+}
+
+// A piece that's stored in the wrong leaf or window would leave one of its ends free.
+fn expect_ends_held(edit real: Destinations, parts: [Part], owner: Slot) {
+  for part in parts {
+    :range(range) = part else continue
+    if range.size == 0 { continue }
+    for offset in [range.offset, range.offset + range.size - 1] {
+      byte = BufferRange { ..range, offset, size: 1 }
+      expect real.hold([:range(byte)], owner + 1) fails Taken { owner: other } and other == owner
+    }
+  }
+}
+
 // Fills and drains the destinations by turns, so that nodes are split, freed and used again.
 fn play(seed: u32, spread: Int, step_count: Int) {
   var rng = random.new(seed), real = Destinations.new(), plain = PlainDestinations.new()
@@ -33,6 +49,7 @@ fn play(seed: u32, spread: Int, step_count: Int) {
       }
 
       expect in_the_way is none
+      expect_ends_held(edit real, parts, Slot(step))
       held.push((parts, Slot(step)))
     } else {
       (parts, owner) = held.swap_remove(rng.below(held.size))
@@ -50,3 +67,26 @@ test "the destinations name the same owners as a sorted map" (seed: u32) {
 }
 
 test "they still do with thousands of ranges" { play(each(1, 2), 200_000, 40_000) }
+
+test "a mesh that ends just past the edge of a window is held in both" {
+  var real = Destinations.new()
+  for owner in 0..5 {
+    real.hold([bytes_at(0, owner), bytes_at(1, owner)], Slot(owner))
+  }
+
+  mesh = [bytes_at(0, offset_limit - 3, size: 3 + each(0, 1, 2)), bytes_at(1, 9)]
+  real.hold(mesh, 5)
+  expect_ends_held(edit real, mesh, 5)
+}
+
+test "windows whose keys have the same hash are kept apart" {
+  (first, second) = each(
+    (WindowKey.of(0, 0), WindowKey.of(0x144c_bc89, 0)),
+    (WindowKey.of(0, 108_937 * offset_limit), WindowKey.of(0, 137_684 * offset_limit)),
+  )
+  expect first.hash() == second.hash()
+
+  var real = Destinations.new()
+  real.hold([bytes_at(first.buffer, first.base)], 0)
+  expect real.hold([bytes_at(second.buffer, second.base)], 1) succeeds
+}

@@ -49,6 +49,21 @@ test "a range that crosses from one leaf to another is held a piece at a time" {
   expect forest.find(tree, 1650).0 == 1600 and forest.find(tree, 1600).0 == 1550
 }
 
+test "a range is cut at the start of any leaf, even the first of a branch" {
+  var forest = Forest.new()
+  var tree = forest.striped(List.filled_by(2000, number => number))
+  expect tree.height == 2
+
+  // Leaves that are filled in order are left with 16 pieces each.
+  for number in 16..1950 by 16 {
+    edge = 100 * number
+    expect forest.release(forest.find(tree, i32(edge + 10)).1) is none
+    across = piece(edge - 1, edge + 5)
+    expect not forest.hold_pair([tree, tree], [across, piece(20, 30)])
+    expect forest.hold(edit tree, across).0 == edge
+  }
+}
+
 test "of several pieces in the way, the last one's owner is named" {
   var forest = Forest.new()
   var tree = forest.striped([3, 1, 4, 2])

@@ -227,6 +227,18 @@ test "an id that's in use is refused before anything else is, and holds nothing 
   expect streamer.add(blob(9, 2), :background) succeeds
 }
 
+test "ids and deadlines that have the same hash are kept apart" {
+  twin = 0x144c_bc89
+  expect hash_of(twin) == hash_of(0)
+
+  var streamer = streamer_of(64, frame_allowance: 64)
+  streamer.add(blob(twin, 2, buffer: 1), :frame(twin))
+  expect streamer.cancel(0) is none
+  streamer.add(blob(0, 2, buffer: 2), :frame(0))
+  expect streamer.staged(0) == [(2, 2), (1, 2)]
+  expect streamer.ready(2) == [0, twin]
+}
+
 test "while the card is stalled, the reserve is kept for assets whose deadline has come" {
   var streamer = streamer_of(32, frame_allowance: 32, reserve: 8)
   streamer.add(blob(1, 99), :background)
