@@ -25,8 +25,6 @@ pub inline fn copy_bytes(source: [u8], edit target: [u8], next: [u8]) {
 
   var at = if source.size >= long_run { copy_streams(source, edit target) } else { 0 }
   while at + ahead + line <= source.size {
-    invariant agree(source, target, 0, at)
-
     source.prefetch(at + ahead)
     target.prefetch(at + ahead)
     copy_line(source, edit target, at)
@@ -55,12 +53,10 @@ inline fn copy_streams(source: [u8], edit target: [u8]) -> Size {
 
   stream_size = source.size / (stream_count * turn) * turn
   for round in 0..stream_size / turn {
-    invariant streams_agree(source, target, stream_size, stream_count, round * turn)
+    // Every stream has had the same number of turns.
+    invariant streams_agree(source, target, stream_size, round * turn)
 
     for stream in 0..stream_count {
-      invariant streams_agree(source, target, stream_size, stream_count, round * turn)
-      invariant streams_agree(source, target, stream_size, stream, (round + 1) * turn)
-
       copy_turn(source, edit target, stream * stream_size + round * turn)
     }
   }
@@ -97,12 +93,9 @@ spec fn agree(source: [u8], target: [u8], start: Int, end: Int) -> Bool {
   }
 }
 
-// The first `count` streams have each been copied as far as `done`.
-spec fn streams_agree(source: [u8], target: [u8], stream_size: Int, count: Int, done: Int) -> Bool {
+spec fn streams_agree(source: [u8], target: [u8], stream_size: Int, done: Int) -> Bool {
   every stream in 0..stream_count {
-    if stream < count {
-      agree(source, target, stream * stream_size, stream * stream_size + done)
-    }
+    agree(source, target, stream * stream_size, stream * stream_size + done)
   }
 }
 

@@ -72,15 +72,6 @@ proof fn stay_advanced(
   claim are_advanced(first, after, origins, fence)
 
   unfold are_advanced(first, before, earlier, fence)
-  prove every other: Slot {
-    every index: Int {
-      every row: Int {
-        if is_placed(earlier, other, index, row) { is_placed(origins, other, index, row) }
-      }
-    }
-  }
-
-  unfold are_advanced(first, after, origins, fence)
 }
 
 proof fn stay_sent(
@@ -94,8 +85,6 @@ proof fn stay_sent(
   require origins.size == 0 and every slot: Slot { seat_in(after, slot)?.fence != fence }
 
   claim are_sent(after, history)
-
-  unfold are_advanced(before, after, origins, fence)
 }
 
 proof fn are_now_sent(
@@ -116,13 +105,4 @@ proof fn are_now_sent(
   claim are_sent(after, history + [sent])
 
   unfold are_advanced(before, after, origins, sent.batch.fence)
-  prove every slot: Slot {
-    every index: Int {
-      every row: Int {
-        if is_placed(origins, slot, index, row) and asset_in(before, slot) is some(asset) {
-          sends((history + [sent])[history.size], asset, index, row)
-        }
-      }
-    }
-  }
 }

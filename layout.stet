@@ -108,23 +108,6 @@ pub spec fn are_planned(commands: [Command], origins: [Origin], transfers: Trans
   }
 }
 
-pub proof fn empty_batch_is_laid_out(
-  batch: Batch,
-  ring: Ring,
-  transfers: Transfers,
-  alignments: Alignments,
-) {
-  require batch.commands.size == 0 and transfers.lap_count() == 0
-  require every span in ring.spans { span.fence < batch.fence }
-
-  claim is_laid_out(batch, ring, transfers, alignments)
-    and are_planned(batch.commands, [], transfers)
-  claim earlier_spans(ring, transfers) == ring.spans.items()
-
-  unfold is_laid_out(batch, ring, transfers, alignments)
-  unfold earlier_spans(ring, transfers)
-}
-
 // What the ring hands out next can go at the end of the transfers.
 pub proof fn new_space_comes_next(
   batch: Batch,
@@ -145,8 +128,6 @@ pub proof fn new_space_comes_next(
   claim if after.spans.size == before.spans.size {
     transfers.lap_count() > 0 and start >= transfers.lap_end(transfers.lap_count() - 1)
   }
-
-  unfold is_laid_out(batch, before, transfers, alignments)
 }
 
 // Adding commands that lie in `start..end`, which the ring has just handed out, keeps the layout.
@@ -208,9 +189,6 @@ pub proof fn stays_planned(
   require added.run() is some(run) and after.has(run)
 
   claim are_planned(commands + [added.command], origins + [added], after)
-
-  unfold are_planned(commands, origins, before)
-  unfold are_planned(commands + [added.command], origins + [added], after)
 }
 
 // What the finished layout says about the ring, given what it held `before` the batch.
@@ -237,9 +215,6 @@ pub proof fn layout_is_sound(
   claim every index in 0..before.spans.size { ring.spans[index] == before.spans[index] }
   claim has_fences_up_to(ring, batch.fence)
   claim if batch.commands.size == 0 { ring.spans.items() == before.spans.items() }
-
-  unfold is_laid_out(batch, ring, transfers, alignments)
-  unfold earlier_spans(ring, transfers)
 }
 
 pub proof fn copying_carries(origin: Origin, memory: [u8]) {
@@ -258,6 +233,4 @@ pub proof fn copying_carries(origin: Origin, memory: [u8]) {
       }
     }
   }
-
-  unfold carries(origin.command, memory, origin.asset, origin.index)
 }

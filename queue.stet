@@ -138,11 +138,7 @@ pub fn Queue.due_by(self, frame: Int) -> List<Slot> {
 inline fn Queue.make_stamp(edit self, slot: Slot) {
   claim slot < @stamps.size and @has_the_same_slots(old self)
 
-  while @stamps.size <= slot {
-    invariant @has_the_same_slots(old self)
-
-    @stamps.push(0)
-  }
+  while @stamps.size <= slot { @stamps.push(0) }
 }
 
 fn Queue.open_bucket(edit self, due: Int) -> Slot {
@@ -153,6 +149,9 @@ fn Queue.open_bucket(edit self, due: Int) -> Slot {
   // A second bucket for one deadline would hide the first one's tickets.
   if @order.put(due, opened) is not none { panic("the slab finds every bucket") }
   if @front is none or @front is some(front) and due < @buckets.at(front).due { @front = opened }
+
+  // The front is either the new bucket or the one that was there before.
+  prove @order.entries()[0].key == due or @order.entries()[0] == (old @order).entries()[0]
   opened
 }
 

@@ -170,7 +170,6 @@ pub proof fn rows_have_bytes(asset: Asset) {
     row_count(part) == 0 or part_start(asset, asset.parts.size) > 0
   } by {
     parts_are_in_order(asset, 0, index)
-    parts_are_in_order(asset, index + 1, asset.parts.size)
   }
 }
 

@@ -13,8 +13,7 @@ import ./commands { Alignments, Batch, Command, Fence }
 import ./destinations { Destinations }
 import ./flights { Flight, Flights, Seat, slot_in }
 import ./layout {
-  Draft, Origin, are_planned, earlier_spans, copying_carries, empty_batch_is_laid_out, is_placed,
-  layout_is_sound,
+  Draft, Origin, are_planned, earlier_spans, copying_carries, is_placed, layout_is_sound,
 }
 import ./queue { Queue }
 import ./ring { Ring, are_laps_of }
@@ -327,7 +326,6 @@ pub fn Streamer.stage(edit self, frame: Size) -> Batch? fails FrameWentBack {
   first_span = @ring.spans.size
   @transfers.clear()
   var origins: ProofOnly<List<Origin>> = proof_only([])
-  proof empty_batch_is_laid_out(batch, @ring, @transfers, @options.alignments)
   spec first_draft = Draft {
     batch,
     ring: @ring,
@@ -337,7 +335,6 @@ pub fn Streamer.stage(edit self, frame: Size) -> Batch? fails FrameWentBack {
   }
 
   spec kept_free = if has_due_job(@jobs, frame) { 0 } else { @options.reserve }
-  proof unfold are_advanced(old @jobs, @jobs, origins, batch.fence)
   var flights = List<Flight>(), has_due_asset = false, prefetched = 0
   while @waiting.first() is some(slot) {
     decreases @waiting.size
@@ -410,7 +407,6 @@ pub fn Streamer.stage(edit self, frame: Size) -> Batch? fails FrameWentBack {
 
   // An asset with no bytes has no commands, but still needs a fence to be announced by.
   if batch.commands.is_empty() and flights.is_empty() {
-    proof unfold are_planned(batch.commands, origins, @transfers)
     proof stay_sent(old @jobs, @jobs, origins, @history, batch.fence)
     return none
   }
@@ -457,12 +453,9 @@ pub fn Streamer.collect(edit self, completed: Fence) -> List<Asset> fails Unknow
     @ring.spans[index] == (old @ring).spans[index + old @ring.spans.size - @ring.spans.size]
   }
 
-  prove has_fences_up_to(@ring, @last_fence)
-
   var ready = List<Asset>()
   while @in_flight.land(completed) is some(flights) {
     decreases Int(completed) - Int(@in_flight.landed)
-    invariant are_queued(@jobs, @waiting) and are_seated(@jobs, @in_flight)
     invariant old @in_flight.landed <= @in_flight.landed <= max(completed, old @in_flight.landed)
     invariant @in_flight.last_fence() == Int(@last_fence)
     invariant are_announced(ready, @jobs, old @jobs, @in_flight.landed)
@@ -604,7 +597,6 @@ inline fn copy_in(
   }
 
   ring.fill(first, transfers, slot => bytes_of(jobs, slot))
-  proof unfold are_planned(commands, origins, transfers)
   prove every origin in origins {
     carries(origin.command, ring.memory, origin.asset, origin.index)
   } by {
@@ -650,7 +642,6 @@ inline fn announce(
 
   ready.reserve(flights.size)
   for index, flight in flights {
-    invariant jobs.size() + ready.size == (old jobs).size() + old ready.size
     invariant every slot: Slot {
       if has_slot(flights, index, slot) {
         jobs.item(slot) is none and asset_in(old jobs, slot) is some(asset) and ready.has(asset)
@@ -659,7 +650,6 @@ inline fn announce(
       }
     }
 
-    invariant every asset in old ready { ready.has(asset) }
     invariant every asset in ready {
       (old ready).has(asset) or any slot: Slot {
         has_slot(flights, index, slot) and asset_in(old jobs, slot) == asset

@@ -99,10 +99,6 @@ simd fn copy_all(transfers: [Transfer], sources: [[u8]], start: Int, edit window
   }
 
   for index, transfer in transfers {
-    invariant every done in 0..index {
-      is_copied(Run { ..Run.of(transfers[done]), position: 0 }, sources[done], start, window)
-    }
-
     source = sources[index]
     if transfer.is_solid() {
       copy_solid(transfer, source, start, edit window, sources.get(index + 1) else source[..0])
@@ -141,7 +137,6 @@ inline fn copy_rows(transfer: Transfer, source: [u8], start: Int, edit window: [
       start,
       window,
     )
-    invariant agree_before(window, old window, transfer.start - start)
 
     row_start = transfer.start + row * transfer.pitch
     left = max(from, row_start)

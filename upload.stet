@@ -65,11 +65,10 @@ pub fn Upload.place(
     decreases (@asset.parts.size - progress.part_index, allowance.commands)
     invariant Draft { batch, ring, transfers, origins, allowance }.is_sound(alignments)
     invariant Draft { batch, ring, transfers, origins, allowance }.follows(first_draft, keep_free)
-    invariant grew_for(origins, old origins, slot, @asset)
     invariant progress.is_within(@asset)
+
+    // The new commands are for the rows that `progress` has passed, and no others.
     invariant are_rows_placed(@asset, (old self).progress(), progress, origins, old origins, slot)
-    invariant progress.fence
-      == if origins.size > old origins.size { batch.fence } else { (old self).last_fence() }
 
     layout = row_layout(part, alignments)
     rows_left = row_count(part) - progress.row
@@ -115,7 +114,6 @@ pub fn Upload.place(
       if placed.row_count < rows_left { continue }
     }
 
-    proof rules.rows_follow_on(@asset, progress.part_index, 0, 0)
     progress.part_index += 1
     progress.row = 0
   }
