@@ -148,10 +148,7 @@ fn Queue.open_bucket(edit self, due: Int) -> Slot {
 
   // A second bucket for one deadline would hide the first one's tickets.
   if @order.put(due, opened) is not none { panic("the slab finds every bucket") }
-  if @front is none or @front is some(front) and due < @buckets.at(front).due { @front = opened }
-
-  // The front is either the new bucket or the one that was there before.
-  prove @order.entries()[0].key == due or @order.entries()[0] == (old @order).entries()[0]
+  @front = @order.first()?.value
   opened
 }
 
@@ -330,6 +327,7 @@ spec fn Queue.first_ticket(self) -> Ticket? { try (try @buckets.item(try @front)
 spec fn Queue.tickets(self, due: Int, slot: Slot, stamp: u32) -> Int {
   claim result >= 0
 
+  if not Int.min_value() <= due <= Int.max_value() { return 0 }
   found = @order.get(due) else return 0
   bucket = @buckets.item(found) else return 0
   bucket.tickets(slot, stamp)
