@@ -149,7 +149,7 @@ pub proof fn stays_laid_out(
     end,
     before.batch.fence,
   )
-  require after.transfers.grew_by(before.transfers, start, end)
+  require after.transfers.is_valid() and after.transfers.grew_by(before.transfers, start, end)
   require added.size > 0 and are_apart(added)
   require every command in added {
     start <= command.ring_offset() and end_of(command) <= end and is_aligned(command, alignments)

@@ -104,9 +104,10 @@ pub inline fn Queue.first(edit self) -> Slot? {
 
 // Removes the slot that `first` has just returned.
 pub inline fn Queue.pop(edit self) {
-  proved require @next() is not none
+  claim if (old self).next() is some(slot) {
+    @differs_by(old self, slot, (old self).least_due(), -1)
+  }
 
-  claim (old self).next() is some(slot) and @differs_by(old self, slot, (old self).least_due(), -1)
   claim @size == old @size - 1
 
   @drop_first_ticket()
@@ -153,7 +154,7 @@ fn Queue.open_bucket(edit self, due: Int) -> Slot {
 }
 
 fn Queue.close_bucket(edit self, closed: Slot) {
-  proved require @buckets.item(closed) is some(bucket) and bucket.is_empty()
+  require @buckets.at(closed).is_empty()
 
   claim @has_the_same_tickets(old self) and @buckets.differs_only_at(old @buckets, closed)
 
@@ -164,8 +165,6 @@ fn Queue.close_bucket(edit self, closed: Slot) {
 }
 
 inline fn Queue.drop_first_ticket(edit self) {
-  proved require @first_ticket() is not none
-
   claim @stamps == old @stamps and @size == old @size
   claim (old self).first_ticket() is some(dropped) and every due: Int {
     every slot: Slot {
@@ -215,7 +214,7 @@ inline fn Bucket.push(edit self, ticket: Ticket) {
 }
 
 inline fn Bucket.drop_first(edit self) {
-  proved require @first_ticket() is not none
+  require @head < @line.size or not @out_of_turn.is_empty()
 
   claim (old self).first_ticket() is some(ticket) and @differs_by(old self, ticket, -1)
 

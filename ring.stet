@@ -55,7 +55,8 @@ spec fn is_newly_held(after: [Span], before: [Span], start: Int, end: Int, fence
 
 // The spans from `first` on are the stretches of the ring that the transfers take up.
 pub spec fn are_laps_of(transfers: Transfers, spans: [Span], first: Int) -> Bool {
-  first >= 0
+  transfers.is_valid()
+    and first >= 0
     and spans.size == first + transfers.lap_count()
     and (every index in first..spans.size {
       spans[index].start == transfers.lap_start(index - first)

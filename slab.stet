@@ -141,7 +141,7 @@ pub inline fn Slab.remove(edit self, hash: Hash, slot: Slot) -> T {
 }
 
 inline fn Slab.append(edit self, take item: T) {
-  proved require @items.size < 1 << 32
+  require @items.size < 1 << 32
 
   if @items.size * 4 >= @entries.size * 3 { @rebuild_table(max(@entries.size * 2, 4)) }
   @items.push(item)

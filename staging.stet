@@ -498,11 +498,18 @@ inline fn Job.place(
   alignments: Alignments,
   keep_free: Size,
 ) -> Bool {
-  spec first_draft = old Draft { batch, ring, transfers, origins, allowance }
-  proved require first_draft.is_sound(alignments) and @state is :waiting(_)
+  require @state is :waiting(_)
 
-  claim Draft { batch, ring, transfers, origins, allowance }.is_sound(alignments)
-  claim Draft { batch, ring, transfers, origins, allowance }.follows(first_draft, keep_free)
+  spec first_draft = old Draft { batch, ring, transfers, origins, allowance }
+  spec was_sound = first_draft.is_sound(alignments)
+  claim if was_sound {
+    Draft { batch, ring, transfers, origins, allowance }.is_sound(alignments)
+  }
+
+  claim if was_sound {
+    Draft { batch, ring, transfers, origins, allowance }.follows(first_draft, keep_free)
+  }
+
   claim grew_for(origins, old origins, slot, @upload.asset) and @upload.asset == old @upload.asset
   claim @is_advanced(old self, slot, origins, batch.fence) and @keeps_rows_of(old self)
   claim every at in old origins.size..origins.size { @has_just_staged(old self, origins[at]) }
@@ -579,10 +586,10 @@ inline fn copy_in(
   commands: ProofOnly<List<Command>>,
   origins: ProofOnly<List<Origin>>,
 ) {
-  proved require are_laps_of(transfers, ring.spans.items(), first)
-  proved require are_planned(commands, origins, transfers)
-  proved require every command in commands { end_of(command) <= ring.memory.size }
-  proved require every origin in origins { asset_in(jobs, origin.slot) == origin.asset }
+  spec is_planned = are_laps_of(transfers, (old ring).spans.items(), first)
+    and are_planned(commands, origins, transfers)
+    and (every command in commands { end_of(command) <= (old ring).memory.size })
+    and every origin in origins { asset_in(jobs, origin.slot) == origin.asset }
 
   claim ring.spans == old ring.spans and ring.memory.size == old ring.memory.size
   claim every index in 0..min(first, ring.spans.size) {
@@ -591,16 +598,20 @@ inline fn copy_in(
     }
   }
 
-  claim origins.size == commands.size and every at, origin in origins {
-    origin.command == commands[at]
-      and carries(origin.command, ring.memory, origin.asset, origin.index)
+  claim if is_planned {
+    origins.size == commands.size and every at, origin in origins {
+      origin.command == commands[at]
+        and carries(origin.command, ring.memory, origin.asset, origin.index)
+    }
   }
 
   ring.fill(first, transfers, slot => bytes_of(jobs, slot))
-  prove every origin in origins {
-    carries(origin.command, ring.memory, origin.asset, origin.index)
-  } by {
-    copying_carries(origin, ring.memory)
+  proof if is_planned {
+    prove every origin in origins {
+      carries(origin.command, ring.memory, origin.asset, origin.index)
+    } by {
+      copying_carries(origin, ring.memory)
+    }
   }
 }
 

@@ -16,17 +16,6 @@ pub data Transfer {
 
 // In the order that they were placed, which is that of the ring, apart from one wrap at most.
 pub type Transfers { list: List<Transfer> = [], wrap: Size? = none }
-  claim if @wrap is some(wrap) { 0 < wrap < @list.size }
-  claim every transfer in @list { is_well_formed(transfer) }
-  claim every later in 0..@list.size {
-    every earlier in 0..later {
-      if @wrap is some(wrap) and earlier < wrap <= later {
-        @list[later].end <= @list[0].start
-      } else {
-        @list[earlier].end <= @list[later].start
-      }
-    }
-  }
 
 pub inline fn Transfer.solid(slot: Slot, position: Size, start: Size, size: Size) -> Transfer {
   Transfer { slot, position, start, end: start + size, row_size: 1, pitch: 1 }
@@ -35,7 +24,7 @@ pub inline fn Transfer.solid(slot: Slot, position: Size, start: Size, size: Size
 pub fn Transfers.new() -> Transfers { Transfers {} }
 
 pub fn Transfers.clear(edit self) {
-  claim @lap_count() == 0
+  claim @is_valid() and @lap_count() == 0
 
   @list.clear()
   @wrap = none
@@ -43,13 +32,16 @@ pub fn Transfers.clear(edit self) {
 
 // A transfer that carries straight on from the last one is joined to it.
 pub inline fn Transfers.add(edit self, transfer: Transfer) {
-  proved require is_well_formed(transfer) and @can_take(transfer.start, transfer.end)
-
-  claim @has_all_of(old self) and every run: Run {
-    if covers(Run.of(transfer), run) { @has(run) }
+  spec comes_next = is_well_formed(transfer) and (old self).can_take(transfer.start, transfer.end)
+  claim if comes_next {
+    @is_valid() and @grew_by(old self, transfer.start, transfer.end)
   }
 
-  claim @grew_by(old self, transfer.start, transfer.end)
+  claim if comes_next {
+    @has_all_of(old self) and every run: Run {
+      if covers(Run.of(transfer), run) { @has(run) }
+    }
+  }
 
   if edit @list.last() is some(last) {
     if last.slot == transfer.slot
@@ -87,15 +79,19 @@ pub fn Transfers.write(self, start: Int, edit window: [u8], bytes_of: pure fn(Sl
 
   copy_all(transfers, sources, start, edit window)
   prove every transfer in transfers {
-    is_copied(Run.of(transfer), bytes_of(transfer.slot) else [], start, window)
+    if @is_valid() {
+      is_copied(Run.of(transfer), bytes_of(transfer.slot) else [], start, window)
+    }
   }
 }
 
 simd fn copy_all(transfers: [Transfer], sources: [[u8]], start: Int, edit window: [u8]) {
-  proved require sources.size == transfers.size and are_in_order(transfers)
+  require sources.size == transfers.size
 
-  claim every index, transfer in transfers {
-    is_copied(Run { ..Run.of(transfer), position: 0 }, sources[index], start, window)
+  claim if are_in_order(transfers) {
+    every index, transfer in transfers {
+      is_copied(Run { ..Run.of(transfer), position: 0 }, sources[index], start, window)
+    }
   }
 
   for index, transfer in transfers {
@@ -109,7 +105,7 @@ simd fn copy_all(transfers: [Transfer], sources: [[u8]], start: Int, edit window
 }
 
 inline fn copy_solid(transfer: Transfer, source: [u8], start: Int, edit window: [u8], next: [u8]) {
-  proved require transfer.is_solid()
+  require transfer.is_solid()
 
   claim is_copied(Run { ..Run.of(transfer), position: 0 }, source, start, window)
   claim agree_before(window, old window, transfer.start - start)
@@ -121,7 +117,7 @@ inline fn copy_solid(transfer: Transfer, source: [u8], start: Int, edit window: 
 }
 
 inline fn copy_rows(transfer: Transfer, source: [u8], start: Int, edit window: [u8]) {
-  proved require is_well_formed(transfer)
+  require 1 <= transfer.row_size <= transfer.pitch
 
   spec run = Run { ..Run.of(transfer), position: 0 }
   claim is_copied(run, source, start, window)
@@ -148,7 +144,7 @@ inline fn copy_rows(transfer: Transfer, source: [u8], start: Int, edit window: [
 }
 
 fn Transfers.within(self, start: Int, end: Int) -> [Transfer] {
-  claim are_in_order(result)
+  claim if @is_valid() { are_in_order(result) }
   claim if @is_in_one_lap(start, end) {
     every transfer in @list {
       transfer.end <= start or end <= transfer.start or result.has(transfer)
@@ -196,6 +192,21 @@ pub spec fn is_copied(run: Run, source: [u8], start: Int, window: [u8]) -> Bool 
   }
 }
 
+pub spec fn Transfers.is_valid(self) -> Bool {
+  opaque
+  (if @wrap is some(wrap) { 0 < wrap < @list.size })
+    and (every transfer in @list { is_well_formed(transfer) })
+    and every later in 0..@list.size {
+      every earlier in 0..later {
+        if @wrap is some(wrap) and earlier < wrap <= later {
+          @list[later].end <= @list[0].start
+        } else {
+          @list[earlier].end <= @list[later].start
+        }
+      }
+    }
+}
+
 // Whether making the transfers copies this run.
 pub spec fn Transfers.has(self, run: Run) -> Bool {
   opaque
@@ -232,11 +243,12 @@ pub spec fn Transfers.lap_end(self, lap: Int) -> Int {
 }
 
 pub spec fn Transfers.is_in_one_lap(self, start: Int, end: Int) -> Bool {
-  start >= @lap_start(0) or end <= @lap_start(0)
+  @is_valid() and (start >= @lap_start(0) or end <= @lap_start(0))
 }
 
 // Whether `start..end` comes next in the ring, and stops short of where the transfers began.
 pub spec fn Transfers.can_take(self, start: Int, end: Int) -> Bool {
+  if not @is_valid() { return false }
   is_further_on = start >= @lap_end(@lap_count() - 1)
   has_wrapped = end <= @lap_start(0)
   if @lap_count() == 2 { is_further_on and has_wrapped } else { is_further_on or has_wrapped }

@@ -41,10 +41,15 @@ pub fn Upload.place(
   keep_free: Size,
 ) -> Bool {
   spec first_draft = old Draft { batch, ring, transfers, origins, allowance }
-  proved require first_draft.is_sound(alignments)
+  spec was_sound = first_draft.is_sound(alignments)
+  claim if was_sound {
+    Draft { batch, ring, transfers, origins, allowance }.is_sound(alignments)
+  }
 
-  claim Draft { batch, ring, transfers, origins, allowance }.is_sound(alignments)
-  claim Draft { batch, ring, transfers, origins, allowance }.follows(first_draft, keep_free)
+  claim if was_sound {
+    Draft { batch, ring, transfers, origins, allowance }.follows(first_draft, keep_free)
+  }
+
   claim grew_for(origins, old origins, slot, @asset)
   claim identical(@asset, old @asset)
   claim are_rows_placed(
@@ -63,8 +68,14 @@ pub fn Upload.place(
   var progress = @interrupted.take()?.value else Progress {}
   while @asset.parts.get(progress.part_index) is some(part) {
     decreases (@asset.parts.size - progress.part_index, allowance.commands)
-    invariant Draft { batch, ring, transfers, origins, allowance }.is_sound(alignments)
-    invariant Draft { batch, ring, transfers, origins, allowance }.follows(first_draft, keep_free)
+    invariant if was_sound {
+      Draft { batch, ring, transfers, origins, allowance }.is_sound(alignments)
+    }
+
+    invariant if was_sound {
+      Draft { batch, ring, transfers, origins, allowance }.follows(first_draft, keep_free)
+    }
+
     invariant progress.is_within(@asset)
 
     // The new commands are for the rows that `progress` has passed, and no others.
@@ -78,9 +89,10 @@ pub fn Upload.place(
       spec before = Draft { batch, ring, transfers, origins, allowance }
       placed = ring.place(wanted, layout, keep_free, batch.fence) else break
       end = placed.offset + placed.row_count * layout.pitch
-      proof new_space_comes_next(
-        batch, before.ring, ring, transfers, alignments, placed.offset, end,
-      )
+      proof if was_sound {
+        new_space_comes_next(batch, before.ring, ring, transfers, alignments, placed.offset, end)
+      }
+
       transfers.add(Transfer {
         slot,
         position: progress.position,
@@ -93,15 +105,18 @@ pub fn Upload.place(
       push_command(edit batch.commands, part, progress.row, placed, layout.pitch)
       spec command = batch.commands[batch.commands.size - 1]
       spec origin = Origin { command, slot, asset: @asset, index: progress.part_index }
-      proof stays_laid_out(
-        before,
-        Draft { batch, ring, transfers, origins, allowance },
-        [command],
-        alignments,
-        placed.offset,
-        end,
-      )
-      proof stays_planned(before.batch.commands, origins, before.transfers, transfers, origin)
+      proof if was_sound {
+        stays_laid_out(
+          before,
+          Draft { batch, ring, transfers, origins, allowance },
+          [command],
+          alignments,
+          placed.offset,
+          end,
+        )
+        stays_planned(before.batch.commands, origins, before.transfers, transfers, origin)
+      }
+
       origins = proof_only(origins + [origin])
 
       proof rules.rows_follow_on(@asset, progress.part_index, progress.row, placed.row_count)
@@ -137,10 +152,15 @@ pub inline fn Upload.place_mesh(
   keep_free: Size,
 ) -> Bool {
   spec first_draft = old Draft { batch, ring, transfers, origins, allowance }
-  proved require first_draft.is_sound(alignments)
+  spec was_sound = first_draft.is_sound(alignments)
+  claim if was_sound {
+    Draft { batch, ring, transfers, origins, allowance }.is_sound(alignments)
+  }
 
-  claim Draft { batch, ring, transfers, origins, allowance }.is_sound(alignments)
-  claim Draft { batch, ring, transfers, origins, allowance }.follows(first_draft, keep_free)
+  claim if was_sound {
+    Draft { batch, ring, transfers, origins, allowance }.follows(first_draft, keep_free)
+  }
+
   claim grew_for(origins, old origins, slot, @asset)
   claim if result {
     are_rows_placed(@asset, @progress(), Progress.end_of(@asset), origins, old origins, slot)
@@ -157,7 +177,10 @@ pub inline fn Upload.place_mesh(
   start = ring.extend(stride + second.size, alignments.buffer_offset, keep_free, batch.fence)
     else return false
   spec end = start + stride + second.size
-  proof new_space_comes_next(batch, before.ring, ring, transfers, alignments, start, end)
+  proof if was_sound {
+    new_space_comes_next(batch, before.ring, ring, transfers, alignments, start, end)
+  }
+
   batch.commands.prefetch(batch.commands.size + 12)
   batch.commands.prefetch(batch.commands.size + 13)
   batch.commands.push(:copy_buffer(BufferCopy { range: first, ring_offset: start }))
@@ -172,7 +195,7 @@ pub inline fn Upload.place_mesh(
   spec count = before.batch.commands.size
   spec vertices = Origin { command: batch.commands[count], slot, asset: @asset, index: 0 }
   spec indices = Origin { command: batch.commands[count + 1], slot, asset: @asset, index: 1 }
-  proof {
+  proof if was_sound {
     stays_laid_out(
       before,
       Draft { batch, ring, transfers, origins, allowance },

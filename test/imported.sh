@@ -1,7 +1,9 @@
 #!/bin/sh
-# Releases README's example in a project of its own. That proves the package's `proved require`s
-# again, with none of the proofs that are saved here. Run it from the package's folder.
+# Releases README's example in a project of its own. A user's release would have to prove any
+# `proved require` again, without the proofs that are saved here, so the package has none.
 set -e
+if grep -n 'proved require' *.stet; then exit 1; fi
+
 package=$PWD
 project=$(mktemp -d)
 trap 'rm -rf "$project"' EXIT
