@@ -62,25 +62,61 @@ Compressed formats are split by rows of blocks. The commands are in commands.ste
 the finer rules.
 
 ## What's proved
-- The pieces of the ring that are held for the card never overlap. Each command's bytes are held
-  under its batch's fence, and stay held and unchanged until `collect` is given that fence or a
-  later one. `collect` refuses a fence that no batch has been given.
-- The batches of one frame never add up to more than `frame_allowance`.
-- Every command lies inside the ring, and its offset and row pitch have the card's alignments.
-- The ring never hands out space that it already holds, and finds room for any row that's small
-  enough whenever it's idle.
+These hold for any options, assets and order of calls. They're the claims in staging.stet.
+
+**Space is never reused before its fence has passed.**
+- Each command has bytes of the ring to itself, which were free before its batch was staged. They
+  stay held and unchanged until `collect` is given that batch's fence or a later one.
+- `collect` frees all the space up to the fence that it's given, and refuses a fence that's past the
+  last batch's.
+
+**Data for the current frame goes first.**
+- No asset's rows are staged while an asset with an earlier deadline is left waiting. If any waiting
+  asset is due, the batch has rows only of assets that are due.
+- A batch of assets that aren't due takes none of the `reserve`.
+
+**An asset is announced only when every byte has been sent to the right place.**
+- Each command names whole rows of a waiting asset, which haven't been staged before. When `stage`
+  returns, the ring has those rows' bytes at the command's offset and pitch.
+- Every row of an announced asset was in such a command, in a batch up to the fence that `collect` was
+  given. `cancel`'s fence covers every row that was staged.
+
+**The limits are kept.** The batches of one frame never add up to more than `frame_allowance` or
+`frame_commands`. Every command lies inside the ring, with the card's alignments.
+
+**Assets get through.**
+- `add` refuses an asset that has the wrong number of bytes, or a row that could never be staged. If
+  the asset's sizes and offsets are good, the only refusals are `id_in_use` and `overlaps`.
+- An accepted asset stays until it's announced or canceled. `collect` announces, once, every asset
+  that was wholly staged by its fence.
+- `stage` stops only when it has staged all that's waiting, or all that's due, or when the most urgent
+  asset's next row is over the frame's limits or the ring is nearly full. That means that it has less
+  than two such rows and an alignment free, besides any reserve. In a new frame with an idle ring,
+  `stage` always returns a batch if anything is waiting.
+
+The proofs stop at the commands and the ring's bytes. They trust the card to run the batches in order
+and to report its fences truly, and you to give it every batch. They're about calls that return, and
+don't rule out a panic or a call that never ends.
 
 ## What's only tested
-- Data for the current frame goes first, and the reserve and `frame_commands` are respected.
-- Each row is copied into the ring at its pitch, and no two commands of a batch share bytes there.
-- The right rows are sent to the right place, and an asset is announced only once they've all arrived.
-- Every asset that isn't canceled is announced exactly once, and bad assets are refused.
+- **Overlaps.** Two assets on their way never go to the same place, and `overlaps` is only reported
+  when they would. So it's tested, and not proved, that no other asset writes over one that has arrived.
+- **Finding an id.** An asset that's on its way is always found, so that `add` refuses its id, and
+  `reschedule` and `cancel` reach it. It's proved that they leave the other assets alone.
+- Equal deadlines go in the order that they were added, assets are announced in the order that they
+  arrived, and `missing` lists the right ones.
+- Exactly where in the ring the rows go, and how they're divided into commands.
 - The simulated card itself.
 
-Random sessions check these against a plain streamer that places one row at a time, and against the
-bytes that end up on the card. The queue, the table of ids and the index of overlaps are each compared
-with a plain version too. Indexes and arithmetic that aren't proved safe are checked at run time,
-and so are the ranges of options and image sizes.
+Random sessions with small rings are compared with a plain streamer that places one row at a time.
+Others have rings of up to 2 MiB, any alignments and rows of up to 256 KiB, and are also run through
+the optimized code on all the cores. Both check the bytes that end up on the card. The queue, the
+table of ids and the index of overlaps are each compared with a plain version too.
+
+## What's checked at run time
+Indexes and arithmetic that aren't proved safe, and the ranges of options and image sizes. The proofs
+also rest on a few checks inside the package, which panic if they fail. The main ones are in the
+queue: that a deadline never gets a second bucket, and that a bucket is empty when it's closed.
 
 ## Speed
 bench/open_world.stet plays 3,000 frames through a 64 MiB ring, with a zone of 100 textures and
@@ -111,3 +147,5 @@ times gigabytes of one kind of asset, and bench/unusual.stet times tiny and odd 
 | slab.stet | Assets by id |
 | queue.stet, flights.stet | The assets that wait to be staged, and those that wait for a fence |
 | destinations.stet, range_trees.stet | Which asset is on its way to each place on the card |
+| rules.stet, job_rules.stet | The terms that the streamer's claims are written in |
+| layout.stet, job_lemmas.stet | The steps of their proofs |
