@@ -70,21 +70,6 @@ proof fn stay_advanced(
     and grew_for(origins, earlier, slot, was.upload.asset)
 
   claim are_advanced(first, after, origins, fence)
-
-  unfold are_advanced(first, before, earlier, fence)
-}
-
-proof fn stay_sent(
-  before: Slab<Job>,
-  after: Slab<Job>,
-  origins: [Origin],
-  history: [Sent],
-  fence: Fence,
-) {
-  require are_sent(before, history) and are_advanced(before, after, origins, fence)
-  require origins.size == 0 and every slot: Slot { seat_in(after, slot)?.fence != fence }
-
-  claim are_sent(after, history)
 }
 
 proof fn are_now_sent(

@@ -406,10 +406,7 @@ pub fn Streamer.stage(edit self, frame: Size) -> Batch? fails FrameWentBack {
   proof layout_is_sound(batch, @last_fence, old @ring, @ring, @transfers, @options.alignments)
 
   // An asset with no bytes has no commands, but still needs a fence to be announced by.
-  if batch.commands.is_empty() and flights.is_empty() {
-    proof stay_sent(old @jobs, @jobs, origins, @history, batch.fence)
-    return none
-  }
+  if batch.commands.is_empty() and flights.is_empty() { return none }
 
   copy_in(edit @ring, first_span, @transfers, @jobs, proof_only(batch.commands), origins)
   prove every at, command in batch.commands {

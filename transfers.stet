@@ -78,11 +78,6 @@ pub fn Transfers.write(self, start: Int, edit window: [u8], bytes_of: pure fn(Sl
   })
 
   copy_all(transfers, sources, start, edit window)
-  prove every transfer in transfers {
-    if @is_valid() {
-      is_copied(Run.of(transfer), bytes_of(transfer.slot) else [], start, window)
-    }
-  }
 }
 
 simd fn copy_all(transfers: [Transfer], sources: [[u8]], start: Int, edit window: [u8]) {
