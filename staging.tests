@@ -369,6 +369,18 @@ test "a canceled asset's fence doesn't announce a new one with the same id and p
   expect streamer.ready(2) == [1]
 }
 
+test "an asset that's canceled, added and canceled again isn't safe to destroy any sooner" {
+  var streamer = streamer_of(64, frame_allowance: 64)
+  asset = each(gray(1, 4, 4), blob(1, 8))
+  streamer.add(asset, :background)
+  _ = streamer.stage(0)
+  expect streamer.cancel(1)?.fence == 1
+
+  // The card still has the first attempt's rows to copy.
+  streamer.add(asset, :background)
+  expect streamer.cancel(1)?.fence == 1
+}
+
 test "a refusal names the options that limit a row" {
   expect "{Refusal.row_too_large(512)}"
     == "a padded row of 512 bytes is over frame_allowance, or ring_size less the reserve"
