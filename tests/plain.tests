@@ -192,7 +192,7 @@ fn PlainStreamer.job(self, id: Int) -> read Job { @jobs[@find(id) else panic("no
 
 fn is_due(job: Job, frame: Int) -> Bool { job.deadline is :frame(due) and due <= frame }
 
-fn collide(a: Part, b: Part) -> Bool {
+pub fn collide(a: Part, b: Part) -> Bool {
   match (a, b) {
     (:image(x), :image(y)) => x.surface == y.surface
     (:range(x), :range(y)) =>

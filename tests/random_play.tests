@@ -6,20 +6,22 @@ import ../assets { Asset, BufferRange, Format, Image, Part, Surface }
 import ../card { Card }
 import ../commands { Alignments, Batch, Command, Fence }
 import ../staging { Deadline, Options, Streamer }
-import ./plain { PlainStreamer }
+import ./plain { PlainStreamer, collide }
 
 // What a command's part of the ring held when the card was given it.
-type Snapshot { fence: Fence, offset: Int, bytes: List<u8> }
+type Snapshot { fence: Fence, command: Command, bytes: List<u8> }
 type Promise { asset: Asset, deadline: Deadline }
+
+// A crowded session has many small meshes on their way at once. A fickle one keeps canceling assets
+// and adding others.
+type Kind = ordinary | crowded | fickle
 
 type Session {
   rng: Rng,
   streamer: Streamer,
   plain: PlainStreamer,
   card: Card,
-
-  // A crowded session has many small meshes on their way at once.
-  is_crowded: Bool,
+  kind: Kind,
   frame: Int = 0,
   spent: Int = 0,
   snapshots: List<Snapshot> = [],
@@ -27,7 +29,7 @@ type Session {
   announced_count: Int = 0,
 }
 
-fn Session.new(seed: u32, is_crowded: Bool) -> Session {
+fn Session.new(seed: u32, kind: Kind) -> Session {
   var rng = random.new(seed)
   ring_size = rng.between(1, 160)
   options = Options {
@@ -43,22 +45,21 @@ fn Session.new(seed: u32, is_crowded: Bool) -> Session {
   }
 
   card = Card.new(ring_size, options.alignments)
-  Session {
-    rng,
-    streamer: Streamer.new(options),
-    plain: PlainStreamer.new(options),
-    card,
-    is_crowded,
-  }
+  Session { rng, streamer: Streamer.new(options), plain: PlainStreamer.new(options), card, kind }
 }
 
 // Few ids and places are used, so that they often collide.
 fn Session.step(edit self) {
-  if @is_crowded and @rng.chance(0.01) {
+  if @kind == :crowded and @rng.chance(0.01) {
     for id in 0..80 { @add(id) }
   }
 
-  id = @rng.below(if @is_crowded { 80 } else { 8 })
+  id = @rng.below(if @kind == :crowded { 80 } else { 8 })
+  if @kind == :fickle {
+    @cancel(id)
+    @add(id)
+  }
+
   match @rng.below(12) {
     0..=2 => @add(id)
     3 => @reschedule(id)
@@ -78,13 +79,11 @@ fn Session.step(edit self) {
 
   // Space is never reused before its fence has passed.
   @snapshots.retain(snapshot => snapshot.fence > @card.completed)
-  for snapshot in @snapshots {
-    expect @streamer.memory()[snapshot.offset..][..snapshot.bytes.size] == snapshot.bytes[..]
-  }
+  for snapshot in @snapshots { expect @bytes_of(snapshot.command) == snapshot.bytes[..] }
 }
 
 fn Session.add(edit self, id: Int) {
-  parts = if @is_crowded {
+  parts = if @kind == :crowded {
     List.filled_by(2, _ => small_range(edit @rng))
   } else {
     List.filled_by(@rng.below(4), _ => random_part(edit @rng))
@@ -111,8 +110,10 @@ fn Session.reschedule(edit self, id: Int) {
 }
 
 fn Session.cancel(edit self, id: Int) {
-  expect @streamer.cancel(id) == @plain.cancel(id)
+  answer = @streamer.cancel(id)
+  expect answer == @plain.cancel(id)
   @promises.swap_remove(id)
+  if answer is some(canceled) { expect not @writes_after(canceled.fence, canceled.asset) }
 }
 
 fn Session.next_frame(edit self) {
@@ -135,9 +136,7 @@ fn Session.stage(edit self) {
   expect not are_due.has(false) or (not are_due.has(true) and not @plain.has_due_rows(@frame))
 
   for command in batch.commands {
-    offset = command.ring_offset()
-    bytes = copy @streamer.memory()[offset..][..command.size()]
-    @snapshots.push(Snapshot { fence: batch.fence, offset, bytes })
+    @snapshots.push(Snapshot { fence: batch.fence, command, bytes: copy @bytes_of(command) })
   }
 }
 
@@ -146,7 +145,7 @@ fn Session.collect(edit self, completed: Fence) {
   expect ready == @plain.collect(completed)
   for asset in ready {
     expect @promises.swap_remove(asset.id)?.asset == asset
-    expect @card.holds(asset)
+    expect @card.holds(asset) and not @writes_after(completed, asset)
     @announced_count += 1
   }
 }
@@ -163,6 +162,25 @@ fn Session.finish(edit self) {
   }
 
   expect @promises.is_empty() and @streamer.is_idle()
+}
+
+fn Session.bytes_of(self, command: Command) -> [u8] {
+  @streamer.memory()[command.ring_offset()..][..command.size()]
+}
+
+// Whether the card has a command still to run, for any asset, that writes to one of this one's
+// places after `fence`.
+fn Session.writes_after(self, fence: Fence, asset: Asset) -> Bool {
+  @snapshots.any(snapshot => {
+    snapshot.fence > fence and asset.parts.any(part => collide(part, target_of(snapshot.command)))
+  })
+}
+
+fn target_of(command: Command) -> Part {
+  match command {
+    :copy_image(rows) => :image(rows.image)
+    :copy_buffer(bytes) => :range(bytes.range)
+  }
 }
 
 fn Session.is_due(self, command: Command) -> Bool {
@@ -207,8 +225,8 @@ fn random_part(edit rng: Rng) -> Part {
   :image(Image { surface, format, width: shape.between(1, 9), height: shape.between(1, 12) })
 }
 
-fn play(seed: u32, step_count: Int, is_crowded: Bool = false) -> Session {
-  var session = Session.new(seed, is_crowded)
+fn play(seed: u32, step_count: Int, kind: Kind = :ordinary) -> Session {
+  var session = Session.new(seed, kind)
   for _ in 0..step_count { session.step() }
   session.finish()
   session
@@ -227,6 +245,9 @@ test "long sessions keep the rules, and do get assets through" {
 }
 
 test "so do sessions that are crowded with meshes" {
-  expect List.filled_by(12, seed => play(u32(seed), 400, is_crowded: true).announced_count).sum()
-    > 1000
+  expect List.filled_by(12, seed => play(u32(seed), 400, :crowded).announced_count).sum() > 1000
+}
+
+test "so do sessions that keep canceling assets that the card has rows of" (seed: u32) {
+  expect play(seed, 200, :fickle).streamer.is_idle()
 }
