@@ -16,6 +16,8 @@
 4. No frame stages more than its allowance.
 5. Every copy command has whole rows, and is aligned as the card requires.
 6. Every asset that was accepted is announced exactly once, unless it's canceled or the card stops.
+7. Once `cancel`'s fence has passed, no batch that was staged before the cancel writes to the asset's
+   destinations.
 
 ## Other rules
 - An asset is due once the frame being staged has reached its deadline. Until then it counts as
@@ -37,3 +39,5 @@
 - An asset with no bytes is announced like any other, if need be by a batch with no commands.
 - Fences count up from 1. Passing `collect` an older fence than before does nothing.
 - Canceling doesn't undo the rows that were staged, so the destination may be left partly written.
+- `cancel`'s fence covers the asset's own rows, and those of every asset that was canceled before it
+  was added, wherever they went. So it may be later than it has to be, or may have passed already.

@@ -79,7 +79,7 @@ These hold for any options, assets and order of calls. They're the claims in sta
 - Each command names whole rows of a waiting asset, which haven't been staged before. When `stage`
   returns, the ring has those rows' bytes at the command's offset and pitch.
 - Every row of an announced asset was in such a command, in a batch up to the fence that `collect` was
-  given. `cancel`'s fence covers every row that was staged.
+  given. `cancel`'s fence covers every row of that asset that was staged.
 
 **The limits are kept.** The batches of one frame never add up to more than `frame_allowance` or
 `frame_commands`. Every command lies inside the ring, with the card's alignments.
@@ -101,6 +101,8 @@ don't rule out a panic or a call that never ends.
 ## What's only tested
 - **Overlaps.** Two assets on their way never go to the same place, and `overlaps` is only reported
   when they would. So it's tested, and not proved, that no other asset writes over one that has arrived.
+- **Destroying a canceled asset's destinations.** `cancel`'s fence also covers the rows that earlier,
+  canceled assets sent to the same places.
 - **Finding an id.** An asset that's on its way is always found, so that `add` refuses its id, and
   `reschedule` and `cancel` reach it. It's proved that they leave the other assets alone.
 - Equal deadlines go in the order that they were added, assets are announced in the order that they

@@ -75,14 +75,15 @@ UnknownFence is Shown {
 }
 
 // The card may still write to a canceled asset's destinations until `fence` passes, so don't
-// destroy them before then.
+// destroy or replace them before then. That includes rows of earlier assets that were canceled.
 pub data Canceled { asset: Asset, fence: Fence }
 
 // A new streamer has room for a ring full of assets of this size, and grows if it needs more.
 const small_mesh_size = 3 << 10
 
-// An asset that hasn't been announced.
-type Job { upload: Upload, state: State }
+// An asset that hasn't been announced. Until `inherited_fence` passes, the card may be writing rows
+// of a canceled asset to the same places.
+type Job { upload: Upload, state: State, inherited_fence: Fence }
 
 // A job is in the streamer's `waiting` until it's wholly staged, and then in its `in_flight`.
 type State = waiting(Priority) | in_flight(Seat)
@@ -105,6 +106,9 @@ pub type Streamer {
   usual_batch: Int = 0,
   next_serial: Int = 0,
   last_fence: Fence = 0,
+
+  // No later batch has rows of an asset that has been canceled.
+  canceled_fence: Fence = 0,
   frame: Size = 0,
   allowance_left: Allowance,
 
@@ -189,7 +193,12 @@ pub fn Streamer.add(edit self, take asset: Asset, deadline: Deadline) fails Refu
   }
 
   priority = Priority { due: deadline.due(), serial: @next_serial }
-  _ = @jobs.add(hash_of(id), Job { upload: Upload.new(asset), state: :waiting(priority) })
+  _ = @jobs.add(hash_of(id), Job {
+    upload: Upload.new(asset),
+    state: :waiting(priority),
+    inherited_fence: @canceled_fence,
+  })
+
   @waiting.push(slot, priority.due, priority.serial)
   @next_serial += 1
 }
@@ -238,7 +247,7 @@ pub fn Streamer.cancel(edit self, id: Int) -> Canceled? {
 
   slot = try @slot_of(id)
   job = @jobs.at(slot)
-  fence = match job.state {
+  own_fence = match job.state {
     :waiting(_) => {
       @waiting.remove(slot)
       job.upload.last_fence()
@@ -250,6 +259,8 @@ pub fn Streamer.cancel(edit self, id: Int) -> Canceled? {
     }
   }
 
+  @canceled_fence = max(@canceled_fence, own_fence)
+  fence = max(own_fence, job.inherited_fence)
   Canceled { asset: remove_job(edit @jobs, edit @destinations, id, slot), fence }
 }
 

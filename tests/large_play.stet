@@ -13,8 +13,9 @@ const kib = 1 << 10
 // What a command's part of the ring held when the card was given it.
 type Snapshot { fence: Fence, offset: Int, bytes: List<u8> }
 
-// `fence` is that of the last batch with any of the asset's bytes.
-type Promise { asset: Asset, deadline: Deadline, bytes_left: Int, fence: Fence = 0 }
+// `fence` is that of the last batch with any of the asset's bytes, or with those of an asset that
+// was canceled before it was added.
+type Promise { asset: Asset, deadline: Deadline, bytes_left: Int, fence: Fence }
 
 // How often the sessions have met the cases that they're here for.
 pub data Tally {
@@ -34,6 +35,7 @@ type Session {
   frame: Int = 0,
   spent: Int = 0,
   next_id: Int = 0,
+  canceled_fence: Fence = 0,
   snapshots: List<Snapshot> = [],
   promises: Map<Int, Promise> = Map(),
 }
@@ -99,7 +101,7 @@ fn Session.add(edit self, take parts: List<Part>) {
   deadline = @random_deadline()
   @card.create(asset.parts)
   @streamer.add(asset, deadline)
-  @promises[asset.id] = Promise { asset, deadline, bytes_left: size }
+  @promises[asset.id] = Promise { asset, deadline, bytes_left: size, fence: @canceled_fence }
   @next_id += 1
 }
 
@@ -110,7 +112,9 @@ fn Session.reschedule(edit self, id: Int) {
 }
 
 fn Session.cancel(edit self, id: Int) {
-  check(@streamer.cancel(id)?.fence == @promises.swap_remove(id)?.fence, "cancel's fence is wrong")
+  fence = @promises.swap_remove(id)?.fence
+  check(@streamer.cancel(id)?.fence == fence, "cancel's fence is wrong")
+  @canceled_fence = max(@canceled_fence, fence else 0)
 }
 
 fn Session.stage(edit self) {

@@ -7,12 +7,13 @@ import ../staging { Canceled, Deadline, Options, Refusal }
 
 type Row { part: Part, index: Int, size: Int, pitch: Int, alignment: Int }
 
-// `ready_at` is set once no rows are left.
+// `written_at` starts after the rows of every canceled asset, and `ready_at` is set once no rows
+// are left.
 type Job {
   asset: Asset,
   deadline: Deadline,
   rows: List<Row>,
-  written_at: Fence = 0,
+  written_at: Fence,
   ready_at: Fence? = none,
 }
 
@@ -27,6 +28,9 @@ pub type PlainStreamer {
   spent: Map<Int, Int> = Map(),
   command_counts: Map<Int, Int> = Map(),
   fence: Fence = 0,
+
+  // What `cancel` has returned so far.
+  canceled_fences: List<Fence> = [],
 }
 
 pub fn PlainStreamer.new(options: Options) -> PlainStreamer {
@@ -54,7 +58,8 @@ pub fn PlainStreamer.add(edit self, asset: Asset, deadline: Deadline) -> List<Re
     }
   }
 
-  if reasons.is_empty() { @jobs.push(Job { asset, deadline, rows }) }
+  written_at = @canceled_fences.max() else 0
+  if reasons.is_empty() { @jobs.push(Job { asset, deadline, rows, written_at }) }
   reasons
 }
 
@@ -65,8 +70,8 @@ pub fn PlainStreamer.reschedule(edit self, id: Int, deadline: Deadline) -> Bool 
 }
 
 pub fn PlainStreamer.cancel(edit self, id: Int) -> Canceled? {
-  job = @jobs.remove(try @find(id))
-  @staged_ids.retain(other => other != id)
+  job = try @remove(id)
+  @canceled_fences.push(job.written_at)
   Canceled { asset: job.asset, fence: job.written_at }
 }
 
@@ -92,7 +97,7 @@ pub fn PlainStreamer.collect(edit self, completed: Fence) -> List<Asset> {
   }
 
   arrived = @staged_ids.filter(id => @job(id).ready_at is some(fence) and fence <= completed)
-  arrived.filter_map(id => @cancel(id)?.asset)
+  arrived.filter_map(id => @remove(id)?.asset)
 }
 
 pub fn PlainStreamer.missing(self, frame: Int) -> List<Int> {
@@ -184,6 +189,11 @@ fn PlainStreamer.rows_of(self, part: Part) -> List<Row> {
       alignment: rules.buffer_offset,
     })
   }
+}
+
+fn PlainStreamer.remove(edit self, id: Int) -> Job? {
+  @staged_ids.retain(other => other != id)
+  @jobs.remove(try @find(id))
 }
 
 fn PlainStreamer.find(self, id: Int) -> Int? { @jobs.find_where(job => job.asset.id == id) }
