@@ -79,7 +79,8 @@ These hold for any options, assets and order of calls. They're the claims in sta
 - Each command names whole rows of a waiting asset, which haven't been staged before. When `stage`
   returns, the ring has those rows' bytes at the command's offset and pitch.
 - Every row of an announced asset was in such a command, in a batch up to the fence that `collect` was
-  given. `cancel`'s fence covers every row of that asset that was staged.
+  given. `cancel`'s fence covers every row of that asset that was staged, and is never past the last
+  batch's.
 
 **The limits are kept.** The batches of one frame never add up to more than `frame_allowance` or
 `frame_commands`. Every command lies inside the ring, with the card's alignments.

@@ -111,11 +111,13 @@ spec fn keeps_its_rows(slot: Slot, before: Slab<Job>, after: Slab<Job>) -> Bool 
 }
 
 spec fn Job.keeps_rows_of(self, was: Job) -> Bool {
-  @upload.asset == was.upload.asset and every index: Int {
-    every row: Int {
-      if was.has_staged(index, row) { @has_staged(index, row) }
+  @upload.asset == was.upload.asset
+    and @inherited_fence == was.inherited_fence
+    and every index: Int {
+      every row: Int {
+        if was.has_staged(index, row) { @has_staged(index, row) }
+      }
     }
-  }
 }
 
 // Each row that a job counts as staged was sent in a batch up to the job's fence.

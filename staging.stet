@@ -123,6 +123,9 @@ pub type Streamer {
   claim every slot: Slot {
     if asset_in(@jobs, slot) is some(asset) { fits(asset, @options) }
   }
+  claim @canceled_fence <= @last_fence and every slot: Slot {
+    if @jobs.item(slot) is some(job) { job.inherited_fence <= @last_fence }
+  }
   claim @history.size == Int(@last_fence) and are_sent(@jobs, @history)
   claim 0 <= @in_flight.landed and @in_flight.last_fence() == Int(@last_fence)
   claim every pub method { @options == old @options }
@@ -240,7 +243,8 @@ pub fn Streamer.cancel(edit self, id: Int) -> Canceled? {
     result is none and identical(self, old self)
   }
 
-  // The fence covers every row that was staged.
+  // The fence is one that the card will reach, and covers every row that was staged.
+  claim if result is some(canceled) { canceled.fence <= @last_fence }
   claim if result is some(canceled) and (old self).slot_of(id) is some(slot) {
     (old @jobs).item(slot) is some(job) and job.was_sent_by(canceled.fence, @history)
   }
