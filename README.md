@@ -94,6 +94,7 @@ These hold for any options, assets and order of calls. They're the claims in sta
   asset's next row is over the frame's limits or the ring is nearly full. That means that it has less
   than two such rows and an alignment free, besides any reserve. In a new frame with an idle ring,
   `stage` always returns a batch if anything is waiting.
+- Each batch has a command or finishes an asset, so a frame has only so many before `stage` returns none.
 
 The proofs stop at the commands and the ring's bytes. They trust the card to run the batches in order
 and to report its fences truly, and you to give it every batch. They're about calls that return, and

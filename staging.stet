@@ -298,6 +298,12 @@ pub fn Streamer.stage(edit self, frame: Size) -> Batch? fails FrameWentBack {
   // No asset is dropped, or loses the rows that it had staged.
   claim every slot: Slot { keeps_its_rows(slot, old @jobs, @jobs) }
 
+  // Each batch uses up a command or a waiting asset, so a frame has only so many batches.
+  claim @waiting.size <= old @waiting.size
+  claim if succeeds and result is some(staged) {
+    staged.commands.size > 0 or @waiting.size < old @waiting.size
+  }
+
   // Each command has bytes of the ring to itself, which were free and are now held for the card.
   claim if succeeds and result is some(staged) {
     holds_batch(@ring, staged) and are_apart(staged.commands) and every command in staged.commands {
@@ -369,7 +375,7 @@ pub fn Streamer.stage(edit self, frame: Size) -> Batch? fails FrameWentBack {
       due_in(@jobs, other) is none or identical(@jobs.item(other), (old @jobs).item(other))
     }
 
-    invariant are_queued(@jobs, @waiting)
+    invariant are_queued(@jobs, @waiting) and @waiting.size + flights.size == old @waiting.size
     invariant are_seated_with(@jobs, @in_flight, batch.fence, flights)
     invariant every origin in origins { is_new(origin, old @jobs, @jobs) }
     invariant every origin in origins { went_in_turn(origin.slot, old @jobs, @jobs, frame) }
