@@ -113,6 +113,7 @@ spec fn keeps_its_rows(slot: Slot, before: Slab<Job>, after: Slab<Job>) -> Bool 
 spec fn Job.keeps_rows_of(self, was: Job) -> Bool {
   @upload.asset == was.upload.asset
     and @inherited_fence == was.inherited_fence
+    and (@state == was.state or (was.state is :waiting(_) and @state is :in_flight(_)))
     and every index: Int {
       every row: Int {
         if was.has_staged(index, row) { @has_staged(index, row) }

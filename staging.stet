@@ -295,7 +295,8 @@ pub fn Streamer.stage(edit self, frame: Size) -> Batch? fails FrameWentBack {
     @history == old @history
   }
 
-  // No asset is dropped, or loses the rows that it had staged.
+  // No asset is dropped, or loses the rows that it had staged. Nor is one put off to another
+  // deadline or fence.
   claim every slot: Slot { keeps_its_rows(slot, old @jobs, @jobs) }
 
   // Each batch uses up a command or a waiting asset, so a frame has only so many batches.
