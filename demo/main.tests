@@ -14,3 +14,18 @@ test "the signpost and the castle overtake the mountains, and nothing is late" {
     "frame 12  ready: forest",
   ]
 }
+
+test "a request that's refused doesn't wipe the texture that's on its way to the same place" {
+  var streamer = Streamer.new(options), card = Card.new(options.ring_size, options.alignments)
+  surface = Surface { texture: Scenery.signpost.id }
+  base = Image { surface, format: bc7, width: 16, height: 16 }
+  preview = Asset.texture(99, noise(base.size()), base)
+  streamer.add(preview, :background)
+  card.create(preview.parts)
+  while streamer.stage(0) is some(batch) { card.submit(batch) }
+  card.run(streamer.memory(), bandwidth)
+
+  expect request(edit streamer, edit card, :signpost, :background) fails :overlaps(99)
+  expect streamer.collect(card.completed) == [preview]
+  expect card.holds(preview)
+}
