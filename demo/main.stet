@@ -43,6 +43,9 @@ fn load(scenery: Scenery) -> Asset {
 fn noise(size: Size) -> List<u8> { List.filled_by(size, at => u8(at % 251)) }
 
 fn request(edit streamer: Streamer, edit card: Card, scenery: Scenery, deadline: Deadline) {
+  // The card's places are only touched once the streamer has given them to this asset.
+  claim before Card.create(_, _) { Streamer.add returned _ }
+
   asset = load(scenery)
   card.create(asset.parts)
   streamer.add(asset, deadline)
