@@ -21,8 +21,8 @@ fn main() {
 
   image = Image { surface: Surface { texture: 1 }, format: rgba8, width: 1000, height: 1000 }
   cliff = Asset.texture(id: 7, bytes: List.filled(image.size(), u8(0x80)), base: image)
-  card.create(cliff.parts)
   streamer.add(cliff, :frame(5))  // Or :background, if no frame needs it yet.
+  card.create(cliff.parts)  // After add, which fails if another asset is on its way there.
 
   for frame in 0..6 {
     while streamer.stage(frame) is some(batch) { card.submit(batch) }

@@ -47,7 +47,8 @@ pub fn Card.new(ring_size: Size, alignments: Alignments = Alignments {}) -> Card
 }
 
 // Makes room for these parts, filled with zeros. A buffer grows as needed and keeps its bytes. An
-// image replaces one of another shape, so let the copies to that one finish first.
+// image replaces one of another shape, so call this after the streamer has accepted the asset, and
+// after the fence of any asset that was canceled there.
 pub fn Card.create(edit self, parts: [Part]) {
   for part in parts {
     match part {

@@ -152,8 +152,8 @@ test "mip levels and a mesh reach a slow card through a ring that's smaller than
   ]
 
   for asset in scenery {
-    card.create(asset.parts)
     streamer.add(asset, :background)
+    card.create(asset.parts)
   }
 
   var announced = List<Int>()

@@ -47,8 +47,8 @@ fn request(edit streamer: Streamer, edit card: Card, scenery: Scenery, deadline:
   claim before Card.create(_, _) { Streamer.add returned _ }
 
   asset = load(scenery)
-  card.create(asset.parts)
   streamer.add(asset, deadline)
+  card.create(asset.parts)
 }
 
 fn main() {

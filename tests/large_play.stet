@@ -99,8 +99,8 @@ fn Session.add(edit self, take parts: List<Part>) {
 
   asset = Asset { id: @next_id, bytes: Frozen.of(bytes), parts }
   deadline = @random_deadline()
-  @card.create(asset.parts)
   @streamer.add(asset, deadline)
+  @card.create(asset.parts)
   @promises[asset.id] = Promise { asset, deadline, bytes_left: size, fence: @canceled_fence }
   @next_id += 1
 }
