@@ -5,7 +5,17 @@
   what keeps a frame from stuttering. An asset that doesn't fit is late, and `missing` lists it.
 - **How far ahead of the background does it go?** Ahead of every row that isn't staged yet, and under
   a fence of its own. It can't overtake batches that the card already has, since the card runs them
-  in order. `reserve` keeps those from filling the ring.
+  in order. `reserve` keeps those from filling the ring, but not from delaying it: with an 8 MiB ring
+  and a card that copies half the allowance, a 1 KiB asset is 12 frames late. A limit on the
+  background bytes that the card has at once would bound that, and would slow the background.
+- **Should an asset that's due soon have a fence of its own?** Here it shares one with the background
+  that's staged behind it. On a slow card it can then be announced frames late, though its own bytes
+  arrived in time. A fence for the assets with deadlines would cost one more batch in a frame.
+- **May one row hold up the whole background?** Here it may. A row that needs all of the allowance
+  never goes while each frame has a few bytes that are due, and nor does anything behind it. Letting
+  smaller assets pass would use the allowance, and give up the strict order.
+- **Does the card need a buffer's pieces to be aligned?** Here only the offset in the ring is, so a
+  piece may have any size, and go to any offset. Some real cards need multiples of 4.
 - **What if two uploads go to the same place?** Deadlines could reorder them, and leave a mixture of
   both on the card. Here the second is refused until the first has been announced or canceled.
 
@@ -15,7 +25,8 @@
 3. An asset is announced only when every byte has arrived at the right place.
 4. No frame stages more than its allowance.
 5. Every copy command has whole rows, and is aligned as the card requires.
-6. Every asset that was accepted is announced exactly once, unless it's canceled or the card stops.
+6. Every asset that was accepted is announced exactly once, unless it's canceled, the card stops, or
+   it's in the background and deadlines keep coming.
 7. Once `cancel`'s fence has passed, no batch that was staged before the cancel writes to the asset's
    destinations.
 
@@ -36,7 +47,8 @@
 - If an asset has several faults, an id that's in use is the one reported. If a range overlaps several
   assets, `overlaps` names the one that holds the last of the shared bytes.
 - Assets on their way are numbered with 32 bits, which would take hundreds of gigabytes to use up.
-- An asset with no bytes is announced like any other, if need be by a batch with no commands.
+- An asset with no bytes is announced like any other, if need be by a batch with no commands. It
+  counts against neither of a frame's limits.
 - Fences count up from 1. Passing `collect` an older fence than before does nothing.
 - Canceling doesn't undo the rows that were staged, so the destination may be left partly written.
 - `cancel`'s fence covers the asset's own rows, and those of every asset that was canceled before it

@@ -46,14 +46,14 @@ a card that falls behind. Build it with `stet build demo/main.stet -o tmp/demo`,
 | `collect(fence)` | Frees space up to the card's last fence, and returns the assets that are now ready. |
 | `missing(frame)` | Lists the assets that are due by that frame and aren't ready. |
 | `reschedule(id, deadline)` | Changes a deadline, without starting the upload again. |
-| `cancel(id)` | Drops an asset, and says after which fence its destinations are safe to destroy. |
-| `is_idle()` | Says whether nothing is left to announce. |
+| `cancel(id)` | Drops an asset, and says after which fence its destinations are safe to destroy or replace. |
+| `is_idle()` | Says whether nothing is left to announce. The card may still be reading a canceled asset's rows, so wait for its last fence before you drop the streamer. |
 
 | Option | What it's for |
 |-|-|
 | `ring_size` | The ring's bytes. Allow for each frame that the card may lag by, and for the reserve. |
 | `frame_allowance` | The most bytes to stage in a frame, counting the rows' padding. |
-| `reserve` | Bytes of the ring that only assets whose deadline has come may use. |
+| `reserve` | Bytes of the ring that only assets whose deadline has come may use. They may be in two pieces, so allow a row and the alignments more than a frame needs. |
 | `frame_commands` | The most commands in a frame. There's no limit by default, so set one if you stream thousands of tiny assets. |
 | `alignments` | The card's rules. By default, a row's pitch is a multiple of 256, an image's offset of 512, and a buffer's of 4. |
 
