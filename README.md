@@ -47,7 +47,7 @@ a card that falls behind. Build it with `stet build demo/main.stet -o tmp/demo`,
 | `missing(frame)` | Lists the assets that are due by that frame and aren't ready. |
 | `reschedule(id, deadline)` | Changes a deadline, without starting the upload again. |
 | `cancel(id)` | Drops an asset, and says after which fence its destinations are safe to destroy or replace. |
-| `is_idle()` | Says whether nothing is left to announce. The card may still be reading a canceled asset's rows, so wait for its last fence before you drop the streamer. |
+| `is_idle()` | Says whether nothing is left to announce. The card may still be reading a canceled asset's rows, so let it finish the last batch before you drop the streamer. |
 
 | Option | What it's for |
 |-|-|
