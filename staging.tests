@@ -2,6 +2,8 @@ import ./assets { BufferRange, Format, Image, Surface, bc1, r8, rgba8 }
 import ./card { Card }
 import ./commands { BufferCopy, Command, ImageCopy }
 
+const kib = 1 << 10
+const mib = 1 << 20
 const small = Alignments { row_pitch: 4, image_offset: 8, buffer_offset: 2 }
 
 fn streamer_of(ring_size: Size, frame_allowance: Size, reserve: Size = 0) -> Streamer {
@@ -197,6 +199,24 @@ test "data for this frame is announced without waiting for the background that's
   while streamer.stage(0) is some(batch) { card.submit(batch) }
   card.run(streamer.memory(), 4)
   expect streamer.collect(card.completed) == [blob(2, 4)]
+}
+
+test "data for a later frame is announced without waiting for less urgent rows either" {
+  options = Options { ring_size: 8 * mib, frame_allowance: 4 * mib, reserve: mib }
+  var streamer = Streamer.new(options), card = Card.new(options.ring_size)
+  streamer.add(blob(1, kib), :frame(1))
+  streamer.add(blob(2, 3 * mib), each(Deadline.background, :frame(100)))
+  card.create(blob(1, kib).parts + blob(2, 3 * mib).parts)
+
+  var announced = List<List<Int>>()
+  for frame in 0..4 {
+    while streamer.stage(frame) is some(batch) { card.submit(batch) }
+    card.run(streamer.memory(), mib)
+    announced.push(streamer.ready(Int(card.completed)))
+    expect streamer.missing(frame) == []
+  }
+
+  expect announced == [[1], [], [], [2]]
 }
 
 test "the background doesn't take room that an urgent row is waiting for" {
