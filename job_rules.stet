@@ -56,6 +56,12 @@ spec fn went_in_turn(slot: Slot, before: Slab<Job>, after: Slab<Job>, frame: Int
     and (due <= frame) == has_due_job(before, frame)
 }
 
+// The deadline that the job was waiting with, if it has changed at all between `before` and
+// `after`, as it does when it gets rows or a seat in a batch.
+spec fn due_if_staged(slot: Slot, before: Slab<Job>, after: Slab<Job>) -> Int? {
+  if identical(after.item(slot), before.item(slot)) { none } else { due_in(before, slot) }
+}
+
 spec fn is_most_urgent(due: Int, jobs: Slab<Job>) -> Bool {
   every slot: Slot {
     if due_in(jobs, slot) is some(other) { due <= other }

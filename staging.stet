@@ -323,6 +323,17 @@ pub fn Streamer.stage(edit self, frame: Size) -> Batch? fails FrameWentBack {
     }
   }
 
+  // No asset has to wait for the rows of one with a later deadline, unless both are due.
+  claim every slot: Slot {
+    every other: Slot {
+      if due_if_staged(slot, old @jobs, @jobs) is some(due)
+          and due_if_staged(other, old @jobs, @jobs) is some(later)
+          and due < later {
+        later <= frame
+      }
+    }
+  }
+
   // Only assets that are due use the reserve.
   claim if succeeds and not has_due_job(old @jobs, frame) {
     @ring.spans.items() == (old @ring).spans.items() or @ring.free_size() >= @options.reserve

@@ -149,11 +149,15 @@ fn Session.note(edit self, command: Command, fence: Fence) {
   }
 }
 
-// Background rows don't share a fence with this frame's data, or go while any of that is left.
+// Background rows don't share a fence with this frame's data, or go while any of that is left. Nor
+// do two deadlines share a fence before they've come.
 fn Session.check_order(self, batch: Batch) {
   are_due = batch.commands.map(command => @is_due(@promises[owner_of(command)]))
   has_due_rows = @promises.any((_, promise) => @is_due(promise) and promise.bytes_left > 0)
   check(not are_due.has(false) or not (are_due.has(true) or has_due_rows), "background went first")
+
+  deadlines = Set.of(batch.commands.map(command => @promises[owner_of(command)].deadline))
+  check(not are_due.has(false) or deadlines.size == 1, "deadlines share a fence")
 }
 
 fn Session.count(edit self, batch: Batch) {

@@ -132,8 +132,12 @@ fn Session.stage(edit self) {
   expect @spent <= @streamer.options.frame_allowance
 
   // Background rows don't share a fence with this frame's data, or go while any of that is left.
-  are_due = batch.commands.map(command => @is_due(command))
+  deadlines = batch.commands.map(command => @deadline_of(command))
+  are_due = deadlines.map(deadline => deadline is :frame(due) and due <= @frame)
   expect not are_due.has(false) or (not are_due.has(true) and not @plain.has_due_rows(@frame))
+
+  // Nor do two deadlines share a fence before they've come.
+  expect not are_due.has(false) or deadlines.all(deadline => deadline == deadlines[0])
 
   for command in batch.commands {
     @snapshots.push(Snapshot { fence: batch.fence, command, bytes: copy @bytes_of(command) })
@@ -183,11 +187,11 @@ fn target_of(command: Command) -> Part {
   }
 }
 
-fn Session.is_due(self, command: Command) -> Bool {
+fn Session.deadline_of(self, command: Command) -> Deadline {
   owners =
     @promises.values().filter(promise => promise.asset.parts.any(part => goes_to(command, part)))
   [owner] = owners else panic("a command belongs to exactly one asset")
-  owner.deadline is :frame(due) and due <= @frame
+  owner.deadline
 }
 
 fn goes_to(command: Command, part: Part) -> Bool {
