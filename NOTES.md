@@ -8,9 +8,6 @@
   in order. `reserve` keeps those from filling the ring, but not from delaying it: with an 8 MiB ring
   and a card that copies half the allowance, a 1 KiB asset is 12 frames late. A limit on the
   background bytes that the card has at once would bound that, and would slow the background.
-- **Should an asset that's due soon have a fence of its own?** Here it shares one with the background
-  that's staged behind it. On a slow card it can then be announced frames late, though its own bytes
-  arrived in time. A fence for the assets with deadlines would cost one more batch in a frame.
 - **May one row hold up the whole background?** Here it may. A row that needs all of the allowance
   never goes while each frame has a few bytes that are due, and nor does anything behind it. Letting
   smaller assets pass would use the allowance, and give up the strict order.
@@ -23,16 +20,20 @@
 1. Space in the ring is never reused before its fence has passed.
 2. Data needed for the current frame goes ahead of background uploads.
 3. An asset is announced only when every byte has arrived at the right place.
-4. No frame stages more than its allowance.
+4. However many batches a frame has, together they keep within its limits, and those that aren't due
+   leave the reserve free.
 5. Every copy command has whole rows, and is aligned as the card requires.
 6. Every asset that was accepted is announced exactly once, unless it's canceled, the card stops, or
    it's in the background and deadlines keep coming.
 7. Once `cancel`'s fence has passed, no batch that was staged before the cancel writes to the asset's
    destinations.
+8. An asset is never staged under the same fence as one with a later deadline, unless both are due.
 
 ## Other rules
-- An asset is due once the frame being staged has reached its deadline. Until then it counts as
-  background, though it still goes ahead of assets with no deadline.
+- An asset is due once the frame being staged has reached its deadline. Until then it can't use the
+  reserve, though it still goes ahead of later deadlines and the background.
+- An asset's batch goes by the deadline that it has when the batch is staged, so `reschedule` changes
+  no batch. An asset with no bytes is batched by its deadline too.
 - Overdue assets go before those that are due now. Equal deadlines go in the order that the assets
   were added, even after `reschedule`. A steady supply of deadlines can hold the background up forever.
 - If the most urgent row doesn't fit, staging stops there, even if a less urgent one would fit.

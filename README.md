@@ -38,6 +38,11 @@ This prints `asset 7 is ready in frame 3`. Give the card every batch, in order, 
 stands for all the batches up to it. demo/main.stet is a longer example, with a mesh, mip levels and
 a card that falls behind. Build it with `stet build demo/main.stet -o tmp/demo`, and run `tmp/demo`.
 
+A frame may have dozens of batches. The assets that are due, now or earlier, share one. Each later
+deadline has its own, and so does the background, so that no asset is announced late for the sake of
+less urgent rows. An engine may submit several batches together and report only the last one's
+fence, but their assets are then announced together.
+
 | Streamer's call | What it does |
 |-|-|
 | `add(asset, deadline)` | Queues an asset, or fails with a `Refusal` that says what's wrong with it. |
@@ -73,7 +78,9 @@ These hold for any options, assets and order of calls. They're the claims in sta
 **Data for the current frame goes first.**
 - No asset's rows are staged while an asset with an earlier deadline is left waiting. If any waiting
   asset is due, the batch has rows only of assets that are due.
-- A batch of assets that aren't due takes none of the `reserve`.
+- An asset is never staged under the same fence as one with a later deadline, unless both are due.
+  That includes an asset with no bytes.
+- However many batches of assets that aren't due there are, they take none of the `reserve`.
 
 **An asset is announced only when every byte has been sent to the right place.**
 - Each command names whole rows of a waiting asset, which haven't been staged before. When `stage`
@@ -90,10 +97,12 @@ These hold for any options, assets and order of calls. They're the claims in sta
   the asset's sizes and offsets are good, the only refusals are `id_in_use` and `overlaps`.
 - An accepted asset stays until it's announced or canceled. `collect` announces, once, every asset
   that was wholly staged by its fence.
-- `stage` stops only when it has staged all that's waiting, or all that's due, or when the most urgent
-  asset's next row is over the frame's limits or the ring is nearly full. That means that it has less
-  than two such rows and an alignment free, besides any reserve. In a new frame with an idle ring,
-  `stage` always returns a batch if anything is waiting.
+- `stage` ends a batch only when it has staged all that's due, or all that has the earliest deadline
+  if nothing is due, or when the next row is held up. It returns none only when nothing is waiting, or
+  the next row is held up.
+- That row is the most urgent asset's, and is held up only if it's over the frame's limits or the ring
+  is nearly full. That means that it has less than two such rows and an alignment free, besides any
+  reserve. In a new frame with an idle ring, `stage` always returns a batch if anything is waiting.
 - Each batch has a command or finishes an asset, so a frame has only so many before `stage` returns none.
 
 The proofs stop at the commands and the ring's bytes. They trust the card to run the batches in order

@@ -72,6 +72,13 @@ spec fn has_due_job(jobs: Slab<Job>, frame: Int) -> Bool {
   any slot: Slot { due_in(jobs, slot) is some(due) and due <= frame }
 }
 
+// No job that's still waiting is due, or has the earliest deadline that there was `before`.
+spec fn has_only_later_jobs(before: Slab<Job>, after: Slab<Job>, frame: Int) -> Bool {
+  every slot: Slot {
+    if due_in(after, slot) is some(due) { due > frame and not is_most_urgent(due, before) }
+  }
+}
+
 spec fn has_waiting_job(jobs: Slab<Job>) -> Bool {
   any slot: Slot { due_in(jobs, slot) is not none }
 }

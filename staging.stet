@@ -269,9 +269,9 @@ pub fn Streamer.cancel(edit self, id: Int) -> Canceled? {
 }
 
 // Copies waiting assets into the ring, earliest deadline first, and returns their batch for the
-// card. Call it until it returns none, since assets that are due get a batch of their own. Calls
-// for the same frame share one allowance, so add the assets that a frame needs before its first
-// call.
+// card. Call it until it returns none, since the assets that are due get a batch of their own, and
+// so does each later deadline. Calls for the same frame share one allowance, so add the assets that
+// a frame needs before its first call.
 pub fn Streamer.stage(edit self, frame: Size) -> Batch? fails FrameWentBack {
   claim fails == (frame < old @frame)
   claim if fails { identical(self, old self) } else { @frame == frame }
@@ -339,11 +339,11 @@ pub fn Streamer.stage(edit self, frame: Size) -> Batch? fails FrameWentBack {
     @ring.spans.items() == (old @ring).spans.items() or @ring.free_size() >= @options.reserve
   }
 
-  // It stops only when it has staged all that's waiting, or all that's due, or when the next row
-  // doesn't fit. In a new frame and an idle ring, that row does.
+  // It stops only when it has staged all that's waiting, or all that may share the batch, or when
+  // the next row doesn't fit. In a new frame and an idle ring, that row does.
   claim if succeeds {
     not has_waiting_job(@jobs)
-      or (result is not none and has_due_job(old @jobs, frame) and not has_due_job(@jobs, frame))
+      or (result is not none and has_only_later_jobs(old @jobs, @jobs, frame))
       or any slot: Slot { @is_held_up_at(slot) }
   }
 
@@ -368,7 +368,7 @@ pub fn Streamer.stage(edit self, frame: Size) -> Batch? fails FrameWentBack {
   }
 
   spec kept_free = if has_due_job(@jobs, frame) { 0 } else { @options.reserve }
-  var flights = List<Flight>(), has_due_asset = false, prefetched = 0
+  var flights = List<Flight>(), prefetched = 0
   while @waiting.first() is some(slot) {
     decreases @waiting.size
 
@@ -392,7 +392,6 @@ pub fn Streamer.stage(edit self, frame: Size) -> Batch? fails FrameWentBack {
     invariant every origin in origins { is_new(origin, old @jobs, @jobs) }
     invariant every origin in origins { went_in_turn(origin.slot, old @jobs, @jobs, frame) }
     invariant if flights.size == 0 { identical(@jobs, old @jobs) }
-    invariant has_due_asset == (flights.size > 0 and has_due_job(old @jobs, frame))
 
     if prefetched <= 0 { prefetched = prefetch_waiting(@waiting, @jobs) }
     prefetched -= 1
@@ -404,9 +403,8 @@ pub fn Streamer.stage(edit self, frame: Size) -> Batch? fails FrameWentBack {
     is_due = due <= frame
     prove is_most_urgent(due, @jobs) and is_due == has_due_job(@jobs, frame)
 
-    // If they shared a fence, what's due wouldn't be announced until the rest had arrived too.
-    if has_due_asset and not is_due { break }
-    has_due_asset = is_due
+    // If they shared a fence, the more urgent assets wouldn't be announced until this one arrived.
+    if not is_due and flights.first() is some(first) and first.due < due { break }
     if flights.is_empty() and not is_due {
       expected = min(@usual_batch, @waiting.size)
       flights.reserve(expected)

@@ -36,6 +36,24 @@ fn Streamer.staged(edit self, frame: Size) -> List<(Int, Int)> {
   })
 }
 
+// A range's buffer, its offset in the ring, and its size.
+type Piece = (Int, Int, Int)
+
+// The fence of each of this frame's batches, and what it copies. Only blobs may have been added.
+fn Streamer.batches(edit self, frame: Size) -> List<(Int, List<Piece>)> {
+  var batches = List<(Int, List<Piece>)>()
+  while @stage(frame) is some(batch) {
+    batches.push((Int(batch.fence), batch.commands.map(piece_of)))
+  }
+
+  batches
+}
+
+fn piece_of(command: Command) -> Piece {
+  :copy_buffer(bytes) = command else panic("a blob has no images")
+  (bytes.range.buffer, bytes.ring_offset, bytes.range.size)
+}
+
 fn Streamer.ready(edit self, fence: Int) -> List<Int> {
   @collect(Fence(fence)).map(asset => asset.id)
 }
@@ -208,6 +226,9 @@ test "data for a later frame is announced without waiting for less urgent rows e
   streamer.add(blob(2, 3 * mib), each(Deadline.background, :frame(100)))
   card.create(blob(1, kib).parts + blob(2, 3 * mib).parts)
 
+  var rehearsal = copy streamer
+  expect rehearsal.batches(0) == [(1, [(1, 0, kib)]), (2, [(2, kib, 3 * mib)])]
+
   var announced = List<List<Int>>()
   for frame in 0..4 {
     while streamer.stage(frame) is some(batch) { card.submit(batch) }
@@ -217,6 +238,87 @@ test "data for a later frame is announced without waiting for less urgent rows e
   }
 
   expect announced == [[1], [], [], [2]]
+}
+
+const roomy = Options { ring_size: 4096, frame_allowance: 1000, reserve: 0 }
+
+fn streamer_with_mixed_deadlines(options: Options) -> Streamer {
+  var streamer = Streamer.new(options)
+  deadlines: List<Deadline> = [
+    :background,
+    :frame(9),
+    :frame(5),
+    :frame(7),
+    :frame(3),
+    :frame(7),
+    :background,
+  ]
+  for index, deadline in deadlines { streamer.add(blob(index + 1, 100), deadline) }
+  streamer
+}
+
+test "all that's due shares a fence, and each later deadline has its own" {
+  var streamer = streamer_with_mixed_deadlines(roomy)
+  expect streamer.batches(5) == [
+    (1, [(5, 0, 100), (3, 100, 100)]),
+    (2, [(4, 200, 100), (6, 300, 100)]),
+    (3, [(2, 400, 100)]),
+    (4, [(1, 500, 100), (7, 600, 100)]),
+  ]
+
+  expect streamer.cancel(4)?.fence == 2
+  expect streamer.ready(2) == [5, 3, 6]
+}
+
+test "an engine that reports only the last fence has the batches' assets announced together" {
+  var streamer = streamer_with_mixed_deadlines(roomy)
+  expect streamer.batches(5).size == 4
+  expect streamer.ready(4) == [5, 3, 4, 6, 2, 1, 7]
+}
+
+test "the deadlines' batches share the frame's allowance" {
+  var streamer = streamer_with_mixed_deadlines(Options { ..roomy, frame_allowance: 250 })
+  expect streamer.batches(5) == [(1, [(5, 0, 100), (3, 100, 100)]), (2, [(4, 200, 50)])]
+  expect streamer.batches(6) == [(3, [(4, 252, 50), (6, 304, 100)]), (4, [(2, 404, 100)])]
+}
+
+test "the deadlines' batches share the frame's limit on commands" {
+  var streamer = streamer_with_mixed_deadlines(Options { ..roomy, frame_commands: 3 })
+  expect streamer.batches(5) == [(1, [(5, 0, 100), (3, 100, 100)]), (2, [(4, 200, 100)])]
+}
+
+test "the batches that aren't due leave the reserve free between them" {
+  var streamer = Streamer.new(Options { ring_size: 1000, frame_allowance: 1000, reserve: 400 })
+  streamer.add(blob(1, 400), :frame(3))
+  streamer.add(blob(2, 400), :frame(4))
+  expect streamer.batches(0) == [(1, [(1, 0, 400)]), (2, [(2, 400, 200)])]
+  expect streamer.batches(4) == [(3, [(2, 600, 200)])]
+}
+
+test "an asset with no bytes doesn't share a fence with a later deadline" {
+  var streamer = Streamer.new(roomy)
+  streamer.add(Asset { ..blob(1, 0), parts: [] }, :frame(3))
+  streamer.add(blob(2, 100), :frame(4))
+  expect streamer.batches(0) == [(1, []), (2, [(2, 0, 100)])]
+  expect streamer.ready(1) == [1]
+}
+
+test "the last frame and the background are different deadlines, even for an asset with no bytes" {
+  var streamer = Streamer.new(roomy)
+  streamer.add(blob(1, 0), :background)
+  streamer.add(blob(2, 100), :frame(Size.largest()))
+  expect streamer.batches(each(0, Size.largest())) == [(1, [(2, 0, 100)]), (2, [])]
+}
+
+test "an asset's batch goes by the deadline that it has when it's staged" {
+  var streamer = Streamer.new(roomy)
+  for id in 1..=3 { streamer.add(blob(id, 100), :background) }
+  expect streamer.reschedule(3, :frame(8))
+  expect streamer.batches(0) == [(1, [(3, 0, 100)]), (2, [(1, 100, 100), (2, 200, 100)])]
+  expect streamer.reschedule(1, :frame(1))
+  expect streamer.batches(1) == []
+  expect streamer.ready(1) == [3]
+  expect streamer.ready(2) == [1, 2]
 }
 
 test "the background doesn't take room that an urgent row is waiting for" {

@@ -4,7 +4,7 @@ test "a random session with a large ring keeps the rules" (seed: u32) {
 
 test "large sessions have shared batches that wrap, and rows that are longer than a window" {
   var tally = Tally {}
-  for seed in 0..3 { tally = play(u32(seed), 20, tally) }
+  for seed in 0..8 { tally = play(u32(seed), 20, tally) }
   expect tally.announced > 100 and tally.shared_batches > 20
   expect tally.shared_batches_that_wrap > 2 and tally.long_padded_rows > 2
 }

@@ -80,7 +80,8 @@ pub fn PlainStreamer.stage(edit self, frame: Int) -> Batch? {
   staged_before = @staged_ids.size
   waiting = @waiting()
   due = waiting.filter(index => is_due(@jobs[index], frame))
-  for index in if due.is_empty() { waiting } else { due } {
+  soonest = waiting.filter(index => @jobs[index].deadline == @jobs[waiting[0]].deadline)
+  for index in if due.is_empty() { soonest } else { due } {
     if not @stage_job(index, frame, edit batch) { break }
     @jobs[index].ready_at = batch.fence
     @staged_ids.push(@jobs[index].asset.id)
