@@ -126,6 +126,13 @@ pub inline fn Queue.look_ahead(self, visit: fn(Slot)) -> Int {
   soonest.size
 }
 
+// How many slots have the earliest deadline. It may count stale ones, so this is only good for
+// making room.
+pub inline fn Queue.soonest_count(self) -> Int {
+  bucket = @buckets.at(@front else return 0)
+  bucket.line.size - bucket.head + bucket.out_of_turn.size
+}
+
 // The slots that are due by `frame`, most urgent first.
 pub fn Queue.due_by(self, frame: Int) -> List<Slot> {
   var slots = List<Slot>()

@@ -52,3 +52,19 @@ test "stale tickets don't pile up behind a slot that's never staged" {
     expect queue.ticket_count() <= least_sweep + 2
   }
 }
+
+test "a batch needn't make room for the slots of later deadlines" {
+  var queue = Queue.new()
+  expect queue.soonest_count() == 0
+  for slot in 0..100 {
+    queue.push(Slot(slot), due: if slot < 3 { 5 } else { 6 }, serial: -slot)
+  }
+
+  expect queue.soonest_count() == 3
+  for _ in 0..4 {
+    _ = queue.first()
+    queue.pop()
+  }
+
+  expect queue.soonest_count() == 96
+}

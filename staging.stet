@@ -406,7 +406,7 @@ pub fn Streamer.stage(edit self, frame: Size) -> Batch? fails FrameWentBack {
     // If they shared a fence, the more urgent assets wouldn't be announced until this one arrived.
     if not is_due and flights.first() is some(first) and first.due < due { break }
     if flights.is_empty() and not is_due {
-      expected = min(@usual_batch, @waiting.size)
+      expected = min(@usual_batch, @waiting.soonest_count())
       flights.reserve(expected)
       batch.commands.reserve(2 * expected)
     }
