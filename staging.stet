@@ -334,6 +334,13 @@ pub fn Streamer.stage(edit self, frame: Size) -> Batch? fails FrameWentBack {
     }
   }
 
+  // Nor does any asset join an earlier batch.
+  claim every slot: Slot {
+    if seat_in(@jobs, slot) is some(seat) and seat.fence <= old @last_fence {
+      seat_in(old @jobs, slot) == seat
+    }
+  }
+
   // Only assets that are due use the reserve.
   claim if succeeds and not has_due_job(old @jobs, frame) {
     @ring.spans.items() == (old @ring).spans.items() or @ring.free_size() >= @options.reserve
@@ -392,6 +399,12 @@ pub fn Streamer.stage(edit self, frame: Size) -> Batch? fails FrameWentBack {
     invariant every origin in origins { is_new(origin, old @jobs, @jobs) }
     invariant every origin in origins { went_in_turn(origin.slot, old @jobs, @jobs, frame) }
     invariant if flights.size == 0 { identical(@jobs, old @jobs) }
+    invariant if flights.first() is some(first) { is_earliest(first.due, old @jobs) }
+    invariant every other: Slot {
+      if due_if_staged(other, old @jobs, @jobs) is some(due) {
+        due <= frame or is_most_urgent(due, old @jobs)
+      }
+    }
 
     if prefetched <= 0 { prefetched = prefetch_waiting(@waiting, @jobs) }
     prefetched -= 1
@@ -439,7 +452,13 @@ pub fn Streamer.stage(edit self, frame: Size) -> Batch? fails FrameWentBack {
   // An asset with no bytes has no commands, but still needs a fence to be announced by.
   if batch.commands.is_empty() and flights.is_empty() { return none }
 
+  prove every origin in origins { asset_in(@jobs, origin.slot) == origin.asset }
   copy_in(edit @ring, first_span, @transfers, @jobs, proof_only(batch.commands), origins)
+  prove origins.size == batch.commands.size and every at, origin in origins {
+    origin.command == batch.commands[at]
+      and carries(origin.command, @ring.memory, origin.asset, origin.index)
+  }
+
   prove every at, command in batch.commands {
     has_new_rows(command, @ring.memory, origins[at].slot, old @jobs, @jobs)
   }
