@@ -3,11 +3,6 @@
 ## Open questions about the spec
 - **May data for the current frame go over the allowance?** Here it may not, since the allowance is
   what keeps a frame from stuttering. An asset that doesn't fit is late, and `missing` lists it.
-- **How far ahead of the background does it go?** Ahead of every row that isn't staged yet, and under
-  a fence of its own. It can't overtake batches that the card already has, since the card runs them
-  in order. `reserve` keeps those from filling the ring, but not from delaying it: with an 8 MiB ring
-  and a card that copies half the allowance, a 1 KiB asset is 12 frames late. A limit on the
-  background bytes that the card has at once would bound that, and would slow the background.
 - **May one row hold up the whole background?** Here it may. A row that needs all of the allowance
   never goes while each frame has a few bytes that are due, and nor does anything behind it. Letting
   smaller assets pass would use the allowance, and give up the strict order.
@@ -36,6 +31,8 @@
   no batch. An asset with no bytes is batched by its deadline too.
 - Overdue assets go before those that are due now. Equal deadlines go in the order that the assets
   were added, even after `reschedule`. A steady supply of deadlines can hold the background up forever.
+- Data that's due goes ahead of every row that isn't staged yet, but can't overtake batches that the
+  card already has.
 - If the most urgent row doesn't fit, staging stops there, even if a less urgent one would fit.
 - An asset that's added after its frame's allowance is spent waits for the next frame. Allowance
   that's unused isn't carried over, and gaps between commands don't count against it.

@@ -58,13 +58,25 @@ fence, but their assets are then announced together.
 |-|-|
 | `ring_size` | The ring's bytes. Allow for each frame that the card may lag by, and for the reserve. |
 | `frame_allowance` | The most bytes to stage in a frame, counting the rows' padding. |
-| `reserve` | Bytes of the ring that only assets whose deadline has come may use. They may be in two pieces, so allow a row and the alignments more than a frame needs. |
+| `reserve` | Bytes of the ring that only assets whose deadline has come may use. They may be in two pieces, so allow a row and the alignments more than a frame needs. It also limits how long they wait for the card, as below. |
 | `frame_commands` | The most commands in a frame. There's no limit by default, so set one if you stream thousands of tiny assets. |
 | `alignments` | The card's rules. By default, a row's pitch is a multiple of 256, an image's offset of 512, and a buffer's of 4. |
 
 An asset is a list of whole images and buffer ranges, with their bytes end to end (assets.stet).
 Compressed formats are split by rows of blocks. The commands are in commands.stet, and NOTES.md has
 the finer rules.
+
+### Choosing the reserve
+Data that's due can't overtake batches that the card already has, so it can wait behind as many as
+`ring_size` less `reserve` bytes that weren't due. Work out how much the card copies in the time that
+you can wait, take off the due data itself, and choose a reserve that leaves no more of the ring than
+that. The price is that the rest of the ring limits how fast everything else streams, and how large
+a row can be.
+
+Take an 8 MiB ring, a 1 MiB allowance and a card that copies half of that in a frame. A small asset
+is 12 frames late with a reserve of 1 MiB, and on time with 7 MiB. Each is a frame later if the asset
+is asked for while the card is halfway through a batch. With 7 MiB and the asset's size, it's on time
+then too.
 
 ## What's proved
 These hold for any options, assets and order of calls. They're the claims in staging.stet.

@@ -370,6 +370,40 @@ test "while the card is stalled, the reserve is kept for assets whose deadline h
   expect streamer.staged(each(2, 3)) == [(2, 8)]
 }
 
+// How many frames late 1 KiB is, if it's asked for in `asked_in` and needed at once. The background
+// never runs out, and the card copies half of the allowance.
+fn lateness(reserve: Size, asked_in: Size) -> Int {
+  options = Options { ring_size: 8 * mib, frame_allowance: mib, reserve }
+  var streamer = Streamer.new(options), card = Card.new(options.ring_size)
+  range = BufferRange { buffer: 1, size: 32 * mib }
+  backlog = Asset {
+    id: 1,
+    bytes: Frozen.of(List.filled(range.size, u8(1))),
+    parts: [:range(range)],
+  }
+
+  streamer.add(backlog, :background)
+  card.create(backlog.parts + blob(2, kib).parts)
+  for frame in 0..40 {
+    if frame == asked_in { streamer.add(blob(2, kib), :frame(frame)) }
+    while streamer.stage(frame) is some(batch) { card.submit(batch) }
+    card.run(streamer.memory(), mib / 2)
+    if streamer.ready(Int(card.completed)) == [2] { return frame - asked_in }
+  }
+
+  panic("it never arrived")
+}
+
+// The card takes two frames for each background batch, and is halfway through one in an odd frame.
+test lateness {
+  mib, 20           => 12
+  mib, 21           => 13
+  7 * mib, 20       => 0
+  7 * mib, 21       => 1
+  7 * mib + kib, 20 => 0
+  7 * mib + kib, 21 => 0
+}
+
 test "a surface takes one asset at a time, until that one is announced" {
   var streamer = streamer_of(64, frame_allowance: 64)
   streamer.add(gray(1, 2, 2), :background)

@@ -13,8 +13,9 @@ type Snapshot { fence: Fence, command: Command, bytes: List<u8> }
 type Promise { asset: Asset, deadline: Deadline }
 
 // A crowded session has many small meshes on their way at once. A fickle one keeps canceling assets
-// and adding others.
-type Kind = ordinary | crowded | fickle
+// and adding others. An eager one stages until there's nothing more, so its frames have many
+// batches.
+type Kind = ordinary | crowded | fickle | eager
 
 type Session {
   rng: Rng,
@@ -24,6 +25,7 @@ type Session {
   kind: Kind,
   frame: Int = 0,
   spent: Int = 0,
+  command_count: Int = 0,
   snapshots: List<Snapshot> = [],
   promises: Map<Int, Promise> = Map(),
   announced_count: Int = 0,
@@ -119,17 +121,26 @@ fn Session.cancel(edit self, id: Int) {
 fn Session.next_frame(edit self) {
   @frame += 1
   @spent = 0
+  @command_count = 0
 }
 
 fn Session.stage(edit self) {
-  staged = @streamer.stage(@frame)
-  expect staged == @plain.stage(@frame)
-  batch = staged else return
+  loop {
+    staged = @streamer.stage(@frame)
+    expect staged == @plain.stage(@frame)
+    @submit(staged else return)
+    if @kind != :eager { return }
+  }
+}
+
+fn Session.submit(edit self, batch: Batch) {
+  options = @streamer.options
 
   // The card refuses a command that isn't aligned.
   @card.submit(batch)
   @spent += batch.size()
-  expect @spent <= @streamer.options.frame_allowance
+  @command_count += batch.commands.size
+  expect @spent <= options.frame_allowance and @command_count <= options.frame_commands
 
   // Background rows don't share a fence with this frame's data, or go while any of that is left.
   deadlines = batch.commands.map(command => @deadline_of(command))
@@ -142,6 +153,10 @@ fn Session.stage(edit self) {
   for command in batch.commands {
     @snapshots.push(Snapshot { fence: batch.fence, command, bytes: copy @bytes_of(command) })
   }
+
+  // Rows that aren't due leave the reserve free, so this is the most that due data can wait behind.
+  queued = @snapshots.sum(held => if held.fence > @card.completed { held.bytes.size } else { 0 })
+  expect not are_due.has(false) or queued <= options.ring_size - options.reserve
 }
 
 fn Session.collect(edit self, completed: Fence) {
@@ -254,4 +269,8 @@ test "so do sessions that are crowded with meshes" {
 
 test "so do sessions that keep canceling assets that the card has rows of" (seed: u32) {
   expect play(seed, 200, :fickle).streamer.is_idle()
+}
+
+test "so do sessions whose frames have many batches" (seed: u32) {
+  expect play(seed, 200, :eager).streamer.is_idle()
 }
