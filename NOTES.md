@@ -6,8 +6,6 @@
 - **May one row hold up the whole background?** Here it may. A row that needs all of the allowance
   never goes while each frame has a few bytes that are due, and nor does anything behind it. Letting
   smaller assets pass would use the allowance, and give up the strict order.
-- **Does the card need a buffer's pieces to be aligned?** Here only the offset in the ring is, so a
-  piece may have any size, and go to any offset. Some real cards need multiples of 4.
 - **What if two uploads go to the same place?** Deadlines could reorder them, and leave a mixture of
   both on the card. Here the second is refused until the first has been announced or canceled.
 

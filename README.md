@@ -78,6 +78,11 @@ is 12 frames late with a reserve of 1 MiB, and on time with 7 MiB. Each is a fra
 is asked for while the card is halfway through a batch. With 7 MiB and the asset's size, it's on time
 then too.
 
+### A card that needs multiples of 4
+A buffer may be split at any byte, which some cards refuse. It's enough that `ring_size`,
+`frame_allowance`, `reserve`, `alignments.row_pitch`, and every range's offset and size are multiples
+of 4. Then so are each piece's size, and its offsets in the ring and in the buffer.
+
 ## What's proved
 These hold for any options, assets and order of calls. They're the claims in staging.stet.
 
@@ -131,6 +136,7 @@ don't rule out a panic or a call that never ends.
 - Equal deadlines go in the order that they were added, assets are announced in the order that they
   arrived, and `missing` lists the right ones.
 - Exactly where in the ring the rows go, and how they're divided into commands.
+- That multiples of 4 in the options and ranges give multiples of 4 in the commands.
 - The simulated card itself.
 
 Random sessions with small rings are compared with a plain streamer that places one row at a time.

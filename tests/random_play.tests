@@ -14,8 +14,12 @@ type Promise { asset: Asset, deadline: Deadline }
 
 // A crowded session has many small meshes on their way at once. A fickle one keeps canceling assets
 // and adding others. An eager one stages until there's nothing more, so its frames have many
-// batches.
-type Kind = ordinary | crowded | fickle | eager
+// batches. One that's in fours does what README.md asks of a card that needs multiples of 4.
+type Kind = ordinary | crowded | fickle | eager | in_fours
+
+fn Kind.unit(self) -> Int {
+  if self == :in_fours { 4 } else { 1 }
+}
 
 type Session {
   rng: Rng,
@@ -34,19 +38,20 @@ type Session {
 fn Session.new(seed: u32, kind: Kind) -> Session {
   var rng = random.new(seed)
   ring_size = rng.between(1, 160)
+  unit = kind.unit()
   options = Options {
-    ring_size,
-    frame_allowance: rng.between(1, 100),
-    reserve: rng.below(ring_size) / rng.between(1, 8),
+    ring_size: ring_size.round_up(unit),
+    frame_allowance: rng.between(1, 100).round_up(unit),
+    reserve: rng.below(ring_size) / rng.between(1, 8) / unit * unit,
     alignments: Alignments {
-      row_pitch: 1 << rng.below(5),
+      row_pitch: max(1 << rng.below(5), unit),
       image_offset: 1 << rng.below(6),
       buffer_offset: 1 << rng.below(4),
     },
     frame_commands: if rng.chance(0.3) { rng.between(1, 4) } else { Size.largest() },
   }
 
-  card = Card.new(ring_size, options.alignments)
+  card = Card.new(options.ring_size, options.alignments)
   Session { rng, streamer: Streamer.new(options), plain: PlainStreamer.new(options), card, kind }
 }
 
@@ -88,7 +93,7 @@ fn Session.add(edit self, id: Int) {
   parts = if @kind == :crowded {
     List.filled_by(2, _ => small_range(edit @rng))
   } else {
-    List.filled_by(@rng.below(4), _ => random_part(edit @rng))
+    List.filled_by(@rng.below(4), _ => random_part(edit @rng, @kind.unit()))
   }
 
   size = parts.sum(part => part.size()) + if @rng.chance(0.05) { @rng.between(-1, 1) } else { 0 }
@@ -151,6 +156,7 @@ fn Session.submit(edit self, batch: Batch) {
   expect not are_due.has(false) or deadlines.all(deadline => deadline == deadlines[0])
 
   for command in batch.commands {
+    expect is_in_multiples(command, @kind.unit())
     @snapshots.push(Snapshot { fence: batch.fence, command, bytes: copy @bytes_of(command) })
   }
 
@@ -195,6 +201,11 @@ fn Session.writes_after(self, fence: Fence, asset: Asset) -> Bool {
   })
 }
 
+fn is_in_multiples(command: Command, unit: Int) -> Bool {
+  offset = if command is :copy_buffer(bytes) { bytes.range.offset } else { 0 }
+  offset % unit == 0 and command.ring_offset() % unit == 0 and command.size() % unit == 0
+}
+
 fn target_of(command: Command) -> Part {
   match command {
     :copy_image(rows) => :image(rows.image)
@@ -227,9 +238,13 @@ fn small_range(edit rng: Rng) -> Part {
   :range(BufferRange { buffer: rng.below(2), offset: rng.below(1500), size: rng.below(8) })
 }
 
-fn random_part(edit rng: Rng) -> Part {
+fn random_part(edit rng: Rng, unit: Int) -> Part {
   if rng.chance(0.5) {
-    return :range(BufferRange { buffer: rng.below(3), offset: rng.below(120), size: rng.below(50) })
+    return :range(BufferRange {
+      buffer: rng.below(3),
+      offset: rng.below(120).round_up(unit),
+      size: rng.below(50).round_up(unit),
+    })
   }
 
   // A surface keeps its shape, as it would on a real card.
@@ -273,4 +288,8 @@ test "so do sessions that keep canceling assets that the card has rows of" (seed
 
 test "so do sessions whose frames have many batches" (seed: u32) {
   expect play(seed, 200, :eager).streamer.is_idle()
+}
+
+test "options and ranges in multiples of 4 give pieces in multiples of 4" (seed: u32) {
+  expect play(seed, 200, :in_fours).streamer.is_idle()
 }
