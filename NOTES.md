@@ -1,13 +1,7 @@
 # Notes
 
 ## Open questions about the spec
-- **May data for the current frame go over the allowance?** Here it may not, since the allowance is
-  what keeps a frame from stuttering. An asset that doesn't fit is late, and `missing` lists it.
-- **May one row hold up the whole background?** Here it may. A row that needs all of the allowance
-  never goes while each frame has a few bytes that are due, and nor does anything behind it. Letting
-  smaller assets pass would use the allowance, and give up the strict order.
-- **What if two uploads go to the same place?** Deadlines could reorder them, and leave a mixture of
-  both on the card. Here the second is refused until the first has been announced or canceled.
+None.
 
 ## Rules that must always hold
 1. Space in the ring is never reused before its fence has passed.
@@ -16,8 +10,9 @@
 4. However many batches a frame has, together they keep within its limits, and those that aren't due
    leave the reserve free.
 5. Every copy command has whole rows, and is aligned as the card requires.
-6. Every asset that was accepted is announced exactly once, unless it's canceled, the card stops, or
-   it's in the background and deadlines keep coming.
+6. Every asset that was accepted is announced exactly once, unless it's canceled or the card stops.
+   While the card keeps working, an asset may be held up for good only if more urgent data keeps
+   leaving too little of the frame's limits, or of the ring, for the next row in turn.
 7. Once `cancel`'s fence has passed, no batch that was staged before the cancel writes to the asset's
    destinations.
 8. An asset is never staged under the same fence as one with a later deadline, unless both are due.
@@ -28,18 +23,22 @@
 - An asset's batch goes by the deadline that it has when the batch is staged, so `reschedule` changes
   no batch. An asset with no bytes is batched by its deadline too.
 - Overdue assets go before those that are due now. Equal deadlines go in the order that the assets
-  were added, even after `reschedule`. A steady supply of deadlines can hold the background up forever.
+  were added, even after `reschedule`.
 - Data that's due goes ahead of every row that isn't staged yet, but can't overtake batches that the
   card already has.
-- If the most urgent row doesn't fit, staging stops there, even if a less urgent one would fit.
+- The order is strict. If the most urgent row doesn't fit, staging stops there, even if a less urgent
+  one would fit.
+- The allowance is hard, even for data that's due. An asset that doesn't fit is late, and `missing`
+  lists it.
 - An asset that's added after its frame's allowance is spent waits for the next frame. Allowance
   that's unused isn't carried over, and gaps between commands don't count against it.
 - A frame's number may repeat or skip ahead, but `stage` fails if it goes back.
 - An image is uploaded whole, and its rows are never split. A padded row that's larger than
   `frame_allowance`, or than `ring_size` less `reserve`, is refused. A buffer may be split at any byte.
 - The bytes in a row's padding are arbitrary.
-- An asset's id and destinations are taken until it's announced or canceled. Announcing or canceling
-  it hands the asset back, so the caller chooses when its memory is freed.
+- An asset's id and destinations are taken until it's announced or canceled, so a second upload to the
+  same place is refused. Announcing or canceling it hands the asset back, so the caller chooses when
+  its memory is freed.
 - If an asset has several faults, an id that's in use is the one reported. If a range overlaps several
   assets, `overlaps` names the one that holds the last of the shared bytes.
 - Assets on their way are numbered with 32 bits, which would take hundreds of gigabytes to use up.

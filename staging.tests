@@ -332,6 +332,42 @@ test "the background doesn't take room that an urgent row is waiting for" {
   expect streamer.staged(2) == [(2, 12), (3, 2)]
 }
 
+// The frame in which a background image with one row is announced, though 4 bytes are due in each
+// of the first 100. The card is a frame behind.
+fn arrival_behind_deadlines(ring_size: Size, frame_allowance: Size, row_size: Size) -> Int {
+  var streamer = streamer_of(ring_size, frame_allowance)
+  streamer.add(gray(1, row_size, 1), :background)
+  for frame in 0..200 {
+    if frame < 100 { streamer.add(blob(frame + 2, 4), :frame(frame)) }
+    completed = Int(streamer.last_fence)
+    _ = streamer.staged(frame)
+    if streamer.ready(completed).has(1) { return frame }
+  }
+
+  panic("it never arrived")
+}
+
+// Deadlines hold the row up only while they leave it too little of the allowance, or of the ring.
+test arrival_behind_deadlines {
+  64, 16, 12 => 1
+  64, 16, 16 => 101
+  64, 64, 56 => 1
+  64, 64, 60 => 102
+}
+
+test "what's added after a frame's limits are spent waits, even if it's due, unless it's empty" {
+  var streamer = Streamer.new(
+    each(Options { ..roomy, frame_allowance: 100 }, Options { ..roomy, frame_commands: 1 })
+  )
+  streamer.add(blob(1, 100), :background)
+  expect streamer.batches(0) == [(1, [(1, 0, 100)])]
+  streamer.add(blob(2, 0), :frame(0))
+  streamer.add(blob(3, 100), :frame(0))
+  expect streamer.batches(0) == [(2, [])]
+  expect streamer.ready(2) == [1, 2] and streamer.missing(0) == [3]
+  expect streamer.batches(1) == [(3, [(3, 0, 100)])]
+}
+
 test "an id is in use until its asset is announced" {
   var streamer = streamer_of(64, frame_allowance: 64)
   streamer.add(blob(1, 2), :background)
