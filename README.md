@@ -39,9 +39,9 @@ stands for all the batches up to it. demo/main.stet is a longer example, with a 
 a card that falls behind. Build it with `stet build demo/main.stet -o tmp/demo`, and run `tmp/demo`.
 
 A frame may have dozens of batches. The assets that are due, now or earlier, share one. Each later
-deadline has its own, and so does the background, so that no asset is announced late for the sake of
-less urgent rows. An engine may submit several batches together and report only the last one's
-fence, but their assets are then announced together.
+deadline has its own, and so does the background, so that an asset doesn't wait for the less urgent
+rows that are staged behind it. An engine may submit several batches together and report only the
+last one's fence, but their assets are then announced together.
 
 | Streamer's call | What it does |
 |-|-|
@@ -156,16 +156,17 @@ streamer's calls, on a shared machine whose speed drifts by a quarter.
 
 | | Four cores | One core |
 |-|-|-|
-| In all | 1.3 s | 2.7 s |
-| A typical frame | 0.5 ms | 1.2 ms |
-| A frame that adds a zone | 5 ms | 5.5 ms |
+| In all | 1.8 s | 3.2 s |
+| A typical frame | 0.6 ms | 1.4 ms |
+| A frame that adds a zone | 6 ms | 7 ms |
 
 Most of that is copying, which runs at the speed of the memory. Adding a mesh takes about a quarter
-of a microsecond, so spread a zone over a few frames if 5 ms is too much for one. bench/main.stet
+of a microsecond, so spread a zone over a few frames if 6 ms is too much for one. bench/main.stet
 times gigabytes of one kind of asset, and bench/unusual.stet times tiny and odd loads.
 
 - **Cores.** `stage` shares a batch of 256 KiB or more among the idle cores, and returns when it has
-  all been copied. A program can limit that with `cores.at_most`.
+  all been copied. A program can limit that with `cores.at_most`. Each deadline has its own batch, so
+  a few deadlines with a lot each use the cores better than many with a little.
 - **Memory.** Besides the ring, `Streamer.new` sets aside about 4% as much for the assets on their
   way, which is room for 21,000 meshes with a 64 MiB ring. It grows if more are added.
 
