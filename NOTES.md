@@ -16,6 +16,10 @@ None.
 7. Once `cancel`'s fence has passed, no batch that was staged before the cancel writes to the asset's
    destinations.
 8. An asset is never staged under the same fence as one with a later deadline, unless both are due.
+9. Uploading a region changes no byte of the image outside its rectangle.
+10. An asset is announced only when every block of its rectangles holds the matching block of its
+    source.
+11. No two unannounced parts go to the same block.
 
 ## Other rules
 - An asset is due once the frame being staged has reached its deadline. Until then it can't use the
@@ -33,14 +37,23 @@ None.
 - An asset that's added after its frame's allowance is spent waits for the next frame. Allowance
   that's unused isn't carried over, and gaps between commands don't count against it.
 - A frame's number may repeat or skip ahead, but `stage` fails if it goes back.
-- An image is uploaded whole, and its rows are never split. A padded row that's larger than
-  `frame_allowance`, or than `ring_size` less `reserve`, is refused. A buffer may be split at any byte.
+- The rows of an image or a region are never split, and a region's are only as wide as its rectangle.
+  A padded row that's larger than `frame_allowance`, or than `ring_size` less `reserve`, is refused. A
+  buffer may be split at any byte.
+- Any rectangle that breaks the rules is refused as `bad_rectangle`, even one with a negative or huge
+  number. That comes before the same part's row or bytes are judged.
+- A rectangle has to lie inside its picture by texels, so it can't take the spare texels of the
+  picture's last blocks. Where it ends partway through a block, that whole block is copied.
+- A command's `first_row` counts the image's rows of blocks, and not the region's.
 - The bytes in a row's padding are arbitrary.
 - An asset's id and destinations are taken until it's announced or canceled, so a second upload to the
   same place is refused. Announcing or canceling it hands the asset back, so the caller chooses when
   its memory is freed.
+- A whole image takes all of its blocks, and a region only those of its rectangle. Parts that give one
+  surface different formats or sizes overlap, wherever their rectangles are.
 - If an asset has several faults, an id that's in use is the one reported. If a range overlaps several
-  assets, `overlaps` names the one that holds the last of the shared bytes.
+  assets, `overlaps` names the one that holds the last of the shared bytes. If an image or a region
+  does, it may name any of them.
 - Assets on their way are numbered with 32 bits, which would take hundreds of gigabytes to use up.
 - An asset with no bytes is announced like any other, if need be by a batch with no commands. It
   counts against neither of a frame's limits.
