@@ -28,6 +28,23 @@ pub data Surface { texture: Int, level: Size = 0, layer: Size = 0 }
 // The whole of a surface. Its bytes are rows of blocks, from the top, with no padding.
 pub data Image { surface: Surface, format: Format, width: Extent, height: Extent }
 
+// Texels, counted from the top left. Any numbers will do here, since the streamer and the card
+// refuse a rectangle that breaks the rules.
+pub data Rectangle { x: Int, y: Int, width: Int, height: Int }
+
+pub type RectangleFault = empty | outside_image | corner_in_block | partial_blocks
+
+RectangleFault is Shown {
+  fn text(self) -> Text {
+    match self {
+      :empty => "the rectangle's width or height is less than 1"
+      :outside_image => "the rectangle doesn't lie inside the image"
+      :corner_in_block => "the rectangle's x or y isn't on a block boundary"
+      :partial_blocks => "the rectangle ends partway through a block, short of the image's edge"
+    }
+  }
+}
+
 // Part of a buffer, such as a mesh's vertices. The buffer's number is the engine's own.
 pub data BufferRange { buffer: Int, offset: Size = 0, size: Size }
 
@@ -58,21 +75,55 @@ pub fn Asset.mesh(
   Asset { id, bytes: Frozen.of(bytes), parts: [:range(vertices), :range(indices)] }
 }
 
+// The bytes in a row of blocks that's this many texels wide, without padding.
+pub fn Format.row_size(self, width: Size) -> Size {
+  claim result % @block_size == 0 and just_covers(result / @block_size, @block_width, width)
+
+  width.ceil_div(@block_width) * @block_size
+}
+
+pub fn Format.row_count(self, height: Size) -> Size {
+  claim just_covers(result, @block_height, height)
+
+  height.ceil_div(@block_height)
+}
+
 // The bytes in a row of blocks, without padding.
 pub fn Image.row_size(self) -> Size {
   claim result % @format.block_size == 0
     and just_covers(result / @format.block_size, @format.block_width, @width)
 
-  @width.ceil_div(@format.block_width) * @format.block_size
+  @format.row_size(@width)
 }
 
 pub fn Image.row_count(self) -> Size {
   claim just_covers(result, @format.block_height, @height)
 
-  @height.ceil_div(@format.block_height)
+  @format.row_count(@height)
 }
 
 pub fn Image.size(self) -> Size { @row_size() * @row_count() }
+
+// All of the image's texels.
+pub fn Image.rectangle(self) -> Rectangle {
+  Rectangle { x: 0, y: 0, width: @width, height: @height }
+}
+
+// Why the rectangle can't be written to this image, or none if it can.
+pub fn Image.fault_in(self, rectangle: Rectangle) -> RectangleFault? {
+  Rectangle { x, y, width, height } = rectangle
+  if width < 1 or height < 1 { return :empty }
+  if not rectangle.lies_within(@width, @height) { return :outside_image }
+  if not @format.has_corner_at(x, y) { return :corner_in_block }
+  if width % @format.block_width != 0 and x + width < @width { return :partial_blocks }
+  if height % @format.block_height != 0 and y + height < @height { return :partial_blocks }
+  none
+}
+
+// The position in the image's bytes of the block that has this texel.
+pub fn Image.position_of(self, x: Int, y: Int) -> Size {
+  y / @format.block_height * @row_size() + x / @format.block_width * @format.block_size
+}
 
 // The mip level below this one.
 pub fn Image.next_level(self) -> Image {
@@ -89,6 +140,14 @@ pub fn Part.size(self) -> Size {
     :image(image) => image.size()
     :range(range) => range.size
   }
+}
+
+fn Format.has_corner_at(self, x: Int, y: Int) -> Bool {
+  x % @block_width == 0 and y % @block_height == 0
+}
+
+fn Rectangle.lies_within(self, width: Extent, height: Extent) -> Bool {
+  @x >= 0 and @y >= 0 and @width <= width - @x and @height <= height - @y
 }
 
 // This many blocks reach across the texels, and one fewer wouldn't.

@@ -36,3 +36,24 @@ test "a mesh is its vertices and then its indices" {
   indices = BufferRange { buffer: 2, offset: 64, size: 6 }
   expect Asset.mesh(1, [], vertices, indices).parts == [:range(vertices), :range(indices)]
 }
+
+fn fault_in_10_by_10(x: Int, y: Int, width: Int, height: Int) -> RectangleFault? {
+  image(bc1, 10, 10).fault_in(Rectangle { x, y, width, height })
+}
+
+test fault_in_10_by_10 {
+  0, 0, 10, 10                           => none
+  4, 4, 4, 4                             => none
+  8, 8, 2, 2                             => none
+  0, 0, 0, 4                             => :empty
+  0, 0, 4, Int.min_value()               => :empty
+  -4, 0, 4, 4                            => :outside_image
+  0, Int.min_value(), 4, 4               => :outside_image
+  8, 0, 4, 4                             => :outside_image
+  0, 8, 4, 3                             => :outside_image
+  Int.max_value(), 0, Int.max_value(), 4 => :outside_image
+  2, 0, 4, 4                             => :corner_in_block
+  0, 6, 4, 4                             => :corner_in_block
+  0, 0, 6, 4                             => :partial_blocks
+  0, 4, 4, 5                             => :partial_blocks
+}

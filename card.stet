@@ -12,6 +12,7 @@ pub type CardFault =
   | misaligned(Size)
   | outside_ring(Size)
   | bad_destination(Size)
+  | bad_rectangle(Size)
 
 CardFault is Shown {
   fn text(self) -> Text {
@@ -20,6 +21,7 @@ CardFault is Shown {
       :misaligned(command) => "command {command} has a wrong offset or pitch for this card"
       :outside_ring(command) => "command {command} reads past the end of the ring"
       :bad_destination(command) => "command {command} doesn't match anything created on the card"
+      :bad_rectangle(command) => "command {command} has a rectangle that breaks the rules"
     }
   }
 }
@@ -90,6 +92,10 @@ pub fn Card.holds(self, asset: Asset) -> Bool {
 pub fn Card.submit(edit self, batch: Batch) fails CardFault {
   if batch.fence != @submitted + 1 { fail :wrong_fence(@submitted + 1) }
   for index, command in batch.commands {
+    if command is :copy_image(rows) and rows.image.fault_in(rows.rectangle) is not none {
+      fail :bad_rectangle(index)
+    }
+
     if not @is_aligned(command) { fail :misaligned(index) }
     if not @is_in_ring(command) { fail :outside_ring(index) }
     if not @has_destination(command) { fail :bad_destination(index) }
@@ -133,14 +139,16 @@ pub fn Card.run(edit self, ring: [u8], bandwidth: Size) {
 fn Card.copy_to_image(edit self, ring: [u8], rows: ImageCopy, from: Int, to: Int) {
   edit stored = @images.get(rows.image.surface) else panic("submit checked the destination")
   if stored.image != rows.image { panic("an image was replaced while a copy to it was queued") }
-  row_size = rows.image.row_size()
+  row_size = rows.row_size()
+  corner = rows.image.position_of(rows.rectangle.x, rows.rectangle.y)
+  stride = rows.image.row_size()
   for row in from / rows.row_pitch..to.ceil_div(rows.row_pitch) {
     row_start = row * rows.row_pitch
     left = max(from - row_start, 0)
     right = min(to - row_start, row_size)
     if left >= right { continue }
     source = ring[rows.ring_offset + row_start..][left..right]
-    stored.bytes[(rows.first_row + row) * row_size..][left..right].copy_from(source)
+    stored.bytes[corner + row * stride..][left..right].copy_from(source)
   }
 }
 
@@ -153,7 +161,7 @@ fn Card.is_aligned(self, command: Command) -> Bool {
   match command {
     :copy_image(rows) => rows.ring_offset % @alignments.image_offset == 0
       and rows.row_pitch % @alignments.row_pitch == 0
-      and rows.row_pitch >= rows.image.row_size()
+      and rows.row_pitch >= rows.row_size()
     :copy_buffer(bytes) => bytes.ring_offset % @alignments.buffer_offset == 0
   }
 }
@@ -168,8 +176,9 @@ fn Card.is_in_ring(self, command: Command) -> Bool {
 
 fn Card.has_destination(self, command: Command) -> Bool {
   match command {
-    :copy_image(rows) =>
-      @has_image(rows.image) and rows.first_row + rows.row_count <= rows.image.row_count()
+    :copy_image(rows) => @has_image(rows.image)
+      and rows.first_row == rows.rectangle.y / rows.image.format.block_height
+      and rows.row_count == rows.image.format.row_count(rows.rectangle.height)
     :copy_buffer(bytes) => @contents(:range(bytes.range)) is not none
   }
 }

@@ -1,8 +1,17 @@
-import ./assets { BufferRange, r8 }
+import ./assets { BufferRange, Rectangle, bc1, r8 }
 
 const image = Image { surface: Surface { texture: 1 }, format: r8, width: 3, height: 3 }
 const range = BufferRange { buffer: 1, offset: 2, size: 4 }
-const last_rows = ImageCopy { image, first_row: 1, row_count: 2, ring_offset: 8, row_pitch: 4 }
+
+const last_rows = ImageCopy {
+  image,
+  rectangle: Rectangle { x: 0, y: 1, width: 3, height: 2 },
+  first_row: 1,
+  row_count: 2,
+  ring_offset: 8,
+  row_pitch: 4,
+}
+
 const whole_range = BufferCopy { range, ring_offset: 2 }
 const ring: [u8] = "..WXYZ..abc.def.".bytes
 
@@ -58,10 +67,47 @@ test fault {
   :copy_image(ImageCopy { ..last_rows, row_pitch: 8 })   => :outside_ring(1)
   :copy_image(ImageCopy { ..last_rows, row_count: 1 << 56, row_pitch: 1 << 56 }) => :outside_ring(1)
   :copy_image(ImageCopy { ..last_rows, first_row: 2 })   => :bad_destination(1)
-  :copy_image(ImageCopy { ..last_rows, image: Image { ..image, width: 2 } }) => :bad_destination(1)
+  :copy_image(ImageCopy { ..last_rows, row_count: 1 })   => :bad_destination(1)
+  :copy_image(ImageCopy { ..last_rows, image: Image { ..image, width: 4 } }) => :bad_destination(1)
+  :copy_image(ImageCopy { ..last_rows, image: Image { ..image, width: 2 } }) => :bad_rectangle(1)
   :copy_buffer(BufferCopy { range, ring_offset: 1 })     => :misaligned(1)
   :copy_buffer(BufferCopy { range, ring_offset: 14 })    => :outside_ring(1)
   :copy_buffer(BufferCopy { ..whole_range, range: BufferRange { ..range, size: 5 } }) => :bad_destination(1)
+}
+
+test "a command writes its rectangle and nothing else" {
+  var card = small_card()
+  rectangle = Rectangle { x: 1, y: 1, width: 1, height: 2 }
+  card.submit(Batch { fence: 1, commands: [:copy_image(ImageCopy { ..last_rows, rectangle })] })
+  bandwidth = each(1, 8)
+  while card.completed == 0 { card.run(ring, bandwidth) }
+  expect card.contents(:image(image)) == "\0\0\0\0a\0\0d\0".bytes
+}
+
+test "a command whose rectangle breaks the rules is refused" {
+  compressed = Image { ..image, format: bc1, width: 10, height: 10 }
+  var card = Card.new(256)
+  card.create([:image(compressed)])
+  good = ImageCopy {
+    image: compressed,
+    rectangle: Rectangle { x: 4, y: 8, width: 6, height: 2 },
+    first_row: 2,
+    row_count: 1,
+    ring_offset: 0,
+    row_pitch: 256,
+  }
+
+  rectangle = each(
+    Rectangle { ..good.rectangle, width: 0 },
+    Rectangle { ..good.rectangle, width: 5 },
+    Rectangle { ..good.rectangle, width: 8 },
+    Rectangle { ..good.rectangle, height: 4 },
+    Rectangle { ..good.rectangle, x: 2, width: 4 },
+    Rectangle { ..good.rectangle, x: -4, width: 4 },
+  )
+  bad = ImageCopy { ..good, rectangle }
+  expect card.submit(Batch { fence: 1, commands: [:copy_image(bad)] }) fails :bad_rectangle(0)
+  expect card.submit(Batch { fence: 1, commands: [:copy_image(good)] }) succeeds
 }
 
 test "a buffer that grows keeps its bytes" {

@@ -2,7 +2,7 @@
 
 pub module
 
-import ./assets { BufferRange, Image }
+import ./assets { BufferRange, Image, Rectangle }
 import ./ring
 
 pub type Alignment = ring.Alignment
@@ -20,6 +20,11 @@ pub data Alignments {
 // Copies rows of blocks into an image. They begin at `ring_offset`, and are `row_pitch` apart.
 pub data ImageCopy {
   image: Image,
+
+  // The texels that it writes. They never go past the image's edge, even where the last blocks do.
+  rectangle: Rectangle,
+
+  // Which of the image's rows of blocks the rectangle is in.
   first_row: Size,
   row_count: Size,
   ring_offset: Size,
@@ -33,6 +38,9 @@ pub type Command = copy_image(ImageCopy) | copy_buffer(BufferCopy)
 
 // The card has to be given every batch, in order, and reports `fence` when it has run the commands.
 pub data Batch { fence: Fence, commands: List<Command> }
+
+// The bytes in each of the command's rows, without padding.
+pub fn ImageCopy.row_size(self) -> Size { @image.format.row_size(@rectangle.width) }
 
 pub fn Command.ring_offset(self) -> Size {
   match self {

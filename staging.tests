@@ -1,4 +1,4 @@
-import ./assets { BufferRange, Format, Image, Surface, bc1, r8, rgba8 }
+import ./assets { BufferRange, Format, Image, Rectangle, Surface, bc1, r8, rgba8 }
 import ./card { Card }
 import ./commands { BufferCopy, Command, ImageCopy }
 
@@ -63,16 +63,29 @@ test "a big image is divided across frames, by whole padded rows" {
   streamer.add(gray(1, 3, 5), :background)
   top = ImageCopy {
     image: gray_image(1, 3, 5),
+    rectangle: Rectangle { x: 0, y: 0, width: 3, height: 3 },
     first_row: 0,
     row_count: 3,
     ring_offset: 0,
     row_pitch: 4,
   }
 
-  bottom = ImageCopy { ..top, first_row: 3, row_count: 2, ring_offset: 16 }
+  rectangle = Rectangle { x: 0, y: 3, width: 3, height: 2 }
+  bottom = ImageCopy { ..top, rectangle, first_row: 3, row_count: 2, ring_offset: 16 }
   expect streamer.stage(0) == Batch { fence: 1, commands: [:copy_image(top)] }
   expect streamer.stage(1) == Batch { fence: 2, commands: [:copy_image(bottom)] }
   expect streamer.stage(2) is none
+}
+
+test "a command's rectangle stops at the image's edge, though its last blocks don't" {
+  var streamer = streamer_of(72, frame_allowance: 48)
+  image = Image { ..gray_image(1, 10, 10), format: bc1 }
+  streamer.add(Asset.texture(1, pattern(1, 72), image), :background)
+  for frame, (y, height) in [(0, 8), (8, 2)] {
+    expect streamer.stage(frame) is some(batch)
+      and batch.commands is [:copy_image(rows)]
+      and rows.rectangle == Rectangle { x: 0, y, width: 10, height }
+  }
 }
 
 test "a buffer is split at any byte" {

@@ -1,6 +1,6 @@
 // One asset's way into the ring, part by part and row by row.
 
-import ./assets { Asset, BufferRange, Part }
+import ./assets { Asset, BufferRange, Image, Part, Rectangle }
 import ./commands { Alignments, Batch, BufferCopy, Command, Fence, ImageCopy }
 import ./layout { Draft, Origin, is_placed, new_space_comes_next, stays_laid_out, stays_planned }
 import ./ring { Placement, Ring, RowLayout, aligned }
@@ -264,19 +264,37 @@ inline fn push_command(
       else => false
     }
 
-  ring_offset = placed.offset
   match part {
-    :image(image) => commands.push(:copy_image(ImageCopy {
-      image,
-      first_row,
-      row_count: placed.row_count,
-      ring_offset,
-      row_pitch,
-    }))
+    :image(image) => {
+      commands.push(:copy_image(copy_of(image, image.rectangle(), first_row, placed, row_pitch)))
+    }
     :range(whole) => {
       range = BufferRange { ..whole, offset: whole.offset + first_row, size: placed.row_count }
-      commands.push(:copy_buffer(BufferCopy { range, ring_offset }))
+      commands.push(:copy_buffer(BufferCopy { range, ring_offset: placed.offset }))
     }
+  }
+}
+
+// The command for the rows of `whole` that were placed, which follow its first `rows_before`.
+inline fn copy_of(
+  image: Image,
+  whole: Rectangle,
+  rows_before: Size,
+  placed: Placement,
+  row_pitch: Size,
+) -> ImageCopy {
+  block_height = image.format.block_height
+  y = whole.y + rows_before * block_height
+
+  // The last row of blocks may reach past the image's edge.
+  height = min(placed.row_count * block_height, whole.y + whole.height - y)
+  ImageCopy {
+    image,
+    rectangle: Rectangle { ..whole, y, height },
+    first_row: whole.y / block_height + rows_before,
+    row_count: placed.row_count,
+    ring_offset: placed.offset,
+    row_pitch,
   }
 }
 

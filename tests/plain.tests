@@ -1,7 +1,7 @@
 // A slow, plain streamer to compare the real one with. It keeps a fence for each byte of the ring,
 // places one row at a time, and calls none of the package's code.
 
-import ../assets { Asset, BufferRange, Part }
+import ../assets { Asset, BufferRange, Part, Rectangle }
 import ../commands { Batch, BufferCopy, Command, Fence, ImageCopy }
 import ../staging { Canceled, Deadline, Options, Refusal }
 
@@ -214,13 +214,20 @@ pub fn collide(a: Part, b: Part) -> Bool {
 
 fn command_for(row: Row, ring_offset: Int) -> Command {
   match row.part {
-    :image(image) => :copy_image(ImageCopy {
-      image,
-      first_row: row.index,
-      row_count: 1,
-      ring_offset,
-      row_pitch: row.pitch,
-    })
+    :image(image) => {
+      y = row.index * image.format.block_height
+      var rows = ImageCopy {
+        image,
+        rectangle: Rectangle { x: 0, y, width: image.width, height: 0 },
+        first_row: row.index,
+        row_count: 0,
+        ring_offset,
+        row_pitch: row.pitch,
+      }
+
+      add_image_row(edit rows)
+      :copy_image(rows)
+    }
     :range(whole) => {
       range = BufferRange { buffer: whole.buffer, offset: whole.offset + row.index, size: 1 }
       :copy_buffer(BufferCopy { range, ring_offset })
@@ -229,6 +236,13 @@ fn command_for(row: Row, ring_offset: Int) -> Command {
 }
 
 fn add_row(edit command: Command) {
-  if edit command is :copy_image(rows) { rows.row_count += 1 }
+  if edit command is :copy_image(rows) { add_image_row(edit rows) }
   if edit command is :copy_buffer(bytes) { bytes.range.size += 1 }
+}
+
+fn add_image_row(edit rows: ImageCopy) {
+  rows.row_count += 1
+  for _ in 0..rows.image.format.block_height {
+    if rows.rectangle.y + rows.rectangle.height < rows.image.height { rows.rectangle.height += 1 }
+  }
 }
