@@ -53,6 +53,7 @@ pub spec fn Origin.run(self) -> Run? {
     start: @command.ring_offset(),
     end: end_of(@command),
     row_size: row_size(part),
+    stride: row_size(part),
     pitch: pitch_of(@command),
   }
 }

@@ -3,14 +3,16 @@
 import ./cold_copy { copy_bytes }
 import ./slab { Slot }
 
-// Rows of the asset in `slot`, from byte `position` on, that go to `start..end` in the ring. If
-// `row_size` is `pitch`, they have no padding and are copied as one.
+// Rows of the asset in `slot`, from byte `position` on, that go to `start..end` in the ring.
+// They're `stride` apart in the asset and `pitch` apart in the ring. If both are `row_size`, the
+// rows have no gaps and are copied as one.
 pub data Transfer {
   slot: Slot,
   position: Size,
   start: Size,
   end: Size,
   row_size: Size,
+  stride: Size,
   pitch: Size,
 }
 
@@ -18,7 +20,7 @@ pub data Transfer {
 pub type Transfers { list: List<Transfer> = [], wrap: Size? = none }
 
 pub inline fn Transfer.solid(slot: Slot, position: Size, start: Size, size: Size) -> Transfer {
-  Transfer { slot, position, start, end: start + size, row_size: 1, pitch: 1 }
+  Transfer { slot, position, start, end: start + size, row_size: 1, stride: 1, pitch: 1 }
 }
 
 pub fn Transfers.new() -> Transfers { Transfers {} }
@@ -133,8 +135,11 @@ inline fn copy_rows(transfer: Transfer, source: [u8], start: Int, edit window: [
     left = max(from, row_start)
     right = min(to, row_start + transfer.row_size)
     if left >= right { continue }
-    rest = source[row * transfer.row_size + left - row_start..]
-    copy_bytes(rest[..right - left], edit window[left - start..right - start], rest[right - left..])
+    rest = source[row * transfer.stride + left - row_start..]
+
+    // The source may end before another row would begin.
+    next = source[min((row + 1) * transfer.stride, source.size)..]
+    copy_bytes(rest[..right - left], edit window[left - start..right - start], next)
   }
 }
 
@@ -152,12 +157,20 @@ fn Transfers.within(self, start: Int, end: Int) -> [Transfer] {
   rest[..rest.find_where(transfer => transfer.start >= end) else rest.size]
 }
 
-inline fn Transfer.is_solid(self) -> Bool { @row_size == @pitch }
+inline fn Transfer.is_solid(self) -> Bool { @row_size == @pitch and @row_size == @stride }
 
 // The claims above are written in these terms, which are never compiled.
 
 // A transfer or a piece of one, as proofs see it.
-pub spec data Run { slot: Slot, position: Int, start: Int, end: Int, row_size: Int, pitch: Int }
+pub spec data Run {
+  slot: Slot,
+  position: Int,
+  start: Int,
+  end: Int,
+  row_size: Int,
+  stride: Int,
+  pitch: Int,
+}
 
 pub spec fn Run.of(transfer: Transfer) -> Run {
   Run {
@@ -166,16 +179,19 @@ pub spec fn Run.of(transfer: Transfer) -> Run {
     start: transfer.start,
     end: transfer.end,
     row_size: transfer.row_size,
+    stride: transfer.stride,
     pitch: transfer.pitch,
   }
 }
 
+spec fn Run.is_solid(self) -> Bool { @row_size == @pitch and @row_size == @stride }
+
 // The position in the asset of the byte that goes to `at`, or none if that's padding.
 pub spec fn Run.source_of(self, at: Int) -> Int? {
   offset = at - @start
-  if @row_size == @pitch { return @position + offset }
+  if @is_solid() { return @position + offset }
   if @pitch <= 0 or offset % @pitch >= @row_size { return none }
-  @position + offset / @pitch * @row_size + offset % @pitch
+  @position + offset / @pitch * @stride + offset % @pitch
 }
 
 // As much of the run as lies in `window`, which is the ring from `start` on, has its bytes.
@@ -217,8 +233,8 @@ pub spec fn Transfers.has_all_of(self, before: Transfers) -> Bool {
 spec fn covers(whole: Run, piece: Run) -> Bool {
   whole == piece
     or (whole.slot == piece.slot
-      and whole.row_size == whole.pitch
-      and piece.row_size == piece.pitch
+      and whole.is_solid()
+      and piece.is_solid()
       and whole.start <= piece.start
       and piece.end <= whole.end
       and piece.position - whole.position == piece.start - whole.start)

@@ -99,6 +99,7 @@ pub fn Upload.place(
         start: placed.offset,
         end,
         row_size: layout.size,
+        stride: layout.size,
         pitch: layout.pitch,
       })
 
