@@ -45,10 +45,15 @@ RectangleFault is Shown {
   }
 }
 
+// A rectangle of an image, such as a tile of an atlas. Its corner is on a block boundary, and it's
+// whole blocks wide and high, unless it reaches the image's edge. Its bytes are its own rows of
+// blocks, with no padding.
+pub data Region { image: Image, rectangle: Rectangle }
+
 // Part of a buffer, such as a mesh's vertices. The buffer's number is the engine's own.
 pub data BufferRange { buffer: Int, offset: Size = 0, size: Size }
 
-pub type Part = image(Image) | range(BufferRange)
+pub type Part = image(Image) | region(Region) | range(BufferRange)
 
 // `bytes` has each part's bytes in turn, and nothing else. It's shared and never copied, so the
 // caller can keep the asset, to try it again or to choose when its memory is freed.
@@ -135,9 +140,20 @@ pub fn Image.next_level(self) -> Image {
   }
 }
 
+// Why the region would be refused, or none if it keeps the rules.
+pub fn Region.fault(self) -> RectangleFault? { @image.fault_in(@rectangle) }
+
+// The bytes in one of the rectangle's rows of blocks.
+pub fn Region.row_size(self) -> Size { @image.format.row_size(@rectangle.width) }
+
+pub fn Region.row_count(self) -> Size { @image.format.row_count(@rectangle.height) }
+
+pub fn Region.size(self) -> Size { @row_size() * @row_count() }
+
 pub fn Part.size(self) -> Size {
   match self {
     :image(image) => image.size()
+    :region(region) => region.size()
     :range(range) => range.size
   }
 }

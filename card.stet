@@ -3,7 +3,7 @@
 
 pub module
 
-import ./assets { Asset, Image, Part, Surface }
+import ./assets { Asset, BufferRange, Image, Part, Region, Surface }
 import ./commands { Alignments, Batch, BufferCopy, Command, Fence, ImageCopy }
 
 // Why the card refused a batch, with the fence that it expected or the position of the bad command.
@@ -48,15 +48,15 @@ pub fn Card.new(ring_size: Size, alignments: Alignments = Alignments {}) -> Card
   Card { ring_size, alignments }
 }
 
-// Makes room for these parts, filled with zeros. A buffer grows as needed and keeps its bytes. An
-// image replaces one of another shape, so call this after the streamer has accepted the asset, and
-// after the fence of any asset that was canceled there.
+// Makes room for these parts, filled with zeros. A buffer grows as needed and keeps its bytes. A
+// region gets its whole image, unless that's already there. An image replaces one of another shape,
+// so call this after the streamer has accepted the asset, and after the fence of every asset that
+// was canceled there.
 pub fn Card.create(edit self, parts: [Part]) {
   for part in parts {
     match part {
-      :image(image) => if not @has_image(image) {
-        @images[image.surface] = StoredImage { image, bytes: List.filled(image.size(), u8(0)) }
-      }
+      :image(image) => @create_image(image)
+      :region(region) => @create_image(region.image)
       :range(range) => {
         @buffers.get_or_insert(range.buffer, []).grow_to(range.offset + range.size, 0)
       }
@@ -64,15 +64,13 @@ pub fn Card.create(edit self, parts: [Part]) {
   }
 }
 
-// The bytes that a part holds now, without padding, or none if it hasn't been created.
-pub fn Card.contents(self, part: Part) -> [u8]? {
+// A copy of the bytes that a part holds now, without padding, or none if there's no such place on
+// the card. For a region, they're its rectangle's own rows.
+pub fn Card.contents(self, part: Part) -> List<u8>? {
   match part {
-    :image(image) => if @has_image(image) {
-      (try @images.get(image.surface)).bytes[..]
-    } else {
-      none
-    }
-    :range(range) => (try @buffers.get(range.buffer)).slice(range.offset, range.offset + range.size)
+    :image(image) => copy (try @image_bytes(image))
+    :region(region) => @region_bytes(region)
+    :range(range) => copy (try @range_bytes(range))
   }
 }
 
@@ -80,9 +78,16 @@ pub fn Card.contents(self, part: Part) -> [u8]? {
 pub fn Card.holds(self, asset: Asset) -> Bool {
   var position = 0
   for part in asset.parts {
-    stored = @contents(part) else return false
-    if asset.bytes.value.slice(position, position + stored.size) != stored { return false }
-    position += stored.size
+    if part is :region(region) and region.fault() is not none { return false }
+    bytes = asset.bytes.value.slice(position, position + part.size()) else return false
+    is_there = match part {
+      :image(image) => @image_bytes(image) == bytes
+      :region(region) => @region_bytes(region) == bytes
+      :range(range) => @range_bytes(range) == bytes
+    }
+
+    if not is_there { return false }
+    position += bytes.size
   }
 
   position == asset.bytes.size
@@ -135,6 +140,31 @@ pub fn Card.run(edit self, ring: [u8], bandwidth: Size) {
   }
 }
 
+fn Card.create_image(edit self, image: Image) {
+  if @has_image(image) { return }
+  @images[image.surface] = StoredImage { image, bytes: List.filled(image.size(), u8(0)) }
+}
+
+fn Card.image_bytes(self, image: Image) -> [u8]? {
+  if @has_image(image) { (try @images.get(image.surface)).bytes[..] } else { none }
+}
+
+fn Card.region_bytes(self, region: Region) -> List<u8>? {
+  Region { image, rectangle } = region
+  if region.fault() is not none { return none }
+  rows = (try @image_bytes(image))[image.position_of(rectangle.x, rectangle.y)..]
+  var bytes = List<u8>()
+  for row in 0..region.row_count() {
+    bytes.extend(rows[row * image.row_size()..][..region.row_size()])
+  }
+
+  bytes
+}
+
+fn Card.range_bytes(self, range: BufferRange) -> [u8]? {
+  (try @buffers.get(range.buffer)).slice(range.offset, range.offset + range.size)
+}
+
 // Transfers the command's bytes at positions `from..to`, and drops those that are padding.
 fn Card.copy_to_image(edit self, ring: [u8], rows: ImageCopy, from: Int, to: Int) {
   edit stored = @images.get(rows.image.surface) else panic("submit checked the destination")
@@ -179,7 +209,7 @@ fn Card.has_destination(self, command: Command) -> Bool {
     :copy_image(rows) => @has_image(rows.image)
       and rows.first_row == rows.rectangle.y / rows.image.format.block_height
       and rows.row_count == rows.image.format.row_count(rows.rectangle.height)
-    :copy_buffer(bytes) => @contents(:range(bytes.range)) is not none
+    :copy_buffer(bytes) => @range_bytes(bytes.range) is not none
   }
 }
 

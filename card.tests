@@ -1,4 +1,4 @@
-import ./assets { BufferRange, Rectangle, bc1, r8 }
+import ./assets { Rectangle, bc1, r8 }
 
 const image = Image { surface: Surface { texture: 1 }, format: r8, width: 3, height: 3 }
 const range = BufferRange { buffer: 1, offset: 2, size: 4 }

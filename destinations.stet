@@ -1,9 +1,10 @@
 // Which asset is on its way to each place on the card. No two may share a byte, since deadlines can
 // reorder their copies, and one could then be announced with the other's bytes in its place.
 
-import ./assets { BufferRange, Part, Surface }
+import ./assets { BufferRange, Image, Part, Rectangle, Region, Surface }
 import ./range_trees { Forest, Piece, Spot, Taken, Tree, no_spot, offset_limit }
 import ./slab { Hash, Slab, Slot, hash_of }
+import ./tile_trees { Bounds, Tile, TileTree }
 
 // A buffer is divided into windows of `offset_limit` bytes. Only those with held bytes are stored.
 data WindowKey { buffer: Int, base: Int }
@@ -14,8 +15,12 @@ type Pieces = few([Piece; 4]) | many(Tree)
 
 const unused_piece = Piece { start: 0, end: 0, owner: 0 }
 
+// A whole image is one tile. Rectangles that keep the rules share a block just when they share a
+// texel, so tiles are measured in texels.
+type HeldImage { image: Image, tiles: TileTree }
+
 pub type Destinations {
-  surfaces: Map<Surface, Slot> = Map(),
+  surfaces: Map<Surface, HeldImage> = Map(),
   windows: Slab<Window> = Slab.new(),
   forest: Forest,
 }
@@ -25,7 +30,8 @@ pub fn Destinations.new(expected: Size = 0) -> Destinations {
   Destinations { forest: Forest.new(expected) }
 }
 
-// Holds the places of all the parts for `owner`, or else of none of them.
+// Holds the places of all the parts for `owner`, or else of none of them. No region may have a
+// fault.
 pub simd fn Destinations.hold(edit self, parts: [Part], owner: Slot) fails Taken {
   @forest.clear_bookmarks(owner)
   if parts is [:range(vertices), :range(indices)] and @hold_pair(vertices, indices, owner) {
@@ -59,7 +65,8 @@ simd fn Destinations.hold_in_turn(edit self, parts: [Part], owner: Slot) fails T
   for index, part in parts {
     {
       match part {
-        :image(image) => @hold_surface(image.surface, owner)
+        :image(image) => @hold_tile(image, image.rectangle(), owner)
+        :region(region) => @hold_tile(region.image, region.rectangle, owner)
         :range(range) => {
           spot = @hold_range(range, owner)
           @forest.set_bookmark(owner, index, spot)
@@ -76,15 +83,23 @@ simd fn Destinations.hold_in_turn(edit self, parts: [Part], owner: Slot) fails T
 pub inline fn Destinations.release(edit self, parts: [Part], owner: Slot) {
   for index in 0..parts.size {
     spot = @forest.bookmark(owner, index)
-    if spot != no_spot { @release_spot(spot) } else { @release_part(parts[index]) }
+    if spot != no_spot { @release_spot(spot) } else { @release_part(parts[index], owner) }
   }
 }
 
 pub inline fn Destinations.prefetch(self, owner: Slot) { @forest.prefetch_bookmarks(owner) }
 
-fn Destinations.hold_surface(edit self, surface: Surface, owner: Slot) fails Taken {
-  if @surfaces.get(surface) is some(other) { fail Taken { owner: other } }
-  @surfaces[surface] = owner
+fn Destinations.hold_tile(edit self, image: Image, rectangle: Rectangle, owner: Slot) fails Taken {
+  tile = Tile { bounds: Bounds.of(rectangle), owner }
+  edit held = @surfaces.get(image.surface) else {
+    @surfaces[image.surface] = HeldImage { image, tiles: :leaf(tile) }
+    return
+  }
+
+  // An image of another format or size would replace all of the one that's there.
+  wanted = if image == held.image { tile.bounds } else { Bounds.of(held.image.rectangle()) }
+  if held.tiles.find(wanted) is some(other) { fail Taken { owner: other.owner } }
+  held.tiles.add(tile)
 }
 
 // Returns the range's spot, if it's one piece of a tree. This works down from the range's end, so
@@ -137,9 +152,13 @@ fn Destinations.hold_among_few(edit self, slot: Slot, wanted: Piece) fails Taken
   }
 }
 
-fn Destinations.release_part(edit self, part: Part) {
+fn Destinations.release_part(edit self, part: Part, owner: Slot) {
   match part {
     :image(image) => @surfaces.swap_remove(image.surface)
+    :region(Region { image, rectangle }) => {
+      was_last = @surfaces[image.surface].tiles.remove(Tile { bounds: Bounds.of(rectangle), owner })
+      if was_last { @surfaces.swap_remove(image.surface) }
+    }
     :range(range) => @release_range(range.buffer, range.offset, range.offset + range.size)
   }
 }

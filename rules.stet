@@ -125,6 +125,7 @@ pub spec fn goes_to(command: Command, part: Part) -> Bool {
 pub spec fn row_count(part: Part) -> Int {
   match part {
     :image(image) => image.row_count()
+    :region(region) => region.rectangle.height.ceil_div(region.image.format.block_height)
     :range(range) => range.size
   }
 }

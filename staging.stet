@@ -8,7 +8,7 @@ pub module
 
 part job_rules, job_lemmas
 
-import ./assets { Asset }
+import ./assets { Asset, RectangleFault }
 import ./commands { Alignments, Batch, Command, Fence }
 import ./destinations { Destinations }
 import ./flights { Flight, Flights, Seat, slot_in }
@@ -46,7 +46,13 @@ pub type Deadline = frame(Size) | background
 
 // Why an asset wasn't added. `overlaps` has the id of an unannounced asset that goes to some of the
 // same bytes, which is the asset's own if two of its parts do.
-pub type Refusal = id_in_use | wrong_size | row_too_large(Size) | offset_too_large | overlaps(Int)
+pub type Refusal =
+  | id_in_use
+  | wrong_size
+  | row_too_large(Size)
+  | offset_too_large
+  | overlaps(Int)
+  | bad_rectangle(RectangleFault)
 
 Refusal is Shown {
   fn text(self) -> Text {
@@ -55,6 +61,7 @@ Refusal is Shown {
       :overlaps(id) => "asset {id} is already on its way to the same place"
       :offset_too_large => "a buffer range ends past the largest offset that a command can have"
       :wrong_size => "the asset doesn't have exactly the bytes that its parts need"
+      :bad_rectangle(fault) => "{fault}"
       :row_too_large(pitch) => {
         "a padded row of {pitch} bytes is over frame_allowance, or ring_size less the reserve"
       }
@@ -755,6 +762,8 @@ fn check_fit(asset: Asset, options: Options) fails Refusal {
   var bytes_left = asset.bytes.size
   for index, part in asset.parts {
     invariant bytes_left == asset.bytes.size - part_start(asset, index) and bytes_left >= 0
+
+    if part is :region(region) and region.fault() is some(fault) { fail :bad_rectangle(fault) }
 
     // Such a row could never be staged, and would hold up everything behind it.
     pitch = row_layout(part, options.alignments).pitch

@@ -1,6 +1,6 @@
 // One asset's way into the ring, part by part and row by row.
 
-import ./assets { Asset, BufferRange, Image, Part, Rectangle }
+import ./assets { Asset, BufferRange, Image, Part, Rectangle, Region }
 import ./commands { Alignments, Batch, BufferCopy, Command, Fence, ImageCopy }
 import ./layout { Draft, Origin, is_placed, new_space_comes_next, stays_laid_out, stays_planned }
 import ./ring { Placement, Ring, RowLayout, aligned }
@@ -227,21 +227,20 @@ pub fn row_layout(part: Part, alignments: Alignments) -> RowLayout {
   claim result.size == rules.row_size(part) and result.pitch < result.size + alignments.row_pitch
 
   match part {
-    :image(image) => {
-      size = image.row_size()
-      RowLayout {
-        size,
-        pitch: size.round_up(alignments.row_pitch),
-        alignment: alignments.image_offset,
-      }
-    }
+    :image(image) => padded_rows(image.row_size(), alignments)
+    :region(region) => padded_rows(region.row_size(), alignments)
     :range(_) => RowLayout { size: 1, pitch: 1, alignment: alignments.buffer_offset }
   }
+}
+
+inline fn padded_rows(size: Size, alignments: Alignments) -> RowLayout {
+  RowLayout { size, pitch: size.round_up(alignments.row_pitch), alignment: alignments.image_offset }
 }
 
 fn row_count(part: Part) -> Size {
   match part {
     :image(image) => image.row_count()
+    :region(region) => region.row_count()
     :range(range) => range.size
   }
 }
@@ -268,6 +267,9 @@ inline fn push_command(
   match part {
     :image(image) => {
       commands.push(:copy_image(copy_of(image, image.rectangle(), first_row, placed, row_pitch)))
+    }
+    :region(Region { image, rectangle }) => {
+      commands.push(:copy_image(copy_of(image, rectangle, first_row, placed, row_pitch)))
     }
     :range(whole) => {
       range = BufferRange { ..whole, offset: whole.offset + first_row, size: placed.row_count }

@@ -73,6 +73,7 @@ fn World.place(edit self, model: Asset) -> Asset {
         surface = Surface { ..image.surface, texture: @first_texture + image.surface.texture }
         parts.push(:image(Image { ..image, surface }))
       }
+      :region(_) => panic("the stock has no regions")
       :range(range) => {
         parts.push(:range(BufferRange { ..range, offset: @offsets[range.buffer] }))
         @offsets[range.buffer] += range.size

@@ -1,7 +1,7 @@
 // A slow, plain streamer to compare the real one with. It keeps a fence for each byte of the ring,
 // places one row at a time, and calls none of the package's code.
 
-import ../assets { Asset, BufferRange, Part, Rectangle }
+import ../assets { Asset, BufferRange, Part, Rectangle, RectangleFault, Region }
 import ../commands { Batch, BufferCopy, Command, Fence, ImageCopy }
 import ../staging { Canceled, Deadline, Options, Refusal }
 
@@ -39,8 +39,9 @@ pub fn PlainStreamer.new(options: Options) -> PlainStreamer {
 
 // Returns every reason that there is to refuse the asset, and adds it if there's none.
 pub fn PlainStreamer.add(edit self, asset: Asset, deadline: Deadline) -> List<Refusal> {
-  rows = asset.parts.flat_map(part => @rows_of(part))
-  var reasons = List<Refusal>()
+  var reasons = asset.parts.flat_map(faults_of).map(fault => Refusal.bad_rectangle(fault))
+  parts = asset.parts.filter(part => faults_of(part).is_empty())
+  rows = parts.flat_map(part => @rows_of(part))
   if @find(asset.id) is not none { reasons.push(:id_in_use) }
   if rows.sum(row => row.size) != asset.bytes.size { reasons.push(:wrong_size) }
   for row in rows {
@@ -165,24 +166,8 @@ fn PlainStreamer.waiting(self) -> List<Int> {
 
 fn PlainStreamer.rows_of(self, part: Part) -> List<Row> {
   rules = @options.alignments
-  match part {
-    :image(image) => {
-      var size = 0, pitch = 0, count = 0
-      while size / image.format.block_size * image.format.block_width < image.width {
-        size += image.format.block_size
-      }
-
-      while pitch < size { pitch += rules.row_pitch }
-      while count * image.format.block_height < image.height { count += 1 }
-      List.filled_by(count, index => Row {
-        part,
-        index,
-        size,
-        pitch,
-        alignment: rules.image_offset,
-      })
-    }
-    :range(range) => List.filled_by(range.size, index => Row {
+  if part is :range(range) {
+    return List.filled_by(range.size, index => Row {
       part,
       index,
       size: 1,
@@ -190,6 +175,66 @@ fn PlainStreamer.rows_of(self, part: Part) -> List<Row> {
       alignment: rules.buffer_offset,
     })
   }
+
+  Region { image, rectangle, .. } = region_of(part)
+  size = blocks_in(rectangle.width, image.format.block_width) * image.format.block_size
+  var pitch = 0
+  while pitch < size { pitch += rules.row_pitch }
+  List.filled_by(blocks_in(rectangle.height, image.format.block_height), index => Row {
+    part,
+    index,
+    size,
+    pitch,
+    alignment: rules.image_offset,
+  })
+}
+
+fn blocks_in(texels: Int, block_extent: Int) -> Int {
+  var count = 0
+  while count * block_extent < texels { count += 1 }
+  count
+}
+
+// A whole image counts as a region that has all of it.
+pub fn region_of(part: Part) -> Region {
+  match part {
+    :image(image) => Region {
+      image,
+      rectangle: Rectangle { x: 0, y: 0, width: image.width, height: image.height },
+    }
+    :region(region) => region
+    :range(_) => panic("a range has no image")
+  }
+}
+
+// Every rule that the part's rectangle breaks.
+fn faults_of(part: Part) -> List<RectangleFault> {
+  :region(Region { image, rectangle }) = part else return []
+  var faults = List<RectangleFault>()
+  for (start, size, limit, block) in [
+    (rectangle.x, rectangle.width, image.width, image.format.block_width),
+    (rectangle.y, rectangle.height, image.height, image.format.block_height),
+  ] {
+    if size < 1 { faults.push(:empty) }
+    if start < 0 or start + size > limit { faults.push(:outside_image) }
+    if start % block != 0 { faults.push(:corner_in_block) }
+    if size % block != 0 and start + size != limit { faults.push(:partial_blocks) }
+  }
+
+  faults
+}
+
+// The column and row of each block that has any of the region's texels.
+pub fn blocks_of(region: Region) -> Set<(Int, Int)> {
+  Region { image, rectangle, .. } = region
+  var blocks = Set<(Int, Int)>()
+  for y in rectangle.y..rectangle.y + rectangle.height {
+    for x in rectangle.x..rectangle.x + rectangle.width {
+      blocks.add((x / image.format.block_width, y / image.format.block_height))
+    }
+  }
+
+  blocks
 }
 
 fn PlainStreamer.remove(edit self, id: Int) -> Job? {
@@ -205,21 +250,26 @@ fn is_due(job: Job, frame: Int) -> Bool { job.deadline is :frame(due) and due <=
 
 pub fn collide(a: Part, b: Part) -> Bool {
   match (a, b) {
-    (:image(x), :image(y)) => x.surface == y.surface
     (:range(x), :range(y)) =>
       x.buffer == y.buffer and max(x.offset, y.offset) < min(x.offset + x.size, y.offset + y.size)
-    else => false
+    (:range(_), _) | (_, :range(_)) => false
+    else => {
+      (x, y) = (region_of(a), region_of(b))
+      x.image.surface == y.image.surface
+        and (x.image != y.image or blocks_of(x).has_any(blocks_of(y)))
+    }
   }
 }
 
 fn command_for(row: Row, ring_offset: Int) -> Command {
   match row.part {
-    :image(image) => {
-      y = row.index * image.format.block_height
+    :image(_) | :region(_) => {
+      Region { image, rectangle, .. } = region_of(row.part)
+      y = rectangle.y + row.index * image.format.block_height
       var rows = ImageCopy {
         image,
-        rectangle: Rectangle { x: 0, y, width: image.width, height: 0 },
-        first_row: row.index,
+        rectangle: Rectangle { ..rectangle, y, height: 0 },
+        first_row: y / image.format.block_height,
         row_count: 0,
         ring_offset,
         row_pitch: row.pitch,

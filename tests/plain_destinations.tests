@@ -24,6 +24,7 @@ pub fn PlainDestinations.hold(edit self, parts: [Part], owner: Int) -> Int? {
 
     match part {
       :image(image) => @surfaces[image.surface] = owner
+      :region(_) => panic("regions are compared with the plain streamer")
       :range(range) => if range.size > 0 {
         _ = @ranges.put((range.buffer, range.offset), HeldRange { end: end_of(range), owner })
       }
@@ -38,6 +39,7 @@ pub fn PlainDestinations.release(edit self, parts: [Part]) {
   for part in parts {
     match part {
       :image(image) => @surfaces.swap_remove(image.surface)
+      :region(_) => panic("no region is held")
       :range(range) => if range.size > 0 { _ = @ranges.remove((range.buffer, range.offset)) }
     }
   }
@@ -46,6 +48,7 @@ pub fn PlainDestinations.release(edit self, parts: [Part]) {
 fn PlainDestinations.owner_of(self, part: Part) -> Int? {
   match part {
     :image(image) => try @surfaces.get(image.surface)
+    :region(_) => none
     :range(range) => {
       if range.size == 0 { return none }
 

@@ -1,0 +1,233 @@
+// Uploads rectangles of images through a streamer to a card.
+
+import ../assets {
+  Asset, BufferRange, Format, Image, Part, Rectangle, Region, Surface, bc1, bc7, rgba8,
+}
+import ../card { Card }
+import ../commands { Fence, ImageCopy }
+import ../staging { Options, Refusal, Streamer }
+
+type Engine { streamer: Streamer, card: Card }
+
+fn Engine.new(frame_allowance: Size = 64 << 10) -> Engine {
+  options = Options { ring_size: 1 << 20, frame_allowance, reserve: 0 }
+  Engine { streamer: Streamer.new(options), card: Card.new(options.ring_size) }
+}
+
+fn Engine.add(edit self, asset: Asset) {
+  @streamer.add(asset, :background)
+  @card.create(asset.parts)
+}
+
+// Returns each of the frame's commands to an image, with its fence.
+fn Engine.stage(edit self, frame: Size) -> List<(Fence, ImageCopy)> {
+  var staged = List<(Fence, ImageCopy)>()
+  while @streamer.stage(frame) is some(batch) {
+    @card.submit(batch)
+    for command in batch.commands {
+      if command is :copy_image(rows) { staged.push((batch.fence, rows)) }
+    }
+  }
+
+  staged
+}
+
+// Lets the card finish, and returns the ids that are announced.
+fn Engine.finish(edit self) -> List<Int> {
+  @card.run(@streamer.memory(), Size.largest())
+  @streamer.collect(@card.completed).map(asset => asset.id)
+}
+
+fn image_of(format: Format, width: Int, height: Int) -> Image {
+  Image { surface: Surface { texture: 1 }, format, width, height }
+}
+
+fn region(image: Image, width: Int, height: Int, at: (Int, Int)) -> Region {
+  Region { image, rectangle: Rectangle { x: at.0, y: at.1, width, height } }
+}
+
+// None of its bytes is 0.
+fn asset_of(id: Int, parts: [Part], size: Size? = none) -> Asset {
+  bytes =
+    List.filled_by(size else parts.sum(part => part.size()), at => u8((id * 37 + at) % 251 + 1))
+  Asset { id, bytes: Frozen.of(bytes), parts }
+}
+
+fn tile(id: Int, place: Region, size: Size? = none) -> Asset {
+  asset_of(id, [:region(place)], size)
+}
+
+test "a tile of an atlas takes one command, and changes nothing around it" {
+  var engine = Engine.new()
+  image = image_of(bc7, 4096, 4096)
+  place = region(image, 128, 128, at: (256, 512))
+  asset = tile(1, place, size: 16_384)
+  engine.add(asset)
+  rows = ImageCopy {
+    image,
+    rectangle: place.rectangle,
+    first_row: 128,
+    row_count: 32,
+    ring_offset: 0,
+    row_pitch: 512,
+  }
+
+  expect engine.stage(0) == [(1, rows)]
+  expect not engine.card.holds(asset)
+  expect engine.finish() == [1] and engine.card.holds(asset)
+
+  var expected = List.filled(16 << 20, u8(0))
+  for row in 0..32 {
+    expected[(128 + row) * 16_384..][1024..1536].copy_from(asset.bytes.value[row * 512..][..512])
+  }
+
+  expect engine.card.contents(:image(image)) == expected
+  expect engine.card.contents(:region(place)) == asset.bytes.value
+}
+
+const ten_by_ten = image_of(bc1, 10, 10)
+
+test "a region is split by rows, and its commands stop at the image's edge" {
+  var engine = Engine.new(frame_allowance: 256)
+  asset = tile(1, region(ten_by_ten, 6, 6, at: (4, 4)), size: 32)
+  engine.add(asset)
+  top = ImageCopy {
+    image: ten_by_ten,
+    rectangle: Rectangle { x: 4, y: 4, width: 6, height: 4 },
+    first_row: 1,
+    row_count: 1,
+    ring_offset: 0,
+    row_pitch: 256,
+  }
+
+  rectangle = Rectangle { x: 4, y: 8, width: 6, height: 2 }
+  expect engine.stage(0) == [(1, top)]
+  expect engine.stage(1) == [(2, ImageCopy { ..top, rectangle, first_row: 2, ring_offset: 512 })]
+  engine.card.run(engine.streamer.memory(), 512)
+  expect engine.streamer.collect(1) == []
+  expect engine.streamer.collect(2) == [asset] and engine.card.holds(asset)
+}
+
+fn refusal_in_ten_by_ten(width: Int, height: Int, at: (Int, Int), size: Size) -> Refusal? {
+  var engine = Engine.new()
+  engine.add(tile(1, region(ten_by_ten, width, height, at), size)) catch refusal { return refusal }
+  none
+}
+
+test refusal_in_ten_by_ten {
+  4, 4, (2, 0), 8                             => :bad_rectangle(:corner_in_block)
+  6, 4, (0, 0), 16                            => :bad_rectangle(:partial_blocks)
+  4, 4, (8, 8), 8                             => :bad_rectangle(:outside_image)
+  2, 2, (8, 8), 7                             => :wrong_size
+  2, 2, (8, 8), 8                             => none
+  0, 4, (0, 0), 0                             => :bad_rectangle(:empty)
+  4, -4, (0, 4), 8                            => :bad_rectangle(:empty)
+  4, 4, (-4, 0), 8                            => :bad_rectangle(:outside_image)
+  Int.max_value(), Int.max_value(), (4, 4), 8 => :bad_rectangle(:outside_image)
+}
+
+test "the refusal of a rectangle says what's wrong with it" {
+  expect "{Refusal.bad_rectangle(:outside_image)}" == "the rectangle doesn't lie inside the image"
+}
+
+const square = image_of(rgba8, 64, 64)
+
+test "regions overlap only if they share a block, or disagree about the image" {
+  var engine = Engine.new()
+  first = region(square, 16, 16, at: (16, 16))
+  engine.add(tile(1, first))
+  in_the_way: List<Part> = [
+    :region(region(square, 1, 1, at: (31, 31))),
+    :region(region(square, 64, 1, at: (0, 20))),
+    :image(square),
+    :region(region(image_of(rgba8, 32, 32), 1, 1, at: (0, 0))),
+    :region(region(image_of(bc1, 64, 64), 4, 4, at: (0, 0))),
+    :image(image_of(rgba8, 1, 1)),
+  ]
+
+  for part in in_the_way { expect engine.add(asset_of(2, [part])) fails :overlaps(1) }
+
+  engine.add(tile(2, region(square, 16, 16, at: (32, 16))))
+  engine.add(tile(3, region(square, 16, 16, at: (16, 32))))
+  next_layer = Image { ..square, surface: Surface { texture: 1, layer: 1 } }
+  engine.add(tile(4, Region { ..first, image: next_layer }))
+
+  corner = region(square, 2, 2, at: (0, 0))
+  both = asset_of(5, [:region(corner), :region(region(square, 2, 2, at: (1, 1)))])
+  expect engine.add(both) fails :overlaps(5)
+  expect engine.add(tile(5, corner)) succeeds
+}
+
+test "a whole image takes all of its blocks, and has to wait for the last region" {
+  var engine = Engine.new()
+  engine.add(asset_of(1, [:image(square)]))
+  corner = tile(2, region(square, 1, 1, at: (63, 63)))
+  expect engine.add(corner) fails :overlaps(1)
+  _ = engine.streamer.cancel(1)
+  engine.add(corner)
+  engine.add(tile(3, region(square, 1, 1, at: (0, 0))))
+  _ = engine.streamer.cancel(2)
+  whole = asset_of(4, [:image(each(square, ten_by_ten))])
+  expect engine.add(whole) fails :overlaps(3)
+  _ = engine.stage(0)
+  expect engine.finish() == [3]
+  expect engine.add(whole) succeeds
+}
+
+test "a region's rows are only as wide as its rectangle" {
+  var engine = Engine.new(frame_allowance: 1024)
+  wide = image_of(rgba8, 4096, 4)
+  expect engine.add(asset_of(1, [:image(wide)])) fails :row_too_large(16_384)
+  expect engine.add(tile(1, region(wide, 257, 4, at: (0, 0)))) fails :row_too_large(1280)
+  engine.add(tile(1, region(wide, 256, 4, at: (0, 0))))
+  for frame in 0..4 {
+    expect engine.stage(frame) is [(_, rows)]
+      and rows.row_count == 1
+      and rows.ring_offset == frame * 1024
+  }
+}
+
+test "canceling a region frees its rectangle and no other" {
+  var engine = Engine.new(frame_allowance: 512)
+  left = region(square, 8, 4, at: (0, 0))
+  right = region(square, 8, 2, at: (8, 0))
+  engine.add(tile(1, left))
+  expect engine.stage(0) is [(1, rows)]
+    and rows.rectangle == Rectangle { ..left.rectangle, height: 2 }
+  engine.streamer.add(tile(2, right), :frame(1))
+  expect engine.stage(1) is [(2, rows)]
+    and rows.rectangle == right.rectangle
+    and rows.ring_offset == 512
+  expect engine.streamer.cancel(1)?.fence == 1
+  expect engine.add(tile(3, right)) fails :overlaps(2)
+  engine.add(tile(3, left))
+  expect engine.stage(2) is [(3, _)] and engine.stage(3) is [(4, _)]
+  expect engine.finish() == [2, 3] and engine.card.completed == 4
+  expect engine.card.holds(tile(2, right)) and engine.card.holds(tile(3, left))
+}
+
+test "an asset may mix regions with images and ranges" {
+  var engine = Engine.new()
+  asset = asset_of(1, [
+    :range(BufferRange { buffer: 1, size: 5 }),
+    :region(region(square, 3, 2, at: (1, 1))),
+    :image(Image { ..ten_by_ten, surface: Surface { texture: 2 } }),
+    :region(region(square, 3, 2, at: (4, 1))),
+  ])
+
+  engine.add(asset)
+  _ = engine.stage(0)
+  expect engine.finish() == [1] and engine.card.holds(asset)
+}
+
+test "the card has no contents for a region that has a fault, or whose image isn't there" {
+  var card = Card.new(16)
+  card.create([:region(region(ten_by_ten, 4, 4, at: (0, 0)))])
+  expect card.contents(:image(ten_by_ten)) == List.filled(72, u8(0))
+  place = each(
+    region(square, 1, 1, at: (0, 0)),
+    region(ten_by_ten, 4, 4, at: (8, 0)),
+    region(ten_by_ten, -4, 4, at: (4, 0)),
+  )
+  expect card.contents(:region(place)) is none and not card.holds(tile(1, place, size: 8))
+}
