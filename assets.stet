@@ -32,7 +32,13 @@ pub data Image { surface: Surface, format: Format, width: Extent, height: Extent
 // refuse a rectangle that breaks the rules.
 pub data Rectangle { x: Int, y: Int, width: Int, height: Int }
 
-pub type RectangleFault = empty | outside_image | corner_in_block | partial_blocks
+pub type RectangleFault =
+  | empty
+  | outside_image
+  | corner_in_block
+  | partial_blocks
+  | outside_picture
+  | picture_corner_in_block
 
 RectangleFault is Shown {
   fn text(self) -> Text {
@@ -41,14 +47,20 @@ RectangleFault is Shown {
       :outside_image => "the rectangle doesn't lie inside the image"
       :corner_in_block => "the rectangle's x or y isn't on a block boundary"
       :partial_blocks => "the rectangle ends partway through a block, short of the image's edge"
+      :outside_picture => "the rectangle doesn't lie inside the picture that it's cut from"
+      :picture_corner_in_block => "the rectangle's corner in its picture isn't on a block boundary"
     }
   }
 }
 
 // A rectangle of an image, such as a tile of an atlas. Its corner is on a block boundary, and it's
 // whole blocks wide and high, unless it reaches the image's edge. Its bytes are its own rows of
-// blocks, with no padding.
-pub data Region { image: Image, rectangle: Rectangle }
+// blocks, with no padding, unless it's cut from a picture. Then they're the whole picture's.
+pub data Region { image: Image, rectangle: Rectangle, cut_from: Picture? = none }
+
+// A picture in the image's format, and the rectangle's corner in it, which is on a block boundary.
+// Its bytes are laid out as an image's are.
+pub data Picture { width: Extent, height: Extent, x: Int, y: Int }
 
 // Part of a buffer, such as a mesh's vertices. The buffer's number is the engine's own.
 pub data BufferRange { buffer: Int, offset: Size = 0, size: Size }
@@ -141,14 +153,33 @@ pub fn Image.next_level(self) -> Image {
 }
 
 // Why the region would be refused, or none if it keeps the rules.
-pub fn Region.fault(self) -> RectangleFault? { @image.fault_in(@rectangle) }
+pub fn Region.fault(self) -> RectangleFault? {
+  if @image.fault_in(@rectangle) is some(fault) { return fault }
+  Picture { width, height, x, y } = try @cut_from
+  if not Rectangle { ..@rectangle, x, y }.lies_within(width, height) { return :outside_picture }
+  if not @image.format.has_corner_at(x, y) { return :picture_corner_in_block }
+  none
+}
 
 // The bytes in one of the rectangle's rows of blocks.
 pub fn Region.row_size(self) -> Size { @image.format.row_size(@rectangle.width) }
 
 pub fn Region.row_count(self) -> Size { @image.format.row_count(@rectangle.height) }
 
-pub fn Region.size(self) -> Size { @row_size() * @row_count() }
+// How far apart the rectangle's rows are in the region's bytes.
+pub fn Region.stride(self) -> Size {
+  @image.format.row_size(@cut_from?.width else @rectangle.width)
+}
+
+// Where the rectangle's first row is in the region's bytes.
+pub fn Region.corner(self) -> Size {
+  Picture { width, height, x, y } = @cut_from else return 0
+  Image { ..@image, width, height }.position_of(x, y)
+}
+
+pub fn Region.size(self) -> Size {
+  @stride() * @image.format.row_count(@cut_from?.height else @rectangle.height)
+}
 
 pub fn Part.size(self) -> Size {
   match self {

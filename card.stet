@@ -74,7 +74,7 @@ pub fn Card.contents(self, part: Part) -> List<u8>? {
   }
 }
 
-// Whether every byte of the asset is in its place.
+// Whether every byte of the asset is in its place. Of a picture, only the rectangle's are meant.
 pub fn Card.holds(self, asset: Asset) -> Bool {
   var position = 0
   for part in asset.parts {
@@ -82,7 +82,8 @@ pub fn Card.holds(self, asset: Asset) -> Bool {
     bytes = asset.bytes.value.slice(position, position + part.size()) else return false
     is_there = match part {
       :image(image) => @image_bytes(image) == bytes
-      :region(region) => @region_bytes(region) == bytes
+      :region(region) =>
+        @region_bytes(region) == gather_rows(region, bytes[region.corner()..], region.stride())
       :range(range) => @range_bytes(range) == bytes
     }
 
@@ -150,15 +151,17 @@ fn Card.image_bytes(self, image: Image) -> [u8]? {
 }
 
 fn Card.region_bytes(self, region: Region) -> List<u8>? {
-  Region { image, rectangle } = region
+  Region { image, rectangle, .. } = region
   if region.fault() is not none { return none }
-  rows = (try @image_bytes(image))[image.position_of(rectangle.x, rectangle.y)..]
-  var bytes = List<u8>()
-  for row in 0..region.row_count() {
-    bytes.extend(rows[row * image.row_size()..][..region.row_size()])
-  }
+  stored = (try @image_bytes(image))[image.position_of(rectangle.x, rectangle.y)..]
+  gather_rows(region, stored, stride: image.row_size())
+}
 
-  bytes
+// The region's rows, end to end, from bytes that begin with the first one.
+fn gather_rows(region: Region, bytes: [u8], stride: Size) -> List<u8> {
+  var rows = List<u8>()
+  for row in 0..region.row_count() { rows.extend(bytes[row * stride..][..region.row_size()]) }
+  rows
 }
 
 fn Card.range_bytes(self, range: BufferRange) -> [u8]? {

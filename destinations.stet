@@ -155,7 +155,7 @@ fn Destinations.hold_among_few(edit self, slot: Slot, wanted: Piece) fails Taken
 fn Destinations.release_part(edit self, part: Part, owner: Slot) {
   match part {
     :image(image) => @surfaces.swap_remove(image.surface)
-    :region(Region { image, rectangle }) => {
+    :region(Region { image, rectangle, .. }) => {
       was_last = @surfaces[image.surface].tiles.remove(Tile { bounds: Bounds.of(rectangle), owner })
       if was_last { @surfaces.swap_remove(image.surface) }
     }

@@ -4,7 +4,7 @@ import ./assets { Asset, BufferRange, Image, Part, Rectangle, Region }
 import ./commands { Alignments, Batch, BufferCopy, Command, Fence, ImageCopy }
 import ./layout { Draft, Origin, is_placed, new_space_comes_next, stays_laid_out, stays_planned }
 import ./ring { Placement, Ring, RowLayout, aligned }
-import ./rules { has_row, row_start }
+import ./rules { has_row }
 import ./slab { Slot }
 import ./transfers { Transfer, Transfers }
 
@@ -15,8 +15,9 @@ pub data Allowance { bytes: Size, commands: Size }
 pub type Upload { pub readonly asset: Asset, interrupted: Box<Progress>? = none }
   claim if @interrupted is some(progress) { progress.value.is_within(@asset) }
 
-// The next row to stage, where its bytes are in the asset, and the fence of the rows before it.
-data Progress { part_index: Size = 0, row: Size = 0, position: Size = 0, fence: Fence = 0 }
+// The next row to stage, where its part's bytes begin in the asset, and the fence of the rows
+// before it.
+data Progress { part_index: Size = 0, row: Size = 0, part_start: Size = 0, fence: Fence = 0 }
 
 pub fn Upload.new(take asset: Asset) -> Upload { Upload { asset } }
 
@@ -93,13 +94,14 @@ pub fn Upload.place(
         new_space_comes_next(batch, before.ring, ring, transfers, alignments, placed.offset, end)
       }
 
+      (corner, stride) = source_rows(part)
       transfers.add(Transfer {
         slot,
-        position: progress.position,
+        position: progress.part_start + corner + progress.row * stride,
         start: placed.offset,
         end,
         row_size: layout.size,
-        stride: layout.size,
+        stride,
         pitch: layout.pitch,
       })
 
@@ -120,16 +122,14 @@ pub fn Upload.place(
 
       origins = proof_only(origins + [origin])
 
-      proof rules.rows_follow_on(@asset, progress.part_index, progress.row, placed.row_count)
-
       allowance.bytes -= placed.row_count * layout.pitch
       allowance.commands -= 1
       progress.fence = batch.fence
       progress.row += placed.row_count
-      progress.position += placed.row_count * layout.size
       if placed.row_count < rows_left { continue }
     }
 
+    progress.part_start += part.size()
     progress.part_index += 1
     progress.row = 0
   }
@@ -245,6 +245,15 @@ fn row_count(part: Part) -> Size {
   }
 }
 
+// Where the first row is in the part's bytes, and how far apart the rows are.
+fn source_rows(part: Part) -> (Size, Size) {
+  match part {
+    :image(image) => (0, image.row_size())
+    :region(region) => (region.corner(), region.stride())
+    :range(_) => (0, 1)
+  }
+}
+
 // Each case is pushed by itself, which builds it in place.
 inline fn push_command(
   edit commands: List<Command>,
@@ -268,7 +277,7 @@ inline fn push_command(
     :image(image) => {
       commands.push(:copy_image(copy_of(image, image.rectangle(), first_row, placed, row_pitch)))
     }
-    :region(Region { image, rectangle }) => {
+    :region(Region { image, rectangle, .. }) => {
       commands.push(:copy_image(copy_of(image, rectangle, first_row, placed, row_pitch)))
     }
     :range(whole) => {
@@ -357,7 +366,7 @@ spec fn are_rows_placed(
 spec fn Progress.is_within(self, asset: Asset) -> Bool {
   @part_index <= asset.parts.size
     and (@part_index < asset.parts.size or @row == 0)
-    and @position == row_start(asset, @part_index, @row)
+    and @part_start == rules.part_start(asset, @part_index)
     and if asset.parts.get(@part_index) is some(part) { @row <= row_count(part) }
 }
 

@@ -43,7 +43,7 @@ pub fn PlainStreamer.add(edit self, asset: Asset, deadline: Deadline) -> List<Re
   parts = asset.parts.filter(part => faults_of(part).is_empty())
   rows = parts.flat_map(part => @rows_of(part))
   if @find(asset.id) is not none { reasons.push(:id_in_use) }
-  if rows.sum(row => row.size) != asset.bytes.size { reasons.push(:wrong_size) }
+  if parts.sum(size_of) != asset.bytes.size { reasons.push(:wrong_size) }
   for row in rows {
     if row.pitch > @options.frame_allowance or row.pitch + @options.reserve > @options.ring_size {
       reasons.push(:row_too_large(row.pitch))
@@ -189,6 +189,14 @@ fn PlainStreamer.rows_of(self, part: Part) -> List<Row> {
   })
 }
 
+fn size_of(part: Part) -> Int {
+  if part is :range(range) { return range.size }
+  Region { image, rectangle, cut_from } = region_of(part)
+  blocks_in(cut_from?.width else rectangle.width, image.format.block_width)
+    * blocks_in(cut_from?.height else rectangle.height, image.format.block_height)
+    * image.format.block_size
+}
+
 fn blocks_in(texels: Int, block_extent: Int) -> Int {
   var count = 0
   while count * block_extent < texels { count += 1 }
@@ -209,7 +217,7 @@ pub fn region_of(part: Part) -> Region {
 
 // Every rule that the part's rectangle breaks.
 fn faults_of(part: Part) -> List<RectangleFault> {
-  :region(Region { image, rectangle }) = part else return []
+  :region(Region { image, rectangle, cut_from }) = part else return []
   var faults = List<RectangleFault>()
   for (start, size, limit, block) in [
     (rectangle.x, rectangle.width, image.width, image.format.block_width),
@@ -219,6 +227,15 @@ fn faults_of(part: Part) -> List<RectangleFault> {
     if start < 0 or start + size > limit { faults.push(:outside_image) }
     if start % block != 0 { faults.push(:corner_in_block) }
     if size % block != 0 and start + size != limit { faults.push(:partial_blocks) }
+  }
+
+  picture = cut_from else return faults
+  for (start, size, limit, block) in [
+    (picture.x, rectangle.width, picture.width, image.format.block_width),
+    (picture.y, rectangle.height, picture.height, image.format.block_height),
+  ] {
+    if start < 0 or start + size > limit { faults.push(:outside_picture) }
+    if start % block != 0 { faults.push(:picture_corner_in_block) }
   }
 
   faults

@@ -1,7 +1,9 @@
 // Uploads rectangles of images through a streamer to a card.
 
+import random
 import ../assets {
-  Asset, BufferRange, Format, Image, Part, Rectangle, Region, Surface, bc1, bc7, rgba8,
+  Asset, BufferRange, Format, Image, Part, Picture, Rectangle, RectangleFault, Region, Surface, bc1,
+  bc7, r8, rgba8,
 }
 import ../card { Card }
 import ../commands { Fence, ImageCopy }
@@ -230,4 +232,97 @@ test "the card has no contents for a region that has a fault, or whose image isn
     region(ten_by_ten, -4, 4, at: (4, 0)),
   )
   expect card.contents(:region(place)) is none and not card.holds(tile(1, place, size: 8))
+}
+
+test "only a rectangle's blocks are cut from its picture, and the image keeps the rest" {
+  var engine = Engine.new()
+  image = image_of(r8, 8, 2)
+  engine.add(Asset.texture(1, List.filled(16, u8(255)), image))
+  _ = engine.stage(0)
+  expect engine.finish() == [1]
+
+  place = region(image, 2, 2, at: (5, 0))
+  picture = Picture { width: 4, height: 3, x: 1, y: 1 }
+  asset = Asset {
+    id: 2,
+    bytes: Frozen.of(List.filled_by(12, at => u8(at))),
+    parts: [:region(Region { ..place, cut_from: picture })],
+  }
+
+  outside = Region { ..place, cut_from: Picture { ..picture, x: 3 } }
+  expect engine.add(Asset { ..asset, parts: [:region(outside)] }) fails :bad_rectangle(
+    :outside_picture
+  )
+  expect engine.add(asset_of(2, asset.parts, size: 4)) fails :wrong_size
+  engine.add(asset)
+  _ = engine.stage(1)
+  ring = engine.streamer.memory()
+  expect (ring[0], ring[1], ring[256], ring[257]) == (5, 6, 9, 10)
+  expect not engine.card.holds(asset)
+  expect engine.finish() == [2] and engine.card.holds(asset)
+  expected: List<u8> = [255, 255, 255, 255, 255, 5, 6, 255, 255, 255, 255, 255, 255, 9, 10, 255]
+  expect engine.card.contents(:image(image)) == expected
+}
+
+// The rectangle is the 2 x 2 texels in the last block of a compressed image.
+fn fault_when_cut_from(width: Int, height: Int, x: Int, y: Int) -> RectangleFault? {
+  Region {
+    ..region(ten_by_ten, 2, 2, at: (8, 8)),
+    cut_from: Picture { width, height, x, y },
+  }.fault()
+}
+
+test fault_when_cut_from {
+  2, 2, 0, 0                 => none
+  6, 16, 4, 8                => none
+  5, 16, 4, 8                => :outside_picture
+  16, 9, 4, 8                => :outside_picture
+  16, 16, -4, 0              => :outside_picture
+  16, 16, 0, Int.max_value() => :outside_picture
+  16, 16, 2, 0               => :picture_corner_in_block
+  16, 16, 0, 2               => :picture_corner_in_block
+}
+
+test "rows that are cut from a picture needn't have padding, and the next part follows the picture" {
+  var engine = Engine.new(frame_allowance: each(256, 4096))
+  picture = Picture { width: 100, height: 5, x: 3, y: 1 }
+  place = Region { ..region(square, 64, 3, at: (0, 7)), cut_from: picture }
+  range = BufferRange { buffer: 1, size: 9 }
+  asset = asset_of(1, [:region(place), :range(range)])
+  engine.add(asset)
+  for frame in 0..4 { _ = engine.stage(frame) }
+  expect engine.finish() == [1]
+
+  bytes = asset.bytes.value
+  expect engine.card.contents(:region(place))
+    == concat([bytes[412..668], bytes[812..1068], bytes[1212..1468]])
+  expect engine.card.contents(:range(range)) == bytes[2000..]
+}
+
+test "65,536 tiles that share a picture all arrive, in whatever order they're added" {
+  set_time_limit(120s)
+  var engine = Engine.new(), rng = random.new(1)
+  image = image_of(r8, 4096, 4096)
+  bytes = Frozen.of(rng.bytes(image.size()))
+  var ids = List.filled_by(65_536, id => id)
+  rng.shuffle(edit ids)
+  for id in ids {
+    (x, y) = (id % 256 * 16, id / 256 * 16)
+    place = Region {
+      ..region(image, 16, 16, at: (x, y)),
+      cut_from: Picture { width: 4096, height: 4096, x, y },
+    }
+
+    engine.add(Asset { id, bytes, parts: [:region(place)] })
+  }
+
+  // Each frame has room for 16 tiles, whose rows are padded to 256 bytes.
+  var announced = List<Int>()
+  for frame in 0..4096 {
+    _ = engine.stage(frame)
+    announced.append(engine.finish())
+  }
+
+  expect announced == ids and engine.streamer.is_idle()
+  expect engine.card.contents(:image(image)) == bytes.value
 }
