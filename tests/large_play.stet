@@ -3,7 +3,7 @@
 // those, so this checks the rules by the commands, the ring and the card, and panics if one breaks.
 
 import random { Rng }
-import ../assets { Asset, BufferRange, Format, Image, Part, Surface }
+import ../assets { Asset, BufferRange, Format, Image, Part, Picture, Rectangle, Region, Surface }
 import ../card { Card }
 import ../commands { Alignments, Batch, Command, Fence }
 import ../staging { Deadline, Options, Streamer }
@@ -23,6 +23,7 @@ pub data Tally {
   shared_batches: Int = 0,
   shared_batches_that_wrap: Int = 0,
   long_padded_rows: Int = 0,
+  cut_regions: Int = 0,
 }
 
 // An asset's texture and buffer have its id for their number, which is never used again.
@@ -32,6 +33,7 @@ type Session {
   card: Card,
   noise: List<u8>,
   tally: Tally,
+  has_regions: Bool,
   frame: Int = 0,
   spent: Int = 0,
   next_id: Int = 0,
@@ -41,14 +43,19 @@ type Session {
 }
 
 // Returns the tally with this session added.
-pub fn play(seed: u32, frame_count: Int, tally: Tally = Tally {}) -> Tally {
-  var session = Session.new(seed, tally)
+pub fn play(
+  seed: u32,
+  frame_count: Int,
+  tally: Tally = Tally {},
+  has_regions: Bool = false,
+) -> Tally {
+  var session = Session.new(seed, tally, has_regions)
   for _ in 0..frame_count { session.play_frame() }
   session.finish()
   session.tally
 }
 
-fn Session.new(seed: u32, tally: Tally) -> Session {
+fn Session.new(seed: u32, tally: Tally, has_regions: Bool) -> Session {
   var rng = random.new(seed)
   ring_size = rng.between(400 * kib, 2048 * kib)
   options = Options {
@@ -64,7 +71,7 @@ fn Session.new(seed: u32, tally: Tally) -> Session {
 
   card = Card.new(ring_size, options.alignments)
   noise = rng.bytes(100_003)
-  Session { rng, streamer: Streamer.new(options), card, noise, tally }
+  Session { rng, streamer: Streamer.new(options), card, noise, tally, has_regions }
 }
 
 fn Session.play_frame(edit self) {
@@ -101,7 +108,11 @@ fn Session.add(edit self, take parts: List<Part>) {
   deadline = @random_deadline()
   @streamer.add(asset, deadline)
   @card.create(asset.parts)
-  @promises[asset.id] = Promise { asset, deadline, bytes_left: size, fence: @canceled_fence }
+  bytes_left = asset.parts.sum(part => {
+    if part is :region(region) { region.row_size() * region.row_count() } else { part.size() }
+  })
+
+  @promises[asset.id] = Promise { asset, deadline, bytes_left, fence: @canceled_fence }
   @next_id += 1
 }
 
@@ -144,7 +155,7 @@ fn Session.note(edit self, command: Command, fence: Fence) {
   edit promise = @promises[owner_of(command)]
   promise.fence = fence
   promise.bytes_left -= match command {
-    :copy_image(rows) => rows.row_count * rows.image.row_size()
+    :copy_image(rows) => rows.row_count * rows.row_size()
     :copy_buffer(piece) => piece.range.size
   }
 }
@@ -169,7 +180,7 @@ fn Session.count(edit self, batch: Batch) {
   }
 
   @tally.long_padded_rows += batch.commands.count(command => {
-    command is :copy_image(rows) and 64 * kib < rows.image.row_size() < rows.row_pitch
+    command is :copy_image(rows) and 64 * kib < rows.row_size() < rows.row_pitch
   })
 }
 
@@ -224,12 +235,26 @@ fn Session.random_ranges(edit self, count: Int, largest: Int) -> List<Part> {
 fn Session.random_image(edit self, level: Int) -> Part {
   format = Format { block_size: @rng.between(1, 16), block_height: @rng.between(1, 4) }
   row_size = @rng.between(16, (256 * kib) >> (@rng.below(4) * @rng.below(5)))
-  :image(Image {
+  image = Image {
     surface: Surface { texture: @next_id, level },
     format,
     width: row_size / format.block_size,
     height: @rng.between(1, min(600 * kib / row_size, 300)),
-  })
+  }
+
+  if @has_regions { :region(@random_region(image)) } else { :image(image) }
+}
+
+// A rectangle of this shape, in the corner of a larger image. Most are cut from a picture.
+fn Session.random_region(edit self, shape: Image) -> Region {
+  Image { width, height, format, .. } = shape
+  rectangle = Rectangle { x: @rng.below(99), y: @rng.below(3) * format.block_height, width, height }
+  image = Image { ..shape, width: rectangle.x + width, height: rectangle.y + height }
+  if @rng.chance(0.2) { return Region { image, rectangle } }
+  (x, y) = (@rng.below(99), @rng.below(3) * format.block_height)
+  picture = Picture { width: x + width + @rng.below(99), height: y + height + @rng.below(3), x, y }
+  @tally.cut_regions += 1
+  Region { image, rectangle, cut_from: picture }
 }
 
 fn owner_of(command: Command) -> Int {
@@ -253,5 +278,11 @@ fn main() {
 
   check(tally.shared_batches_that_wrap >= 300, "too few shared batches wrapped")
   check(tally.long_padded_rows >= 300, "too few rows were long")
+  for seed in 300..400 {
+    Log.line("seed {seed}, with regions")
+    tally = play(u32(seed), 40, tally, has_regions: true)
+  }
+
+  check(tally.cut_regions >= 1000, "too few regions were cut from a picture")
   Console.print("{tally}")
 }

@@ -8,3 +8,7 @@ test "large sessions have shared batches that wrap, and rows that are longer tha
   expect tally.announced > 100 and tally.shared_batches > 20
   expect tally.shared_batches_that_wrap > 2 and tally.long_padded_rows > 2
 }
+
+test "a large session with regions keeps the rules too" (seed: u32) {
+  expect play(seed, 8, has_regions: true) succeeds
+}

@@ -2,14 +2,14 @@
 // streamers, it checks the rules by what the card is given and ends up holding.
 
 import random { Rng }
-import ../assets { Asset, BufferRange, Format, Image, Part, Surface }
+import ../assets { Asset, BufferRange, Format, Image, Part, Picture, Rectangle, Region, Surface }
 import ../card { Card }
 import ../commands { Alignments, Batch, Command, Fence }
 import ../staging { Deadline, Options, Streamer }
-import ./plain { PlainStreamer, collide }
+import ./plain { PlainStreamer, blocks_of, collide, region_of }
 
-// What a command's part of the ring held when the card was given it.
-type Snapshot { fence: Fence, command: Command, bytes: List<u8> }
+// What a command's part of the ring held when the card was given it, and the part that it's for.
+type Snapshot { fence: Fence, command: Command, part: Part, bytes: List<u8> }
 type Promise { asset: Asset, deadline: Deadline }
 
 // A crowded session has many small meshes on their way at once. A fickle one keeps canceling assets
@@ -27,6 +27,7 @@ type Session {
   plain: PlainStreamer,
   card: Card,
   kind: Kind,
+  has_regions: Bool,
   frame: Int = 0,
   spent: Int = 0,
   command_count: Int = 0,
@@ -35,7 +36,7 @@ type Session {
   announced_count: Int = 0,
 }
 
-fn Session.new(seed: u32, kind: Kind) -> Session {
+fn Session.new(seed: u32, kind: Kind, has_regions: Bool) -> Session {
   var rng = random.new(seed)
   ring_size = rng.between(1, 160)
   unit = kind.unit()
@@ -52,7 +53,14 @@ fn Session.new(seed: u32, kind: Kind) -> Session {
   }
 
   card = Card.new(options.ring_size, options.alignments)
-  Session { rng, streamer: Streamer.new(options), plain: PlainStreamer.new(options), card, kind }
+  Session {
+    rng,
+    streamer: Streamer.new(options),
+    plain: PlainStreamer.new(options),
+    card,
+    kind,
+    has_regions,
+  }
 }
 
 // Few ids and places are used, so that they often collide.
@@ -76,7 +84,7 @@ fn Session.step(edit self) {
       @next_frame()
       @stage()
     }
-    8 | 9 => @card.run(@streamer.memory(), @rng.below(90))
+    8 | 9 => @run_card(@rng.below(90))
     10 => @collect(@card.completed)
     else => @collect(Fence(@rng.between(0, Int(@card.completed))))
   }
@@ -93,7 +101,11 @@ fn Session.add(edit self, id: Int) {
   parts = if @kind == :crowded {
     List.filled_by(2, _ => small_range(edit @rng))
   } else {
-    List.filled_by(@rng.below(4), _ => random_part(edit @rng, @kind.unit()))
+    List.filled_by(@rng.below(4), _ => if @has_regions and @rng.chance(0.8) {
+      :region(random_region(edit @rng))
+    } else {
+      random_part(edit @rng, @kind.unit())
+    })
   }
 
   size = parts.sum(part => part.size()) + if @rng.chance(0.05) { @rng.between(-1, 1) } else { 0 }
@@ -148,7 +160,7 @@ fn Session.submit(edit self, batch: Batch) {
   expect @spent <= options.frame_allowance and @command_count <= options.frame_commands
 
   // Background rows don't share a fence with this frame's data, or go while any of that is left.
-  deadlines = batch.commands.map(command => @deadline_of(command))
+  deadlines = batch.commands.map(command => @owner_of(command).0)
   are_due = deadlines.map(deadline => deadline is :frame(due) and due <= @frame)
   expect not are_due.has(false) or (not are_due.has(true) and not @plain.has_due_rows(@frame))
 
@@ -157,7 +169,8 @@ fn Session.submit(edit self, batch: Batch) {
 
   for command in batch.commands {
     expect is_in_multiples(command, @kind.unit())
-    @snapshots.push(Snapshot { fence: batch.fence, command, bytes: copy @bytes_of(command) })
+    (_, part) = @owner_of(command)
+    @snapshots.push(Snapshot { fence: batch.fence, command, part, bytes: copy @bytes_of(command) })
   }
 
   // Rows that aren't due leave the reserve free, so this is the most that due data can wait behind.
@@ -165,12 +178,63 @@ fn Session.submit(edit self, batch: Batch) {
   expect not are_due.has(false) or queued <= options.ring_size - options.reserve
 }
 
+// The only blocks that change are those of the parts that the card has commands for.
+fn Session.run_card(edit self, bandwidth: Size) {
+  queued = @snapshots.filter(held => held.fence > @card.completed and held.part is not :range(_))
+  regions = queued.map(held => region_of(held.part))
+  before = regions.map(region => (region.image, @image_bytes(region.image)))
+  @card.run(@streamer.memory(), bandwidth)
+  for (image, bytes) in before {
+    var allowed = Set<(Int, Int)>()
+    for region in regions {
+      if region.image == image { allowed.add_all(blocks_of(region)) }
+    }
+
+    for at, byte in @image_bytes(image) {
+      block = (at % image.row_size() / image.format.block_size, at / image.row_size())
+      expect byte == bytes[at] or allowed.has(block)
+    }
+  }
+}
+
+fn Session.image_bytes(self, image: Image) -> List<u8> {
+  @card.contents(:image(image)) else panic("the image was created when its asset was added")
+}
+
+// Each block of the asset's rectangles holds the matching block of its source. This looks at the
+// whole image, so as not to trust the card's idea of a region.
+fn Session.has_blocks_of(self, asset: Asset) -> Bool {
+  var start = 0
+  for part in asset.parts {
+    source = asset.bytes.value[start..][..part.size()]
+    start += source.size
+    :region(region) = part else continue
+    Region { image, rectangle, cut_from } = region
+    picture = cut_from else Picture { width: rectangle.width, height: rectangle.height, x: 0, y: 0 }
+    stored = @image_bytes(image)
+    for y in 0..rectangle.height {
+      for x in 0..rectangle.width {
+        arrived = block_at(stored, image.format, image.width, rectangle.x + x, rectangle.y + y)
+        sent = block_at(source, image.format, picture.width, picture.x + x, picture.y + y)
+        if arrived != sent { return false }
+      }
+    }
+  }
+
+  true
+}
+
+fn block_at(bytes: [u8], format: Format, width: Int, x: Int, y: Int) -> [u8] {
+  number = y / format.block_height * width.ceil_div(format.block_width) + x / format.block_width
+  bytes[number * format.block_size..][..format.block_size]
+}
+
 fn Session.collect(edit self, completed: Fence) {
   ready = @streamer.collect(completed)
   expect ready == @plain.collect(completed)
   for asset in ready {
     expect @promises.swap_remove(asset.id)?.asset == asset
-    expect @card.holds(asset) and not @writes_after(completed, asset)
+    expect @card.holds(asset) and @has_blocks_of(asset) and not @writes_after(completed, asset)
     @announced_count += 1
   }
 }
@@ -182,7 +246,7 @@ fn Session.finish(edit self) {
     if @promises.is_empty() { break }
     @next_frame()
     @stage()
-    @card.run(@streamer.memory(), Size.largest())
+    @run_card(Size.largest())
     @collect(@card.completed)
   }
 
@@ -208,21 +272,26 @@ fn is_in_multiples(command: Command, unit: Int) -> Bool {
 
 fn target_of(command: Command) -> Part {
   match command {
-    :copy_image(rows) => :image(rows.image)
+    :copy_image(rows) => :region(Region { image: rows.image, rectangle: rows.rectangle })
     :copy_buffer(bytes) => :range(bytes.range)
   }
 }
 
-fn Session.deadline_of(self, command: Command) -> Deadline {
-  owners =
-    @promises.values().filter(promise => promise.asset.parts.any(part => goes_to(command, part)))
-  [owner] = owners else panic("a command belongs to exactly one asset")
-  owner.deadline
+// The part that the command is for, and its asset's deadline.
+fn Session.owner_of(self, command: Command) -> (Deadline, Part) {
+  owners = @promises.values().flat_map(promise => {
+    promise.asset.parts.filter(part => goes_to(command, part)).map(part => (promise.deadline, part))
+  })
+
+  [owner] = owners else panic("a command belongs to exactly one part")
+  owner
 }
 
 fn goes_to(command: Command, part: Part) -> Bool {
   match (command, part) {
     (:copy_image(rows), :image(image)) => rows.image == image
+    (:copy_image(rows), :region(region)) => rows.image == region.image
+      and blocks_of(region).has_all(blocks_of(region_of(target_of(command))))
     (:copy_buffer(bytes), :range(range)) => bytes.range.buffer == range.buffer
       and range.offset <= bytes.range.offset
       and bytes.range.offset + bytes.range.size <= range.offset + range.size
@@ -247,8 +316,41 @@ fn random_part(edit rng: Rng, unit: Int) -> Part {
     })
   }
 
-  // A surface keeps its shape, as it would on a real card.
-  surface = Surface { texture: rng.below(12), level: rng.below(2), layer: rng.below(2) }
+  :image(image_at(Surface { texture: rng.below(12), level: rng.below(2), layer: rng.below(2) }))
+}
+
+// They're crowded into a few images, and now and then one breaks a rule.
+fn random_region(edit rng: Rng) -> Region {
+  image = image_at(Surface { texture: rng.below(3) })
+  Format { block_width, block_height, .. } = image.format
+  (x, width) = random_stretch(edit rng, image.width, block_width)
+  (y, height) = random_stretch(edit rng, image.height, block_height)
+  rectangle = Rectangle { x, y, width, height }
+  if rng.chance(0.5) { return Region { image, rectangle } }
+  (left, top) = (rng.below(3) * block_width, rng.below(3) * block_height)
+  picture = Picture {
+    width: max(left + width + rng.below(4), 1),
+    height: max(top + height + rng.below(4), 1),
+    x: left + slip(edit rng),
+    y: top + slip(edit rng),
+  }
+
+  Region { image, rectangle, cut_from: picture }
+}
+
+// The start and size of a few blocks, in texels.
+fn random_stretch(edit rng: Rng, limit: Int, block: Int) -> (Int, Int) {
+  start = rng.below(limit) / block * block
+  size = min(rng.between(1, 4) * block, limit - start)
+  (start + slip(edit rng), size + slip(edit rng))
+}
+
+fn slip(edit rng: Rng) -> Int {
+  if rng.chance(0.03) { rng.between(-1, 1) } else { 0 }
+}
+
+// A surface keeps its shape, as it would on a real card.
+fn image_at(surface: Surface) -> Image {
   var shape = random.new(surface.texture * 4 + surface.level * 2 + surface.layer)
   format = Format {
     block_size: shape.between(1, 4),
@@ -256,11 +358,11 @@ fn random_part(edit rng: Rng, unit: Int) -> Part {
     block_height: shape.between(1, 3),
   }
 
-  :image(Image { surface, format, width: shape.between(1, 9), height: shape.between(1, 12) })
+  Image { surface, format, width: shape.between(1, 9), height: shape.between(1, 12) }
 }
 
-fn play(seed: u32, step_count: Int, kind: Kind = :ordinary) -> Session {
-  var session = Session.new(seed, kind)
+fn play(seed: u32, step_count: Int, kind: Kind = :ordinary, has_regions: Bool = false) -> Session {
+  var session = Session.new(seed, kind, has_regions)
   for _ in 0..step_count { session.step() }
   session.finish()
   session
@@ -292,4 +394,13 @@ test "so do sessions whose frames have many batches" (seed: u32) {
 
 test "options and ranges in multiples of 4 give pieces in multiples of 4" (seed: u32) {
   expect play(seed, 200, :in_fours).streamer.is_idle()
+}
+
+test "sessions with regions keep the rules, and agree with the plain streamer" (seed: u32) {
+  kind = each(Kind.ordinary, :fickle, :eager)
+  expect play(seed, 200, kind, has_regions: true).streamer.is_idle()
+}
+
+test "long sessions with regions do get assets through" {
+  expect [u32(1), 2, 3, 4].sum(seed => play(seed, 3000, has_regions: true).announced_count) > 400
 }
