@@ -1,5 +1,5 @@
 import random { Rng }
-import ./assets { Image, r8 }
+import ./assets { Format, r8 }
 import ./tests/plain_destinations { PlainDestinations }
 
 // Ranges are within `spread` bytes of the edge between two windows, or of the largest offset.
@@ -16,6 +16,20 @@ fn random_part(edit rng: Rng, spread: Int) -> Part {
   size = if rng.chance(0.001) { 3 * offset_limit } else { rng.below(1 << rng.below(8)) }
   first = if rng.chance(0.9) { offset_limit - spread / 2 } else { Size.largest() - spread - size }
   :range(BufferRange { buffer: rng.below(2) - 1, offset: first + rng.below(spread), size })
+}
+
+// A surface is now and then given another size or format, and its last blocks are partial.
+fn random_region(edit rng: Rng) -> Part {
+  format = Format { block_size: if rng.chance(0.02) { 2 } else { 1 }, block_width: 2 }
+  surface = Surface { texture: rng.below(3) }
+  image = Image { surface, format, width: 15, height: if rng.chance(0.02) { 9 } else { 8 } }
+  if rng.chance(0.02) { return :image(image) }
+  (x, y) = (rng.below(8) * 2, rng.below(8))
+  width = min(rng.between(1, 3) * 2, 15 - x)
+  :region(Region {
+    image,
+    rectangle: Rectangle { x, y, width, height: min(rng.between(1, 3), 8 - y) },
+  })
 }
 
 fn bytes_at(buffer: Int, offset: Size, size: Size = 1) -> Part {
@@ -35,20 +49,20 @@ fn expect_ends_held(edit real: Destinations, parts: [Part], owner: Slot) {
 }
 
 // Fills and drains the destinations by turns, so that nodes are split, freed and used again.
-fn play(seed: u32, spread: Int, step_count: Int) {
+fn play(seed: u32, step_count: Int, draw_part: fn(edit Rng) -> Part) {
   var rng = random.new(seed), real = Destinations.new(), plain = PlainDestinations.new()
   var held = List<(List<Part>, Slot)>()
   for step in 0..step_count {
     is_filling = step * 4 / step_count % 2 == 0
     if held.is_empty() or rng.chance(if is_filling { 0.9 } else { 0.3 }) {
-      parts = List.filled_by(rng.between(1, 3), _ => random_part(edit rng, spread))
+      parts = List.filled_by(rng.between(1, 3), _ => draw_part(edit rng))
       in_the_way = plain.hold(parts, step)
       real.hold(parts, Slot(step)) catch taken {
-        expect in_the_way == Int(taken.owner)
+        expect in_the_way.has(Int(taken.owner))
         continue
       }
 
-      expect in_the_way is none
+      expect in_the_way == []
       expect_ends_held(edit real, parts, Slot(step))
       held.push((parts, Slot(step)))
     } else {
@@ -63,10 +77,17 @@ fn play(seed: u32, spread: Int, step_count: Int) {
 }
 
 test "the destinations name the same owners as a sorted map" (seed: u32) {
-  play(seed, each(40, 5000), 600)
+  spread = each(40, 5000)
+  play(seed, 600, (edit rng) => random_part(edit rng, spread))
 }
 
-test "they still do with thousands of ranges" { play(each(1, 2), 200_000, 40_000) }
+test "they still do with thousands of ranges" {
+  play(each(1, 2), 40_000, (edit rng) => random_part(edit rng, 200_000))
+}
+
+test "they name an owner that's in a region's way, just when there is one" (seed: u32) {
+  play(seed, 300, random_region)
+}
 
 test "a mesh that ends just past the edge of a window is held in both" {
   var real = Destinations.new()

@@ -1,12 +1,14 @@
 // The destinations in a sorted map, to compare the real ones with.
 
 import sorted { SortedMap }
-import ../assets { BufferRange, Part, Surface }
+import ../assets { BufferRange, Part }
+import ./plain { collide }
 
 type HeldRange { end: Int, owner: Int }
 
 pub type PlainDestinations {
-  surfaces: Map<Surface, Int> = Map(),
+  // Images and regions, each with its owner.
+  image_parts: List<(Part, Int)> = [],
 
   // By buffer and offset. Empty ranges are left out.
   ranges: SortedMap<(Int, Int), HeldRange> = SortedMap.new(),
@@ -14,52 +16,52 @@ pub type PlainDestinations {
 
 pub fn PlainDestinations.new() -> PlainDestinations { PlainDestinations {} }
 
-// Holds the places of all the parts for `owner`, or else returns an owner that's in the way.
-pub fn PlainDestinations.hold(edit self, parts: [Part], owner: Int) -> Int? {
+// Holds the places of all the parts for `owner`, or else returns the owners that may be named as
+// in the way.
+pub fn PlainDestinations.hold(edit self, parts: [Part], owner: Int) -> List<Int> {
   for index, part in parts {
-    if @owner_of(part) is some(other) {
+    others = @owners_of(part)
+    if not others.is_empty() {
       @release(parts[..index])
-      return other
+      return others
     }
 
     match part {
-      :image(image) => @surfaces[image.surface] = owner
-      :region(_) => panic("regions are compared with the plain streamer")
+      :image(_) | :region(_) => @image_parts.push((part, owner))
       :range(range) => if range.size > 0 {
         _ = @ranges.put((range.buffer, range.offset), HeldRange { end: end_of(range), owner })
       }
     }
   }
 
-  none
+  []
 }
 
 // The parts have to be ones that are held.
 pub fn PlainDestinations.release(edit self, parts: [Part]) {
   for part in parts {
     match part {
-      :image(image) => @surfaces.swap_remove(image.surface)
-      :region(_) => panic("no region is held")
+      :image(_) | :region(_) => @image_parts.retain(((held, _)) => held != part)
       :range(range) => if range.size > 0 { _ = @ranges.remove((range.buffer, range.offset)) }
     }
   }
 }
 
-fn PlainDestinations.owner_of(self, part: Part) -> Int? {
+fn PlainDestinations.owners_of(self, part: Part) -> List<Int> {
   match part {
-    :image(image) => try @surfaces.get(image.surface)
-    :region(_) => none
+    :image(_) | :region(_) =>
+      @image_parts.filter(((held, _)) => collide(part, held)).map(((_, owner)) => owner)
     :range(range) => {
-      if range.size == 0 { return none }
+      if range.size == 0 { return [] }
 
       // Held ranges don't overlap, so of those that start before this one ends, the last reaches
       // furthest.
       var before = @ranges.iter().less_than((range.buffer, end_of(range))).descending()
-      last = try before.next()
+      last = before.next() else return []
       if last.key.0 == range.buffer and last.value.end > range.offset {
-        last.value.owner
+        [last.value.owner]
       } else {
-        none
+        []
       }
     }
   }
