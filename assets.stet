@@ -2,6 +2,8 @@
 
 pub module
 
+import ./rules
+
 // A width or a height in texels. No card comes near the upper end, which is there so that the size
 // of any image fits in a Size.
 pub type Extent = Int where 1 <= it <= 1 << 24
@@ -154,6 +156,8 @@ pub fn Image.next_level(self) -> Image {
 
 // Why the region would be refused, or none if it keeps the rules.
 pub fn Region.fault(self) -> RectangleFault? {
+  claim (result is none) == rules.keeps_the_rules(self)
+
   if @image.fault_in(@rectangle) is some(fault) { return fault }
   Picture { width, height, x, y } = try @cut_from
   if not Rectangle { ..@rectangle, x, y }.lies_within(width, height) { return :outside_picture }
@@ -182,6 +186,8 @@ pub fn Region.size(self) -> Size {
 }
 
 pub fn Part.size(self) -> Size {
+  claim result == rules.byte_count(self)
+
   match self {
     :image(image) => image.size()
     :region(region) => region.size()

@@ -77,6 +77,35 @@ proof fn stay_advanced(
   claim are_advanced(first, after, origins, fence)
 }
 
+proof fn have_new_rows(
+  commands: [Command],
+  memory: [u8],
+  origins: [Origin],
+  before: Slab<Job>,
+  after: Slab<Job>,
+  frame: Int,
+) {
+  require origins.size == commands.size and every at, origin in origins {
+    origin.command == commands[at] and carries(origin.command, memory, origin.asset, origin.index)
+  }
+
+  require every origin in origins { is_new(origin, before, after) }
+  require every origin in origins { went_in_turn(origin.slot, before, after, frame) }
+
+  claim every command in commands {
+    any slot: Slot {
+      has_new_rows(command, memory, slot, before, after)
+        and went_in_turn(slot, before, after, frame)
+    }
+  }
+
+  prove every at, command in commands {
+    has_new_rows(command, memory, origins[at].slot, before, after)
+  } by {
+    unfold carries(command, memory, origins[at].asset, origins[at].index)
+  }
+}
+
 proof fn are_now_sent(
   before: Slab<Job>,
   after: Slab<Job>,

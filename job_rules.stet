@@ -39,11 +39,13 @@ spec fn are_seated(jobs: Slab<Job>, in_flight: Flights) -> Bool {
   }
 }
 
-// The asset has exactly its parts' bytes, and each row could be staged in the background.
+// The asset's regions keep the rules, it has exactly its parts' bytes, and each row could be staged
+// in the background.
 spec fn fits(asset: Asset, options: Options) -> Bool {
   asset.bytes.size == part_start(asset, asset.parts.size) and every part in asset.parts {
-    pitch = row_layout(part, options.alignments).pitch
-    pitch <= options.frame_allowance
+    pitch = rules.row_pitch(part, options.alignments)
+    (if part is :region(region) { keeps_the_rules(region) })
+      and pitch <= options.frame_allowance
       and pitch + options.reserve <= options.ring_size
       and if part is :range(range) { range.offset + range.size <= Size.largest() }
   }

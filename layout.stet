@@ -6,7 +6,7 @@ import ./commands { Alignments, Batch, Command, Fence }
 import ./ring { Ring, Span, are_laps_of, grew_by }
 import ./rules {
   are_apart, bytes_in, carries, end_of, first_row, goes_to, has_fences_up_to, holds_batch,
-  is_aligned, is_free_for, names_row, pitch_of, row_size, row_start,
+  is_aligned, is_free_for, names_row, pitch_of, row_size, row_start, stride,
 }
 import ./slab { Slot }
 import ./transfers { Run, Transfers, is_copied }
@@ -53,7 +53,7 @@ pub spec fn Origin.run(self) -> Run? {
     start: @command.ring_offset(),
     end: end_of(@command),
     row_size: row_size(part),
-    stride: row_size(part),
+    stride: stride(part),
     pitch: pitch_of(@command),
   }
 }

@@ -87,9 +87,9 @@ pub spec fn grew_by(after: [Span], before: [Span], start: Int, end: Int, fence: 
 
 // An idle ring takes any row that's small enough, so no upload waits forever. In a busy one, the
 // free space may be in two pieces, and up to an alignment of it may be skipped.
-pub spec fn Ring.has_room(self, layout: RowLayout, keep_free: Int) -> Bool {
-  if @spans.size == 0 { return layout.pitch + keep_free <= @memory.size }
-  @free_size() >= keep_free + 2 * layout.pitch + layout.alignment
+pub spec fn Ring.has_room(self, pitch: Int, alignment: Int, keep_free: Int) -> Bool {
+  if @spans.size == 0 { return pitch + keep_free <= @memory.size }
+  @free_size() >= keep_free + 2 * pitch + alignment
 }
 
 pub fn Ring.new(size: Size) -> Ring {
@@ -127,7 +127,7 @@ pub inline fn Ring.place(
       and @free_size() >= keep_free
   }
 
-  claim if (old self).has_room(layout, keep_free) { result is not none }
+  claim if (old self).has_room(layout.pitch, layout.alignment, keep_free) { result is not none }
 
   gap = try @find_gap(layout, keep_free)
   row_count = layout.rows_within(gap.end - gap.start, wanted)

@@ -1,6 +1,6 @@
 // The terms that the streamer's claims are written in. None of this is compiled.
 
-import ./assets { Asset, Part }
+import ./assets { Asset, BlockExtent, Format, Image, Part, Rectangle, Region }
 import ./commands { Alignments, Batch, Command, Fence }
 import ./ring { Ring, keeps_spans }
 
@@ -110,34 +110,144 @@ pub spec fn has_row(asset: Asset, index: Int, row: Int) -> Bool {
 
 // The command writes one or more of the part's rows on the card, and nothing else.
 pub spec fn goes_to(command: Command, part: Part) -> Bool {
-  is_same_place = match command {
-    :copy_image(rows) => part == :image(rows.image)
-    :copy_buffer(bytes) => part is :range(range) and range.buffer == bytes.range.buffer
-  }
-
   first = first_row(command, part)
-  is_same_place
+  is_for(command, part)
     and 0 <= first < first + rows_in(command) <= row_count(part)
     and pitch_of(command) >= row_size(part) >= 1
+}
+
+// The command goes to the part's buffer, or else to its image, at the texels of the rows that it
+// names.
+pub spec fn is_for(command: Command, part: Part) -> Bool {
+  opaque
+  match command {
+    :copy_image(rows) => region_of(part) is some(region)
+      and rows.image == region.image
+      and is_band(rows.rectangle, region, first_row(command, part), rows.row_count)
+    :copy_buffer(bytes) => part is :range(range) and range.buffer == bytes.range.buffer
+  }
+}
+
+// The rectangle has just the region's texels that are in `count` rows of blocks, from its row
+// `first`.
+spec fn is_band(rectangle: Rectangle, region: Region, first: Int, count: Int) -> Bool {
+  whole = region.rectangle
+  block_height = region.image.format.block_height
+  rectangle.x == whole.x
+    and rectangle.width == whole.width
+    and rectangle.y == whole.y + first * block_height
+    and rectangle.height == min(count * block_height, whole.height - first * block_height)
+}
+
+// A whole image counts as a region that has all of it.
+pub spec fn region_of(part: Part) -> Region? {
+  match part {
+    :image(image) => {
+      Region {
+        image,
+        rectangle: Rectangle { x: 0, y: 0, width: image.width, height: image.height },
+      }
+    }
+    :region(region) => region
+    :range(_) => none
+  }
+}
+
+pub spec fn keeps_the_rules(region: Region) -> Bool {
+  opaque
+  format = region.image.format
+  is_writable(region.rectangle, region.image)
+    and if region.cut_from is some(picture) {
+      0 <= picture.x <= picture.width - region.rectangle.width
+        and 0 <= picture.y <= picture.height - region.rectangle.height
+        and picture.x % format.block_width == 0
+        and picture.y % format.block_height == 0
+    }
+}
+
+pub spec fn is_writable(rectangle: Rectangle, image: Image) -> Bool {
+  is_whole_blocks(rectangle.x, rectangle.width, image.width, image.format.block_width)
+    and is_whole_blocks(rectangle.y, rectangle.height, image.height, image.format.block_height)
+}
+
+// It's inside the image, and starts on a block boundary. It ends on one too, or at the image's
+// edge.
+spec fn is_whole_blocks(start: Int, size: Int, edge: Int, block: BlockExtent) -> Bool {
+  0 <= start < start + size <= edge
+    and start % block == 0
+    and (size % block == 0 or start + size == edge)
+}
+
+// How many blocks it takes to reach across the texels.
+spec fn blocks_in(texels: Int, block: BlockExtent) -> Int {
+  claim result >= 0
+
+  (max(texels, 0) + block - 1) / block
+}
+
+spec fn bytes_across(texels: Int, format: Format) -> Int {
+  claim result >= 0
+
+  blocks_in(texels, format.block_width) * format.block_size
 }
 
 // A buffer's rows are its bytes.
 pub spec fn row_count(part: Part) -> Int {
   match part {
     :image(image) => image.row_count()
-    :region(region) => region.rectangle.height.ceil_div(region.image.format.block_height)
+    :region(region) => blocks_in(region.rectangle.height, region.image.format.block_height)
     :range(range) => range.size
   }
 }
 
 pub spec fn row_size(part: Part) -> Int {
-  if part is :image(image) { image.row_size() } else { 1 }
+  match part {
+    :image(image) => image.row_size()
+    :region(region) => bytes_across(region.rectangle.width, region.image.format)
+    :range(_) => 1
+  }
+}
+
+// How far apart the part's rows are in the ring.
+pub spec fn row_pitch(part: Part, alignments: Alignments) -> Int {
+  opaque
+  unit = alignments.row_pitch
+  if part is :range(_) { 1 } else { (row_size(part) + unit - 1) / unit * unit }
+}
+
+// How far apart the part's rows are in its bytes.
+pub spec fn stride(part: Part) -> Int {
+  if part is :region(region) and region.cut_from is some(picture) {
+    bytes_across(picture.width, region.image.format)
+  } else {
+    row_size(part)
+  }
+}
+
+// How many of the part's bytes come before its first row.
+pub spec fn corner(part: Part) -> Int {
+  :region(region) = part else return 0
+  picture = region.cut_from else return 0
+  format = region.image.format
+  picture.y / format.block_height * stride(part)
+    + picture.x / format.block_width * format.block_size
+}
+
+// A region that's cut from a picture has all of that picture's bytes.
+pub spec fn byte_count(part: Part) -> Int {
+  claim result >= 0 and (result > 0 or row_count(part) == 0 or row_size(part) == 0)
+
+  if part is :region(region) and region.cut_from is some(picture) {
+    blocks_in(picture.height, region.image.format.block_height) * stride(part)
+  } else {
+    row_count(part) * row_size(part)
+  }
 }
 
 // Where a row of the part `index` begins in the asset's bytes.
 pub spec fn row_start(asset: Asset, index: Int, row: Int) -> Int {
   part_start(asset, index)
-    + if asset.parts.get(index) is some(part) { row * row_size(part) } else { 0 }
+    + if asset.parts.get(index) is some(part) { corner(part) + row * stride(part) } else { 0 }
 }
 
 pub spec fn part_start(asset: Asset, index: Int) -> Int {
@@ -145,16 +255,7 @@ pub spec fn part_start(asset: Asset, index: Int) -> Int {
 
   if index <= 0 { return 0 }
   before = asset.parts.get(index - 1) else return part_start(asset, index - 1)
-  part_start(asset, index - 1) + row_count(before) * row_size(before)
-}
-
-pub proof fn rows_follow_on(asset: Asset, index: Int, row: Int, count: Int) {
-  require 0 <= index < asset.parts.size
-
-  spec part = asset.parts[index]
-  claim row_start(asset, index, row + count)
-    == row_start(asset, index, row) + count * row_size(part)
-  claim row_start(asset, index, row_count(part)) == row_start(asset, index + 1, 0)
+  part_start(asset, index - 1) + byte_count(before)
 }
 
 pub proof fn parts_are_in_order(asset: Asset, earlier: Int, later: Int) {
@@ -168,7 +269,7 @@ pub proof fn parts_are_in_order(asset: Asset, earlier: Int, later: Int) {
 
 pub proof fn rows_have_bytes(asset: Asset) {
   claim every index, part in asset.parts {
-    row_count(part) == 0 or part_start(asset, asset.parts.size) > 0
+    row_count(part) == 0 or row_size(part) == 0 or part_start(asset, asset.parts.size) > 0
   } by {
     parts_are_in_order(asset, 0, index)
   }
@@ -177,6 +278,11 @@ pub proof fn rows_have_bytes(asset: Asset) {
 pub spec fn first_row(command: Command, part: Part) -> Int {
   match command {
     :copy_image(rows) => rows.first_row
+      - if part is :region(region) {
+        region.rectangle.y / region.image.format.block_height
+      } else {
+        0
+      }
     :copy_buffer(bytes) => bytes.range.offset - if part is :range(range) { range.offset } else { 0 }
   }
 }

@@ -19,7 +19,7 @@ import ./queue { Queue }
 import ./ring { Ring, are_laps_of }
 import ./rules {
   Sent, are_apart, has_row, sends, was_sent, bytes_in, carries, end_of, has_fences_up_to,
-  holds_batch, is_aligned, is_free_for, keeps_what_was_held, part_start,
+  holds_batch, is_aligned, is_free_for, keeps_the_rules, keeps_what_was_held, part_start,
 }
 import ./slab { Slab, Slot, hash_of }
 import ./transfers { Transfers }
@@ -466,9 +466,7 @@ pub fn Streamer.stage(edit self, frame: Size) -> Batch? fails FrameWentBack {
       and carries(origin.command, @ring.memory, origin.asset, origin.index)
   }
 
-  prove every at, command in batch.commands {
-    has_new_rows(command, @ring.memory, origins[at].slot, old @jobs, @jobs)
-  }
+  proof have_new_rows(batch.commands, @ring.memory, origins, old @jobs, @jobs, frame)
 
   spec sent = Sent { batch, memory: @ring.memory }
   proof are_now_sent(old @jobs, @jobs, origins, @history, sent)

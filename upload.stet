@@ -225,6 +225,7 @@ pub inline fn Upload.place_mesh(
 // A buffer is treated as rows of one byte, so that it can be split anywhere and has no padding.
 pub fn row_layout(part: Part, alignments: Alignments) -> RowLayout {
   claim result.size == rules.row_size(part) and result.pitch < result.size + alignments.row_pitch
+  claim result.pitch == rules.row_pitch(part, alignments)
 
   match part {
     :image(image) => padded_rows(image.row_size(), alignments)
@@ -238,6 +239,8 @@ inline fn padded_rows(size: Size, alignments: Alignments) -> RowLayout {
 }
 
 fn row_count(part: Part) -> Size {
+  claim result == rules.row_count(part)
+
   match part {
     :image(image) => image.row_count()
     :region(region) => region.row_count()
@@ -247,6 +250,8 @@ fn row_count(part: Part) -> Size {
 
 // Where the first row is in the part's bytes, and how far apart the rows are.
 fn source_rows(part: Part) -> (Size, Size) {
+  claim result.0 == rules.corner(part) and result.1 == rules.stride(part)
+
   match part {
     :image(image) => (0, image.row_size())
     :region(region) => (region.corner(), region.stride())
@@ -267,11 +272,8 @@ inline fn push_command(
     and added.ring_offset() == placed.offset
     and rules.first_row(added, part) == first_row
     and rules.rows_in(added) == placed.row_count
-    and match (added, part) {
-      (:copy_image(rows), :image(image)) => rows.image == image and rows.row_pitch == row_pitch
-      (:copy_buffer(bytes), :range(whole)) => bytes.range.buffer == whole.buffer
-      else => false
-    }
+    and rules.is_for(added, part)
+    and if added is :copy_image(rows) { rows.row_pitch == row_pitch }
 
   match part {
     :image(image) => {
@@ -320,11 +322,12 @@ pub spec fn Upload.is_held_up(
 ) -> Bool {
   progress = @interrupted?.value else return false
   part = @asset.parts.get(progress.part_index) else return false
-  layout = row_layout(part, alignments)
-  progress.row < row_count(part)
-    and (layout.pitch > allowance.bytes
+  pitch = rules.row_pitch(part, alignments)
+  alignment = if part is :range(_) { alignments.buffer_offset } else { alignments.image_offset }
+  progress.row < rules.row_count(part)
+    and (pitch > allowance.bytes
       or allowance.commands == 0
-      or not ring.has_room(layout, keep_free))
+      or not ring.has_room(pitch, alignment, keep_free))
 }
 
 // For an upload that isn't wholly staged, whether this row is.
@@ -367,7 +370,7 @@ spec fn Progress.is_within(self, asset: Asset) -> Bool {
   @part_index <= asset.parts.size
     and (@part_index < asset.parts.size or @row == 0)
     and @part_start == rules.part_start(asset, @part_index)
-    and if asset.parts.get(@part_index) is some(part) { @row <= row_count(part) }
+    and if asset.parts.get(@part_index) is some(part) { @row <= rules.row_count(part) }
 }
 
 // `after` is `before` and then some commands for this asset.
