@@ -84,7 +84,12 @@ proof fn have_new_rows(
   before: Slab<Job>,
   after: Slab<Job>,
   frame: Int,
+  options: Options,
 ) {
+  require every slot: Slot {
+    if asset_in(before, slot) is some(asset) { fits(asset, options) }
+  }
+
   require origins.size == commands.size and every at, origin in origins {
     origin.command == commands[at] and carries(origin.command, memory, origin.asset, origin.index)
   }
@@ -103,6 +108,7 @@ proof fn have_new_rows(
     has_new_rows(command, memory, origins[at].slot, before, after)
   } by {
     unfold carries(command, memory, origins[at].asset, origins[at].index)
+    rules.rows_stay_inside(command, origins[at].asset.parts[origins[at].index])
   }
 }
 

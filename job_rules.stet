@@ -94,7 +94,8 @@ spec fn Streamer.is_held_up_at(self, slot: Slot) -> Bool {
     and job.upload.is_held_up(@ring, @allowance_left, @options.alignments, keep_free)
 }
 
-// The command carries rows of the job in this slot, which were staged between `before` and `after`.
+// The command carries rows of the job in this slot, which were staged between `before` and `after`,
+// and writes nothing outside their part.
 spec fn has_new_rows(
   command: Command,
   memory: [u8],
@@ -104,6 +105,7 @@ spec fn has_new_rows(
 ) -> Bool {
   asset_in(before, slot) is some(asset) and any index in 0..asset.parts.size {
     carries(command, memory, asset, index)
+      and rules.stays_inside(command, asset.parts[index])
       and is_new(Origin { command, slot, asset, index }, before, after)
   }
 }

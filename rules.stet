@@ -139,6 +139,30 @@ spec fn is_band(rectangle: Rectangle, region: Region, first: Int, count: Int) ->
     and rectangle.height == min(count * block_height, whole.height - first * block_height)
 }
 
+// If the command goes to an image, it writes no texel outside the part's rectangle. Nor does it
+// share a block with such a texel, and it has as many rows as its rectangle needs.
+pub spec fn stays_inside(command: Command, part: Part) -> Bool {
+  opaque
+  :copy_image(rows) = command else return true
+  region = region_of(part) else return false
+  (inner, outer) = (rows.rectangle, region.rectangle)
+  block_height = region.image.format.block_height
+  rows.image == region.image
+    and outer.x <= inner.x
+    and outer.y <= inner.y
+    and inner.x + inner.width <= outer.x + outer.width
+    and inner.y + inner.height <= outer.y + outer.height
+    and is_writable(inner, region.image)
+    and rows.first_row * block_height == inner.y
+    and (rows.row_count - 1) * block_height < inner.height <= rows.row_count * block_height
+}
+
+pub proof fn rows_stay_inside(command: Command, part: Part) {
+  require goes_to(command, part) and if part is :region(region) { keeps_the_rules(region) }
+
+  claim stays_inside(command, part)
+}
+
 // A whole image counts as a region that has all of it.
 pub spec fn region_of(part: Part) -> Region? {
   match part {

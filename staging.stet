@@ -319,8 +319,9 @@ pub fn Streamer.stage(edit self, frame: Size) -> Batch? fails FrameWentBack {
     }
   }
 
-  // The ring has the bytes of the rows that each command names, which no batch has had before.
-  // Their asset was waiting, and none with an earlier deadline still is. If any was due, it was.
+  // The ring has the bytes of the rows that each command names, which no batch has had before, and
+  // the command stays inside their part. Their asset was waiting, and none with an earlier deadline
+  // still is. If any was due, it was.
   claim if succeeds and result is some(staged) {
     every command in staged.commands {
       any slot: Slot {
@@ -466,7 +467,7 @@ pub fn Streamer.stage(edit self, frame: Size) -> Batch? fails FrameWentBack {
       and carries(origin.command, @ring.memory, origin.asset, origin.index)
   }
 
-  proof have_new_rows(batch.commands, @ring.memory, origins, old @jobs, @jobs, frame)
+  proof have_new_rows(batch.commands, @ring.memory, origins, old @jobs, @jobs, frame, @options)
 
   spec sent = Sent { batch, memory: @ring.memory }
   proof are_now_sent(old @jobs, @jobs, origins, @history, sent)
