@@ -18,6 +18,7 @@ pub type TileTree = leaf(Tile) | fork(Box<Fork>)
 
 // The keys below a fork agree in every bit above `bit`, which is 0 in `low` and 1 in `high`.
 pub type Fork { bounds: Bounds, bit: Int, low: TileTree, high: TileTree }
+  claim encloses(@bounds, @low.bounds()) and encloses(@bounds, @high.bounds())
 
 // The rectangle has to lie inside an image.
 pub fn Bounds.of(rectangle: Rectangle) -> Bounds {
@@ -31,6 +32,12 @@ pub fn Bounds.of(rectangle: Rectangle) -> Bounds {
 
 // Returns one of the tiles that share a texel with `wanted`.
 pub fn TileTree.find(self, wanted: Bounds) -> Tile? {
+  claim if result is some(found) {
+    count(self, found) > 0 and not are_apart(found.bounds, wanted)
+  } else {
+    every tile: Tile { count(self, tile) == 0 or are_apart(tile.bounds, wanted) }
+  }
+
   if not @bounds().overlaps(wanted) { return none }
   match self {
     :leaf(tile) => tile
@@ -40,6 +47,12 @@ pub fn TileTree.find(self, wanted: Bounds) -> Tile? {
 
 // No tile in the tree may have the same bounds.
 pub fn TileTree.add(edit self, tile: Tile) {
+  claim every other: Tile {
+    count(self, other) == count(old self, other) + Int(other == tile)
+  }
+
+  claim encloses((old self).bounds().union(tile.bounds), @bounds())
+
   // A fork's bounds are made of its tiles' edges, so they have the bits that those agree in.
   bit = @bounds().highest_difference(tile.bounds)
   if edit self is :fork(fork) and bit <= fork.bit {
@@ -64,6 +77,11 @@ pub fn TileTree.add(edit self, tile: Tile) {
 // The tile has to be in the tree. If it's the only one, this returns true, and the caller has to
 // drop the tree.
 pub fn TileTree.remove(edit self, tile: Tile) -> Bool {
+  claim result == (old self is :leaf(_))
+  claim every other: Tile {
+    count(old self, other) == Int(other == tile) + if result { 0 } else { count(self, other) }
+  }
+
   match edit self {
     :leaf(only) => {
       if only != tile { panic("a tile that's held is where its bits lead") }
@@ -117,4 +135,25 @@ inline fn Bounds.highest_difference(self, other: Bounds) -> Int {
   }
 
   highest
+}
+
+// How many times the tile is in the tree.
+spec fn count(tree: TileTree, tile: Tile) -> Int {
+  claim result >= 0 and (result == 0 or encloses(tree.bounds(), tile.bounds))
+
+  match tree {
+    :leaf(only) => Int(only == tile)
+    :fork(fork) => count(fork.low, tile) + count(fork.high, tile)
+  }
+}
+
+spec fn encloses(outer: Bounds, inner: Bounds) -> Bool {
+  outer.left <= inner.left
+    and outer.top <= inner.top
+    and inner.right <= outer.right
+    and inner.bottom <= outer.bottom
+}
+
+spec fn are_apart(a: Bounds, b: Bounds) -> Bool {
+  a.right < b.left or b.right < a.left or a.bottom < b.top or b.bottom < a.top
 }
