@@ -51,7 +51,7 @@ last one's fence, but their assets are then announced together.
 | `collect(fence)` | Frees space up to the card's last fence, and returns the assets that are now ready. |
 | `missing(frame)` | Lists the assets that are due by that frame and aren't ready. |
 | `reschedule(id, deadline)` | Changes a deadline, without starting the upload again. |
-| `cancel(id)` | Drops an asset, and says after which fence its destinations are safe to destroy or replace. |
+| `cancel(id)` | Drops an asset, and says after which fence its destinations are safe to destroy or replace. For a region, that's just its rectangle. |
 | `is_idle()` | Says whether nothing is left to announce. The card may still be reading a canceled asset's rows, so let it finish the last batch before you drop the streamer. |
 
 | Option | What it's for |
@@ -62,9 +62,68 @@ last one's fence, but their assets are then announced together.
 | `frame_commands` | The most commands in a frame. There's no limit by default, so set one if you stream thousands of tiny assets. |
 | `alignments` | The card's rules. By default, a row's pitch is a multiple of 256, an image's offset of 512, and a buffer's of 4. |
 
-An asset is a list of whole images and buffer ranges, with their bytes end to end (assets.stet).
-Compressed formats are split by rows of blocks. The commands are in commands.stet, and NOTES.md has
-the finer rules.
+An asset is a list of whole images, regions and buffer ranges, with their bytes end to end
+(assets.stet). Compressed formats are split by rows of blocks. The commands are in commands.stet, and
+each one that goes to an image has the `rectangle` of texels that it writes. NOTES.md has the finer
+rules.
+
+### Tiles of an atlas
+A region uploads one rectangle of an image, and leaves the rest alone. Any number may be on their way
+to one image, so long as they share no block and agree on its format and size.
+
+```stet
+import engine/staging { Options, Streamer }
+import engine/staging/assets { Asset, Image, Picture, Rectangle, Region, Surface, bc7 }
+import engine/staging/card { Card }
+
+const kib = 1 << 10
+
+fn main() {
+  options = Options { ring_size: 1024 * kib, frame_allowance: 32 * kib, reserve: 0 }
+  var streamer = Streamer.new(options), card = Card.new(options.ring_size, options.alignments)
+  atlas = Image { surface: Surface { texture: 1 }, format: bc7, width: 8192, height: 8192 }
+
+  // This tile has just its own bytes.
+  moss = Region { image: atlas, rectangle: Rectangle { x: 256, y: 512, width: 128, height: 128 } }
+  moss_bytes = Frozen.of(List.filled(moss.size(), u8(1)))
+  var tiles: List<Asset> = [Asset { id: 0, bytes: moss_bytes, parts: [:region(moss)] }]
+
+  // These two are cut from one picture of 256 x 128, whose bytes they share.
+  sheet = Frozen.of(List.filled(32 * kib, u8(2)))
+  for half in 0..2 {
+    rectangle = Rectangle { x: 1024 * half, y: 0, width: 128, height: 128 }
+    cut_from = Picture { width: 256, height: 128, x: 128 * half, y: 0 }
+    region = Region { image: atlas, rectangle, cut_from }
+    tiles.push(Asset { id: 1 + half, bytes: sheet, parts: [:region(region)] })
+  }
+
+  for tile in tiles {
+    streamer.add(tile, :background)
+    card.create(tile.parts)  // This creates the whole atlas, unless it's already there.
+  }
+
+  for frame in 0..2 {
+    while streamer.stage(frame) is some(batch) { card.submit(batch) }
+    card.run(streamer.memory(), bandwidth: 64 * kib)
+    for tile in streamer.collect(card.completed) {
+      Console.print("tile {tile.id} is ready in frame {frame}")
+    }
+  }
+}
+```
+
+This prints that tiles 0 and 1 are ready in frame 0, and tile 2 in frame 1.
+
+A rectangle is in texels, and has to lie inside the image. Its corner is on a block boundary, and it's
+whole blocks wide and high, unless it reaches the image's edge. If it's cut from a picture, the same
+size has to fit there, from a corner on a block boundary. Otherwise `add` fails with `bad_rectangle`.
+Each region that's cut counts the whole picture among its asset's bytes, so to share a picture, give
+each tile an asset of its own.
+
+**Before you destroy or replace an image that several assets share,** see that each of them has been
+announced or canceled. Then wait for the largest fence that `cancel` has returned for any of them,
+including those that you canceled earlier. One cancel's fence speaks only for that asset's rectangles,
+so the last one isn't enough. If you don't keep those fences, wait for the last batch's.
 
 ### Choosing the reserve
 Data that's due can't overtake batches that the card already has, so it can wait behind as many as
@@ -101,7 +160,10 @@ These hold for any options, assets and order of calls. They're the claims in sta
 
 **An asset is announced only when every byte has been sent to the right place.**
 - Each command names whole rows of a waiting asset, which haven't been staged before. When `stage`
-  returns, the ring has those rows' bytes at the command's offset and pitch.
+  returns, the ring has those rows' bytes at the command's offset and pitch. For a region that's cut
+  from a picture, they're the picture's matching blocks.
+- A command to an image has the rectangle of just those rows. It's inside the region's rectangle and
+  inside the image, and has no part of a block that's outside the region.
 - Every row of an announced asset was in such a command, in a batch up to the fence that `collect` was
   given. `cancel`'s fence covers every row of that asset that was staged, and is never past the last
   batch's.
@@ -110,8 +172,9 @@ These hold for any options, assets and order of calls. They're the claims in sta
 `frame_commands`. Every command lies inside the ring, with the card's alignments.
 
 **Assets get through.**
-- `add` refuses an asset that has the wrong number of bytes, or a row that could never be staged. If
-  the asset's sizes and offsets are good, the only refusals are `id_in_use` and `overlaps`.
+- `add` refuses an asset that has the wrong number of bytes, a rectangle that breaks the rules, or a
+  row that could never be staged. If the asset's sizes, rectangles and offsets are good, the only
+  refusals are `id_in_use` and `overlaps`.
 - An accepted asset stays until it's announced or canceled. `collect` announces, once, every asset
   that was wholly staged by its fence.
 - `stage` ends a batch only when it has staged all that's due, or all that has the earliest deadline
@@ -129,6 +192,9 @@ don't rule out a panic or a call that never ends.
 ## What's only tested
 - **Overlaps.** Two assets on their way never go to the same place, and `overlaps` is only reported
   when they would. So it's tested, and not proved, that no other asset writes over one that has arrived.
+  One piece is proved, in tile_trees.stet: an image's tree of rectangles keeps just those that it's
+  given, and finds one that's in the way whenever there is one.
+- Which fault a `bad_rectangle` names.
 - **Destroying a canceled asset's destinations.** `cancel`'s fence also covers the rows that earlier,
   canceled assets sent to the same places.
 - **Finding an id.** An asset that's on its way is always found, so that `add` refuses its id, and
@@ -141,13 +207,16 @@ don't rule out a panic or a call that never ends.
 
 Random sessions with small rings are compared with a plain streamer that places one row at a time.
 Others have rings of up to 2 MiB, any alignments and rows of up to 256 KiB, and are also run through
-the optimized code on all the cores. Both check the bytes that end up on the card. The queue, the
-table of ids and the index of overlaps are each compared with a plain version too.
+the optimized code on all the cores. Both have sessions with regions, and check the bytes that end up
+on the card. The small ones also check that no block outside a region changes. The queue, the table of
+ids and the index of overlaps are each compared with a plain version too.
 
 ## What's checked at run time
-Indexes and arithmetic that aren't proved safe, and the ranges of options and image sizes. The proofs
-also rest on a few checks inside the package, which panic if they fail. The main ones are in the
-queue: that a deadline never gets a second bucket, and that a bucket is empty when it's closed.
+Indexes and arithmetic that aren't proved safe, and the ranges of options and of the sizes of images
+and pictures. `add` refuses a rectangle with negative or huge numbers, but asking for such a region's
+`size` may panic. The proofs also rest on a few checks inside the package, which panic if they fail.
+The main ones are in the queue: that a deadline never gets a second bucket, and that a bucket is empty
+when it's closed.
 
 ## Speed
 bench/open_world.stet plays 3,000 frames through a 64 MiB ring, with a zone of 100 textures and
@@ -164,6 +233,9 @@ Most of that is copying, which runs at the speed of the memory. Adding a mesh ta
 of a microsecond, so spread a zone over a few frames if 6 ms is too much for one. bench/main.stet
 times gigabytes of one kind of asset, and bench/unusual.stet times tiny and odd loads.
 
+bench/tiles.stet has 65,536 tiles of one image on their way at once. Adding, canceling or announcing
+them all takes 20 to 40 ms if they're in order, and 60 to 130 ms if they're shuffled.
+
 - **Cores.** `stage` shares a batch of 256 KiB or more among the idle cores, and returns when it has
   all been copied. A program can limit that with `cores.at_most`. Each deadline has its own batch, so
   a few deadlines with a lot each use the cores better than many with a little.
@@ -178,6 +250,6 @@ times gigabytes of one kind of asset, and bench/unusual.stet times tiny and odd 
 | transfers.stet, cold_copy.stet | The copying, once a batch has been laid out |
 | slab.stet | Assets by id |
 | queue.stet, flights.stet | The assets that wait to be staged, and those that wait for a fence |
-| destinations.stet, range_trees.stet | Which asset is on its way to each place on the card |
+| destinations.stet, range_trees.stet, tile_trees.stet | Which asset is on its way to each place on the card |
 | rules.stet, job_rules.stet | The terms that the streamer's claims are written in |
 | layout.stet, job_lemmas.stet | The steps of their proofs |

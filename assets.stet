@@ -181,6 +181,7 @@ pub fn Region.corner(self) -> Size {
   Image { ..@image, width, height }.position_of(x, y)
 }
 
+// The bytes that the region takes up in its asset.
 pub fn Region.size(self) -> Size {
   @stride() * @image.format.row_count(@cut_from?.height else @rectangle.height)
 }

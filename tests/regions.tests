@@ -208,6 +208,15 @@ test "canceling a region frees its rectangle and no other" {
   expect engine.card.holds(tile(2, right)) and engine.card.holds(tile(3, left))
 }
 
+test "the last cancel's fence doesn't cover the other rectangles of a shared image" {
+  var engine = Engine.new(frame_allowance: 256)
+  engine.add(tile(1, region(square, 8, 8, at: (0, 0))))
+  engine.add(tile(2, region(square, 8, 8, at: (8, 0))))
+  expect engine.stage(0) is [(1, _)]
+  expect engine.streamer.cancel(1)?.fence == 1
+  expect engine.streamer.cancel(2)?.fence == 0
+}
+
 test "an asset may mix regions with images and ranges" {
   var engine = Engine.new()
   asset = asset_of(1, [
