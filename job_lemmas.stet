@@ -107,7 +107,6 @@ proof fn have_new_rows(
   prove every at, command in commands {
     has_new_rows(command, memory, origins[at].slot, before, after)
   } by {
-    unfold carries(command, memory, origins[at].asset, origins[at].index)
     rules.rows_stay_inside(command, origins[at].asset.parts[origins[at].index])
   }
 }

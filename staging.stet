@@ -772,6 +772,7 @@ fn check_fit(asset: Asset, options: Options) fails Refusal {
       fail :offset_too_large
     }
 
+    // Later parts can only need more bytes, so it's right to refuse the asset here.
     proof rules.parts_are_in_order(asset, index + 1, asset.parts.size)
     if part.size() > bytes_left { fail :wrong_size }
     bytes_left -= part.size()

@@ -226,6 +226,11 @@ pub inline fn Upload.place_mesh(
 pub fn row_layout(part: Part, alignments: Alignments) -> RowLayout {
   claim result.size == rules.row_size(part) and result.pitch < result.size + alignments.row_pitch
   claim result.pitch == rules.row_pitch(part, alignments)
+  claim if part is :range(_) {
+    result.alignment == alignments.buffer_offset
+  } else {
+    result.alignment == alignments.image_offset and result.pitch % alignments.row_pitch == 0
+  }
 
   match part {
     :image(image) => padded_rows(image.row_size(), alignments)
