@@ -163,7 +163,7 @@ These hold for any options, assets and order of calls. They're the claims in sta
   returns, the ring has those rows' bytes at the command's offset and pitch. For a region that's cut
   from a picture, they're the picture's matching blocks.
 - A command to an image has the rectangle of just those rows. It's inside the region's rectangle and
-  inside the image, and has no part of a block that's outside the region.
+  inside the image, and shares no block with a texel that's outside the region.
 - Every row of an announced asset was in such a command, in a batch up to the fence that `collect` was
   given. `cancel`'s fence covers every row of that asset that was staged, and is never past the last
   batch's.

@@ -291,6 +291,7 @@ pub proof fn parts_are_in_order(asset: Asset, earlier: Int, later: Int) {
   if earlier < later { parts_are_in_order(asset, earlier, later - 1) }
 }
 
+// Only a region with no width has rows of no bytes, and `add` refuses it.
 pub proof fn rows_have_bytes(asset: Asset) {
   claim every index, part in asset.parts {
     row_count(part) == 0 or row_size(part) == 0 or part_start(asset, asset.parts.size) > 0
