@@ -1,14 +1,17 @@
 # Notes
 
 ## Open questions about the spec
-None.
+- What should happen when the allowance is lowered below a row that's still waiting? The ticket lets
+  the limits be lowered at any time, but that row could then never be staged, which breaks rule 6.
+  Splitting it would break rule 5, and letting it through would break rule 4. So just those changes
+  are refused, and the engine can try again once the row is staged or its asset is canceled.
 
 ## Rules that must always hold
 1. Space in the ring is never reused before its fence has passed.
 2. Data needed for the current frame goes ahead of background uploads.
 3. An asset is announced only when every byte has arrived at the right place.
-4. However many batches a frame has, together they keep within its limits, and those that aren't due
-   leave the reserve free.
+4. However many batches a frame has, together they keep within the limits that it began with, and
+   those that aren't due leave the reserve free.
 5. Every copy command has whole rows, and is aligned as the card requires.
 6. Every asset that was accepted is announced exactly once, unless it's canceled or the card stops.
    While the card keeps working, an asset may be held up for good only if more urgent data keeps
@@ -20,6 +23,7 @@ None.
 10. An asset is announced only when every block of its rectangles holds the matching block of its
     source.
 11. No two unannounced parts go to the same block.
+12. Changing the limits never makes a row be sent twice.
 
 ## Other rules
 - An asset is due once the frame being staged has reached its deadline. Until then it can't use the
@@ -36,7 +40,15 @@ None.
   lists it.
 - An asset that's added after its frame's allowance is spent waits for the next frame. Allowance
   that's unused isn't carried over, and gaps between commands don't count against it.
-- A frame's number may repeat or skip ahead, but `stage` fails if it goes back.
+- A frame's number may repeat or skip ahead, but `stage` fails if it goes back, and begins no frame.
+- A frame begins the first time that it's staged, even if that gives no batch. It takes the limits
+  that were set last, and keeps them. The options and `add` go by new limits at once, so an accepted
+  row may be too large for the frame that has begun. It then waits for the next, as do those behind it.
+- A change of limits is refused if either is 0, or if a padded row that isn't staged yet is larger
+  than the new allowance. The first of those faults is reported, with the allowance before the commands.
+  Rows that are staged don't count, even if their asset isn't announced or has smaller rows left.
+- That refusal gives the largest such row, which is the least allowance that would be accepted. If
+  several assets have a row of that size, it may name any of them.
 - The rows of an image or a region are never split, and a region's are only as wide as its rectangle.
   A padded row that's larger than `frame_allowance`, or than `ring_size` less `reserve`, is refused. A
   buffer may be split at any byte.
