@@ -86,10 +86,10 @@ spec fn has_waiting_job(jobs: Slab<Job>) -> Bool {
 }
 
 // The job is one of the most urgent, and its next row doesn't fit.
-spec fn Streamer.is_held_up_at(self, slot: Slot) -> Bool {
+spec fn Streamer.is_held_up_at(self, slot: Slot, frame: Int) -> Bool {
   job = @jobs.item(slot) else return false
   due = due_in(@jobs, slot) else return false
-  keep_free = if due <= @frame { 0 } else { @options.reserve }
+  keep_free = if due <= frame { 0 } else { @options.reserve }
   is_most_urgent(due, @jobs)
     and job.upload.is_held_up(@ring, @allowance_left, @options.alignments, keep_free)
 }

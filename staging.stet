@@ -69,6 +69,25 @@ Refusal is Shown {
   }
 }
 
+// Why the limits weren't changed. `row_too_large` has the largest row that isn't staged yet, so its
+// pitch is the least allowance that would be accepted.
+pub type LimitsRefusal = no_allowance | no_commands | row_too_large(WaitingRow)
+
+// A padded row of the asset with this id.
+pub data WaitingRow { id: Int, pitch: Size }
+
+LimitsRefusal is Shown {
+  fn text(self) -> Text {
+    match self {
+      :no_allowance => "frame_allowance has to be at least 1"
+      :no_commands => "frame_commands has to be at least 1"
+      :row_too_large(WaitingRow { id, pitch }) => {
+        "asset {id} still has a padded row of {pitch} bytes to stage, which is over the new allowance"
+      }
+    }
+  }
+}
+
 pub data FrameWentBack { frame: Size, latest: Size }
 
 FrameWentBack is Shown {
@@ -116,14 +135,14 @@ pub type Streamer {
 
   // No later batch has rows of an asset that has been canceled.
   canceled_fence: Fence = 0,
-  frame: Size = 0,
-  allowance_left: Allowance,
+
+  // The latest frame to have begun, and what's left of the limits that it began with.
+  frame: Size? = none,
+  allowance_left: Allowance = Allowance { bytes: 0, commands: 0 },
 
   // Every batch so far, which only proofs keep.
   history: ProofOnly<List<Sent>> = proof_only([]),
 }
-  claim @allowance_left.bytes <= @options.frame_allowance
-  claim @allowance_left.commands <= @options.frame_commands
   claim @ring.memory.size == @options.ring_size and has_fences_up_to(@ring, @last_fence)
   // No job is lost: each is in the queue once, or has one seat in a batch.
   claim are_queued(@jobs, @waiting) and are_seated(@jobs, @in_flight)
@@ -135,7 +154,7 @@ pub type Streamer {
   }
   claim @history.size == Int(@last_fence) and are_sent(@jobs, @history)
   claim 0 <= @in_flight.landed and @in_flight.last_fence() == Int(@last_fence)
-  claim every pub method { @options == old @options }
+  claim every pub method except [set_limits] { @options == old @options }
   // Only `collect` gives up space that the card may be reading.
   claim every pub method except [collect] { keeps_what_was_held(@ring, old @ring) }
   // Only `stage` touches the allowance or gives out fences.
@@ -156,7 +175,6 @@ pub fn Streamer.new(options: Options) -> Streamer {
     ring: Ring.new(options.ring_size),
     destinations: Destinations.new(expected),
     jobs: Slab.new(expected),
-    allowance_left: options.allowance(),
   }
 }
 
@@ -275,17 +293,32 @@ pub fn Streamer.cancel(edit self, id: Int) -> Canceled? {
   Canceled { asset: remove_job(edit @jobs, edit @destinations, id, slot), fence }
 }
 
+// Sets the limits of the frames that haven't begun, and the allowance that `add` goes by. A frame
+// begins the first time that it's staged. A refusal changes nothing.
+pub fn Streamer.set_limits(edit self, frame_allowance: Size, frame_commands: Size)
+    fails LimitsRefusal {
+  if frame_allowance == 0 { fail :no_allowance }
+  if frame_commands == 0 { fail :no_commands }
+
+  // Such a row could never be staged, and would hold up everything behind it.
+  if largest_row_over(frame_allowance, @jobs, @options.alignments) is some(row) {
+    fail :row_too_large(row)
+  }
+
+  @options = Options { ..@options, frame_allowance, frame_commands }
+}
+
 // Copies waiting assets into the ring, earliest deadline first, and returns their batch for the
 // card. Call it until it returns none, since the assets that are due get a batch of their own, and
 // so does each later deadline. Calls for the same frame share one allowance, so add the assets that
 // a frame needs before its first call.
 pub fn Streamer.stage(edit self, frame: Size) -> Batch? fails FrameWentBack {
-  claim fails == (frame < old @frame)
+  claim fails == (old @frame is some(latest) and frame < latest)
   claim if fails { identical(self, old self) } else { @frame == frame }
 
   // The batch comes out of the frame's allowance, and gets the next fence.
   claim if succeeds {
-    available = if frame > old @frame { @options.allowance() } else { old @allowance_left }
+    available = if old @frame != frame { @options.allowance() } else { old @allowance_left }
     if result is some(staged) {
       bytes_in(staged) + @allowance_left.bytes == available.bytes
         and staged.commands.size + @allowance_left.commands == available.commands
@@ -359,15 +392,15 @@ pub fn Streamer.stage(edit self, frame: Size) -> Batch? fails FrameWentBack {
   claim if succeeds {
     not has_waiting_job(@jobs)
       or (result is not none and has_only_later_jobs(old @jobs, @jobs, frame))
-      or any slot: Slot { @is_held_up_at(slot) }
+      or any slot: Slot { @is_held_up_at(slot, frame) }
   }
 
-  claim if frame > old @frame and (old @ring).spans.size == 0 and has_waiting_job(old @jobs) {
-    succeeds and result is not none
+  claim if succeeds and old @frame != frame and (old @ring).spans.size == 0 {
+    result is not none or not has_waiting_job(old @jobs)
   }
 
-  if frame < @frame { fail FrameWentBack { frame, latest: @frame } }
-  if frame > @frame { @allowance_left = @options.allowance() }
+  if @frame is some(latest) and frame < latest { fail FrameWentBack { frame, latest } }
+  if @frame != frame { @allowance_left = @options.allowance() }
   @frame = frame
 
   var batch = Batch { fence: @last_fence + 1, commands: [] }
@@ -594,6 +627,21 @@ inline fn Job.place(
     )
   if is_staged { @state = :in_flight(Seat { fence: batch.fence, position }) }
   is_staged
+}
+
+// The largest row that isn't staged yet, if it's over the allowance.
+fn largest_row_over(allowance: Size, jobs: Slab<Job>, alignments: Alignments) -> WaitingRow? {
+  var largest: WaitingRow? = none
+  for slot in 0..jobs.slot_count() {
+    job = jobs.get(Slot(slot)) else continue
+    if job.state is :in_flight(_) { continue }
+    pitch = job.upload.largest_pitch_left(alignments)
+    if pitch > (largest?.pitch else allowance) {
+      largest = WaitingRow { id: job.upload.asset.id, pitch }
+    }
+  }
+
+  largest
 }
 
 inline fn Streamer.hold_places(edit self, asset: Asset, slot: Slot) fails Refusal {

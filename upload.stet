@@ -28,6 +28,20 @@ pub fn Upload.into_asset(take self) -> Asset { take @asset }
 // 0 if none has.
 pub fn Upload.last_fence(self) -> Fence { @interrupted?.value.fence else 0 }
 
+// For an upload that isn't wholly staged, the largest pitch of the rows that are left, or 0 if it
+// has no rows.
+pub fn Upload.largest_pitch_left(self, alignments: Alignments) -> Size {
+  progress = @interrupted?.value else Progress {}
+  var largest: Size = 0
+  for index in progress.part_index..@asset.parts.size {
+    part = @asset.parts[index]
+    next_row = if index == progress.part_index { progress.row } else { 0 }
+    if next_row < row_count(part) { largest = max(largest, row_layout(part, alignments).pitch) }
+  }
+
+  largest
+}
+
 // Places rows until they run out, or the allowance or the ring's room does, and adds their commands
 // to the batch. The caller has to make the transfers. Returns whether every row now has a place.
 pub fn Upload.place(
