@@ -24,6 +24,8 @@ pub data Tally {
   shared_batches_that_wrap: Int = 0,
   long_padded_rows: Int = 0,
   cut_regions: Int = 0,
+  changed_limits: Int = 0,
+  refused_limits: Int = 0,
 }
 
 // An asset's texture and buffer have its id for their number, which is never used again.
@@ -34,6 +36,7 @@ type Session {
   noise: List<u8>,
   tally: Tally,
   has_regions: Bool,
+  changes_limits: Bool,
   frame: Int = 0,
   spent: Int = 0,
   next_id: Int = 0,
@@ -48,14 +51,15 @@ pub fn play(
   frame_count: Int,
   tally: Tally = Tally {},
   has_regions: Bool = false,
+  changes_limits: Bool = false,
 ) -> Tally {
-  var session = Session.new(seed, tally, has_regions)
+  var session = Session.new(seed, tally, has_regions, changes_limits)
   for _ in 0..frame_count { session.play_frame() }
   session.finish()
   session.tally
 }
 
-fn Session.new(seed: u32, tally: Tally, has_regions: Bool) -> Session {
+fn Session.new(seed: u32, tally: Tally, has_regions: Bool, changes_limits: Bool) -> Session {
   var rng = random.new(seed)
   ring_size = rng.between(400 * kib, 2048 * kib)
   options = Options {
@@ -71,10 +75,12 @@ fn Session.new(seed: u32, tally: Tally, has_regions: Bool) -> Session {
 
   card = Card.new(ring_size, options.alignments)
   noise = rng.bytes(100_003)
-  Session { rng, streamer: Streamer.new(options), card, noise, tally, has_regions }
+  Session { rng, streamer: Streamer.new(options), card, noise, tally, has_regions, changes_limits }
 }
 
 fn Session.play_frame(edit self) {
+  // Any row that's made here fits in this much.
+  if @changes_limits { @streamer.set_limits(300 * kib, Size.largest()) }
   for _ in 0..@rng.below(4) { @add(@random_parts()) }
   if @rng.chance(0.3) {
     for _ in 0..100 { @add(@random_ranges(2, largest: 4 * kib)) }
@@ -82,6 +88,7 @@ fn Session.play_frame(edit self) {
 
   id = @next_id - 1 - @rng.below(5)
   if @rng.chance(0.3) { @reschedule(id) } else if @rng.chance(0.2) { @cancel(id) }
+  if @changes_limits { @change_limits() }
   @stage()
   @run_card(@rng.below(@streamer.options.ring_size))
 }
@@ -108,10 +115,7 @@ fn Session.add(edit self, take parts: List<Part>) {
   deadline = @random_deadline()
   @streamer.add(asset, deadline)
   @card.create(asset.parts)
-  bytes_left = asset.parts.sum(part => {
-    if part is :region(region) { region.row_size() * region.row_count() } else { part.size() }
-  })
-
+  bytes_left = asset.parts.sum(bytes_to_send)
   @promises[asset.id] = Promise { asset, deadline, bytes_left, fence: @canceled_fence }
   @next_id += 1
 }
@@ -126,6 +130,38 @@ fn Session.cancel(edit self, id: Int) {
   fence = @promises.swap_remove(id)?.fence
   check(@streamer.cancel(id)?.fence == fence, "cancel's fence is wrong")
   @canceled_fence = max(@canceled_fence, fence else 0)
+}
+
+fn Session.change_limits(edit self) {
+  allowance = @rng.between(1, (4096 * kib) >> @rng.below(10))
+  largest = @promises.values().map(promise => @largest_pitch_left(promise)).max() else 0
+  @streamer.set_limits(allowance, Size.largest()) catch refusal {
+    :row_too_large(row) = refusal else panic("neither limit is 0")
+    check(allowance < largest and row.pitch == largest, "a change was wrongly refused")
+    check(@largest_pitch_left(@promises[row.id]) == largest, "a refusal named the wrong asset")
+    @tally.refused_limits += 1
+    return
+  }
+
+  check(largest <= allowance, "a change left a row that can't be staged")
+  @tally.changed_limits += 1
+}
+
+// Parts are staged in order, so the bytes that are left are those of the last ones.
+fn Session.largest_pitch_left(self, promise: Promise) -> Int {
+  unit = @streamer.options.alignments.row_pitch
+  var largest = 0, left = promise.bytes_left
+  for _, part in reverse promise.asset.parts {
+    if left <= 0 { break }
+    left -= bytes_to_send(part)
+    largest = max(largest, match part {
+      :image(image) => image.row_size().round_up(unit)
+      :region(region) => region.row_size().round_up(unit)
+      :range(_) => 1
+    })
+  }
+
+  largest
 }
 
 fn Session.stage(edit self) {
@@ -257,6 +293,10 @@ fn Session.random_region(edit self, shape: Image) -> Region {
   Region { image, rectangle, cut_from: picture }
 }
 
+fn bytes_to_send(part: Part) -> Int {
+  if part is :region(region) { region.row_size() * region.row_count() } else { part.size() }
+}
+
 fn owner_of(command: Command) -> Int {
   match command {
     :copy_image(rows) => rows.image.surface.texture
@@ -284,5 +324,11 @@ fn main() {
   }
 
   check(tally.cut_regions >= 1000, "too few regions were cut from a picture")
+  for seed in 400..500 {
+    Log.line("seed {seed}, with changing limits")
+    tally = play(u32(seed), 40, tally, has_regions: seed % 2 == 0, changes_limits: true)
+  }
+
+  check(min(tally.changed_limits, tally.refused_limits) >= 500, "too few changes, or refusals")
   Console.print("{tally}")
 }

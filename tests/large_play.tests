@@ -12,3 +12,7 @@ test "large sessions have shared batches that wrap, and rows that are longer tha
 test "a large session with regions keeps the rules too" (seed: u32) {
   expect play(seed, 8, has_regions: true) succeeds
 }
+
+test "so does a large session whose allowance keeps changing" (seed: u32) {
+  expect play(seed, 8, changes_limits: true) succeeds
+}

@@ -3,7 +3,7 @@
 
 import ../assets { Asset, BufferRange, Part, Rectangle, RectangleFault, Region }
 import ../commands { Batch, BufferCopy, Command, Fence, ImageCopy }
-import ../staging { Canceled, Deadline, Options, Refusal }
+import ../staging { Canceled, Deadline, LimitsRefusal, Options, Refusal, WaitingRow }
 
 type Row { part: Part, index: Int, size: Int, pitch: Int, alignment: Int }
 
@@ -25,6 +25,9 @@ pub type PlainStreamer {
   // In the order that they were added.
   jobs: List<Job> = [],
   staged_ids: List<Int> = [],
+
+  // By frame, the options that it began with, and what it has used.
+  began_with: Map<Int, Options> = Map(),
   spent: Map<Int, Int> = Map(),
   command_counts: Map<Int, Int> = Map(),
   fence: Fence = 0,
@@ -76,7 +79,22 @@ pub fn PlainStreamer.cancel(edit self, id: Int) -> Canceled? {
   Canceled { asset: job.asset, fence: job.written_at }
 }
 
+// Returns the refusals that would be right, and sets the limits if there are none.
+pub fn PlainStreamer.set_limits(edit self, allowance: Int, commands: Int) -> List<LimitsRefusal> {
+  if allowance == 0 { return [:no_allowance] }
+  if commands == 0 { return [:no_commands] }
+  rows =
+    @jobs.flat_map(job => job.rows.map(row => WaitingRow { id: job.asset.id, pitch: row.pitch }))
+  if rows.map(row => row.pitch).max() is some(largest) and largest > allowance {
+    return rows.filter(row => row.pitch == largest).map(row => LimitsRefusal.row_too_large(row))
+  }
+
+  @options = Options { ..@options, frame_allowance: allowance, frame_commands: commands }
+  []
+}
+
 pub fn PlainStreamer.stage(edit self, frame: Int) -> Batch? {
+  if not @began_with.has(frame) { @began_with[frame] = @options }
   var batch = Batch { fence: @fence + 1, commands: [] }
   staged_before = @staged_ids.size
   waiting = @waiting()
@@ -114,16 +132,17 @@ pub fn PlainStreamer.has_due_rows(self, frame: Int) -> Bool {
 
 fn PlainStreamer.stage_job(edit self, index: Int, frame: Int, edit batch: Batch) -> Bool {
   keep_free = if is_due(@jobs[index], frame) { 0 } else { @options.reserve }
+  limits = @began_with[frame]
   var has_command = false
   while @jobs[index].rows.first() is some(row) {
-    if @spent.get_or_insert(frame, 0) + row.pitch > @options.frame_allowance { return false }
+    if @spent.get_or_insert(frame, 0) + row.pitch > limits.frame_allowance { return false }
     if @holders.all(holder => holder is none) { @head = 0 }
 
     var offset = @head
     if has_command and row.index > 0 and @fits(offset, row.pitch, keep_free) {
       add_row(edit batch.commands[batch.commands.size - 1])
     } else {
-      if @command_counts.get(frame) == @options.frame_commands { return false }
+      if @command_counts.get(frame) == limits.frame_commands { return false }
       while offset % row.alignment != 0 { offset += 1 }
       if not @fits(offset, row.pitch, keep_free) { offset = 0 }
       if not @fits(offset, row.pitch, keep_free) { return false }

@@ -28,15 +28,20 @@ type Session {
   card: Card,
   kind: Kind,
   has_regions: Bool,
+  changes_limits: Bool,
   frame: Int = 0,
+
+  // The options when the frame was first staged.
+  began_with: Options? = none,
   spent: Int = 0,
   command_count: Int = 0,
   snapshots: List<Snapshot> = [],
   promises: Map<Int, Promise> = Map(),
   announced_count: Int = 0,
+  refused_for_a_row: Int = 0,
 }
 
-fn Session.new(seed: u32, kind: Kind, has_regions: Bool) -> Session {
+fn Session.new(seed: u32, kind: Kind, has_regions: Bool, changes_limits: Bool) -> Session {
   var rng = random.new(seed)
   ring_size = rng.between(1, 160)
   unit = kind.unit()
@@ -60,6 +65,7 @@ fn Session.new(seed: u32, kind: Kind, has_regions: Bool) -> Session {
     card,
     kind,
     has_regions,
+    changes_limits,
   }
 }
 
@@ -75,6 +81,7 @@ fn Session.step(edit self) {
     @add(id)
   }
 
+  while @changes_limits and @rng.chance(0.3) { @set_limits() }
   match @rng.below(12) {
     0..=2 => @add(id)
     3 => @reschedule(id)
@@ -135,13 +142,31 @@ fn Session.cancel(edit self, id: Int) {
   if answer is some(canceled) { expect not @writes_after(canceled.fence, canceled.asset) }
 }
 
+// The allowance is often about as large as a row, and sometimes larger than the ring.
+fn Session.set_limits(edit self) {
+  frame_allowance = @rng.below(200 >> @rng.below(5)).round_up(@kind.unit())
+  frame_commands = if @rng.chance(0.3) { @rng.below(5) } else { Size.largest() }
+  before = @streamer.options
+  reasons = @plain.set_limits(frame_allowance, frame_commands)
+  @streamer.set_limits(frame_allowance, frame_commands) catch refusal {
+    expect reasons.has(refusal) and @streamer.options == before
+    if refusal is :row_too_large(_) { @refused_for_a_row += 1 }
+    return
+  }
+
+  expect reasons == []
+  expect @streamer.options == Options { ..before, frame_allowance, frame_commands }
+}
+
 fn Session.next_frame(edit self) {
   @frame += 1
+  @began_with = none
   @spent = 0
   @command_count = 0
 }
 
 fn Session.stage(edit self) {
+  if @began_with is none { @began_with = @streamer.options }
   loop {
     staged = @streamer.stage(@frame)
     expect staged == @plain.stage(@frame)
@@ -151,7 +176,7 @@ fn Session.stage(edit self) {
 }
 
 fn Session.submit(edit self, batch: Batch) {
-  options = @streamer.options
+  options = @began_with else panic("the frame has been staged")
 
   // The card refuses a command that isn't aligned.
   @card.submit(batch)
@@ -361,8 +386,14 @@ fn image_at(surface: Surface) -> Image {
   Image { surface, format, width: shape.between(1, 9), height: shape.between(1, 12) }
 }
 
-fn play(seed: u32, step_count: Int, kind: Kind = :ordinary, has_regions: Bool = false) -> Session {
-  var session = Session.new(seed, kind, has_regions)
+fn play(
+  seed: u32,
+  step_count: Int,
+  kind: Kind = :ordinary,
+  has_regions: Bool = false,
+  changes_limits: Bool = false,
+) -> Session {
+  var session = Session.new(seed, kind, has_regions, changes_limits)
   for _ in 0..step_count { session.step() }
   session.finish()
   session
@@ -403,4 +434,18 @@ test "sessions with regions keep the rules, and agree with the plain streamer" (
 
 test "long sessions with regions do get assets through" {
   expect [u32(1), 2, 3, 4].sum(seed => play(seed, 3000, has_regions: true).announced_count) > 400
+}
+
+test "sessions that change their limits keep the rules, and agree with the plain streamer" (
+  seed: u32,
+) {
+  kind = each(Kind.ordinary, :fickle, :eager, :in_fours)
+  has_regions = kind != :in_fours and seed % 2 == 0
+  expect play(seed, 200, kind, has_regions, changes_limits: true).streamer.is_idle()
+}
+
+test "long sessions that change their limits get assets through, and are refused for waiting rows" {
+  sessions = [u32(1), 2, 3, 4].map(seed => play(seed, 3000, changes_limits: true))
+  expect sessions.sum(session => session.announced_count) > 400
+  expect sessions.sum(session => session.refused_for_a_row) > 100
 }
