@@ -60,9 +60,6 @@ pub fn Slab.size(self) -> Int {
   @items.size - @vacant.size
 }
 
-// No slot from this one on has an item.
-pub fn Slab.slot_count(self) -> Size { @items.size }
-
 pub inline fn Slab.at(self, slot: Slot) -> edit T {
   @items[slot] else panic("a slot is only used until its item is removed")
 }

@@ -15,6 +15,7 @@ import ./flights { Flight, Flights, Seat, slot_in }
 import ./layout {
   Draft, Origin, are_planned, earlier_spans, copying_carries, is_placed, layout_is_sound,
 }
+import ./pitch_bounds { PitchBounds }
 import ./queue { Queue }
 import ./ring { Ring, are_laps_of }
 import ./rules {
@@ -124,6 +125,7 @@ pub type Streamer {
   jobs: Slab<Job>,
   waiting: Queue = Queue.new(),
   in_flight: Flights = Flights.new(),
+  pitch_bounds: PitchBounds = PitchBounds.new(),
 
   // Only `stage` uses this, and keeps it so as not to allocate it again.
   transfers: Transfers = Transfers.new(),
@@ -211,7 +213,7 @@ pub fn Streamer.add(edit self, take asset: Asset, deadline: Deadline) fails Refu
 
   // The id is the first reason to refuse, but it's checked last, when its entry has been fetched.
   slot = @jobs.next_slot()
-  @hold_places(asset, slot) catch refusal {
+  largest_pitch = @hold_places(asset, slot) catch refusal {
     fail if @slot_of(id) is none { refusal } else { :id_in_use }
   }
 
@@ -228,6 +230,7 @@ pub fn Streamer.add(edit self, take asset: Asset, deadline: Deadline) fails Refu
   })
 
   @waiting.push(slot, priority.due, priority.serial)
+  @pitch_bounds.raise(slot, largest_pitch)
   @next_serial += 1
 }
 
@@ -301,8 +304,11 @@ pub fn Streamer.set_limits(edit self, frame_allowance: Size, frame_commands: Siz
   if frame_commands == 0 { fail :no_commands }
 
   // Such a row could never be staged, and would hold up everything behind it.
-  if largest_row_over(frame_allowance, @jobs, @options.alignments) is some(row) {
-    fail :row_too_large(row)
+  alignments = @options.alignments
+  widest = @pitch_bounds.largest_over(frame_allowance, slot => pitch_left(@jobs, slot, alignments))
+  if widest is some(slot) {
+    id = @jobs.at(slot).upload.asset.id
+    fail :row_too_large(WaitingRow { id, pitch: pitch_left(@jobs, slot, alignments) })
   }
 
   @options = Options { ..@options, frame_allowance, frame_commands }
@@ -629,28 +635,22 @@ inline fn Job.place(
   is_staged
 }
 
-// The largest row that isn't staged yet, if it's over the allowance.
-fn largest_row_over(allowance: Size, jobs: Slab<Job>, alignments: Alignments) -> WaitingRow? {
-  var largest: WaitingRow? = none
-  for slot in 0..jobs.slot_count() {
-    job = jobs.get(Slot(slot)) else continue
-    if job.state is :in_flight(_) { continue }
-    pitch = job.upload.largest_pitch_left(alignments)
-    if pitch > (largest?.pitch else allowance) {
-      largest = WaitingRow { id: job.upload.asset.id, pitch }
-    }
-  }
-
-  largest
+// The largest pitch of the rows that this slot has left to stage, or 0 if it has none.
+fn pitch_left(jobs: Slab<Job>, slot: Slot, alignments: Alignments) -> Size {
+  job = jobs.get(slot) else return 0
+  if job.state is :waiting(_) { job.upload.largest_pitch_left(alignments) } else { 0 }
 }
 
-inline fn Streamer.hold_places(edit self, asset: Asset, slot: Slot) fails Refusal {
-  check_fit(asset, @options)
+// Returns the largest pitch of the asset's rows.
+inline fn Streamer.hold_places(edit self, asset: Asset, slot: Slot) -> Size fails Refusal {
+  largest_pitch = check_fit(asset, @options)
   @destinations.hold(asset.parts, slot) catch taken {
     fail :overlaps(
       if taken.owner == slot { asset.id } else { @jobs.at(taken.owner).upload.asset.id }
     )
   }
+
+  largest_pitch
 }
 
 // A frame's copying drives everything else out of the cache, so most of the time that isn't spent
@@ -802,11 +802,12 @@ fn Deadline.due(self) -> Int {
   if self is :frame(frame) { frame } else { Int.max_value() }
 }
 
-fn check_fit(asset: Asset, options: Options) fails Refusal {
+// Returns the largest pitch of the asset's rows.
+fn check_fit(asset: Asset, options: Options) -> Size fails Refusal {
   claim succeeds == fits(asset, options)
 
-  largest_pitch = min(options.frame_allowance, options.ring_size - options.reserve)
-  var bytes_left = asset.bytes.size
+  pitch_limit = min(options.frame_allowance, options.ring_size - options.reserve)
+  var bytes_left = asset.bytes.size, largest_pitch: Size = 0
   for index, part in asset.parts {
     invariant bytes_left == asset.bytes.size - part_start(asset, index) and bytes_left >= 0
 
@@ -814,7 +815,8 @@ fn check_fit(asset: Asset, options: Options) fails Refusal {
 
     // Such a row could never be staged, and would hold up everything behind it.
     pitch = row_layout(part, options.alignments).pitch
-    if pitch > largest_pitch { fail :row_too_large(pitch) }
+    if pitch > pitch_limit { fail :row_too_large(pitch) }
+    largest_pitch = max(largest_pitch, pitch)
 
     if part is :range(range) and range.offset + range.size > Size.largest() {
       fail :offset_too_large
@@ -827,4 +829,5 @@ fn check_fit(asset: Asset, options: Options) fails Refusal {
   }
 
   if bytes_left > 0 { fail :wrong_size }
+  largest_pitch
 }

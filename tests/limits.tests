@@ -207,6 +207,20 @@ test "a row that was accepted under a raised allowance keeps it up, until it's c
   expect engine.allow(1) succeeds
 }
 
+test "a waiting row is found wherever it is in a long backlog" {
+  var engine = Engine.new()
+  wide_id = each(0, 63, 64, 127, 128, 199)
+  for id in 0..200 {
+    engine.add(image(id, if id == wide_id { 256 } else { 64 }, 1))
+  }
+
+  expect engine.allow(255) fails :row_too_large(WaitingRow { id: wide_id, pitch: 1024 })
+  _ = engine.streamer.cancel(wide_id)
+  expect engine.allow(255) fails :row_too_large(WaitingRow { pitch: 256, .. })
+  engine.add(image(wide_id, 128, 1))
+  expect engine.allow(256) fails :row_too_large(WaitingRow { id: wide_id, pitch: 512 })
+}
+
 test "a region needs only the allowance for its own rows" {
   var engine = Engine.new()
   atlas = Image { surface: Surface { texture: 1 }, format: rgba8, width: 4096, height: 4 }
