@@ -77,6 +77,50 @@ proof fn stay_advanced(
   claim are_advanced(first, after, origins, fence)
 }
 
+proof fn rows_stay_allowed(
+  before: Slab<Job>,
+  after: Slab<Job>,
+  options: Options,
+  bounds: PitchBounds,
+) {
+  require are_rows_allowed(before, options, bounds)
+  require every slot: Slot { keeps_its_rows(slot, before, after) }
+
+  claim are_rows_allowed(after, options, bounds)
+}
+
+// With a whole allowance and an idle ring, any waiting job's next row fits.
+proof fn fresh_start_holds_nothing_up(
+  jobs: Slab<Job>,
+  options: Options,
+  bounds: PitchBounds,
+  ring: Ring,
+  allowance: Allowance,
+) {
+  require are_rows_allowed(jobs, options, bounds) and ring.memory.size == options.ring_size
+  require every slot: Slot {
+    if asset_in(jobs, slot) is some(asset) { fits_ring(asset, options) }
+  }
+
+  claim if ring.spans.size == 0 and allowance == options.allowance() {
+    every slot: Slot {
+      if jobs.item(slot) is some(job) and job.state is :waiting(_) {
+        not job.upload.is_held_up(ring, allowance, options.alignments, options.reserve)
+          and not job.upload.is_held_up(ring, allowance, options.alignments, 0)
+      }
+    }
+  }
+
+  prove every slot: Slot {
+    if jobs.item(slot) is some(job) and job.state is :waiting(_) {
+      job.upload.next_pitch(options.alignments) is none
+        or (job.upload.next_pitch(options.alignments) is some(pitch)
+          and waits_with(pitch, jobs, slot, options.alignments)
+          and pitch + options.reserve <= options.ring_size)
+    }
+  }
+}
+
 proof fn have_new_rows(
   commands: [Command],
   memory: [u8],
@@ -87,7 +131,7 @@ proof fn have_new_rows(
   options: Options,
 ) {
   require every slot: Slot {
-    if asset_in(before, slot) is some(asset) { fits(asset, options) }
+    if asset_in(before, slot) is some(asset) { fits_ring(asset, options) }
   }
 
   require origins.size == commands.size and every at, origin in origins {

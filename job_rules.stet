@@ -39,16 +39,64 @@ spec fn are_seated(jobs: Slab<Job>, in_flight: Flights) -> Bool {
   }
 }
 
-// The asset's regions keep the rules, it has exactly its parts' bytes, and each row could be staged
-// in the background.
+// Each of the asset's rows could be staged in the background.
 spec fn fits(asset: Asset, options: Options) -> Bool {
+  fits_ring(asset, options) and every part in asset.parts {
+    rules.row_pitch(part, options.alignments) <= options.frame_allowance
+  }
+}
+
+// The asset's regions keep the rules, it has exactly its parts' bytes, and each row fits beside the
+// reserve.
+spec fn fits_ring(asset: Asset, options: Options) -> Bool {
   asset.bytes.size == part_start(asset, asset.parts.size) and every part in asset.parts {
     pitch = rules.row_pitch(part, options.alignments)
     (if part is :region(region) { keeps_the_rules(region) })
-      and pitch <= options.frame_allowance
       and pitch + options.reserve <= options.ring_size
       and if part is :range(range) { range.offset + range.size <= Size.largest() }
   }
+}
+
+// The job in this slot has a row with this pitch that isn't staged.
+spec fn waits_with(pitch: Int, jobs: Slab<Job>, slot: Slot, alignments: Alignments) -> Bool {
+  jobs.item(slot) is some(job)
+    and job.state is :waiting(_)
+    and job.upload.has_row_left(pitch, alignments)
+}
+
+spec fn has_no_row_over(limit: Int, jobs: Slab<Job>, alignments: Alignments) -> Bool {
+  every slot: Slot {
+    every pitch: Int {
+      if waits_with(pitch, jobs, slot, alignments) { pitch <= limit }
+    }
+  }
+}
+
+spec fn WaitingRow.is_in(self, jobs: Slab<Job>, alignments: Alignments) -> Bool {
+  any slot: Slot {
+    asset_in(jobs, slot)?.id == @id and waits_with(@pitch, jobs, slot, alignments)
+  }
+}
+
+// Each row that isn't staged is within the allowance, and `set_limits` would find it.
+spec fn are_rows_allowed(jobs: Slab<Job>, options: Options, bounds: PitchBounds) -> Bool {
+  has_no_row_over(options.frame_allowance, jobs, options.alignments)
+    and bounds.covers_all(jobs, options.alignments)
+}
+
+// The limits that a frame began with, and its batches so far.
+spec data FrameRecord {
+  limits: Allowance = Allowance { bytes: 0, commands: 0 },
+  batches: List<Batch> = [],
+}
+
+spec fn FrameRecord.and_then(self, batch: Batch) -> FrameRecord {
+  FrameRecord { ..self, batches: @batches + [batch] }
+}
+
+spec fn FrameRecord.leaves(self, left: Allowance) -> Bool {
+  @batches.sum(batch => bytes_in(batch)) + left.bytes == @limits.bytes
+    and @batches.sum(batch => batch.commands.size) + left.commands == @limits.commands
 }
 
 // The job was waiting, and none that's more urgent still is. If any job was due, this one was.

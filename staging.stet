@@ -6,7 +6,7 @@
 
 pub module
 
-part job_rules, job_lemmas
+part pitch_bounds, job_rules, job_lemmas
 
 import ./assets { Asset, RectangleFault }
 import ./commands { Alignments, Batch, Command, Fence }
@@ -15,7 +15,6 @@ import ./flights { Flight, Flights, Seat, slot_in }
 import ./layout {
   Draft, Origin, are_planned, earlier_spans, copying_carries, is_placed, layout_is_sound,
 }
-import ./pitch_bounds { PitchBounds }
 import ./queue { Queue }
 import ./ring { Ring, are_laps_of }
 import ./rules {
@@ -125,7 +124,7 @@ pub type Streamer {
   jobs: Slab<Job>,
   waiting: Queue = Queue.new(),
   in_flight: Flights = Flights.new(),
-  pitch_bounds: PitchBounds = PitchBounds.new(),
+  pitch_bounds: PitchBounds = PitchBounds {},
 
   // Only `stage` uses this, and keeps it so as not to allocate it again.
   transfers: Transfers = Transfers.new(),
@@ -144,13 +143,18 @@ pub type Streamer {
 
   // Every batch so far, which only proofs keep.
   history: ProofOnly<List<Sent>> = proof_only([]),
+  frame_record: ProofOnly<FrameRecord> = proof_only(FrameRecord {}),
 }
+  // A frame's batches together keep within the limits that it began with.
+  claim @frame_record.leaves(@allowance_left)
   claim @ring.memory.size == @options.ring_size and has_fences_up_to(@ring, @last_fence)
   // No job is lost: each is in the queue once, or has one seat in a batch.
   claim are_queued(@jobs, @waiting) and are_seated(@jobs, @in_flight)
   claim every slot: Slot {
-    if asset_in(@jobs, slot) is some(asset) { fits(asset, @options) }
+    if asset_in(@jobs, slot) is some(asset) { fits_ring(asset, @options) }
   }
+  // No row waits that a new frame's allowance is too small for.
+  claim are_rows_allowed(@jobs, @options, @pitch_bounds)
   claim @canceled_fence <= @last_fence and every slot: Slot {
     if @jobs.item(slot) is some(job) { job.inherited_fence <= @last_fence }
   }
@@ -165,10 +169,12 @@ pub type Streamer {
       and @allowance_left == old @allowance_left
       and @last_fence == old @last_fence
       and @history == old @history
+      and @frame_record == old @frame_record
   }
 
 pub fn Streamer.new(options: Options) -> Streamer {
   claim result.options == options and result.is_idle() and result.ring.spans.size == 0
+  claim result.frame is none
 
   // The first frames would stutter if they had to make room for their assets.
   expected = options.ring_size / small_mesh_size
@@ -198,6 +204,7 @@ pub fn Streamer.is_idle(self) -> Bool {
 pub fn Streamer.add(edit self, take asset: Asset, deadline: Deadline) fails Refusal {
   spec added = (old @jobs).next_slot()
   claim if fails { identical(@jobs, old @jobs) }
+  claim if succeeds { fits(asset, @options) }
   claim if fails and fits(asset, @options) { fails :id_in_use or fails :overlaps(_) }
   claim if succeeds {
     (old @jobs).item(added) is none
@@ -300,15 +307,28 @@ pub fn Streamer.cancel(edit self, id: Int) -> Canceled? {
 // begins the first time that it's staged. A refusal changes nothing.
 pub fn Streamer.set_limits(edit self, frame_allowance: Size, frame_commands: Size)
     fails LimitsRefusal {
+  // Nothing else changes, so assets keep their deadlines, their order and their staged rows. The
+  // bounds only guide the search.
+  spec wanted = Options { ..old @options, frame_allowance, frame_commands }
+  claim identical(self, Streamer { ..old self, options: @options, pitch_bounds: @pitch_bounds })
+  claim @options == if succeeds { wanted } else { old @options }
+
+  // It's refused only for a limit of 0, or for the largest waiting row if that's over the
+  // allowance.
+  claim (fails :no_allowance) == (frame_allowance == 0)
+  claim (fails :no_commands) == (frame_allowance > 0 and frame_commands == 0)
+  claim if fails :row_too_large(row) {
+    row.pitch > frame_allowance
+      and has_no_row_over(row.pitch, @jobs, @options.alignments)
+      and row.is_in(@jobs, @options.alignments)
+  }
+
   if frame_allowance == 0 { fail :no_allowance }
   if frame_commands == 0 { fail :no_commands }
 
   // Such a row could never be staged, and would hold up everything behind it.
-  alignments = @options.alignments
-  widest = @pitch_bounds.largest_over(frame_allowance, slot => pitch_left(@jobs, slot, alignments))
-  if widest is some(slot) {
-    id = @jobs.at(slot).upload.asset.id
-    fail :row_too_large(WaitingRow { id, pitch: pitch_left(@jobs, slot, alignments) })
+  if @pitch_bounds.largest_over(frame_allowance, @jobs, @options.alignments) is some(row) {
+    fail :row_too_large(row)
   }
 
   @options = Options { ..@options, frame_allowance, frame_commands }
@@ -339,6 +359,17 @@ pub fn Streamer.stage(edit self, frame: Size) -> Batch? fails FrameWentBack {
     @history == old @history + [Sent { batch: staged, memory: @ring.memory }]
   } else {
     @history == old @history
+  }
+
+  // A new frame begins with the limits that are in the options, and then keeps them.
+  claim if succeeds {
+    so_far = if old @frame != frame {
+      FrameRecord { limits: @options.allowance() }
+    } else {
+      old @frame_record
+    }
+
+    @frame_record == if result is some(staged) { so_far.and_then(staged) } else { so_far }
   }
 
   // No asset is dropped, or loses the rows that it had staged. Nor is one put off to another
@@ -406,7 +437,11 @@ pub fn Streamer.stage(edit self, frame: Size) -> Batch? fails FrameWentBack {
   }
 
   if @frame is some(latest) and frame < latest { fail FrameWentBack { frame, latest } }
-  if @frame != frame { @allowance_left = @options.allowance() }
+  if @frame != frame {
+    @allowance_left = @options.allowance()
+    @frame_record = proof_only(FrameRecord { limits: @allowance_left })
+  }
+
   @frame = frame
 
   var batch = Batch { fence: @last_fence + 1, commands: [] }
@@ -496,6 +531,9 @@ pub fn Streamer.stage(edit self, frame: Size) -> Batch? fails FrameWentBack {
 
   proof layout_is_sound(batch, @last_fence, old @ring, @ring, @transfers, @options.alignments)
 
+  proof rows_stay_allowed(old @jobs, @jobs, @options, @pitch_bounds)
+  proof fresh_start_holds_nothing_up(@jobs, @options, @pitch_bounds, @ring, @allowance_left)
+
   // An asset with no bytes has no commands, but still needs a fence to be announced by.
   if batch.commands.is_empty() and flights.is_empty() { return none }
 
@@ -511,6 +549,7 @@ pub fn Streamer.stage(edit self, frame: Size) -> Batch? fails FrameWentBack {
   spec sent = Sent { batch, memory: @ring.memory }
   proof are_now_sent(old @jobs, @jobs, origins, @history, sent)
   @history = proof_only(@history + [sent])
+  @frame_record = proof_only(@frame_record.and_then(batch))
 
   @usual_batch = max(flights.size, @usual_batch - @usual_batch.ceil_div(64))
   @in_flight.push(flights)
@@ -633,12 +672,6 @@ inline fn Job.place(
     )
   if is_staged { @state = :in_flight(Seat { fence: batch.fence, position }) }
   is_staged
-}
-
-// The largest pitch of the rows that this slot has left to stage, or 0 if it has none.
-fn pitch_left(jobs: Slab<Job>, slot: Slot, alignments: Alignments) -> Size {
-  job = jobs.get(slot) else return 0
-  if job.state is :waiting(_) { job.upload.largest_pitch_left(alignments) } else { 0 }
 }
 
 // Returns the largest pitch of the asset's rows.
@@ -805,6 +838,9 @@ fn Deadline.due(self) -> Int {
 // Returns the largest pitch of the asset's rows.
 fn check_fit(asset: Asset, options: Options) -> Size fails Refusal {
   claim succeeds == fits(asset, options)
+  claim if succeeds {
+    every part in asset.parts { rules.row_pitch(part, options.alignments) <= result }
+  }
 
   pitch_limit = min(options.frame_allowance, options.ring_size - options.reserve)
   var bytes_left = asset.bytes.size, largest_pitch: Size = 0

@@ -31,9 +31,19 @@ pub fn Upload.last_fence(self) -> Fence { @interrupted?.value.fence else 0 }
 // For an upload that isn't wholly staged, the largest pitch of the rows that are left, or 0 if it
 // has no rows.
 pub fn Upload.largest_pitch_left(self, alignments: Alignments) -> Size {
+  claim result == 0 or @has_row_left(result, alignments)
+  claim every pitch: Int {
+    if @has_row_left(pitch, alignments) { pitch <= result }
+  }
+
   progress = @interrupted?.value else Progress {}
   var largest: Size = 0
   for index in progress.part_index..@asset.parts.size {
+    invariant largest == 0 or @has_row_left(largest, alignments)
+    invariant every done in 0..index {
+      if @is_unfinished(done) { rules.row_pitch(@asset.parts[done], alignments) <= largest }
+    }
+
     part = @asset.parts[index]
     next_row = if index == progress.part_index { progress.row } else { 0 }
     if next_row < row_count(part) { largest = max(largest, row_layout(part, alignments).pitch) }
@@ -352,6 +362,28 @@ pub spec fn Upload.is_held_up(
 // For an upload that isn't wholly staged, whether this row is.
 pub spec fn Upload.has_staged(self, index: Int, row: Int) -> Bool {
   @progress().is_past(index, row)
+}
+
+// For an upload that isn't wholly staged, whether a row with this pitch is left.
+pub spec fn Upload.has_row_left(self, pitch: Int, alignments: Alignments) -> Bool {
+  any index in 0..@asset.parts.size {
+    @is_unfinished(index) and rules.row_pitch(@asset.parts[index], alignments) == pitch
+  }
+}
+
+// The pitch of the next row to stage, for an upload that has been interrupted.
+pub spec fn Upload.next_pitch(self, alignments: Alignments) -> Int? {
+  claim if result is some(pitch) { @has_row_left(pitch, alignments) }
+
+  progress = try @interrupted?.value
+  part = try @asset.parts.get(progress.part_index)
+  if progress.row < rules.row_count(part) { rules.row_pitch(part, alignments) } else { none }
+}
+
+// The part has a last row, which isn't staged.
+spec fn Upload.is_unfinished(self, index: Int) -> Bool {
+  part = @asset.parts.get(index) else return false
+  rules.row_count(part) > 0 and not @has_staged(index, rules.row_count(part) - 1)
 }
 
 spec fn Upload.progress(self) -> Progress { @interrupted?.value else Progress {} }

@@ -3,7 +3,7 @@
 import random
 import ../assets { Asset, BufferRange, Image, Rectangle, Region, Surface, rgba8 }
 import ../card { Card }
-import ../commands { Fence }
+import ../commands { Alignments, Fence }
 import ../staging { FrameWentBack, LimitsRefusal, Options, Streamer, WaitingRow }
 
 const usual = Options { ring_size: 1 << 20, frame_allowance: 1024, reserve: 0 }
@@ -219,6 +219,45 @@ test "a waiting row is found wherever it is in a long backlog" {
   expect engine.allow(255) fails :row_too_large(WaitingRow { pitch: 256, .. })
   engine.add(image(wide_id, 128, 1))
   expect engine.allow(256) fails :row_too_large(WaitingRow { id: wide_id, pitch: 512 })
+}
+
+test "the largest waiting row is found, as assets come and go in a long backlog" (seed: u32) {
+  var rng = random.new(seed), pitches = Map<Int, Int>()
+  var streamer = Streamer.new(Options {
+    ring_size: 256,
+    frame_allowance: 100,
+    reserve: 0,
+    alignments: Alignments { row_pitch: 4 },
+  })
+
+  for step in 0..400 {
+    if step >= 200 {
+      // This mostly takes the largest, so that another has to be found.
+      id = if rng.chance(0.7) {
+        pitches.keys().max_by(key => pitches[key]) else 0
+      } else {
+        rng.below(step)
+      }
+
+      expect (streamer.cancel(id) is none) == (pitches.swap_remove(id) is none)
+    }
+
+    if step < 200 or rng.chance(0.3) {
+      streamer.set_limits(200, no_limit)
+      pitches[step] = 4 * rng.between(1, 50)
+      streamer.add(image(step, pitches[step] / 4, 1), :background)
+    }
+
+    allowance = rng.between(1, 200)
+    largest = pitches.values().max() else 0
+    streamer.set_limits(allowance, no_limit) catch refusal {
+      expect refusal is :row_too_large(row) and row.pitch == largest == pitches[row.id]
+      expect allowance < largest
+      continue
+    }
+
+    expect largest <= allowance
+  }
 }
 
 test "a region needs only the allowance for its own rows" {
