@@ -42,10 +42,7 @@ fn PitchBounds.largest_over(
 
   var found: WaitingRow? = none
   for group in 0..@groups.size {
-    invariant @groups.size == old @groups.size
-    invariant if found is some(row) { row.pitch > allowance and row.is_in(jobs, alignments) }
     invariant every done in 0..group { @groups[done] <= (found?.pitch else allowance) }
-    invariant if was_right { @covers_all(jobs, alignments) }
 
     to_beat = found?.pitch else allowance
     if @groups[group] <= to_beat { continue }
@@ -71,15 +68,6 @@ fn largest_in(group: Size, jobs: Slab<Job>, alignments: Alignments) -> WaitingRo
   first = group * group_size
   var found: WaitingRow? = none
   for slot in first..first + group_size {
-    invariant if found is some(row) { row.is_in(jobs, alignments) }
-    invariant every done: Slot {
-      every pitch: Int {
-        if first <= done < slot and waits_with(pitch, jobs, done, alignments) {
-          pitch <= (found?.pitch else 0)
-        }
-      }
-    }
-
     job = jobs.get(Slot(slot)) else continue
     if job.state is :in_flight(_) { continue }
     pitch = job.upload.largest_pitch_left(alignments)

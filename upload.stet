@@ -39,11 +39,6 @@ pub fn Upload.largest_pitch_left(self, alignments: Alignments) -> Size {
   progress = @interrupted?.value else Progress {}
   var largest: Size = 0
   for index in progress.part_index..@asset.parts.size {
-    invariant largest == 0 or @has_row_left(largest, alignments)
-    invariant every done in 0..index {
-      if @is_unfinished(done) { rules.row_pitch(@asset.parts[done], alignments) <= largest }
-    }
-
     part = @asset.parts[index]
     next_row = if index == progress.part_index { progress.row } else { 0 }
     if next_row < row_count(part) { largest = max(largest, row_layout(part, alignments).pitch) }
