@@ -52,6 +52,7 @@ last one's fence, but their assets are then announced together.
 | `missing(frame)` | Lists the assets that are due by that frame and aren't ready. |
 | `reschedule(id, deadline)` | Changes a deadline, without starting the upload again. |
 | `cancel(id)` | Drops an asset, and says after which fence its destinations are safe to destroy or replace. For a region, that's just its rectangle. |
+| `set_limits(frame_allowance, frame_commands)` | Changes both limits from the next frame to begin, or fails with a `LimitsRefusal` that says why, and changes nothing. |
 | `is_idle()` | Says whether nothing is left to announce. The card may still be reading a canceled asset's rows, so let it finish the last batch before you drop the streamer. |
 
 | Option | What it's for |
@@ -59,7 +60,7 @@ last one's fence, but their assets are then announced together.
 | `ring_size` | The ring's bytes. Allow for each frame that the card may lag by, and for the reserve. |
 | `frame_allowance` | The most bytes to stage in a frame, counting the rows' padding. |
 | `reserve` | Bytes of the ring that only assets whose deadline has come may use. They may be in two pieces, so allow a row and the alignments more than a frame needs. It also limits how long they wait for the card, as below. |
-| `frame_commands` | The most commands in a frame. There's no limit by default, so set one if you stream thousands of tiny assets. |
+| `frame_commands` | The most commands in a frame. There's no limit by default, which is `Size.largest()`, so set one if you stream thousands of tiny assets. |
 | `alignments` | The card's rules. By default, a row's pitch is a multiple of 256, an image's offset of 512, and a buffer's of 4. |
 
 An asset is a list of whole images, regions and buffer ranges, with their bytes end to end
@@ -125,6 +126,57 @@ announced or canceled. Then wait for the largest fence that `cancel` has returne
 including those that you canceled earlier. One cancel's fence speaks only for that asset's rectangles,
 so the last one isn't enough. If you don't keep those fences, wait for the last batch's.
 
+### A loading screen
+No stutter can be seen behind a loading screen, so raise the limits there, and put them back for play.
+Assets that are on their way keep their deadlines, their order and the rows that they've staged.
+
+```stet
+import engine/staging { Options, Streamer }
+import engine/staging/assets { Asset, Image, Surface, rgba8 }
+import engine/staging/card { Card }
+
+const mib = 1 << 20
+
+fn main() {
+  play = Options { ring_size: 64 * mib, frame_allowance: 4 * mib, reserve: 8 * mib }
+  var streamer = Streamer.new(play), card = Card.new(play.ring_size, play.alignments)
+
+  bytes = Frozen.of(List.filled(16 * mib, u8(0x80)))
+  for id in 0..32 {
+    image = Image { surface: Surface { texture: id }, format: rgba8, width: 2048, height: 2048 }
+    texture = Asset { id, bytes, parts: [:image(image)] }
+    streamer.add(texture, :background)
+    card.create(texture.parts)
+  }
+
+  streamer.set_limits(frame_allowance: 48 * mib, frame_commands: Size.largest())
+  var frame = 0
+  while not streamer.is_idle() {
+    while streamer.stage(frame) is some(batch) { card.submit(batch) }
+    card.run(streamer.memory(), bandwidth: 48 * mib)
+    _ = streamer.collect(card.completed)
+    frame += 1
+  }
+
+  // Do this before the first frame of play is staged.
+  streamer.set_limits(play.frame_allowance, play.frame_commands)
+  Console.print("loaded in {frame} frames")
+}
+```
+
+This prints `loaded in 11 frames`, where 4 MiB a frame would take 128. The allowance may be larger
+than the ring, but the background still can't have more than `ring_size` less `reserve` on its way to
+the card, so choose the ring for the loading screen too.
+
+You may call `set_limits` at any time, even in every frame. A frame begins the first time that it's
+staged, even if that gives no batch, and keeps the limits that it began with. `streamer.options` shows
+the new ones at once, and `add` goes by the new allowance.
+
+A limit of 0 is refused. **So is an allowance that's smaller than a padded row that's still waiting,**
+since that row could never be staged. The refusal, `row_too_large`, has the largest such row's `pitch`
+and its asset's `id`. Use that pitch as the allowance for now, try again in a later frame, or cancel
+the asset. Buffers never cause this, and nor do rows that are already staged.
+
 ### Choosing the reserve
 Data that's due can't overtake batches that the card already has, so it can wait behind as many as
 `ring_size` less `reserve` bytes that weren't due. Work out how much the card copies in the time that
@@ -139,8 +191,8 @@ then too.
 
 ### A card that needs multiples of 4
 A buffer may be split at any byte, which some cards refuse. It's enough that `ring_size`,
-`frame_allowance`, `reserve`, `alignments.row_pitch`, and every range's offset and size are multiples
-of 4. Then so are each piece's size, and its offsets in the ring and in the buffer.
+`reserve`, `alignments.row_pitch`, every `frame_allowance` that you set, and every range's offset and
+size are multiples of 4. Then so are each piece's size, and its offsets in the ring and in the buffer.
 
 ## What's proved
 These hold for any options, assets and order of calls. They're the claims in staging.stet.
@@ -168,13 +220,19 @@ These hold for any options, assets and order of calls. They're the claims in sta
   given. `cancel`'s fence covers every row of that asset that was staged, and is never past the last
   batch's.
 
-**The limits are kept.** The batches of one frame never add up to more than `frame_allowance` or
-`frame_commands`. Every command lies inside the ring, with the card's alignments.
+**The limits are kept.**
+- The batches of one frame never add up to more than the `frame_allowance` or `frame_commands` that
+  the options had when that frame was first staged.
+- `set_limits` changes just those two options, and a refusal changes neither. It leaves the frame that
+  has begun, the ring and every asset's progress alone, so it never makes a row be sent twice.
+- Every command lies inside the ring, with the card's alignments.
 
 **Assets get through.**
 - `add` refuses an asset that has the wrong number of bytes, a rectangle that breaks the rules, or a
-  row that could never be staged. If the asset's sizes, rectangles and offsets are good, the only
-  refusals are `id_in_use` and `overlaps`.
+  row that's too large for the ring or the latest allowance. If the asset's sizes, rectangles and
+  offsets are good, the only refusals are `id_in_use` and `overlaps`.
+- No waiting row is ever larger than the latest allowance. `set_limits` refuses just the changes that
+  would break that, naming the largest waiting row, and those with a limit of 0.
 - An accepted asset stays until it's announced or canceled. `collect` announces, once, every asset
   that was wholly staged by its fence.
 - `stage` ends a batch only when it has staged all that's due, or all that has the earliest deadline
@@ -207,16 +265,17 @@ don't rule out a panic or a call that never ends.
 
 Random sessions with small rings are compared with a plain streamer that places one row at a time.
 Others have rings of up to 2 MiB, any alignments and rows of up to 256 KiB, and are also run through
-the optimized code on all the cores. Both have sessions with regions, and check the bytes that end up
-on the card. The small ones also check that no block outside a region changes. The queue, the table of
-ids and the index of overlaps are each compared with a plain version too.
+the optimized code on all the cores. Both have sessions with regions and with changing limits, and
+check the bytes that end up on the card. The small ones also check that no block outside a region
+changes. The queue, the table of ids and the index of overlaps are each compared with a plain version
+too.
 
 ## What's checked at run time
-Indexes and arithmetic that aren't proved safe, and the ranges of options and of the sizes of images
-and pictures. `add` refuses a rectangle with negative or huge numbers, but asking for such a region's
-`size` may panic. The proofs also rest on a few checks inside the package, which panic if they fail.
-The main ones are in the queue: that a deadline never gets a second bucket, and that a bucket is empty
-when it's closed.
+Indexes and arithmetic that aren't proved safe, and the ranges of options, of limits and of the sizes
+of images and pictures. `add` refuses a rectangle with negative or huge numbers, but asking for such a
+region's `size` may panic. The proofs also rest on a few checks inside the package, which panic if
+they fail. The main ones are in the queue: that a deadline never gets a second bucket, and that a
+bucket is empty when it's closed.
 
 ## Speed
 bench/open_world.stet plays 3,000 frames through a 64 MiB ring, with a zone of 100 textures and
@@ -236,6 +295,10 @@ times gigabytes of one kind of asset, and bench/unusual.stet times tiny and odd 
 bench/tiles.stet has 65,536 tiles of one image on their way at once. Adding, canceling or announcing
 them all takes 20 to 40 ms if they're in order, and 60 to 130 ms if they're shuffled.
 
+bench/limits.stet changes the limits in every frame with 500,000 assets waiting. A change takes about
+10 microseconds, even if it's refused. If the allowance goes below a row that's been added, it may also
+look through that asset's parts, which takes 1 ms for 65,536 of them.
+
 - **Cores.** `stage` shares a batch of 256 KiB or more among the idle cores, and returns when it has
   all been copied. A program can limit that with `cores.at_most`. Each deadline has its own batch, so
   a few deadlines with a lot each use the cores better than many with a little.
@@ -250,6 +313,7 @@ them all takes 20 to 40 ms if they're in order, and 60 to 130 ms if they're shuf
 | transfers.stet, cold_copy.stet | The copying, once a batch has been laid out |
 | slab.stet | Assets by id |
 | queue.stet, flights.stet | The assets that wait to be staged, and those that wait for a fence |
+| pitch_bounds.stet | The largest row that's waiting, which the allowance can't go below |
 | destinations.stet, range_trees.stet, tile_trees.stet | Which asset is on its way to each place on the card |
 | rules.stet, job_rules.stet | The terms that the streamer's claims are written in |
 | layout.stet, job_lemmas.stet | The steps of their proofs |

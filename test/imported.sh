@@ -25,3 +25,6 @@ release_example 2
 test "$(out/main)" = "tile 0 is ready in frame 0
 tile 1 is ready in frame 0
 tile 2 is ready in frame 1"
+
+release_example 3
+test "$(out/main)" = "loaded in 11 frames"
