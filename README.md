@@ -203,7 +203,7 @@ These hold for any options, assets and order of calls. They're the claims in sta
 - `collect` frees all the space up to the fence that it's given, and refuses a fence that's past the
   last batch's.
 
-**Data for the current frame goes first.**
+**Data for the current frame is staged first.**
 - No asset's rows are staged while an asset with an earlier deadline is left waiting. If any waiting
   asset is due, the batch has rows only of assets that are due.
 - An asset is never staged under the same fence as one with a later deadline, unless both are due.
@@ -211,37 +211,42 @@ These hold for any options, assets and order of calls. They're the claims in sta
 - However many batches of assets that aren't due there are, they take none of the `reserve`.
 
 **An asset is announced only when every byte has been sent to the right place.**
-- Each command names whole rows of a waiting asset, which haven't been staged before. When `stage`
+- Each command copies whole rows of a waiting asset, which no earlier batch has copied. When `stage`
   returns, the ring has those rows' bytes at the command's offset and pitch. For a region that's cut
   from a picture, they're the picture's matching blocks.
-- A command to an image has the rectangle of just those rows. It's inside the region's rectangle and
-  inside the image, and shares no block with a texel that's outside the region.
+- A command to an image has the rectangle of just those rows. It never writes outside the image, or
+  to a block outside its region.
 - Every row of an announced asset was in such a command, in a batch up to the fence that `collect` was
-  given. `cancel`'s fence covers every row of that asset that was staged, and is never past the last
-  batch's.
+  given.
+- `cancel`'s fence covers every row of that asset that was staged, and is never past the last batch's.
 
 **The limits are kept.**
 - The batches of one frame never add up to more than the `frame_allowance` or `frame_commands` that
-  the options had when that frame was first staged.
+  the options had when that frame was first staged. Rows' padding counts, but gaps between commands
+  don't.
 - `set_limits` changes just those two options, and a refusal changes neither. It leaves the frame that
   has begun, the ring and every asset's progress alone, so it never makes a row be sent twice.
 - Every command lies inside the ring, with the card's alignments.
 
-**Assets get through.**
+**No asset is lost, and staging stops only when it has to.**
 - `add` refuses an asset that has the wrong number of bytes, a rectangle that breaks the rules, or a
   row that's too large for the ring or the latest allowance. If the asset's sizes, rectangles and
-  offsets are good, the only refusals are `id_in_use` and `overlaps`.
-- No waiting row is ever larger than the latest allowance. `set_limits` refuses just the changes that
-  would break that, naming the largest waiting row, and those with a limit of 0.
+  offsets are good, it can be refused only as `id_in_use` or `overlaps`. When those two are given is
+  only tested.
+- No waiting row is ever larger than the latest allowance. `set_limits` is refused only for a limit of
+  0, or for an allowance below the largest waiting row, which it then names.
 - An accepted asset stays until it's announced or canceled. `collect` announces, once, every asset
   that was wholly staged by its fence.
-- `stage` ends a batch only when it has staged all that's due, or all that has the earliest deadline
-  if nothing is due, or when the next row is held up. It returns none only when nothing is waiting, or
-  the next row is held up.
-- That row is the most urgent asset's, and is held up only if it's over the frame's limits or the ring
-  is nearly full. That means that it has less than two such rows and an alignment free, besides any
-  reserve. In a new frame with an idle ring, `stage` always returns a batch if anything is waiting.
-- Each batch has a command or finishes an asset, so a frame has only so many before `stage` returns none.
+- A batch takes all that's due, or if nothing is, all that has the earliest deadline. `stage` stops
+  short of that only when the most urgent asset's next row is held up.
+- A row is held up only if it's over what's left of the frame's limits, or the ring is nearly full.
+  Nearly full means that the free space it may use is less than two such rows and an alignment.
+- If anything is waiting and every batch has been collected, a frame's first `stage` returns a batch.
+- Each batch has a command or finishes an asset, so calling `stage` until it returns none comes to an end.
+
+**None of this promises that a deadline is met.** Data that's due still waits for the frame's limits
+and for the batches that the card already has, and a steady flow of it can hold up the background for
+good.
 
 The proofs stop at the commands and the ring's bytes. They trust the card to run the batches in order
 and to report its fences truly, and you to give it every batch. They're about calls that return, and
@@ -255,8 +260,10 @@ don't rule out a panic or a call that never ends.
 - Which fault a `bad_rectangle` names.
 - **Destroying a canceled asset's destinations.** `cancel`'s fence also covers the rows that earlier,
   canceled assets sent to the same places.
-- **Finding an id.** An asset that's on its way is always found, so that `add` refuses its id, and
-  `reschedule` and `cancel` reach it. It's proved that they leave the other assets alone.
+- **Finding an id.** `add` gives `id_in_use` just when an asset with that id is on its way, and
+  `reschedule` and `cancel` always find that asset. It's proved that they leave the others alone.
+- **The parts that `Asset.texture` and `Asset.mesh` make,** such as each mip level's size. In the
+  proofs, the right place is whatever an asset's parts say.
 - Equal deadlines go in the order that they were added, assets are announced in the order that they
   arrived, and `missing` lists the right ones.
 - Exactly where in the ring the rows go, and how they're divided into commands.
