@@ -38,3 +38,45 @@ Each of these is a gap that README.md or NOTES.md names. Each was seen, and coul
 
 One case is slower than README's times for square tiles suggest. Adding 65,527 shuffled strips, one
 texel high and of random widths, to a 16384 x 16384 image takes 0.6 s, and 262,000 take 5 s.
+
+## 2027-01-07, at 36a8b57
+**No bug was found.** This review looked where the one above didn't.
+
+### What was tried
+All of it ran in programs that import the package.
+- 20,000 random sessions that check `cancel`'s fence against every command that the card hasn't
+  finished, and replace shared images as README.md says to. They also check that multiples of 4 stay
+  so as the limits change, and that a copy of a streamer gives the same batches and ring.
+- 3,000 sets of mip chains from `Asset.texture`, with six layers and odd formats and sizes, against
+  sizes worked out separately.
+- Sizes past 32 bits: a 4.5 GiB ring, with a buffer and an image about as large, and a region cut
+  from the far corner of such a picture.
+- 50 million hand-made commands with wild numbers. The card refused or ran each without a panic.
+- README's recipe in "Choosing the reserve", with 3,000 random cards. The due asset was never late.
+- 32 streamers shared among the cores, and a development build, whose sessions agree with the
+  optimized one's. A program also builds for WASI, but that wasn't run.
+- 40 million assets over 2 million frames, with cancels and reschedules. None was lost, and the peak
+  memory was the same as for 100,000 frames.
+- Times for 400,000 batches in one `collect`, an asset of 400,000 parts, and atlases packed in
+  shelves, in nested frames and by random cuts. The slowest was adding 518,602 shuffled glyphs, in 1.1 s.
+
+### For the owner to decide
+Each of these is a gap that README.md or NOTES.md names. Each was seen, and could hurt a user.
+1. **Following README's advice on a refused allowance can stop the background for good.** With a
+   1 MiB allowance, add a 4096 x 64 RGBA8 image and then a 100-byte range, both in the background.
+   `set_limits(8192, 100)` is refused with a pitch of 16,384, so "use that pitch as the allowance for
+   now". Add 64 bytes that are due in each frame, and the row never fits in what's left. In 10,000
+   frames neither asset had a byte staged, though over 99% of the allowance went unused, and 8192 was
+   refused every time. Without the 64 bytes, both arrive. Rule 6 allows this, but the advice doesn't
+   say to add a frame's due data to the pitch. It bears on the open question in NOTES.md.
+2. **The reserve needs an alignment for each command, and not just one.** README.md says to "allow a
+   row and the alignments more than a frame needs". Take 100 due images of 64 x 1 RGBA8, which are
+   25,600 bytes, and a reserve of that plus 256 for a row and 772 for the three alignments. With the
+   rest of the ring full, only 52 are staged. In 20,000 random frames, a reserve that counted the
+   alignments once was short in 2,683, and one with 512 bytes for each image never was.
+3. **One large overdue asset holds up every later frame's data.** With a 1 MiB allowance, add 64 MiB
+   for frame 0 and then 64 bytes for frame 1. The small one arrives in frame 64, even if the card
+   takes no time. To avoid it, the engine has to `reschedule` the large one once it's late.
+
+One case is slow, though an engine is unlikely to meet it. With 400,000 assets waiting, moving one
+between two due frames and calling `missing`, 400,000 times with no `stage` between, takes 85 s in all.
