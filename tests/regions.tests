@@ -335,3 +335,21 @@ test "65,536 tiles that share a picture all arrive, in whatever order they're ad
   expect announced == ids and engine.streamer.is_idle()
   expect engine.card.contents(:image(image)) == bytes.value
 }
+
+const wider = image_of(rgba8, 128, 64)
+const first_place = region(square, 16, 16, at: (0, 0))
+const second_place = region(square, 16, 16, at: (16, 0))
+
+fn engine_with_a_tile() -> Engine {
+  var engine = Engine.new(frame_allowance: 1 << 20)
+  engine.add(tile(1, first_place))
+  _ = engine.stage(0)
+  expect engine.finish() == [1]
+  engine
+}
+
+test "a tile that misstates its atlas doesn't wipe it" {
+  var engine = engine_with_a_tile()
+  engine.add(tile(2, Region { ..second_place, image: wider })) catch _ {}
+  expect engine.card.holds(tile(1, first_place))
+}
