@@ -53,6 +53,13 @@ pub fn Card.new(ring_size: Size, alignments: Alignments = Alignments {}) -> Card
 // so call this after the streamer has accepted the asset, and after the fence of every asset that
 // was canceled there.
 pub fn Card.create(edit self, parts: [Part]) {
+  // An image keeps its shape and its bytes, unless a whole image of another shape is asked for.
+  claim every surface, stored in old @images {
+    identical(@images.get(surface), some(stored)) or any part in parts {
+      part is :image(whole) and whole.surface == surface and whole != stored.image
+    }
+  }
+
   for part in parts {
     match part {
       :image(image) => @create_image(image)
