@@ -24,6 +24,7 @@
     source.
 11. No two unannounced parts go to the same block.
 12. Changing the limits never makes a row be sent twice.
+13. Making room for a region never changes an image that's already on the card.
 
 ## Other rules
 - An asset is due once the frame being staged has reached its deadline. Until then it can't use the
@@ -73,3 +74,5 @@
 - Canceling doesn't undo the rows that were staged, so the destination may be left partly written.
 - `cancel`'s fence covers the asset's own rows, and those of every asset that was canceled before it
   was added, wherever they went. So it may be later than it has to be, or may have passed already.
+- The card judges the parts that it's asked to make room for in order, each as if those before it had
+  been made. It reports the first fault, and then changes nothing for any part.

@@ -26,6 +26,22 @@ CardFault is Shown {
   }
 }
 
+// Why the card made no room. `other_image` has the surface where a region's image isn't the one
+// that's there.
+pub type RoomRefusal = other_image(Surface)
+
+RoomRefusal is Shown {
+  fn text(self) -> Text {
+    match self {
+      :other_image(surface) => "{name_of(surface)} has an image of another format or size"
+    }
+  }
+}
+
+fn name_of(surface: Surface) -> Text {
+  "texture {surface.texture}, level {surface.level}, layer {surface.layer}"
+}
+
 type StoredImage { image: Image, bytes: List<u8> }
 type Work = run(Command) | signal(Fence)
 
@@ -49,10 +65,12 @@ pub fn Card.new(ring_size: Size, alignments: Alignments = Alignments {}) -> Card
 }
 
 // Makes room for these parts, filled with zeros. A buffer grows as needed and keeps its bytes. A
-// region gets its whole image, unless that's already there. An image replaces one of another shape,
-// so call this after the streamer has accepted the asset, and after the fence of every asset that
-// was canceled there.
-pub fn Card.create(edit self, parts: [Part]) {
+// region gets its whole image if the surface has none, and never replaces one. A whole image
+// replaces one of another shape, so call this after the streamer has accepted the asset, and after
+// the fence of every asset that was canceled there. A refusal changes nothing, for any part.
+pub fn Card.create(edit self, parts: [Part]) fails RoomRefusal {
+  claim if fails { identical(self, old self) }
+
   // An image keeps its shape and its bytes, unless a whole image of another shape is asked for.
   claim every surface, stored in old @images {
     identical(@images.get(surface), some(stored)) or any part in parts {
@@ -60,10 +78,11 @@ pub fn Card.create(edit self, parts: [Part]) {
     }
   }
 
+  @check_room(parts)
   for part in parts {
     match part {
-      :image(image) => @create_image(image)
-      :region(region) => @create_image(region.image)
+      :image(image) => if not @has_image(image) { @create_image(image) }
+      :region(Region { image, .. }) => if not @images.has(image.surface) { @create_image(image) }
       :range(range) => {
         @buffers.get_or_insert(range.buffer, []).grow_to(range.offset + range.size, 0)
       }
@@ -148,8 +167,25 @@ pub fn Card.run(edit self, ring: [u8], bandwidth: Size) {
   }
 }
 
+// Judges the parts in order, each as if those before it had been made.
+fn Card.check_room(self, parts: [Part]) fails RoomRefusal {
+  var planned = Map<Surface, Image>()
+  for part in parts {
+    image = match part {
+      :image(whole) => whole
+      :region(region) => region.image
+      :range(_) => continue
+    }
+
+    surface = image.surface
+    present = planned.get(surface) else @images.get(surface)?.image
+    if present == image { continue }
+    if part is :region(_) and present is not none { fail :other_image(surface) }
+    planned[surface] = image
+  }
+}
+
 fn Card.create_image(edit self, image: Image) {
-  if @has_image(image) { return }
   @images[image.surface] = StoredImage { image, bytes: List.filled(image.size(), u8(0)) }
 }
 

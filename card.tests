@@ -131,3 +131,9 @@ test "the card holds an asset only once its last byte is there" {
   expect card.holds(asset) and not Card.new(16).holds(asset)
   expect not card.holds(Asset { ..asset, bytes: Frozen.of(copy "WXYZ!".bytes) })
 }
+
+test "a refusal to make room says why" {
+  surface = Surface { texture: 7, level: 1, layer: 2 }
+  expect "{RoomRefusal.other_image(surface)}"
+    == "texture 7, level 1, layer 2 has an image of another format or size"
+}

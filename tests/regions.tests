@@ -112,7 +112,10 @@ test "a region is split by rows, and its commands stop at the image's edge" {
 
 fn refusal_in_ten_by_ten(width: Int, height: Int, at: (Int, Int), size: Size) -> Refusal? {
   var engine = Engine.new()
-  engine.add(tile(1, region(ten_by_ten, width, height, at), size)) catch refusal { return refusal }
+  engine.add(tile(1, region(ten_by_ten, width, height, at), size)) catch Refusal(refusal) {
+    return refusal
+  }
+
   none
 }
 
@@ -348,8 +351,51 @@ fn engine_with_a_tile() -> Engine {
   engine
 }
 
-test "a tile that misstates its atlas doesn't wipe it" {
+// The streamer accepts the second tile with the wrong image, since the first has been announced.
+fn engine_with_a_corrected_tile(wrong: Image = wider) -> Engine {
   var engine = engine_with_a_tile()
-  engine.add(tile(2, Region { ..second_place, image: wider })) catch _ {}
+  expect engine.add(tile(2, Region { ..second_place, image: wrong })) fails :other_image(
+    square.surface
+  )
   expect engine.card.holds(tile(1, first_place))
+  expect engine.streamer.cancel(2) is not none
+  engine.add(tile(2, second_place))
+  _ = engine.stage(1)
+  expect engine.finish() == [2]
+  engine
+}
+
+fn Engine.holds_both_tiles(self) -> Bool {
+  @card.holds(tile(1, first_place)) and @card.holds(tile(2, second_place))
+}
+
+test "a tile that misstates its atlas doesn't wipe it, and can be added again" {
+  expect engine_with_a_corrected_tile(each(wider, image_of(r8, 64, 64))).holds_both_tiles()
+}
+
+test "an atlas is reshaped by making room for the whole new image" {
+  var engine = engine_with_a_corrected_tile()
+  engine.card.create([:image(wider)])
+  expect engine.card.contents(:image(wider)) == List.filled(128 * 64 * 4, u8(0))
+  expect engine.card.create([:region(region(wider, 16, 16, at: (112, 0)))]) succeeds
+}
+
+test "no room is made for any part if one is refused" {
+  var engine = engine_with_a_corrected_tile()
+  range = Part.range(BufferRange { buffer: 1, size: 100 })
+  whole = Part.image(Image { ..square, surface: Surface { texture: 2 } })
+  wrong = Part.region(Region { ..first_place, image: wider })
+  expect engine.card.create([range, whole, wrong]) fails :other_image(square.surface)
+  expect engine.card.contents(range) is none and engine.card.contents(whole) is none
+  expect engine.holds_both_tiles()
+}
+
+test "each part is judged as if those before it had been made" {
+  var card = Card.new(1 << 20)
+  of_wider = Part.region(Region { ..second_place, image: wider })
+  expect card.create([:region(first_place), of_wider]) fails :other_image(square.surface)
+  expect card.contents(:image(square)) is none and card.contents(:image(wider)) is none
+  expect card.create([:region(first_place), :image(wider), of_wider]) succeeds
+  expect card.create([:image(square), of_wider]) fails :other_image(square.surface)
+  expect card.contents(:image(wider)) is not none
 }
