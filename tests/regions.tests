@@ -399,3 +399,14 @@ test "each part is judged as if those before it had been made" {
   expect card.create([:image(square), of_wider]) fails :other_image(square.surface)
   expect card.contents(:image(wider)) is not none
 }
+
+const larger = image_of(rgba8, 128, 128)
+
+test "a canceled image isn't replaced while a copy to it is unfinished" {
+  var engine = Engine.new()
+  engine.add(asset_of(1, [:image(square)]))
+  _ = engine.stage(0)
+  _ = engine.streamer.cancel(1)
+  engine.add(asset_of(2, [:image(larger)])) catch _ {}
+  expect engine.finish() == []
+}
