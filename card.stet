@@ -59,6 +59,10 @@ pub type Card {
   // The fence of the last batch that the card has finished.
   pub readonly completed: Fence = 0,
 }
+  // An image is never replaced while a copy to it is unfinished.
+  claim every work in @queue {
+    if work is :run(:copy_image(rows)) { @images.get(rows.image.surface)?.image == rows.image }
+  }
 
 pub fn Card.new(ring_size: Size, alignments: Alignments = Alignments {}) -> Card {
   Card { ring_size, alignments }
