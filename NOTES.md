@@ -25,6 +25,7 @@
 11. No two unannounced parts go to the same block.
 12. Changing the limits never makes a row be sent twice.
 13. Making room for a region never changes an image that's already on the card.
+14. No order of calls lets an image be replaced while a copy to it is unfinished.
 
 ## Other rules
 - An asset is due once the frame being staged has reached its deadline. Until then it can't use the
@@ -76,3 +77,6 @@
   was added, wherever they went. So it may be later than it has to be, or may have passed already.
 - The card judges the parts that it's asked to make room for in order, each as if those before it had
   been made. It reports the first fault, and then changes nothing for any part.
+- A copy is unfinished from when its batch is submitted until the card has read its last byte, counting
+  padding. So an image can sometimes be replaced before the fence that `still_copying` named has passed.
+- A region whose surface has another image is refused as `other_image`, even if a copy is unfinished.

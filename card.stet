@@ -28,12 +28,18 @@ CardFault is Shown {
 
 // Why the card made no room. `other_image` has the surface where a region's image isn't the one
 // that's there.
-pub type RoomRefusal = other_image(Surface)
+pub type RoomRefusal = other_image(Surface) | still_copying(UnfinishedCopy)
+
+// A surface whose image can't be replaced yet, and the last batch that has a copy to it.
+pub data UnfinishedCopy { surface: Surface, fence: Fence }
 
 RoomRefusal is Shown {
   fn text(self) -> Text {
     match self {
       :other_image(surface) => "{name_of(surface)} has an image of another format or size"
+      :still_copying(UnfinishedCopy { surface, fence }) => {
+        "{name_of(surface)} has a copy to it that's unfinished, so wait for fence {fence}"
+      }
     }
   }
 }
@@ -42,7 +48,14 @@ fn name_of(surface: Surface) -> Text {
   "texture {surface.texture}, level {surface.level}, layer {surface.layer}"
 }
 
-type StoredImage { image: Image, bytes: List<u8> }
+// `last_fence` is that of the last batch with a copy to the image.
+type StoredImage {
+  image: Image,
+  bytes: List<u8>,
+  unfinished_copies: Int = 0,
+  last_fence: Fence = 0,
+}
+
 type Work = run(Command) | signal(Fence)
 
 pub type Card {
@@ -63,6 +76,9 @@ pub type Card {
   claim every work in @queue {
     if work is :run(:copy_image(rows)) { @images.get(rows.image.surface)?.image == rows.image }
   }
+  claim every surface, stored in @images {
+    stored.unfinished_copies == @queue.count(work => work.is_copy_to(surface))
+  }
 
 pub fn Card.new(ring_size: Size, alignments: Alignments = Alignments {}) -> Card {
   Card { ring_size, alignments }
@@ -70,8 +86,8 @@ pub fn Card.new(ring_size: Size, alignments: Alignments = Alignments {}) -> Card
 
 // Makes room for these parts, filled with zeros. A buffer grows as needed and keeps its bytes. A
 // region gets its whole image if the surface has none, and never replaces one. A whole image
-// replaces one of another shape, so call this after the streamer has accepted the asset, and after
-// the fence of every asset that was canceled there. A refusal changes nothing, for any part.
+// replaces one of another shape, unless a copy to that is unfinished, so call this after the
+// streamer has accepted the asset. A refusal changes nothing, for any part.
 pub fn Card.create(edit self, parts: [Part]) fails RoomRefusal {
   claim if fails { identical(self, old self) }
 
@@ -84,9 +100,13 @@ pub fn Card.create(edit self, parts: [Part]) fails RoomRefusal {
 
   @check_room(parts)
   for part in parts {
+    invariant every other in parts { @spares_copies(other) }
+
     match part {
-      :image(image) => if not @has_image(image) { @create_image(image) }
-      :region(Region { image, .. }) => if not @images.has(image.surface) { @create_image(image) }
+      :image(image) => if not @has_image(image) { @images[image.surface] = blank(image) }
+      :region(Region { image, .. }) => if not @images.has(image.surface) {
+        @images[image.surface] = blank(image)
+      }
       :range(range) => {
         @buffers.get_or_insert(range.buffer, []).grow_to(range.offset + range.size, 0)
       }
@@ -137,7 +157,15 @@ pub fn Card.submit(edit self, batch: Batch) fails CardFault {
     if not @has_destination(command) { fail :bad_destination(index) }
   }
 
-  for command in batch.commands { @queue.push_back(:run(command)) }
+  for command in batch.commands {
+    @queue.push_back(:run(command))
+    if command is :copy_image(rows) {
+      edit stored = @images[rows.image.surface]
+      stored.unfinished_copies += 1
+      stored.last_fence = batch.fence
+    }
+  }
+
   @queue.push_back(:signal(batch.fence))
   @submitted = batch.fence
 }
@@ -163,6 +191,7 @@ pub fn Card.run(edit self, ring: [u8], bandwidth: Size) {
         left -= reached - @progress
         @progress = reached
         if reached < command.size() { return }
+        if command is :copy_image(rows) { @images[rows.image.surface].unfinished_copies -= 1 }
       }
     }
 
@@ -173,8 +202,17 @@ pub fn Card.run(edit self, ring: [u8], bandwidth: Size) {
 
 // Judges the parts in order, each as if those before it had been made.
 fn Card.check_room(self, parts: [Part]) fails RoomRefusal {
+  claim if succeeds {
+    every part in parts { @spares_copies(part) }
+  }
+
   var planned = Map<Surface, Image>()
-  for part in parts {
+  for index, part in parts {
+    invariant every earlier in parts[..index] { @spares_copies(earlier) }
+    invariant every surface, stored in @images {
+      stored.unfinished_copies == 0 or not planned.has(surface)
+    }
+
     image = match part {
       :image(whole) => whole
       :region(region) => region.image
@@ -185,12 +223,16 @@ fn Card.check_room(self, parts: [Part]) fails RoomRefusal {
     present = planned.get(surface) else @images.get(surface)?.image
     if present == image { continue }
     if part is :region(_) and present is not none { fail :other_image(surface) }
+    if @images.get(surface) is some(stored) and stored.unfinished_copies > 0 {
+      fail :still_copying(UnfinishedCopy { surface, fence: stored.last_fence })
+    }
+
     planned[surface] = image
   }
 }
 
-fn Card.create_image(edit self, image: Image) {
-  @images[image.surface] = StoredImage { image, bytes: List.filled(image.size(), u8(0)) }
+fn blank(image: Image) -> StoredImage {
+  StoredImage { image, bytes: List.filled(image.size(), u8(0)) }
 }
 
 fn Card.image_bytes(self, image: Image) -> [u8]? {
@@ -264,3 +306,14 @@ fn Card.has_destination(self, command: Command) -> Bool {
 }
 
 fn Card.has_image(self, image: Image) -> Bool { @images.get(image.surface)?.image == image }
+
+spec fn Work.is_copy_to(self, surface: Surface) -> Bool {
+  self is :run(:copy_image(rows)) and rows.image.surface == surface
+}
+
+// The part isn't a whole image that would replace one with an unfinished copy.
+spec fn Card.spares_copies(self, part: Part) -> Bool {
+  if part is :image(whole) and @images.get(whole.surface) is some(stored) {
+    stored.image == whole or stored.unfinished_copies == 0
+  }
+}

@@ -136,4 +136,17 @@ test "a refusal to make room says why" {
   surface = Surface { texture: 7, level: 1, layer: 2 }
   expect "{RoomRefusal.other_image(surface)}"
     == "texture 7, level 1, layer 2 has an image of another format or size"
+  expect "{RoomRefusal.still_copying(UnfinishedCopy { surface, fence: 3 })}"
+    == "texture 7, level 1, layer 2 has a copy to it that's unfinished, so wait for fence 3"
+}
+
+test "a copy is unfinished until its padding is read, though its batch may have more to do" {
+  var card = small_card()
+  card.submit(Batch { fence: 1, commands: [:copy_image(last_rows), :copy_buffer(whole_range)] })
+  taller = Part.image(Image { ..image, height: 4 })
+  card.run(ring, 7)
+  expect card.create([taller]) fails :still_copying(UnfinishedCopy { fence: 1, .. })
+  card.run(ring, 1)
+  expect card.create([taller]) succeeds
+  expect card.completed == 0
 }

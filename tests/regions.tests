@@ -1,11 +1,11 @@
-// Uploads rectangles of images through a streamer to a card.
+// Uploads rectangles of images through a streamer to a card, and changes the images' shapes.
 
 import random
 import ../assets {
   Asset, BufferRange, Format, Image, Part, Picture, Rectangle, RectangleFault, Region, Surface, bc1,
   bc7, r8, rgba8,
 }
-import ../card { Card }
+import ../card { Card, UnfinishedCopy }
 import ../commands { Fence, ImageCopy }
 import ../staging { Options, Refusal, Streamer }
 
@@ -407,6 +407,37 @@ test "a canceled image isn't replaced while a copy to it is unfinished" {
   engine.add(asset_of(1, [:image(square)]))
   _ = engine.stage(0)
   _ = engine.streamer.cancel(1)
-  engine.add(asset_of(2, [:image(larger)])) catch _ {}
+  replacement = asset_of(2, [:image(larger)])
+  copying = UnfinishedCopy { surface: square.surface, fence: 1 }
+  expect engine.add(replacement) fails :still_copying(copying)
   expect engine.finish() == []
+
+  // The streamer still has the asset, and none of it has been staged.
+  engine.card.create(replacement.parts)
+  _ = engine.stage(1)
+  expect engine.finish() == [2] and engine.card.holds(replacement)
+}
+
+test "an image can be replaced as soon as the last byte has been copied to it" {
+  var engine = Engine.new(frame_allowance: 8192)
+  range = asset_of(2, [:range(BufferRange { buffer: 1, size: 100 })])
+  engine.add(asset_of(1, [:image(square)]))
+  engine.add(range)
+  expect engine.stage(0) is [(1, _)] and engine.stage(1) is [(2, _)] and engine.stage(2) == []
+  expect engine.streamer.cancel(1)?.fence == 2
+  expect engine.card.create([:image(square)]) succeeds
+
+  replacement = asset_of(3, [:image(larger)])
+  copying = UnfinishedCopy { surface: square.surface, fence: 2 }
+  for bandwidth in [16_383, 1] {
+    expect engine.card.create(replacement.parts) fails :still_copying(copying)
+    engine.card.run(engine.streamer.memory(), bandwidth)
+  }
+
+  expect engine.card.create(replacement.parts) succeeds
+  expect engine.card.completed == 2
+  engine.add(replacement)
+  for frame in 3..11 { _ = engine.stage(frame) }
+  expect engine.finish() == [2, 3]
+  expect engine.card.holds(replacement) and engine.card.holds(range)
 }
