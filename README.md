@@ -35,8 +35,10 @@ fn main() {
 ```
 
 This prints `asset 7 is ready in frame 3`. Give the card every batch, in order, because a fence
-stands for all the batches up to it. demo/main.stet is a longer example, with a mesh, mip levels and
-a card that falls behind. Build it with `stet build demo/main.stet -o tmp/demo`, and run `tmp/demo`.
+stands for all the batches up to it. If a surface may already have an image, `card.create` can fail
+too, so see "When the card makes no room" below. demo/main.stet is a longer example, with a mesh, mip
+levels and a card that falls behind. Build it with `stet build demo/main.stet -o tmp/demo`, and run
+`tmp/demo`.
 
 A frame may have dozens of batches. The assets that are due, now or earlier, share one. Each later
 deadline has its own, and so does the background, so that an asset doesn't wait for the less urgent
@@ -126,6 +128,58 @@ announced or canceled. Then wait for the largest fence that `cancel` has returne
 including those that you canceled earlier. One cancel's fence speaks only for that asset's rectangles,
 so the last one isn't enough. If you don't keep those fences, wait for the last batch's.
 
+### When the card makes no room
+`card.create` can fail with a `RoomRefusal`. It reports the first part that's at fault, and changes
+nothing for any part. **The streamer has accepted the asset by then, so cancel it before the next
+`stage`.** Otherwise its rows would go in a batch that the card refuses.
+
+| Refusal | Why | What to do after canceling |
+|-|-|-|
+| `other_image` | A region's surface has an image of another format or size. It names the surface. | Correct the region's image, and add it again. To reshape the atlas on purpose, first make room for the whole new image, which is all zeros. Wait until that's safe, as above. |
+| `still_copying` | A whole image would replace one that has an unfinished copy to it. It names the surface, and the fence of the last batch with such a copy. | Add the asset again once the card has reported that fence. |
+
+```stet
+import engine/staging { Options, Streamer }
+import engine/staging/assets { Asset, Image, Surface, rgba8 }
+import engine/staging/card { Card, RoomRefusal }
+
+fn request(edit streamer: Streamer, edit card: Card, asset: Asset) {
+  streamer.add(asset, :background)
+  card.create(asset.parts) catch refusal {
+    _ = streamer.cancel(asset.id)
+    fail refusal
+  }
+}
+
+fn sign(id: Int, side: Int) -> Asset {
+  image = Image { surface: Surface { texture: 1 }, format: rgba8, width: side, height: side }
+  Asset.texture(id, List.filled(image.size(), u8(0x80)), image)
+}
+
+fn main() {
+  options = Options { ring_size: 1 << 20, frame_allowance: 1 << 20, reserve: 0 }
+  var streamer = Streamer.new(options), card = Card.new(options.ring_size, options.alignments)
+  request(edit streamer, edit card, sign(id: 1, side: 64))
+  while streamer.stage(0) is some(batch) { card.submit(batch) }
+  _ = streamer.cancel(1)
+
+  larger = sign(id: 2, side: 128)
+  request(edit streamer, edit card, larger) catch RoomRefusal.still_copying(unfinished) {
+    // An engine would play its next frames in the meantime.
+    Console.print("waiting for fence {unfinished.fence}")
+    while card.completed < unfinished.fence { card.run(streamer.memory(), bandwidth: 4096) }
+    request(edit streamer, edit card, larger)
+  }
+
+  while streamer.stage(1) is some(batch) { card.submit(batch) }
+  card.run(streamer.memory(), bandwidth: 1 << 20)
+  for asset in streamer.collect(card.completed) { Console.print("asset {asset.id} is ready") }
+}
+```
+
+This prints `waiting for fence 1`, and then `asset 2 is ready`. The card knows only of the copies that
+it has been given, so submit every batch that's staged before you make room.
+
 ### A loading screen
 No stutter can be seen behind a loading screen, so raise the limits there, and put them back for play.
 Assets that are on their way keep their deadlines, their order and the rows that they've staged.
@@ -195,7 +249,8 @@ A buffer may be split at any byte, which some cards refuse. It's enough that `ri
 size are multiples of 4. Then so are each piece's size, and its offsets in the ring and in the buffer.
 
 ## What's proved
-These hold for any options, assets and order of calls. They're the claims in staging.stet.
+These hold for any options, assets and order of calls. They're the claims in staging.stet and
+card.stet.
 
 **Space is never reused before its fence has passed.**
 - Each command has bytes of the ring to itself, which were free before its batch was staged. They
@@ -248,9 +303,14 @@ These hold for any options, assets and order of calls. They're the claims in sta
 and for the batches that the card already has, and a steady flow of it can hold up the background for
 good.
 
-The proofs stop at the commands and the ring's bytes. They trust the card to run the batches in order
-and to report its fences truly, and you to give it every batch. They're about calls that return, and
-don't rule out a panic or a call that never ends.
+**Making room on the simulated card loses nothing by accident.**
+- An image keeps its shape and its bytes, unless one of the parts is a whole image of another shape for
+  that surface. So a region never changes one. A refusal changes nothing at all.
+- An image is never replaced while a copy to it is unfinished.
+
+The streamer's proofs stop at the commands and the ring's bytes. They trust the card to run the batches
+in order and to report its fences truly, and you to give it every batch. The proofs are about calls
+that return, and don't rule out a panic or a call that never ends.
 
 ## What's only tested
 - **Overlaps.** Two assets on their way never go to the same place, and `overlaps` is only reported
@@ -268,14 +328,15 @@ don't rule out a panic or a call that never ends.
   arrived, and `missing` lists the right ones.
 - Exactly where in the ring the rows go, and how they're divided into commands.
 - That multiples of 4 in the options and ranges give multiples of 4 in the commands.
-- The simulated card itself.
+- The rest of the simulated card. That includes when it refuses to make room, which surface and fence
+  it names, and that it otherwise makes the room.
 
 Random sessions with small rings are compared with a plain streamer that places one row at a time.
 Others have rings of up to 2 MiB, any alignments and rows of up to 256 KiB, and are also run through
 the optimized code on all the cores. Both have sessions with regions and with changing limits, and
 check the bytes that end up on the card. The small ones also check that no block outside a region
-changes. The queue, the table of ids and the index of overlaps are each compared with a plain version
-too.
+changes. The queue, the table of ids, the index of overlaps and making room on the card are each
+compared with a plain version too.
 
 ## What's checked at run time
 Indexes and arithmetic that aren't proved safe, and the ranges of options, of limits and of the sizes

@@ -48,7 +48,10 @@ fn request(edit streamer: Streamer, edit card: Card, scenery: Scenery, deadline:
 
   asset = load(scenery)
   streamer.add(asset, deadline)
-  card.create(asset.parts)
+  card.create(asset.parts) catch refusal {
+    _ = streamer.cancel(asset.id)
+    fail refusal
+  }
 }
 
 fn main() {
