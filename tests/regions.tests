@@ -131,6 +131,25 @@ test refusal_in_ten_by_ten {
   Int.max_value(), Int.max_value(), (4, 4), 8 => :bad_rectangle(:outside_image)
 }
 
+test "a region that breaks the rules has a size of 0, and goes on to be refused" {
+  atlas = image_of(bc7, 8192, 8192)
+  expect region(atlas, 128, 128, at: (256, 512)).size() == 16_384
+
+  picture = Picture { width: 256, height: 128, x: -4, y: 0 }
+  place = each(
+    region(atlas, -4, 128, at: (256, 512)),
+    region(atlas, 128, -4, at: (256, 512)),
+    region(atlas, 128, 128, at: (2, 0)),
+    region(atlas, 1 << 24, 1 << 24, at: (0, 0)),
+    region(atlas, 1 << 40, 1 << 40, at: (0, 0)),
+    Region { ..region(atlas, 128, 128, at: (0, 0)), cut_from: picture },
+  )
+  expect place.size() == 0 and Part.region(place).size() == 0
+
+  var engine = Engine.new(frame_allowance: 1 << 20)
+  expect engine.add(tile(1, place)) fails :bad_rectangle(_)
+}
+
 test "the refusal of a rectangle says what's wrong with it" {
   expect "{Refusal.bad_rectangle(:outside_image)}" == "the rectangle doesn't lie inside the image"
 }
