@@ -183,10 +183,14 @@ pub fn Region.corner(self) -> Size {
 
 // The bytes that the region takes up in its asset.
 pub fn Region.size(self) -> Size {
+  claim never panics
+  claim (result == 0) == not rules.keeps_the_rules(self)
+
   @stride() * @image.format.row_count(@cut_from?.height else @rectangle.height)
 }
 
 pub fn Part.size(self) -> Size {
+  claim never panics
   claim result == rules.byte_count(self)
 
   match self {
