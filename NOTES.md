@@ -26,6 +26,7 @@
 12. Changing the limits never makes a row be sent twice.
 13. Making room for a region never changes an image that's already on the card.
 14. No order of calls lets an image be replaced while a copy to it is unfinished.
+15. Asking a region for its size never stops the program.
 
 ## Other rules
 - An asset is due once the frame being staged has reached its deadline. Until then it can't use the

@@ -119,9 +119,9 @@ This prints that tiles 0 and 1 are ready in frame 0, and tile 2 in frame 1.
 
 A rectangle is in texels, and has to lie inside the image. Its corner is on a block boundary, and it's
 whole blocks wide and high, unless it reaches the image's edge. If it's cut from a picture, the same
-size has to fit there, from a corner on a block boundary. Otherwise `add` fails with `bad_rectangle`.
-Each region that's cut counts the whole picture among its asset's bytes, so to share a picture, give
-each tile an asset of its own.
+size has to fit there, from a corner on a block boundary. Otherwise the region's `size` is 0, and `add`
+fails with `bad_rectangle`. Each region that's cut counts the whole picture among its asset's bytes, so
+to share a picture, give each tile an asset of its own.
 
 **Before you destroy or replace an image that several assets share,** see that each of them has been
 announced or canceled. Then wait for the largest fence that `cancel` has returned for any of them,
@@ -249,8 +249,8 @@ A buffer may be split at any byte, which some cards refuse. It's enough that `ri
 size are multiples of 4. Then so are each piece's size, and its offsets in the ring and in the buffer.
 
 ## What's proved
-These hold for any options, assets and order of calls. They're the claims in staging.stet and
-card.stet.
+These hold for any options, assets and order of calls. They're the claims in staging.stet,
+card.stet and assets.stet.
 
 **Space is never reused before its fence has passed.**
 - Each command has bytes of the ring to itself, which were free before its batch was staged. They
@@ -308,9 +308,11 @@ good.
   that surface. So a region never changes one. A refusal changes nothing at all.
 - An image is never replaced while a copy to it is unfinished.
 
+**Asking a region or a part for its size never panics.** A region's is 0 just when it breaks the rules.
+
 The streamer's proofs stop at the commands and the ring's bytes. They trust the card to run the batches
-in order and to report its fences truly, and you to give it every batch. The proofs are about calls
-that return, and don't rule out a panic or a call that never ends.
+in order and to report its fences truly, and you to give it every batch. Except for sizes, the proofs
+are about calls that return, and don't rule out a panic or a call that never ends.
 
 ## What's only tested
 - **Overlaps.** Two assets on their way never go to the same place, and `overlaps` is only reported
@@ -340,10 +342,10 @@ compared with a plain version too.
 
 ## What's checked at run time
 Indexes and arithmetic that aren't proved safe, and the ranges of options, of limits and of the sizes
-of images and pictures. `add` refuses a rectangle with negative or huge numbers, but asking for such a
-region's `size` may panic. The proofs also rest on a few checks inside the package, which panic if
-they fail. The main ones are in the queue: that a deadline never gets a second bucket, and that a
-bucket is empty when it's closed.
+of images and pictures. A region's `row_size`, `row_count`, `stride` and `corner` may panic if it has
+negative or huge numbers, so ask for those only if its `fault` is none. The proofs also rest on a few
+checks inside the package, which panic if they fail. The main ones are in the queue: that a deadline
+never gets a second bucket, and that a bucket is empty when it's closed.
 
 ## Speed
 bench/open_world.stet plays 3,000 frames through a 64 MiB ring, with a zone of 100 textures and

@@ -165,7 +165,8 @@ pub fn Region.fault(self) -> RectangleFault? {
   none
 }
 
-// The bytes in one of the rectangle's rows of blocks.
+// The bytes in one of the rectangle's rows of blocks. This and the next three are for a region that
+// has no fault, and may panic for one that has.
 pub fn Region.row_size(self) -> Size { @image.format.row_size(@rectangle.width) }
 
 pub fn Region.row_count(self) -> Size { @image.format.row_count(@rectangle.height) }
@@ -181,23 +182,39 @@ pub fn Region.corner(self) -> Size {
   Image { ..@image, width, height }.position_of(x, y)
 }
 
-// The bytes that the region takes up in its asset.
+// The bytes that the region takes up in its asset, or 0 if it has a fault.
 pub fn Region.size(self) -> Size {
   claim never panics
   claim (result == 0) == not rules.keeps_the_rules(self)
 
-  @stride() * @image.format.row_count(@cut_from?.height else @rectangle.height)
+  if @fault() is none { @unchecked_size() } else { 0 }
 }
 
 pub fn Part.size(self) -> Size {
   claim never panics
+  claim if self is :region(region) and not rules.keeps_the_rules(region) {
+    result == 0
+  } else {
+    result == rules.byte_count(self)
+  }
+
+  if self is :region(region) { region.size() } else { @unchecked_size() }
+}
+
+// The size of a part that has no fault. The streamer has already looked for one, and looking again
+// would slow it down for small tiles.
+internal fn Part.unchecked_size(self) -> Size {
   claim result == rules.byte_count(self)
 
   match self {
     :image(image) => image.size()
-    :region(region) => region.size()
+    :region(region) => region.unchecked_size()
     :range(range) => range.size
   }
+}
+
+fn Region.unchecked_size(self) -> Size {
+  @stride() * @image.format.row_count(@cut_from?.height else @rectangle.height)
 }
 
 fn Format.has_corner_at(self, x: Int, y: Int) -> Bool {

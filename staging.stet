@@ -860,8 +860,8 @@ fn check_fit(asset: Asset, options: Options) -> Size fails Refusal {
 
     // Later parts can only need more bytes, so it's right to refuse the asset here.
     proof rules.parts_are_in_order(asset, index + 1, asset.parts.size)
-    if part.size() > bytes_left { fail :wrong_size }
-    bytes_left -= part.size()
+    if part.unchecked_size() > bytes_left { fail :wrong_size }
+    bytes_left -= part.unchecked_size()
   }
 
   if bytes_left > 0 { fail :wrong_size }

@@ -148,7 +148,7 @@ pub fn Upload.place(
       if placed.row_count < rows_left { continue }
     }
 
-    progress.part_start += part.size()
+    progress.part_start += part.unchecked_size()
     progress.part_index += 1
     progress.row = 0
   }
