@@ -4,7 +4,7 @@ import random
 import ../assets { Asset, BufferRange, Image, Rectangle, Region, Surface, rgba8 }
 import ../card { Card }
 import ../commands { Alignments, Fence }
-import ../staging { FrameWentBack, LimitsRefusal, Options, Streamer, WaitingRow }
+import ../staging { Deadline, FrameWentBack, LimitsRefusal, Options, Streamer, WaitingRow }
 
 const usual = Options { ring_size: 1 << 20, frame_allowance: 1024, reserve: 0 }
 const no_limit = Size.largest()
@@ -18,8 +18,8 @@ fn Engine.new(options: Options = usual) -> Engine {
   Engine { streamer: Streamer.new(options), card: Card.new(options.ring_size) }
 }
 
-fn Engine.add(edit self, asset: Asset) {
-  @streamer.add(asset, :background)
+fn Engine.add(edit self, asset: Asset, deadline: Deadline = :background) {
+  @streamer.add(asset, deadline)
   @card.create(asset.parts)
 }
 
@@ -274,4 +274,40 @@ test "a refused change says why" {
   expect "{LimitsRefusal.no_commands}" == "frame_commands has to be at least 1"
   expect "{LimitsRefusal.row_too_large(WaitingRow { id: 7, pitch: 512 })}"
     == "asset 7 still has a padded row of 512 bytes to stage, which is over the new allowance"
+}
+
+// What README.md says to allow once a row has been refused.
+fn advised_allowance(row: WaitingRow, _urgent_bytes: Size) -> Size { row.pitch }
+
+const wide_row = WaitingRow { id: 1, pitch: 16_384 }
+
+// The frames that announce a wide image and the range behind it, when 64 bytes are due in each of
+// 200 frames. It's none if neither has a byte staged.
+fn arrivals_beside_due_data(allowance: Size) -> List<Int>? {
+  var engine = Engine.new(Options { ring_size: 8 << 20, frame_allowance: 1 << 20, reserve: 0 })
+  engine.add(image(1, 4096, 64))
+  engine.add(range(2, 100))
+  expect engine.allow(8192) fails :row_too_large(row) and row == wide_row
+  engine.allow(allowance)
+
+  var pieces = List<Piece>(), arrivals = List<Int>()
+  for frame in 0..200 {
+    engine.add(range(3, 64), :frame(frame))
+    pieces.append(engine.stage(frame))
+    for id in engine.collect(pieces[pieces.size - 1].fence) {
+      if id != 3 { arrivals.push(frame) }
+    }
+  }
+
+  if pieces.all(piece => piece.id == 3) { none } else { arrivals }
+}
+
+test arrivals_beside_due_data {
+  16_384 => none
+  16_447 => none
+  16_448 => [63, 64]
+}
+
+test "the allowance that README.md advises lets the background through beside due data" {
+  expect arrivals_beside_due_data(advised_allowance(wide_row, 64)) == [63, 64]
 }
