@@ -311,3 +311,33 @@ test arrivals_beside_due_data {
 test "the allowance that README.md advises lets the background through beside due data" {
   expect arrivals_beside_due_data(advised_allowance(wide_row, 64)) == [63, 64]
 }
+
+test "the advised allowance gives the background a row in every frame, whatever goes first" (
+  seed: u32,
+) {
+  var rng = random.new(seed), engine = Engine.new(Options { ..usual, frame_allowance: 1 << 16 })
+  widths = List.filled_by(rng.between(1, 3), _ => rng.between(1, 2000))
+  engine.add(levels(1, widths, height: 4))
+
+  // Each frame has the same images and ranges, which are due or have a later deadline.
+  var urgent = List<Asset>(), urgent_bytes = 0
+  for id in 2..rng.between(2, 6) {
+    (width, height) = (rng.between(1, 300), rng.between(1, 4))
+    is_image = rng.chance(0.5)
+    urgent.push(if is_image { image(id, width, height) } else { range(id, width) })
+    urgent_bytes += if is_image { (4 * width).round_up(256) * height } else { width }
+  }
+
+  row = WaitingRow { id: 1, pitch: (4 * (widths.max() else 0)).round_up(256) }
+  expect engine.allow(1) fails :row_too_large(refused) and refused == row
+  engine.allow(advised_allowance(row, urgent_bytes))
+  for frame in 0..4 * widths.size {
+    for asset in urgent { engine.add(asset, :frame(frame + rng.below(3))) }
+    pieces = engine.stage(frame)
+    expect pieces.any(piece => piece.id == 1)
+    _ = engine.collect(pieces[pieces.size - 1].fence)
+    if engine.streamer.is_idle() { break }
+  }
+
+  expect engine.streamer.is_idle()
+}
