@@ -1,10 +1,7 @@
 # Notes
 
 ## Open questions about the spec
-- What should happen when the allowance is lowered below a row that's still waiting? The ticket lets
-  the limits be lowered at any time, but that row could then never be staged, which breaks rule 6.
-  Splitting it would break rule 5, and letting it through would break rule 4. So just those changes
-  are refused, and the engine can try again once the row is staged or its asset is canceled.
+None.
 
 ## Rules that must always hold
 1. Space in the ring is never reused before its fence has passed.
@@ -27,6 +24,8 @@
 13. Making room for a region never changes an image that's already on the card.
 14. No order of calls lets an image be replaced while a copy to it is unfinished.
 15. Asking a region for its size never stops the program.
+16. The allowance is never lowered below a padded row that's still waiting. Such a change is refused,
+    and can be tried again once those rows are staged or their assets are canceled.
 
 ## Other rules
 - An asset is due once the frame being staged has reached its deadline. Until then it can't use the

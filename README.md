@@ -228,8 +228,16 @@ the new ones at once, and `add` goes by the new allowance.
 
 A limit of 0 is refused. **So is an allowance that's smaller than a padded row that's still waiting,**
 since that row could never be staged. The refusal, `row_too_large`, has the largest such row's `pitch`
-and its asset's `id`. Use that pitch as the allowance for now, try again in a later frame, or cancel
-the asset. Buffers never cause this, and nor do rows that are already staged.
+and its asset's `id`. Buffers never cause this, and nor do rows that are already staged. Cancel that
+asset, or until its rows are staged, **allow the pitch plus the most that a frame has of more urgent
+data.** That's all that's due or has an earlier deadline, counting its rows' padding. So a pitch of
+16,384, with 64 bytes due in each frame, needs 16,448. Leave the row a command of `frame_commands` too.
+
+The pitch alone is accepted, but the urgent data goes first. If there's some in every frame, the row
+never fits in what's left, and nothing behind it is staged either.
+
+Try the lower allowance again in later frames. **It stays refused for as long as such rows keep being
+added,** since `add` goes by the allowance that's in force. So hold those assets back yourself.
 
 ### Choosing the reserve
 Data that's due can't overtake batches that the card already has, so it can wait behind as many as
@@ -329,6 +337,7 @@ are about calls that return, and don't rule out a panic or a call that never end
 - Equal deadlines go in the order that they were added, assets are announced in the order that they
   arrived, and `missing` lists the right ones.
 - Exactly where in the ring the rows go, and how they're divided into commands.
+- That the allowance that's advised after a refusal lets the row through.
 - That multiples of 4 in the options and ranges give multiples of 4 in the commands.
 - The rest of the simulated card. That includes when it refuses to make room, which surface and fence
   it names, and that it otherwise makes the room.

@@ -70,7 +70,8 @@ Refusal is Shown {
 }
 
 // Why the limits weren't changed. `row_too_large` has the largest row that isn't staged yet, so its
-// pitch is the least allowance that would be accepted.
+// pitch is the least allowance that would be accepted. To get the row staged, allow for a frame's
+// more urgent data as well.
 pub type LimitsRefusal = no_allowance | no_commands | row_too_large(WaitingRow)
 
 // A padded row of the asset with this id.

@@ -277,7 +277,7 @@ test "a refused change says why" {
 }
 
 // What README.md says to allow once a row has been refused.
-fn advised_allowance(row: WaitingRow, _urgent_bytes: Size) -> Size { row.pitch }
+fn advised_allowance(row: WaitingRow, urgent_bytes: Size) -> Size { row.pitch + urgent_bytes }
 
 const wide_row = WaitingRow { id: 1, pitch: 16_384 }
 
@@ -340,4 +340,18 @@ test "the advised allowance gives the background a row in every frame, whatever 
   }
 
   expect engine.streamer.is_idle()
+}
+
+test "a lower allowance stays refused for as long as wider rows keep being added" {
+  var engine = Engine.new()
+  engine.add(image(0, 256, 1))
+  for frame in 0..100 {
+    engine.add(image(frame + 1, 256, 1))
+    _ = engine.stage(frame)
+    expect engine.allow(512) fails :row_too_large(WaitingRow { pitch: 1024, .. })
+    expect engine.collect(Fence(frame + 1)) == [frame]
+  }
+
+  _ = engine.stage(100)
+  expect engine.allow(512) succeeds
 }
