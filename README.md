@@ -61,7 +61,7 @@ last one's fence, but their assets are then announced together.
 |-|-|
 | `ring_size` | The ring's bytes. Allow for each frame that the card may lag by, and for the reserve. |
 | `frame_allowance` | The most bytes to stage in a frame, counting the rows' padding. |
-| `reserve` | Bytes of the ring that only assets whose deadline has come may use. They may be in two pieces, so allow a row and the alignments more than a frame needs. It also limits how long they wait for the card, as below. |
+| `reserve` | Bytes of the ring that only assets whose deadline has come may use. It also limits how long they wait for the card. See "Choosing the reserve" below. |
 | `frame_commands` | The most commands in a frame. There's no limit by default, which is `Size.largest()`, so set one if you stream thousands of tiny assets. |
 | `alignments` | The card's rules. By default, a row's pitch is a multiple of 256, an image's offset of 512, and a buffer's of 4. |
 
@@ -240,11 +240,24 @@ Try the lower allowance again in later frames. **It stays refused for as long as
 added,** since `add` goes by the allowance that's in force. So hold those assets back yourself.
 
 ### Choosing the reserve
-Data that's due can't overtake batches that the card already has, so it can wait behind as many as
-`ring_size` less `reserve` bytes that weren't due. Work out how much the card copies in the time that
-you can wait, take off the due data itself, and choose a reserve that leaves no more of the ring than
-that. The price is that the rest of the ring limits how fast everything else streams, and how large
-a row can be.
+**To have room for a frame's due data,** however full the background has made the ring, add up:
+- Its bytes, counting the rows' padding. Overdue data counts too.
+- An alignment for **each part:** `image_offset` for each image, mip level or region, and
+  `buffer_offset` for each range. A mesh has two ranges.
+- Its largest padded row, once, since that much may be skipped at the end of the ring.
+
+For 100 RGBA8 images of 64 x 1, that's 25,600 + 100 x 512 + 256, or 77,056 bytes.
+
+Due data keeps its space until its fence is given to `collect`, even if it's canceled. So **add the same
+sum for each earlier frame whose due data may not have been collected.** If two such frames can be
+outstanding when you stage, that's three frames' sums. The frame's limits still apply, so they have to
+allow its padded bytes, a command for each part, and one more for a part that the ring's end divides.
+
+**To have it arrive in time,** you may need more. Data that's due can't overtake batches that the card
+already has, so it can wait behind as many as `ring_size` less `reserve` bytes that weren't due. Work
+out how much the card copies in the time that you can wait, take off the due data itself, and choose a
+reserve that leaves no more of the ring than that. The price is that the rest of the ring limits how
+fast everything else streams, and how large a row can be.
 
 Take an 8 MiB ring, a 1 MiB allowance and a card that copies half of that in a frame. A small asset
 is 12 frames late with a reserve of 1 MiB, and on time with 7 MiB. Each is a frame later if the asset
@@ -337,7 +350,8 @@ are about calls that return, and don't rule out a panic or a call that never end
 - Equal deadlines go in the order that they were added, assets are announced in the order that they
   arrived, and `missing` lists the right ones.
 - Exactly where in the ring the rows go, and how they're divided into commands.
-- That the allowance that's advised after a refusal lets the row through.
+- That the allowance that's advised after a refusal lets the row through, and that the sum for the
+  reserve is enough. Both are tried on random frames.
 - That multiples of 4 in the options and ranges give multiples of 4 in the commands.
 - The rest of the simulated card. That includes when it refuses to make room, which surface and fence
   it names, and that it otherwise makes the room.

@@ -24,7 +24,12 @@ fn padded_size(parts: [Part], alignments: Alignments) -> Int {
 // What README.md says to reserve for a frame whose due data has these parts.
 fn advised_reserve(parts: [Part], alignments: Alignments) -> Int {
   largest_row = parts.map(part => rows_of(part, alignments).0).max() else 0
-  gaps = alignments.row_pitch + alignments.image_offset + alignments.buffer_offset
+  gaps = parts.sum(part => if part is :range(_) {
+    alignments.buffer_offset
+  } else {
+    alignments.image_offset
+  })
+
   padded_size(parts, alignments) + gaps + largest_row
 }
 
@@ -58,6 +63,7 @@ test small_images_staged {
 }
 
 test "the reserve that README.md advises has room for 100 small images" {
+  expect advised_reserve(small_images(), Alignments {}) == 77_056
   expect small_images_staged(advised_reserve(small_images(), Alignments {})) == 100
 }
 
@@ -106,6 +112,7 @@ fn Session.stage_due(edit self, parts: [Part]) {
 
   batch = @streamer.stage(@frame)
   expect batch?.size() == padded_size(parts, @streamer.options.alignments)
+  expect batch is some(staged) and staged.commands.size <= parts.size + 1
   @staged += 1
 }
 
