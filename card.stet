@@ -158,6 +158,10 @@ pub fn Card.submit(edit self, batch: Batch) fails CardFault {
   }
 
   for command in batch.commands {
+    invariant every other in batch.commands {
+      if other is :copy_image(rows) { @images.get(rows.image.surface)?.image == rows.image }
+    }
+
     @queue.push_back(:run(command))
     if command is :copy_image(rows) {
       edit stored = @images[rows.image.surface]
