@@ -326,7 +326,7 @@ good.
 
 **Making room on the simulated card loses nothing by accident.**
 - An image keeps its shape and its bytes, unless one of the parts is a whole image of another shape for
-  that surface. So a region never changes one. A refusal changes nothing at all.
+  that surface. So regions alone never change one. A refusal changes nothing at all.
 - An image is never replaced while a copy to it is unfinished.
 
 **Asking a region or a part for its size never panics.** A region's is 0 just when it breaks the rules.

@@ -98,6 +98,11 @@ pub fn Card.create(edit self, parts: [Part]) fails RoomRefusal {
     }
   }
 
+  // Nor is one with an unfinished copy replaced and then put back in its old shape.
+  claim every surface, stored in old @images {
+    stored.unfinished_copies == 0 or identical(@images.get(surface), some(stored))
+  }
+
   @check_room(parts)
   for part in parts {
     invariant every other in parts { @spares_copies(other) }
