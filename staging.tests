@@ -1,6 +1,7 @@
 import ./assets { BufferRange, Format, Image, Rectangle, Surface, bc1, r8, rgba8 }
 import ./card { Card }
 import ./commands { BufferCopy, Command, ImageCopy }
+import ./tests/samples { blob, noise }
 
 const kib = 1 << 10
 const mib = 1 << 20
@@ -10,20 +11,12 @@ fn streamer_of(ring_size: Size, frame_allowance: Size, reserve: Size = 0) -> Str
   Streamer.new(Options { ring_size, frame_allowance, reserve, alignments: small })
 }
 
-fn pattern(id: Int, size: Size) -> List<u8> { List.filled_by(size, at => u8((id * 37 + at) % 251)) }
-
 fn gray_image(id: Int, width: Int, height: Int) -> Image {
   Image { surface: Surface { texture: id }, format: r8, width, height }
 }
 
 fn gray(id: Int, width: Int, height: Int) -> Asset {
-  Asset.texture(id, pattern(id, width * height), gray_image(id, width, height))
-}
-
-// An asset that fills a range of a buffer, by default one with the same number.
-fn blob(id: Int, size: Size, buffer: Int? = none, offset: Size = 0) -> Asset {
-  range = BufferRange { buffer: buffer else id, offset, size }
-  Asset { id, bytes: Frozen.of(pattern(id, size)), parts: [:range(range)] }
+  Asset.texture(id, noise(id, width * height), gray_image(id, width, height))
 }
 
 // The texture or buffer that each command of this frame's batches goes to, and the command's size.
@@ -37,19 +30,19 @@ fn Streamer.staged(edit self, frame: Size) -> List<(Int, Int)> {
 }
 
 // A range's buffer, its offset in the ring, and its size.
-type Piece = (Int, Int, Int)
+type BlobCopy = (Int, Int, Int)
 
 // The fence of each of this frame's batches, and what it copies. Only blobs may have been added.
-fn Streamer.batches(edit self, frame: Size) -> List<(Int, List<Piece>)> {
-  var batches = List<(Int, List<Piece>)>()
+fn Streamer.batches(edit self, frame: Size) -> List<(Int, List<BlobCopy>)> {
+  var batches = List<(Int, List<BlobCopy>)>()
   while @stage(frame) is some(batch) {
-    batches.push((Int(batch.fence), batch.commands.map(piece_of)))
+    batches.push((Int(batch.fence), batch.commands.map(blob_copy)))
   }
 
   batches
 }
 
-fn piece_of(command: Command) -> Piece {
+fn blob_copy(command: Command) -> BlobCopy {
   :copy_buffer(bytes) = command else panic("a blob has no images")
   (bytes.range.buffer, bytes.ring_offset, bytes.range.size)
 }
@@ -80,7 +73,7 @@ test "a big image is divided across frames, by whole padded rows" {
 test "a command's rectangle stops at the image's edge, though its last blocks don't" {
   var streamer = streamer_of(72, frame_allowance: 48)
   image = Image { ..gray_image(1, 10, 10), format: bc1 }
-  streamer.add(Asset.texture(1, pattern(1, 72), image), :background)
+  streamer.add(Asset.texture(1, noise(1, 72), image), :background)
   for frame, (y, height) in [(0, 8), (8, 2)] {
     expect streamer.stage(frame) is some(batch)
       and batch.commands is [:copy_image(rows)]
@@ -155,7 +148,7 @@ test "an asset with no bytes is announced" {
 
 test "an asset with too few or too many bytes is refused" {
   var streamer = streamer_of(64, frame_allowance: 64)
-  asset = Asset.texture(1, pattern(1, each(0, 16, 19, 21)), gray_image(1, 4, 4), level_count: 2)
+  asset = Asset.texture(1, noise(1, each(0, 16, 19, 21)), gray_image(1, 4, 4), level_count: 2)
   expect streamer.add(asset, :background) fails :wrong_size
   expect streamer.is_idle()
 }
@@ -179,9 +172,9 @@ test "mip levels and a mesh reach a slow card through a ring that's smaller than
   vertices = BufferRange { buffer: 1, size: 4001 }
   indices = BufferRange { buffer: 1, offset: 4001, size: 66 }
   scenery = [
-    Asset.texture(1, pattern(1, 2520 + 560 + 136), plain, level_count: 3),
-    Asset.texture(2, pattern(2, 200 + 72 + 8 + 8 + 8), compressed, level_count: 5),
-    Asset.mesh(3, pattern(3, 4067), vertices, indices),
+    Asset.texture(1, noise(1, 2520 + 560 + 136), plain, level_count: 3),
+    Asset.texture(2, noise(2, 200 + 72 + 8 + 8 + 8), compressed, level_count: 5),
+    Asset.mesh(3, noise(3, 4067), vertices, indices),
   ]
 
   for asset in scenery {
@@ -424,13 +417,7 @@ test "while the card is stalled, the reserve is kept for assets whose deadline h
 fn lateness(reserve: Size, asked_in: Size) -> Int {
   options = Options { ring_size: 8 * mib, frame_allowance: mib, reserve }
   var streamer = Streamer.new(options), card = Card.new(options.ring_size)
-  range = BufferRange { buffer: 1, size: 32 * mib }
-  backlog = Asset {
-    id: 1,
-    bytes: Frozen.of(List.filled(range.size, u8(1))),
-    parts: [:range(range)],
-  }
-
+  backlog = blob(1, 32 * mib)
   streamer.add(backlog, :background)
   card.create(backlog.parts + blob(2, kib).parts)
   for frame in 0..40 {
@@ -468,7 +455,7 @@ test "other levels and layers of the same texture are other places" {
   var streamer = streamer_of(64, frame_allowance: 64)
   streamer.add(gray(1, 2, 2), :background)
   surface = each(Surface { texture: 1, level: 1 }, Surface { texture: 1, layer: 1 })
-  other = Asset.texture(2, pattern(2, 4), Image { ..gray_image(1, 2, 2), surface })
+  other = Asset.texture(2, noise(2, 4), Image { ..gray_image(1, 2, 2), surface })
   expect streamer.add(other, :background) succeeds
 }
 
@@ -494,10 +481,9 @@ test "an asset whose own parts overlap is refused, and holds nothing afterward" 
   var streamer = streamer_of(64, frame_allowance: 64)
   vertices = BufferRange { buffer: 1, size: 8 }
   indices = BufferRange { buffer: 1, offset: 6, size: 4 }
-  expect streamer.add(
-    Asset.mesh(7, pattern(7, 12), vertices, indices),
-    :background,
-  ) fails :overlaps(7)
+  expect streamer.add(Asset.mesh(7, noise(7, 12), vertices, indices), :background) fails :overlaps(
+    7
+  )
   expect streamer.add(blob(1, 12), :background) succeeds
 }
 

@@ -1,177 +1,137 @@
 // Changes a streamer's limits during play.
 
 import random
-import ../assets { Asset, BufferRange, Image, Rectangle, Region, Surface, rgba8 }
-import ../card { Card }
-import ../commands { Alignments, Fence }
-import ../staging { Deadline, FrameWentBack, LimitsRefusal, Options, Streamer, WaitingRow }
+import ../assets { Asset, Image, Surface, rgba8 }
+import ../commands { Alignments, Batch, Fence }
+import ../staging { FrameWentBack, LimitsRefusal, Options, Streamer, WaitingRow }
+import ./engine { Engine, Summary, allowing, summaries }
+import ./samples { asset_of, blob, region, tile }
 
-const usual = Options { ring_size: 1 << 20, frame_allowance: 1024, reserve: 0 }
+const usual = allowing(1024)
 const no_limit = Size.largest()
-
-type Engine { streamer: Streamer, card: Card }
-
-// A command's fence, its texture or buffer, the rows or bytes that it has, and its ring offset.
-data Piece { fence: Fence, id: Int, first: Int, count: Int, at: Int }
-
-fn Engine.new(options: Options = usual) -> Engine {
-  Engine { streamer: Streamer.new(options), card: Card.new(options.ring_size) }
-}
-
-fn Engine.add(edit self, asset: Asset, deadline: Deadline = :background) {
-  @streamer.add(asset, deadline)
-  @card.create(asset.parts)
-}
 
 fn Engine.allow(edit self, allowance: Size) { @streamer.set_limits(allowance, no_limit) }
 
-fn Engine.stage(edit self, frame: Size) -> List<Piece> {
-  var pieces = List<Piece>()
-  while @streamer.stage(frame) is some(batch) {
-    @card.submit(batch)
-    for command in batch.commands {
-      (id, first, count) = match command {
-        :copy_image(rows) => (rows.image.surface.texture, rows.first_row, rows.row_count)
-        :copy_buffer(bytes) => (bytes.range.buffer, bytes.range.offset, bytes.range.size)
-      }
+// Each command's texture or buffer.
+fn ids(batches: [Batch]) -> List<Int> { summaries(batches).map(summary => summary.id) }
 
-      pieces.push(Piece { fence: batch.fence, id, first, count, at: command.ring_offset() })
-    }
-  }
-
-  pieces
-}
-
-// Returns the ids that the fence announces, each of which has to be on the card.
-fn Engine.collect(edit self, fence: Fence) -> List<Int> {
-  @card.run(@streamer.memory(), Size.largest())
-  ready = @streamer.collect(fence)
-  expect ready.all(asset => @card.holds(asset))
-  ready.map(asset => asset.id)
-}
-
-fn noise(id: Int, size: Size) -> Frozen<List<u8>> {
-  var rng = random.new(id)
-  Frozen.of(rng.bytes(size))
-}
-
-fn range(id: Int, size: Size) -> Asset {
-  Asset { id, bytes: noise(id, size), parts: [:range(BufferRange { buffer: id, size })] }
-}
+// Each command's number of rows or bytes.
+fn counts(batches: [Batch]) -> List<Int> { summaries(batches).map(summary => summary.count) }
 
 // An RGBA8 texture with a level for each of these widths.
 fn levels(id: Int, widths: [Int], height: Int = 2) -> Asset {
-  var asset = Asset { id, bytes: noise(id, 4 * widths.sum() * height), parts: [] }
-  for level, width in widths {
-    surface = Surface { texture: id, level }
-    asset.parts.push(:image(Image { surface, format: rgba8, width, height }))
-  }
-
-  asset
+  asset_of(id, List.filled_by(widths.size, level => {
+    :image(Image {
+      surface: Surface { texture: id, level },
+      format: rgba8,
+      width: widths[level],
+      height,
+    })
+  }))
 }
 
 fn image(id: Int, width: Int, height: Int) -> Asset { levels(id, [width], height) }
 
 test "an image carries on from its next row when the allowance goes up or down" {
-  var engine = Engine.new()
+  var engine = Engine.new(usual)
   engine.add(image(1, 64, 16))
-  expect engine.stage(0) == [Piece { fence: 1, id: 1, first: 0, count: 4, at: 0 }]
+  expect summaries(engine.stage(0)) == [Summary { fence: 1, id: 1, first: 0, count: 4, at: 0 }]
   engine.allow(2048)
-  expect engine.stage(1) == [Piece { fence: 2, id: 1, first: 4, count: 8, at: 1024 }]
+  expect summaries(engine.stage(1)) == [Summary { fence: 2, id: 1, first: 4, count: 8, at: 1024 }]
   engine.allow(512)
-  expect engine.stage(2) == [Piece { fence: 3, id: 1, first: 12, count: 2, at: 3072 }]
-  expect engine.stage(3) == [Piece { fence: 4, id: 1, first: 14, count: 2, at: 3584 }]
+  expect summaries(engine.stage(2)) == [Summary { fence: 3, id: 1, first: 12, count: 2, at: 3072 }]
+  expect summaries(engine.stage(3)) == [Summary { fence: 4, id: 1, first: 14, count: 2, at: 3584 }]
   expect engine.collect(3) == []
   expect engine.collect(4) == [1]
 }
 
 test "a frame keeps the allowance that it began with, though the options show the new one" {
   (allowance, count) = each((4096, 1576), (100, 100))
-  var engine = Engine.new()
-  engine.add(range(1, 600))
-  expect engine.stage(0) == [Piece { fence: 1, id: 1, first: 0, count: 600, at: 0 }]
+  var engine = Engine.new(usual)
+  engine.add(blob(1, 600))
+  expect summaries(engine.stage(0)) == [Summary { fence: 1, id: 1, first: 0, count: 600, at: 0 }]
   engine.allow(allowance)
   expect engine.streamer.options == Options { ..usual, frame_allowance: allowance }
-  engine.add(range(2, 2000))
-  expect engine.stage(0) == [Piece { fence: 2, id: 2, first: 0, count: 424, at: 600 }]
-  expect engine.stage(1) == [Piece { fence: 3, id: 2, first: 424, count, at: 1024 }]
+  engine.add(blob(2, 2000))
+  expect summaries(engine.stage(0)) == [Summary { fence: 2, id: 2, first: 0, count: 424, at: 600 }]
+  expect summaries(engine.stage(1)) == [Summary { fence: 3, id: 2, first: 424, count, at: 1024 }]
 }
 
 test "the last change before the first frame counts" {
-  var engine = Engine.new()
+  var engine = Engine.new(usual)
   engine.allow(2048)
   engine.allow(256)
-  engine.add(range(1, 1000))
-  expect engine.stage(0).map(piece => piece.count) == [256]
+  engine.add(blob(1, 1000))
+  expect counts(engine.stage(0)) == [256]
 }
 
 test "a frame begins when it's first staged, even if that gives no batch" {
-  var engine = Engine.new()
+  var engine = Engine.new(usual)
   expect engine.stage(0) == []
   engine.allow(256)
-  engine.add(range(1, 1000))
-  expect engine.stage(0).map(piece => piece.count) == [1000]
+  engine.add(blob(1, 1000))
+  expect counts(engine.stage(0)) == [1000]
 }
 
 test "a frame that goes back doesn't begin, or renew the limits of the latest" {
-  var engine = Engine.new()
-  engine.add(range(1, 5000))
+  var engine = Engine.new(usual)
+  engine.add(blob(1, 5000))
   _ = engine.stage(5)
   engine.allow(2048)
   expect engine.stage(4) fails FrameWentBack { frame: 4, latest: 5 }
   expect engine.stage(5) == []
-  expect engine.stage(9).map(piece => piece.count) == [2048]
+  expect counts(engine.stage(9)) == [2048]
 }
 
 test "the limit on commands goes down and up, from the next frame" {
   var engine = Engine.new(Options { ..usual, frame_commands: 2 })
-  for id in 1..=5 { engine.add(range(id, 8)) }
-  expect engine.stage(0).map(piece => piece.id) == [1, 2]
+  for id in 1..=5 { engine.add(blob(id, 8)) }
+  expect ids(engine.stage(0)) == [1, 2]
   engine.streamer.set_limits(1024, 1)
-  expect engine.stage(1).map(piece => piece.id) == [3]
+  expect ids(engine.stage(1)) == [3]
   engine.streamer.set_limits(1024, 10)
   expect engine.streamer.options.frame_commands == 10 and engine.stage(1) == []
-  expect engine.stage(2).map(piece => piece.id) == [4, 5]
+  expect ids(engine.stage(2)) == [4, 5]
 }
 
 test "an asset is judged by the new allowance at once" {
-  var engine = Engine.new()
+  var engine = Engine.new(usual)
   wide = image(1, 512, 2)
   expect engine.streamer.add(wide, :background) fails :row_too_large(2048)
   expect engine.stage(0) == []
   engine.allow(2048)
   engine.add(wide)
   expect engine.stage(0) == []
-  expect engine.stage(1) == [Piece { fence: 1, id: 1, first: 0, count: 1, at: 0 }]
-  expect engine.stage(2) == [Piece { fence: 2, id: 1, first: 1, count: 1, at: 2048 }]
+  expect summaries(engine.stage(1)) == [Summary { fence: 1, id: 1, first: 0, count: 1, at: 0 }]
+  expect summaries(engine.stage(2)) == [Summary { fence: 2, id: 1, first: 1, count: 1, at: 2048 }]
   expect engine.collect(2) == [1]
   engine.allow(1024)
   expect engine.streamer.add(wide, :background) fails :row_too_large(2048)
 }
 
 test "a limit of 0 is refused, and the other one isn't set either" {
-  var engine = Engine.new()
-  engine.add(range(1, 5000))
+  var engine = Engine.new(usual)
+  engine.add(blob(1, 5000))
   expect engine.streamer.set_limits(0, each(5, 0)) fails :no_allowance
   expect engine.streamer.set_limits(4096, 0) fails :no_commands
   expect engine.streamer.options == usual
-  expect engine.stage(0).map(piece => piece.count) == [1024]
+  expect counts(engine.stage(0)) == [1024]
 }
 
 test "an allowance that's larger than the ring leaves the reserve free" {
   var engine = Engine.new(Options { ring_size: 4096, frame_allowance: 1024, reserve: 1024 })
   engine.allow(each(1 << 30, no_limit))
-  engine.add(range(1, 10_000))
-  expect engine.stage(0).map(piece => piece.count) == [3072]
-  engine.streamer.add(range(2, 1024), :frame(1))
-  engine.card.create(range(2, 1024).parts)
-  expect engine.stage(1) == [Piece { fence: 2, id: 2, first: 0, count: 1024, at: 3072 }]
+  engine.add(blob(1, 10_000))
+  expect counts(engine.stage(0)) == [3072]
+  engine.add(blob(2, 1024), :frame(1))
+  expect summaries(engine.stage(1))
+    == [Summary { fence: 2, id: 2, first: 0, count: 1024, at: 3072 }]
   expect engine.streamer.add(image(3, 1024, 1), :background) fails :row_too_large(4096)
 }
 
 test "an allowance below a waiting row is refused, and names the largest, with its padding" {
-  var engine = Engine.new()
-  for asset in [range(1, 8), image(2, 65, 1), levels(3, [1, 129]), image(4, 1, 1)] {
+  var engine = Engine.new(usual)
+  for asset in [blob(1, 8), image(2, 65, 1), levels(3, [1, 129]), image(4, 1, 1)] {
     engine.add(asset)
   }
 
@@ -185,30 +145,30 @@ test "an allowance below a waiting row is refused, and names the largest, with i
 }
 
 test "only the rows that aren't staged yet keep the allowance up" {
-  var engine = Engine.new()
+  var engine = Engine.new(usual)
   engine.add(levels(1, [256, 128]))
   _ = engine.stage(0)
   expect engine.allow(512) fails :row_too_large(WaitingRow { id: 1, pitch: 1024 })
   _ = engine.stage(1)
   expect engine.allow(511) fails :row_too_large(WaitingRow { id: 1, pitch: 512 })
   engine.allow(512)
-  expect engine.stage(2).size == 1 and engine.stage(3).size == 1
+  expect summaries(engine.stage(2)).size == 1 and summaries(engine.stage(3)).size == 1
   engine.allow(1)
   expect engine.collect(4) == [1]
 }
 
 test "a row that was accepted under a raised allowance keeps it up, until it's canceled" {
-  var engine = Engine.new()
+  var engine = Engine.new(usual)
   engine.allow(2048)
   engine.add(image(1, 512, 2))
   expect engine.allow(1024) fails :row_too_large(WaitingRow { id: 1, pitch: 2048 })
   _ = engine.streamer.cancel(1)
-  engine.add(range(2, 8))
+  engine.add(blob(2, 8))
   expect engine.allow(1) succeeds
 }
 
 test "a waiting row is found wherever it is in a long backlog" {
-  var engine = Engine.new()
+  var engine = Engine.new(usual)
   wide_id = each(0, 63, 64, 127, 128, 199)
   for id in 0..200 {
     engine.add(image(id, if id == wide_id { 256 } else { 64 }, 1))
@@ -261,10 +221,9 @@ test "the largest waiting row is found, as assets come and go in a long backlog"
 }
 
 test "a region needs only the allowance for its own rows" {
-  var engine = Engine.new()
+  var engine = Engine.new(usual)
   atlas = Image { surface: Surface { texture: 1 }, format: rgba8, width: 4096, height: 4 }
-  tile = Region { image: atlas, rectangle: Rectangle { x: 64, y: 0, width: 64, height: 2 } }
-  engine.add(Asset { id: 1, bytes: noise(1, tile.size()), parts: [:region(tile)] })
+  engine.add(tile(1, region(atlas, 64, 2, at: (64, 0))))
   expect engine.allow(255) fails :row_too_large(WaitingRow { id: 1, pitch: 256 })
   expect engine.allow(256) succeeds
 }
@@ -286,20 +245,20 @@ const wide_row = WaitingRow { id: 1, pitch: 16_384 }
 fn arrivals_beside_due_data(allowance: Size) -> List<Int>? {
   var engine = Engine.new(Options { ring_size: 8 << 20, frame_allowance: 1 << 20, reserve: 0 })
   engine.add(image(1, 4096, 64))
-  engine.add(range(2, 100))
+  engine.add(blob(2, 100))
   expect engine.allow(8192) fails :row_too_large(row) and row == wide_row
   engine.allow(allowance)
 
-  var pieces = List<Piece>(), arrivals = List<Int>()
+  var staged_ids = List<Int>(), arrivals = List<Int>()
   for frame in 0..200 {
-    engine.add(range(3, 64), :frame(frame))
-    pieces.append(engine.stage(frame))
-    for id in engine.collect(pieces[pieces.size - 1].fence) {
+    engine.add(blob(3, 64), :frame(frame))
+    staged_ids.append(ids(engine.stage(frame)))
+    for id in engine.collect() {
       if id != 3 { arrivals.push(frame) }
     }
   }
 
-  if pieces.all(piece => piece.id == 3) { none } else { arrivals }
+  if staged_ids.all(id => id == 3) { none } else { arrivals }
 }
 
 test arrivals_beside_due_data {
@@ -324,7 +283,7 @@ test "the advised allowance gives the background a row in every frame, whatever 
   for id in 2..rng.between(2, 6) {
     (width, height) = (rng.between(1, 300), rng.between(1, 4))
     is_image = rng.chance(0.5)
-    urgent.push(if is_image { image(id, width, height) } else { range(id, width) })
+    urgent.push(if is_image { image(id, width, height) } else { blob(id, width) })
     urgent_bytes += if is_image { (4 * width).round_up(256) * height } else { width }
   }
 
@@ -333,9 +292,8 @@ test "the advised allowance gives the background a row in every frame, whatever 
   engine.allow(advised_allowance(row, urgent_bytes))
   for frame in 0..4 * widths.size {
     for asset in urgent { engine.add(asset, :frame(frame + rng.below(3))) }
-    pieces = engine.stage(frame)
-    expect pieces.any(piece => piece.id == 1)
-    _ = engine.collect(pieces[pieces.size - 1].fence)
+    expect ids(engine.stage(frame)).has(1)
+    _ = engine.collect()
     if engine.streamer.is_idle() { break }
   }
 
@@ -343,7 +301,7 @@ test "the advised allowance gives the background a row in every frame, whatever 
 }
 
 test "a lower allowance stays refused for as long as wider rows keep being added" {
-  var engine = Engine.new()
+  var engine = Engine.new(usual)
   engine.add(image(0, 256, 1))
   for frame in 0..100 {
     engine.add(image(frame + 1, 256, 1))

@@ -2,62 +2,14 @@
 
 import random
 import ../assets {
-  Asset, BufferRange, Format, Image, Part, Picture, Rectangle, RectangleFault, Region, Surface, bc1,
-  bc7, r8, rgba8,
+  Asset, BufferRange, Image, Part, Picture, Rectangle, RectangleFault, Region, Surface, bc1, bc7,
+  r8, rgba8,
 }
 import ../card { Card, UnfinishedCopy }
-import ../commands { Fence, ImageCopy }
-import ../staging { Options, Refusal, Streamer }
-
-type Engine { streamer: Streamer, card: Card }
-
-fn Engine.new(frame_allowance: Size = 64 << 10) -> Engine {
-  options = Options { ring_size: 1 << 20, frame_allowance, reserve: 0 }
-  Engine { streamer: Streamer.new(options), card: Card.new(options.ring_size) }
-}
-
-fn Engine.add(edit self, asset: Asset) {
-  @streamer.add(asset, :background)
-  @card.create(asset.parts)
-}
-
-// Returns each of the frame's commands to an image, with its fence.
-fn Engine.stage(edit self, frame: Size) -> List<(Fence, ImageCopy)> {
-  var staged = List<(Fence, ImageCopy)>()
-  while @streamer.stage(frame) is some(batch) {
-    @card.submit(batch)
-    for command in batch.commands {
-      if command is :copy_image(rows) { staged.push((batch.fence, rows)) }
-    }
-  }
-
-  staged
-}
-
-// Lets the card finish, and returns the ids that are announced.
-fn Engine.finish(edit self) -> List<Int> {
-  @card.run(@streamer.memory(), Size.largest())
-  @streamer.collect(@card.completed).map(asset => asset.id)
-}
-
-fn image_of(format: Format, width: Int, height: Int) -> Image {
-  Image { surface: Surface { texture: 1 }, format, width, height }
-}
-
-fn region(image: Image, width: Int, height: Int, at: (Int, Int)) -> Region {
-  Region { image, rectangle: Rectangle { x: at.0, y: at.1, width, height } }
-}
-
-// None of its bytes is 0.
-fn asset_of(id: Int, parts: [Part], size: Size? = none) -> Asset {
-  bytes =
-    List.filled_by(size else parts.sum(part => part.size()), at => u8((id * 37 + at) % 251 + 1))
-  Asset { id, bytes: Frozen.of(bytes), parts }
-}
-
-fn tile(id: Int, place: Region, size: Size? = none) -> Asset {
-  asset_of(id, [:region(place)], size)
-}
+import ../commands { ImageCopy }
+import ../staging { Refusal }
+import ./engine { Engine, allowing, image_copies }
+import ./samples { asset_of, blob, image_of, region, square, tile }
 
 test "a tile of an atlas takes one command, and changes nothing around it" {
   var engine = Engine.new()
@@ -74,9 +26,9 @@ test "a tile of an atlas takes one command, and changes nothing around it" {
     row_pitch: 512,
   }
 
-  expect engine.stage(0) == [(1, rows)]
+  expect image_copies(engine.stage(0)) == [(1, rows)]
   expect not engine.card.holds(asset)
-  expect engine.finish() == [1] and engine.card.holds(asset)
+  expect engine.collect() == [1] and engine.card.holds(asset)
 
   var expected = List.filled(16 << 20, u8(0))
   for row in 0..32 {
@@ -90,7 +42,7 @@ test "a tile of an atlas takes one command, and changes nothing around it" {
 const ten_by_ten = image_of(bc1, 10, 10)
 
 test "a region is split by rows, and its commands stop at the image's edge" {
-  var engine = Engine.new(frame_allowance: 256)
+  var engine = Engine.new(allowing(256))
   asset = tile(1, region(ten_by_ten, 6, 6, at: (4, 4)), size: 32)
   engine.add(asset)
   top = ImageCopy {
@@ -103,8 +55,9 @@ test "a region is split by rows, and its commands stop at the image's edge" {
   }
 
   rectangle = Rectangle { x: 4, y: 8, width: 6, height: 2 }
-  expect engine.stage(0) == [(1, top)]
-  expect engine.stage(1) == [(2, ImageCopy { ..top, rectangle, first_row: 2, ring_offset: 512 })]
+  expect image_copies(engine.stage(0)) == [(1, top)]
+  expect image_copies(engine.stage(1))
+    == [(2, ImageCopy { ..top, rectangle, first_row: 2, ring_offset: 512 })]
   engine.card.run(engine.streamer.memory(), 512)
   expect engine.streamer.collect(1) == []
   expect engine.streamer.collect(2) == [asset] and engine.card.holds(asset)
@@ -146,15 +99,13 @@ test "a region that breaks the rules has a size of 0, and goes on to be refused"
   )
   expect place.size() == 0 and Part.region(place).size() == 0
 
-  var engine = Engine.new(frame_allowance: 1 << 20)
+  var engine = Engine.new(allowing(1 << 20))
   expect engine.add(tile(1, place)) fails :bad_rectangle(_)
 }
 
 test "the refusal of a rectangle says what's wrong with it" {
   expect "{Refusal.bad_rectangle(:outside_image)}" == "the rectangle doesn't lie inside the image"
 }
-
-const square = image_of(rgba8, 64, 64)
 
 test "regions overlap only if they share a block, or disagree about the image" {
   var engine = Engine.new()
@@ -194,47 +145,47 @@ test "a whole image takes all of its blocks, and has to wait for the last region
   whole = asset_of(4, [:image(each(square, ten_by_ten))])
   expect engine.add(whole) fails :overlaps(3)
   _ = engine.stage(0)
-  expect engine.finish() == [3]
+  expect engine.collect() == [3]
   expect engine.add(whole) succeeds
 }
 
 test "a region's rows are only as wide as its rectangle" {
-  var engine = Engine.new(frame_allowance: 1024)
+  var engine = Engine.new(allowing(1024))
   wide = image_of(rgba8, 4096, 4)
   expect engine.add(asset_of(1, [:image(wide)])) fails :row_too_large(16_384)
   expect engine.add(tile(1, region(wide, 257, 4, at: (0, 0)))) fails :row_too_large(1280)
   engine.add(tile(1, region(wide, 256, 4, at: (0, 0))))
   for frame in 0..4 {
-    expect engine.stage(frame) is [(_, rows)]
+    expect image_copies(engine.stage(frame)) is [(_, rows)]
       and rows.row_count == 1
       and rows.ring_offset == frame * 1024
   }
 }
 
 test "canceling a region frees its rectangle and no other" {
-  var engine = Engine.new(frame_allowance: 512)
+  var engine = Engine.new(allowing(512))
   left = region(square, 8, 4, at: (0, 0))
   right = region(square, 8, 2, at: (8, 0))
   engine.add(tile(1, left))
-  expect engine.stage(0) is [(1, rows)]
+  expect image_copies(engine.stage(0)) is [(1, rows)]
     and rows.rectangle == Rectangle { ..left.rectangle, height: 2 }
-  engine.streamer.add(tile(2, right), :frame(1))
-  expect engine.stage(1) is [(2, rows)]
+  engine.add(tile(2, right), :frame(1))
+  expect image_copies(engine.stage(1)) is [(2, rows)]
     and rows.rectangle == right.rectangle
     and rows.ring_offset == 512
   expect engine.streamer.cancel(1)?.fence == 1
   expect engine.add(tile(3, right)) fails :overlaps(2)
   engine.add(tile(3, left))
-  expect engine.stage(2) is [(3, _)] and engine.stage(3) is [(4, _)]
-  expect engine.finish() == [2, 3] and engine.card.completed == 4
+  expect image_copies(engine.stage(2)) is [(3, _)] and image_copies(engine.stage(3)) is [(4, _)]
+  expect engine.collect() == [2, 3] and engine.card.completed == 4
   expect engine.card.holds(tile(2, right)) and engine.card.holds(tile(3, left))
 }
 
 test "the last cancel's fence doesn't cover the other rectangles of a shared image" {
-  var engine = Engine.new(frame_allowance: 256)
+  var engine = Engine.new(allowing(256))
   engine.add(tile(1, region(square, 8, 8, at: (0, 0))))
   engine.add(tile(2, region(square, 8, 8, at: (8, 0))))
-  expect engine.stage(0) is [(1, _)]
+  expect image_copies(engine.stage(0)) is [(1, _)]
   expect engine.streamer.cancel(1)?.fence == 1
   expect engine.streamer.cancel(2)?.fence == 0
 }
@@ -250,7 +201,7 @@ test "an asset may mix regions with images and ranges" {
 
   engine.add(asset)
   _ = engine.stage(0)
-  expect engine.finish() == [1] and engine.card.holds(asset)
+  expect engine.collect() == [1] and engine.card.holds(asset)
 }
 
 test "the card has no contents for a region that has a fault, or whose image isn't there" {
@@ -270,7 +221,7 @@ test "only a rectangle's blocks are cut from its picture, and the image keeps th
   image = image_of(r8, 8, 2)
   engine.add(Asset.texture(1, List.filled(16, u8(255)), image))
   _ = engine.stage(0)
-  expect engine.finish() == [1]
+  expect engine.collect() == [1]
 
   place = region(image, 2, 2, at: (5, 0))
   picture = Picture { width: 4, height: 3, x: 1, y: 1 }
@@ -290,7 +241,7 @@ test "only a rectangle's blocks are cut from its picture, and the image keeps th
   ring = engine.streamer.memory()
   expect (ring[0], ring[1], ring[256], ring[257]) == (5, 6, 9, 10)
   expect not engine.card.holds(asset)
-  expect engine.finish() == [2] and engine.card.holds(asset)
+  expect engine.collect() == [2] and engine.card.holds(asset)
   expected: List<u8> = [255, 255, 255, 255, 255, 5, 6, 255, 255, 255, 255, 255, 255, 9, 10, 255]
   expect engine.card.contents(:image(image)) == expected
 }
@@ -315,14 +266,14 @@ test fault_when_cut_from {
 }
 
 test "rows that are cut from a picture needn't have padding, and the next part follows the picture" {
-  var engine = Engine.new(frame_allowance: each(256, 4096))
+  var engine = Engine.new(allowing(each(256, 4096)))
   picture = Picture { width: 100, height: 5, x: 3, y: 1 }
   place = Region { ..region(square, 64, 3, at: (0, 7)), cut_from: picture }
   range = BufferRange { buffer: 1, size: 9 }
   asset = asset_of(1, [:region(place), :range(range)])
   engine.add(asset)
   for frame in 0..4 { _ = engine.stage(frame) }
-  expect engine.finish() == [1]
+  expect engine.collect() == [1]
 
   bytes = asset.bytes.value
   expect engine.card.contents(:region(place))
@@ -351,7 +302,7 @@ test "65,536 tiles that share a picture all arrive, in whatever order they're ad
   var announced = List<Int>()
   for frame in 0..4096 {
     _ = engine.stage(frame)
-    announced.append(engine.finish())
+    announced.append(engine.collect())
   }
 
   expect announced == ids and engine.streamer.is_idle()
@@ -363,10 +314,10 @@ const first_place = region(square, 16, 16, at: (0, 0))
 const second_place = region(square, 16, 16, at: (16, 0))
 
 fn engine_with_a_tile() -> Engine {
-  var engine = Engine.new(frame_allowance: 1 << 20)
+  var engine = Engine.new(allowing(1 << 20))
   engine.add(tile(1, first_place))
   _ = engine.stage(0)
-  expect engine.finish() == [1]
+  expect engine.collect() == [1]
   engine
 }
 
@@ -380,7 +331,7 @@ fn engine_with_a_corrected_tile(wrong: Image = wider) -> Engine {
   expect engine.streamer.cancel(2) is not none
   engine.add(tile(2, second_place))
   _ = engine.stage(1)
-  expect engine.finish() == [2]
+  expect engine.collect() == [2]
   engine
 }
 
@@ -429,20 +380,22 @@ test "a canceled image isn't replaced while a copy to it is unfinished" {
   replacement = asset_of(2, [:image(larger)])
   copying = UnfinishedCopy { surface: square.surface, fence: 1 }
   expect engine.add(replacement) fails :still_copying(copying)
-  expect engine.finish() == []
+  expect engine.collect() == []
 
   // The streamer still has the asset, and none of it has been staged.
   engine.card.create(replacement.parts)
   _ = engine.stage(1)
-  expect engine.finish() == [2] and engine.card.holds(replacement)
+  expect engine.collect() == [2] and engine.card.holds(replacement)
 }
 
 test "an image can be replaced as soon as the last byte has been copied to it" {
-  var engine = Engine.new(frame_allowance: 8192)
-  range = asset_of(2, [:range(BufferRange { buffer: 1, size: 100 })])
+  var engine = Engine.new(allowing(8192))
+  range = blob(2, 100, buffer: 1)
   engine.add(asset_of(1, [:image(square)]))
   engine.add(range)
-  expect engine.stage(0) is [(1, _)] and engine.stage(1) is [(2, _)] and engine.stage(2) == []
+  expect image_copies(engine.stage(0)) is [(1, _)]
+    and image_copies(engine.stage(1)) is [(2, _)]
+    and image_copies(engine.stage(2)) == []
   expect engine.streamer.cancel(1)?.fence == 2
   expect engine.card.create([:image(square)]) succeeds
 
@@ -457,6 +410,6 @@ test "an image can be replaced as soon as the last byte has been copied to it" {
   expect engine.card.completed == 2
   engine.add(replacement)
   for frame in 3..11 { _ = engine.stage(frame) }
-  expect engine.finish() == [2, 3]
+  expect engine.collect() == [2, 3]
   expect engine.card.holds(replacement) and engine.card.holds(range)
 }

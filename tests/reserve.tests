@@ -2,9 +2,10 @@
 // filled.
 
 import random { Rng }
-import ../assets { Asset, BufferRange, Format, Image, Part, Rectangle, Region, Surface, rgba8 }
+import ../assets { BufferRange, Format, Image, Part, Rectangle, Region, Surface, rgba8 }
 import ../commands { Alignments, Fence }
 import ../staging { Deadline, Options, Streamer }
+import ./samples { asset_of, blob }
 
 const mib = 1 << 20
 
@@ -33,10 +34,6 @@ fn advised_reserve(parts: [Part], alignments: Alignments) -> Int {
   padded_size(parts, alignments) + gaps + largest_row
 }
 
-fn asset_of(id: Int, parts: [Part]) -> Asset {
-  Asset { id, bytes: Frozen.of(List.filled(parts.sum(part => part.size()), u8(1))), parts }
-}
-
 fn small_images() -> List<Part> {
   List.filled_by(100, texture => {
     :image(Image { surface: Surface { texture }, format: rgba8, width: 64, height: 1 })
@@ -45,7 +42,7 @@ fn small_images() -> List<Part> {
 
 fn small_images_staged(reserve: Size) -> Int {
   var streamer = Streamer.new(Options { ring_size: mib, frame_allowance: 2 * mib, reserve })
-  streamer.add(asset_of(100, [:range(BufferRange { buffer: 1, size: 2 * mib })]), :background)
+  streamer.add(blob(100, 2 * mib, buffer: 1), :background)
   expect streamer.stage(0)?.size() == mib - reserve
   for id, part in small_images() { streamer.add(asset_of(id, [part]), :frame(1)) }
 
