@@ -1,3 +1,5 @@
+// Tests the card by itself. tests/making_room.tests has most of the cases for `create`.
+
 import ./assets { Rectangle, bc1, r8 }
 
 const image = Image { surface: Surface { texture: 1 }, format: r8, width: 3, height: 3 }
