@@ -49,6 +49,7 @@ test "a batch that's skipped or repeated is noticed" {
   var card = small_card()
   card.submit(Batch { fence: 1, commands: [] })
   expect card.submit(Batch { fence: each(1, 3), commands: [] }) fails :wrong_fence(2)
+  expect "{CardFault.wrong_fence(2)}" == "the next batch should have fence 2"
 }
 
 fn fault(command: Command) -> CardFault? {

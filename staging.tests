@@ -1,7 +1,8 @@
-import ./assets { BufferRange, Format, Image, Rectangle, Surface, bc1, r8, rgba8 }
+import ./assets { BufferRange, Format, Image, Part, Rectangle, Surface, bc1, r8, rgba8 }
 import ./card { Card }
 import ./commands { BufferCopy, Command, ImageCopy }
-import ./tests/samples { blob, noise }
+import ./tests/engine { Engine, Summary, allowing, summaries }
+import ./tests/samples { asset_of, blob, image_of, noise, region }
 
 const kib = 1 << 10
 const mib = 1 << 20
@@ -89,6 +90,37 @@ test "a buffer is split at any byte" {
   expect streamer.stage(1) == Batch { fence: 2, commands: [:copy_buffer(rest)] }
 }
 
+// Each has 5 bytes of vertices and then 3 of indices, in a buffer of its own.
+fn engine_with_two_meshes(frame_allowance: Size) -> Engine {
+  var engine = Engine.new(allowing(frame_allowance))
+  for id in 1..=2 {
+    vertices = BufferRange { buffer: id, size: 5 }
+    indices = BufferRange { buffer: id, offset: 5, size: 3 }
+    engine.add(Asset.mesh(id, noise(id, 8), vertices, indices))
+  }
+
+  engine
+}
+
+test "the gaps between a mesh's ranges don't count against the allowance" {
+  var engine = engine_with_two_meshes(16)
+  expect engine.streamer.batches(0) == [(1, [(1, 0, 5), (1, 8, 3), (2, 12, 5), (2, 20, 3)])]
+}
+
+test "a mesh that's a byte over the allowance is finished in the next frame" {
+  var engine = engine_with_two_meshes(15)
+  expect summaries(engine.stage(0)) == [
+    Summary { fence: 1, id: 1, first: 0, count: 5, at: 0 },
+    Summary { fence: 1, id: 1, first: 5, count: 3, at: 8 },
+    Summary { fence: 1, id: 2, first: 0, count: 5, at: 12 },
+    Summary { fence: 1, id: 2, first: 5, count: 2, at: 20 },
+  ]
+
+  expect summaries(engine.stage(1)) == [Summary { fence: 2, id: 2, first: 7, count: 1, at: 24 }]
+  expect engine.collect(1) == [1]
+  expect engine.collect(2) == [2]
+}
+
 test "an asset is announced once, when the fence of its last batch passes" {
   var streamer = streamer_of(64, frame_allowance: 8)
   streamer.add(blob(1, 12), :background)
@@ -162,6 +194,16 @@ test "a row that could never be staged is refused" {
   expect streamer.add(gray(1, 13, 1), :background) fails :row_too_large(16)
   streamer.add(gray(1, 12, 1), :background)
   expect streamer.staged(0) == [(1, 12)]
+}
+
+test "an asset is refused for the first of its parts that has a fault" {
+  var streamer = Streamer.new(allowing(1024))
+  wide = Part.image(image_of(rgba8, 512, 1))
+  other = Image { ..image_of(rgba8, 8, 8), surface: Surface { texture: 2 } }
+  empty = Part.region(region(other, 0, 4, at: (0, 0)))
+  expect streamer.add(asset_of(1, [wide, empty], 2048), :background) fails :row_too_large(2048)
+  expect streamer.add(asset_of(1, [empty, wide], 2048), :background) fails :bad_rectangle(:empty)
+  expect streamer.is_idle()
 }
 
 test "mip levels and a mesh reach a slow card through a ring that's smaller than they are" {
@@ -498,6 +540,29 @@ test "a rescheduled asset moves up the queue, and doesn't start again" {
   expect not streamer.reschedule(1, :background)
 }
 
+test "a large overdue asset holds up a later frame's data, unless it's rescheduled" {
+  (is_rescheduled, expected) = each((false, [(3, 1), (4, 2)]), (true, [(1, 2), (4, 1)]))
+  var engine = Engine.new(allowing(1024)), arrivals = List<(Int, Int)>()
+  engine.add(blob(1, 4096), :frame(0))
+  engine.add(blob(2, 64), :frame(1))
+  for frame in 0..6 {
+    _ = engine.stage(frame)
+    for id in engine.collect() { arrivals.push((frame, id)) }
+    if is_rescheduled and frame == 0 { expect engine.streamer.reschedule(1, :background) }
+  }
+
+  expect arrivals == expected
+}
+
+test "an asset that's rescheduled goes ahead of those with that deadline that were added after it" {
+  var streamer = Streamer.new(allowing(mib))
+  streamer.add(blob(1, 8), :background)
+  streamer.add(blob(2, 8), :frame(5))
+  expect streamer.reschedule(1, :frame(5))
+  expect streamer.missing(5) == [1, 2]
+  expect streamer.batches(0) == [(1, [(1, 0, 8), (2, 8, 8)])]
+}
+
 test "assets that are due are missing until they're announced" {
   var streamer = streamer_of(64, frame_allowance: 8)
   streamer.add(blob(1, 4), :background)
@@ -570,6 +635,27 @@ test "an asset that's canceled, added and canceled again isn't safe to destroy a
   // The card still has the first attempt's rows to copy.
   streamer.add(asset, :background)
   expect streamer.cancel(1)?.fence == 1
+}
+
+test "a cancel's fence covers only the assets that were canceled before that one was added" {
+  var streamer = Streamer.new(allowing(mib))
+  streamer.add(blob(1, 8), :background)
+  expect streamer.batches(0) == [(1, [(1, 0, 8)])]
+  streamer.add(blob(2, 8), :background)
+  expect streamer.cancel(1)?.fence == 1
+  streamer.add(blob(3, 8), :background)
+  expect streamer.cancel(2)?.fence == 0
+  expect streamer.cancel(3)?.fence == 1
+}
+
+test "a frame that goes back, and a fence that was never given out, say what's wrong" {
+  var streamer = Streamer.new(allowing(mib))
+  streamer.add(blob(1, 8), :background)
+  expect streamer.stage(5)?.fence == 1
+  expect streamer.stage(4) fails FrameWentBack(went_back)
+    and "{went_back}" == "frame 4 can't be staged after frame 5"
+  expect streamer.collect(2) fails UnknownFence(unknown)
+    and "{unknown}" == "no batch has been given fence 2"
 }
 
 test "a refusal names the options that limit a row" {

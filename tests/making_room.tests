@@ -109,3 +109,18 @@ test "an image can be replaced as soon as the last byte has been copied to it" {
   expect engine.collect() == [2, 3]
   expect engine.card.holds(replacement) and engine.card.holds(range)
 }
+
+test "a region and its whole new image are refused for whichever comes first" {
+  var engine = Engine.new(allowing(1 << 20))
+  engine.add(asset_of(1, [:image(square)]))
+  expect image_copies(engine.stage(0)) is [(1, _)]
+  _ = engine.streamer.cancel(1)
+  (corner, whole) = (Part.region(region(larger, 16, 16, at: (0, 0))), Part.image(larger))
+  copying = UnfinishedCopy { surface: square.surface, fence: 1 }
+  expect engine.card.create([corner, whole]) fails :other_image(square.surface)
+  expect engine.card.create([whole, corner]) fails :still_copying(copying)
+
+  expect engine.collect() == []
+  expect engine.card.create([corner, whole]) fails :other_image(square.surface)
+  expect engine.card.create([whole, corner]) succeeds
+}
