@@ -103,19 +103,10 @@ pub fn Card.create(edit self, parts: [Part]) fails RoomRefusal {
     stored.unfinished_copies == 0 or identical(@images.get(surface), some(stored))
   }
 
-  @check_room(parts)
+  for surface, image in @images_to_make(parts) { @images[surface] = blank(image) }
   for part in parts {
-    invariant every other in parts { @spares_copies(other) }
-
-    match part {
-      :image(image) => if not @has_image(image) { @images[image.surface] = blank(image) }
-      :region(Region { image, .. }) => if not @images.has(image.surface) {
-        @images[image.surface] = blank(image)
-      }
-      :range(range) => {
-        @buffers.get_or_insert(range.buffer, []).grow_to(range.offset + range.size, 0)
-      }
-    }
+    :range(range) = part else continue
+    @buffers.get_or_insert(range.buffer, []).grow_to(range.offset + range.size, 0)
   }
 }
 
@@ -209,17 +200,19 @@ pub fn Card.run(edit self, ring: [u8], bandwidth: Size) {
   }
 }
 
-// Judges the parts in order, each as if those before it had been made.
-fn Card.check_room(self, parts: [Part]) fails RoomRefusal {
+// Returns the new image for each surface that needs one. It judges the parts in order, each as if
+// those before it had been made.
+fn Card.images_to_make(self, parts: [Part]) -> Map<Surface, Image> fails RoomRefusal {
   claim if succeeds {
-    every part in parts { @spares_copies(part) }
+    every surface, stored in @images {
+      not result.has(surface) or stored.may_give_way_to(surface, parts)
+    }
   }
 
   var planned = Map<Surface, Image>()
-  for index, part in parts {
-    invariant every earlier in parts[..index] { @spares_copies(earlier) }
+  for part in parts {
     invariant every surface, stored in @images {
-      stored.unfinished_copies == 0 or not planned.has(surface)
+      not planned.has(surface) or stored.may_give_way_to(surface, parts)
     }
 
     image = match part {
@@ -238,6 +231,8 @@ fn Card.check_room(self, parts: [Part]) fails RoomRefusal {
 
     planned[surface] = image
   }
+
+  planned
 }
 
 fn blank(image: Image) -> StoredImage {
@@ -268,8 +263,8 @@ fn Card.range_bytes(self, range: BufferRange) -> [u8]? {
 
 // Transfers the command's bytes at positions `from..to`, and drops those that are padding.
 fn Card.copy_to_image(edit self, ring: [u8], rows: ImageCopy, from: Int, to: Int) {
+  // By Card's first claim, the surface still has the command's image.
   edit stored = @images.get(rows.image.surface) else panic("submit checked the destination")
-  if stored.image != rows.image { panic("an image was replaced while a copy to it was queued") }
   row_size = rows.row_size()
   corner = rows.image.position_of(rows.rectangle.x, rows.rectangle.y)
   stride = rows.image.row_size()
@@ -320,9 +315,10 @@ spec fn Work.is_copy_to(self, surface: Surface) -> Bool {
   self is :run(:copy_image(rows)) and rows.image.surface == surface
 }
 
-// The part isn't a whole image that would replace one with an unfinished copy.
-spec fn Card.spares_copies(self, part: Part) -> Bool {
-  if part is :image(whole) and @images.get(whole.surface) is some(stored) {
-    stored.image == whole or stored.unfinished_copies == 0
+// No copy to the image is unfinished, and one of the parts is a whole image of another shape for
+// its surface.
+spec fn StoredImage.may_give_way_to(self, surface: Surface, parts: [Part]) -> Bool {
+  @unfinished_copies == 0 and any part in parts {
+    part is :image(whole) and whole.surface == surface and whole != @image
   }
 }
