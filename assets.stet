@@ -156,7 +156,7 @@ pub fn Image.next_level(self) -> Image {
 
 // Why the region would be refused, or none if it keeps the rules.
 pub fn Region.fault(self) -> RectangleFault? {
-  claim (result is none) == rules.keeps_the_rules(self)
+  claim (result is none) == rules.has_valid_rectangle(self)
 
   if @image.fault_in(@rectangle) is some(fault) { return fault }
   Picture { width, height, x, y } = try @cut_from
@@ -185,14 +185,14 @@ pub fn Region.corner(self) -> Size {
 // The bytes that the region takes up in its asset, or 0 if it has a fault.
 pub fn Region.size(self) -> Size {
   claim never panics
-  claim (result == 0) == not rules.keeps_the_rules(self)
+  claim (result == 0) == not rules.has_valid_rectangle(self)
 
   if @fault() is none { @unchecked_size() } else { 0 }
 }
 
 pub fn Part.size(self) -> Size {
   claim never panics
-  claim if self is :region(region) and not rules.keeps_the_rules(region) {
+  claim if self is :region(region) and not rules.has_valid_rectangle(region) {
     result == 0
   } else {
     result == rules.byte_count(self)

@@ -3,7 +3,8 @@
 
 part of staging
 
-// The same, while `flights` are being gathered for the batch with this fence.
+// Each job that's wholly staged has the one seat that names its slot. The seats with this fence are
+// in `flights`, which are still being gathered, and the others are in `in_flight`.
 spec fn are_seated_with(
   jobs: Slab<Job>,
   in_flight: Flights,
@@ -89,24 +90,24 @@ proof fn rows_stay_allowed(
   claim are_rows_allowed(after, options, bounds)
 }
 
-// With a whole allowance and an idle ring, any waiting job's next row fits.
+// With all of a frame's limits and an idle ring, any waiting job's next row fits.
 proof fn fresh_start_holds_nothing_up(
   jobs: Slab<Job>,
   options: Options,
   bounds: PitchBounds,
   ring: Ring,
-  allowance: Allowance,
+  limits_left: Limits,
 ) {
   require are_rows_allowed(jobs, options, bounds) and ring.memory.size == options.ring_size
   require every slot: Slot {
     if asset_in(jobs, slot) is some(asset) { fits_ring(asset, options) }
   }
 
-  claim if ring.spans.size == 0 and allowance == options.allowance() {
+  claim if ring.spans.size == 0 and limits_left == options.limits() {
     every slot: Slot {
       if jobs.item(slot) is some(job) and job.state is :waiting(_) {
-        not job.upload.is_held_up(ring, allowance, options.alignments, options.reserve)
-          and not job.upload.is_held_up(ring, allowance, options.alignments, 0)
+        not job.upload.is_held_up(ring, limits_left, options.alignments, options.reserve)
+          and not job.upload.is_held_up(ring, limits_left, options.alignments, 0)
       }
     }
   }

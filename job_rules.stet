@@ -46,12 +46,12 @@ spec fn fits(asset: Asset, options: Options) -> Bool {
   }
 }
 
-// The asset's regions keep the rules, it has exactly its parts' bytes, and each row fits beside the
-// reserve.
+// The asset's regions have valid rectangles, it has exactly its parts' bytes, and each row fits
+// beside the reserve.
 spec fn fits_ring(asset: Asset, options: Options) -> Bool {
   asset.bytes.size == part_start(asset, asset.parts.size) and every part in asset.parts {
     pitch = rules.row_pitch(part, options.alignments)
-    (if part is :region(region) { keeps_the_rules(region) })
+    (if part is :region(region) { has_valid_rectangle(region) })
       and pitch + options.reserve <= options.ring_size
       and if part is :range(range) { range.offset + range.size <= Size.largest() }
   }
@@ -86,7 +86,7 @@ spec fn are_rows_allowed(jobs: Slab<Job>, options: Options, bounds: PitchBounds)
 
 // The limits that a frame began with, and its batches so far.
 spec data FrameRecord {
-  limits: Allowance = Allowance { bytes: 0, commands: 0 },
+  limits: Limits = Limits { bytes: 0, commands: 0 },
   batches: List<Batch> = [],
 }
 
@@ -94,7 +94,7 @@ spec fn FrameRecord.and_then(self, batch: Batch) -> FrameRecord {
   FrameRecord { ..self, batches: @batches + [batch] }
 }
 
-spec fn FrameRecord.leaves(self, left: Allowance) -> Bool {
+spec fn FrameRecord.leaves(self, left: Limits) -> Bool {
   @batches.sum(batch => bytes_in(batch)) + left.bytes == @limits.bytes
     and @batches.sum(batch => batch.commands.size) + left.commands == @limits.commands
 }
@@ -139,7 +139,7 @@ spec fn Streamer.is_held_up_at(self, slot: Slot, frame: Int) -> Bool {
   due = due_in(@jobs, slot) else return false
   keep_free = if due <= frame { 0 } else { @options.reserve }
   is_most_urgent(due, @jobs)
-    and job.upload.is_held_up(@ring, @allowance_left, @options.alignments, keep_free)
+    and job.upload.is_held_up(@ring, @limits_left, @options.alignments, keep_free)
 }
 
 // The command carries rows of the job in this slot, which were staged between `before` and `after`,

@@ -10,7 +10,7 @@ import ./rules {
 }
 import ./slab { Slot }
 import ./transfers { Run, Transfers, is_copied }
-import ./upload { Allowance }
+import ./upload { Limits }
 
 // All that changes as commands are added to a batch.
 pub spec data Draft {
@@ -18,7 +18,7 @@ pub spec data Draft {
   ring: Ring,
   transfers: Transfers,
   origins: List<Origin>,
-  allowance: Allowance,
+  limits_left: Limits,
 }
 
 pub spec fn Draft.is_sound(self, alignments: Alignments) -> Bool {
@@ -26,17 +26,17 @@ pub spec fn Draft.is_sound(self, alignments: Alignments) -> Bool {
     and are_planned(@batch.commands, @origins, @transfers)
 }
 
-// The commands that were added since `before` came out of the allowance, left earlier batches
+// The commands that were added since `before` came out of the limits, left earlier batches
 // alone, and left `keep_free` bytes of the ring.
 pub spec fn Draft.follows(self, before: Draft, keep_free: Int) -> Bool {
   @batch.fence == before.batch.fence
     and @ring.memory == before.ring.memory
     and earlier_spans(@ring, @transfers) == earlier_spans(before.ring, before.transfers)
-    and bytes_in(@batch) + @allowance.bytes == bytes_in(before.batch) + before.allowance.bytes
-    and @batch.commands.size + @allowance.commands
-      == before.batch.commands.size + before.allowance.commands
-    and @allowance.bytes <= before.allowance.bytes
-    and @allowance.commands <= before.allowance.commands
+    and bytes_in(@batch) + @limits_left.bytes == bytes_in(before.batch) + before.limits_left.bytes
+    and @batch.commands.size + @limits_left.commands
+      == before.batch.commands.size + before.limits_left.commands
+    and @limits_left.bytes <= before.limits_left.bytes
+    and @limits_left.commands <= before.limits_left.commands
     and (identical(@ring, before.ring) or @ring.free_size() >= keep_free)
 }
 

@@ -158,7 +158,7 @@ pub spec fn stays_inside(command: Command, part: Part) -> Bool {
 }
 
 pub proof fn rows_stay_inside(command: Command, part: Part) {
-  require goes_to(command, part) and if part is :region(region) { keeps_the_rules(region) }
+  require goes_to(command, part) and if part is :region(region) { has_valid_rectangle(region) }
 
   claim stays_inside(command, part)
 }
@@ -177,7 +177,8 @@ pub spec fn region_of(part: Part) -> Region? {
   }
 }
 
-pub spec fn keeps_the_rules(region: Region) -> Bool {
+// The region's rectangle can be written to its image, and cut from its picture if it has one.
+pub spec fn has_valid_rectangle(region: Region) -> Bool {
   opaque
   format = region.image.format
   is_writable(region.rectangle, region.image)

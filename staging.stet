@@ -19,11 +19,11 @@ import ./queue { Queue }
 import ./ring { Ring, are_laps_of }
 import ./rules {
   Sent, are_apart, has_row, sends, was_sent, bytes_in, carries, end_of, has_fences_up_to,
-  holds_batch, is_aligned, is_free_for, keeps_the_rules, keeps_what_was_held, part_start,
+  holds_batch, is_aligned, is_free_for, has_valid_rectangle, keeps_what_was_held, part_start,
 }
 import ./slab { Slab, Slot, hash_of }
 import ./transfers { Transfers }
-import ./upload { Allowance, Upload, grew_for, row_layout }
+import ./upload { Limits, Upload, grew_for, row_layout }
 
 pub data Options {
   ring_size: Size,
@@ -140,14 +140,14 @@ pub type Streamer {
 
   // The latest frame to have begun, and what's left of the limits that it began with.
   frame: Size? = none,
-  allowance_left: Allowance = Allowance { bytes: 0, commands: 0 },
+  limits_left: Limits = Limits { bytes: 0, commands: 0 },
 
   // Every batch so far, which only proofs keep.
   history: ProofOnly<List<Sent>> = proof_only([]),
   frame_record: ProofOnly<FrameRecord> = proof_only(FrameRecord {}),
 }
   // A frame's batches together keep within the limits that it began with.
-  claim @frame_record.leaves(@allowance_left)
+  claim @frame_record.leaves(@limits_left)
   claim @ring.memory.size == @options.ring_size and has_fences_up_to(@ring, @last_fence)
   // No job is lost: each is in the queue once, or has one seat in a batch.
   claim are_queued(@jobs, @waiting) and are_seated(@jobs, @in_flight)
@@ -164,10 +164,10 @@ pub type Streamer {
   claim every pub method except [set_limits] { @options == old @options }
   // Only `collect` gives up space that the card may be reading.
   claim every pub method except [collect] { keeps_what_was_held(@ring, old @ring) }
-  // Only `stage` touches the allowance or gives out fences.
+  // Only `stage` touches the frame's limits or gives out fences.
   claim every pub method except [stage] {
     @frame == old @frame
-      and @allowance_left == old @allowance_left
+      and @limits_left == old @limits_left
       and @last_fence == old @last_fence
       and @history == old @history
       and @frame_record == old @frame_record
@@ -221,7 +221,7 @@ pub fn Streamer.add(edit self, take asset: Asset, deadline: Deadline) fails Refu
 
   // The id is the first reason to refuse, but it's checked last, when its entry has been fetched.
   slot = @jobs.next_slot()
-  largest_pitch = @hold_places(asset, slot) catch refusal {
+  largest_pitch = @check_and_hold(asset, slot) catch refusal {
     fail if @slot_of(id) is none { refusal } else { :id_in_use }
   }
 
@@ -337,22 +337,22 @@ pub fn Streamer.set_limits(edit self, frame_allowance: Size, frame_commands: Siz
 
 // Copies waiting assets into the ring, earliest deadline first, and returns their batch for the
 // card. Call it until it returns none, since the assets that are due get a batch of their own, and
-// so does each later deadline. Calls for the same frame share one allowance, so add the assets that
+// so does each later deadline. Calls for the same frame share its limits, so add the assets that
 // a frame needs before its first call.
 pub fn Streamer.stage(edit self, frame: Size) -> Batch? fails FrameWentBack {
   claim fails == (old @frame is some(latest) and frame < latest)
   claim if fails { identical(self, old self) } else { @frame == frame }
 
-  // The batch comes out of the frame's allowance, and gets the next fence.
+  // The batch comes out of the frame's limits, and gets the next fence.
   claim if succeeds {
-    available = if old @frame != frame { @options.allowance() } else { old @allowance_left }
+    available = if old @frame != frame { @options.limits() } else { old @limits_left }
     if result is some(staged) {
-      bytes_in(staged) + @allowance_left.bytes == available.bytes
-        and staged.commands.size + @allowance_left.commands == available.commands
+      bytes_in(staged) + @limits_left.bytes == available.bytes
+        and staged.commands.size + @limits_left.commands == available.commands
         and staged.fence == @last_fence
         and @last_fence == old @last_fence + 1
     } else {
-      @allowance_left == available and @last_fence == old @last_fence
+      @limits_left == available and @last_fence == old @last_fence
     }
   }
 
@@ -365,7 +365,7 @@ pub fn Streamer.stage(edit self, frame: Size) -> Batch? fails FrameWentBack {
   // A new frame begins with the limits that are in the options, and then keeps them.
   claim if succeeds {
     so_far = if old @frame != frame {
-      FrameRecord { limits: @options.allowance() }
+      FrameRecord { limits: @options.limits() }
     } else {
       old @frame_record
     }
@@ -439,8 +439,8 @@ pub fn Streamer.stage(edit self, frame: Size) -> Batch? fails FrameWentBack {
 
   if @frame is some(latest) and frame < latest { fail FrameWentBack { frame, latest } }
   if @frame != frame {
-    @allowance_left = @options.allowance()
-    @frame_record = proof_only(FrameRecord { limits: @allowance_left })
+    @limits_left = @options.limits()
+    @frame_record = proof_only(FrameRecord { limits: @limits_left })
   }
 
   @frame = frame
@@ -454,7 +454,7 @@ pub fn Streamer.stage(edit self, frame: Size) -> Batch? fails FrameWentBack {
     ring: @ring,
     transfers: @transfers,
     origins,
-    allowance: @allowance_left,
+    limits_left: @limits_left,
   }
 
   spec kept_free = if has_due_job(@jobs, frame) { 0 } else { @options.reserve }
@@ -467,7 +467,7 @@ pub fn Streamer.stage(edit self, frame: Size) -> Batch? fails FrameWentBack {
       ring: @ring,
       transfers: @transfers,
       origins,
-      allowance: @allowance_left,
+      limits_left: @limits_left,
     }
 
     invariant draft.is_sound(@options.alignments) and draft.follows(first_draft, kept_free)
@@ -515,7 +515,7 @@ pub fn Streamer.stage(edit self, frame: Size) -> Batch? fails FrameWentBack {
       edit batch,
       edit @transfers,
       edit origins,
-      edit @allowance_left,
+      edit @limits_left,
       @options.alignments,
       keep_free,
     )
@@ -533,7 +533,7 @@ pub fn Streamer.stage(edit self, frame: Size) -> Batch? fails FrameWentBack {
   proof layout_is_sound(batch, @last_fence, old @ring, @ring, @transfers, @options.alignments)
 
   proof rows_stay_allowed(old @jobs, @jobs, @options, @pitch_bounds)
-  proof fresh_start_holds_nothing_up(@jobs, @options, @pitch_bounds, @ring, @allowance_left)
+  proof fresh_start_holds_nothing_up(@jobs, @options, @pitch_bounds, @ring, @limits_left)
 
   // An asset with no bytes has no commands, but still needs a fence to be announced by.
   if batch.commands.is_empty() and flights.is_empty() { return none }
@@ -626,20 +626,20 @@ inline fn Job.place(
   edit batch: Batch,
   edit transfers: Transfers,
   edit origins: ProofOnly<List<Origin>>,
-  edit allowance: Allowance,
+  edit limits_left: Limits,
   alignments: Alignments,
   keep_free: Size,
 ) -> Bool {
   require @state is :waiting(_)
 
-  spec first_draft = old Draft { batch, ring, transfers, origins, allowance }
+  spec first_draft = old Draft { batch, ring, transfers, origins, limits_left }
   spec was_sound = first_draft.is_sound(alignments)
   claim if was_sound {
-    Draft { batch, ring, transfers, origins, allowance }.is_sound(alignments)
+    Draft { batch, ring, transfers, origins, limits_left }.is_sound(alignments)
   }
 
   claim if was_sound {
-    Draft { batch, ring, transfers, origins, allowance }.follows(first_draft, keep_free)
+    Draft { batch, ring, transfers, origins, limits_left }.follows(first_draft, keep_free)
   }
 
   claim grew_for(origins, old origins, slot, @upload.asset) and @upload.asset == old @upload.asset
@@ -648,7 +648,7 @@ inline fn Job.place(
   claim if result {
     @state == :in_flight(Seat { fence: batch.fence, position })
   } else {
-    @state == old @state and @upload.is_held_up(ring, allowance, alignments, keep_free)
+    @state == old @state and @upload.is_held_up(ring, limits_left, alignments, keep_free)
   }
 
   is_staged = @upload.place_mesh(
@@ -657,7 +657,7 @@ inline fn Job.place(
     edit batch,
     edit transfers,
     edit origins,
-    edit allowance,
+    edit limits_left,
     alignments,
     keep_free,
   )
@@ -667,7 +667,7 @@ inline fn Job.place(
       edit batch,
       edit transfers,
       edit origins,
-      edit allowance,
+      edit limits_left,
       alignments,
       keep_free,
     )
@@ -675,8 +675,9 @@ inline fn Job.place(
   is_staged
 }
 
-// Returns the largest pitch of the asset's rows.
-inline fn Streamer.hold_places(edit self, asset: Asset, slot: Slot) -> Size fails Refusal {
+// Checks that the asset fits, and then holds its places on the card for `slot`, so that no other
+// asset can go there. Returns what `check_fit` does. A refusal holds nothing.
+inline fn Streamer.check_and_hold(edit self, asset: Asset, slot: Slot) -> Size fails Refusal {
   largest_pitch = check_fit(asset, @options)
   @destinations.hold(asset.parts, slot) catch taken {
     fail :overlaps(
@@ -823,10 +824,10 @@ inline fn remove_job(
   job.upload.into_asset()
 }
 
-fn Options.allowance(self) -> Allowance {
+fn Options.limits(self) -> Limits {
   claim result.bytes == @frame_allowance and result.commands == @frame_commands
 
-  Allowance { bytes: @frame_allowance, commands: @frame_commands }
+  Limits { bytes: @frame_allowance, commands: @frame_commands }
 }
 
 // The background is due after every frame.
@@ -836,7 +837,8 @@ fn Deadline.due(self) -> Int {
   if self is :frame(frame) { frame } else { Int.max_value() }
 }
 
-// Returns the largest pitch of the asset's rows.
+// Refuses an asset that could never be staged with these options, because of its rectangles, rows,
+// offsets or number of bytes. Returns the largest pitch of its rows.
 fn check_fit(asset: Asset, options: Options) -> Size fails Refusal {
   claim succeeds == fits(asset, options)
   claim if succeeds {

@@ -8,8 +8,8 @@ import ./rules { has_row }
 import ./slab { Slot }
 import ./transfers { Transfer, Transfers }
 
-// What a frame may still stage.
-pub data Allowance { bytes: Size, commands: Size }
+// The most bytes and commands that a frame may stage, or what's left of them.
+pub data Limits { bytes: Size, commands: Size }
 
 // Most assets are staged in one go, so only one that has been interrupted keeps its progress.
 pub type Upload { pub readonly asset: Asset, interrupted: Box<Progress>? = none }
@@ -47,7 +47,7 @@ pub fn Upload.largest_pitch_left(self, alignments: Alignments) -> Size {
   largest
 }
 
-// Places rows until they run out, or the allowance or the ring's room does, and adds their commands
+// Places rows until they run out, or the limits or the ring's room do, and adds their commands
 // to the batch. The caller has to make the transfers. Returns whether every row now has a place.
 pub fn Upload.place(
   edit self,
@@ -56,18 +56,18 @@ pub fn Upload.place(
   edit batch: Batch,
   edit transfers: Transfers,
   edit origins: ProofOnly<List<Origin>>,
-  edit allowance: Allowance,
+  edit limits_left: Limits,
   alignments: Alignments,
   keep_free: Size,
 ) -> Bool {
-  spec first_draft = old Draft { batch, ring, transfers, origins, allowance }
+  spec first_draft = old Draft { batch, ring, transfers, origins, limits_left }
   spec was_sound = first_draft.is_sound(alignments)
   claim if was_sound {
-    Draft { batch, ring, transfers, origins, allowance }.is_sound(alignments)
+    Draft { batch, ring, transfers, origins, limits_left }.is_sound(alignments)
   }
 
   claim if was_sound {
-    Draft { batch, ring, transfers, origins, allowance }.follows(first_draft, keep_free)
+    Draft { batch, ring, transfers, origins, limits_left }.follows(first_draft, keep_free)
   }
 
   claim grew_for(origins, old origins, slot, @asset)
@@ -83,17 +83,17 @@ pub fn Upload.place(
   claim result
     or @last_fence()
       == if origins.size > old origins.size { batch.fence } else { (old self).last_fence() }
-  claim result or @is_held_up(ring, allowance, alignments, keep_free)
+  claim result or @is_held_up(ring, limits_left, alignments, keep_free)
 
   var progress = @interrupted.take()?.value else Progress {}
   while @asset.parts.get(progress.part_index) is some(part) {
-    decreases (@asset.parts.size - progress.part_index, allowance.commands)
+    decreases (@asset.parts.size - progress.part_index, limits_left.commands)
     invariant if was_sound {
-      Draft { batch, ring, transfers, origins, allowance }.is_sound(alignments)
+      Draft { batch, ring, transfers, origins, limits_left }.is_sound(alignments)
     }
 
     invariant if was_sound {
-      Draft { batch, ring, transfers, origins, allowance }.follows(first_draft, keep_free)
+      Draft { batch, ring, transfers, origins, limits_left }.follows(first_draft, keep_free)
     }
 
     invariant progress.is_within(@asset)
@@ -104,9 +104,9 @@ pub fn Upload.place(
     layout = row_layout(part, alignments)
     rows_left = row_count(part) - progress.row
     if rows_left > 0 {
-      wanted = layout.rows_within(allowance.bytes, rows_left)
-      if wanted == 0 or allowance.commands == 0 { break }
-      spec before = Draft { batch, ring, transfers, origins, allowance }
+      wanted = layout.rows_within(limits_left.bytes, rows_left)
+      if wanted == 0 or limits_left.commands == 0 { break }
+      spec before = Draft { batch, ring, transfers, origins, limits_left }
       placed = ring.place(wanted, layout, keep_free, batch.fence) else break
       end = placed.offset + placed.row_count * layout.pitch
       proof if was_sound {
@@ -130,7 +130,7 @@ pub fn Upload.place(
       proof if was_sound {
         stays_laid_out(
           before,
-          Draft { batch, ring, transfers, origins, allowance },
+          Draft { batch, ring, transfers, origins, limits_left },
           [command],
           alignments,
           placed.offset,
@@ -141,8 +141,8 @@ pub fn Upload.place(
 
       origins = proof_only(origins + [origin])
 
-      allowance.bytes -= placed.row_count * layout.pitch
-      allowance.commands -= 1
+      limits_left.bytes -= placed.row_count * layout.pitch
+      limits_left.commands -= 1
       progress.fence = batch.fence
       progress.row += placed.row_count
       if placed.row_count < rows_left { continue }
@@ -167,33 +167,33 @@ pub inline fn Upload.place_mesh(
   edit batch: Batch,
   edit transfers: Transfers,
   edit origins: ProofOnly<List<Origin>>,
-  edit allowance: Allowance,
+  edit limits_left: Limits,
   alignments: Alignments,
   keep_free: Size,
 ) -> Bool {
-  spec first_draft = old Draft { batch, ring, transfers, origins, allowance }
+  spec first_draft = old Draft { batch, ring, transfers, origins, limits_left }
   spec was_sound = first_draft.is_sound(alignments)
   claim if was_sound {
-    Draft { batch, ring, transfers, origins, allowance }.is_sound(alignments)
+    Draft { batch, ring, transfers, origins, limits_left }.is_sound(alignments)
   }
 
   claim if was_sound {
-    Draft { batch, ring, transfers, origins, allowance }.follows(first_draft, keep_free)
+    Draft { batch, ring, transfers, origins, limits_left }.follows(first_draft, keep_free)
   }
 
   claim grew_for(origins, old origins, slot, @asset)
   claim if result {
     are_rows_placed(@asset, @progress(), Progress.end_of(@asset), origins, old origins, slot)
   } else {
-    identical(Draft { batch, ring, transfers, origins, allowance }, first_draft)
+    identical(Draft { batch, ring, transfers, origins, limits_left }, first_draft)
   }
 
   [:range(first), :range(second)] = @asset.parts else return false
   size = first.size + second.size
   if @interrupted is not none or first.size == 0 or second.size == 0 { return false }
-  if size > allowance.bytes or allowance.commands < 2 { return false }
+  if size > limits_left.bytes or limits_left.commands < 2 { return false }
   stride = aligned(first.size, alignments.buffer_offset)
-  spec before = Draft { batch, ring, transfers, origins, allowance }
+  spec before = Draft { batch, ring, transfers, origins, limits_left }
   start = ring.extend(stride + second.size, alignments.buffer_offset, keep_free, batch.fence)
     else return false
   spec end = start + stride + second.size
@@ -218,7 +218,7 @@ pub inline fn Upload.place_mesh(
   proof if was_sound {
     stays_laid_out(
       before,
-      Draft { batch, ring, transfers, origins, allowance },
+      Draft { batch, ring, transfers, origins, limits_left },
       [vertices.command, indices.command],
       alignments,
       start,
@@ -236,8 +236,8 @@ pub inline fn Upload.place_mesh(
 
   origins = proof_only(origins + [vertices] + [indices])
 
-  allowance.bytes -= size
-  allowance.commands -= 2
+  limits_left.bytes -= size
+  limits_left.commands -= 2
   true
 }
 
@@ -336,11 +336,11 @@ inline fn copy_of(
   }
 }
 
-// The next row is over what's left of the allowance, or the ring is short of room for it.
+// The next row is over what's left of the limits, or the ring is short of room for it.
 pub spec fn Upload.is_held_up(
   self,
   ring: Ring,
-  allowance: Allowance,
+  limits_left: Limits,
   alignments: Alignments,
   keep_free: Int,
 ) -> Bool {
@@ -349,8 +349,8 @@ pub spec fn Upload.is_held_up(
   pitch = rules.row_pitch(part, alignments)
   alignment = if part is :range(_) { alignments.buffer_offset } else { alignments.image_offset }
   progress.row < rules.row_count(part)
-    and (pitch > allowance.bytes
-      or allowance.commands == 0
+    and (pitch > limits_left.bytes
+      or limits_left.commands == 0
       or not ring.has_room(pitch, alignment, keep_free))
 }
 

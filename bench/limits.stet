@@ -13,7 +13,7 @@ fn image(id: Int, width: Int) -> Asset {
   Asset.texture(id, List.filled(width, u8(7)), base)
 }
 
-fn mesh(id: Int) -> Asset {
+fn single_range(id: Int) -> Asset {
   range = BufferRange { buffer: 0, offset: id * 256, size: 256 }
   Asset { id, bytes: Frozen.of(List.filled(range.size, u8(7))), parts: [:range(range)] }
 }
@@ -22,7 +22,7 @@ fn mesh(id: Int) -> Asset {
 fn busy_streamer() -> Streamer {
   var streamer = Streamer.new(Options { ring_size: 64 * mib, frame_allowance: mib, reserve: 0 })
   for id in 0..backlog {
-    streamer.add(if id % 2 == 0 { image(id, 256) } else { mesh(id) }, :background)
+    streamer.add(if id % 2 == 0 { image(id, 256) } else { single_range(id) }, :background)
   }
 
   streamer

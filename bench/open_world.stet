@@ -17,9 +17,10 @@ const texture_count = 100
 const mesh_count = 20_000
 const urgent_count = 20
 
-// The card's memory is used again after this many zones, when its assets have long since arrived.
-const region_count = 2
-const region_size = 128 * mib
+// Each zone gets a stretch of the buffers, which is used again after this many zones, when its
+// assets have long since arrived.
+const stretch_count = 2
+const stretch_size = 128 * mib
 
 // The assets that every zone has, under other ids and in other places, and some small meshes.
 type Stock { scenery: List<Asset>, small_meshes: List<Asset> }
@@ -88,9 +89,9 @@ fn World.place(edit self, model: Asset) -> Asset {
 }
 
 fn World.new_zone(edit self, stock: Stock, frame: Int) -> List<(Asset, Deadline)> {
-  region = frame / frames_per_zone % region_count
-  @offsets = [region * region_size, region * region_size]
-  @first_texture = region * texture_count
+  stretch = frame / frames_per_zone % stretch_count
+  @offsets = [stretch * stretch_size, stretch * stretch_size]
+  @first_texture = stretch * texture_count
   var zone = stock.scenery.map(model => (@place(model), @random_deadline(frame)))
   @rng.shuffle(edit zone)
   zone
