@@ -22,6 +22,17 @@ type Bucket {
 // Sweeping isn't worth its while for fewer stale tickets than this.
 const least_sweep = 256
 
+// How many of a line's tickets `look_ahead` shows. It's enough for their cache misses to overlap,
+// and few enough that what's fetched is still in the cache when it's used.
+const line_look_ahead = 48
+
+// How many of a heap's tickets it shows. These are the top three levels, which have the next three
+// to leave.
+const heap_look_ahead = 7
+
+// How far past its end a line is prefetched as it grows. This many tickets fill a cache line.
+const tickets_ahead = 4
+
 pub type Queue {
   buckets: Slab<Bucket> = Slab.new(),
   order: SortedMap<Int, Slot> = SortedMap.new(),
@@ -120,9 +131,9 @@ pub inline fn Queue.prefetch(self, slot: Slot) { @stamps.prefetch(slot) }
 // may be stale, so this is only good for prefetching.
 pub inline fn Queue.look_ahead(self, visit: fn(Slot)) -> Int {
   bucket = @buckets.at(@front else return 0)
-  soonest = bucket.line[bucket.head..].first_items(48)
+  soonest = bucket.line[bucket.head..].first_items(line_look_ahead)
   for ticket in soonest { visit(ticket.slot) }
-  for ticket in bucket.out_of_turn.unordered().first_items(7) { visit(ticket.slot) }
+  for ticket in bucket.out_of_turn.unordered().first_items(heap_look_ahead) { visit(ticket.slot) }
   soonest.size
 }
 
@@ -216,7 +227,7 @@ inline fn Bucket.push(edit self, ticket: Ticket) {
     @out_of_turn.push(ticket, is_earlier)
   } else {
     @line.push(ticket)
-    @line.prefetch(@line.size + 4)
+    @line.prefetch(@line.size + tickets_ahead)
   }
 }
 

@@ -108,6 +108,16 @@ pub data Canceled { asset: Asset, fence: Fence }
 // A new streamer has room for a ring full of assets of this size, and grows if it needs more.
 const small_mesh_size = 3 << 10
 
+// `add` prefetches the slot that it will use this many calls later, and `collect` the job that it
+// will announce this many assets later. Announcing is the quicker, so it has to look further to
+// give the memory time to arrive.
+const adds_ahead = 4
+const flights_ahead = 12
+
+// `usual_batch` loses one part in this many with each batch. A frame may have dozens of small
+// batches, and they mustn't make it forget the large one.
+const usual_batch_decay = 64
+
 // An asset that hasn't been announced. Until `inherited_fence` passes, the card may be writing rows
 // of a canceled asset to the same places.
 type Job { upload: Upload, state: State, inherited_fence: Fence }
@@ -216,7 +226,7 @@ pub fn Streamer.add(edit self, take asset: Asset, deadline: Deadline) fails Refu
 
   id = asset.id
   prefetch_parts(asset)
-  if @jobs.upcoming_slot(4) is some(upcoming) { @prefetch_job(upcoming) }
+  if @jobs.upcoming_slot(adds_ahead) is some(upcoming) { @prefetch_job(upcoming) }
   @jobs.prefetch_entry(hash_of(id))
 
   // The id is the first reason to refuse, but it's checked last, when its entry has been fetched.
@@ -552,7 +562,7 @@ pub fn Streamer.stage(edit self, frame: Size) -> Batch? fails FrameWentBack {
   @history = proof_only(@history + [sent])
   @frame_record = proof_only(@frame_record.and_then(batch))
 
-  @usual_batch = max(flights.size, @usual_batch - @usual_batch.ceil_div(64))
+  @usual_batch = max(flights.size, @usual_batch - @usual_batch.ceil_div(usual_batch_decay))
   @in_flight.push(flights)
   @last_fence = batch.fence
   batch
@@ -803,7 +813,10 @@ inline fn announce(
       }
     }
 
-    if flights.get(index + 12) is some(later) { prefetch_flight(later, jobs, destinations) }
+    if flights.get(index + flights_ahead) is some(later) {
+      prefetch_flight(later, jobs, destinations)
+    }
+
     if flight.slot is some(slot) {
       ready.push(remove_job(edit jobs, edit destinations, flight.id, slot))
     }

@@ -3,6 +3,10 @@
 import ./cold_copy { copy_bytes }
 import ./slab { Slot }
 
+// How far past its end the list of transfers is prefetched as it grows. A mesh mostly adds one, so
+// this gives the memory several meshes' time to arrive.
+const transfers_ahead = 8
+
 // Rows of the asset in `slot`, from byte `position` on, that go to `start..end` in the ring.
 // They're `stride` apart in the asset and `pitch` apart in the ring. If both are `row_size`, the
 // rows have no gaps and are copied as one.
@@ -58,7 +62,7 @@ pub inline fn Transfers.add(edit self, transfer: Transfer) {
     if transfer.start < last.end { @wrap = @list.size }
   }
 
-  @list.prefetch(@list.size + 8)
+  @list.prefetch(@list.size + transfers_ahead)
   @list.push(transfer)
 }
 

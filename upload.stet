@@ -8,6 +8,10 @@ import ./rules { has_row }
 import ./slab { Slot }
 import ./transfers { Transfer, Transfers }
 
+// How far past its end a batch's list of commands is prefetched. That's room for six more meshes,
+// which gives the memory time to arrive.
+const commands_ahead = 12
+
 // The most bytes and commands that a frame may stage, or what's left of them.
 pub data Limits { bytes: Size, commands: Size }
 
@@ -201,8 +205,8 @@ pub inline fn Upload.place_mesh(
     new_space_comes_next(batch, before.ring, ring, transfers, alignments, start, end)
   }
 
-  batch.commands.prefetch(batch.commands.size + 12)
-  batch.commands.prefetch(batch.commands.size + 13)
+  batch.commands.prefetch(batch.commands.size + commands_ahead)
+  batch.commands.prefetch(batch.commands.size + commands_ahead + 1)
   batch.commands.push(:copy_buffer(BufferCopy { range: first, ring_offset: start }))
   batch.commands.push(:copy_buffer(BufferCopy { range: second, ring_offset: start + stride }))
   if stride == first.size {
