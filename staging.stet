@@ -6,7 +6,7 @@
 
 pub module
 
-part pitch_bounds, job_rules, job_lemmas
+part jobs, admission, batching, prefetching, pitch_bounds, job_rules, job_lemmas
 
 import ./assets { Asset, RectangleFault }
 import ./commands { Alignments, Batch, Command, Fence }
@@ -108,25 +108,9 @@ pub data Canceled { asset: Asset, fence: Fence }
 // A new streamer has room for a ring full of assets of this size, and grows if it needs more.
 const small_mesh_size = 3 << 10
 
-// `add` prefetches the slot that it will use this many calls later, and `collect` the job that it
-// will announce this many assets later. Announcing is the quicker, so it has to look further to
-// give the memory time to arrive.
-const adds_ahead = 4
-const flights_ahead = 12
-
 // `usual_batch` loses one part in this many with each batch. A frame may have dozens of small
 // batches, and they mustn't make it forget the large one.
 const usual_batch_decay = 64
-
-// An asset that hasn't been announced. Until `inherited_fence` passes, the card may be writing rows
-// of a canceled asset to the same places.
-type Job { upload: Upload, state: State, inherited_fence: Fence }
-
-// A job is in the streamer's `waiting` until it's wholly staged, and then in its `in_flight`.
-type State = waiting(Priority) | in_flight(Seat)
-
-// The least goes first. `serial` counts the assets that were added before this one.
-data Priority { due: Int, serial: Int }
 
 pub type Streamer {
   pub readonly options: Options,
@@ -225,9 +209,7 @@ pub fn Streamer.add(edit self, take asset: Asset, deadline: Deadline) fails Refu
   }
 
   id = asset.id
-  prefetch_parts(asset)
-  if @jobs.upcoming_slot(adds_ahead) is some(upcoming) { @prefetch_job(upcoming) }
-  @jobs.prefetch_entry(hash_of(id))
+  @prefetch_to_add(asset)
 
   // The id is the first reason to refuse, but it's checked last, when its entry has been fetched.
   slot = @jobs.next_slot()
@@ -499,7 +481,7 @@ pub fn Streamer.stage(edit self, frame: Size) -> Batch? fails FrameWentBack {
       }
     }
 
-    if prefetched <= 0 { prefetched = prefetch_waiting(@waiting, @jobs) }
+    if prefetched <= 0 { prefetched = prefetch_to_stage(@waiting, @jobs) }
     prefetched -= 1
 
     spec jobs_before = @jobs
@@ -624,262 +606,4 @@ pub fn Streamer.missing(self, frame: Size) -> List<Int> {
   var ids = @in_flight.due_by(frame)
   for slot in @waiting.due_by(frame) { ids.push(@jobs.at(slot).upload.asset.id) }
   ids
-}
-
-// Places as many of the job's rows as fit. If that's all of them, it takes the seat at `position`
-// in the batch, and returns true.
-inline fn Job.place(
-  edit self,
-  slot: Slot,
-  position: Int,
-  edit ring: Ring,
-  edit batch: Batch,
-  edit transfers: Transfers,
-  edit origins: ProofOnly<List<Origin>>,
-  edit limits_left: Limits,
-  alignments: Alignments,
-  keep_free: Size,
-) -> Bool {
-  require @state is :waiting(_)
-
-  spec first_draft = old Draft { batch, ring, transfers, origins, limits_left }
-  spec was_sound = first_draft.is_sound(alignments)
-  claim if was_sound {
-    Draft { batch, ring, transfers, origins, limits_left }.is_sound(alignments)
-  }
-
-  claim if was_sound {
-    Draft { batch, ring, transfers, origins, limits_left }.follows(first_draft, keep_free)
-  }
-
-  claim grew_for(origins, old origins, slot, @upload.asset) and @upload.asset == old @upload.asset
-  claim @is_advanced(old self, slot, origins, batch.fence) and @keeps_rows_of(old self)
-  claim every at in old origins.size..origins.size { @has_just_staged(old self, origins[at]) }
-  claim if result {
-    @state == :in_flight(Seat { fence: batch.fence, position })
-  } else {
-    @state == old @state and @upload.is_held_up(ring, limits_left, alignments, keep_free)
-  }
-
-  is_staged = @upload.place_mesh(
-    slot,
-    edit ring,
-    edit batch,
-    edit transfers,
-    edit origins,
-    edit limits_left,
-    alignments,
-    keep_free,
-  )
-    or @upload.place(
-      slot,
-      edit ring,
-      edit batch,
-      edit transfers,
-      edit origins,
-      edit limits_left,
-      alignments,
-      keep_free,
-    )
-  if is_staged { @state = :in_flight(Seat { fence: batch.fence, position }) }
-  is_staged
-}
-
-// Checks that the asset fits, and then holds its places on the card for `slot`, so that no other
-// asset can go there. Returns what `check_fit` does. A refusal holds nothing.
-inline fn Streamer.check_and_hold(edit self, asset: Asset, slot: Slot) -> Size fails Refusal {
-  largest_pitch = check_fit(asset, @options)
-  @destinations.hold(asset.parts, slot) catch taken {
-    fail :overlaps(
-      if taken.owner == slot { asset.id } else { @jobs.at(taken.owner).upload.asset.id }
-    )
-  }
-
-  largest_pitch
-}
-
-// A frame's copying drives everything else out of the cache, so most of the time that isn't spent
-// copying would be spent waiting for memory. These ask for it early, and change nothing.
-inline fn Streamer.prefetch_job(self, slot: Slot) {
-  @jobs.prefetch_item(slot)
-  @waiting.prefetch(slot)
-  @destinations.prefetch(slot)
-}
-
-// Returns how many jobs to stage before calling it again.
-fn prefetch_waiting(waiting: Queue, jobs: Slab<Job>) -> Int {
-  _ = waiting.look_ahead(slot => {
-    jobs.prefetch_item(slot)
-    waiting.prefetch(slot)
-  })
-
-  waiting.look_ahead(slot => if jobs.get(slot) is some(job) { prefetch_parts(job.upload.asset) })
-}
-
-inline fn prefetch_flight(flight: Flight, jobs: Slab<Job>, destinations: Destinations) {
-  slot = flight.slot else return
-  jobs.prefetch_entry(hash_of(flight.id))
-  jobs.prefetch_item(slot)
-  destinations.prefetch(slot)
-}
-
-// Copies a batch's rows into the spans from `first` on.
-inline fn copy_in(
-  edit ring: Ring,
-  first: Size,
-  transfers: Transfers,
-  jobs: Slab<Job>,
-  commands: ProofOnly<List<Command>>,
-  origins: ProofOnly<List<Origin>>,
-) {
-  spec is_planned = are_laps_of(transfers, (old ring).spans.items(), first)
-    and are_planned(commands, origins, transfers)
-    and (every command in commands { end_of(command) <= (old ring).memory.size })
-    and every origin in origins { asset_in(jobs, origin.slot) == origin.asset }
-
-  claim ring.spans == old ring.spans and ring.memory.size == old ring.memory.size
-  claim every index in 0..min(first, ring.spans.size) {
-    every at in ring.spans[index].start..ring.spans[index].end {
-      ring.memory[at] == (old ring.memory)[at]
-    }
-  }
-
-  claim if is_planned {
-    origins.size == commands.size and every at, origin in origins {
-      origin.command == commands[at]
-        and carries(origin.command, ring.memory, origin.asset, origin.index)
-    }
-  }
-
-  ring.fill(first, transfers, slot => bytes_of(jobs, slot))
-  proof if is_planned {
-    prove every origin in origins {
-      carries(origin.command, ring.memory, origin.asset, origin.index)
-    } by {
-      copying_carries(origin, ring.memory)
-    }
-  }
-}
-
-fn bytes_of(jobs: Slab<Job>, slot: Slot) -> [u8]? {
-  (try jobs.get(slot)).upload.asset.bytes.value[..]
-}
-
-inline fn prefetch_parts(asset: Asset) {
-  asset.parts.prefetch(0)
-  asset.parts.prefetch(1)
-}
-
-inline fn Streamer.slot_of(self, id: Int) -> Slot? {
-  @jobs.find(hash_of(id), job => job.upload.asset.id == id)
-}
-
-// Removes the jobs of a batch that has arrived, and adds their assets to `ready`.
-inline fn announce(
-  flights: [Flight],
-  edit jobs: Slab<Job>,
-  edit destinations: Destinations,
-  edit ready: List<Asset>,
-) {
-  claim jobs.size() + ready.size == (old jobs).size() + old ready.size
-  claim every slot: Slot {
-    if has_slot(flights, flights.size, slot) {
-      jobs.item(slot) is none and asset_in(old jobs, slot) is some(asset) and ready.has(asset)
-    } else {
-      identical(jobs.item(slot), (old jobs).item(slot))
-    }
-  }
-
-  claim every asset in old ready { ready.has(asset) }
-  claim every asset in ready {
-    (old ready).has(asset) or any slot: Slot {
-      has_slot(flights, flights.size, slot) and asset_in(old jobs, slot) == asset
-    }
-  }
-
-  ready.reserve(flights.size)
-  for index, flight in flights {
-    invariant every slot: Slot {
-      if has_slot(flights, index, slot) {
-        jobs.item(slot) is none and asset_in(old jobs, slot) is some(asset) and ready.has(asset)
-      } else {
-        identical(jobs.item(slot), (old jobs).item(slot))
-      }
-    }
-
-    invariant every asset in ready {
-      (old ready).has(asset) or any slot: Slot {
-        has_slot(flights, index, slot) and asset_in(old jobs, slot) == asset
-      }
-    }
-
-    if flights.get(index + flights_ahead) is some(later) {
-      prefetch_flight(later, jobs, destinations)
-    }
-
-    if flight.slot is some(slot) {
-      ready.push(remove_job(edit jobs, edit destinations, flight.id, slot))
-    }
-  }
-}
-
-inline fn remove_job(
-  edit jobs: Slab<Job>,
-  edit destinations: Destinations,
-  id: Int,
-  slot: Slot,
-) -> Asset {
-  claim asset_in(old jobs, slot) == result and jobs.size() == (old jobs).size() - 1
-  claim jobs.item(slot) is none and jobs.differs_only_at(old jobs, slot)
-
-  job = jobs.remove(hash_of(id), slot)
-  destinations.release(job.upload.asset.parts, slot)
-  job.upload.into_asset()
-}
-
-fn Options.limits(self) -> Limits {
-  claim result.bytes == @frame_allowance and result.commands == @frame_commands
-
-  Limits { bytes: @frame_allowance, commands: @frame_commands }
-}
-
-// The background is due after every frame.
-fn Deadline.due(self) -> Int {
-  claim every frame: Size { (result <= frame) == (self is :frame(due) and due <= frame) }
-
-  if self is :frame(frame) { frame } else { Int.max_value() }
-}
-
-// Refuses an asset that could never be staged with these options, because of its rectangles, rows,
-// offsets or number of bytes. Returns the largest pitch of its rows.
-fn check_fit(asset: Asset, options: Options) -> Size fails Refusal {
-  claim succeeds == fits(asset, options)
-  claim if succeeds {
-    every part in asset.parts { rules.row_pitch(part, options.alignments) <= result }
-  }
-
-  pitch_limit = min(options.frame_allowance, options.ring_size - options.reserve)
-  var bytes_left = asset.bytes.size, largest_pitch: Size = 0
-  for index, part in asset.parts {
-    invariant bytes_left == asset.bytes.size - part_start(asset, index) and bytes_left >= 0
-
-    if part is :region(region) and region.fault() is some(fault) { fail :bad_rectangle(fault) }
-
-    // Such a row could never be staged, and would hold up everything behind it.
-    pitch = row_layout(part, options.alignments).pitch
-    if pitch > pitch_limit { fail :row_too_large(pitch) }
-    largest_pitch = max(largest_pitch, pitch)
-
-    if part is :range(range) and range.offset + range.size > Size.largest() {
-      fail :offset_too_large
-    }
-
-    // Later parts can only need more bytes, so it's right to refuse the asset here.
-    proof rules.parts_are_in_order(asset, index + 1, asset.parts.size)
-    if part.unchecked_size() > bytes_left { fail :wrong_size }
-    bytes_left -= part.unchecked_size()
-  }
-
-  if bytes_left > 0 { fail :wrong_size }
-  largest_pitch
 }
