@@ -2,6 +2,20 @@
 
 part of staging
 
+// Whose turn it is. A batch takes the jobs with deadlines up to `latest_due`, and leaves
+// `keep_free` bytes of the ring.
+data Turn { is_due: Bool, latest_due: Int, keep_free: Size }
+
+// All the jobs that are due share a batch, and may use the reserve. If none is, the batch has only
+// the `soonest` deadline, so that its assets needn't wait for less urgent rows to be announced.
+inline fn Turn.of(soonest: Int, frame: Size, options: Options) -> Turn {
+  if soonest <= frame {
+    Turn { is_due: true, latest_due: frame, keep_free: 0 }
+  } else {
+    Turn { is_due: false, latest_due: soonest, keep_free: options.reserve }
+  }
+}
+
 fn Options.limits(self) -> Limits {
   claim result.bytes == @frame_allowance and result.commands == @frame_commands
 

@@ -24,11 +24,6 @@ spec fn are_seated_with(
   }
 }
 
-// A job is waiting with this deadline, and none with an earlier one.
-spec fn is_earliest(due: Int, jobs: Slab<Job>) -> Bool {
-  is_most_urgent(due, jobs) and any slot: Slot { due_in(jobs, slot) == due }
-}
-
 // Whether one of the first `count` flights is this slot's.
 spec fn has_slot(flights: [Flight], count: Int, slot: Slot) -> Bool {
   any position in 0..count { slot_in(flights, position) == slot }

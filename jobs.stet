@@ -12,6 +12,12 @@ type State = waiting(Priority) | in_flight(Seat)
 // The least goes first. `serial` counts the assets that were added before this one.
 data Priority { due: Int, serial: Int }
 
+// The frame that needs a job that's waiting.
+inline fn Job.due(self) -> Int {
+  :waiting(priority) = @state else panic("the queue has only waiting jobs")
+  priority.due
+}
+
 // The background is due after every frame.
 fn Deadline.due(self) -> Int {
   claim every frame: Size { (result <= frame) == (self is :frame(due) and due <= frame) }

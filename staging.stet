@@ -437,6 +437,8 @@ pub fn Streamer.stage(edit self, frame: Size) -> Batch? fails FrameWentBack {
 
   @frame = frame
 
+  soonest = @jobs.at(try @waiting.first()).due()
+  turn = Turn.of(soonest, frame, @options)
   var batch = Batch { fence: @last_fence + 1, commands: [] }
   first_span = @ring.spans.size
   @transfers.clear()
@@ -449,8 +451,13 @@ pub fn Streamer.stage(edit self, frame: Size) -> Batch? fails FrameWentBack {
     limits_left: @limits_left,
   }
 
-  spec kept_free = if has_due_job(@jobs, frame) { 0 } else { @options.reserve }
   var flights = List<Flight>(), prefetched = 0
+  if not turn.is_due {
+    expected = min(@usual_batch, @waiting.soonest_count())
+    flights.reserve(expected)
+    batch.commands.reserve(2 * expected)
+  }
+
   while @waiting.first() is some(slot) {
     decreases @waiting.size
 
@@ -462,7 +469,7 @@ pub fn Streamer.stage(edit self, frame: Size) -> Batch? fails FrameWentBack {
       limits_left: @limits_left,
     }
 
-    invariant draft.is_sound(@options.alignments) and draft.follows(first_draft, kept_free)
+    invariant draft.is_sound(@options.alignments) and draft.follows(first_draft, turn.keep_free)
     invariant every other: Slot { keeps_its_rows(other, old @jobs, @jobs) }
     invariant are_advanced(old @jobs, @jobs, origins, batch.fence)
     invariant every other: Slot {
@@ -474,7 +481,6 @@ pub fn Streamer.stage(edit self, frame: Size) -> Batch? fails FrameWentBack {
     invariant every origin in origins { is_new(origin, old @jobs, @jobs) }
     invariant every origin in origins { went_in_turn(origin.slot, old @jobs, @jobs, frame) }
     invariant if flights.size == 0 { identical(@jobs, old @jobs) }
-    invariant if flights.first() is some(first) { is_earliest(first.due, old @jobs) }
     invariant every other: Slot {
       if due_if_staged(other, old @jobs, @jobs) is some(due) {
         due <= frame or is_most_urgent(due, old @jobs)
@@ -487,19 +493,8 @@ pub fn Streamer.stage(edit self, frame: Size) -> Batch? fails FrameWentBack {
     spec jobs_before = @jobs
     spec origins_before = origins
     edit job = @jobs.at(slot)
-    :waiting(Priority { due, .. }) = job.state else panic("the queue has only waiting jobs")
-    is_due = due <= frame
-    prove is_most_urgent(due, @jobs) and is_due == has_due_job(@jobs, frame)
-
-    // If they shared a fence, the more urgent assets wouldn't be announced until this one arrived.
-    if not is_due and flights.first() is some(first) and first.due < due { break }
-    if flights.is_empty() and not is_due {
-      expected = min(@usual_batch, @waiting.soonest_count())
-      flights.reserve(expected)
-      batch.commands.reserve(2 * expected)
-    }
-
-    keep_free = if is_due { 0 } else { @options.reserve }
+    due = job.due()
+    if due > turn.latest_due { break }
     is_staged = job.place(
       slot,
       flights.size,
@@ -509,7 +504,7 @@ pub fn Streamer.stage(edit self, frame: Size) -> Batch? fails FrameWentBack {
       edit origins,
       edit @limits_left,
       @options.alignments,
-      keep_free,
+      turn.keep_free,
     )
 
     id = job.upload.asset.id
