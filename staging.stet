@@ -17,13 +17,14 @@ import ./layout {
 }
 import ./queue { Queue }
 import ./ring { Ring, are_laps_of }
+import ./rows { row_layout }
 import ./rules {
   Sent, are_apart, has_row, sends, was_sent, bytes_in, carries, end_of, has_fences_up_to,
   holds_batch, is_aligned, is_free_for, has_valid_rectangle, keeps_what_was_held, part_start,
 }
 import ./slab { Slab, Slot, hash_of }
 import ./transfers { Transfers }
-import ./upload { Limits, Upload, grew_for, row_layout }
+import ./upload { Limits, Upload, grew_for }
 
 pub data Options {
   ring_size: Size,
