@@ -154,7 +154,11 @@ spec fn has_new_rows(
   asset_in(before, slot) is some(asset) and any index in 0..asset.parts.size {
     carries(command, memory, asset, index)
       and rules.stays_inside(command, asset.parts[index])
-      and is_new(Origin { command, slot, asset, index }, before, after)
+      and is_new(
+        Origin { command, slot, asset, index, part_start: part_start(asset, index) },
+        before,
+        after,
+      )
   }
 }
 

@@ -1,55 +1,61 @@
-// What holds of a batch while it's being laid out, and the lemmas that carry that from one command
+// The terms that a draft's claims are written in, and the lemmas that carry them from one command
 // to the next. None of this is compiled.
 
-import ./assets { Asset }
-import ./commands { Alignments, Batch, Command, Fence }
-import ./ring { Ring, Span, are_laps_of, grew_by }
-import ./rules {
-  are_apart, bytes_in, carries, end_of, first_row, goes_to, has_fences_up_to, holds_batch,
-  is_aligned, is_free_for, names_row, pitch_of, row_size, row_start, stride,
-}
-import ./slab { Slot }
-import ./transfers { Run, Transfers, is_copied }
-import ./upload { Limits }
+part of draft
 
-// All that changes as commands are added to a batch.
-pub spec data Draft {
-  batch: Batch,
+// Every span of the ring is for a batch before this fence's.
+pub spec fn is_next_fence(fence: Fence, ring: Ring) -> Bool {
+  fence > 0 and has_fences_up_to(ring, fence - 1)
+}
+
+// A row of the part is over what's left of the limits, or the ring is short of room for it.
+pub spec fn is_held_up(
+  part: Part,
   ring: Ring,
-  transfers: Transfers,
-  origins: List<Origin>,
   limits_left: Limits,
+  alignments: Alignments,
+  keep_free: Int,
+) -> Bool {
+  pitch = rules.row_pitch(part, alignments)
+  alignment = if part is :range(_) { alignments.buffer_offset } else { alignments.image_offset }
+  pitch > limits_left.bytes
+    or limits_left.commands == 0
+    or not ring.has_room(pitch, alignment, keep_free)
 }
 
-pub spec fn Draft.is_sound(self, alignments: Alignments) -> Bool {
-  is_laid_out(@batch, @ring, @transfers, alignments)
-    and are_planned(@batch.commands, @origins, @transfers)
+// A command, the part of an asset that it was made for, and where the draft was told that the
+// part's bytes begin.
+pub spec data Origin { command: Command, slot: Slot, asset: Asset, index: Int, part_start: Int }
+
+pub spec fn Origin.is_true(self) -> Bool { @part_start == rules.part_start(@asset, @index) }
+
+// The command has every row of the asset's part `index`.
+pub spec fn Origin.has_all_of(self, index: Int) -> Bool {
+  @index == index
+    and @asset.parts.get(index) is some(part)
+    and @first_row() == 0
+    and @last_row() == rules.row_count(part) - 1
+    and @last_row() >= 0
 }
 
-// The commands that were added since `before` came out of the limits, left earlier batches
-// alone, and left `keep_free` bytes of the ring.
-pub spec fn Draft.follows(self, before: Draft, keep_free: Int) -> Bool {
-  @batch.fence == before.batch.fence
-    and @ring.memory == before.ring.memory
-    and earlier_spans(@ring, @transfers) == earlier_spans(before.ring, before.transfers)
-    and bytes_in(@batch) + @limits_left.bytes == bytes_in(before.batch) + before.limits_left.bytes
-    and @batch.commands.size + @limits_left.commands
-      == before.batch.commands.size + before.limits_left.commands
-    and @limits_left.bytes <= before.limits_left.bytes
-    and @limits_left.commands <= before.limits_left.commands
-    and (identical(@ring, before.ring) or @ring.free_size() >= keep_free)
+// `after` is `before` and then some commands for this asset.
+pub spec fn grew_for(after: [Origin], before: [Origin], slot: Slot, asset: Asset) -> Bool {
+  after.size >= before.size and every at, origin in after {
+    if at < before.size {
+      origin == before[at]
+    } else {
+      origin.slot == slot and origin.asset == asset and origin.is_true()
+    }
+  }
 }
-
-// A command, and the part of an asset that it was made for.
-pub spec data Origin { command: Command, slot: Slot, asset: Asset, index: Int }
 
 // The bytes that have to be copied into the ring for the command.
-pub spec fn Origin.run(self) -> Run? {
+spec fn Origin.run(self) -> Run? {
   part = try @asset.parts.get(@index)
   if not goes_to(@command, part) { return none }
   Run {
     slot: @slot,
-    position: row_start(@asset, @index, first_row(@command, part)),
+    position: @part_start + rules.corner(part) + first_row(@command, part) * stride(part),
     start: @command.ring_offset(),
     end: end_of(@command),
     row_size: row_size(part),
@@ -73,7 +79,7 @@ pub spec fn Origin.has(self, slot: Slot, index: Int, row: Int) -> Bool {
   @slot == slot and @index == index and names_row(@command, @asset, index, row)
 }
 
-pub spec fn is_laid_out(
+spec fn is_laid_out(
   batch: Batch,
   ring: Ring,
   transfers: Transfers,
@@ -96,13 +102,13 @@ spec fn are_in_step(ring: Ring, transfers: Transfers, fence: Fence) -> Bool {
 }
 
 // The spans of the batches before this one.
-pub spec fn earlier_spans(ring: Ring, transfers: Transfers) -> [Span] {
+spec fn earlier_spans(ring: Ring, transfers: Transfers) -> [Span] {
   opaque
   ring.spans.items()[..max(ring.spans.size - transfers.lap_count(), 0)]
 }
 
 // Each command has an origin, and the transfers will copy its bytes.
-pub spec fn are_planned(commands: [Command], origins: [Origin], transfers: Transfers) -> Bool {
+spec fn are_planned(commands: [Command], origins: [Origin], transfers: Transfers) -> Bool {
   opaque
   origins.size == commands.size and every at, origin in origins {
     origin.command == commands[at] and origin.run() is some(run) and transfers.has(run)
@@ -110,76 +116,65 @@ pub spec fn are_planned(commands: [Command], origins: [Origin], transfers: Trans
 }
 
 // What the ring hands out next can go at the end of the transfers.
-pub proof fn new_space_comes_next(
-  batch: Batch,
-  before: Ring,
-  after: Ring,
-  transfers: Transfers,
-  alignments: Alignments,
-  start: Int,
-  end: Int,
-) {
-  require is_laid_out(batch, before, transfers, alignments) and start < end
-  require grew_by(after.spans.items(), before.spans.items(), start, end, batch.fence)
+proof fn new_space_comes_next(before: Draft, ring: Ring, start: Int, end: Int) {
+  require is_laid_out(before.batch, before.ring, before.transfers, before.alignments)
+    and start < end
+  require grew_by(ring.spans.items(), before.ring.spans.items(), start, end, before.batch.fence)
 
+  spec transfers = before.transfers
   claim transfers.can_take(start, end)
-  claim after.spans.size == before.spans.size
+  claim ring.spans.size == before.ring.spans.size
     or transfers.lap_count() == 0
     or end <= transfers.lap_start(0)
-  claim if after.spans.size == before.spans.size {
+  claim if ring.spans.size == before.ring.spans.size {
     transfers.lap_count() > 0 and start >= transfers.lap_end(transfers.lap_count() - 1)
   }
 }
 
 // Adding commands that lie in `start..end`, which the ring has just handed out, keeps the layout.
-pub proof fn stays_laid_out(
+proof fn stays_laid_out(
   before: Draft,
-  after: Draft,
+  batch: Batch,
+  ring: Ring,
+  transfers: Transfers,
   added: [Command],
-  alignments: Alignments,
   start: Int,
   end: Int,
 ) {
-  require is_laid_out(before.batch, before.ring, before.transfers, alignments) and start < end
-  require after.batch.fence == before.batch.fence
-    and after.batch.commands == before.batch.commands + added
-  require grew_by(
-    after.ring.spans.items(),
-    before.ring.spans.items(),
-    start,
-    end,
-    before.batch.fence,
-  )
-  require after.transfers.is_valid() and after.transfers.grew_by(before.transfers, start, end)
+  require is_laid_out(before.batch, before.ring, before.transfers, before.alignments)
+    and start < end
+  require batch.fence == before.batch.fence and batch.commands == before.batch.commands + added
+  require grew_by(ring.spans.items(), before.ring.spans.items(), start, end, batch.fence)
+  require transfers.is_valid() and transfers.grew_by(before.transfers, start, end)
   require added.size > 0 and are_apart(added)
   require every command in added {
-    start <= command.ring_offset() and end_of(command) <= end and is_aligned(command, alignments)
+    start <= command.ring_offset()
+      and end_of(command) <= end
+      and is_aligned(command, before.alignments)
   }
 
-  claim is_laid_out(after.batch, after.ring, after.transfers, alignments)
-  claim earlier_spans(after.ring, after.transfers) == earlier_spans(before.ring, before.transfers)
+  claim is_laid_out(batch, ring, transfers, before.alignments)
+  claim earlier_spans(ring, transfers) == earlier_spans(before.ring, before.transfers)
 
-  new_space_comes_next(
-    before.batch, before.ring, after.ring, before.transfers, alignments, start, end,
-  )
-  unfold is_laid_out(before.batch, before.ring, before.transfers, alignments)
-  prove after.ring.spans.size - after.transfers.lap_count()
+  new_space_comes_next(before, ring, start, end)
+  unfold is_laid_out(before.batch, before.ring, before.transfers, before.alignments)
+  prove ring.spans.size - transfers.lap_count()
     == before.ring.spans.size - before.transfers.lap_count()
-  prove are_in_step(after.ring, after.transfers, after.batch.fence)
+  prove are_in_step(ring, transfers, batch.fence)
   prove every span in before.ring.spans { span.end <= start or end <= span.start }
   prove every command in before.batch.commands {
     end_of(command) <= start or end <= command.ring_offset()
   }
 
-  prove holds_batch(after.ring, before.batch)
-  prove holds_batch(after.ring, after.batch)
-  prove are_apart(after.batch.commands)
-  unfold is_laid_out(after.batch, after.ring, after.transfers, alignments)
-  unfold earlier_spans(after.ring, after.transfers)
+  prove holds_batch(ring, before.batch)
+  prove holds_batch(ring, batch)
+  prove are_apart(batch.commands)
+  unfold is_laid_out(batch, ring, transfers, before.alignments)
+  unfold earlier_spans(ring, transfers)
   unfold earlier_spans(before.ring, before.transfers)
 }
 
-pub proof fn stays_planned(
+proof fn stays_planned(
   commands: [Command],
   origins: [Origin],
   before: Transfers,
@@ -192,34 +187,29 @@ pub proof fn stays_planned(
   claim are_planned(commands + [added.command], origins + [added], after)
 }
 
-// What the finished layout says about the ring, given what it held `before` the batch.
-pub proof fn layout_is_sound(
-  batch: Batch,
-  last: Fence,
-  before: Ring,
-  ring: Ring,
-  transfers: Transfers,
-  alignments: Alignments,
-) {
-  require is_laid_out(batch, ring, transfers, alignments)
-  require earlier_spans(ring, transfers) == before.spans.items()
-  require has_fences_up_to(before, last) and batch.fence == last + 1
+// What the finished layout says about the ring, given what it held before the batch.
+proof fn layout_is_sound(draft: Draft) {
+  require is_next_fence(draft.batch.fence, draft.first_ring)
 
+  spec batch = draft.batch
+  spec ring = draft.ring
+  spec before = draft.first_ring
   claim holds_batch(ring, batch) and are_apart(batch.commands)
   claim every command in batch.commands {
     is_free_for(before, command)
-      and is_aligned(command, alignments)
+      and is_aligned(command, draft.alignments)
       and end_of(command) <= ring.memory.size
   }
 
-  claim are_laps_of(transfers, ring.spans.items(), before.spans.size)
+  claim are_laps_of(draft.transfers, ring.spans.items(), before.spans.size)
   claim every index in 0..before.spans.size { ring.spans[index] == before.spans[index] }
   claim has_fences_up_to(ring, batch.fence)
   claim if batch.commands.size == 0 { ring.spans.items() == before.spans.items() }
 }
 
-pub proof fn copying_carries(origin: Origin, memory: [u8]) {
-  require origin.run() is some(run)
+proof fn copying_carries(origin: Origin, memory: [u8]) {
+  require origin.is_true()
+    and origin.run() is some(run)
     and run.end <= memory.size
     and is_copied(run, origin.asset.bytes.value, 0, memory)
 
@@ -230,7 +220,8 @@ pub proof fn copying_carries(origin: Origin, memory: [u8]) {
     prove every offset in 0..run.end - run.start {
       if offset % run.pitch < run.row_size {
         run.source_of(run.start + offset)
-          == row_start(origin.asset, origin.index, first + offset / run.pitch) + offset % run.pitch
+          == rules.row_start(origin.asset, origin.index, first + offset / run.pitch)
+            + offset % run.pitch
       }
     }
   }

@@ -101,6 +101,9 @@ pub fn Ring.new(size: Size) -> Ring {
   Ring { memory, spans: Deque() }
 }
 
+// A ring of no bytes, which allocates nothing.
+pub inline fn Ring.empty() -> Ring { Ring { memory: [], spans: Deque() } }
+
 // Finds room for as many of `wanted` rows as fit in one piece, and holds it until `fence` passes.
 // It leaves at least `keep_free` bytes free, and returns none if no row fits.
 pub inline fn Ring.place(

@@ -11,20 +11,18 @@ part jobs, admission, batching, prefetching, pitch_bounds, job_rules, job_lemmas
 import ./assets { Asset, RectangleFault }
 import ./commands { Alignments, Batch, Command, Fence }
 import ./destinations { Destinations }
+import ./draft { Draft, Limits, Origin, grew_for, is_placed }
 import ./flights { Flight, Flights, Seat, slot_in }
-import ./layout {
-  Draft, Origin, are_planned, earlier_spans, copying_carries, is_placed, layout_is_sound,
-}
 import ./queue { Queue }
-import ./ring { Ring, are_laps_of }
+import ./ring { Ring }
 import ./rows { row_layout }
 import ./rules {
-  Sent, are_apart, has_row, sends, was_sent, bytes_in, carries, end_of, has_fences_up_to,
-  holds_batch, is_aligned, is_free_for, has_valid_rectangle, keeps_what_was_held, part_start,
+  Sent, are_apart, bytes_in, carries, has_fences_up_to, has_row, has_valid_rectangle, holds_batch,
+  is_aligned, is_free_for, keeps_what_was_held, part_start, was_sent,
 }
 import ./slab { Slab, Slot, hash_of }
 import ./transfers { Transfers }
-import ./upload { Limits, Upload, grew_for }
+import ./upload { Upload }
 
 pub data Options {
   ring_size: Size,
@@ -440,47 +438,35 @@ pub fn Streamer.stage(edit self, frame: Size) -> Batch? fails FrameWentBack {
 
   soonest = @jobs.at(try @waiting.first()).due()
   turn = Turn.of(soonest, frame, @options)
-  var batch = Batch { fence: @last_fence + 1, commands: [] }
-  first_span = @ring.spans.size
-  @transfers.clear()
-  var origins: ProofOnly<List<Origin>> = proof_only([])
-  spec first_draft = Draft {
-    batch,
-    ring: @ring,
-    transfers: @transfers,
-    origins,
-    limits_left: @limits_left,
-  }
-
+  var draft = Draft.begin(
+    @last_fence + 1,
+    edit @ring,
+    edit @transfers,
+    @limits_left,
+    @options.alignments,
+    turn.keep_free,
+  )
+  spec fence = draft.batch.fence
   var flights = List<Flight>(), prefetched = 0
   if not turn.is_due {
     expected = min(@usual_batch, @waiting.soonest_count())
     flights.reserve(expected)
-    batch.commands.reserve(2 * expected)
+    draft.make_room_for_meshes(expected)
   }
 
   while @waiting.first() is some(slot) {
     decreases @waiting.size
 
-    spec draft = Draft {
-      batch,
-      ring: @ring,
-      transfers: @transfers,
-      origins,
-      limits_left: @limits_left,
-    }
-
-    invariant draft.is_sound(@options.alignments) and draft.follows(first_draft, turn.keep_free)
     invariant every other: Slot { keeps_its_rows(other, old @jobs, @jobs) }
-    invariant are_advanced(old @jobs, @jobs, origins, batch.fence)
+    invariant are_advanced(old @jobs, @jobs, draft.origins, fence)
     invariant every other: Slot {
       due_in(@jobs, other) is none or identical(@jobs.item(other), (old @jobs).item(other))
     }
 
     invariant are_queued(@jobs, @waiting) and @waiting.size + flights.size == old @waiting.size
-    invariant are_seated_with(@jobs, @in_flight, batch.fence, flights)
-    invariant every origin in origins { is_new(origin, old @jobs, @jobs) }
-    invariant every origin in origins { went_in_turn(origin.slot, old @jobs, @jobs, frame) }
+    invariant are_seated_with(@jobs, @in_flight, fence, flights)
+    invariant every origin in draft.origins { is_new(origin, old @jobs, @jobs) }
+    invariant every origin in draft.origins { went_in_turn(origin.slot, old @jobs, @jobs, frame) }
     invariant if flights.size == 0 { identical(@jobs, old @jobs) }
     invariant every other: Slot {
       if due_if_staged(other, old @jobs, @jobs) is some(due) {
@@ -492,24 +478,13 @@ pub fn Streamer.stage(edit self, frame: Size) -> Batch? fails FrameWentBack {
     prefetched -= 1
 
     spec jobs_before = @jobs
-    spec origins_before = origins
+    spec origins_before = draft.origins
     edit job = @jobs.at(slot)
     due = job.due()
     if due > turn.latest_due { break }
-    is_staged = job.place(
-      slot,
-      flights.size,
-      edit @ring,
-      edit batch,
-      edit @transfers,
-      edit origins,
-      edit @limits_left,
-      @options.alignments,
-      turn.keep_free,
-    )
-
+    is_staged = job.place(edit draft, slot, flights.size)
     id = job.upload.asset.id
-    proof stay_advanced(old @jobs, jobs_before, @jobs, slot, origins_before, origins, batch.fence)
+    proof stay_advanced(old @jobs, jobs_before, @jobs, slot, origins_before, draft.origins, fence)
 
     // A less urgent asset might fit in what's left, but would take room that this one is waiting
     // for.
@@ -518,20 +493,14 @@ pub fn Streamer.stage(edit self, frame: Size) -> Batch? fails FrameWentBack {
     flights.push(Flight { id, due, slot })
   }
 
-  proof layout_is_sound(batch, @last_fence, old @ring, @ring, @transfers, @options.alignments)
-
+  spec origins = draft.origins
+  @limits_left = draft.limits_left
+  batch = draft.copy_in(edit @ring, edit @transfers, slot => bytes_of(@jobs, slot))
   proof rows_stay_allowed(old @jobs, @jobs, @options, @pitch_bounds)
   proof fresh_start_holds_nothing_up(@jobs, @options, @pitch_bounds, @ring, @limits_left)
 
   // An asset with no bytes has no commands, but still needs a fence to be announced by.
   if batch.commands.is_empty() and flights.is_empty() { return none }
-
-  prove every origin in origins { asset_in(@jobs, origin.slot) == origin.asset }
-  copy_in(edit @ring, first_span, @transfers, @jobs, proof_only(batch.commands), origins)
-  prove origins.size == batch.commands.size and every at, origin in origins {
-    origin.command == batch.commands[at]
-      and carries(origin.command, @ring.memory, origin.asset, origin.index)
-  }
 
   proof have_new_rows(batch.commands, @ring.memory, origins, old @jobs, @jobs, frame, @options)
 
