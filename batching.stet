@@ -2,9 +2,25 @@
 
 part of staging
 
+// `UsualBatch` loses one part in this many with each batch. A frame may have dozens of small
+// batches, and they mustn't make it forget the large one.
+const usual_batch_decay = 64
+
+// About the most assets that a recent batch has had, which the next one makes room for.
+type UsualBatch { size: Int = 0 }
+
 // Whose turn it is. A batch takes the jobs with deadlines up to `latest_due`, and leaves
 // `keep_free` bytes of the ring.
 data Turn { is_due: Bool, latest_due: Int, keep_free: Size }
+
+// Renews the limits, unless the frame has begun already.
+inline fn Streamer.begin_frame(edit self, frame: Size) fails FrameWentBack {
+  if @frame is some(latest) and frame < latest { fail FrameWentBack { frame, latest } }
+  if @frame == frame { return }
+  @frame = frame
+  @limits_left = @options.limits()
+  @frame_record = proof_only(FrameRecord { limits: @limits_left })
+}
 
 // All the jobs that are due share a batch, and may use the reserve. If none is, the batch has only
 // the `soonest` deadline, so that its assets needn't wait for less urgent rows to be announced.
@@ -16,10 +32,59 @@ inline fn Turn.of(soonest: Int, frame: Size, options: Options) -> Turn {
   }
 }
 
-fn Options.limits(self) -> Limits {
-  claim result.bytes == @frame_allowance and result.commands == @frame_commands
+// Adds the rows of the jobs whose turn it is to the draft, most urgent first, until one doesn't
+// fit. Returns the flights of the jobs that are now wholly staged, which have left the queue.
+inline fn lay_out(
+  edit draft: Draft,
+  edit jobs: Slab<Job>,
+  edit waiting: Queue,
+  turn: Turn,
+  usual: UsualBatch,
+) -> List<Flight> {
+  spec is_ready = are_queued(old jobs, old waiting) and old draft.origins.size == 0
+  claim waiting.size + result.size == old waiting.size
+  claim if is_ready {
+    are_queued(jobs, waiting) and have_had_turn(old jobs, jobs, draft, result, turn)
+  }
 
-  Limits { bytes: @frame_allowance, commands: @frame_commands }
+  claim if is_ready { is_turn_over(jobs, draft, turn) }
+
+  var flights = usual.make_room(edit draft, waiting, turn), prefetched = 0
+  while waiting.first() is some(slot) {
+    decreases waiting.size
+    invariant waiting.size + flights.size == old waiting.size
+    invariant if is_ready {
+      are_queued(jobs, waiting)
+        and have_had_turn(old jobs, jobs, draft, flights, turn)
+        and are_untouched_if_waiting(old jobs, jobs)
+    }
+
+    prefetch_to_stage(edit prefetched, waiting, jobs)
+    spec (jobs_before, origins_before) = (jobs, draft.origins)
+    edit job = jobs.at(slot)
+    flight = Flight { id: job.upload.asset.id, due: job.due(), slot }
+    if flight.due > turn.latest_due { break }
+    is_staged = job.place(edit draft, slot, flights.size)
+    proof if is_ready {
+      stay_advanced(
+        old jobs,
+        jobs_before,
+        jobs,
+        slot,
+        origins_before,
+        draft.origins,
+        draft.batch.fence,
+      )
+    }
+
+    // A less urgent asset might fit in what's left, but would take room that this one is waiting
+    // for.
+    if not is_staged { break }
+    waiting.pop()
+    flights.push(flight)
+  }
+
+  flights
 }
 
 // Places as many of the job's rows as fit. If that's all of them, it takes the seat at `position`
@@ -51,4 +116,30 @@ inline fn Job.place(edit self, edit draft: Draft, slot: Slot, position: Int) -> 
 
 fn bytes_of(jobs: Slab<Job>, slot: Slot) -> [u8]? {
   (try jobs.get(slot)).upload.asset.bytes.value[..]
+}
+
+// Makes room for the commands that the batch is likely to have, and returns an empty list with room
+// for its flights. Few assets are due at once, so their batch is left to grow.
+inline fn UsualBatch.make_room(
+  self,
+  edit draft: Draft,
+  waiting: Queue,
+  turn: Turn,
+) -> List<Flight> {
+  var flights = List<Flight>()
+  if turn.is_due { return flights }
+  expected = min(@size, waiting.soonest_count())
+  flights.reserve(expected)
+  draft.make_room_for_meshes(expected)
+  flights
+}
+
+inline fn UsualBatch.note(edit self, size: Size) {
+  @size = max(size, @size - @size.ceil_div(usual_batch_decay))
+}
+
+fn Options.limits(self) -> Limits {
+  claim result.bytes == @frame_allowance and result.commands == @frame_commands
+
+  Limits { bytes: @frame_allowance, commands: @frame_commands }
 }

@@ -3,25 +3,63 @@
 
 part of staging
 
-// Each job that's wholly staged has the one seat that names its slot. The seats with this fence are
-// in `flights`, which are still being gathered, and the others are in `in_flight`.
-spec fn are_seated_with(
-  jobs: Slab<Job>,
-  in_flight: Flights,
-  fence: Fence,
+// Only jobs whose turn it is have changed since `before`, and only by having rows added to the
+// draft.
+spec fn have_had_turn(
+  before: Slab<Job>,
+  after: Slab<Job>,
+  draft: Draft,
   flights: [Flight],
+  turn: Turn,
+) -> Bool {
+  (every slot: Slot { keeps_its_rows(slot, before, after) })
+    and are_advanced(before, after, draft.origins, draft.batch.fence)
+    and are_seated_in(flights, draft.batch.fence, before, after)
+    and (every origin in draft.origins { origin.is_true() and is_new(origin, before, after) })
+    and (every origin in draft.origins {
+      due_in(before, origin.slot) is some(due)
+        and due <= turn.latest_due
+        and is_most_urgent(due, after)
+    })
+    and every slot: Slot {
+      if due_if_staged(slot, before, after) is some(due) { due <= turn.latest_due }
+    }
+}
+
+// The jobs that have stopped waiting since `before` are just those of the flights, and each has its
+// flight's seat in the batch with this fence.
+spec fn are_seated_in(
+  flights: [Flight],
+  fence: Fence,
+  before: Slab<Job>,
+  after: Slab<Job>,
 ) -> Bool {
   every slot: Slot {
     every seat: Seat {
-      seated = if seat.fence == fence {
-        slot_in(flights, seat.position)
-      } else {
-        in_flight.slot_at(seat)
-      }
-
-      (seat_in(jobs, slot) == seat) == (seated == slot)
+      (due_in(before, slot) is not none and seat_in(after, slot) == seat)
+        == (seat.fence == fence and slot_in(flights, seat.position) == slot)
     }
   }
+}
+
+spec fn are_untouched_if_waiting(before: Slab<Job>, after: Slab<Job>) -> Bool {
+  every slot: Slot {
+    due_in(after, slot) is none or identical(after.item(slot), before.item(slot))
+  }
+}
+
+// No job whose turn it is still waits, or else the most urgent one's next row doesn't fit.
+spec fn is_turn_over(jobs: Slab<Job>, draft: Draft, turn: Turn) -> Bool {
+  (every slot: Slot {
+    if due_in(jobs, slot) is some(due) { due > turn.latest_due }
+  })
+    or any slot: Slot {
+      jobs.item(slot) is some(job)
+        and due_in(jobs, slot) is some(due)
+        and due <= turn.latest_due
+        and is_most_urgent(due, jobs)
+        and job.upload.is_held_up(draft.ring, draft.limits_left, draft.alignments, draft.keep_free)
+    }
 }
 
 // Whether one of the first `count` flights is this slot's.

@@ -20,8 +20,14 @@ inline fn Streamer.prefetch_to_add(self, asset: Asset) {
   @jobs.prefetch_entry(hash_of(asset.id))
 }
 
+// Call this before each job is staged. `prefetched` counts the jobs that it has already asked for.
+inline fn prefetch_to_stage(edit prefetched: Int, waiting: Queue, jobs: Slab<Job>) {
+  if prefetched <= 0 { prefetched = prefetch_waiting(waiting, jobs) }
+  prefetched -= 1
+}
+
 // Returns how many jobs to stage before calling it again.
-fn prefetch_to_stage(waiting: Queue, jobs: Slab<Job>) -> Int {
+fn prefetch_waiting(waiting: Queue, jobs: Slab<Job>) -> Int {
   _ = waiting.look_ahead(slot => {
     jobs.prefetch_item(slot)
     waiting.prefetch(slot)

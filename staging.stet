@@ -107,10 +107,6 @@ pub data Canceled { asset: Asset, fence: Fence }
 // A new streamer has room for a ring full of assets of this size, and grows if it needs more.
 const small_mesh_size = 3 << 10
 
-// `usual_batch` loses one part in this many with each batch. A frame may have dozens of small
-// batches, and they mustn't make it forget the large one.
-const usual_batch_decay = 64
-
 pub type Streamer {
   pub readonly options: Options,
   ring: Ring,
@@ -119,12 +115,10 @@ pub type Streamer {
   waiting: Queue = Queue.new(),
   in_flight: Flights = Flights.new(),
   pitch_bounds: PitchBounds = PitchBounds {},
+  usual_batch: UsualBatch = UsualBatch {},
 
   // Only `stage` uses this, and keeps it so as not to allocate it again.
   transfers: Transfers = Transfers.new(),
-
-  // About the most assets that a recent batch has had, which the next one makes room for.
-  usual_batch: Int = 0,
   next_serial: Int = 0,
   last_fence: Fence = 0,
 
@@ -428,90 +422,38 @@ pub fn Streamer.stage(edit self, frame: Size) -> Batch? fails FrameWentBack {
     result is not none or not has_waiting_job(old @jobs)
   }
 
-  if @frame is some(latest) and frame < latest { fail FrameWentBack { frame, latest } }
-  if @frame != frame {
-    @limits_left = @options.limits()
-    @frame_record = proof_only(FrameRecord { limits: @limits_left })
-  }
+  @begin_frame(frame)
 
-  @frame = frame
-
-  soonest = @jobs.at(try @waiting.first()).due()
-  turn = Turn.of(soonest, frame, @options)
+  // Lay out the batch.
+  turn = Turn.of(@jobs.at(try @waiting.first()).due(), frame, @options)
+  fence = @last_fence + 1
   var draft = Draft.begin(
-    @last_fence + 1,
+    fence,
     edit @ring,
     edit @transfers,
     @limits_left,
     @options.alignments,
     turn.keep_free,
   )
-  spec fence = draft.batch.fence
-  var flights = List<Flight>(), prefetched = 0
-  if not turn.is_due {
-    expected = min(@usual_batch, @waiting.soonest_count())
-    flights.reserve(expected)
-    draft.make_room_for_meshes(expected)
-  }
-
-  while @waiting.first() is some(slot) {
-    decreases @waiting.size
-
-    invariant every other: Slot { keeps_its_rows(other, old @jobs, @jobs) }
-    invariant are_advanced(old @jobs, @jobs, draft.origins, fence)
-    invariant every other: Slot {
-      due_in(@jobs, other) is none or identical(@jobs.item(other), (old @jobs).item(other))
-    }
-
-    invariant are_queued(@jobs, @waiting) and @waiting.size + flights.size == old @waiting.size
-    invariant are_seated_with(@jobs, @in_flight, fence, flights)
-    invariant every origin in draft.origins { is_new(origin, old @jobs, @jobs) }
-    invariant every origin in draft.origins { went_in_turn(origin.slot, old @jobs, @jobs, frame) }
-    invariant if flights.size == 0 { identical(@jobs, old @jobs) }
-    invariant every other: Slot {
-      if due_if_staged(other, old @jobs, @jobs) is some(due) {
-        due <= frame or is_most_urgent(due, old @jobs)
-      }
-    }
-
-    if prefetched <= 0 { prefetched = prefetch_to_stage(@waiting, @jobs) }
-    prefetched -= 1
-
-    spec jobs_before = @jobs
-    spec origins_before = draft.origins
-    edit job = @jobs.at(slot)
-    due = job.due()
-    if due > turn.latest_due { break }
-    is_staged = job.place(edit draft, slot, flights.size)
-    id = job.upload.asset.id
-    proof stay_advanced(old @jobs, jobs_before, @jobs, slot, origins_before, draft.origins, fence)
-
-    // A less urgent asset might fit in what's left, but would take room that this one is waiting
-    // for.
-    if not is_staged { break }
-    @waiting.pop()
-    flights.push(Flight { id, due, slot })
-  }
-
-  spec origins = draft.origins
+  flights = lay_out(edit draft, edit @jobs, edit @waiting, turn, @usual_batch)
   @limits_left = draft.limits_left
+
+  // Copy it.
+  spec origins = draft.origins
   batch = draft.copy_in(edit @ring, edit @transfers, slot => bytes_of(@jobs, slot))
+  spec sent = Sent { batch, memory: @ring.memory }
   proof rows_stay_allowed(old @jobs, @jobs, @options, @pitch_bounds)
   proof fresh_start_holds_nothing_up(@jobs, @options, @pitch_bounds, @ring, @limits_left)
-
-  // An asset with no bytes has no commands, but still needs a fence to be announced by.
-  if batch.commands.is_empty() and flights.is_empty() { return none }
-
   proof have_new_rows(batch.commands, @ring.memory, origins, old @jobs, @jobs, frame, @options)
-
-  spec sent = Sent { batch, memory: @ring.memory }
   proof are_now_sent(old @jobs, @jobs, origins, @history, sent)
+
+  // Record it. An asset with no bytes has no commands, but still needs a fence to be announced by.
+  if batch.commands.is_empty() and flights.is_empty() { return none }
+  @usual_batch.note(flights.size)
+  @in_flight.push(flights)
+  @last_fence = fence
   @history = proof_only(@history + [sent])
   @frame_record = proof_only(@frame_record.and_then(batch))
-
-  @usual_batch = max(flights.size, @usual_batch - @usual_batch.ceil_div(usual_batch_decay))
-  @in_flight.push(flights)
-  @last_fence = batch.fence
   batch
 }
 
