@@ -49,7 +49,8 @@ inline fn lay_out(
 
   claim if is_ready { is_turn_over(jobs, draft, turn) }
 
-  var flights = usual.make_room(edit draft, waiting, turn), prefetched = 0
+  var flights = usual.make_room(edit draft, waiting, turn)
+  var prefetched = 1  // The first job has just been read, to settle the turn.
   while waiting.first() is some(slot) {
     decreases waiting.size
     invariant waiting.size + flights.size == old waiting.size

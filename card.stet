@@ -202,7 +202,7 @@ pub fn Card.run(edit self, ring: [u8], bandwidth: Size) {
 
 // Returns the new image for each surface that needs one. It judges the parts in order, each as if
 // those before it had been made.
-fn Card.images_to_make(self, parts: [Part]) -> Map<Surface, Image> fails RoomRefusal {
+inline fn Card.images_to_make(self, parts: [Part]) -> Map<Surface, Image> fails RoomRefusal {
   claim if succeeds {
     every surface, stored in @images {
       not result.has(surface) or stored.may_give_way_to(surface, parts)

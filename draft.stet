@@ -88,10 +88,11 @@ pub inline fn Draft.add_rows(
   index: Size,
   part_start: Size,
   row: Size,
+  rows_left: Size,
 ) -> Size {
-  require index < asset.parts.size and row < row_count(asset.parts[index])
+  require index < asset.parts.size and 1 <= rows_left == row_count(asset.parts[index]) - row
 
-  claim row + result <= rules.row_count(asset.parts[index])
+  claim result <= rows_left
   claim if result == 0 {
     identical(self, old self)
       and is_held_up(asset.parts[index], @ring, @limits_left, @alignments, @keep_free)
@@ -106,7 +107,7 @@ pub inline fn Draft.add_rows(
 
   part = asset.parts[index]
   layout = row_layout(part, @alignments)
-  wanted = layout.rows_within(@limits_left.bytes, row_count(part) - row)
+  wanted = layout.rows_within(@limits_left.bytes, rows_left)
   if wanted == 0 or @limits_left.commands == 0 { return 0 }
   placed = @ring.place(wanted, layout, @keep_free, @batch.fence) else return 0
   size = placed.row_count * layout.pitch

@@ -6,7 +6,7 @@ import ./ring { Placement, RowLayout }
 import ./rules
 
 // A buffer is treated as rows of one byte, so that it can be split anywhere and has no padding.
-pub fn row_layout(part: Part, alignments: Alignments) -> RowLayout {
+pub inline fn row_layout(part: Part, alignments: Alignments) -> RowLayout {
   claim result.size == rules.row_size(part) and result.pitch < result.size + alignments.row_pitch
   claim result.pitch == rules.row_pitch(part, alignments)
   claim if part is :range(_) {
@@ -26,7 +26,7 @@ inline fn padded_rows(size: Size, alignments: Alignments) -> RowLayout {
   RowLayout { size, pitch: size.round_up(alignments.row_pitch), alignment: alignments.image_offset }
 }
 
-pub fn row_count(part: Part) -> Size {
+pub inline fn row_count(part: Part) -> Size {
   claim result == rules.row_count(part)
 
   match part {
@@ -37,7 +37,7 @@ pub fn row_count(part: Part) -> Size {
 }
 
 // Where the first row is in the part's bytes, and how far apart the rows are.
-pub fn source_rows(part: Part) -> (Size, Size) {
+pub inline fn source_rows(part: Part) -> (Size, Size) {
   claim result.0 == rules.corner(part) and result.1 == rules.stride(part)
 
   match part {

@@ -87,7 +87,8 @@ fn Upload.place_rows(edit self, edit draft: Draft, slot: Slot) -> Bool {
 
     rows_left = row_count(part) - progress.row
     if rows_left > 0 {
-      placed = draft.add_rows(slot, @asset, progress.part_index, progress.part_start, progress.row)
+      Progress { part_index, part_start, row, .. } = progress
+      placed = draft.add_rows(slot, @asset, part_index, part_start, row, rows_left)
       if placed == 0 { break }
       progress.fence = draft.batch.fence
       progress.row += placed
