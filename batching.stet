@@ -55,15 +55,19 @@ inline fn lay_out(
     decreases waiting.size
     invariant waiting.size + flights.size == old waiting.size
     invariant if is_ready {
-      are_queued(jobs, waiting)
-        and have_had_turn(old jobs, jobs, draft, flights, turn)
-        and are_untouched_if_waiting(old jobs, jobs)
+      are_queued(jobs, waiting) and are_untouched_if_waiting(old jobs, jobs)
     }
+
+    invariant if is_ready { have_had_turn(old jobs, jobs, draft, flights, turn) }
 
     prefetch_to_stage(edit prefetched, waiting, jobs)
     spec (jobs_before, origins_before) = (jobs, draft.origins)
     edit job = jobs.at(slot)
     flight = Flight { id: job.upload.asset.id, due: job.due(), slot }
+    prove if is_ready {
+      due_in(jobs_before, slot) == flight.due and is_most_urgent(flight.due, jobs_before)
+    }
+
     if flight.due > turn.latest_due { break }
     is_staged = job.place(edit draft, slot, flights.size)
     proof if is_ready {

@@ -208,3 +208,21 @@ proof fn are_now_sent(
 
   unfold are_advanced(before, after, origins, sent.batch.fence)
 }
+
+// A batch that has no commands and no flights has staged nothing.
+proof fn stay_sent(
+  before: Slab<Job>,
+  after: Slab<Job>,
+  origins: [Origin],
+  flights: [Flight],
+  fence: Fence,
+  history: [Sent],
+) {
+  require are_sent(before, history) and are_advanced(before, after, origins, fence)
+  require are_seated_in(flights, fence, before, after) and origins.size == 0 and flights.size == 0
+  require every slot: Slot { keeps_its_rows(slot, before, after) }
+
+  claim are_sent(after, history)
+
+  unfold are_advanced(before, after, origins, fence)
+}

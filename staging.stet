@@ -426,6 +426,8 @@ pub fn Streamer.stage(edit self, frame: Size) -> Batch? fails FrameWentBack {
 
   // Lay out the batch.
   turn = Turn.of(@jobs.at(try @waiting.first()).due(), frame, @options)
+  prove turn.is_due == has_due_job(@jobs, frame)
+  prove turn.is_due or is_most_urgent(turn.latest_due, @jobs)
   fence = @last_fence + 1
   var draft = Draft.begin(
     fence,
@@ -437,6 +439,8 @@ pub fn Streamer.stage(edit self, frame: Size) -> Batch? fails FrameWentBack {
   )
   flights = lay_out(edit draft, edit @jobs, edit @waiting, turn, @usual_batch)
   @limits_left = draft.limits_left
+  prove draft.keep_free == turn.keep_free and draft.alignments == @options.alignments
+  prove draft.batch.fence == fence and identical(draft.first_ring, old @ring)
 
   // Copy it.
   spec origins = draft.origins
@@ -448,7 +452,11 @@ pub fn Streamer.stage(edit self, frame: Size) -> Batch? fails FrameWentBack {
   proof are_now_sent(old @jobs, @jobs, origins, @history, sent)
 
   // Record it. An asset with no bytes has no commands, but still needs a fence to be announced by.
-  if batch.commands.is_empty() and flights.is_empty() { return none }
+  if batch.commands.is_empty() and flights.is_empty() {
+    proof stay_sent(old @jobs, @jobs, origins, flights, fence, @history)
+    return none
+  }
+
   @usual_batch.note(flights.size)
   @in_flight.push(flights)
   @last_fence = fence
