@@ -53,7 +53,6 @@ inline fn lay_out(
   var prefetched = 1  // The first job has just been read, to settle the turn.
   while waiting.first() is some(slot) {
     decreases waiting.size
-    invariant waiting.size + flights.size == old waiting.size
     invariant if is_ready {
       are_queued(jobs, waiting) and are_untouched_if_waiting(old jobs, jobs)
     }

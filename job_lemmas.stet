@@ -223,6 +223,4 @@ proof fn stay_sent(
   require every slot: Slot { keeps_its_rows(slot, before, after) }
 
   claim are_sent(after, history)
-
-  unfold are_advanced(before, after, origins, fence)
 }

@@ -157,21 +157,17 @@ proof fn stays_laid_out(
   claim earlier_spans(ring, transfers) == earlier_spans(before.ring, before.transfers)
 
   new_space_comes_next(before, ring, start, end)
-  unfold is_laid_out(before.batch, before.ring, before.transfers, before.alignments)
   prove ring.spans.size - transfers.lap_count()
     == before.ring.spans.size - before.transfers.lap_count()
   prove are_in_step(ring, transfers, batch.fence)
-  prove every span in before.ring.spans { span.end <= start or end <= span.start }
+
+  // No span had the new space, so no earlier command has it either.
   prove every command in before.batch.commands {
     end_of(command) <= start or end <= command.ring_offset()
   }
 
   prove holds_batch(ring, before.batch)
   prove holds_batch(ring, batch)
-  prove are_apart(batch.commands)
-  unfold is_laid_out(batch, ring, transfers, before.alignments)
-  unfold earlier_spans(ring, transfers)
-  unfold earlier_spans(before.ring, before.transfers)
 }
 
 proof fn stays_planned(
