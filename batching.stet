@@ -23,12 +23,23 @@ inline fn Streamer.begin_frame(edit self, frame: Size) fails FrameWentBack {
 }
 
 // All the jobs that are due share a batch, and may use the reserve. If none is, the batch has only
-// the `soonest` deadline, so that its assets needn't wait for less urgent rows to be announced.
-inline fn Turn.of(soonest: Int, frame: Size, options: Options) -> Turn {
-  if soonest <= frame {
+// the earliest deadline, so that its assets needn't wait for less urgent rows to be announced.
+// Returns none if no job is waiting.
+inline fn next_turn(edit waiting: Queue, jobs: Slab<Job>, frame: Size, reserve: Size) -> Turn? {
+  claim waiting.size == old waiting.size and waiting.has_the_same_slots(old waiting)
+  claim if are_queued(jobs, old waiting) {
+    if result is some(turn) {
+      turn.is_next(jobs, frame, reserve)
+    } else {
+      not has_waiting_job(jobs)
+    }
+  }
+
+  earliest = jobs.at(try waiting.first()).due()
+  if earliest <= frame {
     Turn { is_due: true, latest_due: frame, keep_free: 0 }
   } else {
-    Turn { is_due: false, latest_due: soonest, keep_free: options.reserve }
+    Turn { is_due: false, latest_due: earliest, keep_free: reserve }
   }
 }
 
@@ -42,7 +53,7 @@ inline fn lay_out(
   usual: UsualBatch,
 ) -> List<Flight> {
   spec is_ready = are_queued(old jobs, old waiting) and old draft.origins.size == 0
-  claim waiting.size + result.size == old waiting.size
+  claim waiting.size + result.size == old waiting.size and draft.began_as(old draft)
   claim if is_ready {
     are_queued(jobs, waiting) and have_had_turn(old jobs, jobs, draft, result, turn)
   }
@@ -123,7 +134,8 @@ fn bytes_of(jobs: Slab<Job>, slot: Slot) -> [u8]? {
 }
 
 // Makes room for the commands that the batch is likely to have, and returns an empty list with room
-// for its flights. Few assets are due at once, so their batch is left to grow.
+// for its flights. Due jobs may have several deadlines, which the queue doesn't count together, so
+// their batch is left to grow.
 inline fn UsualBatch.make_room(
   self,
   edit draft: Draft,

@@ -75,12 +75,14 @@ pub inline fn Draft.begin(
   }
 }
 
+// A mesh takes two commands.
 pub inline fn Draft.make_room_for_meshes(edit self, count: Size) {
   @batch.commands.reserve(2 * count)
 }
 
-// Adds one command for as many rows as fit in one piece, from `row` on, of the asset's part
-// `index`. That part's bytes begin at `part_start`. Returns how many rows it took, which may be 0.
+// Adds one command for as many rows as fit in one piece, of the `rows_left` from `row` on in the
+// asset's part `index`. That part's bytes begin at `part_start`. Returns how many rows it took,
+// which may be 0.
 pub inline fn Draft.add_rows(
   edit self,
   slot: Slot,
@@ -140,7 +142,7 @@ pub inline fn Draft.add_rows(
 }
 
 // Does what `add_rows` would for both parts, but only for a mesh that fits whole after the batch's
-// other bytes, as most do. Returns whether it did.
+// other bytes, as most do. If it returns false, it has changed nothing.
 pub inline fn Draft.add_mesh(edit self, slot: Slot, asset: Asset) -> Bool {
   claim if result {
     asset.parts.size == 2
@@ -236,7 +238,7 @@ pub inline fn Draft.copy_in(
   claim if is_next {
     draft.origins.size == result.commands.size and every at, origin in draft.origins {
       origin.command == result.commands[at]
-        and if origin.is_true() and bytes_of(origin.slot) == origin.asset.bytes.value[..] {
+        and if origin.has_right_start() and bytes_of(origin.slot) == origin.asset.bytes.value[..] {
           carries(origin.command, ring.memory, origin.asset, origin.index)
         }
     }
@@ -248,7 +250,7 @@ pub inline fn Draft.copy_in(
   ring.fill(@first_span, transfers, bytes_of)
   proof if is_next {
     prove every origin in draft.origins {
-      if origin.is_true() and bytes_of(origin.slot) == origin.asset.bytes.value[..] {
+      if origin.has_right_start() and bytes_of(origin.slot) == origin.asset.bytes.value[..] {
         carries(origin.command, ring.memory, origin.asset, origin.index)
       }
     } by {

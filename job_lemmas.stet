@@ -3,6 +3,17 @@
 
 part of staging
 
+// The turn is that of the jobs that are due, if there are any, or else of the earliest deadline.
+spec fn Turn.is_next(self, jobs: Slab<Job>, frame: Int, reserve: Int) -> Bool {
+  @is_due == has_due_job(jobs, frame)
+    and (any slot: Slot { due_in(jobs, slot) is some(due) and due <= @latest_due })
+    and if @is_due {
+      @latest_due == frame and @keep_free == 0
+    } else {
+      @latest_due > frame and is_most_urgent(@latest_due, jobs) and @keep_free == reserve
+    }
+}
+
 // Only jobs whose turn it is have changed since `before`, and only by having rows added to the
 // draft.
 spec fn have_had_turn(
@@ -15,7 +26,9 @@ spec fn have_had_turn(
   (every slot: Slot { keeps_its_rows(slot, before, after) })
     and are_advanced(before, after, draft.origins, draft.batch.fence)
     and are_seated_in(flights, draft.batch.fence, before, after)
-    and (every origin in draft.origins { origin.is_true() and is_new(origin, before, after) })
+    and (every origin in draft.origins {
+      origin.has_right_start() and is_new(origin, before, after)
+    })
     and (every origin in draft.origins {
       due_in(before, origin.slot) is some(due)
         and due <= turn.latest_due
@@ -155,6 +168,50 @@ proof fn fresh_start_holds_nothing_up(
   }
 }
 
+// A turn ends with all of its jobs staged, or with the most urgent one held up. `ring` is the
+// draft's, once the rows have been copied.
+proof fn turn_ends_for_a_reason(
+  before: Slab<Job>,
+  after: Slab<Job>,
+  draft: Draft,
+  flights: [Flight],
+  turn: Turn,
+  frame: Int,
+  options: Options,
+  ring: Ring,
+) {
+  require turn.is_next(before, frame, options.reserve) and is_turn_over(after, draft, turn)
+  require have_had_turn(before, after, draft, flights, turn)
+  require draft.keep_free == turn.keep_free and draft.alignments == options.alignments
+  require ring.spans == draft.ring.spans and ring.memory.size == draft.ring.memory.size
+
+  claim (flights.size > 0 and has_only_later_jobs(before, after, frame)) or any slot: Slot {
+    after.item(slot) is some(job)
+      and due_in(after, slot) is some(due)
+      and is_most_urgent(due, after)
+      and job.upload.is_held_up(
+        ring,
+        draft.limits_left,
+        options.alignments,
+        if due <= frame { 0 } else { options.reserve },
+      )
+  }
+
+  prove if flights.size == 0 {
+    every slot: Slot { due_in(after, slot) == due_in(before, slot) }
+  }
+
+  prove every slot: Slot {
+    if due_in(after, slot) is some(due) {
+      due_in(before, slot) == due and if due > turn.latest_due { not is_most_urgent(due, before) }
+    }
+  }
+
+  prove every slot: Slot {
+    if due_in(after, slot) is some(due) and due <= turn.latest_due { (due <= frame) == turn.is_due }
+  }
+}
+
 proof fn have_new_rows(
   commands: [Command],
   memory: [u8],
@@ -219,8 +276,8 @@ proof fn stay_sent(
   history: [Sent],
 ) {
   require are_sent(before, history) and are_advanced(before, after, origins, fence)
-  require are_seated_in(flights, fence, before, after) and origins.size == 0 and flights.size == 0
+  require are_seated_in(flights, fence, before, after)
   require every slot: Slot { keeps_its_rows(slot, before, after) }
 
-  claim are_sent(after, history)
+  claim if origins.size == 0 and flights.size == 0 { are_sent(after, history) }
 }

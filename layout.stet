@@ -8,6 +8,15 @@ pub spec fn is_next_fence(fence: Fence, ring: Ring) -> Bool {
   fence > 0 and has_fences_up_to(ring, fence - 1)
 }
 
+// What `Draft.begin` settled is the same in both.
+pub spec fn Draft.began_as(self, other: Draft) -> Bool {
+  @batch.fence == other.batch.fence
+    and @alignments == other.alignments
+    and @keep_free == other.keep_free
+    and @first_limits == other.first_limits
+    and identical(@first_ring, other.first_ring)
+}
+
 // A row of the part is over what's left of the limits, or the ring is short of room for it.
 pub spec fn is_held_up(
   part: Part,
@@ -27,7 +36,7 @@ pub spec fn is_held_up(
 // part's bytes begin.
 pub spec data Origin { command: Command, slot: Slot, asset: Asset, index: Int, part_start: Int }
 
-pub spec fn Origin.is_true(self) -> Bool { @part_start == rules.part_start(@asset, @index) }
+pub spec fn Origin.has_right_start(self) -> Bool { @part_start == rules.part_start(@asset, @index) }
 
 // The command has every row of the asset's part `index`.
 pub spec fn Origin.has_all_of(self, index: Int) -> Bool {
@@ -44,7 +53,7 @@ pub spec fn grew_for(after: [Origin], before: [Origin], slot: Slot, asset: Asset
     if at < before.size {
       origin == before[at]
     } else {
-      origin.slot == slot and origin.asset == asset and origin.is_true()
+      origin.slot == slot and origin.asset == asset and origin.has_right_start()
     }
   }
 }
@@ -204,7 +213,7 @@ proof fn layout_is_sound(draft: Draft) {
 }
 
 proof fn copying_carries(origin: Origin, memory: [u8]) {
-  require origin.is_true()
+  require origin.has_right_start()
     and origin.run() is some(run)
     and run.end <= memory.size
     and is_copied(run, origin.asset.bytes.value, 0, memory)

@@ -425,12 +425,9 @@ pub fn Streamer.stage(edit self, frame: Size) -> Batch? fails FrameWentBack {
   @begin_frame(frame)
 
   // Lay out the batch.
-  turn = Turn.of(@jobs.at(try @waiting.first()).due(), frame, @options)
-  prove turn.is_due == has_due_job(@jobs, frame)
-  prove turn.is_due or is_most_urgent(turn.latest_due, @jobs)
-  fence = @last_fence + 1
+  turn = try next_turn(edit @waiting, @jobs, frame, @options.reserve)
   var draft = Draft.begin(
-    fence,
+    @last_fence + 1,
     edit @ring,
     edit @transfers,
     @limits_left,
@@ -439,27 +436,25 @@ pub fn Streamer.stage(edit self, frame: Size) -> Batch? fails FrameWentBack {
   )
   flights = lay_out(edit draft, edit @jobs, edit @waiting, turn, @usual_batch)
   @limits_left = draft.limits_left
-  prove draft.keep_free == turn.keep_free and draft.alignments == @options.alignments
-  prove draft.batch.fence == fence and identical(draft.first_ring, old @ring)
 
   // Copy it.
-  spec origins = draft.origins
+  spec laid_out = draft
   batch = draft.copy_in(edit @ring, edit @transfers, slot => bytes_of(@jobs, slot))
-  spec sent = Sent { batch, memory: @ring.memory }
+
+  // These only carry what the two steps claim over to the claims above.
+  spec (origins, sent) = (laid_out.origins, Sent { batch, memory: @ring.memory })
   proof rows_stay_allowed(old @jobs, @jobs, @options, @pitch_bounds)
   proof fresh_start_holds_nothing_up(@jobs, @options, @pitch_bounds, @ring, @limits_left)
+  proof turn_ends_for_a_reason(old @jobs, @jobs, laid_out, flights, turn, frame, @options, @ring)
   proof have_new_rows(batch.commands, @ring.memory, origins, old @jobs, @jobs, frame, @options)
   proof are_now_sent(old @jobs, @jobs, origins, @history, sent)
+  proof stay_sent(old @jobs, @jobs, origins, flights, batch.fence, @history)
 
   // Record it. An asset with no bytes has no commands, but still needs a fence to be announced by.
-  if batch.commands.is_empty() and flights.is_empty() {
-    proof stay_sent(old @jobs, @jobs, origins, flights, fence, @history)
-    return none
-  }
-
+  if batch.commands.is_empty() and flights.is_empty() { return none }
   @usual_batch.note(flights.size)
   @in_flight.push(flights)
-  @last_fence = fence
+  @last_fence = batch.fence
   @history = proof_only(@history + [sent])
   @frame_record = proof_only(@frame_record.and_then(batch))
   batch
