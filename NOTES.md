@@ -53,8 +53,8 @@ None.
 - A rectangle has to lie inside its picture by texels, so it can't take the spare texels of the
   picture's last blocks. Where it ends partway through a block, that whole block is copied.
 - If an asset has several faults, an id that's in use is the one reported. Otherwise its parts are
-  judged in order, and a part's rectangle before its row or its bytes. Any rectangle that breaks the
-  rules is a `bad_rectangle`, even one with a negative or huge number.
+  judged in order, a part's rectangle before its row or its bytes, and overlaps last. Any rectangle
+  that breaks the rules is a `bad_rectangle`, even one with a negative or huge number.
 - If a range overlaps several assets, `overlaps` names the one that holds the last of the shared bytes.
   If an image or a region does, it may name any of them.
 - Assets on their way are numbered with 32 bits, which would take hundreds of gigabytes to use up.

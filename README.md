@@ -1,11 +1,19 @@
 # staging
-Streams textures and meshes to a graphics card through one staging ring, so that a game can load
-scenery during play without a stutter. You add assets with deadlines. In each frame, the streamer
-copies no more than its allowance into the ring, pads texture rows as the card requires, and gives
-you batches of copy commands, each with a fence. When the card reports a fence, the streamer reuses
-that space and announces the assets that have arrived. A simulated card is included.
+This package streams textures and meshes to a graphics card, so that a game can load scenery during
+play without a stutter. Everything passes through one staging ring, which is a block of memory that the
+card copies from, and that is used over and over.
 
-## Using it
+You add assets, each with a deadline. In each frame, the streamer copies no more than its allowance of
+bytes into the ring, pads texture rows as the card requires, and gives you batches of copy commands.
+Each batch has a fence, which is a number that the card reports when it has finished that batch. The
+streamer then reuses the space, and announces the assets that have arrived. A simulated card is
+included.
+
+Every user needs "Streaming an asset" and "Using it in an engine". After those, this page says what's
+proved and what's only tested, and then has advice for special cases, the speed and a map of the code.
+NOTES.md has the finer rules.
+
+## Streaming an asset
 Add the package to your program with `stet add PATH_TO_THIS_FOLDER engine/staging`.
 
 ```stet
@@ -34,16 +42,23 @@ fn main() {
 }
 ```
 
-This prints `asset 7 is ready in frame 3`. Give the card every batch, in order, because a fence
-stands for all the batches up to it. If a surface may already have an image, `card.create` can fail
-too, so see "When the card makes no room" below. demo/main.stet is a longer example, with a mesh, mip
-levels and a card that falls behind. Build it with `stet build demo/main.stet -o tmp/demo`, and run
-`tmp/demo`.
+This prints `asset 7 is ready in frame 3`, since the image is about four times the allowance. Every
+frame has the same three steps.
+1. Add the assets that the frame needs, and make room for them on the card.
+2. Call `stage` until it returns none. **Give the card every batch, in order,** because a fence stands
+   for all the batches up to it.
+3. Give `collect` the last fence that the card has reported. It returns the assets that are ready.
 
-A frame may have dozens of batches. The assets that are due, now or earlier, share one. Each later
-deadline has its own, and so does the background, so that an asset doesn't wait for the less urgent
-rows that are staged behind it. An engine may submit several batches together and report only the
-last one's fence, but their assets are then announced together.
+If a surface may already have an image, `card.create` can fail too, so see "When the card makes no
+room" below. demo/main.stet is a longer example, with a mesh, mip levels and a card that falls behind.
+Build it with `stet build demo/main.stet -o tmp/demo`, and run `tmp/demo`.
+
+## Using it in an engine
+### Assets, calls and options
+An asset is a list of parts, with their bytes end to end. A part is a whole image, a region of an image
+or a range of a buffer (assets.stet). Images are split across frames by rows, and compressed ones by
+rows of blocks. The commands are in commands.stet, and each one that goes to an image has the
+`rectangle` of texels that it writes.
 
 | Streamer's call | What it does |
 |-|-|
@@ -59,74 +74,56 @@ last one's fence, but their assets are then announced together.
 
 | Option | What it's for |
 |-|-|
-| `ring_size` | The ring's bytes. Allow for each frame that the card may lag by, and for the reserve. |
-| `frame_allowance` | The most bytes to stage in a frame, counting the rows' padding. |
-| `reserve` | Bytes of the ring that only assets whose deadline has come may use. It also limits how long they wait for the card. See "Choosing the reserve" below. |
-| `frame_commands` | The most commands in a frame. There's no limit by default, which is `Size.largest()`, so set one if you stream thousands of tiny assets. |
-| `alignments` | The card's rules. By default, a row's pitch is a multiple of 256, an image's offset of 512, and a buffer's of 4. |
+| `ring_size` | This is the ring's size in bytes. Allow for each frame that the card may lag by, and for the reserve. |
+| `frame_allowance` | This is the most bytes to stage in a frame, counting the rows' padding. |
+| `reserve` | This many bytes of the ring are kept for assets whose deadline has come. It also limits how long they wait for the card. See "Choosing the reserve" below. |
+| `frame_commands` | This is the most commands in a frame. There's no limit by default, which is `Size.largest()`, so set one if you stream thousands of tiny assets. |
+| `alignments` | These are the card's rules. By default, a row's pitch is a multiple of 256, an image's offset of 512, and a buffer's of 4. |
 
-An asset is a list of whole images, regions and buffer ranges, with their bytes end to end
-(assets.stet). Compressed formats are split by rows of blocks. The commands are in commands.stet, and
-each one that goes to an image has the `rectangle` of texels that it writes. NOTES.md has the finer
-rules.
+A frame's *limits* are its `frame_allowance` and its `frame_commands`. The *allowance* is just the bytes.
 
-### Tiles of an atlas
-A region uploads one rectangle of an image, and leaves the rest alone. Any number may be on their way
-to one image, so long as they share no block and agree on its format and size.
+### Deadlines and batches
+The earliest deadline goes first, and the background goes last. An asset is *due* once the frame being
+staged has reached its deadline. Until then it can't use the reserve, though it still goes ahead of
+later deadlines.
 
-```stet
-import engine/staging { Options, Streamer }
-import engine/staging/assets { Asset, Image, Picture, Rectangle, Region, Surface, bc7 }
-import engine/staging/card { Card }
+The limits hold even for data that's due. An asset that doesn't fit is late, and `missing` lists it, so
+that you can draw something else in its place. One that's added after its frame's limits are spent waits
+for the next frame, so add what a frame needs before its first `stage`.
 
-const kib = 1 << 10
+**A large overdue asset holds up later frames' data, unless it's rescheduled.** With an allowance of
+1 MiB, 64 MiB for frame 0 keeps 64 bytes for frame 1 waiting until frame 64, however fast the card is.
+So once a large asset is late, `reschedule` it to a later frame or to the background.
 
-fn main() {
-  options = Options { ring_size: 1024 * kib, frame_allowance: 32 * kib, reserve: 0 }
-  var streamer = Streamer.new(options), card = Card.new(options.ring_size, options.alignments)
-  atlas = Image { surface: Surface { texture: 1 }, format: bc7, width: 8192, height: 8192 }
+A frame may have dozens of batches. The assets that are due, now or earlier, share one. Each later
+deadline has its own, and so does the background, so that an asset doesn't wait for the less urgent
+rows that are staged behind it. An engine may submit several batches together and report only the
+last one's fence, but their assets are then announced together.
 
-  // This tile has just its own bytes.
-  moss = Region { image: atlas, rectangle: Rectangle { x: 256, y: 512, width: 128, height: 128 } }
-  moss_bytes = Frozen.of(List.filled(moss.size(), u8(1)))
-  var tiles: List<Asset> = [Asset { id: 0, bytes: moss_bytes, parts: [:region(moss)] }]
+### Choosing the reserve
+**To have room for a frame's due data,** however full the background has made the ring, add up:
+- Its bytes, counting the rows' padding. Overdue data counts too.
+- An alignment for **each part:** `image_offset` for each image, mip level or region, and
+  `buffer_offset` for each range. A mesh has two ranges.
+- Its largest padded row, once, since that much may be skipped at the end of the ring.
 
-  // These two are cut from one picture of 256 x 128, whose bytes they share.
-  sheet = Frozen.of(List.filled(32 * kib, u8(2)))
-  for half in 0..2 {
-    rectangle = Rectangle { x: 1024 * half, y: 0, width: 128, height: 128 }
-    cut_from = Picture { width: 256, height: 128, x: 128 * half, y: 0 }
-    region = Region { image: atlas, rectangle, cut_from }
-    tiles.push(Asset { id: 1 + half, bytes: sheet, parts: [:region(region)] })
-  }
+For 100 RGBA8 images of 64 x 1, that's 25,600 + 100 x 512 + 256, or 77,056 bytes.
 
-  for tile in tiles {
-    streamer.add(tile, :background)
-    card.create(tile.parts)  // This creates the whole atlas, unless it's already there.
-  }
+Due data keeps its space until its fence is given to `collect`, even if it's canceled. So **add the same
+sum for each earlier frame whose due data may not have been collected.** If two such frames can be
+outstanding when you stage, that's three frames' sums. The frame's limits still apply, so they have to
+allow its padded bytes, a command for each part, and one more for a part that the ring's end divides.
 
-  for frame in 0..2 {
-    while streamer.stage(frame) is some(batch) { card.submit(batch) }
-    card.run(streamer.memory(), bandwidth: 64 * kib)
-    for tile in streamer.collect(card.completed) {
-      Console.print("tile {tile.id} is ready in frame {frame}")
-    }
-  }
-}
-```
+**To have it arrive in time,** you may need more. Data that's due can't overtake batches that the card
+already has, so it can wait behind as many as `ring_size` less `reserve` bytes that weren't due. Work
+out how much the card copies in the time that you can wait, take off the due data itself, and choose a
+reserve that leaves no more of the ring than that. The price is that the rest of the ring limits how
+fast everything else streams, and how large a row can be.
 
-This prints that tiles 0 and 1 are ready in frame 0, and tile 2 in frame 1.
-
-A rectangle is in texels, and has to lie inside the image. Its corner is on a block boundary, and it's
-whole blocks wide and high, unless it reaches the image's edge. If it's cut from a picture, the same
-size has to fit there, from a corner on a block boundary. Otherwise the region's `size` is 0, and `add`
-fails with `bad_rectangle`. Each region that's cut counts the whole picture among its asset's bytes, so
-to share a picture, give each tile an asset of its own.
-
-**Before you destroy or replace an image that several assets share,** see that each of them has been
-announced or canceled. Then wait for the largest fence that `cancel` has returned for any of them,
-including those that you canceled earlier. One cancel's fence speaks only for that asset's rectangles,
-so the last one isn't enough. If you don't keep those fences, wait for the last batch's.
+Take an 8 MiB ring, a 1 MiB allowance and a card that copies half of that in a frame. A small asset
+is 12 frames late with a reserve of 1 MiB, and on time with 7 MiB. Each is a frame later if the asset
+is asked for while the card is halfway through a batch. With 7 MiB and the asset's size, it's on time
+then too.
 
 ### When the card makes no room
 `card.create` can fail with a `RoomRefusal`. It reports the first part that's at fault, and changes
@@ -135,7 +132,7 @@ nothing for any part. **The streamer has accepted the asset by then, so cancel i
 
 | Refusal | Why | What to do after canceling |
 |-|-|-|
-| `other_image` | A region's surface has an image of another format or size. It names the surface. | Correct the region's image, and add it again. To reshape the atlas on purpose, first make room for the whole new image, which is all zeros. Wait until that's safe, as above. |
+| `other_image` | A region's surface has an image of another format or size. It names the surface. | Correct the region's image, and add it again. To reshape the atlas on purpose, first make room for the whole new image, which is all zeros. Wait until that's safe, as "Tiles of an atlas" explains below. |
 | `still_copying` | A whole image would replace one that has an unfinished copy to it. It names the surface, and the fence of the last batch with such a copy. | Add the asset again once the card has reported that fence. |
 
 ```stet
@@ -179,95 +176,6 @@ fn main() {
 
 This prints `waiting for fence 1`, and then `asset 2 is ready`. The card knows only of the copies that
 it has been given, so submit every batch that's staged before you make room.
-
-### A loading screen
-No stutter can be seen behind a loading screen, so raise the limits there, and put them back for play.
-Assets that are on their way keep their deadlines, their order and the rows that they've staged.
-
-```stet
-import engine/staging { Options, Streamer }
-import engine/staging/assets { Asset, Image, Surface, rgba8 }
-import engine/staging/card { Card }
-
-const mib = 1 << 20
-
-fn main() {
-  play = Options { ring_size: 64 * mib, frame_allowance: 4 * mib, reserve: 8 * mib }
-  var streamer = Streamer.new(play), card = Card.new(play.ring_size, play.alignments)
-
-  bytes = Frozen.of(List.filled(16 * mib, u8(0x80)))
-  for id in 0..32 {
-    image = Image { surface: Surface { texture: id }, format: rgba8, width: 2048, height: 2048 }
-    texture = Asset { id, bytes, parts: [:image(image)] }
-    streamer.add(texture, :background)
-    card.create(texture.parts)
-  }
-
-  streamer.set_limits(frame_allowance: 48 * mib, frame_commands: Size.largest())
-  var frame = 0
-  while not streamer.is_idle() {
-    while streamer.stage(frame) is some(batch) { card.submit(batch) }
-    card.run(streamer.memory(), bandwidth: 48 * mib)
-    _ = streamer.collect(card.completed)
-    frame += 1
-  }
-
-  // Do this before the first frame of play is staged.
-  streamer.set_limits(play.frame_allowance, play.frame_commands)
-  Console.print("loaded in {frame} frames")
-}
-```
-
-This prints `loaded in 11 frames`, where 4 MiB a frame would take 128. The allowance may be larger
-than the ring, but the background still can't have more than `ring_size` less `reserve` on its way to
-the card, so choose the ring for the loading screen too.
-
-You may call `set_limits` at any time, even in every frame. A frame begins the first time that it's
-staged, even if that gives no batch, and keeps the limits that it began with. `streamer.options` shows
-the new ones at once, and `add` goes by the new allowance.
-
-A limit of 0 is refused. **So is an allowance that's smaller than a padded row that's still waiting,**
-since that row could never be staged. The refusal, `row_too_large`, has the largest such row's `pitch`
-and its asset's `id`. Buffers never cause this, and nor do rows that are already staged. Cancel that
-asset, or until its rows are staged, **allow the pitch plus the most that a frame has of more urgent
-data.** That's all that's due or has an earlier deadline, counting its rows' padding. So a pitch of
-16,384, with 64 bytes due in each frame, needs 16,448. Leave the row a command of `frame_commands` too.
-
-The pitch alone is accepted, but the urgent data goes first. If there's some in every frame, the row
-never fits in what's left, and nothing behind it is staged either.
-
-Try the lower allowance again in later frames. **It stays refused for as long as such rows keep being
-added,** since `add` goes by the allowance that's in force. So hold those assets back yourself.
-
-### Choosing the reserve
-**To have room for a frame's due data,** however full the background has made the ring, add up:
-- Its bytes, counting the rows' padding. Overdue data counts too.
-- An alignment for **each part:** `image_offset` for each image, mip level or region, and
-  `buffer_offset` for each range. A mesh has two ranges.
-- Its largest padded row, once, since that much may be skipped at the end of the ring.
-
-For 100 RGBA8 images of 64 x 1, that's 25,600 + 100 x 512 + 256, or 77,056 bytes.
-
-Due data keeps its space until its fence is given to `collect`, even if it's canceled. So **add the same
-sum for each earlier frame whose due data may not have been collected.** If two such frames can be
-outstanding when you stage, that's three frames' sums. The frame's limits still apply, so they have to
-allow its padded bytes, a command for each part, and one more for a part that the ring's end divides.
-
-**To have it arrive in time,** you may need more. Data that's due can't overtake batches that the card
-already has, so it can wait behind as many as `ring_size` less `reserve` bytes that weren't due. Work
-out how much the card copies in the time that you can wait, take off the due data itself, and choose a
-reserve that leaves no more of the ring than that. The price is that the rest of the ring limits how
-fast everything else streams, and how large a row can be.
-
-Take an 8 MiB ring, a 1 MiB allowance and a card that copies half of that in a frame. A small asset
-is 12 frames late with a reserve of 1 MiB, and on time with 7 MiB. Each is a frame later if the asset
-is asked for while the card is halfway through a batch. With 7 MiB and the asset's size, it's on time
-then too.
-
-### A card that needs multiples of 4
-A buffer may be split at any byte, which some cards refuse. It's enough that `ring_size`,
-`reserve`, `alignments.row_pitch`, every `frame_allowance` that you set, and every range's offset and
-size are multiples of 4. Then so are each piece's size, and its offsets in the ring and in the buffer.
 
 ## What's proved
 These hold for any options, assets and order of calls. They're the claims in staging.stet,
@@ -336,25 +244,26 @@ in order and to report its fences truly, and you to give it every batch. Except 
 are about calls that return, and don't rule out a panic or a call that never ends.
 
 ## What's only tested
-- **Overlaps.** Two assets on their way never go to the same place, and `overlaps` is only reported
-  when they would. So it's tested, and not proved, that no other asset writes over one that has arrived.
-  One piece is proved, in tile_trees.stet: an image's tree of rectangles keeps just those that it's
-  given, and finds one that's in the way whenever there is one.
-- Which fault a `bad_rectangle` names.
-- **Destroying a canceled asset's destinations.** `cancel`'s fence also covers the rows that earlier,
-  canceled assets sent to the same places.
-- **Finding an id.** `add` gives `id_in_use` just when an asset with that id is on its way, and
+Tests check each of these, but nothing proves them.
+- **Two assets on their way never go to the same place,** and `overlaps` is only reported when they
+  would. So it's tested, and not proved, that no other asset writes over one that has arrived. One
+  piece is proved, in tile_trees.stet: an image's tree of rectangles keeps just those that it's given,
+  and finds one that's in the way whenever there is one.
+- **A canceled asset's destinations are safe to destroy after its fence,** since that fence also covers
+  the rows that earlier, canceled assets sent to the same places.
+- **An id is always found.** `add` gives `id_in_use` just when an asset with that id is on its way, and
   `reschedule` and `cancel` always find that asset. It's proved that they leave the others alone.
-- **The parts that `Asset.texture` and `Asset.mesh` make,** such as each mip level's size. In the
+- **`Asset.texture` and `Asset.mesh` make the right parts,** such as each mip level's size. In the
   proofs, the right place is whatever an asset's parts say.
+- A `bad_rectangle` names the right fault.
 - Equal deadlines go in the order that they were added, assets are announced in the order that they
   arrived, and `missing` lists the right ones.
-- Exactly where in the ring the rows go, and how they're divided into commands.
-- That the allowance that's advised after a refusal lets the row through, and that the sum for the
-  reserve is enough. Both are tried on random frames.
-- That multiples of 4 in the options and ranges give multiples of 4 in the commands.
-- The rest of the simulated card. That includes when it refuses to make room, which surface and fence
-  it names, and that it otherwise makes the room.
+- Rows go to the same places in the ring, and are divided into the same commands, as in a plain model.
+- The allowance that's advised after a refusal lets the row through, and the sum for the reserve is
+  enough. Both are tried on random frames.
+- Multiples of 4 in the options and ranges give multiples of 4 in the commands.
+- The rest of the simulated card is right. That includes when it refuses to make room, which surface
+  and fence it names, and that it otherwise makes the room.
 
 Random sessions with small rings are compared with a plain streamer that places one row at a time.
 Others have rings of up to 2 MiB, any alignments and rows of up to 256 KiB, and are also run through
@@ -364,11 +273,138 @@ changes. The queue, the table of ids, the index of overlaps and making room on t
 compared with a plain version too.
 
 ## What's checked at run time
-Indexes and arithmetic that aren't proved safe, and the ranges of options, of limits and of the sizes
-of images and pictures. A region's `row_size`, `row_count`, `stride` and `corner` may panic if it has
-negative or huge numbers, so ask for those only if its `fault` is none. The proofs also rest on a few
-checks inside the package, which panic if they fail. The main ones are in the queue: that a deadline
-never gets a second bucket, and that a bucket is empty when it's closed.
+The program checks the indexes and arithmetic that aren't proved safe, and the ranges of options, of
+limits and of the sizes of images and pictures. It panics if one is wrong.
+
+A region's `row_size`, `row_count`, `stride` and `corner` may panic if it has negative or huge numbers,
+so ask for those only if its `fault` is none.
+
+The proofs also rest on a few checks inside the package, which panic if they fail. The main ones are in
+the queue: that a deadline never gets a second bucket, and that a bucket is empty when it's closed.
+
+## Special cases
+### Tiles of an atlas
+A region uploads one rectangle of an image, and leaves the rest alone. Any number may be on their way
+to one image, so long as they share no block and agree on its format and size.
+
+```stet
+import engine/staging { Options, Streamer }
+import engine/staging/assets { Asset, Image, Picture, Rectangle, Region, Surface, bc7 }
+import engine/staging/card { Card }
+
+const kib = 1 << 10
+
+fn main() {
+  options = Options { ring_size: 1024 * kib, frame_allowance: 32 * kib, reserve: 0 }
+  var streamer = Streamer.new(options), card = Card.new(options.ring_size, options.alignments)
+  atlas = Image { surface: Surface { texture: 1 }, format: bc7, width: 8192, height: 8192 }
+
+  // This tile has just its own bytes.
+  moss = Region { image: atlas, rectangle: Rectangle { x: 256, y: 512, width: 128, height: 128 } }
+  moss_bytes = Frozen.of(List.filled(moss.size(), u8(1)))
+  var tiles: List<Asset> = [Asset { id: 0, bytes: moss_bytes, parts: [:region(moss)] }]
+
+  // These two are cut from one picture of 256 x 128, whose bytes they share.
+  sheet = Frozen.of(List.filled(32 * kib, u8(2)))
+  for half in 0..2 {
+    rectangle = Rectangle { x: 1024 * half, y: 0, width: 128, height: 128 }
+    cut_from = Picture { width: 256, height: 128, x: 128 * half, y: 0 }
+    region = Region { image: atlas, rectangle, cut_from }
+    tiles.push(Asset { id: 1 + half, bytes: sheet, parts: [:region(region)] })
+  }
+
+  for tile in tiles {
+    streamer.add(tile, :background)
+    card.create(tile.parts)  // This creates the whole atlas, unless it's already there.
+  }
+
+  for frame in 0..2 {
+    while streamer.stage(frame) is some(batch) { card.submit(batch) }
+    card.run(streamer.memory(), bandwidth: 64 * kib)
+    for tile in streamer.collect(card.completed) {
+      Console.print("tile {tile.id} is ready in frame {frame}")
+    }
+  }
+}
+```
+
+This prints that tiles 0 and 1 are ready in frame 0, and tile 2 in frame 1.
+
+A rectangle is in texels, and has to lie inside the image. Its corner is on a block boundary, and it's
+whole blocks wide and high, unless it reaches the image's edge. If it's cut from a picture, the same
+size has to fit there, from a corner on a block boundary. Otherwise the region's `size` is 0, and `add`
+fails with `bad_rectangle`. Each region that's cut counts the whole picture among its asset's bytes, so
+to share a picture, give each tile an asset of its own.
+
+**Before you destroy or replace an image that several assets share,** see that each of them has been
+announced or canceled. Then wait for the largest fence that `cancel` has returned for any of them,
+including those that you canceled earlier. One cancel's fence speaks only for that asset's rectangles,
+so the last one isn't enough. If you don't keep those fences, wait for the last batch's.
+
+### Changing the limits, as for a loading screen
+No stutter can be seen behind a loading screen, so raise the limits there, and put them back for play.
+Assets that are on their way keep their deadlines, their order and the rows that they've staged.
+
+```stet
+import engine/staging { Options, Streamer }
+import engine/staging/assets { Asset, Image, Surface, rgba8 }
+import engine/staging/card { Card }
+
+const mib = 1 << 20
+
+fn main() {
+  play = Options { ring_size: 64 * mib, frame_allowance: 4 * mib, reserve: 8 * mib }
+  var streamer = Streamer.new(play), card = Card.new(play.ring_size, play.alignments)
+
+  bytes = Frozen.of(List.filled(16 * mib, u8(0x80)))
+  for id in 0..32 {
+    image = Image { surface: Surface { texture: id }, format: rgba8, width: 2048, height: 2048 }
+    texture = Asset { id, bytes, parts: [:image(image)] }
+    streamer.add(texture, :background)
+    card.create(texture.parts)
+  }
+
+  streamer.set_limits(frame_allowance: 48 * mib, frame_commands: Size.largest())
+  var frame = 0
+  while not streamer.is_idle() {
+    while streamer.stage(frame) is some(batch) { card.submit(batch) }
+    card.run(streamer.memory(), bandwidth: 48 * mib)
+    _ = streamer.collect(card.completed)
+    frame += 1
+  }
+
+  // Do this before the first frame of play is staged.
+  streamer.set_limits(play.frame_allowance, play.frame_commands)
+  Console.print("loaded in {frame} frames")
+}
+```
+
+This prints `loaded in 11 frames`, where 4 MiB a frame would take 128. The allowance may be larger
+than the ring, but the background still can't have more than `ring_size` less `reserve` on its way to
+the card, so choose the ring for the loading screen too.
+
+You may call `set_limits` at any time, even in every frame. A frame begins the first time that it's
+staged, even if that gives no batch, and keeps the limits that it began with. `streamer.options` shows
+the new ones at once, and `add` goes by the new allowance.
+
+### When a lower allowance is refused
+A limit of 0 is refused. **So is an allowance that's smaller than a padded row that's still waiting,**
+since that row could never be staged. The refusal, `row_too_large`, has the largest such row's `pitch`
+and its asset's `id`. Buffers never cause this, and nor do rows that are already staged. Cancel that
+asset, or until its rows are staged, **allow the pitch plus the most that a frame has of more urgent
+data.** That's all that's due or has an earlier deadline, counting its rows' padding. So a pitch of
+16,384, with 64 bytes due in each frame, needs 16,448. Leave the row a command of `frame_commands` too.
+
+The pitch alone is accepted, but the urgent data goes first. If there's some in every frame, the row
+never fits in what's left, and nothing behind it is staged either.
+
+Try the lower allowance again in later frames. **It stays refused for as long as such rows keep being
+added,** since `add` goes by the allowance that's in force. So hold those assets back yourself.
+
+### A card that needs multiples of 4
+A buffer may be split at any byte, which some cards refuse. It's enough that `ring_size`,
+`reserve`, `alignments.row_pitch`, every `frame_allowance` that you set, and every range's offset and
+size are multiples of 4. Then so are each piece's size, and its offsets in the ring and in the buffer.
 
 ## Speed
 bench/open_world.stet plays 3,000 frames through a 64 MiB ring, with a zone of 100 textures and
@@ -398,15 +434,49 @@ look through that asset's parts, which takes 1 ms for 65,536 of them.
 - **Memory.** Besides the ring, `Streamer.new` sets aside about 4% as much for the assets on their
   way, which is room for 21,000 meshes with a 64 MiB ring. It grows if more are added.
 
+Two uses are known to be slow.
+- **Hundreds of thousands of shuffled, thin strips of one image take seconds to add.** For strips that
+  are one texel high and of random widths, in an image of 16384 x 16384, 65,527 take 0.6 s and 262,000
+  take 5 s.
+- **Calling `reschedule` and `missing` over and over in a long backlog is slow if there's no `stage`
+  between.** With 400,000 assets waiting, moving one between two due frames and calling `missing`,
+  400,000 times, takes 85 s in all.
+
 ## The code
+A program imports only the first four files. Start with `Streamer.stage` to see how a batch is made.
+
 | File | What it has |
 |-|-|
+| staging.stet | The streamer's options, calls and refusals, and what each call claims |
+| assets.stet | Assets, and the images, regions and ranges that they go to |
+| commands.stet | The batches, commands and alignments that pass between a streamer and a card |
+| card.stet | The simulated card |
+| admission.stet | Whether `add` can accept an asset |
+| jobs.stet | What the streamer keeps for each asset, until it's announced or canceled |
+| batching.stet | The steps of `stage`: beginning a frame, and choosing the assets for a batch |
+| upload.stet | How far an asset has got, part by part and row by row |
+| draft.stet | A batch while it's being laid out |
+| rows.stet | A part's rows, and the commands that copy them |
 | ring.stet | The ring's memory, and which of it is held for the card |
-| upload.stet | An asset's rows, and their places and commands |
 | transfers.stet, cold_copy.stet | The copying, once a batch has been laid out |
-| slab.stet | Assets by id |
 | queue.stet, flights.stet | The assets that wait to be staged, and those that wait for a fence |
 | pitch_bounds.stet | The largest row that's waiting, which the allowance can't go below |
 | destinations.stet, range_trees.stet, tile_trees.stet | Which asset is on its way to each place on the card |
+| slab.stet | Assets by id |
+| prefetching.stet, warm_list.stet | Getting memory ready before it's needed, which changes no answer |
 | rules.stet, job_rules.stet | The terms that the streamer's claims are written in |
-| layout.stet, job_lemmas.stet | The steps of their proofs |
+| layout.stet, job_lemmas.stet | The terms and steps of their proofs, for a draft and for the jobs |
+| package.stet | The version of Stet that the package is written for |
+
+A file's own tests are beside it, as staging.tests is. The rest are in these folders.
+
+| Folder | What it has |
+|-|-|
+| tests/ | Tests by subject, such as regions, limits and making room, with random sessions and the plain models. Their shared helpers are in engine.tests and samples.tests. |
+| test/ | Scripts that run this page's examples, and large loads through the optimized code |
+| bench/, demo/ | The benchmarks, and the longer example |
+| proofs/ | Proofs that took a long search, which `stet prove` saves |
+
+The spec functions and the plain models look like the code that they check. Keep them apart from it, so
+that one slip can't change both. To check a change, run `stet prove --thorough`, and then
+`stet test --thorough --scripts`.

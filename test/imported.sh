@@ -22,13 +22,13 @@ release_example 1
 test "$(out/main)" = "asset 7 is ready in frame 3"
 
 release_example 2
+test "$(out/main)" = "waiting for fence 1
+asset 2 is ready"
+
+release_example 3
 test "$(out/main)" = "tile 0 is ready in frame 0
 tile 1 is ready in frame 0
 tile 2 is ready in frame 1"
-
-release_example 3
-test "$(out/main)" = "waiting for fence 1
-asset 2 is ready"
 
 release_example 4
 test "$(out/main)" = "loaded in 11 frames"
