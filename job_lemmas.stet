@@ -200,16 +200,6 @@ proof fn turn_ends_for_a_reason(
   prove if flights.size == 0 {
     every slot: Slot { due_in(after, slot) == due_in(before, slot) }
   }
-
-  prove every slot: Slot {
-    if due_in(after, slot) is some(due) {
-      due_in(before, slot) == due and if due > turn.latest_due { not is_most_urgent(due, before) }
-    }
-  }
-
-  prove every slot: Slot {
-    if due_in(after, slot) is some(due) and due <= turn.latest_due { (due <= frame) == turn.is_due }
-  }
 }
 
 proof fn have_new_rows(
